@@ -1,0 +1,129 @@
+// Finds what answers for one name, as RFC 1034 and RFC 4592 have it. Aliases are followed in
+// trace.stet.
+import ./name { Name }
+import ./record { Record }
+import ./rules
+import ./zones { Zones }
+
+// Who answers for a name. It's `delegated` if `zone` hands it off at `cut` to a server whose
+// records we don't have.
+pub type Authority = outside | held(zone: Name) | delegated(zone: Name, cut: Name)
+
+// Walks down from the root as a resolver does. It enters the first zone that it meets, and after
+// that only changes zones at a delegation.
+pub fn authority(zones: Zones, name: Name) -> Authority {
+  claim (result is :outside) == rules.is_outside(zones.records, name)
+  claim if result is :held(zone) {
+    name.is_within(zone)
+      and rules.exists(zones.records, zone, zone)
+      and not rules.is_handed_off(zones.records, zone, name)
+  }
+
+  claim if result is :delegated(zone, cut) {
+    name.is_within(cut)
+      and rules.delegates(zones.records, zone, cut)
+      and not rules.exists(zones.records, cut, cut)
+  }
+
+  var current: Name? = none
+  for depth in 0..=name.depth() {
+    invariant if current is some(zone) {
+      name.is_within(zone)
+        and zone.depth() < depth
+        and rules.exists(zones.records, zone, zone)
+        and every record in zones.records {
+          not (record.zone == zone and record.is_delegation() and name.is_within(record.name))
+            or record.name.depth() >= depth
+        }
+    } else {
+      every record in zones.records {
+        not name.is_within(record.zone) or record.zone.depth() >= depth
+      }
+    }
+
+    here = name.ancestor(depth)
+    if current is some(zone) {
+      if not zones.delegates(zone, here) { continue }
+      if not zones.has_zone(here) { return :delegated(zone, here) }
+    }
+
+    if zones.has_zone(here) { current = here }
+  }
+
+  if current is some(zone) { :held(zone) } else { :outside }
+}
+
+// What a zone has for a name. An `exact` name may have no records, if it only has children.
+pub type Match = exact | wildcard(Name) | missing
+
+// Only one wildcard can answer for a name that doesn't exist: the one that's directly beneath the
+// nearest name above it that does.
+pub fn find_match(zones: Zones, zone: Name, name: Name) -> Match {
+  claim (result is :exact) == rules.exists(zones.records, zone, name)
+  claim if result is :wildcard(wildcard) { rules.covers(zones.records, zone, wildcard, name) }
+  claim if result is :missing {
+    every wildcard: Name { not rules.covers(zones.records, zone, wildcard, name) }
+  }
+
+  if zones.has_name(zone, name) { return :exact }
+  wildcard = nearest_existing(zones, zone, name).child("*")
+  can_answer = zones.has_name(zone, wildcard) and not zones.delegates(zone, wildcard)
+  if can_answer { :wildcard(wildcard) } else { :missing }
+}
+
+// The deepest name that exists in the zone and is at or above this one.
+pub fn nearest_existing(zones: Zones, zone: Name, name: Name) -> Name {
+  claim name.is_within(result)
+  claim result.depth() == 0 or rules.exists(zones.records, zone, result)
+  claim every other: Name {
+    if name.is_within(other) and other.is_beneath(result) {
+      not rules.exists(zones.records, zone, other)
+    }
+  }
+
+  for depth in reverse 0..=name.depth() {
+    if zones.has_name(zone, name.ancestor(depth)) { return name.ancestor(depth) }
+  }
+
+  name.ancestor(0)
+}
+
+// What one name leads to. `records` are all those that answer for it, of every kind.
+pub data Lookup { name: Name, authority: Authority, found: Match, records: List<Record> }
+
+pub fn look_up(zones: Zones, name: Name) -> Lookup {
+  claim result.name == name and result.authority == authority(zones, name)
+
+  // A record that answers is a real one, and its own zone hasn't delegated it away.
+  claim every record in result.records {
+    zones.records.has(record) and not rules.is_handed_off(zones.records, record.zone, record.name)
+  }
+
+  // A record only answers for another name if it's a wildcard, and that name doesn't exist.
+  claim every record in result.records {
+    record.name == name
+      or (record.name.is_wildcard() and not rules.exists(zones.records, record.zone, name))
+  }
+
+  // Nothing is left out: the zone that answers gives every record that it has at this name, and
+  // every record of a wildcard that covers it.
+  claim if result.authority is :held(zone) {
+    every record in zones.records {
+      is_due = record.name == name or rules.covers(zones.records, zone, record.name, name)
+      result.records.has(record) == (record.zone == zone and is_due)
+    }
+  } else {
+    result.records.is_empty()
+  }
+
+  who = authority(zones, name)
+  :held(zone) = who else return Lookup { name, authority: who, found: :missing, records: [] }
+  found = find_match(zones, zone, name)
+  records = match found {
+    :exact => zones.records_at(zone, name)
+    :wildcard(wildcard) => zones.records_at(zone, wildcard)
+    :missing => []
+  }
+
+  Lookup { name, authority: who, found, records }
+}

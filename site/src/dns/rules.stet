@@ -1,0 +1,44 @@
+// The rules of DNS that the page keeps, said as plainly as they can be, over a plain list of
+// records. None of this runs. The claims on the real code are written in these words.
+import ./name { Name }
+import ./record { Record }
+
+// A name exists in a zone if it has a record there, or if any name beneath it does.
+pub spec fn exists(records: [Record], zone: Name, name: Name) -> Bool {
+  any record in records { record.zone == zone and record.name.is_within(name) }
+}
+
+// Whether the zone hands exactly this name to another server.
+pub spec fn delegates(records: [Record], zone: Name, name: Name) -> Bool {
+  any record in records {
+    record.zone == zone and record.name == name and record.kind == :ns and name != zone
+  }
+}
+
+// Whether the zone hands this name, or one above it, to another server.
+pub spec fn is_handed_off(records: [Record], zone: Name, name: Name) -> Bool {
+  any record in records {
+    record.zone == zone
+      and record.kind == :ns
+      and record.name != zone
+      and name.is_within(record.name)
+  }
+}
+
+// Whether the name is outside every zone that there are records for.
+pub spec fn is_outside(records: [Record], name: Name) -> Bool {
+  every record in records { not name.is_within(record.zone) }
+}
+
+// A wildcard covers a name that doesn't exist, if no name between the two exists either.
+pub spec fn covers(records: [Record], zone: Name, wildcard: Name, name: Name) -> Bool {
+  wildcard.is_wildcard()
+    and name.is_beneath(wildcard.parent())
+    and exists(records, zone, wildcard)
+    and not delegates(records, zone, wildcard)
+    and every between: Name {
+      if name.is_within(between) and between.is_beneath(wildcard.parent()) {
+        not exists(records, zone, between)
+      }
+    }
+}

@@ -1,0 +1,90 @@
+// Every zone's records, indexed so that a lookup doesn't have to read them all.
+import ./name { Name }
+import ./record { Record }
+import ./rules
+
+// `existing` has, for each zone, the names that exist in it.
+pub type Zones {
+  pub readonly records: List<Record>,
+  by_name: Map<Name, List<Record>>,
+  existing: Map<Name, Set<Name>>,
+}
+  claim every name: Name {
+    (@by_name.get(name) else []) == @records.filter(record => record.name == name)
+  }
+  claim every zone: Name {
+    every name: Name {
+      is_listed(@existing, zone, name) == rules.exists(@records, zone, name)
+    }
+  }
+
+fn is_listed(existing: Map<Name, Set<Name>>, zone: Name, name: Name) -> Bool {
+  existing.get(zone) is some(names) and names.has(name)
+}
+
+pub fn Zones.new(records: [Record]) -> Zones {
+  claim result.records == records
+
+  var zones = Zones { records: [], by_name: Map(), existing: Map() }
+  for record in records { zones.add(record) }
+  zones
+}
+
+fn Zones.add(edit self, record: Record) {
+  claim @records == old @records + [record]
+
+  add_with_ancestors(edit @existing.get_or_insert(record.zone, Set()), record.name)
+  @by_name.get_or_insert(record.name, []).push(record)
+  @records.push(record)
+}
+
+fn add_with_ancestors(edit names: Set<Name>, name: Name) {
+  claim every other: Name {
+    names.has(other) == ((old names).has(other) or name.is_within(other))
+  }
+
+  for depth in 0..=name.depth() {
+    invariant every other: Name {
+      names.has(other)
+        == ((old names).has(other) or (name.is_within(other) and other.depth() < depth))
+    }
+
+    names.add(name.ancestor(depth))
+  }
+}
+
+pub fn Zones.has_name(self, zone: Name, name: Name) -> Bool {
+  claim result == rules.exists(@records, zone, name)
+
+  is_listed(@existing, zone, name)
+}
+
+pub fn Zones.has_zone(self, origin: Name) -> Bool {
+  claim result == any record in @records { record.zone == origin }
+
+  @has_name(origin, origin)
+}
+
+// The records at exactly this name, in any zone, whether or not they can answer.
+pub fn Zones.records_named(self, name: Name) -> [Record] {
+  claim result == @records.filter(record => record.name == name)
+
+  if @by_name.get(name) is some(records) { records } else { [] }
+}
+
+pub fn Zones.records_at(self, zone: Name, name: Name) -> List<Record> {
+  claim every record: Record {
+    result.has(record) == (@records.has(record) and record.zone == zone and record.name == name)
+  }
+
+  @records_named(name).filter(record => record.zone == zone)
+}
+
+pub fn Zones.delegates(self, zone: Name, name: Name) -> Bool {
+  claim result == rules.delegates(@records, zone, name)
+
+  @records_named(name).any(record => record.zone == zone and record.is_delegation())
+}
+
+// The name at the top of each zone, with parents before their children.
+pub fn Zones.origins(self) -> List<Name> { @existing.keys().sorted() }
