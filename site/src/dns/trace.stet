@@ -1,0 +1,136 @@
+// Follows a question from alias to alias, until it has an answer or can't go on.
+import json { Json }
+import ./lookup { Lookup, look_up }
+import ./name { Name }
+import ./record { Kind, Record }
+import ./rules
+import ./zones { Zones }
+
+pub data Query { name: Name, kind: Kind }
+pub Query is Json
+
+pub fn Query.text(self) -> Text { "{@name.text()} {@kind.text()}" }
+
+// How a trace ends. `no_data` is for a name that exists but has no record of the kind asked for.
+// A `circle` has the position of the hop that the last one leads back to.
+pub type Outcome =
+  | answered(List<Record>)
+  | no_data
+  | no_name
+  | circle(back_to: Size)
+  | outside
+  | delegated(zone: Name, cut: Name)
+
+// Each hop but the last is an alias for the next.
+pub data Trace { query: Query, hops: List<Lookup>, outcome: Outcome } where hops.size > 0
+
+pub fn Trace.last_hop(self) -> read Lookup { @hops[@hops.size - 1] }
+
+// Where a hop sends a question of this kind next. A question about the alias itself stops there.
+pub fn next_name(hop: Lookup, kind: Kind) -> Name? {
+  claim if result is some(target) {
+    any record in hop.records { record.kind == :cname and record.value.target == target }
+  }
+
+  claim if result is none and kind != :cname {
+    every record in hop.records { record.kind != :cname or record.value.target is none }
+  }
+
+  if kind == :cname { return none }
+  for record in hop.records {
+    if record.alias_target() is some(target) { return target }
+  }
+
+  none
+}
+
+// There's no limit on the number of hops, so a loop of any length is given whole.
+pub fn trace(zones: Zones, query: Query) -> Trace {
+  claim terminates
+  claim result.query == query and result.hops[0].name == query.name
+  claim every hop in result.hops { hop == look_up(zones, hop.name) }
+
+  // No alias is skipped, and no name comes twice.
+  claim is_chain(result.hops, query.kind)
+
+  // It's called a loop exactly when the last hop is an alias, and that leads back into the chain.
+  claim if result.outcome is :circle(back_to) {
+    back_to < result.hops.size
+      and next_name(result.last_hop(), query.kind) == result.hops[back_to].name
+  } else {
+    next_name(result.last_hop(), query.kind) is none
+  }
+
+  // A name that's outside is never said to be missing, or to have an answer.
+  claim (result.outcome is :outside) == rules.is_outside(zones.records, result.last_hop().name)
+
+  claim if result.outcome is :answered(records) {
+    records == result.last_hop().records.filter(record => record.kind == query.kind)
+  }
+
+  var hops: List<Lookup> = [look_up(zones, query.name)]
+  loop {
+    invariant hops.size > 0 and hops[0].name == query.name and is_chain(hops, query.kind)
+    invariant every hop in hops { hop == look_up(zones, hop.name) }
+    decreases unvisited(zones.records, hops)
+
+    target = next_name(hops[hops.size - 1], query.kind) else break
+    if hops.find_where(hop => hop.name == target) is some(back_to) {
+      return Trace { query, hops, outcome: :circle(back_to) }
+    }
+
+    spec earlier = hops
+    hops.push(look_up(zones, target))
+    proof each_hop_uses_up_a_target(zones.records, earlier, hops, target)
+  }
+
+  outcome = outcome_at(hops[hops.size - 1], query.kind)
+  Trace { query, hops, outcome }
+}
+
+spec fn is_chain(hops: [Lookup], kind: Kind) -> Bool {
+  every later in 1..hops.size {
+    next_name(hops[later - 1], kind) == hops[later].name
+      and every earlier in 0..later { hops[earlier].name != hops[later].name }
+  }
+}
+
+fn outcome_at(hop: Lookup, kind: Kind) -> Outcome {
+  match hop.authority {
+    :outside => :outside
+    :delegated(zone, cut) => :delegated(zone, cut)
+    :held(_) if hop.found == :missing => :no_name
+    :held(_) => {
+      records = hop.records.filter(record => record.kind == kind)
+      if records.is_empty() { :no_data } else { :answered(records) }
+    }
+  }
+}
+
+// How many records point to a name that none of the hops has been to. A trace ends because each
+// hop makes this smaller.
+spec fn unvisited(records: [Record], hops: [Lookup]) -> Int {
+  claim result >= 0
+
+  first = records.first() else return 0
+  is_new = first.value.target is some(target) and every hop in hops { hop.name != target }
+  Int(is_new) + unvisited(records[1..], hops)
+}
+
+proof fn each_hop_uses_up_a_target(
+  records: [Record],
+  before: [Lookup],
+  after: [Lookup],
+  target: Name,
+) {
+  require after.size == before.size + 1 and after[..before.size] == before
+  require after[before.size].name == target and every hop in before { hop.name != target }
+  claim unvisited(records, after) <= unvisited(records, before)
+  claim if any record in records { record.value.target == target } {
+    unvisited(records, after) < unvisited(records, before)
+  }
+
+  if records.size > 0 {
+    each_hop_uses_up_a_target(records[1..], before, after, target)
+  }
+}
