@@ -37,6 +37,17 @@ fn Context.read_name(self, word: Str, is_whole: Bool) -> Name fails Unreadable {
   }
 }
 
+// RFC 4592 leaves it undefined what a delegated wildcard means, and BIND refuses to load one.
+pub fn check_owner(owner: Name, kind: Kind) fails Unreadable {
+  if owner.is_wildcard() and kind is :ns | :soa {
+    fail Unreadable { message: "A wildcard can't be delegated, or be the top of a zone." }
+  }
+}
+
+pub fn quote_if_bare(text: Str) -> Text {
+  if text.starts_with(`"`) or text.starts_with("(") { text } else { words.quote(text) }
+}
+
 // Reads seconds, or a time with units such as 1h30m.
 pub fn parse_ttl(word: Str) -> Ttl? {
   var total = 0, number: Ttl? = none

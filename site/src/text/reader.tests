@@ -1,0 +1,128 @@
+import ../dns/helpers { named }
+
+fn read(text: Str, domain: Str = "") -> Reading {
+  read_zones(text, if domain.is_empty() { none } else { named(domain) }, guess_style(text))
+}
+
+fn Reading.rows(self) -> List<Text> {
+  @records.map(it => "{it.name.text()} {it.ttl} {it.kind.text()} {it.value.text()}")
+}
+
+fn Reading.zones(self) -> List<Text> { @records.map(it => it.zone.text()) }
+
+fn Reading.bad_lines(self) -> List<Int> { @problems.map(problem => problem.line) }
+
+test "a zone file is read with its directives, comments and carried names" {
+  reading = read("""
+    $ORIGIN acme.example.
+    $TTL 1h
+    @ IN SOA ns1 admin ( 7 ; serial
+        2h 15m 2w 5m )
+      MX 10 mail
+    WWW IN 60 CNAME lb.dev ; no final dot
+    $ORIGIN dev
+    lb 90 in a 192.0.2.1
+    """)
+
+  expect reading.problems.is_empty() and reading.zones().all(zone => zone == "acme.example")
+  expect reading.rows() == [
+    "acme.example 3600 SOA ns1.acme.example. admin.acme.example. 7 2h 15m 2w 5m",
+    "acme.example 3600 MX 10 mail.acme.example.",
+    "www.acme.example 60 CNAME lb.dev.acme.example.",
+    "lb.dev.acme.example 90 A 192.0.2.1",
+  ]
+}
+
+test "a dashboard's rows are read without final dots or quotes" {
+  text = "# copied\r\n  www.acme.example\tCNAME\tcdn.example.net\r\n_dmarc 60 TXT v=DMARC1; p=none"
+  expect read(text, domain: "acme.example").rows() == [
+    "www.acme.example 3600 CNAME cdn.example.net.",
+    `_dmarc.acme.example 60 TXT "v=DMARC1; p=none"`,
+  ]
+}
+
+test "each SOA record begins a zone, and the first gives the domain" {
+  reading = read("""
+    acme.example. NS ns.example.net.
+    acme.example. SOA ns. admin. 1 1 1 1 1
+    shop.eu A 192.0.2.1
+    eu.acme.example. SOA ns. admin. 1 1 1 1 1
+    shop A 192.0.2.2
+    """)
+
+  expect reading.zones()
+    == ["acme.example", "acme.example", "acme.example", "eu.acme.example", "eu.acme.example"]
+
+  expect reading.records[2].name == reading.records[4].name
+}
+
+test "a secondary server's dump, which starts at the root, is read" {
+  reading =
+    read("$ORIGIN .\nacme.example SOA ns admin 1 1 1 1 1\n$ORIGIN acme.example.\nwww A 192.0.2.1")
+  expect reading.problems.is_empty() and reading.zones() == ["acme.example", "acme.example"]
+}
+
+test "every line that can't be used is reported, and the rest are kept" {
+  reading = read("""
+    $ORIGIN acme.example.
+    $INCLUDE other.zone
+    good A 192.0.2.1
+    old DNAME new
+    other.example. A 192.0.2.1
+    * NS ns.example.net.
+    late 5x A 192.0.2.1
+    alone
+    b@d A 192.0.2.1
+      A 192.0.2.2
+    good A 192.0.2.1
+    """)
+
+  expect reading.bad_lines() == [2, 4, 5, 6, 7, 8, 9, 10]
+  expect reading.rows() == ["good.acme.example 3600 A 192.0.2.1"] and reading.duplicates == 1
+}
+
+test "a zone has one SOA record" {
+  expect read("acme. SOA a. b. 1 1 1 1 1\nacme. SOA a. b. 2 1 1 1 1").bad_lines() == [2]
+}
+
+test "with no domain, a record asks for one" {
+  expect read(each("www A 192.0.2.1", "www.acme.example. A 192.0.2.1")).problems[0].message
+    .starts_with("Give the domain")
+}
+
+test "no text makes the reader panic, or give two records one id" (text: Text, style: Style) {
+  records = read_zones(text, named("acme"), style).records
+  expect Set.of(records.map(record => record.id)).size == records.size
+}
+
+table Piece | text: Str {
+  origin    | "$ORIGIN"
+  at        | "@"
+  dot       | "."
+  www       | "www"
+  whole     | "acme."
+  number    | "10"
+  txt       | "TXT"
+  soa       | "SOA"
+  mx        | "MX"
+  https     | "HTTPS"
+  quote     | `"`
+  backslash | `\`
+  open      | "("
+  close     | ")"
+  accent    | "é"
+}
+
+test "a jumble of a zone file's pieces is read or reported" (
+  lines: List<List<(Piece, Bool)>>,
+  style: Style,
+) {
+  text = lines
+    .map(
+      line => line.map(((piece, is_spaced)) => "{piece.text}{" ".repeat(Int(is_spaced))}").join("")
+    )
+    .join("\n")
+
+  reading = read_zones(text, named("acme"), style)
+  expect reading.records.size + reading.problems.size + reading.duplicates <= lines.size
+}
