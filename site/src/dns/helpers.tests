@@ -23,3 +23,10 @@ pub fn records_of(lines: [Str]) -> List<Record> {
 
   records
 }
+
+// Writes records as `records_of` reads them.
+pub fn rows_of(records: [Record]) -> List<Text> {
+  records.map(it => {
+    "{it.zone.text()} {it.name.text()} {it.kind.text()} {it.value.text().trim_suffix(".")}"
+  })
+}

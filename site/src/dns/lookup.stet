@@ -127,3 +127,14 @@ pub fn look_up(zones: Zones, name: Name) -> Lookup {
 
   Lookup { name, authority: who, found, records }
 }
+
+// The zone where a new record for this name would go. If the name is delegated to someone else,
+// that's the zone that delegates it, where the record will be hidden.
+pub fn home_of(zones: Zones, name: Name) -> Name? {
+  claim if result is some(zone) { name.is_within(zone) }
+
+  match authority(zones, name) {
+    :outside => none
+    :held(zone) | :delegated(zone, _) => zone
+  }
+}

@@ -1,0 +1,89 @@
+// Moves a branch, which renames every record in it.
+import json { Json }
+import ../dns/lookup { home_of }
+import ../dns/name { Name }
+import ../dns/record { Record, Value }
+import ../dns/zones { Zones }
+import ./refusal { Refusal }
+
+// If it `repoints`, every record whose target is in the branch follows it.
+pub data Move { from: Name, to: Name, repoints: Bool }
+pub Move is Json
+
+pub fn Move.apply(self, zones: Zones) -> List<Record> fails Refusal {
+  claim if succeeds {
+    result.size == zones.records.size
+      and every at, before in zones.records { is_faithful(self, before, result[at]) }
+  }
+
+  // A branch is never merged into names that are already there.
+  claim if succeeds {
+    every record in zones.records { not record.name.is_within(@to) }
+  }
+
+  @check(zones.records)
+  old_home = home_of(zones, @from.parent()) else fail Refusal.top_of_domain(@from)
+  new_home = home_of(zones, @to.parent()) else fail Refusal.outside(@to)
+  zones.records.map(record => @carry(record, old_home, new_home))
+}
+
+// A move changes nothing but names, and only those that are in the branch.
+spec fn is_faithful(move: Move, before: Record, after: Record) -> Bool {
+  target = if move.repoints and before.value.target is some(name) {
+    some(name.moved(move.from, move.to))
+  } else {
+    before.value.target
+  }
+
+  after.id == before.id
+    and after.kind == before.kind
+    and after.ttl == before.ttl
+    and after.name == before.name.moved(move.from, move.to)
+    and after.value.before == before.value.before
+    and after.value.after == before.value.after
+    and after.value.target == target
+    and (before.name.is_within(move.from) or after.zone == before.zone)
+}
+
+fn Move.check(self, records: [Record]) fails Refusal {
+  if not records.any(record => record.name.is_within(@from)) { fail Refusal.nothing_there(@from) }
+  if @to == @from { fail Refusal.same_place }
+  if @to.is_within(@from) { fail Refusal.into_itself }
+  if records.any(record => record.name.is_within(@to)) { fail Refusal.taken(@to) }
+  if records.any(record => @is_too_long(record)) { fail Refusal.too_long }
+  if @to.is_wildcard() and records.any(it => it.name == @from and it.kind is :ns | :soa) {
+    fail Refusal.wildcard_delegation
+  }
+}
+
+fn Move.is_too_long(self, record: Record) -> Bool {
+  not record.name.moved(@from, @to).fits()
+    or (@new_value(record.value).target is some(target) and not target.fits())
+}
+
+fn Move.carry(self, record: Record, old_home: Name, new_home: Name) -> Record {
+  require @to.is_within(new_home)
+
+  Record {
+    ..record,
+    zone: @new_zone(record, old_home, new_home),
+    name: record.name.moved(@from, @to),
+    value: @new_value(record.value),
+  }
+}
+
+fn Move.new_value(self, value: Value) -> Value {
+  if not @repoints { return value }
+  Value { ..value, target: value.target.map(target => target.moved(@from, @to)) }
+}
+
+fn Move.new_zone(self, record: Record, old_home: Name, new_home: Name) -> Name {
+  if not record.name.is_within(@from) { return record.zone }
+
+  // A whole zone that's inside the branch goes with it.
+  if record.zone.is_within(@from) { return record.zone.moved(@from, @to) }
+
+  // Glue and hidden leftovers stay in their parent zone if they can, so that renaming a name in a
+  // child zone doesn't bring its stale copy to life.
+  if record.zone != old_home and @to.is_beneath(record.zone) { record.zone } else { new_home }
+}
