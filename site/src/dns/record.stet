@@ -70,6 +70,12 @@ pub fn Record.content(self) -> Content {
   Content { zone: @zone, name: @name, kind: @kind, value: @value }
 }
 
+pub fn Content.record(self, id: Int, ttl: Ttl) -> Record {
+  require @name.is_within(@zone)
+
+  Record { id, zone: @zone, name: @name, kind: @kind, ttl, value: @value }
+}
+
 test "a value is written with its target in place" {
   mail = name.parse("mail.acme.example")
   expect Value { before: "10", target: mail }.text() == "10 mail.acme.example."

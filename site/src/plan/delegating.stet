@@ -1,0 +1,82 @@
+// Hands a branch to other name servers, or takes it back.
+import json { Json }
+import ../dns/lookup { home_of }
+import ../dns/name { Name }
+import ../dns/record { Content, Record, Value }
+import ../dns/zones { Zones }
+import ./new_records
+import ./refusal { Refusal }
+
+// If it `hands_over`, the branch's records go into a new zone for those servers to load. Otherwise
+// they stay in the parent zone, where they're hidden.
+pub data Delegation { cut: Name, servers: List<Name>, hands_over: Bool }
+pub Delegation is Json
+
+// If the name is already delegated, this replaces its servers.
+pub fn Delegation.apply(self, zones: Zones) -> List<Record> fails Refusal {
+  if @servers.is_empty() { fail Refusal.no_servers }
+  if @cut.is_wildcard() { fail Refusal.wildcard_delegation }
+  parent = parent_zone(zones, @cut)
+
+  var records = zones.records.filter(record => not (record.name == @cut and record.kind == :ns))
+  glue = records.filter(record => @needs_as_glue(record, parent))
+  if @hands_over {
+    records = records.map(record => @hand_over(record, parent))
+    for address in glue {
+      new_records.add(edit records, address.content(), ttl: address.ttl)
+    }
+  }
+
+  @list_servers(edit records, parent)
+  if @hands_over or zones.has_zone(@cut) {
+    @list_servers(edit records, @cut)
+    new_records.add_missing_soa(edit records, @cut)
+  }
+
+  records
+}
+
+fn parent_zone(zones: Zones, cut: Name) -> Name fails Refusal {
+  if home_of(zones, cut.parent()) is some(zone) { return zone }
+  fail if zones.has_zone(cut) { Refusal.top_of_domain(cut) } else { Refusal.outside(cut) }
+}
+
+// A server that's inside the branch can't be found unless the parent keeps its address too.
+fn Delegation.needs_as_glue(self, record: Record, parent: Name) -> Bool {
+  record.zone == parent
+    and record.kind.is_address()
+    and record.name.is_within(@cut)
+    and @servers.has(record.name)
+}
+
+// A DS record at the cut is the parent's word about the child, so it stays behind.
+fn Delegation.hand_over(self, record: Record, parent: Name) -> Record {
+  stays = record.zone != parent
+    or not record.name.is_within(@cut)
+    or (record.name == @cut and record.kind == :ds)
+
+  if stays { record } else { Record { ..record, zone: @cut } }
+}
+
+fn Delegation.list_servers(self, edit records: List<Record>, zone: Name) {
+  require @cut.is_within(zone)
+
+  for server in @servers {
+    value = Value { target: server }
+    new_records.add(edit records, Content { zone, name: @cut, kind: :ns, value })
+  }
+}
+
+// Removes a delegation. If we have the child zone, its records join the parent's, and so do any
+// that the delegation was hiding.
+pub fn take_back(zones: Zones, cut: Name) -> List<Record> fails Refusal {
+  parent = parent_zone(zones, cut)
+  if not zones.delegates(parent, cut) { fail Refusal.not_delegated(cut) }
+
+  kept =
+    zones.records.filter(record => not (record.name == cut and record.kind is :ns | :ds | :soa))
+
+  // The child's records come first, so that where both zones had one, the live copy is kept.
+  returned = kept.filter(record => record.zone == cut).map(it => Record { ..it, zone: parent })
+  returned + kept.filter(record => record.zone != cut)
+}
