@@ -12,6 +12,7 @@ pub type Refusal =
   | wildcard_delegation
   | no_servers
   | not_delegated(Name)
+  | no_zone(Name)
   | record_gone
   | duplicate
   | start_of_authority
@@ -28,6 +29,7 @@ pub fn Refusal.message(self) -> Text {
     :wildcard_delegation => "A wildcard can't be delegated."
     :no_servers => "Give at least one name server."
     :not_delegated(name) => "{name.text()} isn't delegated."
+    :no_zone(name) => "There's no zone for {name.text()} any more."
     :record_gone => "That record isn't there any more."
     :duplicate => "That record is already there."
     :start_of_authority =>
