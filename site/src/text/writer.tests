@@ -1,0 +1,67 @@
+import ../dns/helpers { named, rows_of }
+import ../plan/delegating { Delegation }
+import ../plan/generated { Action, zones_after, zones_of }
+import ../plan/steps { Step }
+import ./reader
+import ./values
+
+fn delegated(zones: Zones, hands_over: Bool) -> Zones {
+  Step.delegate(Delegation { cut: named("eu.acme"), servers: [named("ns.other")], hands_over })
+    .apply(zones)
+}
+
+test "a handoff writes both zones, and raises the parent's serial" {
+  before = zones_of("www.eu 60 A 192.0.2.1\n@ 300 SOA ns admin 41 1 2 3 4")
+  [parent, child] = zone_files(before, delegated(before, true)) else panic("there are two zones")
+  expect parent.after == """
+    $ORIGIN acme.
+    @                          300 IN SOA   ns.acme. admin.acme. 42 1 2 3 4
+    eu                        3600 IN NS    ns.other.
+
+    """
+
+  expect child.before is none and child.file_name() == "eu.acme.zone"
+  expect child.after == """
+    $ORIGIN eu.acme.
+    ; This SOA record was made up, since a zone needs one. Check it before you load the zone.
+    @                         3600 IN SOA   ns.other. hostmaster.eu.acme. 1 7200 900 1209600 300
+    @                         3600 IN NS    ns.other.
+    www                         60 IN A     192.0.2.1
+
+    """
+}
+
+test "a hidden record is written, under a comment that says so" {
+  before = zones_of("www.eu 60 A 192.0.2.1")
+  text = zone_files(before, delegated(before, false))[0].after else ""
+  expect text.contains("; Hidden by the delegation of eu.acme:\nwww.eu ")
+}
+
+test "a zone that the plan leaves alone keeps its serial" {
+  zones = zones_of("@ SOA ns admin 41 1 2 3 4")
+  expect zone_files(zones, zones)[0].after == zone_files(zones, zones)[0].before
+}
+
+test "the largest serial wraps round, as RFC 1982 says" {
+  before = zones_of("@ SOA ns admin 4294967295 1 2 3 4")
+  expect (zone_files(before, delegated(before, false))[0].after else "").contains(" 0 1 2 3 4")
+}
+
+fn read_back(zones: Zones) -> reader.Reading {
+  text = zone_files(zones, zones).map(file => file.after else "").join("\n")
+  reader.read_zones(text, none, reader.guess_style(text))
+}
+
+test "a record of every kind reads back as it was" {
+  lines = record.Kind.all.map(kind => "@ 7 {kind.text()} {values.example(kind)}")
+  zones = zones_of(lines.join("\n"))
+  expect rows_of(read_back(zones).records).sorted() == rows_of(zones.records).sorted()
+  expect read_back(zones).records.all(record => record.ttl == 7)
+}
+
+test "the files of any plan read back as the same zones" (actions: List<Action>) {
+  zones = zones_after(actions)
+  reading = read_back(zones)
+  expect reading.problems.is_empty() and reading.duplicates == 0
+  expect rows_of(reading.records).sorted() == rows_of(zones.records).sorted()
+}
