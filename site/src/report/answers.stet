@@ -1,0 +1,122 @@
+// Compares what a question gets today with what it gets after the plan.
+import ../dns/lookup { Authority, Match }
+import ../dns/name { Name }
+import ../dns/record { Kind }
+import ../dns/trace { Query, Trace, trace }
+import ../dns/zones { Zones }
+
+// What someone who asks would be told, leaving out the TTLs and the way there. The values and the
+// servers are sorted, since their order means nothing.
+pub type Answer =
+  | values(List<Text>)
+  | no_data
+  | no_name
+  | circle
+  | outside(Name)
+  | delegated(name: Name, servers: List<Text>)
+
+pub fn answer_of(zones: Zones, path: Trace) -> Answer {
+  match path.outcome {
+    :answered(records) => :values(records.map(record => record.value.text()).sorted())
+    :no_data => :no_data
+    :no_name => :no_name
+    :circle(_) => :circle
+    :outside => :outside(path.last_hop().name)
+    :delegated(zone, cut) => :delegated(path.last_hop().name, servers_of(zones, zone, cut))
+  }
+}
+
+pub fn servers_of(zones: Zones, zone: Name, cut: Name) -> List<Text> {
+  delegations = zones.records_at(zone, cut).filter(record => record.kind == :ns)
+  delegations.filter_map(record => record.value.target?.text()).sorted()
+}
+
+pub fn Answer.text(self, kind: Kind) -> Text {
+  match self {
+    :values(values) => values.join(", ")
+    :no_data => "No {kind.text()} record"
+    :no_name => "No such name"
+    :circle => "Alias loop"
+    :outside(name) => "Unchecked: {name.text()}"
+    :delegated(name, servers) => "Unchecked: {name.text()} at {servers.join(", ")}"
+  }
+}
+
+pub fn Answer.is_unchecked(self) -> Bool { self is :outside(_) | :delegated(_, _) }
+
+pub fn Answer.is_failure(self) -> Bool { self is :no_data | :no_name | :circle }
+
+// The most worrying come first.
+pub table Verdict | label: Str               | tone: Literal | is_change: Bool {
+  broken          | "Stops answering"        | "danger"      | true
+  changed         | "Answer changes"         | "warning"     | true
+  unchecked       | "Becomes unchecked"      | "warning"     | true
+  appears         | "Starts answering"       | "success"     | true
+  rerouted        | "Same answer, new route" | "quiet"       | false
+  same            | "Unchanged"              | "quiet"       | false
+}
+
+pub fn verdict(before: Answer, after: Answer, is_same_route: Bool) -> Verdict {
+  claim result.is_change == (before != after)
+  claim (result == :broken) == (after.is_failure() and not before.is_failure())
+
+  if before == after {
+    return if is_same_route { :same } else { :rerouted }
+  }
+
+  if after.is_failure() {
+    return if before.is_failure() { :changed } else { :broken }
+  }
+
+  if after.is_unchecked() {
+    return if before.is_unchecked() { :changed } else { :unchecked }
+  }
+
+  if before.is_failure() { :appears } else { :changed }
+}
+
+pub data Comparison { query: Query, before: Answer, after: Answer, verdict: Verdict }
+
+pub fn compare(before: Zones, after: Zones, query: Query) -> Comparison {
+  (old_path, new_path) = (trace(before, query), trace(after, query))
+  (was, now) = (answer_of(before, old_path), answer_of(after, new_path))
+  is_same_route = route(old_path) == route(new_path)
+  Comparison { query, before: was, after: now, verdict: verdict(was, now, is_same_route) }
+}
+
+fn route(path: Trace) -> List<(Name, Authority, Match)> {
+  path.hops.map(hop => (hop.name, hop.authority, hop.found))
+}
+
+// The kind that's most worth asking a name for: an address, unless it only leads to something else.
+pub fn usual_kind(zones: Zones, name: Name) -> Kind {
+  path = trace(zones, Query { name, kind: :a })
+  if path.outcome != :no_data { return :a }
+  kinds = path.last_hop().records.map(record => record.kind).filter(kind => kind != :ds)
+  kinds.min_by(kind => Int(kind)) else :a
+}
+
+// Tries every name that exists in either version, and returns those that had something to lose and
+// get another answer. That catches what nobody thought to save.
+pub fn all_changes(before: Zones, after: Zones) -> List<Comparison> {
+  var queries = Set<Query>()
+  add_queries(edit queries, before)
+  add_queries(edit queries, after)
+  queries
+    .map(query => compare(before, after, query))
+    .filter(it => it.verdict.is_change and not it.before.is_failure())
+    .sorted_by(it => (Int(it.verdict), it.query.name.labels[..]))
+}
+
+fn add_queries(edit queries: Set<Query>, zones: Zones) {
+  for record in zones.records {
+    if record.kind is :soa | :ds { continue }
+    kind = if record.kind == :cname { usual_kind(zones, record.name) } else { record.kind }
+    queries.put(Query { name: record.name, kind })
+
+    // Any of these may have had its address from a wildcard.
+    for depth in record.zone.depth() + 1..=record.name.depth() {
+      queries.put(Query { name: record.name.ancestor(depth), kind: :a })
+    }
+  }
+}

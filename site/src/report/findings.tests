@@ -1,0 +1,79 @@
+import ../plan/generated { Action, zones_after, zones_of }
+
+fn found(text: Str) -> List<Text> {
+  findings(zones_of(text)).map(it => "{it.issue.name} {it.query.name.text()}: {it.detail}")
+}
+
+test "a healthy zone has no findings" {
+  expect found("@ NS ns.other.\n@ MX 1 mail\nmail AAAA ::1\nkey CNAME text\ntext TXT hi").is_empty()
+}
+
+test "ordinary records beneath a delegation are hidden, but glue isn't" {
+  expect found("eu NS ns.eu\nns.eu A 192.0.2.1\nshop.eu CNAME gone")
+    == ["hidden shop.eu.acme: The delegation of eu.acme hides it."]
+}
+
+test "a zone that nothing delegates to is hidden" {
+  expect found("a A 192.0.2.1\neu.acme. SOA ns admin 1 1 1 1 1")
+    == ["hidden eu.acme: Nothing delegates to its zone, eu.acme."]
+}
+
+test "an alias dangles if its chain ends at a missing or an empty name" {
+  expect found("a CNAME b\nb CNAME gone\nc CNAME d\nx.d TXT hi\nm MX 1 x.d") == [
+    "dangling a.acme: It leads to gone.acme, which doesn't exist.",
+    "dangling b.acme: Its target, gone.acme, doesn't exist.",
+    "dangling c.acme: Its target, d.acme, has no records.",
+    "dangling m.acme: Its target, x.d.acme, has no address.",
+  ]
+}
+
+test "a wildcard that masks a dangling alias is reported" {
+  expect found("* A 192.0.2.1\na CNAME gone")
+    == ["caught a.acme: gone.acme doesn't exist, so *.acme answers instead."]
+}
+
+test "a loop is written in full, once for itself and once for each way in" {
+  expect found("a CNAME b\nb CNAME c\nc CNAME a\nin CNAME b\nme CNAME me") == [
+    "circle a.acme: a.acme → b.acme → c.acme → a.acme",
+    "circle in.acme: in.acme → b.acme → c.acme → a.acme → b.acme",
+    "circle me.acme: me.acme → me.acme",
+  ]
+}
+
+test "a second alias at the same name doesn't mask a loop" {
+  expect found("a CNAME b\nb CNAME b\nc A 192.0.2.1\nb CNAME c")
+    .has("circle b.acme: b.acme → b.acme")
+}
+
+test "outside targets are unchecked, and never dangling" {
+  expect found("a CNAME x.other.\nb CNAME x.eu\neu NS ns.other.") == [
+    "unchecked a.acme: Its target, x.other, is outside your zones.",
+    "unchecked b.acme: Its target, x.eu.acme, is up to the servers of eu.acme.",
+  ]
+}
+
+test "an alias at the top of a zone conflicts with its SOA record" {
+  expect findings(zones_of("@ CNAME a\na A 192.0.2.1")).map(it => it.issue) == [:conflict]
+}
+
+test "a server inside its own branch needs glue" {
+  expect found("eu NS ns.eu")
+    == ["no_glue eu.acme: ns.eu.acme is inside the branch, so acme needs its address too."]
+}
+
+test "an empty name blocks only the wildcard that's beside it" {
+  expect found("*.pr A 192.0.2.1\n_acme.7.pr TXT a\nb.7.pr TXT b\nx._tcp.pr TXT c\nx.y.z TXT d")
+    == [
+      "blocked 7.pr.acme: It exists because of the names beneath it, so *.pr.acme doesn't answer for it.",
+    ]
+}
+
+test "findings have ids of their own, and no loop goes unreported" (actions: List<Action>) {
+  zones = zones_after(actions)
+  all = findings(zones)
+  expect Set.of(all.map(finding => finding.id)).size == all.size
+
+  has_loop =
+    zones.records.any(it => trace(zones, Query { name: it.name, kind: :a }).outcome is :circle(_))
+  expect has_loop == all.any(finding => finding.issue == :circle)
+}
