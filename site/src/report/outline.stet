@@ -1,0 +1,106 @@
+// The rows of the outline: a node for each name, including those that only have children.
+import ../dns/lookup { authority }
+import ../dns/name { Name }
+import ../dns/record { Record }
+import ../dns/standing { standing }
+import ../dns/trace { Query, trace }
+import ../dns/zones { Zones }
+import ./findings { Finding, Issue }
+
+// Who answers for a name: its domain's own zone, a child zone that we have, or someone else.
+pub type Region = own | child | foreign
+
+// `shown` is the record that the row stands for, and `others` is how many more the name has.
+// `record_count` and `problem_count` take in the whole branch.
+pub data Node {
+  name: Name,
+  parent: Text?,
+  region: Region,
+  is_cut: Bool,
+  shown: Record?,
+  others: Int,
+  issues: List<Issue>,
+  record_count: Int = 0,
+  problem_count: Int = 0,
+}
+
+// The nodes are keyed by their names' text, and are in the outline's order.
+pub fn nodes(zones: Zones, findings: [Finding]) -> Map<Text, Node> {
+  origins = zones.origins()
+  domains = origins.filter(origin => not origins.any(other => origin.is_beneath(other)))
+  var counts = Map<Name, Int>()
+  for record in zones.records {
+    for name in path_to(record.name, domains) { counts.increment(name) }
+  }
+
+  var found = Map.of(counts.keys().sorted(), name => {
+    (name.text(), Node { ..node(zones, name, domains), record_count: counts[name] })
+  })
+
+  for finding in findings { mark(edit found, finding, domains) }
+  found
+}
+
+// The names from the top of the domain down to this one.
+fn path_to(name: Name, domains: [Name]) -> List<Name> {
+  top = domains.first_where(domain => name.is_within(domain)) else return []
+  List.filled_by(name.depth() - top.depth() + 1, step => name.ancestor(top.depth() + step))
+}
+
+fn node(zones: Zones, name: Name, domains: [Name]) -> Node {
+  records = zones.records_named(name)
+  region: Region = match authority(zones, name) {
+    :held(zone) => if domains.has(zone) { :own } else { :child }
+    :outside | :delegated(_, _) => :foreign
+  }
+
+  Node {
+    name,
+    parent: if domains.has(name) { none } else { name.parent().text() },
+    region,
+    is_cut: records.any(record => record.kind == :ns and standing(zones, record) == :handoff),
+    shown: records.min_by(record => prominence(zones, record)).map(it => copy it),
+    others: max(records.size - 1, 0),
+    // A loop has one finding, but each name in it is marked.
+    issues: if trace(zones, Query { name, kind: :a }).outcome is :circle(_) {
+      [:circle]
+    } else {
+      []
+    },
+  }
+}
+
+fn prominence(zones: Zones, record: Record) -> (Int, Int) {
+  rank = match standing(zones, record) {
+    :handoff => 0
+    :answers => 1
+    :glue | :hidden(_) | :stranded => 2
+  }
+
+  (rank, Int(record.kind))
+}
+
+fn mark(edit nodes: Map<Text, Node>, finding: Finding, domains: [Name]) {
+  edit marked = nodes[finding.query.name.text()]
+  if not marked.issues.has(finding.issue) { marked.issues.push(finding.issue) }
+  if finding.issue == :unchecked { return }
+  for name in path_to(finding.query.name, domains) { nodes[name.text()].problem_count += 1 }
+}
+
+// The nodes whose name or records have the text, along with the branches that lead to them.
+pub fn matching(zones: Zones, nodes: Map<Text, Node>, text: Str) -> List<Node> {
+  wanted = text.trim().lower_ascii()
+  var kept = Set<Name>()
+  for id, node in nodes {
+    is_match = id.contains(wanted)
+      or node.issues.any(issue => issue.tag == wanted)
+      or zones.records_named(node.name).any(record => {
+        record.kind.name == wanted or record.value.text().lower_ascii().contains(wanted)
+      })
+
+    if not is_match { continue }
+    for depth in 0..=node.name.depth() { kept.put(node.name.ancestor(depth)) }
+  }
+
+  nodes.values().filter(node => kept.has(node.name))
+}

@@ -1,0 +1,61 @@
+.outline {
+  display: flex;
+  flex-direction: column;
+  height: 100%;
+}
+
+.toolbar {
+  display: flex;
+  gap: 0.25rem;
+  padding: 0.75rem;
+}
+
+.toolbar input { flex: 1; min-width: 0 }
+.empty { margin: 0.75rem }
+
+.names {
+  flex: 1;
+  min-height: 0;
+}
+
+/* A faint line for each level that the row is beneath. */
+.name-row {
+  background-image: repeating-linear-gradient(90deg, var(--border) 0 1px, transparent 1px 16px);
+  background-position: 13.5px 0;
+  background-repeat: no-repeat;
+  background-size: calc(var(--level) * 16px) 100%;
+}
+
+.node {
+  display: flex;
+  flex: 1;
+  align-items: center;
+  gap: 0.4rem;
+  min-width: 0;
+}
+
+.label { font: 500 0.85rem/1.6 var(--mono) }
+.label.domain { font-weight: 700 }
+.region-child .label, .region-foreign .label { color: var(--handoff) }
+.node .label.wildcard { color: var(--wild); font-weight: 800 }
+.silenced .label, .silenced .value { text-decoration: line-through }
+
+.summary {
+  display: flex;
+  flex: 1;
+  align-items: center;
+  justify-content: end;
+  gap: 0.4rem;
+  min-width: 0;
+  color: var(--muted-foreground);
+  font-size: 0.75rem;
+}
+
+.value {
+  overflow: hidden;
+  font-family: var(--mono);
+  text-overflow: ellipsis;
+  white-space: nowrap;
+}
+
+.more { white-space: nowrap }

@@ -1,0 +1,127 @@
+// The folding tree of names.
+import icons { Icon }
+import extra/tree_view
+import extra/viewers/trees
+import ../focus
+import ../report/outline { Node }
+import ../state
+import ./parts { KindTag, Tag }
+
+live nodes = outline.nodes(state.planned, state.report.caused + state.report.inherited)
+
+// A search opens every branch, and the folds come back as they were when it's cleared.
+var search = ""
+var open_ids = Set<Text>()
+var folded_in_search = Set<Text>()
+
+live is_searching = not @search.is_blank()
+
+live listed = if @is_searching {
+  outline.matching(state.planned, @nodes, @search)
+} else {
+  @nodes.values()
+}
+
+live branch_ids = Set.of(@listed.filter_map(node => node.parent))
+
+live open_now: List<Text> = if @is_searching {
+  @branch_ids.difference(@folded_in_search).keys()
+} else {
+  @open_ids.keys()
+}
+
+fn set_open(ids: [Text]) {
+  if @is_searching {
+    @folded_in_search = @branch_ids.difference(Set.of(ids))
+  } else {
+    @open_ids = Set.of(ids)
+  }
+}
+
+pub view OutlinePane() {
+  live content = trees.from_records(@listed, node => item(node), node => node.parent)
+  live tree = tree_view.tree(
+    @content,
+    selected: focus.query?.name.text(),
+    open: @open_now,
+    selects_branches: true,
+    on.select: focus.show_name(@nodes[value].name),
+    on.open: set_open(value),
+  )
+
+  <section class="outline" aria-label="Outline">
+    <div class="toolbar">
+      <input
+        type="search"
+        aria-label="Filter the outline"
+        placeholder="Filter by name, value or type"
+        value={edit @search}
+        on.input={@folded_in_search.clear()}
+      />
+      <button
+        class="ghost icon"
+        aria-label="Unfold all"
+        data-tip="Unfold all"
+        on.click={set_open(@branch_ids.keys())}
+      >
+        <Icon name={icons.chevrons_up_down}/>
+      </button>
+      <button
+        class="ghost icon"
+        aria-label="Fold all"
+        data-tip="Fold all"
+        on.click={set_open(domain_ids())}
+      >
+        <Icon name={icons.chevrons_down_up}/>
+      </button>
+    </div>
+    if @listed.is_empty() {
+      <p class="empty">"No name or record matches “{@search.trim()}”."</p>
+    }
+    <tree_view.Rows tree={@tree} label="Names" class="names">
+      view row(it) {
+        <tree_view.TreeRow tree={@tree} row={it} class="name-row" style.--level={it.depth}>
+          if @nodes.get(it.id) is some(node) {
+            <NodeRow node={node} is_folded={it.is_open == false}/>
+          }
+        </tree_view.TreeRow>
+      }
+    </tree_view.Rows>
+  </section>
+}
+
+fn domain_ids() -> List<Text> {
+  @listed.filter(node => node.parent is none).map(node => node.name.text())
+}
+
+fn label_of(node: Node) -> Text {
+  if node.parent is none { node.name.text() } else { node.name.label() }
+}
+
+fn item(node: Node) -> trees.Item { trees.Item { id: node.name.text(), label: label_of(node) } }
+
+view NodeRow(node: Node, is_folded: Bool) {
+  <span
+    class="node region-{node.region.name}"
+    class.silenced={node.issues.has(:hidden) and node.region == :foreign and not node.is_cut}
+    data-name={node.name.text()}
+  >
+    <span class="label" class.wildcard={node.name.is_wildcard()} class.domain={node.parent is none}>
+      {label_of(node)}
+    </span>
+    if node.is_cut { <Tag tone="handoff">"delegated"</Tag> }
+    for issue in node.issues { <Tag tone={issue.tone}>{issue.tag}</Tag> }
+    if is_folded and node.problem_count > 0 and node.issues.is_empty() {
+      <Tag tone="danger">{node.problem_count.with_noun("problem", "problems")}</Tag>
+    }
+    <span class="summary">
+      if node.shown is some(record) {
+        <span class="value">{parts.short_value(record)}</span>
+        if node.others > 0 { <span class="more">"+{node.others}"</span> }
+        <KindTag kind={record.kind}/>
+      } else {
+        <span class="more">"{node.record_count} beneath"</span>
+      }
+    </span>
+  </span>
+}
