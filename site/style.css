@@ -39,6 +39,7 @@
   display: flex;
   align-items: center;
   gap: 0.5rem;
+  margin: 0;
   font-size: 1.05rem;
 }
 
@@ -73,3 +74,36 @@
 
 .kind-cname { color: var(--primary-text) }
 .kind-ns { color: var(--handoff) }
+
+.mono { font-family: var(--mono) }
+
+.name {
+  font: 600 0.85rem/1.55 var(--mono);
+  overflow-wrap: anywhere;
+}
+
+.name .shared {
+  color: var(--muted-foreground);
+  font-weight: 400;
+}
+
+.eyebrow {
+  margin: 0;
+  color: var(--muted-foreground);
+  font: 600 0.72rem/1.5 var(--font-sans);
+  letter-spacing: 0.06em;
+  text-transform: uppercase;
+}
+
+/* A hop's number, which is the same in the trace and in the outline. */
+.stop {
+  display: grid;
+  flex: none;
+  place-content: center;
+  min-width: 1.35rem;
+  height: 1.35rem;
+  border-radius: 1rem;
+  background: var(--rail, var(--primary-text));
+  color: var(--sheet);
+  font: 700 0.72rem/1 var(--font-sans);
+}

@@ -1,13 +1,13 @@
 import icons { Icon }
 import widgets/tooltips
-import ./views/outline_pane { OutlinePane }
+import ./views/workbench { Workbench }
 
 view Page() {
   <div class="app">
     <header class="top">
       <h1><Icon name={icons.list_tree}/>"Domain Names and Handoffs"</h1>
     </header>
-    <main><OutlinePane/></main>
+    <main><Workbench/></main>
     <tooltips.Tooltips/>
   </div>
 }

@@ -2,8 +2,11 @@
 import ./dns/name { Name }
 import ./dns/trace { Query }
 import ./report/answers
+import ./report/story
 import ./sample
 import ./state
+import ./text/typed
+import ./text/words { Unreadable }
 
 var chosen: Query? = none
 
@@ -12,11 +15,30 @@ pub live query: Query? = @chosen else first_query()
 
 fn first_query() -> Query? {
   if state.is_sample { return sample.query("vpn") }
-  Query { name: try state.planned.origins().first().map(it => copy it), kind: :a }
+  Query { name: try state.planned.origins().first(), kind: :a }
 }
 
 pub fn show(wanted: Query) { @chosen = wanted }
 
 pub fn show_name(name: Name) {
   show(Query { name, kind: answers.usual_kind(state.planned, name) })
+}
+
+// A short name is read as being in the domain that's on show.
+pub fn read_name(text: Str) -> Name fails Unreadable {
+  current = if @query is some(shown) { state.domain_of(shown.name) } else { none }
+  domain = if current is none { state.domains.first() } else { current }
+  typed.read_name(state.planned, domain, text)
+}
+
+// For each name whose records the lookup uses, the number of its first hop.
+pub live trail: Map<Text, Int> = if @query is some(shown) { trail_of(shown) } else { Map() }
+
+fn trail_of(shown: Query) -> Map<Text, Int> {
+  var numbers = Map<Text, Int>()
+  for at, hop in story.tell(state.planned, shown).hops {
+    _ = numbers.get_or_insert(hop.source.text(), at + 1)
+  }
+
+  numbers
 }

@@ -1,5 +1,6 @@
 // The workspace, which is saved in the browser, and all that follows from it.
 import storage
+import ./dns/name { Name }
 import ./plan/steps
 import ./report/findings
 import ./report/review
@@ -19,3 +20,7 @@ pub live planned = @played.zones
 
 pub live findings_today = findings.findings(@today)
 pub live report = review.review(@today, @findings_today, @planned, @saved)
+
+pub live domains = @planned.domains()
+
+pub fn domain_of(name: Name) -> Name? { @domains.first_where(domain => name.is_within(domain)) }

@@ -88,3 +88,9 @@ pub fn Zones.delegates(self, zone: Name, name: Name) -> Bool {
 
 // The name at the top of each zone, with parents before their children.
 pub fn Zones.origins(self) -> List<Name> { @existing.keys().sorted() }
+
+// The zones that aren't beneath another of ours.
+pub fn Zones.domains(self) -> List<Name> {
+  origins = @origins()
+  origins.filter(origin => not origins.any(other => origin.is_beneath(other)))
+}

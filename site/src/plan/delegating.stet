@@ -63,7 +63,7 @@ fn Delegation.list_servers(self, edit records: List<Record>, zone: Name) {
 
   for server in @servers {
     value = Value { target: server }
-    new_records.add(edit records, Content { zone, name: @cut, kind: :ns, value })
+    new_records.add(edit records, Content { zone: copy zone, name: copy @cut, kind: :ns, value })
   }
 }
 

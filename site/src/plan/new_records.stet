@@ -19,9 +19,9 @@ pub fn add_missing_soa(edit records: List<Record>, zone: Name) {
   claim records.starts_with(old records)
 
   if records.any(record => record.zone == zone and record.kind == :soa) { return }
-  own_server = records.first_where(it => it.zone == zone and it.name == zone and it.kind == :ns)
-  server = own_server?.value.target else zone
-  value = Value { target: copy server, after: "{mailbox(zone)}. 1 7200 900 1209600 300" }
+  own_servers = records.filter(it => it.zone == zone and it.name == zone and it.kind == :ns)
+  server = own_servers.first()?.value.target else zone
+  value = Value { target: server, after: "{mailbox(zone)}. 1 7200 900 1209600 300" }
   add(edit records, Content { zone, name: zone, kind: :soa, value })
 }
 

@@ -47,7 +47,7 @@ fn add(zones: Zones, content: Content, ttl: Ttl) -> List<Record> fails Refusal {
   check_place(zones, content)
   if zones.records.any(record => record.content() == content) { fail Refusal.duplicate }
 
-  var records = zones.records
+  var records = copy zones.records
   new_records.add(edit records, content, ttl: ttl)
   records
 }
@@ -63,14 +63,14 @@ fn change(zones: Zones, from: Content, to: Content, ttl: Ttl) -> List<Record> fa
     fail Refusal.duplicate
   }
 
-  var records = zones.records
+  var records = copy zones.records
   records[at] = to.record(records[at].id, ttl)
   records
 }
 
 fn delete(zones: Zones, content: Content) -> List<Record> fails Refusal {
   if content.kind == :soa { fail Refusal.start_of_authority }
-  var records = zones.records
+  var records = copy zones.records
   _ = records.remove(position_of(zones, content))
   records
 }

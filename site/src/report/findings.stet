@@ -146,7 +146,7 @@ fn blocked_name(zones: Zones, name: Name) -> Finding? {
   here = lookup.look_up(zones, name)
   if here.found != :exact or not here.records.is_empty() { return none }
 
-  wildcard = try lookup.look_up(zones, name.parent().child("*")).records.first().map(it => copy it)
+  wildcard = try lookup.look_up(zones, name.parent().child("*")).records.first()
   if not wildcard.name.is_wildcard() or wildcard.name.parent() != name.parent() { return none }
   Finding {
     id: "blocked {wildcard.id} {name.label()}",

@@ -26,8 +26,7 @@ pub data Node {
 
 // The nodes are keyed by their names' text, and are in the outline's order.
 pub fn nodes(zones: Zones, findings: [Finding]) -> Map<Text, Node> {
-  origins = zones.origins()
-  domains = origins.filter(origin => not origins.any(other => origin.is_beneath(other)))
+  domains = zones.domains()
   var counts = Map<Name, Int>()
   for record in zones.records {
     for name in path_to(record.name, domains) { counts.increment(name) }
@@ -59,7 +58,7 @@ fn node(zones: Zones, name: Name, domains: [Name]) -> Node {
     parent: if domains.has(name) { none } else { name.parent().text() },
     region,
     is_cut: records.any(record => record.kind == :ns and standing(zones, record) == :handoff),
-    shown: records.min_by(record => prominence(zones, record)).map(it => copy it),
+    shown: records.min_by(record => prominence(zones, record)),
     others: max(records.size - 1, 0),
     // A loop has one finding, but each name in it is marked.
     issues: if trace(zones, Query { name, kind: :a }).outcome is :circle(_) {

@@ -24,7 +24,7 @@ pub fn guess_style(text: Str) -> Style {
 pub fn read_zones(text: Str, domain: Name?, style: Style) -> Reading {
   entries = words.entries(lines_of(text, style))
   declared = entries.filter_map(entry => declared_zone(entry, style))
-  start = if domain is none { declared.first().map(it => copy it) } else { domain }
+  start = if domain is none { declared.first() } else { domain }
   var reader = Reader { context: Context { origin: start, style }, zone: start, declared }
   for entry in entries {
     reader.read(entry) catch e {

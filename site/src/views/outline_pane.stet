@@ -38,6 +38,18 @@ fn set_open(ids: [Text]) {
   }
 }
 
+task unfold_trail {
+  restart on focus.trail
+
+  for id, _ in focus.trail {
+    var above = @nodes.get(id)?.parent
+    while copy above is some(parent) {
+      @open_ids.add(parent)
+      above = @nodes[parent].parent
+    }
+  }
+}
+
 pub view OutlinePane() {
   live content = trees.from_records(@listed, node => item(node), node => node.parent)
   live tree = tree_view.tree(
@@ -109,6 +121,9 @@ view NodeRow(node: Node, is_folded: Bool) {
     <span class="label" class.wildcard={node.name.is_wildcard()} class.domain={node.parent is none}>
       {label_of(node)}
     </span>
+    if focus.trail.get(node.name.text()) is some(number) {
+      <span class="stop" title="Hop {number} of the lookup">"{number}"</span>
+    }
     if node.is_cut { <Tag tone="handoff">"delegated"</Tag> }
     for issue in node.issues { <Tag tone={issue.tone}>{issue.tag}</Tag> }
     if is_folded and node.problem_count > 0 and node.issues.is_empty() {

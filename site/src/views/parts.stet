@@ -1,5 +1,18 @@
 // Small pieces that several views draw.
+import ../dns/name { Name }
 import ../dns/record { Kind, Record }
+import ../state
+
+// A name, with the domain that it shares with its neighbors drawn faintly.
+pub view NameText(name: Name) {
+  <span class="name">
+    if state.domain_of(name) is some(domain) and domain != name {
+      {name.text_under(domain)}<wbr/><span class="shared">".{domain.text()}"</span>
+    } else {
+      {name.text()}
+    }
+  </span>
+}
 
 pub view KindTag(kind: Kind) { <span class="kind kind-{kind.name}">{kind.text()}</span> }
 

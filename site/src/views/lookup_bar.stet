@@ -1,0 +1,71 @@
+// The field for looking up any name, whether or not it exists.
+import icons { Icon }
+import widgets/combobox
+import ../dns/record { Kind }
+import ../dns/trace { Query }
+import ../focus
+import ../state
+
+const max_suggestions = 8
+
+// A DS record is answered by the parent's side of a delegation, which traces don't follow.
+const kinds: List<Kind> = Kind.all.filter(kind => kind != :ds)
+
+live known_names = Set.of(state.planned.records.map(record => record.name.text())).keys()
+
+pub view LookupBar(query: Query) {
+  var text = query.name.text()
+  var problem: Text? = none
+  live suggestions = suggest(@text)
+
+  task follow_focus {
+    restart on query
+
+    @text = query.name.text()
+    @problem = none
+  }
+
+  fn look_up(typed: Str, kind: Kind) {
+    name = focus.read_name(typed) catch e {
+      @problem = e.message
+      return
+    }
+
+    @text = name.text()
+    @problem = none
+    focus.show(Query { name, kind })
+  }
+
+  <form class="lookup" role="search" on.submit={look_up(@text, query.kind)}>
+    <combobox.Combobox
+      id="lookup"
+      aria-label="Name to look up"
+      class="mono"
+      spellcheck="false"
+      autocapitalize="off"
+      aria-invalid={@problem is not none}
+      text={@text}
+      options={@suggestions}
+      no_options=""
+      on.input={@text = value}
+      on.pick={look_up(value, query.kind)}
+    >
+      view row(name) { <span class="mono">{name}</span> }
+    </combobox.Combobox>
+    <select
+      aria-label="Type to look up"
+      value={query.kind.name}
+      on.change={look_up(@text, Kind.parse(value) else return)}
+    >
+      for kind in kinds { <option value={kind.name}>{kind.text()}</option> }
+    </select>
+    <button><Icon name={icons.route}/>"Trace"</button>
+  </form>
+  if @problem is some(message) { <p class="danger" role="alert">{message}</p> }
+}
+
+fn suggest(text: Str) -> List<Text> {
+  wanted = text.trim().lower_ascii()
+  matches = @known_names.filter(name => name.contains(wanted))
+  matches.sorted_by(name => (not name.starts_with(wanted), name.size)).first_items(max_suggestions)
+}
