@@ -43,6 +43,12 @@
   font-size: 1.05rem;
 }
 
+.tools {
+  display: flex;
+  gap: 0.25rem;
+  margin-inline-start: auto;
+}
+
 .top h1 svg { color: var(--primary-text) }
 
 /* An element with a tone gives its color to what's inside it. */

@@ -1,12 +1,22 @@
 // The workspace, which is saved in the browser, and all that follows from it.
 import storage
+import extra/undo { History }
 import ./dns/name { Name }
 import ./plan/steps
 import ./report/findings
 import ./report/review
 import ./sample
+import ./workspace { Workspace }
 
-live slot = storage.slot("workspace", sample.workspace())
+const max_undos = 100
+
+var history = History<Workspace>.new(max_steps: max_undos)
+
+// Undo would otherwise erase what was done in another tab.
+live slot = storage.slot("workspace", sample.workspace(), on.outside_change: @history.clear())
+
+pub live can_undo = @history.can_undo()
+pub live can_redo = @history.can_redo()
 
 pub live is_sample = @slot.value.is_sample
 pub live pasted = @slot.value.records
@@ -24,3 +34,30 @@ pub live report = review.review(@today, @findings_today, @planned, @saved)
 pub live domains = @planned.domains()
 
 pub fn domain_of(name: Name) -> Name? { @domains.first_where(domain => name.is_within(domain)) }
+
+// Every change goes through here, and is one step for Undo.
+fn change(make_change: pure fn(edit Workspace)) {
+  before = @slot.change(workspace => {
+    earlier = copy workspace
+    make_change(edit workspace)
+    earlier
+  })
+
+  if before != @slot.value { @history.record(before) }
+}
+
+pub fn undo() {
+  var workspace = copy @slot.value
+  if @history.undo(edit workspace) { @slot.set(workspace) }
+}
+
+pub fn redo() {
+  var workspace = copy @slot.value
+  if @history.redo(edit workspace) { @slot.set(workspace) }
+}
+
+pub fn drop_step(at: Int) {
+  change(workspace => if at < workspace.steps.size { _ = workspace.steps.remove(at) })
+}
+
+pub fn clear_plan() { change(workspace => workspace.steps.clear()) }

@@ -66,7 +66,9 @@ view HopView(hop: Hop) {
     if hop.hidden.first() is some(record) {
       <p class="note lost">
         <Icon name={icons.eye_off}/>
-        <span>"Hidden in the zone {record.zone.text()}, which isn't asked."</span>
+        <span>
+          "Hidden. The zone {record.zone.text()} has this, but doesn't answer for the name."
+        </span>
       </p>
     }
   </div>
