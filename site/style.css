@@ -113,3 +113,16 @@
   color: var(--sheet);
   font: 700 0.72rem/1 var(--font-sans);
 }
+
+/* A name that can be clicked to look it up. */
+.chip {
+  padding: 0.1rem 0.5rem;
+  border: 1px solid color-mix(in srgb, var(--tone) 35%, transparent);
+  border-radius: 6px;
+  background: var(--sheet);
+  color: var(--tone);
+  font: 0.8rem/1.6 var(--mono);
+  overflow-wrap: anywhere;
+}
+
+.chip:hover { background: color-mix(in srgb, var(--tone) 10%, var(--sheet)) }

@@ -3,6 +3,7 @@ import storage
 import extra/undo { History }
 import ./dns/name { Name }
 import ./plan/steps
+import ./plan/wording
 import ./report/findings
 import ./report/review
 import ./sample
@@ -34,6 +35,8 @@ pub live report = review.review(@today, @findings_today, @planned, @saved)
 pub live domains = @planned.domains()
 
 pub fn domain_of(name: Name) -> Name? { @domains.first_where(domain => name.is_within(domain)) }
+
+pub fn short(name: Name) -> Text { wording.short(name, @domains) }
 
 // Every change goes through here, and is one step for Undo.
 fn change(make_change: pure fn(edit Workspace)) {

@@ -5,6 +5,7 @@ import ../dns/record { Record }
 import ../dns/standing { standing }
 import ../dns/trace { Query, trace }
 import ../dns/zones { Zones }
+import ./branch
 import ./findings { Finding, Issue }
 
 // Who answers for a name: its domain's own zone, a child zone that we have, or someone else.
@@ -57,7 +58,7 @@ fn node(zones: Zones, name: Name, domains: [Name]) -> Node {
     name,
     parent: if domains.has(name) { none } else { name.parent().text() },
     region,
-    is_cut: records.any(record => record.kind == :ns and standing(zones, record) == :handoff),
+    is_cut: branch.is_cut(zones, name),
     shown: records.min_by(record => prominence(zones, record)),
     others: max(records.size - 1, 0),
     // A loop has one finding, but each name in it is marked.

@@ -1,5 +1,6 @@
 // The middle of the page: a lookup, and the name that it's about.
 import ../focus
+import ./branch_card { BranchCard }
 import ./lookup_bar { LookupBar }
 import ./trace_view { Traces }
 
@@ -9,5 +10,6 @@ pub view NamePane() {
   <section class="name-pane" id="lookup-pane" aria-label="Lookup">
     <LookupBar query={query}/>
     <Traces query={query}/>
+    <BranchCard name={query.name}/>
   </section>
 }
