@@ -126,3 +126,13 @@
 }
 
 .chip:hover { background: color-mix(in srgb, var(--tone) 10%, var(--sheet)) }
+
+/* A dialog hangs from the top, so that its fields stay still as the preview beneath them changes. */
+dialog.form-dialog {
+  width: min(33rem, 100vw - 1.5rem);
+  max-height: 88dvh;
+  margin-top: 7dvh;
+}
+
+.form-dialog h2 { overflow-wrap: anywhere }
+.row.actions { --gap: 0.4rem }

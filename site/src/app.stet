@@ -2,6 +2,7 @@ import icons { Icon }
 import widgets/shortcuts { Command }
 import widgets/toasts
 import widgets/tooltips
+import ./forms/dialogs { Dialogs }
 import ./state
 import ./views/workbench { Workbench }
 
@@ -31,6 +32,7 @@ view Page() {
       <Tools/>
     </header>
     <main><Workbench/></main>
+    <Dialogs/>
     <toasts.ToastList/>
     <tooltips.Tooltips/>
   </div>

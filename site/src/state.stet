@@ -2,10 +2,11 @@
 import storage
 import extra/undo { History }
 import ./dns/name { Name }
-import ./plan/steps
+import ./plan/refusal { Refusal }
+import ./plan/steps { Step }
 import ./plan/wording
 import ./report/findings
-import ./report/review
+import ./report/review { Review }
 import ./sample
 import ./workspace { Workspace }
 
@@ -31,6 +32,13 @@ pub live planned = @played.zones
 
 pub live findings_today = findings.findings(@today)
 pub live report = review.review(@today, @findings_today, @planned, @saved)
+
+live findings_planned = findings.findings(@planned)
+
+// What one more step would do, set against the plan so far.
+pub fn preview(step: Step) -> Review fails Refusal {
+  review.review(@planned, @findings_planned, step.apply(@planned), @saved)
+}
 
 pub live domains = @planned.domains()
 
@@ -58,6 +66,8 @@ pub fn redo() {
   var workspace = copy @slot.value
   if @history.redo(edit workspace) { @slot.set(workspace) }
 }
+
+pub fn add_step(step: Step) { change(workspace => workspace.steps.push(step)) }
 
 pub fn drop_step(at: Int) {
   change(workspace => if at < workspace.steps.size { _ = workspace.steps.remove(at) })

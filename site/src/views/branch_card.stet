@@ -6,6 +6,7 @@ import ../dns/standing { standing }
 import ../focus
 import ../report/branch { Branch }
 import ../state
+import ./branch_actions { BranchActions }
 import ./parts { KindTag, NameText, Tag }
 
 // A longer list of related names ends with how many more there are.
@@ -20,6 +21,7 @@ pub view BranchCard(name: Name) {
       <h2><NameText name={name}/></h2>
       <p class="muted">{summary(@about)}</p>
     </header>
+    <BranchActions name={name} about={@about}/>
     <ul class="records">
       for record in @about.records { <RecordRow record={record}/> }
     </ul>

@@ -19,12 +19,16 @@
 }
 
 /* A faint line for each level that the row is beneath. */
-.name-row {
-  background-image: repeating-linear-gradient(90deg, var(--border) 0 1px, transparent 1px 16px);
-  background-position: 13.5px 0;
-  background-repeat: no-repeat;
-  background-size: calc(var(--level) * 16px) 100%;
+.node::before {
+  content: "";
+  position: absolute;
+  inset: 0 auto 0 13px;
+  width: calc(var(--level) * 16px - 8px);
+  background: repeating-linear-gradient(90deg, var(--border) 0 1px, transparent 1px 16px);
+  pointer-events: none;
 }
+
+.names :global([role="treeitem"]) { position: relative }
 
 .node {
   display: flex;

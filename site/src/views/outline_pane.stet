@@ -1,8 +1,12 @@
 // The folding tree of names.
 import icons { Icon }
 import extra/tree_view
+import extra/tree_view/movable
 import extra/viewers/trees
+import widgets/toasts
 import ../focus
+import ../forms/current
+import ../plan/refusal { Refusal }
 import ../report/outline { Node }
 import ../state
 import ./parts { KindTag, Tag }
@@ -90,16 +94,35 @@ pub view OutlinePane() {
     if @listed.is_empty() {
       <p class="empty">"No name or record matches “{@search.trim()}”."</p>
     }
-    <tree_view.Rows tree={@tree} label="Names" class="names">
-      view row(it) {
-        <tree_view.TreeRow tree={@tree} row={it} class="name-row" style.--level={it.depth}>
-          if @nodes.get(it.id) is some(node) {
-            <NodeRow node={node} is_folded={it.is_open == false}/>
-          }
-        </tree_view.TreeRow>
+    <movable.Movable
+      tree={@tree}
+      label="Names"
+      class="names"
+      into_leaves
+      on.move={propose_move(value)}
+    >
+      view text(row) {
+        if @nodes.get(row.id) is some(node) {
+          <NodeRow node={node} depth={row.depth} is_folded={row.is_open == false}/>
+        }
       }
-    </tree_view.Rows>
+    </movable.Movable>
   </section>
+}
+
+// A drop only opens the form, so that a slip of the mouse changes nothing.
+fn propose_move(move: movable.Move) {
+  node = @nodes[move.id]
+  if node.parent is none {
+    return toasts.show(Refusal.top_of_domain(node.name).message())
+  }
+
+  parent = move.parent else return toasts.show("A name has to stay beneath one of your domains.")
+  if parent == node.parent {
+    return toasts.show("Names are kept in order. Drop one on another to move it beneath that.")
+  }
+
+  current.open(:move(node.name, @nodes[parent].name.child(node.name.label())))
 }
 
 fn domain_ids() -> List<Text> {
@@ -112,10 +135,11 @@ fn label_of(node: Node) -> Text {
 
 fn item(node: Node) -> trees.Item { trees.Item { id: node.name.text(), label: label_of(node) } }
 
-view NodeRow(node: Node, is_folded: Bool) {
+view NodeRow(node: Node, depth: Int, is_folded: Bool) {
   <span
     class="node region-{node.region.name}"
     class.silenced={node.issues.has(:hidden) and node.region == :foreign and not node.is_cut}
+    style.--level={depth}
     data-name={node.name.text()}
   >
     <span class="label" class.wildcard={node.name.is_wildcard()} class.domain={node.parent is none}>

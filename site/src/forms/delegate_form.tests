@@ -1,0 +1,50 @@
+import test_tabs { css }
+import ../views/gestures { figures, listed, look_up, open_unplanned, steps }
+
+with test_tabs
+
+test "a branch that's handed over keeps its answers, and one that's left behind is hidden" {
+  tab = open_unplanned()
+  look_up(tab, "corp")
+  tab.click("Delegate")
+  expect tab.is_disabled("Add to the plan")
+  tab.type("Name servers", "ns1.it.example, ns2.it.example")
+  expect tab.is_visible("Every name that answers now keeps its answer.")
+
+  // Its five names change, and so do the aliases git and vpn.
+  tab.click("Leave them behind, since those servers have their own")
+  tab.click("Add to the plan")
+  expect figures(tab) == ["5", "0", "7"]
+  expect tab.texts(css(".records .value")) == ["ns1.it.example.", "ns2.it.example."]
+}
+
+test "taking a branch back warns of the stale record that it uncovers" {
+  tab = open_unplanned()
+  look_up(tab, "labs")
+  tab.click("Take back")
+  expect steps(tab) == ["Take back labs"]
+  expect listed(tab, "effects", "Hidden records that come back") == ["demo.labs"]
+}
+
+test "changing a delegation's servers starts from those it has, and hands nothing over" {
+  tab = open_unplanned()
+  look_up(tab, "labs")
+  tab.click("Change servers")
+  expect tab.value("Name servers") == "ns1.university.example ns2.university.example"
+  tab.type("Name servers", "ns.labs")
+  tab.press("enter")
+  expect listed(tab, "effects", "Name servers that can't be found") == ["labs"]
+  expect tab.texts(css("[aria-label='Its delegation hides'] .chip")) == ["demo.labs"]
+}
+
+test "a step is skipped once the step that it builds on is dropped" {
+  tab = open_unplanned()
+  look_up(tab, "new")
+  tab.click("Delegate")
+  tab.type("Name servers", "ns.example.net")
+  tab.press("enter")
+  tab.click("Take back")
+  tab.click("Drop step 1")
+  expect tab.is_visible("Skipped. new.larkspur.example isn't delegated.")
+  expect figures(tab) == ["0", "0", "0"]
+}
