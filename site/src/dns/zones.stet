@@ -94,3 +94,10 @@ pub fn Zones.domains(self) -> List<Name> {
   origins = @origins()
   origins.filter(origin => not origins.any(other => origin.is_beneath(other)))
 }
+
+// Every name that exists in any zone, including those that only have children.
+pub fn Zones.names(self) -> Set<Name> {
+  var all = Set<Name>()
+  for origin, names in @existing { all.add_all(names.filter(name => name.is_within(origin))) }
+  all
+}

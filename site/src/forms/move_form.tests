@@ -13,11 +13,11 @@ test "a move is previewed as it's typed, and the report then says the same" {
   tab.type("New name", "live")
   expect tab.texts(css(".preview dd")) == ["0", "0", "7"]
 
-  // Left alone, api, app and db all lose their targets, and the first two their answers.
+  // Left alone, api, app and db all lose their targets, and the first two both kinds of address.
   tab.click("Update the 3 records that point into this branch")
-  expect tab.texts(css(".preview dd")) == ["0", "3", "9"]
+  expect tab.texts(css(".preview dd")) == ["0", "3", "11"]
   tab.click("Add to the plan")
-  expect steps(tab) == ["Move prod to live"] and figures(tab) == ["0", "3", "9"]
+  expect steps(tab) == ["Move prod to live"] and figures(tab) == ["0", "3", "11"]
   expect tab.value("Name to look up") == "live.larkspur.example"
 }
 

@@ -96,27 +96,28 @@ pub fn usual_kind(zones: Zones, name: Name) -> Kind {
   kinds.min_by(kind => Int(kind)) else :a
 }
 
-// Tries every name that exists in either version, and returns those that had something to lose and
-// get another answer. That catches what nobody thought to save.
+// Asks each name that exists in either version for everything that it used to answer with, and
+// returns the answers that are different now. That catches what nobody thought to save.
 pub fn all_changes(before: Zones, after: Zones) -> List<Comparison> {
-  var queries = Set<Query>()
-  add_queries(edit queries, before)
-  add_queries(edit queries, after)
-  queries
-    .map(query => compare(before, after, query))
-    .filter(it => it.verdict.is_change and not it.before.is_failure())
-    .sorted_by(it => (Int(it.verdict), it.query.name.labels[..]))
+  var changes = List<Comparison>()
+  for name in before.names().union(after.names()) {
+    for kind in kinds_answered(before, name) {
+      found = compare(before, after, Query { name: copy name, kind })
+      if found.verdict.is_change { changes.push(found) }
+    }
+  }
+
+  changes.sorted_by(it => (Int(it.verdict), it.query.name.labels[..]))
 }
 
-fn add_queries(edit queries: Set<Query>, zones: Zones) {
-  for record in zones.records {
-    if record.kind is :soa | :ds { continue }
-    kind = if record.kind == :cname { usual_kind(zones, record.name) } else { record.kind }
-    queries.put(Query { name: record.name, kind })
-
-    // Any of these may have had its address from a wildcard.
-    for depth in record.zone.depth() + 1..=record.name.depth() {
-      queries.put(Query { name: record.name.ancestor(depth), kind: :a })
+fn kinds_answered(zones: Zones, name: Name) -> List<Kind> {
+  path = trace(zones, Query { name, kind: :a })
+  match path.outcome {
+    :circle(_) | :no_name => []
+    :outside | :delegated(_, _) => [:a]
+    :answered(_) | :no_data => {
+      kinds = Set.of(path.last_hop().records.map(record => record.kind))
+      kinds.keys().filter(kind => kind is not :soa | :ds)
     }
   }
 }

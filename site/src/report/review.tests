@@ -64,6 +64,12 @@ test "a new record beneath a name takes that name away from the wildcard" {
   expect verdicts(found.unsaved) == ["pr7.acme A broken", "_check.pr7.acme A broken"]
 }
 
+test "a name is checked for every kind that it got from a wildcard or an alias" {
+  content = Content { zone: named("acme"), name: named("a.acme"), kind: :a, value: Value {} }
+  found = review_of("* MX 1 mail.other.\nb CNAME a", :add(content, 60))
+  expect verdicts(found.unsaved) == ["a.acme MX broken", "b.acme MX broken"]
+}
+
 test "the order of a name's addresses isn't a change" {
   (one, other) =
     (zones_of("a A 192.0.2.1\na A 192.0.2.2"), zones_of("a A 192.0.2.2\na A 192.0.2.1"))
