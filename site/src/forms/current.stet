@@ -1,7 +1,12 @@
 // Which dialog is open.
 import ../dns/name { Name }
+import ../dns/record { Record }
 
-pub type Form = move(from: Name, to: Name) | delegate(Name)
+pub type Form =
+  | move(from: Name, to: Name)
+  | delegate(Name)
+  | add_record(Name)
+  | change_record(Record)
 
 pub var form: Form? = none
 

@@ -2,6 +2,7 @@
 import ./current
 import ./delegate_form { DelegateForm }
 import ./move_form { MoveForm }
+import ./record_form { RecordForm }
 
 pub view Dialogs() {
   form = current.form else return
@@ -9,5 +10,7 @@ pub view Dialogs() {
   match form {
     :move(from, to) => <MoveForm from={from} to={to}/>
     :delegate(cut) => <DelegateForm cut={cut}/>
+    :add_record(name) => <RecordForm key={name.text()} name={name} original={none}/>
+    :change_record(record) => <RecordForm key={record.id} name={record.name} original={record}/>
   }
 }

@@ -57,3 +57,10 @@ fn siblings(zones: Zones, wildcard: Name) -> List<Name> {
   names = Set.of(beneath.map(record => record.name.ancestor(wildcard.depth())))
   names.keys().filter(name => name != wildcard).sorted()
 }
+
+// Where the records that were at a name have gone, if they were moved and nothing took their place.
+pub fn moved_to(before: Zones, after: Zones, name: Name) -> Name? {
+  if not after.records_named(name).is_empty() { return none }
+  ids = before.records_named(name).map(record => record.id)
+  (try after.records.first_where(record => ids.has(record.id))).name
+}

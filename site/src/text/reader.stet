@@ -113,7 +113,7 @@ fn Reader.read_directive(edit self, parts: [Text]) fails Unreadable {
   match (parts[0].upper_ascii()[..], parts[1..]) {
     ("$ORIGIN", ["."]) => @set_origin(name.root)
     ("$ORIGIN", [word]) => @set_origin(origin_named(word, @context))
-    ("$TTL", [word]) => @default_ttl = ttl_of(word)
+    ("$TTL", [word]) => @default_ttl = values.read_ttl(word)
     else => fail Unreadable { message: "Only $ORIGIN and $TTL can be read, with one value each." }
   }
 }
@@ -131,11 +131,6 @@ fn Reader.set_origin(edit self, origin: Name) {
   if not is_in_zone and origin != name.root { @zone = origin }
   @context.origin = origin
   @has_origin_line = true
-}
-
-fn ttl_of(word: Str) -> Ttl fails Unreadable {
-  values.parse_ttl(word)
-    else fail Unreadable { message: "“{word}” isn't a TTL, such as 300 or 1h." }
 }
 
 fn Reader.read_record(edit self, owner: Name, parts: [Text]) fails Unreadable {
@@ -157,7 +152,7 @@ fn Reader.read_ttl(edit self, prefix: [Text]) -> Ttl fails Unreadable {
   match prefix.filter(word => word.upper_ascii() != "IN") {
     [] => @default_ttl else @last_ttl
     [word] => {
-      @last_ttl = ttl_of(word)
+      @last_ttl = values.read_ttl(word)
       @last_ttl
     }
     else => fail Unreadable { message: row_shape }

@@ -62,6 +62,10 @@ pub fn parse_ttl(word: Str) -> Ttl? {
   if word.is_empty() { none } else { Ttl.of(total + (number else 0)) }
 }
 
+pub fn read_ttl(word: Str) -> Ttl fails Unreadable {
+  parse_ttl(word) else fail Unreadable { message: "“{word}” isn't a TTL, such as 300 or 1h." }
+}
+
 table seconds_in(unit: u8) -> Int? {
   's'  => 1
   'm'  => 60

@@ -2,6 +2,7 @@
 import icons { Icon }
 import widgets/toasts
 import ../dns/name { Name }
+import ../dns/record { Record }
 import ../forms/current
 import ../plan/steps { Step }
 import ../plan/wording
@@ -28,6 +29,9 @@ pub view BranchActions(name: Name, about: Branch) {
         <Icon name={icons.corner_up_left}/>"Take back"
       </button>
     }
+    <button class="small" on.click={current.open(:add_record(name))}>
+      <Icon name={icons.plus}/>"Add a record"
+    </button>
     if is_branch {
       <button class="small ghost" on.click={add_now(:delete_branch(name))}>
         <Icon name={icons.trash_2}/>"Delete branch"
@@ -36,8 +40,45 @@ pub view BranchActions(name: Name, about: Branch) {
   </div>
 }
 
+pub view RecordActions(record: Record) {
+  what = "{record.kind.text()} {record.value.text()}"
+
+  <div class="row actions">
+    if record.value.target is some(target)
+        and branch.moved_to(state.today, state.planned, target) is some(moved) {
+      <button class="small primary" on.click={add_now(repoint(record, moved))}>
+        "Point it at {state.short(moved)}"
+      </button>
+    }
+    <button
+      class="small ghost icon"
+      aria-label="Change {what}"
+      data-tip="Change"
+      on.click={current.open(:change_record(record))}
+    >
+      <Icon name={icons.pencil}/>
+    </button>
+    if record.kind != :soa {
+      <button
+        class="small ghost icon"
+        aria-label="Delete {what}"
+        data-tip="Delete"
+        on.click={add_now(:delete(record.content()))}
+      >
+        <Icon name={icons.trash_2}/>
+      </button>
+    }
+  </div>
+}
+
+fn repoint(record: Record, target: Name) -> Step {
+  var content = record.content()
+  content.value.target = target
+  :change(record.content(), content, record.ttl)
+}
+
 // For a step that needs no form. It only goes into the plan, so there's no need to ask first.
-pub fn add_now(step: Step) {
+fn add_now(step: Step) {
   _ = step.apply(state.planned) catch refusal {
     return toasts.show(refusal.message(), kind: :warning)
   }

@@ -21,8 +21,9 @@ h2 :global(.name) { font-size: 1.05rem }
 
 .records li {
   display: flex;
+  flex-wrap: wrap;
   align-items: center;
-  gap: 0.5rem;
+  gap: 0.25rem 0.5rem;
   margin: 0;
   padding: 0.4rem 0;
   border-top: 1px solid var(--border);
@@ -30,7 +31,7 @@ h2 :global(.name) { font-size: 1.05rem }
 
 .content {
   display: grid;
-  flex: 1;
+  flex: 1 1 9rem;
   min-width: 0;
   overflow-wrap: anywhere;
 }

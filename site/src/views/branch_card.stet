@@ -6,7 +6,7 @@ import ../dns/standing { standing }
 import ../focus
 import ../report/branch { Branch }
 import ../state
-import ./branch_actions { BranchActions }
+import ./branch_actions { BranchActions, RecordActions }
 import ./parts { KindTag, NameText, Tag }
 
 // A longer list of related names ends with how many more there are.
@@ -69,6 +69,7 @@ view RecordRow(record: Record) {
     if record.value.target is some(target) and authority(state.planned, target) is not :held(_) {
       <Tag tone="quiet">"unchecked"</Tag>
     }
+    <RecordActions record={record}/>
   </li>
 }
 

@@ -1,0 +1,68 @@
+import test_tabs { css, open_tab }
+import ../views/gestures { figures, listed, look_up, open_unplanned, steps }
+
+with test_tabs
+
+test "a new record beneath a name takes that name from the wildcard" {
+  tab = open_unplanned()
+  look_up(tab, "pr-17.preview")
+  tab.click("Add a record")
+  tab.type("Name", "_check.pr-17.preview")
+  tab.type("Type", "TXT")
+  tab.type("Value", "a; b")
+  tab.press("enter")
+  expect steps(tab) == ["Add _check.pr-17.preview TXT"]
+  expect tab.texts(css(".records .value")) == [`"a; b"`]
+  expect listed(tab, "effects", "Empty names that block a wildcard") == ["pr-17.preview"]
+  expect listed(tab, "effects", "Saved names that change") == ["pr-17.preview"]
+}
+
+test "a half-filled record can't be added" {
+  tab = open_unplanned()
+  tab.click("Add a record")
+  expect tab.is_disabled("Add to the plan")
+  tab.type("Value", "203.0.113")
+  expect tab.is_visible("A needs a value such as 192.0.2.10") and tab.is_disabled("Add to the plan")
+  tab.type("Value", "203.0.113.9")
+  tab.type("TTL", "soon")
+  expect tab.is_visible("“soon” isn't a TTL, such as 300 or 1h.")
+  tab.click("Cancel")
+  expect steps(tab).is_empty()
+}
+
+test "changing one alias ends a loop" {
+  tab = open_unplanned()
+  look_up(tab, "support")
+  tab.click("Change CNAME docs.larkspur.example.")
+  expect tab.is_visible("Nothing is changed yet.")
+  tab.type("Value", "wiki.corp")
+  tab.press("enter")
+  expect tab.texts(css(".ending strong")) == ["Alias loop", "Answered"]
+  expect tab.texts(css(".fixed .title")) == ["Alias loops"]
+}
+
+test "a hidden record can be put in the child zone, or deleted" {
+  tab = open_unplanned()
+  look_up(tab, "api.eu")
+  tab.click("Change A 192.0.2.140")
+  expect tab.value("Zone") == "larkspur.example"
+  tab.type("Zone", "eu.larkspur.example")
+  expect tab.texts(css(".preview .tag")) == ["conflict", "back"]
+  tab.click("Cancel")
+  tab.click("Delete A 192.0.2.140")
+  expect figures(tab) == ["0", "0", "0"] and tab.texts(css(".fixed .title")) == ["Hidden records"]
+}
+
+test "an alias that a move left behind is mended in one click" {
+  tab = open_tab("/")
+  tab.click("Point it at vpn.internal")
+  expect tab.texts(css(".ending p")) == ["203.0.113.40", "203.0.113.40"]
+  expect figures(tab) == ["3", "2", "10"]
+}
+
+test "deleting a branch leaves its aliases dangling" {
+  tab = open_unplanned()
+  look_up(tab, "shop")
+  tab.click("Delete branch")
+  expect listed(tab, "effects", "Dangling aliases") == ["pay"] and figures(tab) == ["0", "1", "4"]
+}
