@@ -134,5 +134,7 @@ dialog.form-dialog {
   margin-top: 7dvh;
 }
 
+dialog.form-dialog.broad { width: min(50rem, 100vw - 1.5rem) }
+.form-dialog > form { max-width: none }
 .form-dialog h2 { overflow-wrap: anywhere }
 .row.actions { --gap: 0.4rem }

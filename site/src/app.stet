@@ -2,6 +2,7 @@ import icons { Icon }
 import widgets/shortcuts { Command }
 import widgets/toasts
 import widgets/tooltips
+import ./forms/current
 import ./forms/dialogs { Dialogs }
 import ./state
 import ./views/workbench { Workbench }
@@ -57,6 +58,9 @@ view Tools() {
       on.click={state.redo()}
     >
       <Icon name={icons.redo_2}/>
+    </button>
+    <button class="primary" on.click={current.open(:paste)}>
+      <Icon name={icons.clipboard_paste}/>"Paste records"
     </button>
   </div>
 }

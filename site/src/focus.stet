@@ -20,6 +20,8 @@ fn first_query() -> Query? {
 
 pub fn show(wanted: Query) { @chosen = wanted }
 
+pub fn start_over() { @chosen = none }
+
 pub fn show_name(name: Name) {
   show(Query { name, kind: answers.usual_kind(state.planned, name) })
 }

@@ -2,13 +2,14 @@
 import storage
 import extra/undo { History }
 import ./dns/name { Name }
+import ./dns/record { Record }
 import ./plan/refusal { Refusal }
 import ./plan/steps { Step }
 import ./plan/wording
 import ./report/findings
 import ./report/review { Review }
 import ./sample
-import ./workspace { Workspace }
+import ./workspace { PasteMode, Workspace }
 
 const max_undos = 100
 
@@ -74,3 +75,7 @@ pub fn drop_step(at: Int) {
 }
 
 pub fn clear_plan() { change(workspace => workspace.steps.clear()) }
+
+pub fn paste(records: [Record], mode: PasteMode) {
+  change(workspace => workspace.paste(records, mode))
+}

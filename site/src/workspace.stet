@@ -12,3 +12,28 @@ pub data Workspace {
 }
 
 pub Workspace is Json
+
+pub table PasteMode | label: Str {
+  add               | "Add them to the records that are here"
+  refresh           | "Replace their zones, and keep the plan"
+  start_over        | "Start over with only these"
+}
+
+pub fn Workspace.paste(edit self, pasted: [Record], mode: PasteMode) {
+  // Only starting over touches the plan or the saved names.
+  claim mode == :start_over or (@steps == old @steps and @saved == old @saved)
+
+  if mode == :start_over { self = Workspace {} }
+  zones = Set.of(pasted.map(record => record.zone))
+  with_soa = Set.of(pasted.filter(record => record.kind == :soa).map(record => record.zone))
+  contents = Set.of(pasted.map(record => record.content()))
+  @records.retain(record => {
+    is_superseded =
+      contents.has(record.content()) or (record.kind == :soa and with_soa.has(record.zone))
+    not is_superseded and not (mode == :refresh and zones.has(record.zone))
+  })
+
+  @records.extend(pasted)
+  for id in 0..@records.size { @records[id].id = id }
+  @is_sample = false
+}

@@ -3,6 +3,7 @@ import ../dns/name { Name }
 import ../dns/record { Record }
 
 pub type Form =
+  | paste
   | move(from: Name, to: Name)
   | delegate(Name)
   | add_record(Name)

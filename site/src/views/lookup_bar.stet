@@ -16,6 +16,7 @@ live known_names = Set.of(state.planned.records.map(record => record.name.text()
 pub view LookupBar(query: Query) {
   var text = query.name.text()
   var problem: Text? = none
+  var picked_kind: Kind? = none
   live suggestions = suggest(@text)
 
   task follow_focus {
@@ -25,7 +26,7 @@ pub view LookupBar(query: Query) {
     @problem = none
   }
 
-  fn look_up(typed: Str, kind: Kind) {
+  fn look_up(typed: Str) {
     name = focus.read_name(typed) catch e {
       @problem = e.message
       return
@@ -33,10 +34,19 @@ pub view LookupBar(query: Query) {
 
     @text = name.text()
     @problem = none
-    focus.show(Query { name, kind })
+
+    // A type that a person picked carries over to the next name, but one that the page chose
+    // doesn't.
+    keeps_kind = name == query.name or @picked_kind == query.kind
+    if keeps_kind { focus.show(Query { name, kind: query.kind }) } else { focus.show_name(name) }
   }
 
-  <form class="lookup" role="search" on.submit={look_up(@text, query.kind)}>
+  fn pick_kind(kind: Kind) {
+    @picked_kind = kind
+    focus.show(Query { name: focus.read_name(@text) catch _ { query.name }, kind })
+  }
+
+  <form class="lookup" role="search" on.submit={look_up(@text)}>
     <combobox.Combobox
       id="lookup"
       aria-label="Name to look up"
@@ -48,14 +58,14 @@ pub view LookupBar(query: Query) {
       options={@suggestions}
       no_options=""
       on.input={@text = value}
-      on.pick={look_up(value, query.kind)}
+      on.pick={look_up(value)}
     >
       view row(name) { <span class="mono">{name}</span> }
     </combobox.Combobox>
     <select
       aria-label="Type to look up"
       value={query.kind.name}
-      on.change={look_up(@text, Kind.parse(value) else return)}
+      on.change={pick_kind(Kind.parse(value) else return)}
     >
       for kind in kinds { <option value={kind.name}>{kind.text()}</option> }
     </select>

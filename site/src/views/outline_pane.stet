@@ -42,6 +42,12 @@ fn set_open(ids: [Text]) {
   }
 }
 
+task unfold_domains {
+  restart on state.domains
+
+  for domain in state.domains { @open_ids.add(domain.text()) }
+}
+
 task unfold_trail {
   restart on focus.trail
 

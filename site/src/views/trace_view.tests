@@ -55,3 +55,14 @@ test "the type can be changed, and a bad name leaves the trace as it was" {
   expect tab.is_visible("A name can't begin with a dot, or have two together.")
   expect tab.texts(css(".ending p")) == ["2001:db8:20::1"]
 }
+
+test "a type that was picked carries over to the next name, and one that wasn't doesn't" {
+  tab = open_tab("/")
+  look_up(tab, "_dmarc")
+  expect tab.value("Type to look up") == "txt"
+  look_up(tab, "www")
+  expect tab.texts(css(".ending p")) == ["203.0.113.10"]
+  tab.type("Type to look up", "MX")
+  look_up(tab, "api")
+  expect tab.texts(css(".ending strong")) == ["No MX record"]
+}

@@ -1,0 +1,131 @@
+// Takes pasted records, and shows how they were read before anything is kept.
+import uploads
+import extra/code_view { CodeField, Mark }
+import widgets/dialog
+import ../dns/name { Name }
+import ../focus
+import ../state
+import ../text/reader { Reading }
+import ../text/values { Style }
+import ../workspace { PasteMode }
+import ./current
+import ./paste_preview { PastePreview }
+
+const placeholder = """
+  www      300  CNAME  lb.prod.example.com
+  lb.prod       A      203.0.113.20
+  eu            NS     ns1.example.net
+  """
+
+pub view PasteForm() {
+  var text = ""
+  var domain_text = ""
+  var chosen_style: Style? = none
+  var mode = if state.is_sample { PasteMode.start_over } else { PasteMode.add }
+  var file_problem: Text? = none
+
+  // Agreeing to leave some lines out doesn't cover those that go wrong later.
+  var excused: List<reader.Problem> = []
+
+  live domain: Name? = name.parse(@domain_text) catch _ { none }
+  live is_bad_domain = @domain is none and not @domain_text.is_blank()
+  live style = @chosen_style else reader.guess_style(@text)
+  live reading = reader.read_zones(@text, @domain, @style)
+  live is_ready = not @reading.records.is_empty()
+    and not @is_bad_domain
+    and (@reading.problems.is_empty() or @reading.problems == @excused)
+
+  action open_file(file: File) {
+    queue if running
+
+    if await Files.read_text(file) is some(contents) {
+      @text = if @text.is_blank() { contents } else { "{@text}\n{contents}" }
+      @file_problem = none
+    } else {
+      @file_problem = "That file isn't text."
+    }
+  }
+
+  fn keep() {
+    if not @is_ready { return }
+    state.paste(@reading.records, @mode)
+    focus.start_over()
+    current.close()
+  }
+
+  <dialog.AlertDialog
+    class="form-dialog broad"
+    aria-label="Paste records"
+    on.close={current.close()}
+  >
+    <form on.submit={keep()}>
+      <h2>"Paste records"</h2>
+      <p class="muted">
+        "Use zone files, or rows from your provider's dashboard: a name, an optional TTL, a type and a value. Nothing leaves this browser."
+      </p>
+      <uploads.DropZone class="source" on.files={for file in value { open_file(file) }}>
+        <CodeField
+          aria-label="Records to paste"
+          autofocus
+          placeholder={placeholder}
+          value={edit @text}
+          marks={marks(@text, @reading)}
+        />
+      </uploads.DropZone>
+      <div class="settings">
+        <label>
+          "Domain"
+          <input
+            class="mono"
+            spellcheck="false"
+            autocapitalize="off"
+            placeholder="example.com, unless the text says"
+            aria-invalid={@is_bad_domain}
+            value={edit @domain_text}
+          />
+        </label>
+        <label>
+          "A name with no final dot"
+          <select value={@style} on.change={@chosen_style = value}>
+            <option value="zone_file">"Is relative, as in a zone file"</option>
+            <option value="list">"May be whole, as in a dashboard"</option>
+          </select>
+        </label>
+        <uploads.FileButton on.files={for file in value { open_file(file) }}>
+          "Open files"
+        </uploads.FileButton>
+      </div>
+      if @is_bad_domain {
+        <p class="danger" role="alert">"The domain should be a name such as example.com."</p>
+      }
+      if @file_problem is some(message) { <p class="danger" role="alert">{message}</p> }
+      if not @text.is_blank() { <PastePreview reading={@reading}/> }
+      if not @reading.problems.is_empty() and not @reading.records.is_empty() {
+        <label>
+          <input
+            type="checkbox"
+            checked={@reading.problems == @excused}
+            on.change={@excused = if checked { @reading.problems } else { [] }}
+          />
+          "Leave those lines out. They won't be in the zone files."
+        </label>
+      }
+      <footer>
+        if not state.is_sample {
+          <select class="mode" aria-label="What to do with them" value={edit @mode}>
+            for choice in PasteMode.all { <option value={choice.name}>{choice.label}</option> }
+          </select>
+        }
+        <button type="button" on.click={current.close()}>"Cancel"</button>
+        <button class="primary" disabled={not @is_ready}>"Use these records"</button>
+      </footer>
+    </form>
+  </dialog.AlertDialog>
+}
+
+fn marks(text: Str, reading: Reading) -> List<Mark> {
+  lines = text.lines()
+  reading.problems.filter_map(problem => {
+    Mark { line: problem.line, start: 0, end: (try lines.get(problem.line - 1)).size }
+  })
+}

@@ -1,0 +1,66 @@
+import test_tabs { BrowserTab, css, open_tab }
+import ../views/gestures { figures, look_up, steps }
+
+with test_tabs
+
+fn start_paste(tab: BrowserTab, text: Str) {
+  tab.click("Paste records")
+  tab.paste("Records to paste", text)
+}
+
+fn outline(tab: BrowserTab) -> List<Text> { tab.texts(css(".node .label")) }
+
+test "a dashboard's rows replace the sample, once they have a domain" {
+  tab = open_tab("/")
+  start_paste(tab, "www 300 CNAME web.acme.test\nweb A 192.0.2.1\nweb A 192.0.2.1")
+  expect tab.is_visible("Line 1: Give the domain that “www” belongs to.")
+  expect tab.is_disabled("Use these records")
+  tab.type("Domain", "acme.test")
+  expect tab.is_visible("2 records in acme.test, leaving out 1 duplicate.")
+  expect tab.texts(css(".paste-preview td:nth-child(4)")) == ["web.acme.test.", "192.0.2.1"]
+  tab.click("Use these records")
+  expect outline(tab) == ["acme.test", "web", "www"] and steps(tab).is_empty()
+
+  tab.click("Undo")
+  expect outline(tab)[0] == "larkspur.example" and steps(tab).size == 2
+}
+
+test "a bad line is never dropped without being agreed to" {
+  tab = open_tab("/")
+  start_paste(tab, "$ORIGIN acme.test.\nwww A 192.0.2.1\nold ALIAS x\n")
+  expect tab.is_visible("1 record in acme.test. 1 line can't be read.")
+  expect tab.is_disabled("Use these records")
+  tab.click("Leave those lines out. They won't be in the zone files.")
+  expect tab.is_enabled("Use these records")
+  tab.paste("Records to paste", "worse A 1")
+  expect tab.is_disabled("Use these records")
+}
+
+test "a fresh paste is tried against the plan that's there" {
+  tab = open_tab("/")
+  start_paste(tab, "$ORIGIN acme.test.\na.dev A 192.0.2.1\nold A 192.0.2.2")
+  tab.click("Use these records")
+  look_up(tab, "dev")
+  tab.click("Delete branch")
+  expect figures(tab) == ["0", "0", "1"]
+
+  start_paste(tab, "$ORIGIN acme.test.\na.dev A 192.0.2.1\nnew CNAME a.dev")
+  tab.type("What to do with them", "Replace their zones, and keep the plan")
+  tab.click("Use these records")
+  expect outline(tab) == ["acme.test", "new"] and figures(tab) == ["0", "1", "2"]
+}
+
+test "a child zone's file is opened, and answers for the branch that was unchecked" {
+  tab = open_tab("/")
+  start_paste(tab, "$ORIGIN acme.test.\neu NS ns.other.")
+  tab.click("Use these records")
+  look_up(tab, "www.eu")
+  expect tab.texts(css(".ending strong")) == ["Unchecked"]
+
+  tab.add_file("eu.zone", "text/plain", "$ORIGIN eu.acme.test.\nwww A 192.0.2.7".bytes)
+  tab.click("Paste records")
+  tab.drop_files(css(".drop-zone"), ["eu.zone"])
+  tab.click("Use these records")
+  look_up(tab, "www.eu")
+  expect tab.texts(css(".ending p")) == ["192.0.2.7"]
+}

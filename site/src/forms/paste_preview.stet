@@ -1,0 +1,65 @@
+// How a paste was read: the records in full, and the lines that couldn't be used.
+import fields { Fields }
+import extra/data_table
+import ../text/reader { Reading }
+
+const max_problems = 5
+
+data Row { id: Int, name: Text, kind: Text, ttl: Int, value: Text }
+Row is Fields
+
+pub view PastePreview(reading: Reading) {
+  live rows = reading.records.map(it => {
+    Row {
+      id: it.id,
+      name: it.name.text(),
+      kind: it.kind.text(),
+      ttl: it.ttl,
+      value: it.value.text(),
+    }
+  })
+
+  live columns = [
+    data_table.column("name", "Name", cell_class: "mono"),
+    data_table.column("kind", "Type", width: 80),
+    data_table.column("ttl", "TTL", width: 80),
+    data_table.column("value", "Value", cell_class: "mono"),
+  ]
+
+  live table = data_table.table(@rows, row => "{row.id}", @columns, is_paged: false)
+
+  <div class="paste-preview">
+    <p role="status"><strong>{summary(reading)}</strong></p>
+    <ul class="danger">
+      for problem in reading.problems.first_items(max_problems) {
+        <li>"Line {problem.line}: {problem.message}"</li>
+      }
+      if reading.problems.size > max_problems {
+        <li>"And {reading.problems.size - max_problems} more."</li>
+      }
+    </ul>
+    if not @rows.is_empty() {
+      <data_table.Table
+        table={@table}
+        label="Records as they were read"
+        cards={false}
+        style.max-height="11rem"
+      />
+    }
+  </div>
+}
+
+fn summary(reading: Reading) -> Text {
+  zones = Set.of(reading.records.map(record => record.zone.text())).keys()
+  var text = reading.records.size.with_noun("record", "records")
+  if not zones.is_empty() { text.add(" in {zones.join(", ")}") }
+  if reading.duplicates > 0 {
+    text.add(", leaving out {reading.duplicates.with_noun("duplicate", "duplicates")}")
+  }
+
+  if not reading.problems.is_empty() {
+    text.add(". {reading.problems.size.with_noun("line", "lines")} can't be read")
+  }
+
+  "{text}."
+}
