@@ -138,3 +138,28 @@ dialog.form-dialog.broad { width: min(50rem, 100vw - 1.5rem) }
 .form-dialog > form { max-width: none }
 .form-dialog h2 { overflow-wrap: anywhere }
 .row.actions { --gap: 0.4rem }
+
+.top [role="tablist"] {
+  align-self: stretch;
+  margin: -0.5rem 0 calc(-0.5rem - 1px);
+  border: 0;
+  box-shadow: none;
+}
+
+.app [role="tabpanel"] {
+  height: 100%;
+  padding: 0;
+  overflow: auto;
+}
+
+/* A tab's content that's read from top to bottom. */
+.screen {
+  display: grid;
+  grid-template-columns: minmax(0, 1fr);
+  gap: 1rem;
+  max-width: 76rem;
+  margin: 0 auto;
+  padding: 1.5rem 1rem 3rem;
+}
+
+.screen h2, .screen p { margin: 0 }

@@ -1,10 +1,14 @@
 import icons { Icon }
 import widgets/shortcuts { Command }
+import widgets/tabs
 import widgets/toasts
 import widgets/tooltips
+import ./focus { Screen }
 import ./forms/current
 import ./forms/dialogs { Dialogs }
 import ./state
+import ./views/parts { Tag }
+import ./views/saved_screen { SavedScreen }
 import ./views/workbench { Workbench }
 
 type Shortcut = undo | redo
@@ -30,13 +34,36 @@ view Page() {
   >
     <header class="top">
       <h1><Icon name={icons.list_tree}/>"Domain Names and Handoffs"</h1>
+      <tabs.Tabs
+        id="screens"
+        aria-label="Screens"
+        items={Screen.all}
+        selected={focus.screen}
+        on.select={focus.go_to(value)}
+      >
+        view label(screen) { <TabLabel screen={screen}/> }
+      </tabs.Tabs>
       <Tools/>
     </header>
-    <main><Workbench/></main>
+    <main>
+      <tabs.Panel id="screens">
+        match focus.screen {
+          :outline => <Workbench/>
+          :saved => <SavedScreen/>
+        }
+      </tabs.Panel>
+    </main>
     <Dialogs/>
     <toasts.ToastList/>
     <tooltips.Tooltips/>
   </div>
+}
+
+view TabLabel(screen: Screen) {
+  changes = state.report.saved_changes().size
+
+  {screen.label}
+  if screen == :saved and changes > 0 { <Tag tone="warning">"{changes} changed"</Tag> }
 }
 
 view Tools() {

@@ -1,12 +1,21 @@
-// The lookup that the page is showing, which is also the name that's selected in the outline.
+// The screen and the lookup that the page is showing. The lookup is also the name that's selected
+// in the outline.
 import ./dns/name { Name }
 import ./dns/trace { Query }
 import ./report/answers
 import ./report/story
 import ./sample
 import ./state
-import ./text/typed
 import ./text/words { Unreadable }
+
+pub table Screen | label: Str {
+  outline        | "Outline"
+  saved          | "Saved names"
+}
+
+pub var screen = Screen.outline
+
+pub fn go_to(wanted: Screen) { @screen = wanted }
 
 var chosen: Query? = none
 
@@ -18,20 +27,22 @@ fn first_query() -> Query? {
   Query { name: try state.planned.origins().first(), kind: :a }
 }
 
-pub fn show(wanted: Query) { @chosen = wanted }
+pub fn show(wanted: Query) {
+  @chosen = wanted
+  @screen = :outline
+}
 
-pub fn start_over() { @chosen = none }
+pub fn start_over() {
+  @chosen = none
+  @screen = :outline
+}
 
 pub fn show_name(name: Name) {
   show(Query { name, kind: answers.usual_kind(state.planned, name) })
 }
 
 // A short name is read as being in the domain that's on show.
-pub fn read_name(text: Str) -> Name fails Unreadable {
-  current = if @query is some(shown) { state.domain_of(shown.name) } else { none }
-  domain = if current is none { state.domains.first() } else { current }
-  typed.read_name(state.planned, domain, text)
-}
+pub fn read_name(text: Str) -> Name fails Unreadable { state.scope(@query?.name).read_name(text) }
 
 // For each name whose records the lookup uses, the number of its first hop.
 pub live trail: Map<Text, Int> = if @query is some(shown) { trail_of(shown) } else { Map() }

@@ -3,12 +3,14 @@ import storage
 import extra/undo { History }
 import ./dns/name { Name }
 import ./dns/record { Record }
+import ./dns/trace { Query }
 import ./plan/refusal { Refusal }
 import ./plan/steps { Step }
 import ./plan/wording
 import ./report/findings
 import ./report/review { Review }
 import ./sample
+import ./text/typed { Scope }
 import ./workspace { PasteMode, Workspace }
 
 const max_undos = 100
@@ -45,6 +47,9 @@ pub live domains = @planned.domains()
 
 pub fn domain_of(name: Name) -> Name? { @domains.first_where(domain => name.is_within(domain)) }
 
+// For reading short names in the same domain as `near`.
+pub fn scope(near: Name?) -> Scope { Scope(@today, @planned, near) }
+
 pub fn short(name: Name) -> Text { wording.short(name, @domains) }
 
 // Every change goes through here, and is one step for Undo.
@@ -78,4 +83,12 @@ pub fn clear_plan() { change(workspace => workspace.steps.clear()) }
 
 pub fn paste(records: [Record], mode: PasteMode) {
   change(workspace => workspace.paste(records, mode))
+}
+
+pub fn save(queries: [Query]) {
+  change(workspace => workspace.saved = Set.of(workspace.saved + queries).keys())
+}
+
+pub fn forget(query: Query) {
+  change(workspace => workspace.saved.retain(other => other != query))
 }

@@ -4,7 +4,6 @@ import ../dns/name { Name }
 import ../plan/delegating { Delegation }
 import ../report/answers
 import ../state
-import ../text/typed
 import ./step_dialog { Draft, StepDialog }
 
 pub view DelegateForm(cut: Name) {
@@ -58,9 +57,7 @@ fn present_servers(cut: Name) -> List<Text> {
 fn read_delegation(cut: Name, text: Str, hands_over: Bool) -> Draft {
   var servers = Set<Name>()
   for word in text.replace(",", " ").words() {
-    servers.put(typed.read_name(state.planned, state.domain_of(cut), word) catch e {
-      return :mistake(e.message)
-    })
+    servers.put(state.scope(cut).read_name(word) catch e { return :mistake(e.message) })
   }
 
   if servers.is_empty() { return :blank("Type the name of at least one server.") }

@@ -3,7 +3,6 @@ import ../dns/name { Name }
 import ../focus
 import ../plan/moving { Move }
 import ../state
-import ../text/typed
 import ./step_dialog { Draft, StepDialog }
 
 pub view MoveForm(from: Name, to: Name) {
@@ -40,9 +39,7 @@ pub view MoveForm(from: Name, to: Name) {
 
 fn read_move(from: Name, destination: Str, repoints: Bool) -> Draft {
   if destination.is_blank() { return :blank("Type the branch's new name.") }
-  to = typed.read_name(state.planned, state.domain_of(from), destination) catch e {
-    return :mistake(e.message)
-  }
+  to = state.scope(from).read_name(destination) catch e { return :mistake(e.message) }
 
   if to == from {
     return :blank("Change the name to see what the move would do.")

@@ -4,7 +4,6 @@ import ../dns/name { Name }
 import ../dns/record { Content, Kind, Record }
 import ../focus
 import ../state
-import ../text/typed
 import ../text/values
 import ../text/words { Unreadable }
 import ./step_dialog { Draft, StepDialog }
@@ -91,7 +90,7 @@ fn zone_for(name: Name, entered: Entered) -> Name? {
 }
 
 fn read_owner(entered: Entered, near: Name) -> Name fails Unreadable {
-  typed.read_name(state.planned, state.domain_of(near), entered.name)
+  state.scope(near).read_name(entered.name)
 }
 
 fn read_record(entered: Entered, near: Name, original: Record?) -> Draft {
@@ -110,6 +109,6 @@ fn read_content(entered: Entered, near: Name) -> Content fails Unreadable {
   name = read_owner(entered, near)
   zone = zone_for(name, entered)
     else fail Unreadable { message: "{name.text()} isn't in any of your zones." }
-  value = typed.read_value(state.planned, zone, entered.kind, entered.value)
+  value = state.scope(zone).read_value(zone, entered.kind, entered.value)
   Content { zone, name, kind: entered.kind, value }
 }

@@ -70,8 +70,24 @@ pub view LookupBar(query: Query) {
       for kind in kinds { <option value={kind.name}>{kind.text()}</option> }
     </select>
     <button><Icon name={icons.route}/>"Trace"</button>
+    <SaveButton query={query}/>
   </form>
   if @problem is some(message) { <p class="danger" role="alert">{message}</p> }
+}
+
+view SaveButton(query: Query) {
+  is_saved = state.saved.has(query)
+
+  <button
+    type="button"
+    class="ghost icon save"
+    aria-label="Save this lookup"
+    aria-pressed={is_saved}
+    data-tip={if is_saved { "In your saved names" } else { "Add to your saved names" }}
+    on.click={if is_saved { state.forget(query) } else { state.save([query]) }}
+  >
+    <Icon name={icons.bookmark}/>
+  </button>
 }
 
 fn suggest(text: Str) -> List<Text> {

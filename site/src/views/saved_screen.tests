@@ -1,0 +1,54 @@
+import test_tabs { BrowserTab, css, open_tab }
+import ./gestures { figures, listed, look_up }
+
+with test_tabs
+
+fn open_saved() -> BrowserTab {
+  tab = open_tab("/")
+  tab.click(css("[role=tab]", showing: "Saved names"))
+  tab
+}
+
+test "each saved name has its answers, with the broken ones first" {
+  expect open_saved().texts(css("tbody tr")) == [
+    "vpn.larkspur.example A 203.0.113.40 No such name Stops answering",
+    "git.larkspur.example A 10.0.9.10 No such name Stops answering",
+    "pay.larkspur.example A 203.0.113.61 Unchecked: checkout.shop.larkspur.example at "
+      + "ns1.storefront.example, ns2.storefront.example Becomes unchecked",
+    "www.larkspur.example A 203.0.113.10 203.0.113.10 Unchanged",
+    "api.larkspur.example A 203.0.113.20, 203.0.113.21 203.0.113.20, 203.0.113.21 Unchanged",
+    "status.larkspur.example A Unchecked: larkspur.statuspages.example "
+      + "Unchecked: larkspur.statuspages.example Unchanged",
+    "pr-17.preview.larkspur.example A 198.51.100.80 198.51.100.80 Unchanged",
+    "acme.tenants.eu.larkspur.example A 198.51.100.120 198.51.100.120 Unchanged",
+  ]
+}
+
+test "a pasted list is saved without repeats, and a bad line stays to be mended" {
+  tab = open_saved()
+  tab.paste("Names to save", "www, wiki.corp\nlarkspur.example mx\nbad..name\nwiki.corp")
+  tab.click("Save these names")
+  expect tab.count(css("tbody tr")) == 10 and tab.value("Names to save") == "bad..name"
+  expect tab.texts(css("tbody tr"))
+    .has("wiki.corp.larkspur.example A 10.0.9.12 No such name Stops answering")
+  tab.click("Remove larkspur.example MX")
+  tab.reload()
+  tab.click(css("[role=tab]", showing: "Saved names"))
+  expect tab.count(css("tbody tr")) == 9
+}
+
+test "a saved name opens its trace" {
+  tab = open_saved()
+  tab.click("git.larkspur.example")
+  expect tab.texts(css(".ending strong")) == ["Answered", "Dangling alias"]
+}
+
+test "a lookup can be saved and unsaved, and its change is only counted once" {
+  tab = open_tab("/")
+  look_up(tab, "shop")
+  tab.click("Save this lookup")
+  expect listed(tab, "effects", "Saved names that change") == ["vpn", "git", "pay", "shop"]
+  expect figures(tab) == ["3", "3", "11"]
+  tab.click("Save this lookup")
+  expect listed(tab, "effects", "Saved names that change") == ["vpn", "git", "pay"]
+}
