@@ -8,6 +8,7 @@
   --mono: ui-monospace, "SF Mono", "Cascadia Mono", Menlo, Consolas, "DejaVu Sans Mono", monospace;
   --paper: light-dark(#f7f5f0, #171614);
   --sheet: light-dark(#fff, #1f1e1b);
+  --chosen: color-mix(in srgb, var(--primary-text) 11%, transparent);
   --handoff: light-dark(#6437c0, #bda4ff);
   --wild: light-dark(#8f5400, #f0b95a);
   --loss: light-dark(#b3261e, #ff9a8f);

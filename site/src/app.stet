@@ -10,6 +10,7 @@ import ./state
 import ./views/parts { Tag }
 import ./views/saved_screen { SavedScreen }
 import ./views/workbench { Workbench }
+import ./views/zones_screen { ZonesScreen }
 
 type Shortcut = undo | redo
 
@@ -50,6 +51,7 @@ view Page() {
         match focus.screen {
           :outline => <Workbench/>
           :saved => <SavedScreen/>
+          :zones => <ZonesScreen/>
         }
       </tabs.Panel>
     </main>

@@ -74,7 +74,7 @@ li { margin: 0 }
 }
 
 .entry:hover { background: var(--paper) }
-.entry[aria-current="true"] { background: color-mix(in srgb, var(--primary-text) 11%, transparent) }
+.entry[aria-current="true"] { background: var(--chosen) }
 
 .head {
   display: flex;

@@ -1,0 +1,48 @@
+import test_tabs { BrowserTab, css, open_tab }
+import ./gestures { look_up, open_unplanned }
+
+with test_tabs
+
+// Downloads a zone's file, and returns its lines with single spaces.
+fn download(tab: BrowserTab, origin: Str) -> List<Text> {
+  tab.click(css(".zones li .name", text: origin))
+  tab.click("Download {origin}.zone")
+  file = tab.downloads().last() else panic("nothing was downloaded")
+  file.text().lines().map(line => line.words().list().map(word => Text(word)).join(" "))
+}
+
+test "the downloaded zone has the plan in it, and a higher serial" {
+  tab = open_tab("/")
+  tab.click("Zone files")
+  expect tab.texts(css(".zones li .tag")) == ["changed", "unchanged"]
+  lines = download(tab, "larkspur.example")
+  expect lines[1].contains(" 2026110302 ")
+  expect lines.has("vpn.internal 3600 IN A 203.0.113.40")
+    and lines.has("shop 3600 IN NS ns1.storefront.example.")
+  expect not lines.any(line => line.starts_with("vpn.corp "))
+}
+
+test "a branch that's handed over gets a file, and one that's taken back loses its own" {
+  tab = open_unplanned()
+  look_up(tab, "legacy")
+  tab.click("Delegate")
+  tab.type("Name servers", "ns.example.net")
+  tab.press("enter")
+  look_up(tab, "eu")
+  tab.click("Take back")
+  tab.click("Zone files")
+  expect tab.texts(css(".zones li .tag")) == ["changed", "removed", "new"]
+  expect download(tab, "legacy.larkspur.example")[3..]
+    == ["@ 3600 IN NS ns.example.net.", "ftp 3600 IN A 192.0.2.21"]
+
+  tab.click(css(".zones li .name", text: "eu.larkspur.example"))
+  expect tab.is_visible("This zone is gone under the plan, so its servers can stop loading it.")
+}
+
+test "the changes can be seen by themselves" {
+  tab = open_tab("/")
+  tab.click("Zone files")
+  expect not tab.has_text(css("article"), "2026110301")
+  tab.click("Changes")
+  expect tab.has_text(css("article"), "2026110301") and tab.has_text(css("article"), "2026110302")
+}
