@@ -27,31 +27,6 @@
   min-height: 0;
 }
 
-.top {
-  display: flex;
-  flex-wrap: wrap;
-  align-items: center;
-  gap: 0.25rem 2rem;
-  padding: 0.5rem 1rem;
-  border-bottom: 1px solid var(--border);
-}
-
-.top h1 {
-  display: flex;
-  align-items: center;
-  gap: 0.5rem;
-  margin: 0;
-  font-size: 1.05rem;
-}
-
-.tools {
-  display: flex;
-  gap: 0.25rem;
-  margin-inline-start: auto;
-}
-
-.top h1 svg { color: var(--primary-text) }
-
 /* An element with a tone gives its color to what's inside it. */
 .tone-danger { --tone: var(--loss) }
 .tone-warning { --tone: var(--wild) }
@@ -140,13 +115,6 @@ dialog.form-dialog.broad { width: min(50rem, 100vw - 1.5rem) }
 .form-dialog h2 { overflow-wrap: anywhere }
 .row.actions { --gap: 0.4rem }
 
-.top [role="tablist"] {
-  align-self: stretch;
-  margin: -0.5rem 0 calc(-0.5rem - 1px);
-  border: 0;
-  box-shadow: none;
-}
-
 .app [role="tabpanel"] {
   height: 100%;
   padding: 0;
@@ -164,3 +132,5 @@ dialog.form-dialog.broad { width: min(50rem, 100vw - 1.5rem) }
 }
 
 .screen h2, .screen p { margin: 0 }
+
+.app > .alert { margin: 0; border-radius: 0 }

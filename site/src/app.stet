@@ -1,28 +1,36 @@
-import icons { Icon }
+// The page's frame: its bar, the screen that's on show, and whatever floats above them.
+import site
+import widgets/dialog
 import widgets/shortcuts { Command }
 import widgets/tabs
 import widgets/toasts
 import widgets/tooltips
-import ./focus { Screen }
-import ./forms/current
+import ./focus
 import ./forms/dialogs { Dialogs }
 import ./state
-import ./views/parts { Tag }
 import ./views/saved_screen { SavedScreen }
+import ./views/top_bar { TopBar }
 import ./views/workbench { Workbench }
 import ./views/zones_screen { ZonesScreen }
 
-type Shortcut = undo | redo
+const config = site.Config { base: "./" }
+
+type Shortcut = undo | redo | look_up
 
 const commands = [
   Command { id: Shortcut.undo, label: "Undo", keys: "mod+z" },
   Command { id: Shortcut.redo, label: "Redo", keys: "mod+shift+z" },
+  Command { id: Shortcut.look_up, label: "Look up a name", keys: "mod+k" },
 ]
 
 fn run(shortcut: Shortcut) {
   match shortcut {
     :undo => state.undo()
     :redo => state.redo()
+    :look_up => {
+      focus.go_to(:outline)
+      Window.focus("lookup")
+    }
   }
 }
 
@@ -33,19 +41,17 @@ view Page() {
     class="app"
     on.keydown={if @listener.press(event, commands) is some(shortcut) { run(shortcut) }}
   >
-    <header class="top">
-      <h1><Icon name={icons.list_tree}/>"Domain Names and Handoffs"</h1>
-      <tabs.Tabs
-        id="screens"
-        aria-label="Screens"
-        items={Screen.all}
-        selected={focus.screen}
-        on.select={focus.go_to(value)}
-      >
-        view label(screen) { <TabLabel screen={screen}/> }
-      </tabs.Tabs>
-      <Tools/>
-    </header>
+    <TopBar/>
+    if state.is_unreadable {
+      <p class="alert warning" role="alert">
+        "What was saved in this browser couldn't be read, so this is the sample."
+      </p>
+    }
+    if state.has_save_failed {
+      <p class="alert danger" role="alert">
+        "This browser couldn't save your last change. Download what you need before you leave."
+      </p>
+    }
     <main>
       <tabs.Panel id="screens">
         match focus.screen {
@@ -56,40 +62,8 @@ view Page() {
       </tabs.Panel>
     </main>
     <Dialogs/>
+    <dialog.ConfirmDialog/>
     <toasts.ToastList/>
     <tooltips.Tooltips/>
-  </div>
-}
-
-view TabLabel(screen: Screen) {
-  changes = state.report.saved_changes().size
-
-  {screen.label}
-  if screen == :saved and changes > 0 { <Tag tone="warning">"{changes} changed"</Tag> }
-}
-
-view Tools() {
-  <div class="tools">
-    <button
-      class="ghost icon"
-      aria-label="Undo"
-      data-tip="Undo"
-      disabled={not state.can_undo}
-      on.click={state.undo()}
-    >
-      <Icon name={icons.undo_2}/>
-    </button>
-    <button
-      class="ghost icon"
-      aria-label="Redo"
-      data-tip="Redo"
-      disabled={not state.can_redo}
-      on.click={state.redo()}
-    >
-      <Icon name={icons.redo_2}/>
-    </button>
-    <button class="primary" on.click={current.open(:paste)}>
-      <Icon name={icons.clipboard_paste}/>"Paste records"
-    </button>
   </div>
 }

@@ -11,7 +11,7 @@ import ./text/words { Unreadable }
 pub table Screen | label: Str {
   outline        | "Outline"
   saved          | "Saved names"
-  zones | "Zone files"
+  zones          | "Zone files"
 }
 
 pub var screen = Screen.outline

@@ -18,11 +18,18 @@ const max_undos = 100
 var history = History<Workspace>.new(max_steps: max_undos)
 
 // Undo would otherwise erase what was done in another tab.
-live slot = storage.slot("workspace", sample.workspace(), on.outside_change: @history.clear())
+live slot = storage.slot(
+  "workspace",
+  sample.workspace(),
+  shows_notice: false,
+  on.outside_change: @history.clear(),
+)
 
 pub live can_undo = @history.can_undo()
 pub live can_redo = @history.can_redo()
 
+pub live has_save_failed = @slot.has_failed
+pub live is_unreadable = @slot.is_unreadable
 pub live is_sample = @slot.value.is_sample
 pub live pasted = @slot.value.records
 pub live plan = @slot.value.steps
@@ -48,7 +55,7 @@ pub live domains = @planned.domains()
 pub fn domain_of(name: Name) -> Name? { @domains.first_where(domain => name.is_within(domain)) }
 
 // For reading short names in the same domain as `near`.
-pub fn scope(near: Name?) -> Scope { Scope(@today, @planned, near) }
+pub fn scope(near: read Name?) -> Scope { Scope(@today, @planned, near) }
 
 pub fn short(name: Name) -> Text { wording.short(name, @domains) }
 
@@ -92,3 +99,5 @@ pub fn save(queries: [Query]) {
 pub fn forget(query: Query) {
   change(workspace => workspace.saved.retain(other => other != query))
 }
+
+pub fn restore_sample() { change(workspace => workspace = sample.workspace()) }

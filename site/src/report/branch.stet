@@ -29,7 +29,7 @@ pub fn describe(zones: Zones, name: Name) -> Branch {
     is_domain: zones.domains().has(name),
     is_cut: is_cut(zones, name),
     dependents: zones.records.filter(record => depends_on(zones, record, name)),
-    hides: inside.filter(record => standing(zones, record) == :hidden(name)),
+    hides: inside.filter(record => standing(zones, record) is :hidden(cut) and cut == name),
     exceptions: if name.is_wildcard() and not records.is_empty() {
       siblings(zones, name)
     } else {

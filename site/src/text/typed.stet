@@ -11,10 +11,10 @@ import ./words { Unreadable }
 pub data Scope { domain: Name?, branches: Set<Text>, origins: List<Name> }
 
 // A branch that the plan has moved away still counts, since people will go on asking for it.
-pub fn Scope.new(today: Zones, planned: Zones, near: Name?) -> Scope {
+pub fn Scope.new(today: Zones, planned: Zones, near: read Name?) -> Scope {
   domains = planned.domains()
   position = if near is some(name) { domains.find_where(it => name.is_within(it)) } else { none }
-  domain = domains.get(position else 0)
+  domain = copy domains.get(position else 0)
   var branches = Set<Text>()
   if domain is some(top) {
     add_branches(edit branches, today, top)

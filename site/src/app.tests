@@ -1,0 +1,69 @@
+import test_tabs { css, open_blank_tab, open_tab, role }
+import ./views/gestures { look_up, steps }
+
+with test_tabs
+
+test "each of the sample's examples shows what it says" {
+  tab = open_tab("/")
+  for (label, ending) in [
+    ("A wildcard", "Answered"),
+    ("A blocked wildcard", "No A record"),
+    ("A handoff", "Answered"),
+    ("A loop", "Alias loop"),
+    ("A dangling alias", "Dangling alias"),
+  ] {
+    tab.click(label)
+    expect tab.texts(css(".current .ending strong")) == [ending]
+  }
+}
+
+test "the report downloads with its steps, findings and answers" {
+  tab = open_tab("/")
+  tab.click("More")
+  tab.click("Download the report")
+  text = tab.downloads()[0].text()
+  expect text.contains("\n1. Move corp to internal (Aliases are left as they are).\n")
+  expect text.contains(
+    "\n- [stops answering] vpn.larkspur.example A: 203.0.113.40 → No such name\n"
+  )
+  (caused, some(inherited)) = text.cut_text("## Already there") else panic("a section is missing")
+  expect caused.count("[hidden]") == 3 and inherited.count("[hidden]") == 2
+}
+
+test "the sample only replaces someone's records if they agree" {
+  tab = open_tab("/")
+  tab.click("Paste records")
+  tab.paste("Records to paste", "$ORIGIN acme.test.\nwww A 192.0.2.1")
+  tab.click("Use these records")
+  for (answer, top) in [("Cancel", "acme.test"), ("Replace them", "larkspur.example")] {
+    expect not tab.is_visible("A loop")
+    tab.click("More")
+    tab.click("Start over with the sample")
+    tab.click(answer)
+    expect tab.texts(css(".node .label"))[0] == top
+  }
+
+  expect tab.is_visible("A loop")
+}
+
+test "a damaged save is owned up to" {
+  tab = open_blank_tab()
+  tab.store(:local, "workspace", "\{oops")
+  tab.visit("/")
+  expect tab.is_visible("What was saved in this browser couldn't be read, so this is the sample.")
+}
+
+test "when storage is full, the page says so" {
+  tab = open_tab("/")
+  tab.set_storage_full(true)
+  look_up(tab, "prod")
+  tab.click("Delete branch")
+  expect steps(tab).size == 3 and tab.has_text(role(:alert), "couldn't save your last change")
+}
+
+test "a shortcut goes to the lookup from any screen" {
+  tab = open_tab("/")
+  tab.click("Zone files")
+  tab.press("ctrl+k")
+  expect tab.is_focused("Name to look up")
+}
