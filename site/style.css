@@ -35,6 +35,7 @@
 .tone-quiet { --tone: var(--muted-foreground) }
 
 .tag {
+  display: inline-block;
   flex: none;
   padding: 0 0.5em;
   border-radius: 1em;
@@ -47,7 +48,7 @@
 .kind {
   flex: none;
   min-width: 3.1rem;
-  border: 1px solid var(--border);
+  border: 1px solid color-mix(in srgb, currentColor 25%, transparent);
   border-radius: 4px;
   color: var(--muted-foreground);
   font: 600 0.68rem/1.6 var(--mono);
@@ -121,6 +122,8 @@ dialog.form-dialog.broad { width: min(50rem, 100vw - 1.5rem) }
   overflow: auto;
 }
 
+.app [role="tabpanel"]:has(.screen) { background: var(--background) }
+
 /* A tab's content that's read from top to bottom. */
 .screen {
   display: grid;
@@ -134,3 +137,7 @@ dialog.form-dialog.broad { width: min(50rem, 100vw - 1.5rem) }
 .screen h2, .screen p { margin: 0 }
 
 .app > .alert { margin: 0; border-radius: 0 }
+
+/* In a narrow window, the outline sits above the lookup, and the whole screen scrolls. */
+.stacked > .outline { height: 42dvh; border-bottom: 1px solid var(--border) }
+.stacked > .name-pane, .stacked > .plan-pane { height: auto }

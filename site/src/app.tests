@@ -67,3 +67,21 @@ test "a shortcut goes to the lookup from any screen" {
   tab.press("ctrl+k")
   expect tab.is_focused("Name to look up")
 }
+
+test "every screen fits a phone" {
+  tab = open_tab("/")
+  tab.resize(390, 800)
+  for screen in ["Zone files", "Saved names", "Outline"] {
+    tab.click(css("[role=tab]", showing: screen))
+    expect not tab.overflows_horizontally(css("html, [role=tabpanel]"))
+  }
+
+  tab.click(css(".effects .name", text: "checkout.shop.larkspur.example"))
+  expect tab.bounding_box(css(".traces")).y < 800.0
+  expect tab.texts(css(".current del")) == ["203.0.113.61"]
+}
+
+test "clicking and typing at random breaks nothing" {
+  set_time_limit(120s)
+  open_tab("/").run_random_steps(60)
+}

@@ -65,7 +65,7 @@ fn effects(report: Review) -> List<Effect> {
     Effect { name, label: it.verdict.label.lower_ascii(), tone: it.verdict.tone }
   })
 
-  findings + changes
+  Set.of(findings + changes).keys()
 }
 
 view Preview(report: Review) {

@@ -46,7 +46,9 @@ pub fn findings(zones: Zones) -> List<Finding> {
 
 fn record_findings(zones: Zones, record: Record) -> List<Finding> {
   found: List<Finding?> = match standing(zones, record) {
-    :hidden(cut) => [about(record, :hidden, "The delegation of {cut.text()} hides it.")]
+    :hidden(cut) => [
+      about(record, :hidden, "{record.value.text()} is hidden by the delegation of {cut.text()}."),
+    ]
     :stranded => [about(record, :hidden, "Nothing delegates to its zone, {record.zone.text()}.")]
     :glue => []
     :handoff => [missing_glue(zones, record), target_finding(zones, record)]

@@ -10,7 +10,7 @@ test "a healthy zone has no findings" {
 
 test "ordinary records beneath a delegation are hidden, but glue isn't" {
   expect found("eu NS ns.eu\nns.eu A 192.0.2.1\nshop.eu CNAME gone")
-    == ["hidden shop.eu.acme: The delegation of eu.acme hides it."]
+    == ["hidden shop.eu.acme: gone.acme. is hidden by the delegation of eu.acme."]
 }
 
 test "a zone that nothing delegates to is hidden" {

@@ -25,6 +25,16 @@ pub data Node {
   problem_count: Int = 0,
 }
 
+// A domain shows its whole name, and anything else only its own part.
+pub fn Node.label(self) -> Text {
+  if @parent is none { @name.text() } else { @name.label() }
+}
+
+// Whether someone else answers for the name, and all that we have there is hidden.
+pub fn Node.is_silenced(self) -> Bool {
+  @region == :foreign and not @is_cut and @issues.has(:hidden)
+}
+
 // The nodes are keyed by their names' text, and are in the outline's order.
 pub fn nodes(zones: Zones, findings: [Finding]) -> Map<Text, Node> {
   domains = zones.domains()

@@ -9,7 +9,7 @@ import ./trace_view { Traces }
 pub view NamePane() {
   query = focus.query else return
 
-  <section class="name-pane" id="lookup-pane" aria-label="Lookup">
+  <section class="name-pane" aria-label="Lookup">
     if state.is_sample { <SampleGuide/> }
     <LookupBar query={query}/>
     <Traces query={query}/>

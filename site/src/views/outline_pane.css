@@ -18,48 +18,24 @@
   min-height: 0;
 }
 
-/* A faint line for each level that the row is beneath. */
-.node::before {
-  content: "";
-  position: absolute;
-  inset: 0 auto 0 13px;
-  width: calc(var(--level) * 16px - 8px);
-  background: repeating-linear-gradient(90deg, var(--border) 0 1px, transparent 1px 16px);
-  pointer-events: none;
-}
-
 .names :global([role="treeitem"]) { position: relative }
 
-.node {
-  display: flex;
-  flex: 1;
-  align-items: center;
-  gap: 0.4rem;
-  min-width: 0;
+/* A delegated branch is one tinted band, which is hatched if its records are someone else's. */
+.names :global([role="treeitem"]:has(.region-child, .region-foreign)) {
+  --tint: color-mix(in srgb, var(--handoff) 7%, transparent);
+  border-radius: 0;
+  background-image: linear-gradient(var(--tint), var(--tint));
 }
 
-.label { font: 500 0.85rem/1.6 var(--mono) }
-.label.domain { font-weight: 700 }
-.region-child .label, .region-foreign .label { color: var(--handoff) }
-.node .label.wildcard { color: var(--wild); font-weight: 800 }
-.silenced .label, .silenced .value { text-decoration: line-through }
+.names :global([role="treeitem"]:has(.region-foreign)) {
+  background-image: repeating-linear-gradient(135deg, var(--tint) 0 25%, transparent 0 50%);
+  background-size: 14px 14px;
+}
 
-.summary {
-  display: flex;
-  flex: 1;
-  align-items: center;
-  justify-content: end;
-  gap: 0.4rem;
-  min-width: 0;
+.hint {
+  margin: 0;
+  padding: 0.45rem 0.75rem;
+  border-top: 1px solid var(--border);
   color: var(--muted-foreground);
-  font-size: 0.75rem;
+  font-size: 0.78rem;
 }
-
-.value {
-  overflow: hidden;
-  font-family: var(--mono);
-  text-overflow: ellipsis;
-  white-space: nowrap;
-}
-
-.more { white-space: nowrap }

@@ -9,7 +9,7 @@ import ../forms/current
 import ../plan/refusal { Refusal }
 import ../report/outline { Node }
 import ../state
-import ./parts { KindTag, Tag }
+import ./node_row { NodeRow }
 
 live nodes = outline.nodes(state.planned, state.report.caused + state.report.inherited)
 
@@ -113,6 +113,7 @@ pub view OutlinePane() {
         }
       }
     </movable.Movable>
+    <p class="hint wide-only">"Drag a name onto another to move it beneath that."</p>
   </section>
 }
 
@@ -135,38 +136,4 @@ fn domain_ids() -> List<Text> {
   @listed.filter(node => node.parent is none).map(node => node.name.text())
 }
 
-fn label_of(node: Node) -> Text {
-  if node.parent is none { node.name.text() } else { node.name.label() }
-}
-
-fn item(node: Node) -> trees.Item { trees.Item { id: node.name.text(), label: label_of(node) } }
-
-view NodeRow(node: Node, depth: Int, is_folded: Bool) {
-  <span
-    class="node region-{node.region.name}"
-    class.silenced={node.issues.has(:hidden) and node.region == :foreign and not node.is_cut}
-    style.--level={depth}
-    data-name={node.name.text()}
-  >
-    <span class="label" class.wildcard={node.name.is_wildcard()} class.domain={node.parent is none}>
-      {label_of(node)}
-    </span>
-    if focus.trail.get(node.name.text()) is some(number) {
-      <span class="stop" title="Hop {number} of the lookup">"{number}"</span>
-    }
-    if node.is_cut { <Tag tone="handoff">"delegated"</Tag> }
-    for issue in node.issues { <Tag tone={issue.tone}>{issue.tag}</Tag> }
-    if is_folded and node.problem_count > 0 and node.issues.is_empty() {
-      <Tag tone="danger">{node.problem_count.with_noun("problem", "problems")}</Tag>
-    }
-    <span class="summary">
-      if node.shown is some(record) {
-        <span class="value">{parts.short_value(record)}</span>
-        if node.others > 0 { <span class="more">"+{node.others}"</span> }
-        <KindTag kind={record.kind}/>
-      } else {
-        <span class="more">"{node.record_count} beneath"</span>
-      }
-    </span>
-  </span>
-}
+fn item(node: Node) -> trees.Item { trees.Item { id: node.name.text(), label: node.label() } }

@@ -17,3 +17,25 @@ test "the outline folds, and a search finds a record by its value" {
   expect tab.count(css("[data-name='lb.prod.larkspur.example']")) == 1
   expect tab.count(css("[data-name='lb.eu.larkspur.example']")) == 0
 }
+
+test "rows say what the plan and the zones make of them" {
+  tab = open_tab("/")
+  expect tab.texts(css("[data-name='larkspur.example'] .more")) == ["59 records"]
+  for (name, tags) in [
+    ("internal", "new"),
+    ("support", "loop"),
+    ("qa", "masked"),
+    ("labs", "delegated, 1 problem"),
+    ("api", ""),
+  ] {
+    expect tab.texts(css("[data-name='{name}.larkspur.example'] .tag")).join(", ") == tags
+  }
+}
+
+test "all branches unfold and fold at once, but the domain stays open" {
+  tab = open_tab("/")
+  tab.click("Unfold all")
+  expect tab.texts(css(".silenced .label"))[0] == "demo"
+  tab.click("Fold all")
+  expect tab.count(css(".silenced")) == 0 and tab.texts(css(".node .label")).size == 23
+}

@@ -68,12 +68,18 @@ view Fold(title: Str, count: Int, tone: Literal, starts_open: Bool, row: view(In
   </details>
 }
 
+// In a narrow window, the lookup is off the screen while the report is on it.
+fn reveal_lookup(query: Query) {
+  focus.show(query)
+  Window.scroll_into_view("traces")
+}
+
 view Entry(query: Query, children: view()) {
   <button
     type="button"
     class="plain entry"
     aria-current={focus.query == query}
-    on.click={focus.show(query)}
+    on.click={reveal_lookup(query)}
   >
     children()
   </button>

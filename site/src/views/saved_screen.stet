@@ -27,8 +27,8 @@ pub view SavedScreen() {
   live columns = [
     data_table.column("name", "Name"),
     data_table.column("kind", "Type"),
-    data_table.column("today", "Today", cell_class: "wrap"),
-    data_table.column("planned", "With the plan", cell_class: "wrap"),
+    data_table.column("today", "Today", width: 340, cell_class: "wrap"),
+    data_table.column("planned", "With the plan", width: 340, cell_class: "wrap"),
     data_table.column("verdict", "Result"),
     data_table.actions_column("Remove"),
   ]

@@ -29,3 +29,11 @@
   border: 0;
   box-shadow: none;
 }
+
+@media (max-width: 959px) {
+  .top { gap: 0.25rem 0.5rem; padding-inline: 0.75rem }
+  .top h1 { flex: 1 1 0; font-size: 0.9rem; line-height: 1.15 }
+  .top h1 :global(svg) { display: none }
+  .top :global([role="tablist"]) { order: 1; width: 100%; margin-top: 0 }
+  .tools { gap: 0 }
+}

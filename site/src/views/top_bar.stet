@@ -43,8 +43,9 @@ pub view TopBar() {
         <Icon name={icons.redo_2}/>
       </button>
       <MoreMenu/>
-      <button class="primary" on.click={current.open(:paste)}>
-        <Icon name={icons.clipboard_paste}/>"Paste records"
+      <button class="primary" aria-label="Paste records" on.click={current.open(:paste)}>
+        <Icon name={icons.clipboard_paste}/>
+        <span>"Paste"<span class="wide-only">" records"</span></span>
       </button>
     </div>
   </header>

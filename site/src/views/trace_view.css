@@ -1,6 +1,6 @@
 .traces {
   display: grid;
-  grid-template-columns: repeat(auto-fit, minmax(min(15.5rem, 100%), 1fr));
+  grid-template-columns: repeat(auto-fit, minmax(min(13.5rem, 100%), 1fr));
   align-items: start;
   gap: 0.75rem;
 }

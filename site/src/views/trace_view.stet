@@ -12,7 +12,7 @@ pub view Traces(query: Query) {
   live today = story.tell(state.today, query)
   live planned = story.tell(state.planned, query)
 
-  <div class="traces">
+  <div class="traces" id="traces">
     if @today == @planned {
       <TraceView
         told={@planned}

@@ -5,9 +5,9 @@ import ./outline_pane { OutlinePane }
 import ./plan_pane { PlanPane }
 
 const layout = [
-  Pane { label: "Outline", size: 400, least: 280 },
+  Pane { label: "Outline", size: 390, least: 280 },
   Pane { label: "Lookup", least: 340 },
-  Pane { label: "Plan", size: 350, least: 280 },
+  Pane { label: "Plan", size: 340, least: 280 },
 ]
 
 const wide_window = "(min-width: 960px)"
