@@ -1,5 +1,5 @@
 import test_tabs { css, open_blank_tab, open_tab, role }
-import ./views/gestures { look_up, steps }
+import ./views/gestures { figures, listed, look_up, steps }
 
 with test_tabs
 
@@ -84,4 +84,33 @@ test "every screen fits a phone" {
 test "clicking and typing at random breaks nothing" {
   set_time_limit(120s)
   open_tab("/").run_random_steps(60)
+}
+
+test "a thousand records can be pasted, moved and delegated" {
+  set_time_limit(120s)
+  lines = List.filled_by(
+    500,
+    i => "h{i}.team{i % 5} A 10.0.{i / 250}.{i % 250}\nsvc{i} CNAME h{i}.team{i % 5}",
+  )
+  tab = open_tab("/")
+  tab.click("Paste records")
+  tab.paste("Records to paste", "$ORIGIN acme.test.\n{lines.join("\n")}")
+  tab.click("Use these records")
+
+  look_up(tab, "team0")
+  tab.click("Move")
+  tab.click("Update the 100 records that point into this branch")
+  tab.type("New name", "squad")
+  tab.press("enter")
+  look_up(tab, "team1")
+  tab.click("Delegate")
+  tab.click("Leave them behind, since those servers have their own")
+  tab.type("Name servers", "ns.other")
+  tab.press("enter")
+
+  // Each team has 100 hosts, and each host has an alias.
+  expect figures(tab) == ["100", "100", "400"]
+  expect listed(tab, "effects", "Hidden records").size == 40
+  tab.click(css("[aria-label='Hidden records'] .link"))
+  expect listed(tab, "effects", "Hidden records").size == 100
 }
