@@ -12,9 +12,14 @@ pub data Reading { records: List<Record> = [], problems: List<Problem> = [], dup
 
 // Text is taken for a zone file only if it has something that a dashboard wouldn't show.
 pub fn guess_style(text: Str) -> Style {
-  is_zone_file = words.entries(lines_of(text, :zone_file)).any(entry => {
+  entries = words.entries(lines_of(text, :zone_file))
+  starts_with_name = entries.first() is some(opening) and not opening.is_indented
+  is_zone_file = entries.any(entry => {
     first = entry.words.first() else return false
-    first.starts_with("$") or (is_soa(entry) and (first == "@" or first.ends_with(".")))
+    leaves_name_out = entry.is_indented and (is_prefix(first) or Kind.parse(first) is not none)
+    first.starts_with("$")
+      or (starts_with_name and leaves_name_out)
+      or (is_soa(entry) and (first == "@" or first.ends_with(".")))
   })
 
   if is_zone_file { :zone_file } else { :list }

@@ -41,6 +41,11 @@ test "a dashboard's rows are read without final dots or quotes" {
   ]
 }
 
+test "a piece of a zone file is known by a line that leaves its name out" {
+  expect read("www IN A 192.0.2.1\n    IN A 192.0.2.2", domain: "acme").rows()
+    == ["www.acme 3600 A 192.0.2.1", "www.acme 3600 A 192.0.2.2"]
+}
+
 test "each SOA record begins a zone, and the first gives the domain" {
   reading = read("""
     acme.example. NS ns.example.net.
