@@ -19,6 +19,9 @@ pub fn authority(zones: Zones, name: Name) -> Authority {
       and not rules.is_handed_off(zones.records, zone, name)
   }
 
+  // A zone beneath another of ours only answers if something delegates to it.
+  claim if result is :held(zone) { rules.is_reachable(zones.records, zone) }
+
   claim if result is :delegated(zone, cut) {
     name.is_within(cut)
       and rules.delegates(zones.records, zone, cut)
@@ -40,6 +43,8 @@ pub fn authority(zones: Zones, name: Name) -> Authority {
         not name.is_within(record.zone) or record.zone.depth() >= depth
       }
     }
+
+    invariant if current is some(zone) { rules.is_reachable(zones.records, zone) }
 
     here = name.ancestor(depth)
     if current is some(zone) {

@@ -42,3 +42,10 @@ pub spec fn covers(records: [Record], zone: Name, wildcard: Name, name: Name) ->
       }
     }
 }
+
+// Whether a zone is beneath none of the others, or else has a delegation that leads to it.
+pub spec fn is_reachable(records: [Record], zone: Name) -> Bool {
+  (every record in records { not zone.is_beneath(record.zone) }) or any record in records {
+    record.name == zone and record.kind == :ns and record.zone != zone
+  }
+}

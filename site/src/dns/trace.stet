@@ -64,8 +64,22 @@ pub fn trace(zones: Zones, query: Query) -> Trace {
   // A name that's outside is never said to be missing, or to have an answer.
   claim (result.outcome is :outside) == rules.is_outside(zones.records, result.last_hop().name)
 
-  claim if result.outcome is :answered(records) {
-    records == result.last_hop().records.filter(record => record.kind == query.kind)
+  // Nor is one that's handed to a server whose records we don't have.
+  claim if result.last_hop().authority is :delegated(zone, cut) {
+    result.outcome == :delegated(zone, cut)
+  }
+
+  // A name that exists in the zone that answers for it is never said to be missing.
+  claim if result.outcome is :no_name {
+    result.last_hop().authority is :held(zone)
+      and not rules.exists(zones.records, zone, result.last_hop().name)
+  }
+
+  // The answer is all of the last hop's records of the kind that was asked for.
+  claim match result.outcome {
+    :answered(records) => records == result.last_hop().records.filter(it => it.kind == query.kind)
+    :circle(_) => true
+    else => every record in result.last_hop().records { record.kind != query.kind }
   }
 
   var hops: List<Lookup> = [look_up(zones, query.name)]

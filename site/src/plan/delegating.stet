@@ -14,6 +14,14 @@ pub Delegation is Json
 
 // If the name is already delegated, this replaces its servers.
 pub fn Delegation.apply(self, zones: Zones) -> List<Record> fails Refusal {
+  // No record is lost or altered, apart from the NS records that the new ones replace.
+  claim if succeeds {
+    every before in zones.records {
+      (before.name == @cut and before.kind == :ns)
+        or any after in result { is_same_but_for_zone(before, after) }
+    }
+  }
+
   if @servers.is_empty() { fail Refusal.no_servers }
   if @cut.is_wildcard() { fail Refusal.wildcard_delegation }
   parent = parent_zone(zones, @cut)
@@ -34,6 +42,10 @@ pub fn Delegation.apply(self, zones: Zones) -> List<Record> fails Refusal {
   }
 
   records
+}
+
+spec fn is_same_but_for_zone(a: Record, b: Record) -> Bool {
+  a.id == b.id and a.name == b.name and a.kind == b.kind and a.ttl == b.ttl and a.value == b.value
 }
 
 fn parent_zone(zones: Zones, cut: Name) -> Name fails Refusal {
@@ -60,6 +72,7 @@ fn Delegation.hand_over(self, record: Record, parent: Name) -> Record {
 
 fn Delegation.list_servers(self, edit records: List<Record>, zone: Name) {
   require @cut.is_within(zone)
+  claim records.starts_with(old records)
 
   for server in @servers {
     value = Value { target: server }

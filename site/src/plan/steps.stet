@@ -87,6 +87,12 @@ fn check_place(zones: Zones, content: Content) fails Refusal {
 
 // A step can bring two copies of a record together, as when glue meets the child's own address.
 pub fn without_duplicates(records: [Record]) -> List<Record> {
+  claim every record in records {
+    any other in result { other.content() == record.content() }
+  }
+
+  claim every record in result { records.has(record) }
+
   var seen = Set<Content>(), kept = List<Record>()
   for record in records {
     if seen.put(record.content()) { kept.push(record) }

@@ -2,7 +2,7 @@
 import ../dns/lookup
 import ../dns/name { Name }
 import ../dns/record { Kind, Record }
-import ../dns/standing { standing }
+import ../dns/standing { Standing, standing }
 import ../dns/trace { Query, Trace, trace }
 import ../dns/zones { Zones }
 
@@ -40,17 +40,45 @@ pub fn about(record: Record, issue: Issue, detail: Str) -> Finding {
 }
 
 pub fn findings(zones: Zones) -> List<Finding> {
-  found = zones.records.flat_map(record => record_findings(zones, record)) + blocked_names(zones)
+  // Every record that's hidden is reported.
+  claim every record in zones.records {
+    if standing(zones, record).is_silent() {
+      any finding in result { finding.issue == :hidden and finding.record == record }
+    }
+  }
+
+  var found = hidden_records(zones)
+  found.append(zones.records.flat_map(record => record_findings(zones, record)))
+  found.append(blocked_names(zones))
   found.sorted_by(finding => finding.query.name.labels[..])
+}
+
+fn hidden_records(zones: Zones) -> List<Finding> {
+  claim every record in zones.records {
+    if standing(zones, record).is_silent() {
+      any finding in result { finding.issue == :hidden and finding.record == record }
+    }
+  }
+
+  var found = List<Finding>()
+  for record in zones.records {
+    status = standing(zones, record)
+    if status.is_silent() {
+      found.push(about(record, :hidden, why_hidden(record, status)))
+    }
+  }
+
+  found
+}
+
+fn why_hidden(record: Record, status: Standing) -> Text {
+  :hidden(cut) = status else return "Nothing delegates to its zone, {record.zone.text()}."
+  "{record.value.text()} is hidden by the delegation of {cut.text()}."
 }
 
 fn record_findings(zones: Zones, record: Record) -> List<Finding> {
   found: List<Finding?> = match standing(zones, record) {
-    :hidden(cut) => [
-      about(record, :hidden, "{record.value.text()} is hidden by the delegation of {cut.text()}."),
-    ]
-    :stranded => [about(record, :hidden, "Nothing delegates to its zone, {record.zone.text()}.")]
-    :glue => []
+    :hidden(_) | :stranded | :glue => []
     :handoff => [missing_glue(zones, record), target_finding(zones, record)]
     :answers => [conflict(zones, record), target_finding(zones, record)]
   }
