@@ -82,24 +82,42 @@ pub fn trace(zones: Zones, query: Query) -> Trace {
     else => every record in result.last_hop().records { record.kind != query.kind }
   }
 
+  hops = follow_aliases(zones, query)
+  last = hops[hops.size - 1]
+  outcome: Outcome = if next_name(last, query.kind) is some(target) {
+    :circle(hops.find_where(hop => hop.name == target) else panic("the chain stopped short"))
+  } else {
+    outcome_at(last, query.kind)
+  }
+
+  Trace { query, hops, outcome }
+}
+
+// Stops at a name that isn't an alias, or at an alias for a name that it has already been to.
+fn follow_aliases(zones: Zones, query: Query) -> List<Lookup> {
+  claim terminates
+  claim result.size > 0 and result[0].name == query.name and is_chain(result, query.kind)
+  claim every hop in result { hop == look_up(zones, hop.name) }
+  claim if next_name(result[result.size - 1], query.kind) is some(target) {
+    any hop in result { hop.name == target }
+  }
+
   var hops: List<Lookup> = [look_up(zones, query.name)]
   loop {
     invariant hops.size > 0 and hops[0].name == query.name and is_chain(hops, query.kind)
     invariant every hop in hops { hop == look_up(zones, hop.name) }
+    invariant every record in hops[hops.size - 1].records { zones.records.has(record) }
     decreases unvisited(zones.records, hops)
 
-    target = next_name(hops[hops.size - 1], query.kind) else break
-    if hops.find_where(hop => hop.name == target) is some(back_to) {
-      return Trace { query, hops, outcome: :circle(back_to) }
-    }
+    target = next_name(hops[hops.size - 1], query.kind) else return hops
+    if hops.any(hop => hop.name == target) { return hops }
 
+    prove any record in zones.records { record.value.target == target }
     spec earlier = hops
     hops.push(look_up(zones, target))
     proof each_hop_uses_up_a_target(zones.records, earlier, hops, target)
+    prove unvisited(zones.records, hops) < unvisited(zones.records, earlier)
   }
-
-  outcome = outcome_at(hops[hops.size - 1], query.kind)
-  Trace { query, hops, outcome }
 }
 
 spec fn is_chain(hops: [Lookup], kind: Kind) -> Bool {
