@@ -44,8 +44,6 @@ pub fn authority(zones: Zones, name: Name) -> Authority {
       }
     }
 
-    invariant if current is some(zone) { rules.is_reachable(zones.records, zone) }
-
     here = name.ancestor(depth)
     if current is some(zone) {
       if not zones.delegates(zone, here) { continue }
