@@ -36,6 +36,7 @@ These are proved for any records. The claims are beside the code, in the words o
 The rest is only tested:
 
 - Reading pasted text, and writing zone files. The files of generated plans are read back and compared, but none has been loaded into a real name server.
+- Which zone answers when one delegation is beneath another.
 - That a move or a delegation is accepted when it should be, which zone its records land in, and the other kinds of step.
 - Finding dangling aliases, conflicts, missing glue and blocked wildcards, telling new findings from inherited ones, and finding the answers that change.
 - All that the page draws, including loops and the "unchecked" marks, and saving and Undo.

@@ -24,6 +24,11 @@ test "handing over makes a whole zone, and leaves the glue and the DS record in 
   ]
 }
 
+test "only a server's address is kept as glue" {
+  rows = delegate(["acme ns.eu.acme TXT hi", "acme www.eu.acme A 1"], "eu.acme", "ns.eu.acme", true)
+  expect rows.filter(row => row.starts_with("acme ")) == ["acme eu.acme NS ns.eu.acme"]
+}
+
 test "delegating again replaces the servers on both sides" {
   lines = ["acme eu.acme NS old.other", "eu.acme eu.acme NS old.other", "eu.acme eu.acme SOA x"]
   expect delegate(lines, "eu.acme", "new.other", false)

@@ -70,6 +70,16 @@ test "a name is checked for every kind that it got from a wildcard or an alias" 
   expect verdicts(found.unsaved) == ["a.acme MX broken", "b.acme MX broken"]
 }
 
+test "deleting an outside alias isn't counted as clearing something up" {
+  found = review_of("a.x CNAME cdn.other.\nb.x CNAME gone", :delete_branch(named("x.acme")))
+  expect listed(found.fixed) == ["dangling b.x.acme"]
+}
+
+test "new servers for a branch that was already unchecked are a change" {
+  found = review_of("eu NS old.other.", delegate("eu.acme", false))
+  expect verdicts(found.unsaved) == ["eu.acme A changed"]
+}
+
 test "the order of a name's addresses isn't a change" {
   (one, other) =
     (zones_of("a A 192.0.2.1\na A 192.0.2.2"), zones_of("a A 192.0.2.2\na A 192.0.2.1"))

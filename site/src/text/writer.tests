@@ -35,6 +35,7 @@ test "a hidden record is written, under a comment that says so" {
   before = zones_of("www.eu 60 A 192.0.2.1")
   text = zone_files(before, delegated(before, false))[0].after else ""
   expect text.contains("; Hidden by the delegation of eu.acme:\nwww.eu ")
+  expect not (zone_files(before, delegated(before, false))[0].before else "").contains("Hidden")
 }
 
 test "a zone that the plan leaves alone keeps its serial" {

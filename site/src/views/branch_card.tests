@@ -35,3 +35,9 @@ test "glue is told apart from the child zone's own record" {
 
   expect tab.texts(css(".records .tag")) == ["glue"]
 }
+
+test "aliases inside a branch aren't counted as pointing at it" {
+  tab = open_tab("/")
+  look_up(tab, "prod")
+  expect chips(tab, "Pointed at by") == ["api", "app"]
+}

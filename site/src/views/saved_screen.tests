@@ -52,3 +52,7 @@ test "a lookup can be saved and unsaved, and its change is only counted once" {
   tab.click("Save this lookup")
   expect listed(tab, "effects", "Saved names that change") == ["vpn", "git", "pay"]
 }
+
+test "the tab counts only the saved names that change" {
+  expect open_tab("/").texts(css("[role=tab] .tag")) == ["3 changed"]
+}

@@ -66,3 +66,12 @@ test "a type that was picked carries over to the next name, and one that wasn't 
   look_up(tab, "api")
   expect tab.texts(css(".ending strong")) == ["No MX record"]
 }
+
+test "the loop's bracket leaves out an alias that only leads into it" {
+  tab = open_tab("/")
+  tab.click("Change CNAME vpn.corp.larkspur.example.")
+  tab.type("Value", "support")
+  tab.press("enter")
+  expect tab.count(css(".current .hop")) == 4 and tab.count(css(".current .looped")) == 3
+  expect tab.texts(css(".loop-start .hop-name")) == ["support.larkspur.example"]
+}
