@@ -20,6 +20,7 @@ test "a dashboard's rows replace the sample, once they have a domain" {
   expect tab.texts(css(".paste-preview td:nth-child(4)")) == ["web.acme.test.", "192.0.2.1"]
   tab.click("Use these records")
   expect outline(tab) == ["acme.test", "web", "www"] and steps(tab).is_empty()
+  expect tab.texts(css(".records .tag")) == ["made up"]
 
   tab.click("Undo")
   expect outline(tab)[0] == "larkspur.example" and steps(tab).size == 2

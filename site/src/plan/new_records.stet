@@ -3,8 +3,6 @@ import ../dns/name { Name }
 import ../dns/record { Content, Record, Ttl, Value }
 
 // A pasted record's id is never negative, so a new one can't be taken for one that was removed.
-pub fn is_pasted(record: Record) -> Bool { record.id >= 0 }
-
 pub fn add(edit records: List<Record>, content: Content, ttl: Ttl = record.default_ttl) {
   require content.name.is_within(content.zone)
   claim records.size == old records.size + 1 and records[..old records.size] == old records
@@ -24,6 +22,8 @@ pub fn add_missing_soa(edit records: List<Record>, zone: Name) {
   value = Value { target: server, after: "{mailbox(zone)}. 1 7200 900 1209600 300" }
   add(edit records, Content { zone, name: zone, kind: :soa, value })
 }
+
+pub fn is_made_up(record: Record) -> Bool { record.kind == :soa and record.id < 0 }
 
 fn mailbox(zone: Name) -> Text {
   usual = zone.child("hostmaster")

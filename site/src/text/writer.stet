@@ -72,7 +72,7 @@ pub fn line(record: Record) -> Text {
 
 // A hidden record is still written, since deleting it is for a person to decide.
 fn note(zones: Zones, record: Record) -> Text? {
-  if record.kind == :soa and not new_records.is_pasted(record) {
+  if new_records.is_made_up(record) {
     return "This SOA record was made up, since a zone needs one. Check it before you load the zone."
   }
 

@@ -31,7 +31,7 @@ h2 :global(.name) { font-size: 1.05rem }
 
 .content {
   display: grid;
-  flex: 1 1 9rem;
+  flex: 1 1 13rem;
   min-width: 0;
   overflow-wrap: anywhere;
 }
@@ -48,3 +48,5 @@ h2 :global(.name) { font-size: 1.05rem }
 }
 
 .related h3 { flex-basis: 100% }
+
+.records :global(.actions) { margin-inline-start: auto }

@@ -4,6 +4,7 @@ import ../dns/name { Name }
 import ../dns/record { Record }
 import ../dns/standing { standing }
 import ../focus
+import ../plan/new_records
 import ../report/branch { Branch }
 import ../state
 import ./branch_actions { BranchActions, RecordActions }
@@ -69,6 +70,7 @@ view RecordRow(record: Record) {
     if record.value.target is some(target) and authority(state.planned, target) is not :held(_) {
       <Tag tone="quiet">"unchecked"</Tag>
     }
+    if new_records.is_made_up(record) { <Tag tone="warning">"made up"</Tag> }
     <RecordActions record={record}/>
   </li>
 }
