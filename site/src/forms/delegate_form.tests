@@ -1,5 +1,7 @@
 import test_tabs { css }
-import ../views/gestures { figures, listed, look_up, open_unplanned, steps }
+import ../views/gestures {
+  download, figures, listed, look_up, lookalike_zone, open_pasted, open_unplanned, steps,
+}
 
 with test_tabs
 
@@ -47,4 +49,16 @@ test "a step is skipped once the step that it builds on is dropped" {
   tab.click("Drop step 1")
   expect tab.is_visible("Skipped. new.larkspur.example isn't delegated.")
   expect figures(tab) == ["0", "0", "0"]
+}
+
+test "another company's servers aren't put under the domain" {
+  tab = open_pasted(lookalike_zone)
+  look_up(tab, "eu")
+  tab.click("Change servers")
+  tab.type("Name servers", "{tab.value("Name servers")} dns2.p01.nsone.net")
+  tab.click("Add to the plan")
+  expect figures(tab)[1] == "0"
+  tab.click("Zone files")
+  expect download(tab, "acme.com").filter(line => line.contains(" NS "))
+    == ["eu 3600 IN NS dns1.p01.nsone.net.", "eu 3600 IN NS dns2.p01.nsone.net."]
 }

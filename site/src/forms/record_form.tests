@@ -1,5 +1,8 @@
 import test_tabs { css, open_tab }
-import ../views/gestures { figures, listed, look_up, open_unplanned, steps }
+import ../views/gestures {
+  download, draft_record, figures, listed, look_up, lookalike_zone, open_pasted, open_unplanned,
+  steps,
+}
 
 with test_tabs
 
@@ -65,4 +68,13 @@ test "deleting a branch leaves its aliases dangling" {
   look_up(tab, "shop")
   tab.click("Delete branch")
   expect listed(tab, "effects", "Dangling aliases") == ["pay"] and figures(tab) == ["0", "1", "4"]
+}
+
+test "another company's host is kept as it's typed, though it ends as one of our branches does" {
+  tab = open_pasted(lookalike_zone)
+  draft_record(tab, "promo", "CNAME", "promo.netlify.app")
+  tab.click("Add to the plan")
+  expect tab.texts(css(".records .tag")) == ["unchecked"] and figures(tab) == ["0", "0", "0"]
+  tab.click("Zone files")
+  expect download(tab, "acme.com").has("promo 3600 IN CNAME promo.netlify.app.")
 }

@@ -1,5 +1,5 @@
 import test_tabs { BrowserTab, css, open_tab }
-import ./gestures { figures, listed, look_up }
+import ./gestures { figures, listed, look_up, lookalike_zone, open_pasted }
 
 with test_tabs
 
@@ -55,4 +55,17 @@ test "a lookup can be saved and unsaved, and its change is only counted once" {
 
 test "the tab counts only the saved names that change" {
   expect open_tab("/").texts(css("[role=tab] .tag")) == ["3 changed"]
+}
+
+test "another company's names are saved whole, and our own short ones get the domain" {
+  tab = open_pasted(lookalike_zone)
+  tab.click(css("[role=tab]", showing: "Saved names"))
+  tab.paste("Names to save", "acme.pages.dev\nhttps://linear.app/login\napi.dev\npr-7.preview")
+  tab.click("Save these names")
+  expect tab.texts(css("tbody tr")) == [
+    "acme.pages.dev A Unchecked: acme.pages.dev Unchecked: acme.pages.dev Unchanged",
+    "linear.app A Unchecked: linear.app Unchecked: linear.app Unchanged",
+    "api.dev.acme.com A 192.0.2.2 192.0.2.2 Unchanged",
+    "pr-7.preview.acme.com A 192.0.2.4 192.0.2.4 Unchanged",
+  ]
 }

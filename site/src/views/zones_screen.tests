@@ -1,15 +1,7 @@
-import test_tabs { BrowserTab, css, open_tab }
-import ./gestures { look_up, open_unplanned }
+import test_tabs { css, open_tab }
+import ./gestures { download, look_up, open_unplanned }
 
 with test_tabs
-
-// Downloads a zone's file, and returns its lines with single spaces.
-fn download(tab: BrowserTab, origin: Str) -> List<Text> {
-  tab.click(css(".zones li .name", text: origin))
-  tab.click("Download {origin}.zone")
-  file = tab.downloads().last() else panic("nothing was downloaded")
-  file.text().lines().map(line => line.words().list().map(word => Text(word)).join(" "))
-}
 
 test "the downloaded zone has the plan in it, and a higher serial" {
   tab = open_tab("/")
