@@ -1,5 +1,5 @@
 import ../dns/helpers { named }
-import ../plan/generated { zones_of }
+import ../plan/generated { Action, zones_after, zones_of }
 
 // The plan has moved "prod" to "live".
 fn scope() -> Scope {
@@ -29,4 +29,66 @@ test "a typed target may be short, and typed text may be bare" {
 test "a list of names may give a kind after each" {
   expect scope().read_queries("www mx mx, txt api").map(query => query.text())
     == ["www.acme MX", "mx.acme A", "txt.acme A", "api.acme A"]
+}
+
+// Most of these are branches of the generated zones too, so that a name can be read both ways.
+table Part | text: Str {
+  a        | "a"
+  b        | "b"
+  star     | "*"
+  domain   | "acme"
+  other    | "other"
+}
+
+type Parts = List<Part> where 1 <= it.size <= 4
+type Form = plain | capitals | final_dot | web_address
+
+fn Form.write(self, host: Str) -> Text {
+  match self {
+    :plain => host
+    :capitals => host.upper_ascii()
+    :final_dot => "{host}."
+    :web_address => "https://{host}/a.b"
+  }
+}
+
+// README.md's rule for a typed name, worked out from spellings alone.
+fn meaning(owners: [Text], host: Str, form: Form) -> Text {
+  if form == :final_dot or ".{host}".ends_with(".acme") { return host }
+  rest = host.cut('.').1 else return "{host}.acme"
+  exists = owners.any(owner => ".{owner}".ends_with(".{rest}.acme"))
+  if exists and form != :web_address { "{host}.acme" } else { host }
+}
+
+const kinds_with_target: List<Kind> = [:cname, :ns, :ptr, :mx, :srv, :https, :svcb, :naptr, :soa]
+
+// A value of this kind, with `target` in its place.
+fn pointing(kind: Kind, target: Str) -> Text {
+  match kind {
+    :mx => "10 {target}"
+    :srv => "10 5 443 {target}"
+    :https | :svcb => "1 {target} alpn=h2"
+    :naptr => "100 10 s SIP+D2T x {target}"
+    :soa => "{target} admin.other. 1 2h 15m 2w 5m"
+    else => target
+  }
+}
+
+test "a name means the same wherever it's typed, and is only ours if the rule says so" (
+  past: List<Action>,
+  plan: List<Action>,
+  names: List<(Parts, Form)>,
+) {
+  (today, planned) = (zones_after(past), zones_after(past + plan))
+  owners = (today.records + planned.records).map(record => record.name.text())
+  reader = Scope(today, planned, none)
+  for (parts, form) in names {
+    host = parts.map(part => part.text).join(".")
+    (text, meant) = (form.write(host), named(meaning(owners, host, form)))
+    expect reader.read_name(text) == meant
+    expect reader.read_queries(text) == [Query { name: meant, kind: :a }]
+    for kind in kinds_with_target {
+      expect reader.read_value(named("acme"), kind, pointing(kind, text)).target == meant
+    }
+  }
 }
