@@ -21,6 +21,18 @@ The first visit shows a made-up company, with a plan that goes wrong.
 
 The plan is a list of steps that's played over what you pasted. So you can drop any step, undo (Ctrl+Z), or paste fresher records and keep the plan.
 
+## Typing a name
+
+A name with no final dot can be read two ways, so a target, a name server, a lookup and a saved name all follow one rule:
+
+- A name that ends in a dot or in one of your domains is whole. So is a web address's host, if it has a dot.
+- A name with no dot is short, and gets the domain added. A record's target gets that record's zone, which differs only in a child zone.
+- Any other name is short only if all that follows its first part is a name that exists under the domain, today or with the plan. So `pr-7.preview` is short if `preview` exists, and `promo.netlify.app` is whole unless `netlify.app` exists there too.
+
+The rule has a limit: `linear.app` is taken for yours if you have `app`. A final dot, as in `linear.app.`, says otherwise.
+
+A record's own name and a move's new name have to be yours, so they're short whenever their last part is a branch of the domain. Pasted records are read as the paste form says.
+
 ## The rules that it keeps
 
 These are proved for any records. The claims are beside the code, in the words of [rules.stet](site/src/dns/rules.stet).
@@ -36,6 +48,7 @@ These are proved for any records. The claims are beside the code, in the words o
 The rest is only tested:
 
 - Reading pasted text, and writing zone files. The files of generated plans are read back and compared, but none has been loaded into a real name server.
+- Reading a typed name. Generated names are compared with the rule above, as lookups, as saved names and as each kind of target.
 - Which zone answers when one delegation is beneath another.
 - That a move or a delegation is accepted when it should be, which zone its records land in, and the other kinds of step.
 - Finding dangling aliases, conflicts, missing glue and blocked wildcards, telling new findings from inherited ones, and finding the answers that change.

@@ -39,7 +39,7 @@ pub view MoveForm(from: Name, to: Name) {
 
 fn read_move(from: Name, destination: Str, repoints: Bool) -> Draft {
   if destination.is_blank() { return :blank("Type the branch's new name.") }
-  to = state.scope(from).read_name(destination) catch e { return :mistake(e.message) }
+  to = state.scope(from).read_own_name(destination) catch e { return :mistake(e.message) }
 
   if to == from {
     return :blank("Change the name to see what the move would do.")

@@ -90,7 +90,7 @@ fn zone_for(name: Name, entered: Entered) -> Name? {
 }
 
 fn read_owner(entered: Entered, near: Name) -> Name fails Unreadable {
-  state.scope(near).read_name(entered.name)
+  state.scope(near).read_own_name(entered.name)
 }
 
 fn read_record(entered: Entered, near: Name, original: Record?) -> Draft {

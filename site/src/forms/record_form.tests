@@ -78,3 +78,13 @@ test "another company's host is kept as it's typed, though it ends as one of our
   tab.click("Zone files")
   expect download(tab, "acme.com").has("promo 3600 IN CNAME promo.netlify.app.")
 }
+
+test "a record's own name, and a move's new one, can be several new parts beneath a branch" {
+  tab = open_pasted(lookalike_zone)
+  draft_record(tab, "a.b.app", "A", "192.0.2.9")
+  tab.click("Add to the plan")
+  tab.click("Move")
+  tab.type("New name", "c.d.dev")
+  tab.click("Add to the plan")
+  expect steps(tab) == ["Add a.b.app A", "Move a.b.app to c.d.dev"]
+}

@@ -7,40 +7,60 @@ import ../dns/zones { Zones }
 import ./values { Context }
 import ./words { Unreadable }
 
-// Where a short name is taken to be. `branches` has the labels that are directly beneath `domain`.
-pub data Scope { domain: Name?, branches: Set<Text>, origins: List<Name> }
+// Where a short name is taken to be. `existing` has the names that exist beneath `domain`, with the
+// domain left off.
+pub data Scope { domain: Name?, existing: Set<Name>, origins: List<Name> }
 
 // A branch that the plan has moved away still counts, since people will go on asking for it.
 pub fn Scope.new(today: Zones, planned: Zones, near: read Name?) -> Scope {
   domains = planned.domains()
   position = if near is some(name) { domains.find_where(it => name.is_within(it)) } else { none }
   domain = copy domains.get(position else 0)
-  var branches = Set<Text>()
+  var existing = Set<Name>()
   if domain is some(top) {
-    add_branches(edit branches, today, top)
-    add_branches(edit branches, planned, top)
+    add_existing(edit existing, today, top)
+    add_existing(edit existing, planned, top)
   }
 
-  Scope { domain, branches, origins: planned.origins() }
+  Scope { domain, existing, origins: planned.origins() }
 }
 
-fn add_branches(edit branches: Set<Text>, zones: Zones, domain: Name) {
+fn add_existing(edit existing: Set<Name>, zones: Zones, domain: Name) {
   for record in zones.records {
-    if record.name.is_beneath(domain) { branches.add(record.name.labels[domain.depth()]) }
+    if not record.name.is_beneath(domain) { continue }
+    labels = record.name.labels[domain.depth()..]
+    for depth in 1..=labels.size { existing.add(Name { labels: labels[..depth] }) }
   }
 }
 
-// A short name such as "db.prod" is taken to be under the domain if it has no dot, or if its last
-// part is one of the domain's branches. A web address stands for its host.
+// Reads a name that may be another company's: a target, a name server, a lookup or a saved name.
+// "db.prod" is short if "prod" exists, but "promo.netlify.app" isn't just because "app" does.
 pub fn Scope.read_name(self, text: Str) -> Name fails Unreadable {
+  @read_under(@domain, text, :anyones)
+}
+
+// Reads a name that has to be in our zones: a record's own, or a move's new one. It may be several
+// parts below any name that exists, so it's short if its last part is one of the domain's branches.
+pub fn Scope.read_own_name(self, text: Str) -> Name fails Unreadable {
+  @read_under(@domain, text, :ours)
+}
+
+type Whose = anyones | ours
+
+// A short name is put under `home`. A web address stands for its host.
+fn Scope.read_under(self, home: read Name?, text: Str, whose: Whose) -> Name fails Unreadable {
   host = host_of(text.trim())
-  if host == "@" and @domain is some(top) { return top }
+  if host == "@" and home is some(top) { return top }
   {
     whole = name.parse(host)
-    top = @domain else return whole
+    top = home else return whole
     if host.ends_with(".") or @origins.any(origin => whole.is_within(origin)) { return whole }
 
-    is_short = whole.depth() == 1 or @branches.has(whole.labels[0])
+    is_short = whole.depth() == 1 or match whose {
+      :anyones => not text.contains("://") and @existing.has(whole.parent())
+      :ours => @existing.has(whole.ancestor(1))
+    }
+
     if is_short { name.parse_under(host, top) } else { whole }
   } catch name.BadName(e) {
     fail Unreadable { message: e.message }
@@ -49,13 +69,22 @@ pub fn Scope.read_name(self, text: Str) -> Name fails Unreadable {
 
 // A target can be as short as a name can, and text needs no quotes.
 pub fn Scope.read_value(self, zone: Name, kind: Kind, text: Str) -> Value fails Unreadable {
-  parts = words.split(if kind is :txt | :spf { values.quote_if_bare(text.trim()) } else { text })
-  var value = Context { origin: zone, style: :list }.value(kind, parts)
-  if value.target is some(target) and parts.has(target.text()) {
-    value.target = @read_name(target.text())
+  var parts =
+    words.split(if kind is :txt | :spf { values.quote_if_bare(text.trim()) } else { text })
+  if values.target_position(kind) is some(at) and at < parts.size and parts[at] != "." {
+    parts[at] = "{@read_target(zone, parts[at]).text()}."
   }
 
-  value
+  Context { origin: zone, style: :list }.value(kind, parts)
+}
+
+// A target with no dot is in its record's own zone, which may be a child of the domain.
+fn Scope.read_target(self, zone: Name, word: Str) -> Name fails Unreadable {
+  {
+    if host_of(word).has('.') { @read_name(word) } else { @read_under(zone, word, :anyones) }
+  } catch e {
+    fail Unreadable { message: "“{word}” isn't a name. {e.message}" }
+  }
 }
 
 // Names with spaces or commas between them. Each asks for an address, unless a kind follows it.

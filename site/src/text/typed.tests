@@ -26,6 +26,31 @@ test "a typed target may be short, and typed text may be bare" {
   expect value(:txt, "v=DMARC1; p=none") == `"v=DMARC1; p=none"`
 }
 
+test "a name with a dot is only short if all that follows its first part exists" {
+  expect typed("a.db.prod") == "a.db.prod.acme" and typed("a.b.prod") == "a.b.prod"
+  expect typed("https://db.prod/") == "db.prod" and typed("https://db/") == "db.acme"
+}
+
+test "a record's own name, or a move's, is short if its last part is a branch" {
+  expect scope().read_own_name(each("a.b.prod", "https://a.b.prod/")) == named("a.b.prod.acme")
+  expect scope().read_own_name("a.example.net") == named("a.example.net")
+}
+
+test "a name is read in the domain that it's near, and a target with no dot in its own zone" {
+  zones = zones_of("eu NS ns.other.\n$ORIGIN eu.acme.\nlb A 192.0.2.1\n$ORIGIN beta.\na.b TXT x")
+  (first, second) = (Scope(zones, zones, none), Scope(zones, zones, named("a.b.beta")))
+  expect first.read_name("x.lb.eu") == named("x.lb.eu.acme")
+  expect first.read_name("x.b") == named("x.b") and second.read_name("x.b") == named("x.b.beta")
+  for (text, meant) in [("lb", "lb.eu.acme"), ("@", "eu.acme"), ("lb.eu", "lb.eu.acme")] {
+    expect first.read_value(named("eu.acme"), :cname, text).target == named(meant)
+  }
+}
+
+test "a value may have no target, and one that's no name is refused" {
+  expect value(:mx, "0 .") == "0 ."
+  expect value(:mx, each("10", "10 a..b", "a b")) fails Unreadable { .. }
+}
+
 test "a list of names may give a kind after each" {
   expect scope().read_queries("www mx mx, txt api").map(query => query.text())
     == ["www.acme MX", "mx.acme A", "txt.acme A", "api.acme A"]

@@ -94,6 +94,16 @@ pub table example(kind: Kind) -> Str {
   :soa                  => "ns.example.net admin.example.net 1 2h 15m 2w 5m"
 }
 
+// Which word of a value is its target, for the kinds that have one.
+pub table target_position(kind: Kind) -> Size? {
+  :cname or :ns or :ptr or :soa            => 0
+  :mx or :https or :svcb                   => 1
+  :srv                                     => 3
+  :naptr                                   => 5
+  :a or :aaaa or :txt or :spf or :caa      => none
+  :tlsa or :sshfp or :hinfo or :loc or :ds => none
+}
+
 pub fn Context.value(self, kind: Kind, parts: [Text]) -> Value fails Unreadable {
   read = match kind {
     :a | :aaaa => address(kind, parts)
