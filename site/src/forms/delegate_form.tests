@@ -62,3 +62,12 @@ test "another company's servers aren't put under the domain" {
   expect download(tab, "acme.com").filter(line => line.contains(" NS "))
     == ["eu 3600 IN NS dns1.p01.nsone.net.", "eu 3600 IN NS dns2.p01.nsone.net."]
 }
+
+test "a server that's left in the field is kept, though it could be read as a short name" {
+  tab = open_pasted("{lookalike_zone}\nus NS ns.app.")
+  look_up(tab, "us")
+  tab.click("Change servers")
+  tab.type("Name servers", "{tab.value("Name servers")} ns2.example.org")
+  tab.click("Add to the plan")
+  expect tab.texts(css(".records .value")) == ["ns.app.", "ns2.example.org."]
+}

@@ -1,5 +1,5 @@
 import test_tabs { css, open_tab }
-import ./gestures { look_up }
+import ./gestures { look_up, lookalike_zone, open_pasted }
 
 with test_tabs
 
@@ -74,4 +74,15 @@ test "the loop's bracket leaves out an alias that only leads into it" {
   tab.press("enter")
   expect tab.count(css(".current .hop")) == 4 and tab.count(css(".current .looped")) == 3
   expect tab.texts(css(".loop-start .hop-name")) == ["support.larkspur.example"]
+}
+
+test "an outside name that's left in the field is still the one that's traced" {
+  tab = open_pasted(lookalike_zone)
+  look_up(tab, "linear.app.")
+  expect tab.texts(css(".ending strong")) == ["Unchecked"]
+  tab.type("Type to look up", "AAAA")
+  tab.click("Trace")
+  expect tab.texts(css(".hop-name")) == ["linear.app"]
+  expect tab.texts(css(".ending strong")) == ["Unchecked"]
+    and tab.value("Type to look up") == "aaaa"
 }
