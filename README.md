@@ -31,6 +31,8 @@ A name with no final dot can be read two ways, so a target, a name server, a loo
 
 The rule has a limit: `linear.app` is taken for yours if you have `app`. A final dot, as in `linear.app.`, says otherwise.
 
+A name that the page puts into a field stays the same name if you leave it as it is. That's why it gives targets, name servers and outside lookups their final dot.
+
 A record's own name and a move's new name have to be yours, so they're short whenever their last part is a branch of the domain. Pasted records are read as the paste form says.
 
 ## The rules that it keeps
@@ -49,6 +51,7 @@ The rest is only tested:
 
 - Reading pasted text, and writing zone files. The files of generated plans are read back and compared, but none has been loaded into a real name server.
 - Reading a typed name. Generated names are compared with the rule above, as lookups, as saved names and as each kind of target.
+- That a name that the page fills in stays the same name.
 - Which zone answers when one delegation is beneath another.
 - That a move or a delegation is accepted when it should be, which zone its records land in, and the other kinds of step.
 - Finding dangling aliases, conflicts, missing glue and blocked wildcards, telling new findings from inherited ones, and finding the answers that change.

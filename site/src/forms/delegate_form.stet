@@ -7,7 +7,8 @@ import ../state
 import ./step_dialog { Draft, StepDialog }
 
 pub view DelegateForm(cut: Name) {
-  var servers = present_servers(cut).join(" ")
+  // Without its final dot, a server could be read back as a short name.
+  var servers = present_servers(cut).map(server => "{server}.").join(" ")
   var hands_over = present_servers(cut).is_empty()
 
   // Handing over to a zone that we already have would mix stale records in with its own.

@@ -32,7 +32,7 @@ test "changing a delegation's servers starts from those it has, and hands nothin
   tab = open_unplanned()
   look_up(tab, "labs")
   tab.click("Change servers")
-  expect tab.value("Name servers") == "ns1.university.example ns2.university.example"
+  expect tab.value("Name servers") == "ns1.university.example. ns2.university.example."
   tab.type("Name servers", "ns.labs")
   tab.press("enter")
   expect listed(tab, "effects", "Name servers that can't be found") == ["labs"]

@@ -1,6 +1,7 @@
 // The field for looking up any name, whether or not it exists.
 import icons { Icon }
 import widgets/combobox
+import ../dns/name { Name }
 import ../dns/record { Kind }
 import ../dns/trace { Query }
 import ../focus
@@ -13,16 +14,22 @@ const kinds: List<Kind> = Kind.all.filter(kind => kind != :ds)
 
 live known_names = Set.of(state.planned.records.map(record => record.name.text())).keys()
 
+// Without its final dot, an outside name could be read back as a short one.
+fn field_text(name: Name) -> Text {
+  if state.domain_of(name) is none { "{name.text()}." } else { name.text() }
+}
+
 pub view LookupBar(query: Query) {
-  var text = query.name.text()
+  live filled = field_text(query.name)
+  var text = field_text(query.name)
   var problem: Text? = none
   var picked_kind: Kind? = none
   live suggestions = suggest(@text)
 
   task follow_focus {
-    restart on query
+    restart on query, @filled
 
-    @text = query.name.text()
+    @text = @filled
     @problem = none
   }
 
@@ -32,7 +39,7 @@ pub view LookupBar(query: Query) {
       return
     }
 
-    @text = name.text()
+    @text = field_text(name)
     @problem = none
 
     // A type that a person picked carries over to the next name, but one that the page chose
