@@ -1,5 +1,5 @@
-import test_tabs { css, open_tab }
-import ./gestures { figures, listed, steps }
+import test_tabs { BrowserTab, css, open_tab }
+import ./gestures { draft_record, figures, listed, open_pasted, steps }
 
 with test_tabs
 
@@ -51,4 +51,57 @@ test "Undo in one tab can't erase what another tab did" {
   first.click("Drop step 1")
   second.click("Drop step 1")
   expect steps(first).is_empty() and first.is_disabled("Undo")
+}
+
+const wildcard_zone = """
+  $ORIGIN acme.com.
+  *   CNAME  lb
+  lb  A      192.0.2.1
+  """
+
+// Unfolds the changes to names that aren't saved, and returns each one's name, type and answers.
+fn other_changes(tab: BrowserTab) -> List<Text> {
+  fold = "[aria-label='Other names that change']"
+  tab.click(css("{fold} summary"))
+  tab.texts(css("{fold} .name, {fold} .kind, {fold} .detail")).chunks(3).map(row => row.join(" "))
+}
+
+test "the names beneath a new name lose the wildcard, until it gets one of its own" {
+  tab = open_pasted(wildcard_zone)
+  draft_record(tab, "eu", "CNAME", "lb")
+  expect tab.texts(css(".preview dd")) == ["0", "0", "1"]
+  expect tab.texts(css(".preview li span")) == ["*.eu A", "stops answering"]
+  expect not tab.is_visible("Every name that answers now keeps its answer.")
+  tab.click("Add to the plan")
+  expect figures(tab) == ["0", "0", "1"]
+  expect other_changes(tab) == ["*.eu.acme.com A 192.0.2.1 → No such name"]
+
+  tab.click(css(".effects .name", text: "*.eu.acme.com"))
+  expect tab.texts(css(".ending p")) == ["192.0.2.1", "*.eu.acme.com doesn't exist."]
+  tab.click("More")
+  tab.click("Download the report")
+  expect tab.downloads()[0]
+    .text()
+    .contains("\n- [stops answering] *.eu.acme.com A: 192.0.2.1 → No such name\n")
+
+  // Saving the row moves it to the saved names, and doesn't count it twice.
+  tab.click("Save this lookup")
+  expect listed(tab, "effects", "Saved names that change") == ["*.eu.acme.com"]
+  expect figures(tab) == ["0", "0", "1"]
+
+  draft_record(tab, "*.eu", "CNAME", "lb")
+  tab.click("Add to the plan")
+  expect figures(tab) == ["0", "0", "0"]
+}
+
+test "one row stands for all the names that lose the wildcard beneath a new branch" {
+  tab = open_pasted(wildcard_zone)
+  draft_record(tab, "_acme-challenge.pr-1.acme.com", "TXT", "abc")
+  tab.click("Add to the plan")
+  expect figures(tab) == ["0", "0", "3"]
+  expect other_changes(tab) == [
+    "pr-1.acme.com A 192.0.2.1 → No A record",
+    "*.pr-1.acme.com A 192.0.2.1 → No such name",
+    "_acme-challenge.pr-1.acme.com A 192.0.2.1 → No A record",
+  ]
 }
