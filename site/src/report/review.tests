@@ -1,10 +1,12 @@
 import ../dns/helpers { named }
 import ../dns/lookup { look_up }
-import ../dns/record { Content, Value }
+import ../dns/name { Name }
+import ../dns/record { Content, Kind, Value }
 import ../plan/delegating { Delegation }
 import ../plan/generated { Action, zones_after, zones_of }
 import ../plan/moving { Move }
 import ../plan/steps { Step }
+import ./answers { Answer }
 
 fn review_of(text: Str, step: Step, saved: [Str] = []) -> Review {
   before = zones_of(text)
@@ -97,5 +99,73 @@ test "no address stops answering without being reported" (past: List<Action>, pl
     now = answers.answer_of(after, trace.trace(after, query))
     still_answers = now is :values(values) and values.has(record.value.text())
     expect still_answers or found.unsaved.any(change => change.query == query)
+  }
+}
+
+// Zones that start with a wildcard, and what a plan makes of them.
+fn wildcard_zones(past: [Action], plan: [Action]) -> (Zones, Zones) {
+  start = [Action.address(:star)] + past
+  (zones_after(start), zones_after(start + plan))
+}
+
+// Every name over these parts, down to four below the domain. No generated zone has "new".
+fn names_beneath(top: Name) -> List<Name> {
+  if top.depth() > 4 { return [] }
+  children = [top.child("a"), top.child("b"), top.child("new")]
+  children + [top.child("*")] + children.flat_map(child => names_beneath(child))
+}
+
+fn exists_in_either(before: Zones, after: Zones, name: Name) -> Bool {
+  [before.records[..], after.records[..]].any(all => all.any(it => it.name.is_within(name)))
+}
+
+// What happens to a name, in words that leave the name itself out.
+fn fate(found: Comparison) -> (Kind, Answer, Text) {
+  now: Text = match found.after {
+    :delegated(name, servers) if name == found.query.name => "Handed to {servers.join(", ")}"
+    else => found.after.text(found.query.kind)
+  }
+
+  (found.query.kind, found.before, now)
+}
+
+fn stands_for(row: Comparison, found: Comparison) -> Bool {
+  row.query.name.is_wildcard()
+    and found.query.name.is_beneath(row.query.name.parent())
+    and fate(row) == fate(found)
+}
+
+test "no name loses or changes a wildcard's answer without a row that covers it" (
+  past: List<Action>,
+  plan: List<Action>,
+) {
+  (before, after) = wildcard_zones(past, plan)
+  rows = review(before, findings.findings(before), after, []).unsaved
+  for name in names_beneath(named("acme")) {
+    if look_up(before, name).found is not :wildcard(_) { continue }
+    found = answers.compare(before, after, Query { name, kind: :a })
+    if found.before.is_failure() or found.before == found.after { continue }
+
+    is_covered =
+      not exists_in_either(before, after, name) and rows.any(row => stands_for(row, found))
+    expect rows.has(found) or is_covered
+  }
+}
+
+test "a row for names that don't exist is true of them, and says something new" (
+  past: List<Action>,
+  plan: List<Action>,
+) {
+  (before, after) = wildcard_zones(past, plan)
+  rows = review(before, findings.findings(before), after, []).unsaved
+  expect Set.of(rows.map(row => row.query)).size == rows.size
+  for row in rows.filter(it => not exists_in_either(before, after, it.query.name)) {
+    top = row.query.name.parent()
+    expect exists_in_either(before, after, top) and not top.labels.has("*")
+
+    beneath = Query { name: top.child("new").child("a"), kind: row.query.kind }
+    found = answers.compare(before, after, beneath)
+    expect look_up(before, beneath.name).found is :wildcard(_) and found.before != found.after
+    expect rows.filter(other => stands_for(other, found)) == [row]
   }
 }
