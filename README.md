@@ -55,6 +55,7 @@ The rest is only tested:
 - Which zone answers when one delegation is beneath another.
 - That a move or a delegation is accepted when it should be, which zone its records land in, and the other kinds of step.
 - Finding dangling aliases, conflicts, missing glue and blocked wildcards, telling new findings from inherited ones, and finding the answers that change.
+- That no name loses or changes a wildcard's answer without a row that covers it. Generated plans are checked against every name in a small world.
 - All that the page draws, including loops and the "unchecked" marks, and saving and Undo.
 
 Traces are also compared with a second, slow resolver on generated zones, and with the examples in RFC 4592. One page test uses a thousand records.
@@ -63,7 +64,8 @@ Traces are also compared with a second, slow resolver on generated zones, and wi
 
 - A delegation can hand its records over to a new zone, which lookups then follow, or leave them behind, where they're hidden. A pasted child zone only answers if its parent delegates to it.
 - MX, SRV and other records with a target can dangle too, and count as aliases in the report's figures. So does an alias whose target is gone but is masked by a wildcard.
-- An answer is its values, so a change of TTL or of order isn't a change. Besides the saved names, every name in the zones is checked for each type that it answered with.
+- An answer is its values, so a change of TTL or of order isn't a change. Besides the saved names, every name in the zones is checked for each type that it answered with. An alias counts by what it leads to.
+- The names that a wildcard answers for are checked too, though they exist neither today nor with the plan. If those beneath `eu` lose or change their answer, that's one changed answer for each type, listed as `*.eu`. It's left out if the same change is listed for a `*.` further up, and being handed to the same servers is the same change. Names beneath a literal `*`, such as `x.*.eu`, aren't checked unless they exist.
 - Hidden records are still written to the zone file, under a comment. A changed zone's serial goes up by one. A zone with no SOA record gets one that's marked as made up.
 - If a name has an alias and other records, that's reported, and a trace follows the first alias.
 

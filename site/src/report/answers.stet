@@ -1,5 +1,5 @@
 // Compares what a question gets today with what it gets after the plan.
-import ../dns/lookup { Authority, Match }
+import ../dns/lookup { Authority, Match, look_up }
 import ../dns/name { Name }
 import ../dns/record { Kind }
 import ../dns/trace { Query, Trace, trace }
@@ -97,17 +97,60 @@ pub fn usual_kind(zones: Zones, name: Name) -> Kind {
 }
 
 // Asks each name that exists in either version for everything that it used to answer with, and
-// returns the answers that are different now. That catches what nobody thought to save.
+// returns the answers that are different now. That catches what nobody thought to save. The names
+// that exist in neither are asked too, by their stand-ins.
 pub fn all_changes(before: Zones, after: Zones) -> List<Comparison> {
+  names = before.names().union(after.names())
+  own = changes_at(before, after, names.keys())
+  beneath = changes_at(before, after, stand_ins(before, names))
+  listed = Set.of((own + beneath).map(found => (found.query.name, change_of(found))))
+  changes = own + beneath.filter(found => not is_listed_further_up(listed, found))
+  changes.sorted_by(it => (Int(it.verdict), it.query.name.labels[..]))
+}
+
+fn changes_at(before: Zones, after: Zones, names: [Name]) -> List<Comparison> {
   var changes = List<Comparison>()
-  for name in before.names().union(after.names()) {
+  for name in names {
     for kind in kinds_answered(before, name) {
       found = compare(before, after, Query { name: copy name, kind })
       if found.verdict.is_change { changes.push(found) }
     }
   }
 
-  changes.sorted_by(it => (Int(it.verdict), it.query.name.labels[..]))
+  changes
+}
+
+// If eu is the nearest name above them that exists in either version, then all the names that exist
+// in neither are answered as *.eu is, whether or not that exists. So it's asked in their place, if
+// a wildcard answers for them today and it isn't among `names` already.
+fn stand_ins(before: Zones, names: Set<Name>) -> List<Name> {
+  stars = names.keys().filter(name => not name.labels.has("*")).map(name => name.child("*"))
+  stars.filter(star => {
+    star.fits() and not names.has(star) and look_up(before, star).found is :wildcard(_)
+  })
+}
+
+// What happens to a name, whichever name it is.
+data Change { kind: Kind, before: Answer, after: Answer }
+
+// A handoff's answer has the name that's handed off. That's left out if it's the one that was
+// asked.
+fn change_of(found: Comparison) -> Change {
+  after: Answer = match found.after {
+    :delegated(asked, servers) if asked == found.query.name => :delegated(name.root, servers)
+    else => found.after
+  }
+
+  Change { kind: found.query.kind, before: found.before, after }
+}
+
+fn is_listed_further_up(listed: Set<(Name, Change)>, found: Comparison) -> Bool {
+  top = found.query.name.parent()
+  for depth in 0..top.depth() {
+    if listed.has((top.ancestor(depth).child("*"), change_of(found))) { return true }
+  }
+
+  false
 }
 
 fn kinds_answered(zones: Zones, name: Name) -> List<Kind> {

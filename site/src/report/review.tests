@@ -63,13 +63,46 @@ test "a new record beneath a name takes that name away from the wildcard" {
   content = Content { zone: named("acme"), name: named("_check.pr7.acme"), kind: :txt, value }
   found = review_of("* A 192.0.2.1", :add(content, 60))
   expect listed(found.caused) == ["blocked pr7.acme"]
-  expect verdicts(found.unsaved) == ["pr7.acme A broken", "_check.pr7.acme A broken"]
+  expect verdicts(found.unsaved)
+    == ["pr7.acme A broken", "*.pr7.acme A broken", "_check.pr7.acme A broken"]
+}
+
+// The changes that some more lines make to a zone file.
+fn changes_from(text: Str, more: Str) -> List<Text> {
+  verdicts(answers.all_changes(zones_of(text), zones_of("{text}\n{more}")))
+}
+
+test "the names beneath a new name have a row for each kind that the wildcard gave them" {
+  expect changes_from("* A 192.0.2.1\n* TXT a", "eu A 192.0.2.1\neu TXT a")
+    == ["*.eu.acme A broken", "*.eu.acme TXT broken"]
+  expect changes_from("* CNAME cdn.other.", "eu CNAME cdn.other.") == ["*.eu.acme A broken"]
+  expect changes_from("* CNAME gone.lb\nlb A 192.0.2.1", "eu A 192.0.2.1").is_empty()
+}
+
+test "a row for the names beneath is only left out if one further up has the same change" {
+  expect changes_from("* A 192.0.2.1", "*.eu A 192.0.2.2\ndb.eu A 192.0.2.1")
+    == ["eu.acme A broken", "*.db.eu.acme A broken", "*.eu.acme A changed"]
+  expect changes_from("* A 192.0.2.1", "eu NS ns.other.\ndb.eu A 192.0.2.1")
+    == ["eu.acme A unchecked", "*.eu.acme A unchecked", "db.eu.acme A unchecked"]
+
+  without_wildcard = answers.all_changes(zones_of("* A 192.0.2.1"), zones_of("eu A 192.0.2.1"))
+  expect verdicts(without_wildcard) == ["*.acme A broken"]
+}
+
+test "there's no row for the names beneath a literal star, or beneath the longest name" {
+  expect changes_from("* A 192.0.2.1", "eu A 192.0.2.1\n*.eu A 192.0.2.1").is_empty()
+
+  parent = ["a".repeat(63); 3].join(".")
+  for (size, rows) in [(54, 1), (55, 0)] {
+    expect changes_from("*.{parent} A 192.0.2.1", "{"b".repeat(size)}.{parent} A 192.0.2.1").size
+      == rows
+  }
 }
 
 test "a name is checked for every kind that it got from a wildcard or an alias" {
   content = Content { zone: named("acme"), name: named("a.acme"), kind: :a, value: Value {} }
   found = review_of("* MX 1 mail.other.\nb CNAME a", :add(content, 60))
-  expect verdicts(found.unsaved) == ["a.acme MX broken", "b.acme MX broken"]
+  expect verdicts(found.unsaved) == ["a.acme MX broken", "*.a.acme MX broken", "b.acme MX broken"]
 }
 
 test "deleting an outside alias isn't counted as clearing something up" {
