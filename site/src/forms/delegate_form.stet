@@ -56,9 +56,10 @@ fn present_servers(cut: Name) -> List<Text> {
 }
 
 fn read_delegation(cut: Name, text: Str, hands_over: Bool) -> Draft {
+  scope = state.scope(cut)
   var servers = Set<Name>()
   for word in text.replace(",", " ").words() {
-    servers.put(state.scope(cut).read_name(word) catch e { return :mistake(e.message) })
+    servers.put(scope.read_name(word) catch e { return :mistake(e.message) })
   }
 
   if servers.is_empty() { return :blank("Type the name of at least one server.") }
