@@ -3,9 +3,11 @@ import ./name { Name }
 import ./record { Record }
 import ./rules
 
+// `lowest_id` is the lowest id that any record has had, even one that a step has since removed.
 // `existing` has, for each zone, the names that exist in it.
 pub type Zones {
   pub readonly records: List<Record>,
+  pub readonly lowest_id: Int,
   by_name: Map<Name, List<Record>>,
   existing: Map<Name, Set<Name>>,
 }
@@ -22,10 +24,11 @@ fn is_listed(existing: Map<Name, Set<Name>>, zone: Name, name: Name) -> Bool {
   existing.get(zone) is some(names) and names.has(name)
 }
 
-pub fn Zones.new(records: [Record]) -> Zones {
+// `lowest_id` is that of the version that these records were made from.
+pub fn Zones.new(records: [Record], lowest_id: Int = 0) -> Zones {
   claim result.records == records
 
-  var zones = Zones { records: [], by_name: Map(), existing: Map() }
+  var zones = Zones { records: [], lowest_id, by_name: Map(), existing: Map() }
   for record in records { zones.add(record) }
   zones
 }
@@ -35,6 +38,7 @@ fn Zones.add(edit self, record: Record) {
 
   add_with_ancestors(edit @existing.get_or_insert(record.zone, Set()), record.name)
   @by_name.get_or_insert(record.name, []).push(record)
+  @lowest_id = min(@lowest_id, record.id)
   @records.push(record)
 }
 

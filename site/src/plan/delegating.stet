@@ -4,7 +4,7 @@ import ../dns/lookup { home_of }
 import ../dns/name { Name }
 import ../dns/record { Content, Record, Value }
 import ../dns/zones { Zones }
-import ./new_records
+import ./new_records { Growing }
 import ./refusal { Refusal }
 
 // If it `hands_over`, the branch's records go into a new zone for those servers to load. Otherwise
@@ -26,22 +26,22 @@ pub fn Delegation.apply(self, zones: Zones) -> List<Record> fails Refusal {
   if @cut.is_wildcard() { fail Refusal.wildcard_delegation }
   parent = parent_zone(zones, @cut)
 
-  var records = zones.records.filter(record => not (record.name == @cut and record.kind == :ns))
-  glue = records.filter(record => @needs_as_glue(record, parent))
+  kept = zones.records.filter(record => not (record.name == @cut and record.kind == :ns))
+  records = if @hands_over { kept.map(record => @hand_over(record, parent)) } else { kept }
+  var growing = Growing { records, lowest_id: zones.lowest_id }
   if @hands_over {
-    records = records.map(record => @hand_over(record, parent))
-    for address in glue {
-      new_records.add(edit records, address.content(), ttl: address.ttl)
+    for address in kept.filter(record => @needs_as_glue(record, parent)) {
+      growing.add(address.content(), ttl: address.ttl)
     }
   }
 
-  @list_servers(edit records, parent)
+  @list_servers(edit growing, parent)
   if @hands_over or zones.has_zone(@cut) {
-    @list_servers(edit records, @cut)
-    new_records.add_missing_soa(edit records, @cut)
+    @list_servers(edit growing, @cut)
+    growing.add_missing_soa(@cut)
   }
 
-  records
+  growing.records
 }
 
 spec fn is_same_but_for_zone(a: Record, b: Record) -> Bool {
@@ -70,13 +70,13 @@ fn Delegation.hand_over(self, record: Record, parent: Name) -> Record {
   if stays { record } else { Record { ..record, zone: @cut } }
 }
 
-fn Delegation.list_servers(self, edit records: List<Record>, zone: Name) {
+fn Delegation.list_servers(self, edit growing: Growing, zone: Name) {
   require @cut.is_within(zone)
-  claim records.starts_with(old records)
+  claim growing.records.starts_with(old growing.records)
 
   for server in @servers {
     value = Value { target: server }
-    new_records.add(edit records, Content { zone: copy zone, name: copy @cut, kind: :ns, value })
+    growing.add(Content { zone: copy zone, name: copy @cut, kind: :ns, value })
   }
 }
 

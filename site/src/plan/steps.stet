@@ -7,7 +7,7 @@ import ../dns/record { Content, Record, Ttl }
 import ../dns/zones { Zones }
 import ./delegating { Delegation }
 import ./moving { Move }
-import ./new_records
+import ./new_records { Growing }
 import ./refusal { Refusal }
 
 // A step names a record by its content, since a fresh paste gives new ids.
@@ -33,7 +33,7 @@ pub fn Step.apply(self, zones: Zones) -> Zones fails Refusal {
     :delete(content) => delete(zones, content)
   }
 
-  Zones(without_duplicates(records))
+  Zones(without_duplicates(records), lowest_id: zones.lowest_id)
 }
 
 fn delete_branch(zones: Zones, top: Name) -> List<Record> fails Refusal {
@@ -47,9 +47,9 @@ fn add(zones: Zones, content: Content, ttl: Ttl) -> List<Record> fails Refusal {
   check_place(zones, content)
   if zones.records.any(record => record.content() == content) { fail Refusal.duplicate }
 
-  var records = copy zones.records
-  new_records.add(edit records, content, ttl: ttl)
-  records
+  var growing = Growing { records: copy zones.records, lowest_id: zones.lowest_id }
+  growing.add(content, ttl: ttl)
+  growing.records
 }
 
 fn change(zones: Zones, from: Content, to: Content, ttl: Ttl) -> List<Record> fails Refusal {
@@ -103,12 +103,10 @@ pub fn without_duplicates(records: [Record]) -> List<Record> {
 
 // The zones as they are today.
 pub fn starting_zones(pasted: [Record]) -> Zones {
-  var records = pasted.list()
-  for zone in Set.of(pasted.map(record => record.zone)) {
-    new_records.add_missing_soa(edit records, zone)
-  }
+  var growing = Growing { records: pasted, lowest_id: 0 }
+  for zone in Set.of(pasted.map(record => record.zone)) { growing.add_missing_soa(zone) }
 
-  Zones(records)
+  Zones(growing.records)
 }
 
 // `refusals` has an item for each step, which says why it was skipped if it was.

@@ -1,4 +1,4 @@
-import ../dns/helpers { named }
+import ../dns/helpers { named, records_of }
 import ../dns/lookup { look_up }
 import ../dns/name { Name }
 import ../dns/record { Content, Kind, Value }
@@ -56,6 +56,25 @@ test "a delegation hides records unless they're handed over" {
 test "taking back a delegation brings its stale records to life" {
   found = review_of("eu NS ns.other.\na.eu A 192.0.2.1", :take_back(named("eu.acme")))
   expect listed(found.caused) == ["revealed a.eu.acme"]
+}
+
+test "a new server isn't taken for the one that it replaces" {
+  (cut, start) = (named("eu.acme"), zones_of("a A 192.0.2.1"))
+  first = Step.delegate(Delegation { cut, servers: [named("ns1.eu.acme")], hands_over: false })
+  second = Step.delegate(Delegation { cut, servers: [named("ns2.eu.acme")], hands_over: false })
+  before = first.apply(start)
+  found = review(before, findings.findings(before), second.apply(before), [])
+  expect listed(found.caused) == ["no_glue eu.acme"] and found.inherited.is_empty()
+}
+
+test "a new record isn't taken for a made-up one that an earlier step removed" {
+  // Nothing delegates to eu, so the SOA record that's made up for it is hidden.
+  before = steps.starting_zones(records_of(["acme us.acme NS ns.other", "eu.acme a.eu.acme A 1"]))
+  (line, caused): (Str, List<Text>) =
+    each(("acme www.acme A 2", []), ("acme www.us.acme A 2", ["hidden www.us.acme"]))
+  plan: List<Step> = [:delete_branch(named("eu.acme")), :add(records_of([line])[0].content(), 60)]
+  found = review(before, findings.findings(before), steps.play(before, plan).zones, [])
+  expect listed(found.caused) == caused and found.inherited.is_empty()
 }
 
 test "a new record beneath a name takes that name away from the wildcard" {
