@@ -17,8 +17,7 @@ pub fn Delegation.apply(self, zones: Zones) -> List<Record> fails Refusal {
   // No record is lost or altered, apart from the NS records that the new ones replace.
   claim if succeeds {
     every before in zones.records {
-      (before.name == @cut and before.kind == :ns)
-        or any after in result { is_same_but_for_zone(before, after) }
+      @replaces(zones, before) or any after in result { is_same_but_for_zone(before, after) }
     }
   }
 
@@ -26,7 +25,7 @@ pub fn Delegation.apply(self, zones: Zones) -> List<Record> fails Refusal {
   if @cut.is_wildcard() { fail Refusal.wildcard_delegation }
   parent = parent_zone(zones, @cut)
 
-  kept = zones.records.filter(record => not (record.name == @cut and record.kind == :ns))
+  kept = zones.records.filter(it => not (it.kind == :ns and is_at_cut(it, parent, @cut)))
   records = if @hands_over { kept.map(record => @hand_over(record, parent)) } else { kept }
   var growing = Growing { records, lowest_id: zones.lowest_id }
   if @hands_over {
@@ -44,8 +43,19 @@ pub fn Delegation.apply(self, zones: Zones) -> List<Record> fails Refusal {
   growing.records
 }
 
+pub spec fn Delegation.replaces(self, zones: Zones, record: Record) -> Bool {
+  record.kind == :ns
+    and record.name == @cut
+    and (record.zone == @cut or home_of(zones, @cut.parent()) == record.zone)
+}
+
 spec fn is_same_but_for_zone(a: Record, b: Record) -> Bool {
   a.id == b.id and a.name == b.name and a.kind == b.kind and a.ttl == b.ttl and a.value == b.value
+}
+
+// A third zone may have a hidden record at the same name, and that's no part of this delegation.
+fn is_at_cut(record: Record, parent: Name, cut: Name) -> Bool {
+  record.name == cut and (record.zone == parent or record.zone == cut)
 }
 
 fn parent_zone(zones: Zones, cut: Name) -> Name fails Refusal {
@@ -87,7 +97,7 @@ pub fn take_back(zones: Zones, cut: Name) -> List<Record> fails Refusal {
   if not zones.delegates(parent, cut) { fail Refusal.not_delegated(cut) }
 
   kept =
-    zones.records.filter(record => not (record.name == cut and record.kind is :ns | :ds | :soa))
+    zones.records.filter(it => not (it.kind is :ns | :ds | :soa and is_at_cut(it, parent, cut)))
 
   // The child's records come first, so that where both zones had one, the live copy is kept.
   returned = kept.filter(record => record.zone == cut).map(it => Record { ..it, zone: parent })

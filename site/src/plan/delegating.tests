@@ -60,3 +60,14 @@ test "taking a branch back returns its records, and keeps the delegations beneat
 
   expect take_back(zones, named("old.eu.acme")) fails :not_delegated(_)
 }
+
+test "a hidden NS record in a third zone outlasts a delegation of its name, and its taking back" {
+  lines = [
+    "acme eu.acme NS ns.other",
+    "acme de.eu.acme NS stale.other",
+    "eu.acme de.eu.acme NS old.other",
+  ]
+  expect delegate(lines, "de.eu.acme", "new.other", false)
+    == [lines[0], lines[1], "eu.acme de.eu.acme NS new.other"]
+  expect rows_of(take_back(Zones(records_of(lines)), named("de.eu.acme"))) == [lines[0], lines[1]]
+}
