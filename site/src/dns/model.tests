@@ -1,7 +1,7 @@
 // Compares traces with a second resolver, which is written the slow way from RFC 1034, section
 // 4.3.2. It compares names by their spelling, and shares no code with the real one.
 import ./helpers { named }
-import ./record { Record, Value }
+import ./record { Kind, Record, Value }
 import ./trace { Query, trace }
 import ./zones { Zones }
 
@@ -37,20 +37,24 @@ fn Row.record(self, id: Int) -> Record {
 
 fn is_under(name: Str, top: Str) -> Bool { ".{name}".ends_with(".{top}") }
 
-// The names that are visited, and then how it ends.
-fn resolve(records: [Record], start: Str) -> List<Text> {
+// `found` has all the records that answer for the last name, of any kind.
+pub type Ending = found(List<Record>) | no_name | back_to(Text) | unchecked
+
+pub data Resolved { path: List<Text>, ending: Ending }
+
+pub fn resolve(records: [Record], start: Str, follows_aliases: Bool = true) -> Resolved {
   var path: List<Text> = [start]
   loop {
     name = copy path[path.size - 1]
-    zone = zone_of(records, name) else return path + ["unchecked"]
+    zone = zone_of(records, name) else return Resolved { path, ending: :unchecked }
     own = records.filter(record => record.zone.text() == zone)
-    source = source_of(own, name) else return path + ["no name"]
+    source = source_of(own, name) else return Resolved { path, ending: :no_name }
     found = own.filter(record => record.name.text() == source)
-    alias = found.first_where(record => record.kind == :cname)
-      else return path + [found.filter(record => record.kind == :a).map(it => "{it.id}").join(" ")]
+    alias = found.first_where(record => follows_aliases and record.kind == :cname)
+      else return Resolved { path, ending: :found(found) }
 
     target = alias.value.target?.text() else panic("an alias has a target")
-    if path.has(target) { return path + ["back to {target}"] }
+    if path.has(target) { return Resolved { path, ending: :back_to(target) } }
     path.push(target)
   }
 }
@@ -81,16 +85,23 @@ fn source_of(own: [Record], name: Str) -> Text? {
 test "a trace agrees with the slow resolver" (rows: List<Row>, asked: List<Spot>) {
   records = List.filled_by(rows.size, id => rows[id].record(id))
   zones = Zones(records)
+  kind = each(Kind.a, Kind.txt, Kind.ns, Kind.cname)
   for spot in asked {
-    found = trace(zones, Query { name: named(spot.text(3)), kind: :a })
-    ending: Text = match found.outcome {
-      :answered(answers) => answers.map(it => "{it.id}").join(" ")
-      :no_data => ""
-      :no_name => "no name"
-      :circle(back_to) => "back to {found.hops[back_to].name.text()}"
-      :outside | :delegated(_, _) => "unchecked"
+    found = trace(zones, Query { name: named(spot.text(3)), kind })
+    slow = resolve(records, spot.text(3), follows_aliases: kind != :cname)
+    expect found.hops.map(hop => hop.name.text()) == slow.path
+
+    ending: Ending = match found.outcome {
+      :answered(answers) => :found(answers)
+      :no_data => :found([])
+      :no_name => :no_name
+      :circle(back_to) => :back_to(found.hops[back_to].name.text())
+      :outside | :delegated(_, _) => :unchecked
     }
 
-    expect found.hops.map(hop => hop.name.text()) + [ending] == resolve(records, spot.text(3))
+    expect ending == match slow.ending {
+      :found(all) => :found(all.filter(record => record.kind == kind))
+      else => slow.ending
+    }
   }
 }

@@ -69,5 +69,8 @@ test "handing a branch over keeps its addresses, and taking it back restores the
   delegation = Delegation { cut, servers: [server.named()], hands_over: true }
   after = Step.delegate(delegation).apply(before)
   for place in Place.all { expect addresses(after, place) == addresses(before, place) }
-  expect rows(Step.take_back(cut).apply(after)).sorted() == rows(before).sorted()
+
+  // A DS record is part of the delegation at its name, so it goes with that.
+  restored = rows(before).filter(row => not row.starts_with("{parent.text()} {cut.text()} DS "))
+  expect rows(Step.take_back(cut).apply(after)).sorted() == restored.sorted()
 }

@@ -1,3 +1,4 @@
+import ../dns/model
 import ../plan/generated { Action, zones_after, zones_of }
 
 fn found(text: Str) -> List<Text> {
@@ -76,4 +77,23 @@ test "findings have ids of their own, and no loop goes unreported" (actions: Lis
   has_loop =
     zones.records.any(it => trace(zones, Query { name: it.name, kind: :a }).outcome is :circle(_))
   expect has_loop == all.any(finding => finding.issue == :circle)
+}
+
+test "a target dangles exactly when the slow resolver finds nothing of use there" (
+  actions: List<Action>,
+) {
+  zones = zones_after(actions)
+  all = findings(zones)
+  for record in zones.records {
+    target = record.value.target else continue
+    is_dead = match model.resolve(zones.records, target.text()).ending {
+      :no_name => true
+      :found(records) if record.kind == :cname => records.is_empty()
+      :found(records) => not records.any(it => it.kind is :a | :aaaa)
+      :back_to(_) | :unchecked => false
+    }
+
+    is_in_use = record.kind != :soa and standing(zones, record) is :answers | :handoff
+    expect all.any(it => it.issue == :dangling and it.record == record) == (is_dead and is_in_use)
+  }
 }

@@ -1,9 +1,10 @@
 import ../dns/helpers { named, records_of }
 import ../dns/lookup { look_up }
+import ../dns/model
 import ../dns/name { Name }
 import ../dns/record { Content, Kind, Value }
 import ../plan/delegating { Delegation }
-import ../plan/generated { Action, zones_after, zones_of }
+import ../plan/generated { Action, What, played, zones_after, zones_of }
 import ../plan/moving { Move }
 import ../plan/steps { Step }
 import ./answers { Answer }
@@ -168,7 +169,9 @@ fn names_beneath(top: Name) -> List<Name> {
 }
 
 fn exists_in_either(before: Zones, after: Zones, name: Name) -> Bool {
-  [before.records[..], after.records[..]].any(all => all.any(it => it.name.is_within(name)))
+  [before.records[..], after.records[..]].any(
+    all => all.any(it => it.name.is_within(name) and name.is_within(it.zone))
+  )
 }
 
 // What happens to a name, in words that leave the name itself out.
@@ -187,20 +190,78 @@ fn stands_for(row: Comparison, found: Comparison) -> Bool {
     and fate(row) == fate(found)
 }
 
+// What the slow resolver gives a name, for each kind that it has an answer of. An alias that leads
+// to someone else's name counts as an address.
+fn slow_answers(zones: Zones, name: Name) -> Map<Kind, List<Text>> {
+  slow = model.resolve(zones.records, name.text())
+  var values = Map<Kind, List<Text>>()
+  match slow.ending {
+    :found(records) => for record in records.sorted_by(it => it.value.text()) {
+      values.get_or_insert(record.kind, []).push(record.value.text())
+    }
+    :unchecked if slow.path.size > 1 => values[:a] = ["Ask for {slow.path[slow.path.size - 1]}"]
+    else => {}
+  }
+
+  values
+}
+
+test "no name loses or changes an answer of any kind without a row that covers it" (
+  wildcard: What,
+  past: List<Action>,
+  plan: List<Action>,
+) {
+  set_time_limit(120s)
+
+  // The alias leads to a name that only the wildcard answers for.
+  start = [Action.add(:star, wildcard), :add(:star, :text), :alias(:ab, :c)]
+  before = zones_after(each(start[..], [Action.address(:star)], []) + past)
+  after = played(before, plan)
+  rows = review(before, findings.findings(before), after, []).unsaved
+  for name in Set.of(names_beneath(named("acme")) + before.records.map(it => it.name)) {
+    now = slow_answers(after, name)
+    for kind, was in slow_answers(before, name) {
+      if kind is :soa | :ds or now.get(kind) == was { continue }
+
+      found = answers.compare(before, after, Query { name: copy name, kind })
+      is_covered =
+        not exists_in_either(before, after, name) and rows.any(row => stands_for(row, found))
+      expect rows.has(found) or is_covered
+    }
+  }
+}
+
+test "a name that keeps its values has no row" (past: List<Action>, plan: List<Action>) {
+  (before, after) = wildcard_zones(past, plan)
+  for row in review(before, findings.findings(before), after, []).unsaved {
+    :values(values) = row.before else continue
+    expect slow_answers(before, row.query.name).get(row.query.kind) == values
+    expect slow_answers(after, row.query.name).get(row.query.kind) != values
+  }
+}
+
 test "no name loses or changes a wildcard's answer without a row that covers it" (
   past: List<Action>,
   plan: List<Action>,
 ) {
-  (before, after) = wildcard_zones(past, plan)
+  start: List<Action> = each([], [:add(:star, :text), :alias(:ab, :c)])
+  (before, after) = wildcard_zones(start + past, plan)
   rows = review(before, findings.findings(before), after, []).unsaved
   for name in names_beneath(named("acme")) {
-    if look_up(before, name).found is not :wildcard(_) { continue }
-    found = answers.compare(before, after, Query { name, kind: :a })
-    if found.before.is_failure() or found.before == found.after { continue }
+    hops = trace.trace(before, Query { name, kind: :a }).hops
+    if not hops.any(hop => hop.found is :wildcard(_)) { continue }
 
-    is_covered =
-      not exists_in_either(before, after, name) and rows.any(row => stands_for(row, found))
-    expect rows.has(found) or is_covered
+    for kind in [Kind.a, :aaaa, :mx, :txt, :ns] {
+      found = answers.compare(before, after, Query { name: copy name, kind })
+      if found.before.is_failure() or found.before == found.after { continue }
+
+      // An unchecked answer is the same for every kind, and is listed once, as an address.
+      if found.before.is_unchecked() and kind != :a { continue }
+
+      is_covered =
+        not exists_in_either(before, after, name) and rows.any(row => stands_for(row, found))
+      expect rows.has(found) or is_covered
+    }
   }
 }
 
