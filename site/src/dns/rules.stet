@@ -49,3 +49,11 @@ pub spec fn is_reachable(records: [Record], zone: Name) -> Bool {
     record.name == zone and record.kind == :ns and record.zone != zone
   }
 }
+
+pub spec fn has_distinct_ids(records: [Record]) -> Bool {
+  records.all_distinct(record => record.id)
+}
+
+pub spec fn has_no_duplicates(records: [Record]) -> Bool {
+  records.all_distinct(record => record.content())
+}

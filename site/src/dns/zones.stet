@@ -11,6 +11,10 @@ pub type Zones {
   by_name: Map<Name, List<Record>>,
   existing: Map<Name, Set<Name>>,
 }
+  // Findings are matched by their record's id.
+  claim rules.has_distinct_ids(@records)
+  claim @lowest_id <= 0 and every record in @records { record.id >= @lowest_id }
+  claim rules.has_no_duplicates(@records)
   claim every name: Name {
     (@by_name.get(name) else []) == @records.filter(record => record.name == name)
   }
@@ -26,7 +30,9 @@ fn is_listed(existing: Map<Name, Set<Name>>, zone: Name, name: Name) -> Bool {
 
 // `lowest_id` is that of the version that these records were made from.
 pub fn Zones.new(records: [Record], lowest_id: Int = 0) -> Zones {
-  claim result.records == records
+  proved require rules.has_distinct_ids(records) and rules.has_no_duplicates(records)
+  proved require lowest_id <= 0
+  claim result.records == records and result.lowest_id <= lowest_id
 
   var zones = Zones { records: [], lowest_id, by_name: Map(), existing: Map() }
   for record in records { zones.add(record) }
@@ -34,7 +40,11 @@ pub fn Zones.new(records: [Record], lowest_id: Int = 0) -> Zones {
 }
 
 fn Zones.add(edit self, record: Record) {
-  claim @records == old @records + [record]
+  proved require every other in @records {
+    other.id != record.id and other.content() != record.content()
+  }
+
+  claim @records == old @records + [record] and @lowest_id <= old @lowest_id
 
   add_with_ancestors(edit @existing.get_or_insert(record.zone, Set()), record.name)
   @by_name.get_or_insert(record.name, []).push(record)

@@ -3,8 +3,9 @@ import json { Json }
 import ../dns/lookup { home_of }
 import ../dns/name { Name }
 import ../dns/record { Content, Record, Value }
+import ../dns/rules
 import ../dns/zones { Zones }
-import ./new_records { Growing }
+import ./new_records { Growing, has_sound_ids }
 import ./refusal { Refusal }
 
 // If it `hands_over`, the branch's records go into a new zone for those servers to load. Otherwise
@@ -21,13 +22,15 @@ pub fn Delegation.apply(self, zones: Zones) -> List<Record> fails Refusal {
     }
   }
 
+  claim if succeeds { has_sound_ids(zones, result) }
+
   if @servers.is_empty() { fail Refusal.no_servers }
   if @cut.is_wildcard() { fail Refusal.wildcard_delegation }
   parent = parent_zone(zones, @cut)
 
   kept = zones.records.filter(it => not (it.kind == :ns and is_at_cut(it, parent, @cut)))
   records = if @hands_over { kept.map(record => @hand_over(record, parent)) } else { kept }
-  var growing = Growing { records, lowest_id: zones.lowest_id }
+  var growing = Growing(records, zones.lowest_id)
   if @hands_over {
     for address in kept.filter(record => @needs_as_glue(record, parent)) {
       growing.add(address.content(), ttl: address.ttl)
@@ -82,7 +85,7 @@ fn Delegation.hand_over(self, record: Record, parent: Name) -> Record {
 
 fn Delegation.list_servers(self, edit growing: Growing, zone: Name) {
   require @cut.is_within(zone)
-  claim growing.records.starts_with(old growing.records)
+  claim growing.extends(old growing)
 
   for server in @servers {
     value = Value { target: server }
@@ -93,6 +96,8 @@ fn Delegation.list_servers(self, edit growing: Growing, zone: Name) {
 // Removes a delegation. If we have the child zone, its records join the parent's, and so do any
 // that the delegation was hiding.
 pub fn take_back(zones: Zones, cut: Name) -> List<Record> fails Refusal {
+  claim if succeeds { has_sound_ids(zones, result) }
+
   parent = parent_zone(zones, cut)
   if not zones.delegates(parent, cut) { fail Refusal.not_delegated(cut) }
 
@@ -100,6 +105,9 @@ pub fn take_back(zones: Zones, cut: Name) -> List<Record> fails Refusal {
     zones.records.filter(it => not (it.kind is :ns | :ds | :soa and is_at_cut(it, parent, cut)))
 
   // The child's records come first, so that where both zones had one, the live copy is kept.
-  returned = kept.filter(record => record.zone == cut).map(it => Record { ..it, zone: parent })
-  returned + kept.filter(record => record.zone != cut)
+  ordered = kept.filter(record => record.zone == cut) + kept.filter(record => record.zone != cut)
+  prove rules.has_distinct_ids(kept)
+  prove is_permutation(ordered, kept)
+  prove rules.has_distinct_ids(ordered)
+  ordered.map(record => if record.zone == cut { Record { ..record, zone: parent } } else { record })
 }

@@ -4,6 +4,7 @@ import ../dns/lookup { home_of }
 import ../dns/name { Name }
 import ../dns/record { Record, Value }
 import ../dns/zones { Zones }
+import ./new_records { has_sound_ids }
 import ./refusal { Refusal }
 
 // If it `repoints`, every record whose target is in the branch follows it.
@@ -20,6 +21,8 @@ pub fn Move.apply(self, zones: Zones) -> List<Record> fails Refusal {
   claim if succeeds {
     every record in zones.records { not record.name.is_within(@to) }
   }
+
+  claim if succeeds { has_sound_ids(zones, result) }
 
   @check(zones.records)
   old_home = home_of(zones, @from.parent()) else fail Refusal.top_of_domain(@from)

@@ -1,10 +1,35 @@
 // Records that the page makes, as against those that were pasted.
 import ../dns/name { Name }
 import ../dns/record { Content, Record, Ttl, Value }
+import ../dns/rules
+import ../dns/zones { Zones }
 
 // Some records, to which new ones can be added. Each gets an id below `lowest_id`, so that it can't
 // be taken for a pasted record, whose id is never negative, or for one that was removed.
-pub data Growing { records: List<Record>, lowest_id: Int }
+pub type Growing { pub readonly records: List<Record>, pub readonly lowest_id: Int }
+  claim rules.has_distinct_ids(@records)
+  claim every record in @records { record.id >= @lowest_id }
+
+// Whether each record has an id of its own, which is either in use in `before` or never has been.
+pub spec fn has_sound_ids(before: Zones, records: [Record]) -> Bool {
+  rules.has_distinct_ids(records) and every record in records {
+    record.id < before.lowest_id or any earlier in before.records { earlier.id == record.id }
+  }
+}
+
+// Whether it has the records that `earlier` had, and after those only new ones.
+pub spec fn Growing.extends(self, earlier: Growing) -> Bool {
+  @records.starts_with(earlier.records)
+    and @lowest_id <= earlier.lowest_id
+    and every at in earlier.records.size..@records.size { @records[at].id < earlier.lowest_id }
+}
+
+pub fn Growing.new(take records: List<Record>, lowest_id: Int) -> Growing {
+  proved require rules.has_distinct_ids(records)
+  proved require every record in records { record.id >= lowest_id }
+
+  Growing { records, lowest_id }
+}
 
 pub fn Growing.add(edit self, content: Content, ttl: Ttl = record.default_ttl) {
   require content.name.is_within(content.zone)
@@ -17,7 +42,7 @@ pub fn Growing.add(edit self, content: Content, ttl: Ttl = record.default_ttl) {
 
 // A server won't load a zone that has no SOA record, and dashboards often leave it out.
 pub fn Growing.add_missing_soa(edit self, zone: Name) {
-  claim @records.starts_with(old @records)
+  claim @extends(old self)
 
   if @records.any(record => record.zone == zone and record.kind == :soa) { return }
   own_servers = @records.filter(it => it.zone == zone and it.name == zone and it.kind == :ns)

@@ -74,3 +74,9 @@ test "handing a branch over keeps its addresses, and taking it back restores the
   restored = rows(before).filter(row => not row.starts_with("{parent.text()} {cut.text()} DS "))
   expect rows(Step.take_back(cut).apply(after)).sorted() == restored.sorted()
 }
+
+test "records that were saved with the same id, or twice, are told apart" {
+  saved = records_of(["acme a.acme A 1"]) + records_of(["acme b.acme A 2", "acme a.acme A 1"])
+  expect starting_zones(saved).records.map(it => (it.id, Text(it.name.label())))
+    == [(0, "a"), (1, "b"), (-1, "acme")]
+}
