@@ -3,9 +3,10 @@ import json { Json }
 import ../dns/lookup { home_of }
 import ../dns/name { Name }
 import ../dns/record { Content, Record, Value }
-import ../dns/rules
+import ../dns/rules { has_distinct_ids }
 import ../dns/zones { Zones }
-import ./new_records { Growing, has_sound_ids }
+import ./effects { is_result }
+import ./new_records { Growing }
 import ./refusal { Refusal }
 
 // If it `hands_over`, the branch's records go into a new zone for those servers to load. Otherwise
@@ -15,14 +16,9 @@ pub Delegation is Json
 
 // If the name is already delegated, this replaces its servers.
 pub fn Delegation.apply(self, zones: Zones) -> List<Record> fails Refusal {
-  // No record is lost or altered, apart from the NS records that the new ones replace.
   claim if succeeds {
-    every before in zones.records {
-      @replaces(zones, before) or any after in result { is_same_but_for_zone(before, after) }
-    }
+    is_result(:delegate(self), zones, result) and has_distinct_ids(result)
   }
-
-  claim if succeeds { has_sound_ids(zones, result) }
 
   if @servers.is_empty() { fail Refusal.no_servers }
   if @cut.is_wildcard() { fail Refusal.wildcard_delegation }
@@ -30,10 +26,26 @@ pub fn Delegation.apply(self, zones: Zones) -> List<Record> fails Refusal {
 
   kept = zones.records.filter(it => not (it.kind == :ns and is_at_cut(it, parent, @cut)))
   records = if @hands_over { kept.map(record => @hand_over(record, parent)) } else { kept }
+  prove effects.loses_nothing(:delegate(self), zones, records)
+  prove effects.invents_nothing(:delegate(self), zones, records)
+
   var growing = Growing(records, zones.lowest_id)
+  @add_handoff(edit growing, zones, parent)
+  growing.records
+}
+
+fn Delegation.add_handoff(self, edit growing: Growing, zones: Zones, parent: Name) {
+  proved require effects.is_parent(zones, parent, @cut)
+  claim growing.extends(old growing)
+  claim effects.lists_servers(self, parent, growing.records)
+  claim if @hands_over { effects.lists_servers(self, @cut, growing.records) }
+  claim every at in old growing.records.size..growing.records.size {
+    effects.may_add(:delegate(self), zones, growing.records[at])
+  }
+
   if @hands_over {
-    for address in kept.filter(record => @needs_as_glue(record, parent)) {
-      growing.add(address.content(), ttl: address.ttl)
+    for record in zones.records {
+      if @needs_as_glue(record, parent) { growing.add(record.content(), ttl: record.ttl) }
     }
   }
 
@@ -42,18 +54,6 @@ pub fn Delegation.apply(self, zones: Zones) -> List<Record> fails Refusal {
     @list_servers(edit growing, @cut)
     growing.add_missing_soa(@cut)
   }
-
-  growing.records
-}
-
-pub spec fn Delegation.replaces(self, zones: Zones, record: Record) -> Bool {
-  record.kind == :ns
-    and record.name == @cut
-    and (record.zone == @cut or home_of(zones, @cut.parent()) == record.zone)
-}
-
-spec fn is_same_but_for_zone(a: Record, b: Record) -> Bool {
-  a.id == b.id and a.name == b.name and a.kind == b.kind and a.ttl == b.ttl and a.value == b.value
 }
 
 // A third zone may have a hidden record at the same name, and that's no part of this delegation.
@@ -85,7 +85,11 @@ fn Delegation.hand_over(self, record: Record, parent: Name) -> Record {
 
 fn Delegation.list_servers(self, edit growing: Growing, zone: Name) {
   require @cut.is_within(zone)
-  claim growing.extends(old growing)
+  claim growing.extends(old growing) and effects.lists_servers(self, zone, growing.records)
+  claim every at in old growing.records.size..growing.records.size {
+    added = growing.records[at]
+    effects.is_server(self, added) and added.name == @cut and added.zone == zone
+  }
 
   for server in @servers {
     value = Value { target: server }
@@ -96,7 +100,9 @@ fn Delegation.list_servers(self, edit growing: Growing, zone: Name) {
 // Removes a delegation. If we have the child zone, its records join the parent's, and so do any
 // that the delegation was hiding.
 pub fn take_back(zones: Zones, cut: Name) -> List<Record> fails Refusal {
-  claim if succeeds { has_sound_ids(zones, result) }
+  claim if succeeds {
+    is_result(:take_back(cut), zones, result) and has_distinct_ids(result)
+  }
 
   parent = parent_zone(zones, cut)
   if not zones.delegates(parent, cut) { fail Refusal.not_delegated(cut) }
@@ -106,8 +112,8 @@ pub fn take_back(zones: Zones, cut: Name) -> List<Record> fails Refusal {
 
   // The child's records come first, so that where both zones had one, the live copy is kept.
   ordered = kept.filter(record => record.zone == cut) + kept.filter(record => record.zone != cut)
-  prove rules.has_distinct_ids(kept)
+  prove has_distinct_ids(kept)
   prove is_permutation(ordered, kept)
-  prove rules.has_distinct_ids(ordered)
+  prove has_distinct_ids(ordered)
   ordered.map(record => if record.zone == cut { Record { ..record, zone: parent } } else { record })
 }

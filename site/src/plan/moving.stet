@@ -3,8 +3,9 @@ import json { Json }
 import ../dns/lookup { home_of }
 import ../dns/name { Name }
 import ../dns/record { Record, Value }
+import ../dns/rules { has_distinct_ids }
 import ../dns/zones { Zones }
-import ./new_records { has_sound_ids }
+import ./effects { is_result }
 import ./refusal { Refusal }
 
 // If it `repoints`, every record whose target is in the branch follows it.
@@ -13,39 +14,15 @@ pub Move is Json
 
 pub fn Move.apply(self, zones: Zones) -> List<Record> fails Refusal {
   claim if succeeds {
-    result.size == zones.records.size
-      and every at, before in zones.records { is_faithful(self, before, result[at]) }
+    is_result(:move(self), zones, result) and has_distinct_ids(result)
   }
 
-  // A branch is never merged into names that are already there.
-  claim if succeeds {
-    every record in zones.records { not record.name.is_within(@to) }
-  }
-
-  claim if succeeds { has_sound_ids(zones, result) }
+  claim if succeeds { result.map(it => it.id) == zones.records.map(it => it.id) }
 
   @check(zones.records)
   old_home = home_of(zones, @from.parent()) else fail Refusal.top_of_domain(@from)
   new_home = home_of(zones, @to.parent()) else fail Refusal.outside(@to)
   zones.records.map(record => @carry(record, old_home, new_home))
-}
-
-// A move changes nothing but names, and only those that are in the branch.
-spec fn is_faithful(move: Move, before: Record, after: Record) -> Bool {
-  target = if move.repoints and before.value.target is some(name) {
-    some(name.moved(move.from, move.to))
-  } else {
-    before.value.target
-  }
-
-  after.id == before.id
-    and after.kind == before.kind
-    and after.ttl == before.ttl
-    and after.name == before.name.moved(move.from, move.to)
-    and after.value.before == before.value.before
-    and after.value.after == before.value.after
-    and after.value.target == target
-    and (before.name.is_within(move.from) or after.zone == before.zone)
 }
 
 fn Move.check(self, records: [Record]) fails Refusal {

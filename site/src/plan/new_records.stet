@@ -2,20 +2,12 @@
 import ../dns/name { Name }
 import ../dns/record { Content, Record, Ttl, Value }
 import ../dns/rules
-import ../dns/zones { Zones }
 
 // Some records, to which new ones can be added. Each gets an id below `lowest_id`, so that it can't
 // be taken for a pasted record, whose id is never negative, or for one that was removed.
 pub type Growing { pub readonly records: List<Record>, pub readonly lowest_id: Int }
   claim rules.has_distinct_ids(@records)
   claim every record in @records { record.id >= @lowest_id }
-
-// Whether each record has an id of its own, which is either in use in `before` or never has been.
-pub spec fn has_sound_ids(before: Zones, records: [Record]) -> Bool {
-  rules.has_distinct_ids(records) and every record in records {
-    record.id < before.lowest_id or any earlier in before.records { earlier.id == record.id }
-  }
-}
 
 // Whether it has the records that `earlier` had, and after those only new ones.
 pub spec fn Growing.extends(self, earlier: Growing) -> Bool {

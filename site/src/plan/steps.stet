@@ -4,11 +4,12 @@ import json { Json }
 import ../dns/lookup { home_of }
 import ../dns/name { Name }
 import ../dns/record { Content, Record, Ttl }
-import ../dns/rules
+import ../dns/rules { has_distinct_ids }
 import ../dns/zones { Zones }
 import ./delegating { Delegation }
+import ./effects { is_result }
 import ./moving { Move }
-import ./new_records { Growing, has_sound_ids }
+import ./new_records { Growing }
 import ./refusal { Refusal }
 
 // A step names a record by its content, since a fresh paste gives new ids.
@@ -24,6 +25,9 @@ pub type Step =
 pub Step is Json
 
 pub fn Step.apply(self, zones: Zones) -> Zones fails Refusal {
+  claim if self is :move(move) { succeeds == effects.can_move(move, zones.records) }
+  claim if self is :delegate(it) { succeeds == effects.can_delegate(it, zones.records) }
+  claim if succeeds { is_result(self, zones, result.records) }
   claim if succeeds { reuses_no_id(zones, result) }
 
   records = match self {
@@ -41,11 +45,15 @@ pub fn Step.apply(self, zones: Zones) -> Zones fails Refusal {
 
 // No record has the id of one that was removed, however long ago that was.
 spec fn reuses_no_id(before: Zones, after: Zones) -> Bool {
-  has_sound_ids(before, after.records) and after.lowest_id <= before.lowest_id
+  after.lowest_id <= before.lowest_id and every later in after.records {
+    later.id < before.lowest_id or any record in before.records { record.id == later.id }
+  }
 }
 
 fn delete_branch(zones: Zones, top: Name) -> List<Record> fails Refusal {
-  claim if succeeds { has_sound_ids(zones, result) }
+  claim if succeeds {
+    is_result(:delete_branch(top), zones, result) and has_distinct_ids(result)
+  }
 
   if not zones.records.any(it => it.name.is_within(top)) { fail Refusal.nothing_there(top) }
   if home_of(zones, top.parent()) is none { fail Refusal.top_of_domain(top) }
@@ -53,7 +61,9 @@ fn delete_branch(zones: Zones, top: Name) -> List<Record> fails Refusal {
 }
 
 fn add(zones: Zones, content: Content, ttl: Ttl) -> List<Record> fails Refusal {
-  claim if succeeds { has_sound_ids(zones, result) }
+  claim if succeeds {
+    is_result(:add(content, ttl), zones, result) and has_distinct_ids(result)
+  }
 
   if content.kind == :soa { fail Refusal.start_of_authority }
   check_place(zones, content)
@@ -65,7 +75,9 @@ fn add(zones: Zones, content: Content, ttl: Ttl) -> List<Record> fails Refusal {
 }
 
 fn change(zones: Zones, from: Content, to: Content, ttl: Ttl) -> List<Record> fails Refusal {
-  claim if succeeds { has_sound_ids(zones, result) }
+  claim if succeeds {
+    is_result(:change(from, to, ttl), zones, result) and has_distinct_ids(result)
+  }
 
   at = position_of(zones, from)
   if (from.kind == :soa or to.kind == :soa) and (Content { ..to, value: from.value }) != from {
@@ -83,7 +95,9 @@ fn change(zones: Zones, from: Content, to: Content, ttl: Ttl) -> List<Record> fa
 }
 
 fn delete(zones: Zones, content: Content) -> List<Record> fails Refusal {
-  claim if succeeds { has_sound_ids(zones, result) }
+  claim if succeeds {
+    is_result(:delete(content), zones, result) and has_distinct_ids(result)
+  }
 
   if content.kind == :soa { fail Refusal.start_of_authority }
   var records = copy zones.records
@@ -109,7 +123,7 @@ pub fn without_duplicates(records: [Record]) -> List<Record> {
 
   claim every record in result { records.has(record) }
   claim rules.has_no_duplicates(result)
-  claim if rules.has_distinct_ids(records) { rules.has_distinct_ids(result) }
+  claim if has_distinct_ids(records) { has_distinct_ids(result) }
 
   var seen = Set<Content>(), kept = List<Record>()
   for record in records {
@@ -132,22 +146,45 @@ pub fn starting_zones(pasted: [Record]) -> Zones {
   Zones(without_duplicates(growing.records))
 }
 
-// `refusals` has an item for each step, which says why it was skipped if it was.
-pub data Played { zones: Zones, refusals: List<Refusal?> }
+// `refusals` has an item for each step, which says why it was skipped if it was. `stages` has the
+// zones at the start, and after each step.
+pub data Played { zones: Zones, refusals: List<Refusal?>, stages: ProofOnly<List<Zones>> }
 
 pub fn play(start: Zones, steps: [Step]) -> Played {
-  claim result.refusals.size == steps.size
-  claim reuses_no_id(start, result.zones)
-
-  var zones = start, refusals = List<Refusal?>()
-  for step in steps {
-    zones = step.apply(zones) catch refusal {
-      refusals.push(refusal)
-      continue
-    }
-
-    refusals.push(none)
+  claim result.refusals.size == steps.size and result.stages.size == steps.size + 1
+  claim identical(result.stages[0], start) and identical(result.stages[steps.size], result.zones)
+  claim every at, step in steps {
+    is_played(step, result.stages[at], result.stages[at + 1], result.refusals[at])
   }
 
-  Played { zones, refusals }
+  claim reuses_no_id(start, result.zones)
+
+  proof maps_go_by_entries()
+  var zones = start, refusals = List<Refusal?>()
+  var stages: ProofOnly<List<Zones>> = proof_only([start])
+  for done, step in steps {
+    invariant refusals.size == done and stages.size == done + 1
+    invariant identical(stages[0], start) and identical(stages[done], zones)
+    invariant every at in 0..done {
+      is_played(steps[at], stages[at], stages[at + 1], refusals[at])
+    }
+
+    var refusal: Refusal? = none
+    { zones = step.apply(zones) } catch reason { refusal = reason }
+    refusals.push(refusal)
+    stages = proof_only(stages + [zones])
+  }
+
+  Played { zones, refusals, stages }
+}
+
+// A step is taken just as its preview took it, or else it's marked as skipped and changes nothing.
+spec fn is_played(step: Step, before: Zones, after: Zones, refusal: Refusal?) -> Bool {
+  if refusal is some(reason) {
+    step.apply(before) fails given and given == reason and identical(after, before)
+  } else {
+    step.apply(before) returns made
+      and identical(after, made)
+      and is_result(step, before, after.records)
+  }
 }
