@@ -1,7 +1,8 @@
 // Finds what answers for one name, as RFC 1034 and RFC 4592 have it. Aliases are followed in
 // trace.stet.
 import ./name { Name }
-import ./record { Record }
+import ./record { Kind, Record }
+import ./resolving { answers_for, authority_of, values_of }
 import ./rules
 import ./zones { Zones }
 
@@ -12,6 +13,7 @@ pub type Authority = outside | held(zone: Name) | delegated(zone: Name, cut: Nam
 // Walks down from the root as a resolver does. It enters the first zone that it meets, and after
 // that only changes zones at a delegation.
 pub fn authority(zones: Zones, name: Name) -> Authority {
+  claim result == authority_of(zones.records, name)
   claim (result is :outside) == rules.is_outside(zones.records, name)
   claim if result is :held(zone) {
     name.is_within(zone)
@@ -44,16 +46,35 @@ pub fn authority(zones: Zones, name: Name) -> Authority {
       }
     }
 
+    invariant depth == 0
+      or authority_of(zones.records, name.ancestor(depth - 1)) == held_by(current)
+
     here = name.ancestor(depth)
+    prove depth == 0 or here.parent() == name.ancestor(depth - 1)
     if current is some(zone) {
       if not zones.delegates(zone, here) { continue }
-      if not zones.has_zone(here) { return :delegated(zone, here) }
+      if not zones.has_zone(here) {
+        proof stays_delegated(zones.records, here, name)
+        return :delegated(zone, here)
+      }
     }
 
     if zones.has_zone(here) { current = here }
   }
 
-  if current is some(zone) { :held(zone) } else { :outside }
+  held_by(current)
+}
+
+fn held_by(zone: Name?) -> Authority {
+  if zone is some(origin) { :held(origin) } else { :outside }
+}
+
+proof fn stays_delegated(records: [Record], cut: Name, name: Name) {
+  require name.is_within(cut) and authority_of(records, cut) is :delegated(_, _)
+  claim authority_of(records, name) == authority_of(records, cut)
+  decreases name.labels.size
+
+  if name.depth() > cut.depth() { stays_delegated(records, cut, name.parent()) }
 }
 
 // What a zone has for a name. An `exact` name may have no records, if it only has children.
@@ -97,6 +118,8 @@ pub data Lookup { name: Name, authority: Authority, found: Match, records: List<
 pub fn look_up(zones: Zones, name: Name) -> Lookup {
   claim result.name == name and result.authority == authority(zones, name)
 
+  claim result.records == zones.records.filter(it => answers_for(zones.records, it, name))
+
   // A record that answers is a real one, and its own zone hasn't delegated it away.
   claim every record in result.records {
     zones.records.has(record) and not rules.is_handed_off(zones.records, record.zone, record.name)
@@ -128,6 +151,24 @@ pub fn look_up(zones: Zones, name: Name) -> Lookup {
     :missing => []
   }
 
+  spec source = if found is :wildcard(wildcard) { wildcard } else { name }
+  prove every it in zones.records {
+    if rules.covers(zones.records, zone, it.name, name) { it.name == source }
+  } by {
+    prove found is :wildcard(_)
+    rules.only_one_covers(zones.records, zone, it.name, source, name)
+  }
+
+  prove every it in zones.records {
+    answers_for(zones.records, it, name) == (it.zone == zone and it.name == source)
+  }
+
+  prove records == zones.records.filter(it => it.zone == zone and it.name == source)
+  proof filter_same(
+    zones.records,
+    it => it.zone == zone and it.name == source,
+    it => answers_for(zones.records, it, name),
+  )
   Lookup { name, authority: who, found, records }
 }
 

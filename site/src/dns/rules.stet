@@ -57,3 +57,23 @@ pub spec fn has_distinct_ids(records: [Record]) -> Bool {
 pub spec fn has_no_duplicates(records: [Record]) -> Bool {
   records.all_distinct(record => record.content())
 }
+
+pub proof fn only_one_covers(records: [Record], zone: Name, one: Name, other: Name, name: Name) {
+  require covers(records, zone, one, name) and covers(records, zone, other, name)
+  claim one == other
+
+  prove exists(records, zone, one.parent()) and exists(records, zone, other.parent())
+  prove one.parent() == other.parent()
+}
+
+pub proof fn filters_combine(
+  records: [Record],
+  first: fn(Record) -> Bool,
+  second: fn(Record) -> Bool,
+  both: fn(Record) -> Bool,
+) {
+  require every record in records { both(record) == (first(record) and second(record)) }
+  claim records.filter(first).filter(second) == records.filter(both)
+
+  if records.size > 0 { filters_combine(records[1..], first, second, both) }
+}

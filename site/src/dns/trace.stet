@@ -2,7 +2,8 @@
 import json { Json }
 import ./lookup { Lookup, look_up }
 import ./name { Name }
-import ./record { Kind, Record }
+import ./record { Kind, Record, Value }
+import ./resolving { alias_of, answers_for, end_of, first_target, values_of }
 import ./rules
 import ./zones { Zones }
 
@@ -26,6 +27,10 @@ pub data Trace { query: Query, hops: List<Lookup>, outcome: Outcome } where hops
 
 pub fn Trace.last_hop(self) -> read Lookup { @hops[@hops.size - 1] }
 
+pub spec fn Trace.end(self) -> Name? {
+  if @outcome is :circle(_) { none } else { @hops[@hops.size - 1].name }
+}
+
 // Where a hop sends a question of this kind next. A question about the alias itself stops there.
 pub fn next_name(hop: Lookup, kind: Kind) -> Name? {
   claim if result is some(target) {
@@ -36,12 +41,21 @@ pub fn next_name(hop: Lookup, kind: Kind) -> Name? {
     every record in hop.records { record.kind != :cname or record.value.target is none }
   }
 
+  claim result == if kind == :cname { none } else { first_target(values_in(hop.records, :cname)) }
+
   if kind == :cname { return none }
-  for record in hop.records {
+  for at, record in hop.records {
+    invariant first_target(values_in(hop.records[at..], :cname))
+      == first_target(values_in(hop.records, :cname))
+
     if record.alias_target() is some(target) { return target }
   }
 
   none
+}
+
+pub spec fn values_in(records: [Record], kind: Kind) -> [Value] {
+  records.filter(record => record.kind == kind).map(record => record.value)
 }
 
 // There's no limit on the number of hops, so a loop of any length is given whole.
@@ -75,6 +89,15 @@ pub fn trace(zones: Zones, query: Query) -> Trace {
       and not rules.exists(zones.records, zone, result.last_hop().name)
   }
 
+  // It ends where the plain resolver does, if that may follow an alias for each record.
+  claim every limit: Size {
+    if limit >= zones.records.size {
+      end_of(zones.records, query.name, query.kind, limit) == result.end()
+    }
+  }
+
+  claim result.outcome is :circle(_) or result.outcome == outcome_at(result.last_hop(), query.kind)
+
   // The answer is all of the last hop's records of the kind that was asked for.
   claim match result.outcome {
     :answered(records) => records == result.last_hop().records.filter(it => it.kind == query.kind)
@@ -90,13 +113,64 @@ pub fn trace(zones: Zones, query: Query) -> Trace {
     outcome_at(last, query.kind)
   }
 
+  prove every hop in hops {
+    next_name(hop, query.kind) == alias_of(zones.records, hop.name, query.kind)
+  } by {
+    hop_agrees(zones.records, hop, :cname)
+  }
+
+  spec end: Name? = if outcome is :circle(_) { none } else { last.name }
+  prove every limit: Size {
+    if limit >= zones.records.size { end_of(zones.records, query.name, query.kind, limit) == end }
+  } by {
+    chain_ends(zones.records, hops, query.kind, 0, limit)
+  }
+
   Trace { query, hops, outcome }
+}
+
+pub proof fn hop_agrees(records: [Record], hop: Lookup, kind: Kind) {
+  require hop.records == records.filter(it => answers_for(records, it, hop.name))
+  claim values_in(hop.records, kind) == values_of(records, hop.name, kind)
+
+  rules.filters_combine(
+    records,
+    it => answers_for(records, it, hop.name),
+    it => it.kind == kind,
+    it => it.kind == kind and answers_for(records, it, hop.name),
+  )
+}
+
+proof fn chain_ends(records: [Record], hops: [Lookup], kind: Kind, at: Int, limit: Int) {
+  require 0 <= at < hops.size
+  require every later in 1..hops.size {
+    alias_of(records, hops[later - 1].name, kind) == hops[later].name
+  }
+
+  spec last = hops[hops.size - 1].name
+  claim if alias_of(records, last, kind) is some(target) {
+    if any hop in hops { hop.name == target } {
+      end_of(records, hops[at].name, kind, limit) is none
+    }
+  } else {
+    if at + limit >= hops.size - 1 { end_of(records, hops[at].name, kind, limit) == last }
+  }
+
+  decreases limit
+
+  if limit <= 0 { return }
+  if at + 1 < hops.size {
+    chain_ends(records, hops, kind, at + 1, limit - 1)
+  } else if hops.find_where(hop => alias_of(records, last, kind) == hop.name) is some(back_to) {
+    chain_ends(records, hops, kind, back_to, limit - 1)
+  }
 }
 
 // Stops at a name that isn't an alias, or at an alias for a name that it has already been to.
 fn follow_aliases(zones: Zones, query: Query) -> List<Lookup> {
   claim terminates
   claim result.size > 0 and result[0].name == query.name and is_chain(result, query.kind)
+  claim result.size <= zones.records.size + 1
   claim every hop in result { hop == look_up(zones, hop.name) }
   claim if next_name(result[result.size - 1], query.kind) is some(target) {
     any hop in result { hop.name == target }
@@ -105,6 +179,7 @@ fn follow_aliases(zones: Zones, query: Query) -> List<Lookup> {
   var hops: List<Lookup> = [look_up(zones, query.name)]
   loop {
     invariant every record in hops[hops.size - 1].records { zones.records.has(record) }
+    invariant hops.size + unvisited(zones.records, hops) <= zones.records.size + 1
     decreases unvisited(zones.records, hops)
 
     target = next_name(hops[hops.size - 1], query.kind) else return hops
@@ -140,7 +215,7 @@ fn outcome_at(hop: Lookup, kind: Kind) -> Outcome {
 // How many records point to a name that none of the hops has been to. A trace ends because each
 // hop makes this smaller.
 spec fn unvisited(records: [Record], hops: [Lookup]) -> Int {
-  claim result >= 0
+  claim 0 <= result <= records.size
 
   first = records.first() else return 0
   is_new = first.value.target is some(target) and every hop in hops { hop.name != target }

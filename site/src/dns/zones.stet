@@ -87,10 +87,17 @@ pub fn Zones.records_named(self, name: Name) -> [Record] {
 }
 
 pub fn Zones.records_at(self, zone: Name, name: Name) -> List<Record> {
+  claim result == @records.filter(record => record.zone == zone and record.name == name)
   claim every record: Record {
     result.has(record) == (@records.has(record) and record.zone == zone and record.name == name)
   }
 
+  proof rules.filters_combine(
+    @records,
+    it => it.name == name,
+    it => it.zone == zone,
+    it => it.zone == zone and it.name == name,
+  )
   @records_named(name).filter(record => record.zone == zone)
 }
 
