@@ -7,8 +7,7 @@ import ./dns/trace { Query }
 import ./plan/refusal { Refusal }
 import ./plan/steps { Step }
 import ./plan/wording
-import ./report/findings
-import ./report/review { Review }
+import ./report/review { Review, Survey }
 import ./sample
 import ./text/typed { Scope }
 import ./workspace { PasteMode, Workspace }
@@ -40,14 +39,13 @@ pub live today = steps.starting_zones(@pasted)
 pub live played = steps.play(@today, @plan)
 pub live planned = @played.zones
 
-pub live findings_today = findings.findings(@today)
-pub live report = review.review(@today, @findings_today, @planned, @saved)
-
-live findings_planned = findings.findings(@planned)
+pub live survey_today = Survey(@today)
+live survey_planned = Survey(@planned)
+pub live report = review.review(@survey_today, @survey_planned, @saved)
 
 // What one more step would do, set against the plan so far.
 pub fn preview(step: Step) -> Review fails Refusal {
-  review.review(@planned, @findings_planned, step.apply(@planned), @saved)
+  review.review(@survey_planned, Survey(step.apply(@planned)), @saved)
 }
 
 pub live domains = @planned.domains()

@@ -119,6 +119,7 @@ pub fn look_up(zones: Zones, name: Name) -> Lookup {
   claim result.name == name and result.authority == authority(zones, name)
 
   claim result.records == zones.records.filter(it => answers_for(zones.records, it, name))
+  claim (result.found is :wildcard(_)) == resolving.is_wildcard_answer(zones.records, name)
 
   // A record that answers is a real one, and its own zone hasn't delegated it away.
   claim every record in result.records {

@@ -34,6 +34,11 @@ pub spec fn answers_for(records: [Record], record: Record, name: Name) -> Bool {
     and (record.name == name or covers(records, record.zone, record.name, name))
 }
 
+pub spec fn is_wildcard_answer(records: [Record], name: Name) -> Bool {
+  authority_of(records, name) is :held(zone)
+    and any wildcard: Name { covers(records, zone, wildcard, name) }
+}
+
 pub spec fn values_of(records: [Record], name: Name, kind: Kind) -> [Value] {
   records.filter(it => it.kind == kind and answers_for(records, it, name)).map(it => it.value)
 }

@@ -2,9 +2,11 @@
 import ../dns/lookup
 import ../dns/name { Name }
 import ../dns/record { Kind, Record }
+import ../dns/resolving
 import ../dns/standing { Standing, standing }
 import ../dns/trace { Query, Trace, trace }
 import ../dns/zones { Zones }
+import ./faults { fault_of, fault_of_target, is_fault, is_true, lists }
 
 pub table Issue | title: Str                           | tag: Str    | tone: Literal {
   hidden        | "Hidden records"                     | "hidden"    | "danger"
@@ -18,9 +20,12 @@ pub table Issue | title: Str                           | tag: Str    | tone: Lit
   unchecked     | "Unchecked targets"                  | "unchecked" | "quiet"
 }
 
-// `id` stays the same when a record is moved, so a finding can be matched with the same one in
-// another version. `query` is a lookup that shows it.
-pub data Finding { key id: Text, issue: Issue, query: Query, record: Record?, detail: Text }
+// This stays the same when a record is moved, so a finding can be matched with the same one in
+// another version. A name that blocks a wildcard has the wildcard's id, and its own `label`.
+pub data FindingId { issue: Issue, record_id: Int, label: Text = "" }
+
+// `query` is a lookup that shows it.
+pub data Finding { key id: FindingId, issue: Issue, query: Query, record: Record?, detail: Text }
 
 pub fn about(record: Record, issue: Issue, detail: Str) -> Finding {
   // To ask for the alias itself wouldn't follow it, and a DS record can't be looked up here.
@@ -31,7 +36,7 @@ pub fn about(record: Record, issue: Issue, detail: Str) -> Finding {
   }
 
   Finding {
-    id: "{issue.name} {record.id}",
+    id: FindingId { issue, record_id: record.id },
     issue,
     query: Query { name: record.name, kind },
     record,
@@ -47,9 +52,20 @@ pub fn findings(zones: Zones) -> List<Finding> {
     }
   }
 
-  var found = hidden_records(zones)
-  found.append(zones.records.flat_map(record => record_findings(zones, record)))
-  found.append(blocked_names(zones))
+  // So is every record that dangles, is masked or is unchecked, and no other is said to be.
+  claim faults.are_exact(zones, result)
+
+  hidden = hidden_records(zones)
+  others = zones.records.flat_map(record => record_findings(zones, record))
+  prove every finding in others { is_true(zones, finding) }
+  prove every record in zones.records {
+    if fault_of(zones, record) is some(issue) {
+      if issue == :hidden { lists(hidden, record, issue) } else { lists(others, record, issue) }
+    }
+  }
+
+  found = hidden + others + blocked_names(zones)
+  prove faults.are_exact(zones, found)
   found.sorted_by(finding => finding.query.name.labels[..])
 }
 
@@ -59,6 +75,8 @@ fn hidden_records(zones: Zones) -> List<Finding> {
       any finding in result { finding.issue == :hidden and finding.record == record }
     }
   }
+
+  claim every finding in result { is_true(zones, finding) }
 
   var found = List<Finding>()
   for record in zones.records {
@@ -77,6 +95,14 @@ fn why_hidden(record: Record, status: Standing) -> Text {
 }
 
 fn record_findings(zones: Zones, record: Record) -> List<Finding> {
+  claim if fault_of(zones, record) is some(issue) and issue != :hidden {
+    lists(result, record, issue)
+  }
+
+  claim if zones.records.has(record) {
+    every finding in result { is_true(zones, finding) }
+  }
+
   found: List<Finding?> = match standing(zones, record) {
     :hidden(_) | :stranded | :glue => []
     :handoff => [missing_glue(zones, record), target_finding(zones, record)]
@@ -103,10 +129,39 @@ fn missing_glue(zones: Zones, record: Record) -> Finding? {
 }
 
 fn target_finding(zones: Zones, record: Record) -> Finding? {
+  claim if fault_of_target(zones.records, record) is some(issue) { result?.issue == issue }
+  claim if result is some(finding) {
+    finding == about(record, finding.issue, finding.detail)
+      and (not is_fault(finding.issue) or fault_of_target(zones.records, record) == finding.issue)
+  }
+
   target = try record.value.target
   if record.kind == :soa { return none }
 
   path = trace(zones, Query { name: target, kind: :a })
+  spec last = path.hops[path.hops.size - 1]
+  prove resolving.end_of(zones.records, target, :a, zones.records.size) == path.end()
+  prove last.authority == resolving.authority_of(zones.records, last.name)
+  prove (path.hops[0].found is :wildcard(_)) == resolving.is_wildcard_answer(zones.records, target)
+  prove if last.found == :missing { last.records.is_empty() }
+  prove faults.is_dead_end(zones.records, last.name, record.kind)
+    == every it in last.records { needs_address(record) and it.kind is not :a | :aaaa }
+
+  prove if path.outcome is :answered(records) {
+    last.records.has(records[0]) and records[0].kind == :a
+  }
+
+  spec is_dead = faults.is_dead_end(zones.records, last.name, record.kind)
+  spec is_masked = path.hops[0].found is :wildcard(_)
+  prove fault_of_target(zones.records, record) == match path.outcome {
+    :circle(_) => none
+    :no_name => some(Issue.dangling)
+    :no_data if is_dead => some(Issue.dangling)
+    _ if is_masked => some(Issue.caught)
+    :outside | :delegated(_, _) if record.kind != :ns => some(Issue.unchecked)
+    else => none
+  }
+
   end = path.last_hop().name.text()
   subject = if path.hops.size == 1 { "Its target, {end}," } else { "It leads to {end}, which" }
   match path.outcome {
@@ -160,6 +215,8 @@ fn circle(record: Record, from_target: Trace) -> Finding? {
 // A name beside a wildcard that has children but no records gets no answer at all. That's expected
 // of names such as _tcp, which nobody looks up by themselves.
 fn blocked_names(zones: Zones) -> List<Finding> {
+  claim every finding in result { finding.issue == :blocked and finding.id.issue == :blocked }
+
   var found = List<Finding>(), seen = Set<Name>()
   for record in zones.records {
     for depth in record.zone.depth() + 1..record.name.depth() {
@@ -179,7 +236,7 @@ fn blocked_name(zones: Zones, name: Name) -> Finding? {
   wildcard = try lookup.look_up(zones, name.parent().child("*")).records.first()
   if not wildcard.name.is_wildcard() or wildcard.name.parent() != name.parent() { return none }
   Finding {
-    id: "blocked {wildcard.id} {name.label()}",
+    id: FindingId { issue: :blocked, record_id: wildcard.id, label: name.label() },
     issue: :blocked,
     query: Query { name, kind: if wildcard.kind == :cname { :a } else { wildcard.kind } },
     record: none,

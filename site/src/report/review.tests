@@ -12,7 +12,7 @@ import ./answers { Answer }
 fn review_of(text: Str, step: Step, saved: [Str] = []) -> Review {
   before = zones_of(text)
   queries = saved.map(it => Query { name: named(it), kind: :a })
-  review(before, findings.findings(before), step.apply(before), queries)
+  review(Survey(before), Survey(step.apply(before)), queries)
 }
 
 fn move(from: Str, to: Str, repoints: Bool) -> Step {
@@ -64,7 +64,7 @@ test "a new server isn't taken for the one that it replaces" {
   first = Step.delegate(Delegation { cut, servers: [named("ns1.eu.acme")], hands_over: false })
   second = Step.delegate(Delegation { cut, servers: [named("ns2.eu.acme")], hands_over: false })
   before = first.apply(start)
-  found = review(before, findings.findings(before), second.apply(before), [])
+  found = review(Survey(before), Survey(second.apply(before)), [])
   expect listed(found.caused) == ["no_glue eu.acme"] and found.inherited.is_empty()
 }
 
@@ -74,7 +74,7 @@ test "a new record isn't taken for a made-up one that an earlier step removed" {
   (line, caused): (Str, List<Text>) =
     each(("acme www.acme A 2", []), ("acme www.us.acme A 2", ["hidden www.us.acme"]))
   plan: List<Step> = [:delete_branch(named("eu.acme")), :add(records_of([line])[0].content(), 60)]
-  found = review(before, findings.findings(before), steps.play(before, plan).zones, [])
+  found = review(Survey(before), Survey(steps.play(before, plan).zones), [])
   expect listed(found.caused) == caused and found.inherited.is_empty()
 }
 
@@ -143,7 +143,7 @@ test "the order of a name's addresses isn't a change" {
 
 test "no address stops answering without being reported" (past: List<Action>, plan: List<Action>) {
   (before, after) = (zones_after(past), zones_after(past + plan))
-  found = review(before, findings.findings(before), after, [])
+  found = review(Survey(before), Survey(after), [])
   for record in before.records {
     own = look_up(before, record.name).records
     if record.kind != :a or not own.has(record) or own.any(it => it.kind == :cname) { continue }
@@ -217,7 +217,7 @@ test "no name loses or changes an answer of any kind without a row that covers i
   start = [Action.add(:star, wildcard), :add(:star, :text), :alias(:ab, :c)]
   before = zones_after(each(start[..], [Action.address(:star)], []) + past)
   after = played(before, plan)
-  rows = review(before, findings.findings(before), after, []).unsaved
+  rows = review(Survey(before), Survey(after), []).unsaved
   for name in Set.of(names_beneath(named("acme")) + before.records.map(it => it.name)) {
     now = slow_answers(after, name)
     for kind, was in slow_answers(before, name) {
@@ -233,7 +233,7 @@ test "no name loses or changes an answer of any kind without a row that covers i
 
 test "a name that keeps its values has no row" (past: List<Action>, plan: List<Action>) {
   (before, after) = wildcard_zones(past, plan)
-  for row in review(before, findings.findings(before), after, []).unsaved {
+  for row in review(Survey(before), Survey(after), []).unsaved {
     :values(values) = row.before else continue
     expect slow_answers(before, row.query.name).get(row.query.kind) == values
     expect slow_answers(after, row.query.name).get(row.query.kind) != values
@@ -246,7 +246,7 @@ test "no name loses or changes a wildcard's answer without a row that covers it"
 ) {
   start: List<Action> = each([], [:add(:star, :text), :alias(:ab, :c)])
   (before, after) = wildcard_zones(start + past, plan)
-  rows = review(before, findings.findings(before), after, []).unsaved
+  rows = review(Survey(before), Survey(after), []).unsaved
   for name in names_beneath(named("acme")) {
     hops = trace.trace(before, Query { name, kind: :a }).hops
     if not hops.any(hop => hop.found is :wildcard(_)) { continue }
@@ -270,7 +270,7 @@ test "a row for names that don't exist is true of them, and says something new" 
   plan: List<Action>,
 ) {
   (before, after) = wildcard_zones(past, plan)
-  rows = review(before, findings.findings(before), after, []).unsaved
+  rows = review(Survey(before), Survey(after), []).unsaved
   expect Set.of(rows.map(row => row.query)).size == rows.size
   for row in rows.filter(it => not exists_in_either(before, after, it.query.name)) {
     top = row.query.name.parent()

@@ -1,0 +1,92 @@
+// When a record is hidden, dangling, masked or unchecked. None of this runs. The claims of
+// `findings` and `review` are written in these words.
+import ../dns/lookup { look_up }
+import ../dns/name { Name }
+import ../dns/record { Kind, Record }
+import ../dns/resolving { answers_for, authority_of, end_of, is_wildcard_answer }
+import ../dns/standing { standing }
+import ../dns/zones { Zones }
+import ./findings { Finding, FindingId, Issue }
+
+// A record has at most one of these four faults.
+pub spec fn is_fault(issue: Issue) -> Bool { issue is :hidden | :dangling | :caught | :unchecked }
+
+pub spec fn fault_of(zones: Zones, record: Record) -> Issue? {
+  opaque
+
+  claim if result is some(issue) { is_fault(issue) }
+
+  match standing(zones, record) {
+    :hidden(_) | :stranded => :hidden
+    :answers | :handoff => fault_of_target(zones.records, record)
+    :glue => none
+  }
+}
+
+pub spec fn fault_of_target(records: [Record], record: Record) -> Issue? {
+  opaque
+
+  claim result is none | some(:dangling | :caught | :unchecked)
+
+  if record.kind == :soa { return none }
+  target = try record.value.target
+
+  // A loop has no end, and is an issue of its own.
+  end = try end_of(records, target, :a, records.size)
+  is_ours = authority_of(records, end) is :held(_)
+  if is_ours and is_dead_end(records, end, record.kind) { return :dangling }
+  if is_wildcard_answer(records, target) { return :caught }
+  if is_ours or record.kind == :ns { none } else { :unchecked }
+}
+
+// Mail, services and name servers need an address. For the rest, any record will do.
+pub spec fn is_dead_end(records: [Record], end: Name, kind: Kind) -> Bool {
+  every record in records {
+    if answers_for(records, record, end) {
+      kind is :mx | :srv | :ns and record.kind is not :a | :aaaa
+    }
+  }
+}
+
+// Every fault has a finding, and no finding names a fault that isn't there.
+pub spec fn are_exact(zones: Zones, all: [Finding]) -> Bool {
+  (every finding in all { is_true(zones, finding) }) and every record in zones.records {
+    if fault_of(zones, record) is some(issue) { lists(all, record, issue) }
+  }
+}
+
+pub spec fn lists(all: [Finding], record: Record, issue: Issue) -> Bool {
+  any finding in all { finding.record == record and finding.issue == issue }
+}
+
+// A finding's id says what it's about, and if it names a fault, its record really has that.
+pub spec fn is_true(zones: Zones, finding: Finding) -> Bool {
+  finding.id.issue == finding.issue
+    and if is_fault(finding.issue) {
+      finding.record is some(record)
+        and finding.id == FindingId { issue: finding.issue, record_id: record.id }
+        and zones.records.has(record)
+        and fault_of(zones, record) == finding.issue
+    }
+}
+
+// Whether this record, under whatever name it had then, had the same fault before.
+pub spec fn had_fault(before: Zones, record: Record, issue: Issue) -> Bool {
+  any earlier in before.records {
+    earlier.id == record.id and fault_of(before, earlier) == issue
+  }
+}
+
+// The harm that the rule is there to prevent: a visitor is sent on by one of our aliases, and is
+// then told that there's no such name.
+pub proof fn an_alias_to_nowhere_dangles(zones: Zones, alias: Record, target: Name) {
+  require look_up(zones, alias.name).records.has(alias) and alias.alias_target() == target
+  require look_up(zones, target).authority is :held(_) and look_up(zones, target).found == :missing
+  claim zones.records.has(alias) and fault_of(zones, alias) == :dangling
+
+  prove look_up(zones, target).records.is_empty()
+  prove every record in zones.records { not answers_for(zones.records, record, target) }
+  prove resolving.values_of(zones.records, target, :cname).is_empty()
+  prove end_of(zones.records, target, :a, zones.records.size) == target
+  prove fault_of_target(zones.records, alias) == :dangling
+}
