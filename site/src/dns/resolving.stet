@@ -7,6 +7,7 @@ import ./rules { covers, delegates, exists }
 
 // A name is answered by whoever answers for its parent, unless it's delegated or begins a domain.
 pub spec fn authority_of(records: [Record], name: Name) -> Authority {
+  claim if result is :held(zone) { name.is_within(zone) and exists(records, zone, zone) }
   decreases name.labels.size
 
   above: Authority = if name.labels.is_empty() {
@@ -37,6 +38,16 @@ pub spec fn answers_for(records: [Record], record: Record, name: Name) -> Bool {
 pub spec fn is_wildcard_answer(records: [Record], name: Name) -> Bool {
   authority_of(records, name) is :held(zone)
     and any wildcard: Name { covers(records, zone, wildcard, name) }
+}
+
+pub spec fn is_missing(records: [Record], name: Name) -> Bool {
+  authority_of(records, name) is :held(zone)
+    and not exists(records, zone, name)
+    and not is_wildcard_answer(records, name)
+}
+
+pub spec fn servers_at(records: [Record], zone: Name, cut: Name) -> [Value] {
+  records.filter(it => it.kind == :ns and it.zone == zone and it.name == cut).map(it => it.value)
 }
 
 pub spec fn values_of(records: [Record], name: Name, kind: Kind) -> [Value] {

@@ -8,6 +8,17 @@ pub spec fn exists(records: [Record], zone: Name, name: Name) -> Bool {
   any record in records { record.zone == zone and record.name.is_within(name) }
 }
 
+pub spec fn is_name(records: [Record], name: Name) -> Bool {
+  any record in records { record.name.is_within(name) and name.is_within(record.zone) }
+}
+
+// RFC 4592 leaves it undefined what it means to delegate a wildcard, or to make one a zone.
+pub spec fn has_plain_wildcards(records: [Record]) -> Bool {
+  every record in records {
+    not record.zone.is_wildcard() and not (record.kind == :ns and record.name.is_wildcard())
+  }
+}
+
 // Whether the zone hands exactly this name to another server.
 pub spec fn delegates(records: [Record], zone: Name, name: Name) -> Bool {
   any record in records {

@@ -118,7 +118,18 @@ pub fn Zones.domains(self) -> List<Name> {
 
 // Every name that exists in any zone, including those that only have children.
 pub fn Zones.names(self) -> Set<Name> {
+  claim every name: Name { result.has(name) == rules.is_name(@records, name) }
+
   var all = Set<Name>()
-  for origin, names in @existing { all.add_all(names.filter(name => name.is_within(origin))) }
+  for origin, names in @existing {
+    invariant every name: Name {
+      all.has(name) == any zone: Name {
+        not _rest.has(zone) and is_listed(@existing, zone, name) and name.is_within(zone)
+      }
+    }
+
+    all.add_all(names.filter(name => name.is_within(origin)))
+  }
+
   all
 }

@@ -1,9 +1,12 @@
 // Compares what a question gets today with what it gets after the plan.
 import ../dns/lookup { Authority, Match, look_up }
 import ../dns/name { Name }
-import ../dns/record { Kind }
+import ../dns/record { Kind, Value }
+import ../dns/resolving
+import ../dns/rules
 import ../dns/trace { Query, Trace, trace }
 import ../dns/zones { Zones }
+import ./changes { answer_to }
 
 // What someone who asks would be told, leaving out the TTLs and the way there. The values and the
 // servers are sorted, since their order means nothing.
@@ -17,7 +20,7 @@ pub type Answer =
 
 pub fn answer_of(zones: Zones, path: Trace) -> Answer {
   match path.outcome {
-    :answered(records) => :values(records.map(record => record.value.text()).sorted())
+    :answered(records) => :values(value_texts(records.map(record => record.value)))
     :no_data => :no_data
     :no_name => :no_name
     :circle(_) => :circle
@@ -27,8 +30,22 @@ pub fn answer_of(zones: Zones, path: Trace) -> Answer {
 }
 
 pub fn servers_of(zones: Zones, zone: Name, cut: Name) -> List<Text> {
+  claim result == server_texts(resolving.servers_at(zones.records, zone, cut))
+
+  proof rules.filters_combine(
+    zones.records,
+    it => it.zone == zone and it.name == cut,
+    it => it.kind == :ns,
+    it => it.kind == :ns and it.zone == zone and it.name == cut,
+  )
   delegations = zones.records_at(zone, cut).filter(record => record.kind == :ns)
-  delegations.filter_map(record => record.value.target?.text()).sorted()
+  server_texts(delegations.map(record => record.value))
+}
+
+pub fn value_texts(values: [Value]) -> List<Text> { values.map(value => value.text()).sorted() }
+
+pub fn server_texts(values: [Value]) -> List<Text> {
+  values.filter_map(value => value.target?.text()).sorted()
 }
 
 pub fn Answer.text(self, kind: Kind) -> Text {
@@ -78,10 +95,28 @@ pub fn verdict(before: Answer, after: Answer, is_same_route: Bool) -> Verdict {
 pub data Comparison { query: Query, before: Answer, after: Answer, verdict: Verdict }
 
 pub fn compare(before: Zones, after: Zones, query: Query) -> Comparison {
-  (old_path, new_path) = (trace(before, query), trace(after, query))
-  (was, now) = (answer_of(before, old_path), answer_of(after, new_path))
+  claim result.query == query and result.verdict.is_change == (result.before != result.after)
+  claim result.before == answer_to(before, query) and result.after == answer_to(after, query)
+
+  (was, old_path) = ask(before, query)
+  (now, new_path) = ask(after, query)
   is_same_route = route(old_path) == route(new_path)
   Comparison { query, before: was, after: now, verdict: verdict(was, now, is_same_route) }
+}
+
+fn ask(zones: Zones, query: Query) -> (Answer, Trace) {
+  claim result.0 == answer_to(zones, query)
+
+  path = trace(zones, query)
+  spec last = path.hops[path.hops.size - 1]
+  proof trace.hop_agrees(zones.records, last, query.kind)
+  prove resolving.end_of(zones.records, query.name, query.kind, zones.records.size) == path.end()
+  prove last.authority == resolving.authority_of(zones.records, last.name)
+  prove resolving.is_missing(zones.records, last.name)
+    == (last.authority is :held(_) and last.found == :missing)
+  answer = answer_of(zones, path)
+  prove answer == changes.answer_at(zones, path.end(), query.kind)
+  (answer, path)
 }
 
 fn route(path: Trace) -> List<(Name, Authority, Match)> {
@@ -104,20 +139,20 @@ pub fn all_changes(before: Zones, after: Zones) -> List<Comparison> {
   own = changes_at(before, after, names.keys())
   beneath = changes_at(before, after, stand_ins(before, names))
   listed = Set.of((own + beneath).map(found => (found.query.name, change_of(found))))
-  changes = own + beneath.filter(found => not is_listed_further_up(listed, found))
-  changes.sorted_by(it => (Int(it.verdict), it.query.name.labels[..]))
+  rows = own + beneath.filter(found => not is_listed_further_up(listed, found))
+  rows.sorted_by(it => (Int(it.verdict), it.query.name.labels[..]))
 }
 
 fn changes_at(before: Zones, after: Zones, names: [Name]) -> List<Comparison> {
-  var changes = List<Comparison>()
+  var rows = List<Comparison>()
   for name in names {
     for kind in kinds_answered(before, name) {
       found = compare(before, after, Query { name: copy name, kind })
-      if found.verdict.is_change { changes.push(found) }
+      if found.verdict.is_change { rows.push(found) }
     }
   }
 
-  changes
+  rows
 }
 
 // If eu is the nearest name above them that exists in either version, then all the names that exist
