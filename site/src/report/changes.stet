@@ -3,6 +3,7 @@
 import ../dns/name { Name }
 import ../dns/record { Kind, Record, Value }
 import ../dns/resolving { authority_of, end_of, is_missing, servers_at, values_of }
+import ../dns/stand_in
 import ../dns/trace { Query }
 import ../dns/zones { Zones }
 import ./answers { Answer, server_texts, value_texts }
