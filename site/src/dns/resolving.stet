@@ -66,6 +66,7 @@ pub spec fn first_target(values: [Value]) -> Name? {
 
 // The name that a question ends at, or none if it's still going after `limit` aliases.
 pub spec fn end_of(records: [Record], name: Name, kind: Kind, limit: Int) -> Name? {
+  claim if result is some(end) { alias_of(records, end, kind) is none }
   decreases limit
 
   target = alias_of(records, name, kind) else return name

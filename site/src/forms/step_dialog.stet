@@ -73,7 +73,7 @@ view Preview(report: Review) {
 
   <h3 class="eyebrow">"What this step would do"</h3>
   <Figures report={report}/>
-  if all.is_empty() {
+  if report.is_all_clear() {
     <p class="success">"Every name that answers now keeps its answer."</p>
   }
   <ul>

@@ -1,12 +1,14 @@
 // Compares what a question gets today with what it gets after the plan.
 import ../dns/lookup { Authority, Match, look_up }
 import ../dns/name { Name }
-import ../dns/record { Kind, Value }
+import ../dns/record { Kind, Record, Value }
 import ../dns/resolving
 import ../dns/rules
 import ../dns/trace { Query, Trace, trace }
 import ../dns/zones { Zones }
-import ./changes { answer_to }
+import ./changes { answer_to, is_changed, is_true }
+
+part proofs/answers
 
 // What someone who asks would be told, leaving out the TTLs and the way there. The values and the
 // servers are sorted, since their order means nothing.
@@ -135,21 +137,83 @@ pub fn usual_kind(zones: Zones, name: Name) -> Kind {
 // returns the answers that are different now. That catches what nobody thought to save. The names
 // that exist in neither are asked too, by their stand-ins.
 pub fn all_changes(before: Zones, after: Zones) -> List<Comparison> {
+  claim every row in result { is_true(before, after, row) }
+  claim changes.are_complete(before, after, result)
+
   names = before.names().union(after.names())
   own = changes_at(before, after, names.keys())
-  beneath = changes_at(before, after, stand_ins(before, names))
-  listed = Set.of((own + beneath).map(found => (found.query.name, change_of(found))))
-  rows = own + beneath.filter(found => not is_listed_further_up(listed, found))
-  rows.sorted_by(it => (Int(it.verdict), it.query.name.labels[..]))
+  stars = stand_ins(before, names)
+  beneath = changes_at(before, after, stars)
+  rows = without_repeats(own, beneath)
+  sorted = rows.sorted_by(it => (Int(it.verdict), it.query.name.labels[..]))
+
+  spec all = own + beneath
+  prove every row in all { is_true(before, after, row) }
+  prove every row in all {
+    sorted.has(row) or any other in all { is_further_up(other, row) }
+  }
+
+  prove every query: Query {
+    if is_changed(before, after, query) and (names.has(query.name) or stars.has(query.name)) {
+      any row in all { row.query == query }
+    }
+  }
+
+  prove every query: Query {
+    if is_changed(before, after, query) { changes.is_covered(before, after, sorted, query) }
+  } by {
+    if names.has(query.name) {
+      prove any row in own { row.query == query }
+    } else if changes.is_in_scope(before, after, query.name) {
+      a_stand_in_is_asked(before, after, names, stars, all, query)
+      the_highest_row_is_kept(before, after, all, sorted, query, query.name.depth())
+    }
+  }
+
+  sorted
 }
 
 fn changes_at(before: Zones, after: Zones, names: [Name]) -> List<Comparison> {
-  var rows = List<Comparison>()
-  for name in names {
-    for kind in kinds_answered(before, name) {
-      found = compare(before, after, Query { name: copy name, kind })
-      if found.verdict.is_change { rows.push(found) }
+  claim every row in result { is_true(before, after, row) }
+  claim every query: Query {
+    if names.has(query.name) and is_changed(before, after, query) {
+      any row in result { row.query == query }
     }
+  }
+
+  var rows = List<Comparison>()
+  for at, name in names {
+    invariant every query: Query {
+      if names[..at].has(query.name) and is_changed(before, after, query) {
+        any row in rows { row.query == query }
+      }
+    }
+
+    rows.append(changes_of(before, after, name))
+  }
+
+  rows
+}
+
+fn changes_of(before: Zones, after: Zones, name: Name) -> List<Comparison> {
+  claim every row in result { is_true(before, after, row) }
+  claim every query: Query {
+    if query.name == name and is_changed(before, after, query) {
+      any row in result { row.query == query }
+    }
+  }
+
+  var rows = List<Comparison>()
+  kinds = kinds_answered(before, name)
+  for at, kind in kinds {
+    invariant every query: Query {
+      if query.name == name and kinds[..at].has(query.kind) and is_changed(before, after, query) {
+        any row in rows { row.query == query }
+      }
+    }
+
+    found = compare(before, after, Query { name: copy name, kind })
+    if found.verdict.is_change { rows.push(found) }
   }
 
   rows
@@ -159,20 +223,46 @@ fn changes_at(before: Zones, after: Zones, names: [Name]) -> List<Comparison> {
 // in neither are answered as *.eu is, whether or not that exists. So it's asked in their place, if
 // a wildcard answers for them today and it isn't among `names` already.
 fn stand_ins(before: Zones, names: Set<Name>) -> List<Name> {
-  stars = names.keys().filter(name => not name.labels.has("*")).map(name => name.child("*"))
-  stars.filter(star => {
-    star.fits() and not names.has(star) and look_up(before, star).found is :wildcard(_)
-  })
+  claim are_stand_ins(before, names, result)
+
+  var stars = List<Name>()
+  for name in names {
+    invariant every top in names { _rest.has(top) or has_stand_in(before, names, stars, top) }
+
+    if name.labels.has("*") { continue }
+    star = name.child("*")
+    prove star.is_wildcard() and star.parent() == name
+    if star.fits() and not names.has(star) and look_up(before, star).found is :wildcard(_) {
+      stars.push(star)
+    }
+  }
+
+  stars
+}
+
+fn without_repeats(own: [Comparison], beneath: [Comparison]) -> List<Comparison> {
+  claim result.starts_with(own) and every row in result { own.has(row) or beneath.has(row) }
+  claim every row in beneath {
+    result.has(row) or any other in own + beneath { is_further_up(other, row) }
+  }
+
+  listed = Set.of((own + beneath).map(found => (found.query.name, change_of(found))))
+  var rows = own.list()
+  for found in beneath {
+    if not is_listed_further_up(listed, found) { rows.push(found) }
+  }
+
+  rows
 }
 
 // What happens to a name, whichever name it is.
 data Change { kind: Kind, before: Answer, after: Answer }
 
-// A handoff's answer has the name that's handed off. That's left out if it's the one that was
-// asked.
+// An unchecked answer has a name in it. That's left out if it's the one that was asked.
 fn change_of(found: Comparison) -> Change {
   after: Answer = match found.after {
     :delegated(asked, servers) if asked == found.query.name => :delegated(name.root, servers)
+    :outside(asked) if asked == found.query.name => :outside(name.root)
     else => found.after
   }
 
@@ -180,6 +270,12 @@ fn change_of(found: Comparison) -> Change {
 }
 
 fn is_listed_further_up(listed: Set<(Name, Change)>, found: Comparison) -> Bool {
+  claim if result {
+    any star: Name {
+      is_star_above(star, found.query.name) and listed.has((star, change_of(found)))
+    }
+  }
+
   top = found.query.name.parent()
   for depth in 0..top.depth() {
     if listed.has((top.ancestor(depth).child("*"), change_of(found))) { return true }
@@ -189,13 +285,44 @@ fn is_listed_further_up(listed: Set<(Name, Change)>, found: Comparison) -> Bool 
 }
 
 fn kinds_answered(zones: Zones, name: Name) -> List<Kind> {
+  claim every kind: Kind {
+    if changes.is_answered(zones, Query { name, kind }) { result.has(kind) }
+  }
+
   path = trace(zones, Query { name, kind: :a })
+  spec last = path.hops[path.hops.size - 1]
+  prove resolving.end_of(zones.records, name, :a, zones.records.size) == path.end()
+  prove last.authority == resolving.authority_of(zones.records, last.name)
+  prove if last.found == :missing { last.records.is_empty() }
+  prove every kind: Kind {
+    if changes.is_answered(zones, Query { name, kind }) {
+      path.end() is not none
+        and if last.authority is :held(_) {
+          any it in last.records { it.kind == kind }
+        } else {
+          kind == :a
+        }
+    }
+  } by {
+    changes.ends_alike(zones.records, name, kind, zones.records.size)
+    trace.hop_agrees(zones.records, last, kind)
+    prove answer_to(zones, Query { name, kind }) == changes.answer_at(zones, path.end(), kind)
+    if last.authority is :held(_) {
+      of_kind = last.records.filter(it => it.kind == kind)
+      prove of_kind.size > 0
+      prove last.records.has(of_kind[0]) and of_kind[0].kind == kind
+    }
+  }
+
   match path.outcome {
     :circle(_) | :no_name => []
     :outside | :delegated(_, _) => [:a]
-    :answered(_) | :no_data => {
-      kinds = Set.of(path.last_hop().records.map(record => record.kind))
-      kinds.keys().filter(kind => kind is not :soa | :ds)
-    }
+    :answered(_) | :no_data => kinds_to_ask(path.last_hop().records)
   }
+}
+
+fn kinds_to_ask(records: [Record]) -> List<Kind> {
+  claim every record in records { record.kind is :soa | :ds or result.has(record.kind) }
+
+  Set.of(records.map(record => record.kind)).keys().filter(kind => kind is not :soa | :ds)
 }

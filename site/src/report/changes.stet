@@ -2,11 +2,14 @@
 // of `all_changes` and `review` are written in these words.
 import ../dns/name { Name }
 import ../dns/record { Kind, Record, Value }
-import ../dns/resolving { authority_of, end_of, is_missing, servers_at, values_of }
-import ../dns/stand_in
+import ../dns/resolving { alias_of, authority_of, end_of, is_missing, servers_at, values_of }
+import ../dns/rules { has_plain_wildcards, is_name }
+import ../dns/stand_in { is_clear, stands_in }
 import ../dns/trace { Query }
 import ../dns/zones { Zones }
-import ./answers { Answer, server_texts, value_texts }
+import ./answers { Answer, Comparison, server_texts, value_texts }
+
+part proofs/changes
 
 pub spec fn answer_to(zones: Zones, query: Query) -> Answer {
   opaque
@@ -22,5 +25,82 @@ pub spec fn answer_at(zones: Zones, last: Name?, kind: Kind) -> Answer {
     :delegated(zone, cut) => :delegated(end, server_texts(servers_at(zones.records, zone, cut)))
     :held(_) if is_missing(zones.records, end) => :no_name
     :held(_) => if values.is_empty() { :no_data } else { :values(value_texts(values)) }
+  }
+}
+
+// The questions that count as answered. An alias counts by what it leads to, and if that's someone
+// else's name, it counts once, as an address.
+pub spec fn is_answered(zones: Zones, query: Query) -> Bool {
+  match answer_to(zones, query) {
+    :values(_) => query.kind is not :cname | :soa | :ds
+    :outside(_) | :delegated(_, _) =>
+      query.kind == :a and authority_of(zones.records, query.name) is :held(_)
+    :no_data | :no_name | :circle => false
+  }
+}
+
+pub spec fn is_changed(before: Zones, after: Zones, query: Query) -> Bool {
+  is_answered(before, query) and answer_to(after, query) != answer_to(before, query)
+}
+
+pub spec fn is_true(before: Zones, after: Zones, row: Comparison) -> Bool {
+  row.before == answer_to(before, row.query)
+    and row.after == answer_to(after, row.query)
+    and row.before != row.after
+}
+
+// Each changed answer has a row. If its name exists in neither version, that may be a star's.
+pub spec fn are_complete(before: Zones, after: Zones, rows: [Comparison]) -> Bool {
+  every query: Query {
+    if is_changed(before, after, query) { is_covered(before, after, rows, query) }
+  }
+}
+
+pub spec fn keeps_every_answer(before: Zones, after: Zones) -> Bool {
+  every query: Query {
+    if is_in_either(before, after, query.name) or is_in_scope(before, after, query.name) {
+      not is_changed(before, after, query)
+    }
+  }
+}
+
+pub spec fn is_covered(before: Zones, after: Zones, rows: [Comparison], query: Query) -> Bool {
+  if is_in_either(before, after, query.name) {
+    any row in rows { row.query == query }
+  } else if is_in_scope(before, after, query.name) {
+    any row in rows { stands_for(before, after, row.query, query) }
+  } else {
+    true
+  }
+}
+
+pub spec fn is_in_either(before: Zones, after: Zones, name: Name) -> Bool {
+  is_name(before.records, name) or is_name(after.records, name)
+}
+
+// A name that doesn't exist is only checked if no literal star is above it, and it isn't too long.
+pub spec fn is_in_scope(before: Zones, after: Zones, name: Name) -> Bool {
+  has_plain_wildcards(before.records)
+    and has_plain_wildcards(after.records)
+    and not name.parent().labels.has("*")
+    and every star: Name {
+      if star.is_wildcard() and name.is_beneath(star.parent()) { star.fits() }
+    }
+}
+
+pub spec fn stands_for(before: Zones, after: Zones, star: Query, query: Query) -> Bool {
+  star.name.is_wildcard()
+    and query.name.is_beneath(star.name.parent())
+    and star.kind == query.kind
+    and answer_to(before, star) == answer_to(before, query)
+    and fate(after, star) == fate(after, query)
+}
+
+// An answer, but without the name that was asked.
+pub spec fn fate(zones: Zones, query: Query) -> Answer {
+  match answer_to(zones, query) {
+    :delegated(asked, servers) if asked == query.name => :delegated(name.root, servers)
+    :outside(asked) if asked == query.name => :outside(name.root)
+    else => answer_to(zones, query)
   }
 }

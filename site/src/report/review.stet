@@ -3,6 +3,7 @@ import ../dns/standing { standing }
 import ../dns/trace { Query }
 import ../dns/zones { Zones }
 import ./answers { Comparison }
+import ./changes { answer_to }
 import ./faults { fault_of, had_fault, lists }
 import ./findings { Finding, Issue }
 
@@ -36,6 +37,17 @@ pub fn review(before: Survey, after: Survey, saved: [Query]) -> Review {
 
   claim every finding in result.caused + result.inherited { faults.is_true(after.zones, finding) }
 
+  // Every answer that changes is listed, whether or not its name was saved, and no other is.
+  claim changes.are_complete(before.zones, after.zones, result.rows())
+  claim every row in result.rows() { changes.is_true(before.zones, after.zones, row) }
+
+  // Each saved name has its two answers, whatever its kind, and whether or not it answers.
+  claim result.saved.map(it => it.query) == saved
+  claim every found in result.saved { is_compared(before.zones, after.zones, found) }
+
+  // What the forms promise: every name that answers now keeps its answer.
+  claim if result.is_all_clear() { changes.keeps_every_answer(before.zones, after.zones) }
+
   (known, current) = (before.findings[..], after.findings[..])
   known_ids = Set.of(known.map(finding => finding.id))
   current_ids = Set.of(current.map(finding => finding.id))
@@ -45,15 +57,59 @@ pub fn review(before: Survey, after: Survey, saved: [Query]) -> Review {
     }
   }
 
-  is_same = before.zones.records == after.zones.records
-  changes = if is_same { [] } else { answers.all_changes(before.zones, after.zones) }
+  (compared, unsaved) = compare_answers(before.zones, after.zones, saved)
   Review {
     caused: current.filter(finding => not known_ids.has(finding.id)) + revealed(known, after.zones),
     inherited: current.filter(finding => known_ids.has(finding.id)),
     fixed: known.filter(finding => finding.issue != :unchecked and not current_ids.has(finding.id)),
-    saved: saved.map(query => answers.compare(before.zones, after.zones, query)),
-    unsaved: changes.filter(change => not saved.has(change.query)),
+    saved: compared,
+    unsaved,
   }
+}
+
+// The changed answers that the report lists.
+pub spec fn Review.rows(self) -> [Comparison] { rows_of(@saved, @unsaved) }
+
+spec fn rows_of(saved: [Comparison], unsaved: [Comparison]) -> [Comparison] {
+  saved.filter(it => it.verdict.is_change) + unsaved
+}
+
+// A comparison for each saved name, and then the changes among the rest.
+fn compare_answers(
+  before: Zones,
+  after: Zones,
+  saved: [Query],
+) -> (List<Comparison>, List<Comparison>) {
+  claim result.0.map(it => it.query) == saved
+  claim every found in result.0 { is_compared(before, after, found) }
+  claim changes.are_complete(before, after, rows_of(result.0, result.1))
+  claim every row in rows_of(result.0, result.1) { changes.is_true(before, after, row) }
+
+  var compared = List<Comparison>()
+  for query in saved { compared.push(answers.compare(before, after, query)) }
+
+  proof changes.equal_records_answer_alike(before, after)
+  all = if before.records == after.records { [] } else { answers.all_changes(before, after) }
+  unsaved = all.filter(change => not saved.has(change.query))
+  prove changes.are_complete(before, after, all)
+  prove every row in all {
+    any other in rows_of(compared, unsaved) { other.query == row.query }
+  } by {
+    if saved.find(row.query) is some(at) {
+      prove compared[at].query == row.query and compared[at].verdict.is_change
+      prove rows_of(compared, unsaved).has(compared[at])
+    } else {
+      prove rows_of(compared, unsaved).has(row)
+    }
+  }
+
+  (compared, unsaved)
+}
+
+spec fn is_compared(before: Zones, after: Zones, found: Comparison) -> Bool {
+  found.before == answer_to(before, found.query)
+    and found.after == answer_to(after, found.query)
+    and found.verdict.is_change == (found.before != found.after)
 }
 
 // A record that has been hidden for years may be long out of date.
@@ -80,7 +136,15 @@ pub fn Review.saved_changes(self) -> List<Comparison> {
   @saved.filter(it => it.verdict.is_change).sorted_by(it => Int(it.verdict))
 }
 
-pub fn Review.change_count(self) -> Int { @saved_changes().size + @unsaved.size }
+pub fn Review.change_count(self) -> Int {
+  claim result == @rows().size
+
+  @saved_changes().size + @unsaved.size
+}
+
+pub fn Review.is_all_clear(self) -> Bool {
+  @caused.is_empty() and @unsaved.is_empty() and not @saved.any(it => it.verdict.is_change)
+}
 
 pub data Group { key issue: Issue, findings: List<Finding> }
 

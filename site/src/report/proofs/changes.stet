@@ -1,0 +1,69 @@
+part of changes
+
+pub proof fn ends_alike(records: [Record], name: Name, kind: Kind, limit: Int) {
+  require kind != :cname
+  claim end_of(records, name, kind, limit) == end_of(records, name, :a, limit)
+  decreases limit
+
+  if limit > 0 and alias_of(records, name, kind) is some(target) {
+    ends_alike(records, target, kind, limit - 1)
+  }
+}
+
+pub proof fn equal_records_answer_alike(before: Zones, after: Zones) {
+  claim if before.records == after.records {
+    every query: Query { answer_to(before, query) == answer_to(after, query) }
+  }
+}
+
+// The nearest name at or above this one that exists in either version, or else the root.
+pub spec fn nearest(before: Zones, after: Zones, name: Name) -> Name {
+  opaque
+
+  claim name.is_within(result) and (result.depth() == 0 or is_in_either(before, after, result))
+  claim is_clear(before.records, result, name) and is_clear(after.records, result, name)
+  decreases name.labels.size
+
+  if name.depth() == 0 or is_in_either(before, after, name) {
+    name
+  } else {
+    nearest(before, after, name.parent())
+  }
+}
+
+pub proof fn an_answered_name_has_a_record(zones: Zones, query: Query) {
+  require is_answered(zones, query)
+  claim any record in zones.records { resolving.answers_for(zones.records, record, query.name) }
+  claim authority_of(zones.records, query.name) is :held(zone)
+    and is_name(zones.records, zone)
+    and query.name.is_within(zone)
+  claim is_name(zones.records, query.name)
+    or resolving.is_wildcard_answer(zones.records, query.name)
+
+  prove not (values_of(zones.records, query.name, :cname).is_empty()
+    and values_of(zones.records, query.name, query.kind).is_empty())
+}
+
+pub proof fn a_stand_in_has_the_same_fate(zones: Zones, star: Query, query: Query) {
+  require has_plain_wildcards(zones.records) and stands_in(zones.records, star.name, query.name)
+  require star.kind == query.kind
+  claim fate(zones, star) == fate(zones, query)
+  claim answer_to(zones, star) == answer_to(zones, query)
+    or fate(zones, star) != answer_to(zones, star)
+  claim if is_answered(zones, query) {
+    is_answered(zones, star) and fate(zones, star) == answer_to(zones, star)
+  }
+
+  stand_in.is_answered_alike(zones.records, star.name, query.name, query.kind)
+  stand_in.is_answered_alike(zones.records, star.name, query.name, :cname)
+  if alias_of(zones.records, query.name, query.kind) is none {
+    prove answer_to(zones, star) == answer_at(zones, star.name, query.kind)
+    prove answer_to(zones, query) == answer_at(zones, query.name, query.kind)
+  } else {
+    end = end_of(zones.records, query.name, query.kind, zones.records.size)
+    prove end == end_of(zones.records, star.name, query.kind, zones.records.size)
+    prove end != star.name and end != query.name
+    prove answer_to(zones, star) == answer_at(zones, end, query.kind)
+    prove answer_to(zones, query) == answer_at(zones, end, query.kind)
+  }
+}
