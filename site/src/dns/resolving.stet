@@ -8,6 +8,7 @@ import ./rules { covers, delegates, exists }
 // A name is answered by whoever answers for its parent, unless it's delegated or begins a domain.
 pub spec fn authority_of(records: [Record], name: Name) -> Authority {
   claim if result is :held(zone) { name.is_within(zone) and exists(records, zone, zone) }
+  claim if result is :delegated(zone, cut) { delegates(records, zone, cut) }
   decreases name.labels.size
 
   above: Authority = if name.labels.is_empty() {

@@ -4,6 +4,7 @@ import ../dns/name { Name }
 import ../dns/record { Kind, Record, Value }
 import ../dns/resolving { alias_of, authority_of, end_of, is_missing, servers_at, values_of }
 import ../dns/rules { has_plain_wildcards, is_name }
+import ../dns/splitting { Split }
 import ../dns/stand_in { is_clear, stands_in }
 import ../dns/trace { Query }
 import ../dns/zones { Zones }

@@ -67,3 +67,22 @@ pub proof fn a_stand_in_has_the_same_fate(zones: Zones, star: Query, query: Quer
     prove answer_to(zones, query) == answer_at(zones, end, query.kind)
   }
 }
+
+pub proof fn a_split_keeps_answers(before: Zones, after: Zones, split: Split, query: Query) {
+  require split.before == before.records and split.after == after.records and split.is_clean()
+  require query.kind is not :ns | :soa | :ds
+  require trace.trace(before, query) returns _
+  claim answer_to(after, query) == answer_to(before, query)
+
+  path = trace.trace(before, query)
+  splitting.keeps_ends(split, query.name, query.kind, after.records.size)
+  prove end_of(before.records, query.name, query.kind, after.records.size) == path.end()
+  prove answer_to(before, query) == answer_at(before, path.end(), query.kind)
+  prove answer_to(after, query) == answer_at(after, path.end(), query.kind)
+  end = path.end() else return
+  splitting.keeps_authority(split, end)
+  splitting.keeps_lookups(split, end, query.kind)
+  if authority_of(before.records, end) is :delegated(zone, cut) {
+    splitting.keeps_delegations(split, zone, cut)
+  }
+}
