@@ -5,7 +5,7 @@ import ./record { Kind, Record }
 import ./resolving {
   alias_of, answers_for, authority_of, end_of, is_missing, servers_at, values_of,
 }
-import ./rules { covers, delegates, exists }
+import ./rules { covers, delegates, exists, has_no_duplicates }
 
 pub spec data Split { before: [Record], after: [Record], parent: Name, cut: Name }
 
@@ -32,8 +32,7 @@ pub spec fn Split.keeps_records(self) -> Bool {
 
 pub spec fn Split.is_kept(self, record: Record, later: Record) -> Bool {
   stays = record.name == @cut and record.kind == :ds
-  later.id == record.id
-    and later.name == record.name
+  later.name == record.name
     and later.kind == record.kind
     and later.value == record.value
     and later.zone == if stays { record.zone } else { @new_zone(record.zone, record.name) }
@@ -46,6 +45,33 @@ pub spec fn Split.is_for_handoff(self, record: Record) -> Bool {
 
 pub spec fn Split.new_zone(self, zone: Name, name: Name) -> Name {
   if zone == @parent and name.is_within(@cut) { @cut } else { zone }
+}
+
+// Whether `merged` is `records` with some duplicates left out, but none before the first of them.
+pub spec fn is_merged(records: [Record], merged: [Record]) -> Bool {
+  has_no_duplicates(merged)
+    and (every record in merged { records.has(record) })
+    and (every record in records {
+      any other in merged { other.content() == record.content() }
+    })
+    and every size in 0..=records.size {
+      if has_no_duplicates(records[..size]) { merged.starts_with(records[..size]) }
+    }
+}
+
+pub proof fn stays_clean_when_merged(split: Split, merged: [Record]) {
+  require split.is_clean() and has_no_duplicates(split.before) and is_merged(split.after, merged)
+  claim (Split { ..split, after: merged }).is_clean()
+
+  size = split.before.size
+  prove has_no_duplicates(split.after[..size])
+  prove merged.starts_with(split.after[..size])
+  prove every at in size..merged.size { split.is_for_handoff(merged[at]) } by {
+    if split.after.find(merged[at]) is some(from) {
+      prove from >= size or merged[from] == merged[at]
+      prove from >= size
+    }
+  }
 }
 
 proof fn keeps_names(split: Split, zone: Name, name: Name) {

@@ -4,6 +4,7 @@ import ../dns/lookup { home_of }
 import ../dns/name { Name }
 import ../dns/record { Content, Record, Value }
 import ../dns/rules { has_distinct_ids }
+import ../dns/splitting { Split }
 import ../dns/zones { Zones }
 import ./effects { is_result }
 import ./new_records { Growing }
@@ -20,17 +21,34 @@ pub fn Delegation.apply(self, zones: Zones) -> List<Record> fails Refusal {
     is_result(:delegate(self), zones, result) and has_distinct_ids(result)
   }
 
+  claim if succeeds { effects.splits_cleanly(self, zones.records, result) }
+
   if @servers.is_empty() { fail Refusal.no_servers }
   if @cut.is_wildcard() { fail Refusal.wildcard_delegation }
   parent = parent_zone(zones, @cut)
 
   kept = zones.records.filter(it => not (it.kind == :ns and is_at_cut(it, parent, @cut)))
+  spec splits = effects.zone_split_by(self, zones.records) is not none
+  prove if splits {
+    effects.zone_split_by(self, zones.records) == parent
+      and not rules.delegates(zones.records, parent, @cut)
+  }
+
+  prove if splits { kept == zones.records }
   records = if @hands_over { kept.map(record => @hand_over(record, parent)) } else { kept }
   prove effects.loses_nothing(:delegate(self), zones, records)
   prove effects.invents_nothing(:delegate(self), zones, records)
 
   var growing = Growing(records, zones.lowest_id)
   @add_handoff(edit growing, zones, parent)
+
+  spec split = Split { before: zones.records, after: growing.records, parent, cut: @cut }
+  prove if splits { split.is_clean() } by {
+    prove split.keeps_records()
+    prove @servers.has(@servers[0])
+    prove rules.delegates(split.after, parent, @cut) and rules.exists(split.after, @cut, @cut)
+  }
+
   growing.records
 }
 

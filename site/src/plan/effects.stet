@@ -3,7 +3,9 @@
 import ../dns/lookup { home_of }
 import ../dns/name { Name }
 import ../dns/record { Content, Record, Value }
+import ../dns/resolving { authority_of }
 import ../dns/rules { is_outside }
+import ../dns/splitting { Split, is_plain_branch }
 import ../dns/zones { Zones }
 import ./delegating { Delegation }
 import ./moving { Move }
@@ -79,6 +81,22 @@ pub spec fn is_carried_out(step: Step, before: Zones, after: [Record]) -> Bool {
     :add(content, _) => any later in after { later.content() == content }
     :change(from, _, _) => any record in before.records { record.content() == from }
     :take_back(_) | :delete_branch(_) | :delete(_) => true
+  }
+}
+
+// The zone that a delegation splits in two, if it hands over a plain branch.
+pub spec fn zone_split_by(delegation: Delegation, records: [Record]) -> Name? {
+  :held(parent) = authority_of(records, delegation.cut) else return none
+  if delegation.hands_over and is_plain_branch(records, parent, delegation.cut) {
+    parent
+  } else {
+    none
+  }
+}
+
+pub spec fn splits_cleanly(delegation: Delegation, before: [Record], after: [Record]) -> Bool {
+  if zone_split_by(delegation, before) is some(parent) {
+    (Split { before, after, parent, cut: delegation.cut }).is_clean()
   }
 }
 

@@ -5,6 +5,7 @@ import ../dns/lookup { home_of }
 import ../dns/name { Name }
 import ../dns/record { Content, Record, Ttl }
 import ../dns/rules { has_distinct_ids }
+import ../dns/splitting { Split }
 import ../dns/zones { Zones }
 import ./delegating { Delegation }
 import ./effects { is_result }
@@ -29,6 +30,9 @@ pub fn Step.apply(self, zones: Zones) -> Zones fails Refusal {
   claim if self is :delegate(it) { succeeds == effects.can_delegate(it, zones.records) }
   claim if succeeds { is_result(self, zones, result.records) }
   claim if succeeds { reuses_no_id(zones, result) }
+  claim if succeeds and self is :delegate(it) {
+    effects.splits_cleanly(it, zones.records, result.records)
+  }
 
   records = match self {
     :move(move) => move.apply(zones)
@@ -40,7 +44,15 @@ pub fn Step.apply(self, zones: Zones) -> Zones fails Refusal {
     :delete(content) => delete(zones, content)
   }
 
-  Zones(without_duplicates(records), lowest_id: zones.lowest_id)
+  merged = without_duplicates(records)
+  prove if self is :delegate(it) { effects.splits_cleanly(it, zones.records, merged) } by {
+    if self is :delegate(it) and effects.zone_split_by(it, zones.records) is some(parent) {
+      split = Split { before: zones.records, after: records, parent, cut: it.cut }
+      splitting.stays_clean_when_merged(split, merged)
+    }
+  }
+
+  Zones(merged, lowest_id: zones.lowest_id)
 }
 
 // No record has the id of one that was removed, however long ago that was.
@@ -122,11 +134,28 @@ pub fn without_duplicates(records: [Record]) -> List<Record> {
   }
 
   claim every record in result { records.has(record) }
-  claim rules.has_no_duplicates(result)
+  claim splitting.is_merged(records, result)
   claim if has_distinct_ids(records) { has_distinct_ids(result) }
 
   var seen = Set<Content>(), kept = List<Record>()
-  for record in records {
+  for at, record in records {
+    invariant every content: Content {
+      seen.has(content) == any other in kept { other.content() == content }
+    }
+
+    invariant every other in kept { records[..at].has(other) }
+    invariant every other in records[..at] { seen.has(other.content()) }
+    invariant rules.has_no_duplicates(kept) and kept.size <= at
+    invariant every size in 0..=at {
+      if rules.has_no_duplicates(records[..size]) { kept.starts_with(records[..size]) }
+    }
+
+    prove if rules.has_no_duplicates(records[..at + 1]) {
+      rules.has_no_duplicates(records[..at])
+        and kept == records[..at]
+        and not seen.has(record.content())
+    }
+
     if seen.put(record.content()) { kept.push(record) }
   }
 

@@ -8,6 +8,9 @@ import ../dns/splitting { Split }
 import ../dns/stand_in { is_clear, stands_in }
 import ../dns/trace { Query }
 import ../dns/zones { Zones }
+import ../plan/delegating { Delegation }
+import ../plan/effects
+import ../plan/steps { Step }
 import ./answers { Answer, Comparison, server_texts, value_texts }
 
 part proofs/changes
@@ -103,5 +106,20 @@ pub spec fn fate(zones: Zones, query: Query) -> Answer {
     :delegated(asked, servers) if asked == query.name => :delegated(name.root, servers)
     :outside(asked) if asked == query.name => :outside(name.root)
     else => answer_to(zones, query)
+  }
+}
+
+// No name's answer changes, in the branch or out of it, apart from the handoff's own kinds.
+pub proof fn handing_over_keeps_answers(before: Zones, delegation: Delegation, query: Query) {
+  require effects.zone_split_by(delegation, before.records) is not none
+  require query.kind is not :ns | :soa | :ds and trace.trace(before, query) returns _
+  claim if Step.delegate(delegation).apply(before) returns after {
+    answer_to(after, query) == answer_to(before, query)
+  }
+
+  parent = effects.zone_split_by(delegation, before.records) else return
+  if Step.delegate(delegation).apply(before) returns after {
+    split = Split { before: before.records, after: after.records, parent, cut: delegation.cut }
+    a_split_keeps_answers(before, after, split, query)
   }
 }
