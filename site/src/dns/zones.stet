@@ -108,7 +108,12 @@ pub fn Zones.delegates(self, zone: Name, name: Name) -> Bool {
 }
 
 // The name at the top of each zone, with parents before their children.
-pub fn Zones.origins(self) -> List<Name> { @existing.keys().sorted() }
+pub fn Zones.origins(self) -> List<Name> {
+  claim every record in @records { result.has(record.zone) }
+
+  prove every record in @records { is_listed(@existing, record.zone, record.zone) }
+  @existing.keys().sorted()
+}
 
 // The zones that aren't beneath another of ours.
 pub fn Zones.domains(self) -> List<Name> {

@@ -1,6 +1,6 @@
 // Writes a zone out as a file that a name server can load.
 import ../dns/name { Name }
-import ../dns/record { Record }
+import ../dns/record { Record, Value }
 import ../dns/standing { standing }
 import ../dns/zones { Zones }
 import ../plan/new_records
@@ -14,15 +14,59 @@ pub data ZoneFile { origin: Name, before: Text?, after: Text? }
 pub fn ZoneFile.file_name(self) -> Text { "{@origin.text().replace("/", "-")}.zone" }
 
 pub fn zone_files(before: Zones, after: Zones) -> List<ZoneFile> {
+  claim every record in before.records + after.records {
+    any file in result { file.origin == record.zone }
+  }
+
+  claim every file in result {
+    is_file_of(before, file.origin, file.before) and is_file_of(after, file.origin, file.after)
+  }
+
   origins = Set.of(before.origins() + after.origins()).keys().sorted()
-  origins.map(origin => {
-    earlier = records_in(before, origin)
-    ZoneFile {
-      origin,
-      before: write(before, earlier),
-      after: write(after, with_next_serial(records_in(after, origin), earlier)),
+  prove every record in before.records + after.records { origins.has(record.zone) }
+  origins.map(origin => zone_file(before, after, origin))
+}
+
+// The file has a line for each of the zone's records, once, and for no other.
+spec fn is_file_of(zones: Zones, origin: Name, file: Text?) -> Bool {
+  own = zones.records.filter(record => record.zone == origin)
+  text = file else return own.is_empty()
+  not own.is_empty() and any ordered: List<Record> {
+    is_permutation(ordered, own) and any written: List<Record> {
+      is_same_but_for_soa(ordered, written) and text == spelling(zones, origin, written)
     }
-  })
+  }
+}
+
+// An SOA record's serial is among the words after its target.
+spec fn is_same_but_for_soa(records: [Record], written: [Record]) -> Bool {
+  written.size == records.size and every at, record in records {
+    after = if record.kind == :soa { written[at].value.after } else { record.value.after }
+    written[at] == Record { ..record, value: Value { ..record.value, after } }
+  }
+}
+
+spec fn spelling(zones: Zones, origin: Name, records: [Record]) -> [u8] {
+  "$ORIGIN {origin.text()}.\n".bytes + records.flat_map(record => entry(zones, record))
+}
+
+spec fn entry(zones: Zones, record: Record) -> [u8] {
+  if note(zones, record) is some(comment) {
+    "; {comment}\n{line(record)}\n".bytes
+  } else {
+    "{line(record)}\n".bytes
+  }
+}
+
+fn zone_file(before: Zones, after: Zones, origin: Name) -> ZoneFile {
+  claim result.origin == origin
+  claim is_file_of(before, origin, result.before) and is_file_of(after, origin, result.after)
+
+  earlier = records_in(before, origin)
+  later = with_next_serial(records_in(after, origin), earlier)
+  prove is_same_but_for_soa(earlier, earlier)
+  prove every record in earlier + later { record.zone == origin }
+  ZoneFile { origin, before: write(before, earlier), after: write(after, later) }
 }
 
 // The SOA record comes first, and the rest are in the outline's order.
@@ -37,6 +81,8 @@ fn records_in(zones: Zones, origin: Name) -> List<Record> {
 // Secondary servers only fetch a zone whose serial has gone up. If the plan edits the SOA record
 // itself, its serial is left to the plan.
 fn with_next_serial(take records: List<Record>, earlier: [Record]) -> List<Record> {
+  claim is_same_but_for_soa(old records, result)
+
   soa = earlier.first() else return records
   if records.is_empty() or records == earlier or serial_of(records[0]) != serial_of(soa) {
     return records
@@ -54,6 +100,9 @@ fn serial_of(record: Record) -> u32? {
 }
 
 fn write(zones: Zones, records: [Record]) -> Text? {
+  claim (result is none) == records.is_empty()
+  claim if result is some(written) { written == spelling(zones, records[0].zone, records) }
+
   origin = (try records.first()).zone
   var text = "$ORIGIN {origin.text()}.\n"
   for record in records {

@@ -1,6 +1,6 @@
 import ../dns/helpers { named, rows_of }
 import ../plan/delegating { Delegation }
-import ../plan/generated { Action, zones_after, zones_of }
+import ../plan/generated { Action, played, zones_after, zones_of }
 import ../plan/steps { Step }
 import ./reader
 import ./values
@@ -65,4 +65,34 @@ test "the files of any plan read back as the same zones" (actions: List<Action>)
   reading = read_back(zones)
   expect reading.problems.is_empty() and reading.duplicates == 0
   expect rows_of(reading.records).sorted() == rows_of(zones.records).sorted()
+}
+
+fn rows_with_ttls(records: [Record]) -> List<Text> {
+  records.map(record => "{rows_of([record])[0]} for {record.ttl}").sorted()
+}
+
+test "each file reads back by itself, with its TTLs, and a changed one has a new serial" (
+  past: List<Action>,
+  plan: List<Action>,
+) {
+  before = zones_after(past)
+  after = played(before, plan)
+  for file in zone_files(before, after) {
+    was = rows_with_ttls(before.records.filter(it => it.zone == file.origin))
+    now = rows_with_ttls(after.records.filter(it => it.zone == file.origin))
+    reading = reader.read_zones(file.after else "", none, :zone_file)
+    found = rows_with_ttls(reading.records)
+    expect reading.problems.is_empty() and reading.duplicates == 0
+
+    // Every generated zone starts with a made-up SOA record, whose serial is 1.
+    raised = now.map(row => row.replace(". 1 7200 ", ". 2 7200 "))
+    if was.is_empty() {
+      expect found == now
+    } else if was != now {
+      expect found == raised
+    } else {
+      // A record that's deleted and added again counts as a change.
+      expect file.after == file.before or found == raised
+    }
+  }
 }
