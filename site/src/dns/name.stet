@@ -101,6 +101,8 @@ pub fn Name.moved(self, from: Name, to: Name) -> Name {
     result.is_within(to) and result.labels[to.depth()..] == @labels[from.depth()..]
   }
 
+  claim if self == from { result == to } else { result.label() == @label() }
+
   if not @is_within(from) { return self }
   Name { labels: to.labels + @labels[from.depth()..] }
 }

@@ -23,7 +23,8 @@ spec fn is_in_the_way(move: Move, record: Record) -> Bool {
   record.name.is_within(move.to)
     or not record.name.moved(move.from, move.to).fits()
     or (new_target(move, record.value) is some(target) and not target.fits())
-    or (move.to.is_wildcard() and record.name == move.from and record.kind is :ns | :soa)
+    or (move.to.is_wildcard() and record.zone == move.from)
+    or (move.to.is_wildcard() and record.name == move.from and record.kind == :ns)
 }
 
 pub spec fn can_delegate(delegation: Delegation, records: [Record]) -> Bool {

@@ -3,7 +3,7 @@ import json { Json }
 import ../dns/lookup { home_of }
 import ../dns/name { Name }
 import ../dns/record { Record, Value }
-import ../dns/rules { has_distinct_ids }
+import ../dns/rules { has_distinct_ids, has_plain_wildcards }
 import ../dns/zones { Zones }
 import ./effects { is_result }
 import ./refusal { Refusal }
@@ -19,6 +19,8 @@ pub fn Move.apply(self, zones: Zones) -> List<Record> fails Refusal {
 
   claim if succeeds { result.map(it => it.id) == zones.records.map(it => it.id) }
 
+  claim if succeeds and has_plain_wildcards(zones.records) { has_plain_wildcards(result) }
+
   @check(zones.records)
   old_home = home_of(zones, @from.parent()) else fail Refusal.top_of_domain(@from)
   new_home = home_of(zones, @to.parent()) else fail Refusal.outside(@to)
@@ -31,9 +33,8 @@ fn Move.check(self, records: [Record]) fails Refusal {
   if @to.is_within(@from) { fail Refusal.into_itself }
   if records.any(record => record.name.is_within(@to)) { fail Refusal.taken(@to) }
   if records.any(record => @is_too_long(record)) { fail Refusal.too_long }
-  if @to.is_wildcard() and records.any(it => it.name == @from and it.kind is :ns | :soa) {
-    fail Refusal.wildcard_delegation
-  }
+  is_cut = records.any(it => it.zone == @from or (it.name == @from and it.kind == :ns))
+  if @to.is_wildcard() and is_cut { fail Refusal.wildcard_delegation }
 }
 
 fn Move.is_too_long(self, record: Record) -> Bool {

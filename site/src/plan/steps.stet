@@ -4,7 +4,7 @@ import json { Json }
 import ../dns/lookup { home_of }
 import ../dns/name { Name }
 import ../dns/record { Content, Record, Ttl }
-import ../dns/rules { has_distinct_ids }
+import ../dns/rules { has_distinct_ids, has_plain_wildcards }
 import ../dns/splitting { Split }
 import ../dns/zones { Zones }
 import ./delegating { Delegation }
@@ -30,6 +30,7 @@ pub fn Step.apply(self, zones: Zones) -> Zones fails Refusal {
   claim if self is :delegate(it) { succeeds == effects.can_delegate(it, zones.records) }
   claim if succeeds { is_result(self, zones, result.records) }
   claim if succeeds { reuses_no_id(zones, result) }
+  claim if succeeds and has_plain_wildcards(zones.records) { has_plain_wildcards(result.records) }
   claim if succeeds and self is :delegate(it) {
     effects.splits_cleanly(it, zones.records, result.records)
   }
@@ -187,6 +188,7 @@ pub fn play(start: Zones, steps: [Step]) -> Played {
   }
 
   claim reuses_no_id(start, result.zones)
+  claim if has_plain_wildcards(start.records) { has_plain_wildcards(result.zones.records) }
 
   proof maps_go_by_entries()
   var zones = start, refusals = List<Refusal?>()

@@ -148,7 +148,11 @@ fn Reader.read_record(edit self, owner: Name, parts: [Text]) fails Unreadable {
   values.check_owner(owner, kind)
   if kind == :soa { @begin_zone(owner) }
   value = @context.value(kind, parts[at + 1..])
-  @add(Record { id: @reading.records.size, zone: @zone_for(owner), name: owner, kind, ttl, value })
+
+  // Every zone is given an SOA record, so its name has to suit one.
+  zone = @zone_for(owner)
+  values.check_owner(zone, :soa)
+  @add(Record { id: @reading.records.size, zone, name: owner, kind, ttl, value })
 }
 
 const row_shape = "A record is a name, an optional TTL, a type and a value."

@@ -131,3 +131,16 @@ test "a jumble of a zone file's pieces is read or reported" (
   reading = read_zones(text, named("acme"), style)
   expect reading.records.size + reading.problems.size + reading.duplicates <= lines.size
 }
+
+test "a wildcard can't be delegated or be a zone, however that's written" {
+  reading = each(
+    read("$ORIGIN *.acme.\nwww A 192.0.2.1"),
+    read("www A 192.0.2.1", domain: "*.acme"),
+    read("*.acme. SOA ns admin 1 1 1 1 1"),
+    read("* NS ns.other.", domain: "acme"),
+  )
+
+  expect reading.records.is_empty()
+  expect reading.problems.map(it => it.message)
+    == ["A wildcard can't be delegated, or be the top of a zone."]
+}
