@@ -3,7 +3,7 @@ import json { Json }
 import ../dns/lookup { home_of }
 import ../dns/name { Name }
 import ../dns/record { Content, Record, Value }
-import ../dns/rules { has_distinct_ids }
+import ../dns/rules { has_distinct_ids, has_plain_wildcards }
 import ../dns/splitting { Split }
 import ../dns/zones { Zones }
 import ./effects { is_result }
@@ -22,6 +22,7 @@ pub fn Delegation.apply(self, zones: Zones) -> List<Record> fails Refusal {
   }
 
   claim if succeeds { effects.splits_cleanly(self, zones.records, result) }
+  claim if succeeds and has_plain_wildcards(zones.records) { has_plain_wildcards(result) }
 
   if @servers.is_empty() { fail Refusal.no_servers }
   if @cut.is_wildcard() { fail Refusal.wildcard_delegation }
@@ -121,6 +122,8 @@ pub fn take_back(zones: Zones, cut: Name) -> List<Record> fails Refusal {
   claim if succeeds {
     is_result(:take_back(cut), zones, result) and has_distinct_ids(result)
   }
+
+  claim if succeeds and has_plain_wildcards(zones.records) { has_plain_wildcards(result) }
 
   parent = parent_zone(zones, cut)
   if not zones.delegates(parent, cut) { fail Refusal.not_delegated(cut) }

@@ -45,6 +45,7 @@ pub fn Step.apply(self, zones: Zones) -> Zones fails Refusal {
     :delete(content) => delete(zones, content)
   }
 
+  prove if has_plain_wildcards(zones.records) { has_plain_wildcards(records) }
   merged = without_duplicates(records)
   prove if self is :delegate(it) { effects.splits_cleanly(it, zones.records, merged) } by {
     if self is :delegate(it) and effects.zone_split_by(it, zones.records) is some(parent) {

@@ -133,6 +133,8 @@ pub fn Review.hidden_count(self) -> Int { @caused.count(finding => finding.issue
 pub fn Review.dangling_count(self) -> Int { @caused.count(it => it.issue is :dangling | :caught) }
 
 pub fn Review.saved_changes(self) -> List<Comparison> {
+  claim is_permutation(result + @unsaved, @rows())
+
   @saved.filter(it => it.verdict.is_change).sorted_by(it => Int(it.verdict))
 }
 
@@ -149,6 +151,10 @@ pub fn Review.is_all_clear(self) -> Bool {
 pub data Group { key issue: Issue, findings: List<Finding> }
 
 pub fn groups(all: [Finding]) -> List<Group> {
+  claim every finding in all {
+    any group in result { group.issue == finding.issue and group.findings.has(finding) }
+  }
+
   Issue.all
     .map(issue => Group { issue, findings: all.filter(finding => finding.issue == issue) })
     .filter(group => not group.findings.is_empty())
