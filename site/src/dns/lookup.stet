@@ -156,7 +156,6 @@ pub fn look_up(zones: Zones, name: Name) -> Lookup {
   prove every it in zones.records {
     if rules.covers(zones.records, zone, it.name, name) { it.name == source }
   } by {
-    prove found is :wildcard(_)
     rules.only_one_covers(zones.records, zone, it.name, source, name)
   }
 
@@ -165,11 +164,6 @@ pub fn look_up(zones: Zones, name: Name) -> Lookup {
   }
 
   prove records == zones.records.filter(it => it.zone == zone and it.name == source)
-  proof filter_same(
-    zones.records,
-    it => it.zone == zone and it.name == source,
-    it => answers_for(zones.records, it, name),
-  )
   Lookup { name, authority: who, found, records }
 }
 

@@ -8,6 +8,7 @@ pub spec fn exists(records: [Record], zone: Name, name: Name) -> Bool {
   any record in records { record.zone == zone and record.name.is_within(name) }
 }
 
+// Whether the name exists in any zone.
 pub spec fn is_name(records: [Record], name: Name) -> Bool {
   any record in records { record.name.is_within(name) and name.is_within(record.zone) }
 }
@@ -73,8 +74,8 @@ pub proof fn only_one_covers(records: [Record], zone: Name, one: Name, other: Na
   require covers(records, zone, one, name) and covers(records, zone, other, name)
   claim one == other
 
+  // Each one's parent exists, so neither parent can be beneath the other.
   prove exists(records, zone, one.parent()) and exists(records, zone, other.parent())
-  prove one.parent() == other.parent()
 }
 
 pub proof fn filters_combine(

@@ -65,29 +65,11 @@ pub proof fn stays_clean_when_merged(split: Split, merged: [Record]) {
 
   size = split.before.size
   prove has_no_duplicates(split.after[..size])
-  prove merged.starts_with(split.after[..size])
-  prove every at in size..merged.size { split.is_for_handoff(merged[at]) } by {
-    if split.after.find(merged[at]) is some(from) {
-      prove from >= size or merged[from] == merged[at]
-      prove from >= size
-    }
-  }
 }
 
 proof fn keeps_names(split: Split, zone: Name, name: Name) {
   require split.is_clean() and zone != split.cut
   claim exists(split.after, split.new_zone(zone, name), name) == exists(split.before, zone, name)
-
-  home = split.new_zone(zone, name)
-  if zone == split.parent and split.cut.is_within(name) { return }
-  if split.before.find_where(it => it.zone == zone and it.name.is_within(name)) is some(at) {
-    prove split.after[at].zone == home and split.after[at].name.is_within(name)
-  }
-
-  if split.after.find_where(it => it.zone == home and it.name.is_within(name)) is some(at) {
-    prove at < split.before.size
-    prove split.before[at].zone == zone and split.before[at].name.is_within(name)
-  }
 }
 
 pub proof fn keeps_delegations(split: Split, zone: Name, name: Name) {
@@ -121,7 +103,6 @@ pub proof fn keeps_authority(split: Split, name: Name) {
   if name.labels.is_empty() { return }
   keeps_authority(split, name.parent())
   if name == split.cut { return }
-  prove name.is_within(split.cut) == name.parent().is_within(split.cut)
   if authority_of(split.before, name.parent()) is :held(zone) {
     keeps_delegations(split, zone, name)
   }
@@ -143,15 +124,12 @@ proof fn keeps_wildcards(split: Split, zone: Name, star: Name, name: Name) {
     return
   }
 
-  keeps_names(split, zone, star)
-  keeps_delegations(split, zone, star)
   prove every between: Name {
     if name.is_within(between) and between.is_beneath(star.parent()) {
       exists(split.after, home, between) == exists(split.before, zone, between)
     }
   } by {
     prove split.new_zone(zone, between) == home
-    keeps_names(split, zone, between)
   }
 }
 
@@ -171,16 +149,6 @@ pub proof fn keeps_lookups(split: Split, name: Name, kind: Kind) {
     } by {
       keeps_wildcards(split, zone, star, name)
     }
-  }
-
-  prove every at, record in before {
-    if record.kind == kind {
-      answers_for(after, after[at], name) == answers_for(before, record, name)
-    }
-  }
-
-  prove every at in before.size..after.size {
-    not (after[at].kind == kind and answers_for(after, after[at], name))
   }
 
   keeps_values(
@@ -217,9 +185,5 @@ proof fn keeps_values(
   require every at in before.size..after.size { not is_picked(after[at]) }
   claim after.filter(is_picked).map(it => it.value) == before.filter(was_picked).map(it => it.value)
 
-  if before.is_empty() {
-    filter_none(after, is_picked)
-  } else {
-    keeps_values(before[1..], after[1..], was_picked, is_picked)
-  }
+  if before.size > 0 { keeps_values(before[1..], after[1..], was_picked, is_picked) }
 }

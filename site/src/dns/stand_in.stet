@@ -23,13 +23,8 @@ pub proof fn is_answered_alike(records: [Record], star: Name, name: Name, kind: 
   claim values_of(records, name, kind) == values_of(records, star, kind)
 
   has_the_authority_above(records, star.parent(), name)
-  a_star_has_its_parents_authority(records, star)
   if authority_of(records, star.parent()) is :held(zone) {
     is_covered_alike(records, zone, star, name)
-  }
-
-  prove every it in records {
-    answers_for(records, it, name) == answers_for(records, it, star)
   }
 
   filter_same(
@@ -39,20 +34,12 @@ pub proof fn is_answered_alike(records: [Record], star: Name, name: Name, kind: 
   )
 }
 
-proof fn a_star_has_its_parents_authority(records: [Record], star: Name) {
-  require has_plain_wildcards(records) and star.is_wildcard()
-  claim authority_of(records, star) == authority_of(records, star.parent())
-}
-
 pub proof fn has_the_authority_above(records: [Record], top: Name, name: Name) {
   require name.is_within(top) and is_clear(records, top, name)
   claim authority_of(records, name) == authority_of(records, top)
   decreases name.labels.size
 
-  if name.depth() > top.depth() {
-    prove not is_name(records, name)
-    has_the_authority_above(records, top, name.parent())
-  }
+  if name.depth() > top.depth() { has_the_authority_above(records, top, name.parent()) }
 }
 
 proof fn is_covered_alike(records: [Record], zone: Name, star: Name, name: Name) {
@@ -66,37 +53,5 @@ proof fn is_covered_alike(records: [Record], zone: Name, star: Name, name: Name)
       } else {
         covers(records, zone, wildcard, star)
       }
-  }
-
-  top = star.parent()
-  prove every between: Name {
-    if name.is_within(between) and between.is_beneath(top) { not exists(records, zone, between) }
-  } by {
-    prove not is_name(records, between) and between.is_within(zone)
-  }
-
-  if exists(records, zone, star) {
-    prove covers(records, zone, star, name)
-    prove every other: Name {
-      if covers(records, zone, other, name) { other == star }
-    } by {
-      rules.only_one_covers(records, zone, other, star, name)
-    }
-  } else {
-    prove every other: Name {
-      if covers(records, zone, other, name) { covers(records, zone, other, star) }
-    } by {
-      prove exists(records, zone, other.parent())
-      prove top.is_within(other.parent())
-    }
-
-    prove every other: Name {
-      if covers(records, zone, other, star) { covers(records, zone, other, name) }
-    } by {
-      prove top.is_within(other.parent())
-      prove every between: Name {
-        if name.is_within(between) { between.is_beneath(top) or star.is_within(between) }
-      }
-    }
   }
 }

@@ -111,7 +111,6 @@ pub fn Zones.delegates(self, zone: Name, name: Name) -> Bool {
 pub fn Zones.origins(self) -> List<Name> {
   claim every record in @records { result.has(record.zone) }
 
-  prove every record in @records { is_listed(@existing, record.zone, record.zone) }
   @existing.keys().sorted()
 }
 

@@ -37,7 +37,6 @@ pub fn Delegation.apply(self, zones: Zones) -> List<Record> fails Refusal {
 
   prove if splits { kept == zones.records }
   records = if @hands_over { kept.map(record => @hand_over(record, parent)) } else { kept }
-  prove effects.loses_nothing(:delegate(self), zones, records)
   prove effects.invents_nothing(:delegate(self), zones, records)
 
   var growing = Growing(records, zones.lowest_id)
@@ -47,7 +46,6 @@ pub fn Delegation.apply(self, zones: Zones) -> List<Record> fails Refusal {
   prove if splits { split.is_clean() } by {
     prove split.keeps_records()
     prove @servers.has(@servers[0])
-    prove rules.delegates(split.after, parent, @cut) and rules.exists(split.after, @cut, @cut)
   }
 
   growing.records

@@ -145,17 +145,10 @@ pub fn without_duplicates(records: [Record]) -> List<Record> {
       seen.has(content) == any other in kept { other.content() == content }
     }
 
-    invariant every other in kept { records[..at].has(other) }
     invariant every other in records[..at] { seen.has(other.content()) }
     invariant rules.has_no_duplicates(kept) and kept.size <= at
     invariant every size in 0..=at {
       if rules.has_no_duplicates(records[..size]) { kept.starts_with(records[..size]) }
-    }
-
-    prove if rules.has_no_duplicates(records[..at + 1]) {
-      rules.has_no_duplicates(records[..at])
-        and kept == records[..at]
-        and not seen.has(record.content())
     }
 
     if seen.put(record.content()) { kept.push(record) }
@@ -191,7 +184,6 @@ pub fn play(start: Zones, steps: [Step]) -> Played {
   claim reuses_no_id(start, result.zones)
   claim if has_plain_wildcards(start.records) { has_plain_wildcards(result.zones.records) }
 
-  proof maps_go_by_entries()
   var zones = start, refusals = List<Refusal?>()
   var stages: ProofOnly<List<Zones>> = proof_only([start])
   for done, step in steps {

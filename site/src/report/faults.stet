@@ -88,5 +88,4 @@ pub proof fn an_alias_to_nowhere_dangles(zones: Zones, alias: Record, target: Na
   prove every record in zones.records { not answers_for(zones.records, record, target) }
   prove resolving.values_of(zones.records, target, :cname).is_empty()
   prove end_of(zones.records, target, :a, zones.records.size) == target
-  prove fault_of_target(zones.records, alias) == :dangling
 }

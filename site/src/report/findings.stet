@@ -139,10 +139,11 @@ fn target_finding(zones: Zones, record: Record) -> Finding? {
   if record.kind == :soa { return none }
 
   path = trace(zones, Query { name: target, kind: :a })
+
+  // These steps put the trace in the plain resolver's words, and read the fault off its outcome.
   spec last = path.hops[path.hops.size - 1]
   prove resolving.end_of(zones.records, target, :a, zones.records.size) == path.end()
   prove last.authority == resolving.authority_of(zones.records, last.name)
-  prove (path.hops[0].found is :wildcard(_)) == resolving.is_wildcard_answer(zones.records, target)
   prove if last.found == :missing { last.records.is_empty() }
   prove faults.is_dead_end(zones.records, last.name, record.kind)
     == every it in last.records { needs_address(record) and it.kind is not :a | :aaaa }

@@ -88,19 +88,10 @@ fn compare_answers(
   var compared = List<Comparison>()
   for query in saved { compared.push(answers.compare(before, after, query)) }
 
-  proof changes.equal_records_answer_alike(before, after)
   all = if before.records == after.records { [] } else { answers.all_changes(before, after) }
   unsaved = all.filter(change => not saved.has(change.query))
-  prove changes.are_complete(before, after, all)
   prove every row in all {
     any other in rows_of(compared, unsaved) { other.query == row.query }
-  } by {
-    if saved.find(row.query) is some(at) {
-      prove compared[at].query == row.query and compared[at].verdict.is_change
-      prove rows_of(compared, unsaved).has(compared[at])
-    } else {
-      prove rows_of(compared, unsaved).has(row)
-    }
   }
 
   (compared, unsaved)

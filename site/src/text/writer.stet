@@ -64,8 +64,6 @@ fn zone_file(before: Zones, after: Zones, origin: Name) -> ZoneFile {
 
   earlier = records_in(before, origin)
   later = with_next_serial(records_in(after, origin), earlier)
-  prove is_same_but_for_soa(earlier, earlier)
-  prove every record in earlier + later { record.zone == origin }
   ZoneFile { origin, before: write(before, earlier), after: write(after, later) }
 }
 

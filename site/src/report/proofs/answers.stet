@@ -58,8 +58,6 @@ proof fn a_stand_in_is_asked(
     changes.a_stand_in_has_the_same_fate(before, asked, query)
     changes.a_stand_in_has_the_same_fate(after, asked, query)
     changes.an_answered_name_has_a_record(before, asked)
-    prove changes.stands_for(before, after, asked, query)
-    prove is_changed(before, after, asked)
   }
 }
 

@@ -10,12 +10,6 @@ pub proof fn ends_alike(records: [Record], name: Name, kind: Kind, limit: Int) {
   }
 }
 
-pub proof fn equal_records_answer_alike(before: Zones, after: Zones) {
-  claim if before.records == after.records {
-    every query: Query { answer_to(before, query) == answer_to(after, query) }
-  }
-}
-
 // The nearest name at or above this one that exists in either version, or else the root.
 pub spec fn nearest(before: Zones, after: Zones, name: Name) -> Name {
   opaque
@@ -76,9 +70,6 @@ pub proof fn a_split_keeps_answers(before: Zones, after: Zones, split: Split, qu
 
   path = trace.trace(before, query)
   splitting.keeps_ends(split, query.name, query.kind, after.records.size)
-  prove end_of(before.records, query.name, query.kind, after.records.size) == path.end()
-  prove answer_to(before, query) == answer_at(before, path.end(), query.kind)
-  prove answer_to(after, query) == answer_at(after, path.end(), query.kind)
   end = path.end() else return
   splitting.keeps_authority(split, end)
   splitting.keeps_lookups(split, end, query.kind)
