@@ -18,3 +18,12 @@ test "each record's standing is found" {
   expect records.map(record => standing(Zones(records), record))
     == [:answers, :handoff, :handoff, :glue, hidden, hidden, hidden, hidden, :answers, :stranded]
 }
+
+test "an address is only glue for a server that its own zone lists" {
+  records = records_of([
+    "acme ns.eu.acme A 192.0.2.1",
+    "acme eu.acme NS ns.other",
+    "eu.acme eu.acme NS ns.eu.acme",
+  ])
+  expect standing(Zones(records), records[0]) == :hidden(named("eu.acme"))
+}

@@ -34,6 +34,13 @@ test "a step that no longer fits is skipped, and the later ones go on" {
   expect rows(played.zones) == ["acme a.acme A 192.0.2.1", "acme b.acme TXT hi"]
 }
 
+test "a record can't be changed into another that's there, or left as it is" {
+  zones = zones_of("a 60 A 192.0.2.1\nb 60 A 192.0.2.1")
+  (a, b) = (zones.records[0].content(), zones.records[1].content())
+  expect Step.change(a, b, 90).apply(zones) fails :duplicate
+  expect Step.change(a, a, 60).apply(zones) fails :duplicate
+}
+
 test "a zone keeps its one SOA record" {
   zones = zones_of("@ SOA ns admin 1 1 1 1 1")
   soa = zones.records[0].content()

@@ -60,6 +60,7 @@ test "an alias at the top of a zone conflicts with its SOA record" {
 test "a server inside its own branch needs glue" {
   expect found("eu NS ns.eu")
     == ["no_glue eu.acme: ns.eu.acme is inside the branch, so acme needs its address too."]
+  expect found("eu NS ns.eu\nns.eu AAAA 2001:db8::1").is_empty()
 }
 
 test "an empty name blocks only the wildcard that's beside it" {

@@ -135,6 +135,24 @@ test "new servers for a branch that was already unchecked are a change" {
   expect verdicts(found.unsaved) == ["eu.acme A changed"]
 }
 
+test "the order of a delegation's servers isn't a change" {
+  (one, other) =
+    (zones_of("eu NS a.other.\neu NS b.other."), zones_of("eu NS b.other.\neu NS a.other."))
+  expect answers.all_changes(one, other).is_empty()
+}
+
+test "an alias whose target is left to a wildcard counts as dangling" {
+  found = review_of("* A 192.0.2.1\na A 192.0.2.1\nb CNAME a", :delete_branch(named("a.acme")))
+  expect listed(found.caused) == ["caught b.acme"] and found.dangling_count() == 1
+  expect found.change_count() == 0 and not found.is_all_clear()
+}
+
+test "a record that stays hidden isn't said to come back, and doesn't spoil the all-clear" {
+  found =
+    review_of("eu NS ns.other.\na.eu A 192.0.2.1\na.us A 192.0.2.2", delegate("us.acme", true))
+  expect listed(found.inherited) == ["hidden a.eu.acme"] and found.is_all_clear()
+}
+
 test "the order of a name's addresses isn't a change" {
   (one, other) =
     (zones_of("a A 192.0.2.1\na A 192.0.2.2"), zones_of("a A 192.0.2.2\na A 192.0.2.1"))
