@@ -37,34 +37,59 @@ A record's own name and a move's new name have to be yours, so they're short whe
 
 ## The rules that it keeps
 
-These are proved for any records. The claims are beside the code, in the words of [rules.stet](site/src/dns/rules.stet).
+These are proved for any records, of calls that return. The claims are beside the code, in the words of five files that never run: [rules](site/src/dns/rules.stet), [resolving](site/src/dns/resolving.stet), [effects](site/src/plan/effects.stet), [faults](site/src/report/faults.stet) and [changes](site/src/report/changes.stet).
+
+**Lookups**
 
 - **A wildcard never answers for a name that exists** in its zone, even one that only has children. It does answer for a missing name beneath its parent, if no name between them exists.
-- **No record at or beneath a delegation answers from the parent zone.** Otherwise, the zone that answers for a name gives every record that it has there.
+- **No record at or beneath a delegation answers from the parent zone.** However delegations are nested, a name is answered by whoever answers for its parent, unless it's delegated itself or begins a domain. That zone gives every record that it has there.
 - **An alias loop is found whole.** A trace always ends, has no limit on its length, skips no alias, and is called a loop exactly when it comes back to a name that it has been to.
 - **A name that's outside your zones is unchecked,** and so is one that's delegated to a zone that you haven't pasted. A trace never calls either missing, or gives it an answer.
-- **Every hidden record has a finding.** Only a delegation's own NS and DS records, and a name server's address, are excused.
-- **A move changes only names.** It renames the records in the branch, and the targets that point into it if you ask. It loses none, and never merges into names that exist.
-- **Delegating loses no record,** apart from the NS records that it replaces. After any step, records that have become exact duplicates are merged.
+
+**The report, and a form's preview**
+
+- **Every name that loses or changes an answer has a row,** and every row is a real change. A name that exists neither before nor after is covered by a `*.` row above it with the same change. So when a form says "Every name that answers now keeps its answer", that's true. The proof stops at these:
+  - CNAME, SOA and DS lookups aren't compared. An alias counts by what it leads to, and if that's someone else's name, it's compared once, as type A.
+  - A name that doesn't exist isn't covered if it's beneath a literal `*`, or is too long to be legal. Nor is it if a wildcard is delegated or is a zone's top. No step can bring that about, but that a paste can't is only tested.
+  - A name that's already handed to someone else doesn't count as answering. That new servers for it get a row is only tested.
+- **A saved name always shows its two answers,** with none of those limits.
+- **Every hidden record is listed.** Only a delegation's own NS and DS records, and a name server's address, can be excused. Which of those are excused is only tested.
+- **Every dangling alias is listed,** and so is every target that's masked by a wildcard or is unchecked. No other record is said to have these faults. A hidden record's target isn't checked, nor is an SOA record's, and a name server isn't listed as unchecked.
+- **Each of those faults is "already there" exactly if the same record had it before,** and is otherwise blamed on the plan.
+- **No two records share an id,** and a new record never gets the id of one that a step removed. That's how a record is known to be the same.
+
+**Steps**
+
+- **A plan is played in order.** Each step does what it would do by itself, or is marked as skipped and changes nothing. After each, records that have become exact duplicates are merged.
+- **A move changes only names.** It renames the records in the branch, and the targets that point into it if you ask. It loses none, and never merges into names that exist. Which zone the moved records land in is only tested.
+- **Delegating loses no record,** apart from the NS records that it replaces in the parent and the child. It lists each server, and adds nothing else but glue and an SOA record. That it does add those two is only tested.
+- **Handing a branch's records over keeps every answer,** in the branch and out of it, of every type but NS, SOA and DS. That's for a branch that exists, is answered by one of your zones, and has no zone of its own yet. Any other handover can change answers, and the report lists them.
+- **Taking back, adding, changing and deleting** touch only the records that they name.
+- **A move or a delegation is refused only for the reasons** in `can_move` and `can_delegate`. When the other steps are refused is only tested.
+
+**Zone files**
+
+- **Every zone gets a file, with one line for each of its records,** and otherwise only its `$ORIGIN` and comments. Only an SOA record can differ from the plan's, in the words after its server. How a line is spelled, and that just the serial differs, are only tested.
 
 The rest is only tested:
 
-- Reading pasted text, and writing zone files. The files of generated plans are read back and compared, but none has been loaded into a real name server.
+- Reading pasted text. The files of generated plans are read back and compared, but none has been loaded into a real name server.
 - Reading a typed name. Generated names are compared with the rule above, as lookups, as saved names and as each kind of target.
 - That a name that the page fills in stays the same name.
-- Which zone answers when one delegation is beneath another.
-- That a move or a delegation is accepted when it should be, which zone its records land in, and the other kinds of step.
-- Finding dangling aliases, conflicts, missing glue and blocked wildcards, telling new findings from inherited ones, and finding the answers that change.
-- That no name loses or changes a wildcard's answer without a row that covers it. Generated plans are checked against every name in a small world.
-- All that the page draws, including loops and the "unchecked" marks, and saving and Undo.
+- That different values are spelled differently, and that their order is ignored. The proofs compare answers by the code's own spelling.
+- Listing loops, conflicts, missing glue, blocked wildcards, records that come back and what's no longer found, and counting the hidden and the dangling.
+- That the page hands the right zones to the proved code, and all that it draws and downloads, including loops and the "unchecked" marks.
+- Saving and Undo.
 
-Traces are also compared with a second, slow resolver on generated zones, and with the examples in RFC 4592. One page test uses a thousand records.
+One rule is checked at run time: a saved record's name has to be within its zone when it's loaded.
+
+Traces, changed answers and dangling targets are also compared with a second, slow resolver, on generated zones and plans with several types of record. Traces are compared with the examples in RFC 4592 too. One page test uses a thousand records.
 
 ## What it decides, where the brief is silent
 
-- A delegation can hand its records over to a new zone, which lookups then follow, or leave them behind, where they're hidden. A pasted child zone only answers if its parent delegates to it.
-- MX, SRV and other records with a target can dangle too, and count as aliases in the report's figures. So does an alias whose target is gone but is masked by a wildcard.
-- An answer is its values, so a change of TTL or of order isn't a change. Besides the saved names, every name in the zones is checked for each type that it answered with. An alias counts by what it leads to.
+- A delegation can hand its records over to a new zone, which lookups then follow, or leave them behind, where they're hidden. A pasted child zone only answers if its parent delegates to it. Taking a delegation back removes its DS records too. A wildcard can't be delegated, or be the top of a zone.
+- MX, SRV and other records with a target can dangle too, and count as aliases in the report's figures. So does an alias whose target is gone but is masked by a wildcard. One that dangled before stays under "Already there" if you point it at another name that's missing.
+- An answer is its values, so a change of TTL or of order isn't a change. Besides the saved names, every name in the zones is checked for each type that it answered with, apart from SOA and DS. An alias counts by what it leads to.
 - The names that a wildcard answers for are checked too, though they exist neither today nor with the plan. If those beneath `eu` lose or change their answer, that's one changed answer for each type, listed as `*.eu`. It's left out if the same change is listed for a `*.` further up, and being handed to the same servers is the same change. Names beneath a literal `*`, such as `x.*.eu`, aren't checked unless they exist.
 - Hidden records are still written to the zone file, under a comment. A changed zone's serial goes up by one. A zone with no SOA record gets one that's marked as made up.
 - If a name has an alias and other records, that's reported, and a trace follows the first alias.
@@ -77,7 +102,7 @@ It doesn't ask any real server, or know about caches. It can't read `$INCLUDE`, 
 |-|-|
 | dns/ | Names, records, lookups and traces |
 | plan/ | The steps, and playing them |
-| report/ | Findings, changed answers and the outline's rows |
+| report/ | Findings, changed answers and the outline's rows, with their lemmas in proofs/ |
 | text/ | Reading what's pasted or typed, and writing zones |
 | state.stet, focus.stet | What's saved, and what's on show |
 | views/, forms/ | The screens and the dialogs |
