@@ -89,6 +89,9 @@ pub fn zones_after(actions: [Action]) -> Zones {
 
 // An action that's refused is skipped.
 pub fn played(take zones: Zones, actions: [Action]) -> Zones {
-  for action in actions { zones = steps.play(zones, [action.step(zones)]).zones }
+  for action in actions {
+    zones = action.step(zones).apply(zones) catch _ { continue }
+  }
+
   zones
 }
