@@ -67,6 +67,11 @@ test "the files of any plan read back as the same zones" (actions: List<Action>)
   expect rows_of(reading.records).sorted() == rows_of(zones.records).sorted()
 }
 
+// A change to another zone can alter a file's comments, and that needs no new serial.
+fn without_comments(file: Text?) -> Text {
+  (file else "").lines().filter(line => not line.starts_with(";")).join("\n")
+}
+
 fn rows_with_ttls(records: [Record]) -> List<Text> {
   records.map(record => "{rows_of([record])[0]} for {record.ttl}").sorted()
 }
@@ -92,7 +97,7 @@ test "each file reads back by itself, with its TTLs, and a changed one has a new
       expect found == raised
     } else {
       // A record that's deleted and added again counts as a change.
-      expect file.after == file.before or found == raised
+      expect without_comments(file.after) == without_comments(file.before) or found == raised
     }
   }
 }
