@@ -65,3 +65,17 @@ test "a child zone's file is opened, and answers for the branch that was uncheck
   look_up(tab, "www.eu")
   expect tab.texts(css(".ending p")) == ["192.0.2.7"]
 }
+
+test "records can be pasted with only a keyboard" {
+  tab = open_tab("/")
+  start_paste(tab, "www A 192.0.2.1")
+
+  // Tab indents in this field, unless it follows Escape.
+  tab.press("escape")
+  expect tab.is_visible("Use these records")
+  tab.press("tab")
+  expect tab.is_focused("Domain") and tab.value("Records to paste") == "www A 192.0.2.1"
+  tab.type("Domain", "acme.test")
+  tab.press("enter")
+  expect outline(tab) == ["acme.test", "www"]
+}
