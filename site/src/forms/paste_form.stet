@@ -64,14 +64,17 @@ pub view PasteForm() {
         "Use zone files, or rows from your provider's dashboard: a name, an optional TTL, a type and a value. Nothing leaves this browser."
       </p>
       <uploads.DropZone class="source" on.files={for file in value { open_file(file) }}>
+        // Escape is the keyboard's only way out of this field, so it mustn't close the dialog.
         <CodeField
           aria-label="Records to paste"
           autofocus
           placeholder={placeholder}
           value={edit @text}
           marks={marks(@text, @reading)}
+          on.keydown.escape={event.prevent_default()}
         />
       </uploads.DropZone>
+      <small class="muted wide-only">"To leave this field, press Escape and then Tab."</small>
       <div class="settings">
         <label>
           "Domain"
