@@ -79,3 +79,12 @@ test "records can be pasted with only a keyboard" {
   tab.press("enter")
   expect outline(tab) == ["acme.test", "www"]
 }
+
+test "a child zone's file is its own zone, even if it's opened along with its parent's" {
+  tab = open_tab("/")
+  tab.add_file("acme.zone", "text/plain", "$ORIGIN acme.test.\neu NS ns.other.".bytes)
+  tab.add_file("eu.zone", "text/plain", "$ORIGIN eu.acme.test.\nwww A 192.0.2.7".bytes)
+  tab.click("Paste records")
+  tab.drop_files(css(".drop-zone"), ["acme.zone", "eu.zone"])
+  expect tab.is_visible("2 records in acme.test, eu.acme.test.")
+}

@@ -144,3 +144,21 @@ test "a wildcard can't be delegated or be a zone, however that's written" {
   expect reading.problems.map(it => it.message)
     == ["A wildcard can't be delegated, or be the top of a zone."]
 }
+
+const first_file = "$ORIGIN acme.\nacme. 60 SOA ns admin 1 1 1 1 1\nwww A 192.0.2.1\n"
+
+test "one file's $ORIGIN doesn't reach into the next" {
+  reading = read(first_file + "beta. 60 SOA ns admin 1 1 1 1 1\nwww A 192.0.2.2\nbeta. MX 1 mail")
+  expect reading.rows()[3..] == ["www.beta 60 A 192.0.2.2", "beta 60 MX 1 mail.beta."]
+}
+
+test "the records after a bad $ORIGIN, or a second SOA record, don't join the zone before" {
+  start = each("$ORIGIN bücher.", "@ SOA ns admin 2 1 1 1 1")
+  reading = read("{first_file}{start}\nwww A 192.0.2.2\n$ORIGIN beta.\nwww A 192.0.2.3")
+  expect reading.zones() == ["acme", "acme", "beta"] and reading.bad_lines() == [4, 5]
+}
+
+test "a dashboard's row is whole if it ends in any zone that the rows declare" {
+  reading = read("a.io SOA ns admin 1 1 1 1 1\nb.io SOA ns admin 1 1 1 1 1\nwww.a.io A 192.0.2.1")
+  expect reading.rows()[2] == "www.a.io 3600 A 192.0.2.1" and reading.zones()[2] == "a.io"
+}
