@@ -39,7 +39,7 @@ pub view PasteForm() {
     queue if running
 
     if await Files.read_text(file) is some(contents) {
-      @text = if @text.is_blank() { contents } else { "{@text}\n{contents}" }
+      @text = reader.with_file(@text, contents)
       @file_problem = none
     } else {
       @file_problem = "That file isn't text."

@@ -10,6 +10,11 @@ pub data Problem { key line: Int, message: Text }
 // unless it's a directive.
 pub data Reading { records: List<Record> = [], problems: List<Problem> = [], duplicates: Int = 0 }
 
+// The text with an opened file added to it.
+pub fn with_file(text: Str, contents: Str) -> Text {
+  if text.is_blank() { contents } else { "{text}\n{contents}" }
+}
+
 // Text is taken for a zone file only if it has something that a dashboard wouldn't show.
 pub fn guess_style(text: Str) -> Style {
   entries = words.entries(lines_of(text, :zone_file))

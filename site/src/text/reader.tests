@@ -162,3 +162,70 @@ test "a dashboard's row is whole if it ends in any zone that the rows declare" {
   reading = read("a.io SOA ns admin 1 1 1 1 1\nb.io SOA ns admin 1 1 1 1 1\nwww.a.io A 192.0.2.1")
   expect reading.rows()[2] == "www.a.io 3600 A 192.0.2.1" and reading.zones()[2] == "a.io"
 }
+
+// The ways that a file begins. The last three don't say which zone it is, or say it badly.
+type Head = origin_and_soa | whole_soa | root_dump | spoiled_soa | origin | soa | bad_origin
+type Line = address | carried | mail | whole | inner_origin | default_ttl
+type File { head: Head, has_byte_order_mark: Bool, lines: List<Line> }
+
+fn File.text(self, zone: Str, serial: Int) -> Text {
+  soa = "SOA ns admin {serial} 1 1 1 1"
+  head: Text = match @head {
+    :origin_and_soa => "$ORIGIN {zone}.\n@ {soa}"
+    :whole_soa => "{zone}. {soa}"
+    :root_dump => "$ORIGIN .\n{zone} {soa}\n$ORIGIN {zone}."
+    :spoiled_soa => "{zone}. 5x {soa}"
+    :origin => "$ORIGIN {zone}."
+    :soa => "@ {soa}"
+    :bad_origin => "$ORIGIN bü.{zone}."
+  }
+
+  lines = @lines.map(line => match line {
+    :address => "www A 192.0.2.{serial}"
+    :carried => "x TXT {serial}\n  60 TXT b{serial}"
+    :mail => "{zone}. MX {serial} mail"
+    :whole => "db.{zone}. 90 A 192.0.2.{serial}"
+    :inner_origin => if @head == :soa { "" } else { "$ORIGIN dev" }
+    :default_ttl => "$TTL {serial}"
+  })
+
+  "{"\u{feff}".repeat(Int(@has_byte_order_mark))}{head}\n{lines.join("\n")}"
+}
+
+// A parent and its child come in either order, with another domain.
+fn texts_of(files: (File, File, File), is_child_first: Bool) -> List<Text> {
+  (first, second) = if is_child_first { ("eu.acme", "acme") } else { ("acme", "eu.acme") }
+  [files.0.text(first, 1), files.1.text(second, 2), files.2.text("beta", 3)]
+}
+
+test "each opened file is read as it would be by itself" (
+  files: (File, File, File),
+  is_child_first: Bool,
+) {
+  var text = "", alone = Set<(Content, Ttl)>(), problems = 0
+  for contents in texts_of(files, is_child_first) {
+    text = with_file(text, contents)
+    reading = read_zones(contents, none, :zone_file)
+    for record in reading.records { alone.put((record.content(), record.ttl)) }
+    problems += reading.problems.size
+  }
+
+  together = read_zones(text, none, :zone_file)
+  expect together.records.map(it => (it.content(), it.ttl)) == alone.keys()
+  expect together.problems.size == problems
+}
+
+test "files that are pasted as one text keep their own names and zones" (
+  files: (File, File, File),
+  is_child_first: Bool,
+) {
+  // In one text, nothing shows where a file with no SOA record ends, or where a child with none
+  // begins. And a first file that names no zone is put in whichever the others declare.
+  var marked = files
+  if marked.0.head is :origin | :soa { marked.0.head = :whole_soa }
+  if marked.1.head == :origin { marked.1.head = :origin_and_soa }
+  texts = texts_of(marked, is_child_first)
+  alone = texts.flat_map(text => read_zones(text, none, :zone_file).records)
+  together = read_zones(texts.join("\n"), none, :zone_file).records
+  expect together.map(it => it.content()) == alone.map(it => it.content())
+}
