@@ -10,14 +10,17 @@ pub data Problem { key line: Int, message: Text }
 // unless it's a directive.
 pub data Reading { records: List<Record> = [], problems: List<Problem> = [], duplicates: Int = 0 }
 
+// What comes after this line is read as if it had been pasted by itself.
+const file_break = "; ---------- next file ----------"
+
 // The text with an opened file added to it.
 pub fn with_file(text: Str, contents: Str) -> Text {
-  if text.is_blank() { contents } else { "{text}\n{contents}" }
+  if text.is_blank() { contents } else { "{text}\n{file_break}\n{contents}" }
 }
 
 // Text is taken for a zone file only if it has something that a dashboard wouldn't show.
 pub fn guess_style(text: Str) -> Style {
-  entries = words.entries(lines_of(text, :zone_file))
+  entries = entries_of(text.lines(), :zone_file)
   starts_with_name = entries.first() is some(opening) and not opening.is_indented
   is_zone_file = entries.any(entry => {
     first = entry.words.first() else return false
@@ -32,23 +35,36 @@ pub fn guess_style(text: Str) -> Style {
 
 // `domain` is needed unless the text names its own, by $ORIGIN or by an SOA record.
 pub fn read_zones(text: Str, domain: Name?, style: Style) -> Reading {
-  entries = words.entries(lines_of(text, style))
+  var found = Found {}, lines_before = 0
+  for lines in text.lines().split_where(line => line == file_break) {
+    var entries = entries_of(lines, style)
+    for edit entry in entries { entry.line += lines_before }
+    found = read_file(entries, domain, style, found)
+    lines_before += lines.size + 1
+  }
+
+  found.reading
+}
+
+fn read_file(entries: [Entry], domain: Name?, style: Style, take found: Found) -> Found {
   declared = entries.filter_map(entry => declared_zone(entry, style))
-  start = if domain is none { declared.first() } else { domain }
-  var reader = Reader { context: Context { origin: start, style }, zone: start, declared }
+  start = if domain is none { first_zone(entries, style) } else { domain }
+  var reader = Reader { context: Context { origin: start, style }, zone: start, declared, found }
   for entry in entries {
     reader.read(entry) catch e {
-      reader.reading.problems.push(Problem { line: entry.line, message: e.message })
+      reader.found.reading.problems.push(Problem { line: entry.line, message: e.message })
     }
   }
 
-  reader.reading
+  reader.found
 }
 
-fn lines_of(text: Str, style: Style) -> List<Text> {
-  // Editors add byte order marks, and web pages add spaces that don't break.
-  plain = text.trim_prefix("\u{feff}").replace("\u{a0}", " ")
-  plain.lines().map(line => if style == :list { tidy_row(line.trim()) } else { Text(line) })
+fn entries_of(lines: [Str], style: Style) -> List<Entry> {
+  words.entries(lines.map(line => {
+    // Editors begin a file with a byte order mark, and web pages add spaces that don't break.
+    plain = line.trim_prefix("\u{feff}").replace("\u{a0}", " ")
+    if style == :list { tidy_row(plain.trim()) } else { plain }
+  }))
 }
 
 // A dashboard shows a TXT value with no quotes, and a semicolon in it doesn't begin a comment.
@@ -86,26 +102,39 @@ fn declared_zone(entry: Entry, style: Style) -> Name? {
   }
 }
 
-// `declared` has the zones whose SOA records are somewhere in the text.
+fn first_zone(entries: [Entry], style: Style) -> Name? {
+  declared_zone(try entries.first_where(entry => is_soa(entry)), style)
+}
+
+// What the files have given so far. `begun` has the zones that have had a line for an SOA record.
+type Found { reading: Reading = Reading {}, seen: Set<Content> = Set(), begun: Set<Name> = Set() }
+
+// An $ORIGIN line is `fresh` until a record follows it. After that, it may be an earlier file's.
+type OriginLine = absent | fresh | stale
+
+// Reads one file, or several that were pasted as one. `declared` has the zones whose SOA records
+// are somewhere in it. `lost_at` is a line that may have begun another zone, without saying which.
 type Reader {
   context: Context,
   zone: Name?,
   declared: List<Name>,
-  has_origin_line: Bool = false,
+  found: Found,
+  origin_line: OriginLine = :absent,
+  lost_at: Int? = none,
   default_ttl: Ttl? = none,
   last_ttl: Ttl = record.default_ttl,
   last_owner: Name? = none,
-  seen: Set<Content> = Set(),
-  reading: Reading = Reading {},
 }
 
 fn Reader.read(edit self, entry: Entry) fails Unreadable {
+  if entry.words.first() is some(first) and first.starts_with("$") { return @read_directive(entry) }
+
   // If this entry's name turns out to be bad, the indented lines after it mustn't go to an earlier
   // name.
-  is_directive = entry.words.first() is some(first) and first.starts_with("$")
-  if not entry.is_indented and not is_directive { @last_owner = none }
-  if entry.problem is some(message) { fail Unreadable { message } }
-  if is_directive { return @read_directive(entry.words) }
+  if not entry.is_indented { @last_owner = none }
+  if is_soa(entry) { @leave_earlier_file(entry) }
+  if @origin_line == :fresh { @origin_line = :stale }
+  @check(entry)
 
   if not entry.is_indented { @last_owner = @owner_of(entry) }
   owner = @last_owner else fail Unreadable {
@@ -115,17 +144,55 @@ fn Reader.read(edit self, entry: Entry) fails Unreadable {
   @read_record(copy owner, entry.words[if entry.is_indented { 0 } else { 1 }..])
 }
 
-fn Reader.owner_of(self, entry: Entry) -> Name fails Unreadable {
-  declared_zone(entry, @context.style) else @context.owner(entry.words[0])
+// An SOA record may be the top of another file, even if the rest of its line can't be read.
+fn Reader.leave_earlier_file(edit self, soa: Entry) {
+  if declared_zone(soa, @context.style) is some(zone) {
+    is_own = @origin_line == :fresh and @context.origin is some(origin) and zone.is_within(origin)
+    if not is_own { @origin_line = :absent }
+    @lost_at = none
+    @begin_zone(zone)
+  } else if soa.words[0] == "@" and @origin_line != :fresh and @has_begun() {
+    @lost_at = @lost_at else soa.line
+  }
 }
 
-fn Reader.read_directive(edit self, parts: [Text]) fails Unreadable {
-  match (parts[0].upper_ascii()[..], parts[1..]) {
-    ("$ORIGIN", ["."]) => @set_origin(name.root)
-    ("$ORIGIN", [word]) => @set_origin(origin_named(word, @context))
-    ("$TTL", [word]) => @default_ttl = values.read_ttl(word)
-    else => fail Unreadable { message: "Only $ORIGIN and $TTL can be read, with one value each." }
+fn Reader.has_begun(self) -> Bool { @zone is some(zone) and @found.begun.has(zone) }
+
+fn Reader.check(self, entry: Entry) fails Unreadable {
+  if entry.problem is some(message) { fail Unreadable { message } }
+  if @lost_at is some(line) {
+    fail Unreadable { message: "Line {line} may begin another zone. Give that zone's $ORIGIN." }
   }
+}
+
+// In a list, a row may be for any of the zones, whichever SOA record came last.
+fn Reader.owner_of(self, entry: Entry) -> Name fails Unreadable {
+  word = entry.words[0][..]
+  is_whole = @context.style == :list and @declared.any(zone => values.is_spelled_within(word, zone))
+  @context.owner(if is_whole { "{word.trim_suffix(".")}." } else { Text(word) })
+}
+
+fn Reader.read_directive(edit self, entry: Entry) fails Unreadable {
+  (directive, rest) = (entry.words[0].upper_ascii(), entry.words[1..])
+  if directive == "$ORIGIN" {
+    return @read_origin(entry) catch e {
+      @lost_at = @lost_at else entry.line
+      fail e
+    }
+  }
+
+  if entry.problem is some(message) { fail Unreadable { message } }
+  if directive != "$TTL" or rest.size != 1 { fail Unreadable { message: directive_shape } }
+  @default_ttl = values.read_ttl(rest[0])
+}
+
+const directive_shape = "Only $ORIGIN and $TTL can be read, with one value each."
+
+fn Reader.read_origin(edit self, entry: Entry) fails Unreadable {
+  [_, word] = entry.words else fail Unreadable { message: directive_shape }
+  if word.ends_with(".") { @lost_at = none }
+  @check(entry)
+  @set_origin(if word == "." { name.root } else { origin_named(word, @context) })
 }
 
 fn origin_named(word: Str, context: Context) -> Name fails Unreadable {
@@ -140,7 +207,7 @@ fn Reader.set_origin(edit self, origin: Name) {
   is_in_zone = @zone is some(zone) and origin.is_within(zone)
   if not is_in_zone and origin != name.root { @zone = origin }
   @context.origin = origin
-  @has_origin_line = true
+  @origin_line = :fresh
 }
 
 fn Reader.read_record(edit self, owner: Name, parts: [Text]) fails Unreadable {
@@ -157,7 +224,7 @@ fn Reader.read_record(edit self, owner: Name, parts: [Text]) fails Unreadable {
   // Every zone is given an SOA record, so its name has to suit one.
   zone = @zone_for(owner)
   values.check_owner(zone, :soa)
-  @add(Record { id: @reading.records.size, zone, name: owner, kind, ttl, value })
+  @add(Record { id: @found.reading.records.size, zone, name: owner, kind, ttl, value })
 }
 
 const row_shape = "A record is a name, an optional TTL, a type and a value."
@@ -175,7 +242,8 @@ fn Reader.read_ttl(edit self, prefix: [Text]) -> Ttl fails Unreadable {
 
 fn Reader.begin_zone(edit self, origin: Name) {
   @zone = origin
-  if not @has_origin_line { @context.origin = origin }
+  @found.begun.put(origin)
+  if @origin_line == :absent { @context.origin = origin }
 }
 
 fn Reader.zone_for(self, owner: Name) -> Name fails Unreadable {
@@ -191,16 +259,16 @@ fn Reader.zone_for(self, owner: Name) -> Name fails Unreadable {
 }
 
 fn Reader.add(edit self, record: Record) fails Unreadable {
-  if @seen.has(record.content()) {
-    @reading.duplicates += 1
+  if @found.seen.has(record.content()) {
+    @found.reading.duplicates += 1
     return
   }
 
   if record.kind == :soa
-      and @reading.records.any(it => it.kind == :soa and it.zone == record.zone) {
+      and @found.reading.records.any(it => it.kind == :soa and it.zone == record.zone) {
     fail Unreadable { message: "{record.zone.text()} already has an SOA record." }
   }
 
-  @seen.add(record.content())
-  @reading.records.push(record)
+  @found.seen.add(record.content())
+  @found.reading.records.push(record)
 }

@@ -148,7 +148,8 @@ test "a wildcard can't be delegated or be a zone, however that's written" {
 const first_file = "$ORIGIN acme.\nacme. 60 SOA ns admin 1 1 1 1 1\nwww A 192.0.2.1\n"
 
 test "one file's $ORIGIN doesn't reach into the next" {
-  reading = read(first_file + "beta. 60 SOA ns admin 1 1 1 1 1\nwww A 192.0.2.2\nbeta. MX 1 mail")
+  second_file = "beta. 60 SOA ns admin 1 1 1 1 1\nwww A 192.0.2.2\nbeta. MX 1 mail"
+  reading = read(first_file + each("", "$ORIGIN dev\n") + second_file)
   expect reading.rows()[3..] == ["www.beta 60 A 192.0.2.2", "beta 60 MX 1 mail.beta."]
 }
 
@@ -224,8 +225,24 @@ test "files that are pasted as one text keep their own names and zones" (
   var marked = files
   if marked.0.head is :origin | :soa { marked.0.head = :whole_soa }
   if marked.1.head == :origin { marked.1.head = :origin_and_soa }
+
+  // An $ORIGIN at the very end of a file can't be told from one at the top of the next.
+  marked.0.lines.push(:address)
+  marked.1.lines.push(:address)
   texts = texts_of(marked, is_child_first)
   alone = texts.flat_map(text => read_zones(text, none, :zone_file).records)
   together = read_zones(texts.join("\n"), none, :zone_file).records
   expect together.map(it => it.content()) == alone.map(it => it.content())
+}
+
+test "the same file can be pasted twice, though it ends in a branch of its own" {
+  file = "acme. SOA ns admin 1 1 1 1 1\nwww A 192.0.2.1\n$ORIGIN dev\ndb A 192.0.2.2\n"
+  expect read(file + file) == Reading { ..read(file), duplicates: 3 }
+}
+
+test "two opened files that name no zone aren't both taken for the domain that's given" {
+  file = "@ SOA ns admin 1 1 1 1 1\nwww A 192.0.2."
+  reading = read(with_file("{file}1", "{file}2"), domain: "acme")
+  expect reading.records.size == 2 and reading.bad_lines() == [4, 5]
+  expect reading.problems[1].message == "Line 4 may begin another zone. Give that zone's $ORIGIN."
 }

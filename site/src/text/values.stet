@@ -23,7 +23,7 @@ pub fn Context.target(self, word: Str) -> Name fails Unreadable {
   @read_name(word, @style == :list and word.has('.'))
 }
 
-fn is_spelled_within(word: Str, origin: Name) -> Bool {
+pub fn is_spelled_within(word: Str, origin: Name) -> Bool {
   name.parse(word).is_within(origin) catch _ { false }
 }
 
