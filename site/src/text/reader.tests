@@ -246,3 +246,9 @@ test "two opened files that name no zone aren't both taken for the domain that's
   expect reading.records.size == 2 and reading.bad_lines() == [4, 5]
   expect reading.problems[1].message == "Line 4 may begin another zone. Give that zone's $ORIGIN."
 }
+
+test "a piece of a zone file may begin with a line that leaves its name out" {
+  reading = read("  IN MX 1 mail\nwww IN A 192.0.2.1\n  IN A 192.0.2.2", domain: "acme")
+  expect reading.rows() == ["www.acme 3600 A 192.0.2.1", "www.acme 3600 A 192.0.2.2"]
+  expect reading.bad_lines() == [1]
+}
