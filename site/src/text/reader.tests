@@ -252,3 +252,23 @@ test "a piece of a zone file may begin with a line that leaves its name out" {
   expect reading.rows() == ["www.acme 3600 A 192.0.2.1", "www.acme 3600 A 192.0.2.2"]
   expect reading.bad_lines() == [1]
 }
+
+table Shape | text: Str {
+  named     | "www IN TXT"
+  plain     | "db TXT"
+  class     | "  IN TXT"
+  ttl       | "\t300 TXT"
+  both      | " 300 IN TXT"
+  kind_only | "  TXT"
+}
+
+test "no piece of a zone file is read as having a name that isn't in it" (shapes: List<Shape>) {
+  // If every line is indented and none begins with the class, they may well be a dashboard's rows.
+  if shapes.all(shape => shape is :ttl | :both | :kind_only) { return }
+
+  text = List.filled_by(shapes.size, at => "{shapes[at].text} {at}").join("\n")
+  reading = read(text, domain: "acme")
+  expect reading.records.all(it => it.name == named("www.acme") or it.name == named("db.acme"))
+  expect reading.bad_lines().size
+    == (shapes.find_where(it => it is :named | :plain) else shapes.size)
+}
