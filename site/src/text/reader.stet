@@ -21,12 +21,12 @@ pub fn with_file(text: Str, contents: Str) -> Text {
 // Text is taken for a zone file only if it has something that a dashboard wouldn't show.
 pub fn guess_style(text: Str) -> Style {
   entries = entries_of(text.lines(), :zone_file)
-  starts_with_name = entries.first() is some(opening) and not opening.is_indented
+  has_name = entries.any(entry => not entry.is_indented)
   is_zone_file = entries.any(entry => {
     first = entry.words.first() else return false
     leaves_name_out = entry.is_indented and (is_prefix(first) or Kind.parse(first) is not none)
     first.starts_with("$")
-      or (starts_with_name and leaves_name_out)
+      or (leaves_name_out and (has_name or first == "IN"))
       or (is_soa(entry) and (first == "@" or first.ends_with(".")))
   })
 
