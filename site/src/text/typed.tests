@@ -117,3 +117,10 @@ test "a name means the same wherever it's typed, and is only ours if the rule sa
     }
   }
 }
+
+test "a bare value keeps its semicolons and parentheses" {
+  expect value(:caa, "0 issue ca.example; validationmethods=dns-01")
+    == `0 issue "ca.example; validationmethods=dns-01"`
+  expect value(:caa, "0 issuewild ;") == `0 issuewild ";"`
+  expect value(:txt, "(c) Acme; do not delete") == `"(c) Acme; do not delete"`
+}
