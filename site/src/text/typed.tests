@@ -1,5 +1,6 @@
 import ../dns/helpers { named }
 import ../plan/generated { Action, zones_after, zones_of }
+import ./reader { read_zones }
 
 // The plan has moved "prod" to "live".
 fn scope() -> Scope {
@@ -123,4 +124,27 @@ test "a bare value keeps its semicolons and parentheses" {
     == `0 issue "ca.example; validationmethods=dns-01"`
   expect value(:caa, "0 issuewild ;") == `0 issuewild ";"`
   expect value(:txt, "(c) Acme; do not delete") == `"(c) Acme; do not delete"`
+}
+
+table Mark  | text: Str {
+  word      | "ab"
+  space     | " "
+  semicolon | ";"
+  open      | "("
+  close     | ")"
+  equals    | "="
+}
+
+test "free text with no quotes is kept whole, whether it's typed or in a dashboard's row" (
+  marks: List<Mark>,
+) {
+  (kind, start): (Kind, Str) = each((:txt, ""), (:spf, ""), (:caa, "0 issue "))
+  text = "{marks.map(mark => mark.text).join("")}z".trim()
+  row = read_zones("@ {kind.text()} {start}{text}", named("acme"), :list)
+  expect row.records.map(it => it.value.text()) == [value(kind, "{start}{text}")]
+
+  // A single word may go without quotes, as it may in a zone file.
+  written = row.records[0].value.text()
+  expect written == "{start}\"{text}\""
+    or (written == "{start}{text}" and words.split(text) == [text])
 }
