@@ -67,14 +67,15 @@ fn entries_of(lines: [Str], style: Style) -> List<Entry> {
   }))
 }
 
-// A dashboard shows a TXT value with no quotes, and a semicolon in it doesn't begin a comment.
+// A dashboard shows a TXT or CAA value with no quotes, and a semicolon in it doesn't begin a
+// comment.
 fn tidy_row(row: Str) -> Text {
   if row.starts_with("#") or row.starts_with(";") { return "" }
   parts = row.words().list().map(part => Text(part))
   at = kind_position(parts) else return row
-  if Kind.parse(parts[at]) is not some(:txt | :spf) { return row }
+  kind = Kind.parse(parts[at]) else return row
   value = row.words_n(at + 2).get(at + 1) else return row
-  "{parts[..=at].join(" ")} {values.quote_if_bare(value)}"
+  "{parts[..=at].join(" ")} {values.quote_if_bare(kind, value)}"
 }
 
 // A TTL and the class may come between a record's name and its kind, in either order.

@@ -272,3 +272,8 @@ test "no piece of a zone file is read as having a name that isn't in it" (shapes
   expect reading.bad_lines().size
     == (shapes.find_where(it => it is :named | :plain) else shapes.size)
 }
+
+test "a row's quoted strings can still be in parentheses, over several lines" {
+  text = each("k TXT ( \"a; b\"\n  \"c\" ) ; a key", "k TXT (\n  \"a; b\"\n  \"c\" )")
+  expect read(text, domain: "acme").rows() == [`k.acme 3600 TXT "a; b" "c"`]
+}

@@ -69,8 +69,7 @@ fn Scope.read_under(self, home: read Name?, text: Str, whose: Whose) -> Name fai
 
 // A target can be as short as a name can, and text needs no quotes.
 pub fn Scope.read_value(self, zone: Name, kind: Kind, text: Str) -> Value fails Unreadable {
-  var parts =
-    words.split(if kind is :txt | :spf { values.quote_if_bare(text.trim()) } else { text })
+  var parts = words.split(values.quote_if_bare(kind, text.trim()))
   if values.target_position(kind) is some(at) and at < parts.size and parts[at] != "." {
     parts[at] = "{@read_target(zone, parts[at]).text()}."
   }

@@ -143,8 +143,8 @@ test "free text with no quotes is kept whole, whether it's typed or in a dashboa
   row = read_zones("@ {kind.text()} {start}{text}", named("acme"), :list)
   expect row.records.map(it => it.value.text()) == [value(kind, "{start}{text}")]
 
-  // A single word may go without quotes, as it may in a zone file.
-  written = row.records[0].value.text()
+  // Long text is cut into several strings, and a single word may go without quotes.
+  written = row.records[0].value.text().replace(`" "`, "")
   expect written == "{start}\"{text}\""
     or (written == "{start}{text}" and words.split(text) == [text])
 }

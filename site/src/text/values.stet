@@ -44,8 +44,20 @@ pub fn check_owner(owner: Name, kind: Kind) fails Unreadable {
   }
 }
 
-pub fn quote_if_bare(text: Str) -> Text {
-  if text.starts_with(`"`) or text.starts_with("(") { text } else { words.quote(text) }
+// Dashboards and people leave the quotes off free text, and mean its semicolons and parentheses.
+pub fn quote_if_bare(kind: Kind, value: Str) -> Text {
+  if kind is :txt | :spf and is_bare(value) { return words.quote(value) }
+  if kind == :caa and value.words_n(3) is [flags, tag, text] and is_bare(text) {
+    is_one_word = (words.split(text) == [text]) catch _ { false }
+    if not is_one_word { return "{flags} {tag} {words.quote(text)}" }
+  }
+
+  value
+}
+
+// Quoted strings may be in parentheses, and may then begin on the next line.
+fn is_bare(text: Str) -> Bool {
+  text != "(" and not text.trim_prefix("(").trim().starts_with(`"`)
 }
 
 // Reads seconds, or a time with units such as 1h30m.
