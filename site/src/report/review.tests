@@ -300,3 +300,8 @@ test "a row for names that don't exist is true of them, and says something new" 
     expect rows.filter(other => stands_for(other, found)) == [row]
   }
 }
+
+test "an alias that's left behind at a delegation is said to spoil its zone" {
+  found = review_of("shop CNAME shops.other.", delegate("shop.acme", false))
+  expect listed(found.caused) == ["hidden shop.acme", "conflict shop.acme"]
+}
