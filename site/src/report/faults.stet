@@ -1,5 +1,5 @@
-// When a record is hidden, dangling, masked or unchecked. None of this runs. The claims of
-// `findings` and `review` are written in these words.
+// When a record is hidden, dangling, masked, unchecked or in conflict. None of this runs. The
+// claims of `findings` and `review` are written in these words.
 import ../dns/lookup { look_up }
 import ../dns/name { Name }
 import ../dns/record { Kind, Record }
@@ -52,6 +52,19 @@ pub spec fn is_dead_end(records: [Record], end: Name, kind: Kind) -> Bool {
 pub spec fn are_exact(zones: Zones, all: [Finding]) -> Bool {
   (every finding in all { is_true(zones, finding) }) and every record in zones.records {
     if fault_of(zones, record) is some(issue) { lists(all, record, issue) }
+  }
+}
+
+// Servers refuse a file in which an alias shares its name, whether or not the alias can answer.
+pub spec fn shares_its_name(records: [Record], alias: Record) -> Bool {
+  alias.kind == :cname and any other in records {
+    other.zone == alias.zone and other.name == alias.name and other.id != alias.id
+  }
+}
+
+pub spec fn lists_conflicts(zones: Zones, all: [Finding]) -> Bool {
+  every record in zones.records {
+    if shares_its_name(zones.records, record) { lists(all, record, :conflict) }
   }
 }
 

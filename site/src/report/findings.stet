@@ -54,6 +54,7 @@ pub fn findings(zones: Zones) -> List<Finding> {
 
   // So is every record that dangles, is masked or is unchecked, and no other is said to be.
   claim faults.are_exact(zones, result)
+  claim faults.lists_conflicts(zones, result)
 
   hidden = hidden_records(zones)
   others = zones.records.flat_map(record => record_findings(zones, record))
@@ -97,6 +98,10 @@ fn why_hidden(record: Record, status: Standing) -> Text {
 fn record_findings(zones: Zones, record: Record) -> List<Finding> {
   claim if fault_of(zones, record) is some(issue) and issue != :hidden {
     lists(result, record, issue)
+  }
+
+  claim if zones.records.has(record) and faults.shares_its_name(zones.records, record) {
+    lists(result, record, :conflict)
   }
 
   claim if zones.records.has(record) {

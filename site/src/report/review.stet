@@ -18,7 +18,7 @@ pub data Review {
 
 // One version of the zones with its findings, which are slow enough to be worth keeping.
 pub type Survey { pub readonly zones: Zones, pub readonly findings: List<Finding> }
-  claim faults.are_exact(@zones, @findings)
+  claim faults.are_exact(@zones, @findings) and faults.lists_conflicts(@zones, @findings)
 
 pub fn Survey.new(zones: Zones) -> Survey {
   claim identical(result.zones, zones)
@@ -36,6 +36,7 @@ pub fn review(before: Survey, after: Survey, saved: [Query]) -> Review {
   }
 
   claim every finding in result.caused + result.inherited { faults.is_true(after.zones, finding) }
+  claim faults.lists_conflicts(after.zones, result.caused + result.inherited)
 
   // Every answer that changes is listed, whether or not its name was saved, and no other is.
   claim changes.are_complete(before.zones, after.zones, result.rows())
