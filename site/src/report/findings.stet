@@ -65,8 +65,9 @@ pub fn findings(zones: Zones) -> List<Finding> {
     }
   }
 
+  prove faults.lists_conflicts(zones, others)
   found = hidden + others + blocked_names(zones)
-  prove faults.are_exact(zones, found)
+  prove faults.are_exact(zones, found) and faults.lists_conflicts(zones, found)
   found.sorted_by(finding => finding.query.name.labels[..])
 }
 
@@ -109,7 +110,8 @@ fn record_findings(zones: Zones, record: Record) -> List<Finding> {
   }
 
   found: List<Finding?> = match standing(zones, record) {
-    :hidden(_) | :stranded | :glue => []
+    :hidden(_) | :stranded => [conflict(zones, record)]
+    :glue => []
     :handoff => [missing_glue(zones, record), target_finding(zones, record)]
     :answers => [conflict(zones, record), target_finding(zones, record)]
   }
@@ -117,8 +119,10 @@ fn record_findings(zones: Zones, record: Record) -> List<Finding> {
   found.filter_map(finding => finding)
 }
 
+// A hidden alias is still in its zone's file, so it spoils that too.
 fn conflict(zones: Zones, record: Record) -> Finding? {
-  if record.kind != :cname or zones.records_at(record.zone, record.name).size == 1 { return none }
+  if record.kind != :cname { return none }
+  if zones.records_at(record.zone, record.name).all(it => it.id == record.id) { return none }
   about(record, :conflict, "An alias has to be alone at its name, or servers refuse the zone.")
 }
 
