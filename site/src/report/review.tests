@@ -305,3 +305,12 @@ test "an alias that's left behind at a delegation is said to spoil its zone" {
   found = review_of("shop CNAME shops.other.", delegate("shop.acme", false))
   expect listed(found.caused) == ["hidden shop.acme", "conflict shop.acme"]
 }
+
+test "a stale delegation, or a stale address for a server, is said to come back" {
+  text = "eu NS ns.other.\nde.eu NS gone.other.\nns.eu A 192.0.2.1"
+  expect listed(review_of(text, :take_back(named("eu.acme"))).caused)
+    == ["revealed de.eu.acme", "revealed ns.eu.acme"]
+
+  inside = Delegation { cut: named("eu.acme"), servers: [named("ns.eu.acme")], hands_over: false }
+  expect listed(review_of(text, :delegate(inside)).caused) == ["revealed ns.eu.acme"]
+}
