@@ -90,6 +90,11 @@ pub spec fn had_fault(before: Zones, record: Record, issue: Issue) -> Bool {
   }
 }
 
+// Whether a record that was hidden is now in use, as an answer, a delegation or glue.
+pub spec fn comes_back(before: Zones, after: Zones, record: Record) -> Bool {
+  had_fault(before, record, :hidden) and fault_of(after, record) != :hidden
+}
+
 // The harm that the rule is there to prevent: a visitor is sent on by one of our aliases, and is
 // then told that there's no such name.
 pub proof fn an_alias_to_nowhere_dangles(zones: Zones, alias: Record, target: Name) {

@@ -38,6 +38,13 @@ pub fn review(before: Survey, after: Survey, saved: [Query]) -> Review {
   claim every finding in result.caused + result.inherited { faults.is_true(after.zones, finding) }
   claim faults.lists_conflicts(after.zones, result.caused + result.inherited)
 
+  // No record comes out of hiding unannounced.
+  claim every record in after.zones.records {
+    if faults.comes_back(before.zones, after.zones, record) {
+      lists(result.caused, record, :revealed)
+    }
+  }
+
   // Every answer that changes is listed, whether or not its name was saved, and no other is.
   claim changes.are_complete(before.zones, after.zones, result.rows())
   claim every row in result.rows() { changes.is_true(before.zones, after.zones, row) }
@@ -60,7 +67,8 @@ pub fn review(before: Survey, after: Survey, saved: [Query]) -> Review {
 
   (compared, unsaved) = compare_answers(before.zones, after.zones, saved)
   Review {
-    caused: current.filter(finding => not known_ids.has(finding.id)) + revealed(known, after.zones),
+    caused: current.filter(finding => not known_ids.has(finding.id))
+      + revealed(before, after.zones),
     inherited: current.filter(finding => known_ids.has(finding.id)),
     fixed: known.filter(finding => finding.issue != :unchecked and not current_ids.has(finding.id)),
     saved: compared,
@@ -105,10 +113,14 @@ spec fn is_compared(before: Zones, after: Zones, found: Comparison) -> Bool {
 }
 
 // A record that has been hidden for years may be long out of date.
-fn revealed(known: [Finding], after: Zones) -> List<Finding> {
+fn revealed(before: Survey, after: Zones) -> List<Finding> {
   claim every finding in result { finding.issue == :revealed and finding.id.issue == :revealed }
+  claim every record in after.records {
+    if faults.comes_back(before.zones, after, record) { lists(result, record, :revealed) }
+  }
 
-  hidden_ids = Set.of(known.filter(it => it.issue == :hidden).filter_map(it => it.record?.id))
+  hidden_ids =
+    Set.of(before.findings.filter(it => it.issue == :hidden).filter_map(it => it.record?.id))
   after.records
     .filter(record => hidden_ids.has(record.id) and standing(after, record) == :answers)
     .map(
