@@ -119,18 +119,13 @@ fn revealed(before: Survey, after: Zones) -> List<Finding> {
     if faults.comes_back(before.zones, after, record) { lists(result, record, :revealed) }
   }
 
-  hidden_ids =
-    Set.of(before.findings.filter(it => it.issue == :hidden).filter_map(it => it.record?.id))
+  hidden_ids = Set.of(before.findings.filter(it => it.issue == :hidden).map(it => it.id.record_id))
   after.records
-    .filter(record => hidden_ids.has(record.id) and standing(after, record) == :answers)
-    .map(
-      record => findings.about(
-        record,
-        :revealed,
-        "It was hidden, and now answers. Is it still right?",
-      )
-    )
+    .filter(record => hidden_ids.has(record.id) and not standing(after, record).is_silent())
+    .map(record => findings.about(record, :revealed, revealed_detail))
 }
+
+const revealed_detail = "It was hidden, and is now in use. Is it still right?"
 
 pub fn Review.hidden_count(self) -> Int { @caused.count(finding => finding.issue == :hidden) }
 
