@@ -27,3 +27,13 @@ test "an address is only glue for a server that its own zone lists" {
   ])
   expect standing(Zones(records), records[0]) == :hidden(named("eu.acme"))
 }
+
+test "an address isn't glue for an NS record that's hidden itself" {
+  records = records_of([
+    "acme host.eu.acme A 192.0.2.1",
+    "acme eu.acme NS ns.other",
+    "acme us.acme NS ns.other",
+    "acme old.us.acme NS host.eu.acme",
+  ])
+  expect standing(Zones(records), records[0]) == :hidden(named("eu.acme"))
+}
