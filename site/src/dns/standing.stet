@@ -28,8 +28,12 @@ pub fn standing(zones: Zones, record: Record) -> Standing {
   }
 
   claim if result is :glue {
-    record.kind is :a | :aaaa
-      and any server in zones.records { server.kind == :ns and server.value.target == record.name }
+    record.kind is :a | :aaaa and any server in zones.records {
+      server.kind == :ns
+        and server.zone == record.zone
+        and server.value.target == record.name
+        and not rules.is_handed_off(zones.records, server.zone, server.name.parent())
+    }
   }
 
   if authority(zones, record.name) == :held(record.zone) { return :answers }
