@@ -40,11 +40,15 @@ pub fn standing(zones: Zones, record: Record) -> Standing {
   if authority(zones, record.zone) != :held(record.zone) { return :stranded }
   cut = first_cut(zones, record) else return :stranded
   if record.name == cut and record.kind is :ns | :ds { return :handoff }
-  if is_glue(zones, record, cut) { :glue } else { :hidden(cut) }
+  if is_glue(zones, record) { :glue } else { :hidden(cut) }
 }
 
 // The highest delegation in the record's own zone that it's at or beneath.
 fn first_cut(zones: Zones, record: Record) -> Name? {
+  claim if result is none or result == record.name {
+    not rules.is_handed_off(zones.records, record.zone, record.name.parent())
+  }
+
   for depth in 0..=record.name.depth() {
     here = record.name.ancestor(depth)
     if zones.delegates(record.zone, here) { return here }
@@ -53,11 +57,12 @@ fn first_cut(zones: Zones, record: Record) -> Name? {
   none
 }
 
-fn is_glue(zones: Zones, record: Record, cut: Name) -> Bool {
+// An NS record that's hidden itself has no use for an address.
+fn is_glue(zones: Zones, record: Record) -> Bool {
   record.kind.is_address() and zones.records.any(server => {
     server.kind == :ns
       and server.zone == record.zone
       and server.value.target == record.name
-      and not server.name.is_beneath(cut)
+      and not (first_cut(zones, server) is some(cut) and cut != server.name)
   })
 }
