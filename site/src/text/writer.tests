@@ -101,3 +101,18 @@ test "each file reads back by itself, with its TTLs, and a changed one has a new
     }
   }
 }
+
+fn serial_in(file: Text?) -> u32? {
+  serial_of(try reader.read_zones(try file, none, :zone_file).records.first())
+}
+
+fn with_child(serial: u32) -> Zones {
+  child = "$ORIGIN eu.acme.\n@ SOA ns admin {serial} 1 2 3 4\nwww A 192.0.2.1"
+  zones_of("eu NS old.other.\n{child}")
+}
+
+test "a zone that's taken back and handed over again carries on from its serial" {
+  before = with_child(2_026_091_802)
+  after = delegated(Step.take_back(named("eu.acme")).apply(before), true)
+  expect serial_in(zone_files(before, after)[1].after) == 2_026_091_803
+}
