@@ -116,3 +116,34 @@ test "a zone that's taken back and handed over again carries on from its serial"
   after = delegated(Step.take_back(named("eu.acme")).apply(before), true)
   expect serial_in(zone_files(before, after)[1].after) == 2_026_091_803
 }
+
+// A plan can replace the zone a.acme with a new one, or with b.acme.
+table Opening | actions: List<Action> {
+  nothing     | []
+  made_afresh | [:take_back(:a), :delegate(:a, :away, true)]
+  swapped     | [:delete_branch(:a), :move(:b, :a, true)]
+}
+
+test "a secondary server fetches every zone that the plan changes" (
+  serials: (u32, u32, u32),
+  opening: Opening,
+  plan: List<Action>,
+) {
+  before = zones_of("""
+    @ SOA ns admin {serials.0} 1 2 3 4
+    a NS ns.other.
+    b NS ns.other.
+    a.acme. SOA ns admin {serials.1} 1 2 3 4
+    a A 192.0.2.1
+    b.acme. SOA ns admin {serials.2} 1 2 3 4
+    a A 192.0.2.2
+    """)
+
+  for file in zone_files(before, played(before, opening.actions + plan)) {
+    (some(was), some(now)) = (serial_in(file.before), serial_in(file.after)) else continue
+
+    // RFC 1982: a serial is later if it's less than halfway round from the other.
+    distance = (Int(now) - Int(was)).floor_mod(2.pow(32))
+    expect without_comments(file.after) == without_comments(file.before) or 0 < distance < 2.pow(31)
+  }
+}
