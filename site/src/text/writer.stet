@@ -76,21 +76,25 @@ fn records_in(zones: Zones, origin: Name) -> List<Record> {
     .sorted_by(it => (it.kind != :soa, it.name.labels[..], it.kind != :ns, Int(it.kind)))
 }
 
-// Secondary servers only fetch a zone whose serial has gone up. If the plan edits the SOA record
-// itself, its serial is left to the plan.
+// Secondary servers only fetch a zone whose serial has gone up. If the plan edits that serial, it's
+// left to the plan. An SOA record that replaces today's keeps its own only if that's later.
 fn with_next_serial(take records: List<Record>, earlier: [Record]) -> List<Record> {
   claim is_same_but_for_soa(old records, result)
 
   soa = earlier.first() else return records
-  if records.is_empty() or records == earlier or serial_of(records[0]) != serial_of(soa) {
-    return records
-  }
+  if records.is_empty() or records == earlier { return records }
+  (some(was), some(now)) = (serial_of(soa), serial_of(records[0])) else return records
+  is_edited = records[0].id == soa.id and now != was
+  if is_edited or is_later(now, was) { return records }
 
   var parts = records[0].value.after.words().list().map(word => Text(word))
-  parts[1] = "{(serial_of(soa) else return records) +% 1}"
+  parts[1] = "{was +% 1}"
   records[0].value.after = parts.join(" ")
   records
 }
+
+// Serials wrap round, as RFC 1982 says.
+fn is_later(serial: u32, other: u32) -> Bool { 0 < serial -% other < 0x8000_0000 }
 
 fn serial_of(record: Record) -> u32? {
   if record.kind != :soa { return none }

@@ -147,3 +147,11 @@ test "a secondary server fetches every zone that the plan changes" (
     expect without_comments(file.after) == without_comments(file.before) or 0 < distance < 2.pow(31)
   }
 }
+
+test "a serial that the plan sets by hand is kept, even if it's lower" {
+  before = zones_of("@ SOA ns admin 41 1 2 3 4")
+  serial = each(u32(7), 50)
+  edited = zones_of("@ SOA ns admin {serial} 1 2 3 4").records[0].content()
+  after = Step.change(before.records[0].content(), edited, 60).apply(before)
+  expect serial_in(zone_files(before, after)[0].after) == serial
+}
