@@ -69,3 +69,25 @@ test "another company's names are saved whole, and our own short ones get the do
     "pr-7.preview.acme.com A 192.0.2.4 192.0.2.4 Unchanged",
   ]
 }
+
+const three_domains = """
+  $ORIGIN acme.com.
+  www      A    192.0.2.1
+  db.prod  A    192.0.2.2
+  $ORIGIN beta.net.
+  www      A    192.0.2.3
+  $ORIGIN 2.0.192.in-addr.arpa.
+  1        PTR  www.acme.com.
+  """
+
+fn save_names(tab: BrowserTab, text: Str) {
+  tab.click(css("[role=tab]", showing: "Saved names"))
+  tab.paste("Names to save", text)
+  tab.click("Save these names")
+}
+
+test "short names aren't saved under a reverse zone" {
+  tab = open_pasted(three_domains)
+  save_names(tab, "www db.prod")
+  expect tab.texts(css("tbody .link")) == ["www.acme.com", "db.prod.acme.com"]
+}
