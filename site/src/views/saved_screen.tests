@@ -91,3 +91,18 @@ test "short names aren't saved under a reverse zone" {
   save_names(tab, "www db.prod")
   expect tab.texts(css("tbody .link")) == ["www.acme.com", "db.prod.acme.com"]
 }
+
+test "a saved name is the name that the lookup would trace, whichever domain is on show" {
+  tab = open_pasted(three_domains)
+  shown = each("acme.com", "www.beta.net", "1.2.0.192.in-addr.arpa", "cdn.other.")
+  var traced = List<Text>()
+  for text in ["www", "db.prod", "@"] {
+    look_up(tab, shown)
+    look_up(tab, text)
+    traced.push(tab.value("Name to look up").trim_suffix("."))
+  }
+
+  look_up(tab, shown)
+  save_names(tab, "www db.prod @")
+  expect tab.texts(css("tbody .link")).sorted() == traced.sorted()
+}
