@@ -6,7 +6,6 @@ import ./report/answers
 import ./report/story
 import ./sample
 import ./state
-import ./text/words { Unreadable }
 
 pub table Screen | label: Str {
   outline        | "Outline"
@@ -25,7 +24,7 @@ pub live query: Query? = @chosen else first_query()
 
 fn first_query() -> Query? {
   if state.is_sample { return sample.query("vpn") }
-  Query { name: try state.planned.origins().first(), kind: :a }
+  Query { name: try state.domains.first(), kind: :a }
 }
 
 pub fn show(wanted: Query) {
@@ -43,7 +42,7 @@ pub fn show_name(name: Name) {
 }
 
 // A short name is read as being in the domain that's on show.
-pub fn read_name(text: Str) -> Name fails Unreadable { state.scope(@query?.name).read_name(text) }
+pub live scope = state.scope(@query?.name)
 
 // For each name whose records the lookup uses, the number of its first hop.
 pub live trail: Map<Text, Int> = if @query is some(shown) { trail_of(shown) } else { Map() }

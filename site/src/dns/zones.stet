@@ -114,10 +114,13 @@ pub fn Zones.origins(self) -> List<Name> {
   @existing.keys().sorted()
 }
 
-// The zones that aren't beneath another of ours.
+// The zones that aren't beneath another of ours. The first is where the page starts, so reverse
+// zones come last.
 pub fn Zones.domains(self) -> List<Name> {
   origins = @origins()
-  origins.filter(origin => not origins.any(other => origin.is_beneath(other)))
+  origins
+    .filter(origin => not origins.any(other => origin.is_beneath(other)))
+    .sorted_by(domain => domain.labels.first() == "arpa")
 }
 
 // Every name that exists in any zone, including those that only have children.

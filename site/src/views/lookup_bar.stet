@@ -34,7 +34,7 @@ pub view LookupBar(query: Query) {
   }
 
   fn look_up(typed: Str) {
-    name = focus.read_name(typed) catch e {
+    name = focus.scope.read_name(typed) catch e {
       @problem = e.message
       return
     }
@@ -50,7 +50,7 @@ pub view LookupBar(query: Query) {
 
   fn pick_kind(kind: Kind) {
     @picked_kind = kind
-    focus.show(Query { name: focus.read_name(@text) catch _ { query.name }, kind })
+    focus.show(Query { name: focus.scope.read_name(@text) catch _ { query.name }, kind })
   }
 
   <form class="lookup" role="search" on.submit={look_up(@text)}>

@@ -75,11 +75,10 @@ view SaveForm() {
   var problem: Text? = none
 
   fn save() {
-    scope = state.scope(none)
     var queries = List<Query>(), refused = List<Text>()
     @problem = none
     for line in @text.lines().filter(line => not line.is_blank()) {
-      queries.append(scope.read_queries(line) catch e {
+      queries.append(focus.scope.read_queries(line) catch e {
         if refused.is_empty() { @problem = e.message }
         refused.push(line)
         continue
@@ -104,5 +103,8 @@ view SaveForm() {
       <Icon name={icons.bookmark_plus}/>"Save these names"
     </button>
   </form>
+  if state.domains.size > 1 and focus.scope.domain is some(domain) {
+    <p class="muted">"A short name is taken to be in {domain.text()}, as it is in the lookup."</p>
+  }
   if @problem is some(message) { <p class="danger" role="alert">{message}</p> }
 }

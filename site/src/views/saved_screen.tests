@@ -90,6 +90,7 @@ test "short names aren't saved under a reverse zone" {
   tab = open_pasted(three_domains)
   save_names(tab, "www db.prod")
   expect tab.texts(css("tbody .link")) == ["www.acme.com", "db.prod.acme.com"]
+  expect tab.is_visible("A short name is taken to be in acme.com, as it is in the lookup.")
 }
 
 test "a saved name is the name that the lookup would trace, whichever domain is on show" {
