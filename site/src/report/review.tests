@@ -314,3 +314,10 @@ test "a stale delegation, or a stale address for a server, is said to come back"
   inside = Delegation { cut: named("eu.acme"), servers: [named("ns.eu.acme")], hands_over: false }
   expect listed(review_of(text, :delegate(inside)).caused) == ["revealed ns.eu.acme"]
 }
+
+test "deleting one of a wildcard's records isn't blamed for the names that already block it" {
+  text = "* A 192.0.2.1\n* TXT a\nx.old TXT b"
+  found = review_of(text, :delete(zones_of(text).records[0].content()))
+  expect listed(found.inherited) == ["blocked old.acme"]
+  expect found.caused.is_empty() and found.fixed.is_empty()
+}
