@@ -321,3 +321,21 @@ test "deleting one of a wildcard's records isn't blamed for the names that alrea
   expect listed(found.inherited) == ["blocked old.acme"]
   expect found.caused.is_empty() and found.fixed.is_empty()
 }
+
+fn blockers(all: [Finding]) -> List<Name> {
+  all.filter(it => it.issue == :blocked).map(it => it.query.name)
+}
+
+test "a name that blocks a wildcard both today and with the plan is already there" (
+  past: List<Action>,
+  plan: List<Action>,
+) {
+  zones = played(zones_of("* A 192.0.2.1\n* TXT a\na.a TXT b\na.b TXT c"), past)
+  (before, after) = (Survey(zones), Survey(played(zones, plan)))
+  found = review(before, after, [])
+  for name in blockers(after.findings) {
+    expect blockers(found.caused + found.inherited).count(it => it == name) == 1
+    if not blockers(before.findings).has(name) { continue }
+    expect blockers(found.inherited).has(name) and not blockers(found.fixed).has(name)
+  }
+}
