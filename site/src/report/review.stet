@@ -1,11 +1,12 @@
 // What a plan does, set against how things were.
+import ../dns/name { Name }
 import ../dns/standing { standing }
 import ../dns/trace { Query }
 import ../dns/zones { Zones }
 import ./answers { Comparison }
 import ./changes { answer_to }
 import ./faults { fault_of, had_fault, lists }
-import ./findings { Finding, Issue }
+import ./findings { Finding, FindingId, Issue }
 
 pub data Review {
   caused: List<Finding>,
@@ -57,23 +58,36 @@ pub fn review(before: Survey, after: Survey, saved: [Query]) -> Review {
   claim if result.is_all_clear() { changes.keeps_every_answer(before.zones, after.zones) }
 
   (known, current) = (before.findings[..], after.findings[..])
-  known_ids = Set.of(known.map(finding => finding.id))
-  current_ids = Set.of(current.map(finding => finding.id))
+  (earlier, later) = (Index(known), Index(current))
   prove every finding in current {
     if faults.is_fault(finding.issue) and finding.record is some(record) {
-      known_ids.has(finding.id) == had_fault(before.zones, record, finding.issue)
+      earlier.has(finding) == had_fault(before.zones, record, finding.issue)
     }
   }
 
   (compared, unsaved) = compare_answers(before.zones, after.zones, saved)
   Review {
-    caused: current.filter(finding => not known_ids.has(finding.id))
-      + revealed(before, after.zones),
-    inherited: current.filter(finding => known_ids.has(finding.id)),
-    fixed: known.filter(finding => finding.issue != :unchecked and not current_ids.has(finding.id)),
+    caused: current.filter(finding => not earlier.has(finding)) + revealed(before, after.zones),
+    inherited: current.filter(finding => earlier.has(finding)),
+    fixed: known.filter(finding => finding.issue != :unchecked and not later.has(finding)),
     saved: compared,
     unsaved,
   }
+}
+
+// One version's findings, to match another's with. A blocked wildcard is known by the name that
+// blocks it as well, since its id changes with the wildcard's records.
+type Index { ids: Set<FindingId>, blockers: Set<Name> }
+
+fn Index.new(all: [Finding]) -> Index {
+  Index {
+    ids: Set.of(all.map(finding => finding.id)),
+    blockers: Set.of(all.filter(it => it.issue == :blocked).map(it => it.query.name)),
+  }
+}
+
+fn Index.has(self, finding: Finding) -> Bool {
+  @ids.has(finding.id) or (finding.issue == :blocked and @blockers.has(finding.query.name))
 }
 
 // The changed answers that the report lists.
