@@ -74,7 +74,7 @@ pub view PasteForm() {
           on.keydown.escape={event.prevent_default()}
         />
       </uploads.DropZone>
-      <small class="muted wide-only">"To leave this field, press Escape and then Tab."</small>
+      <small class="muted">"To leave this field, press Escape and then Tab."</small>
       <div class="settings">
         <label>
           "Domain"

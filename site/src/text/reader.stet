@@ -162,7 +162,7 @@ fn Reader.has_begun(self) -> Bool { @zone is some(zone) and @found.begun.has(zon
 fn Reader.check(self, entry: Entry) fails Unreadable {
   if entry.problem is some(message) { fail Unreadable { message } }
   if @lost_at is some(line) {
-    fail Unreadable { message: "Line {line} may begin another zone. Give that zone's $ORIGIN." }
+    fail Unreadable { message: "Another zone may begin at line {line}. Give its $ORIGIN there." }
   }
 }
 

@@ -244,7 +244,7 @@ test "two opened files that name no zone aren't both taken for the domain that's
   file = "@ SOA ns admin 1 1 1 1 1\nwww A 192.0.2."
   reading = read(with_file("{file}1", "{file}2"), domain: "acme")
   expect reading.records.size == 2 and reading.bad_lines() == [4, 5]
-  expect reading.problems[1].message == "Line 4 may begin another zone. Give that zone's $ORIGIN."
+  expect reading.problems[1].message == "Another zone may begin at line 4. Give its $ORIGIN there."
 }
 
 test "a piece of a zone file may begin with a line that leaves its name out" {
