@@ -9,6 +9,19 @@ It's written in Stet, whose pages are experimental. It has only been tried in Ch
     stet test           # runs the tests, some of them in Chromium
     stet release        # writes the site to site/dist
 
+## Open questions
+
+The brief doesn't settle these, and each could hurt someone.
+
+1. **Should DS records be checked?** Deleting one gets the all-clear. Change servers and a move both keep it without a word, though a DS record that no longer fits makes validating resolvers refuse the whole branch. It could be a finding.
+2. **Should a change of glue count?** Giving `ns.eu` a wrong address in the parent zone gets the all-clear, though lookups for all of `eu` would go there. It could be a changed answer.
+3. **Should a failed repair be blamed on the plan?** If an alias dangles already, and you point it at a mistyped name, the form gives the all-clear and the alias stays under "Already there". It could count as new whenever a step changes its target.
+4. **Should new answers be listed?** Adding an AAAA record to `www` changes where some visitors go, but has no row unless that lookup is saved. Nor does swapping an alias for its target's records, which a service that checks for its CNAME would notice.
+5. **Should a name that's moved out of a child zone leave its hidden copy behind?** Today the copy moves too, and answers beside it. The report says that it comes back.
+6. **Should Change servers keep the NS records' TTL?** It writes 3600, even if you had lowered it for the migration.
+7. **Should the page check more of what a server needs to load a zone?** It doesn't say when a zone has no NS record at its top, and takes CAA, DS, TLSA, SSHFP, HINFO and LOC values as they're written.
+8. **Should `linear.app` ever be taken for yours?** It is if you have `app`. The page could ask instead. See "Typing a name".
+
 ## Using it
 
 The first visit shows a made-up company, with a plan that goes wrong.
@@ -21,12 +34,18 @@ The first visit shows a made-up company, with a plan that goes wrong.
 
 The plan is a list of steps that's played over what you pasted. So you can drop any step, undo (Ctrl+Z), or paste fresher records and keep the plan.
 
+## Pasting several zones
+
+Each file that you open is read as it would be by itself, with the form's domain and style. In one pasted text, a zone begins at its SOA record, or at an `$ORIGIN` that's outside the zone before it. So a child with no SOA record has to be opened as a file or pasted by itself, or it's taken for a branch of its parent.
+
+After a bad `$ORIGIN`, or a second `@ SOA` that has no `$ORIGIN` of its own, no record is read until a line names its zone. A record with no TTL takes the last `$TTL` in its text, or else the last TTL, or else 3600.
+
 ## Typing a name
 
 A name with no final dot can be read two ways, so a target, a name server, a lookup and a saved name all follow one rule:
 
 - A name that ends in a dot or in one of your domains is whole. So is a web address's host, if it has a dot.
-- A name with no dot is short, and gets the domain added. A record's target gets that record's zone, which differs only in a child zone.
+- A name with no dot is short, and gets the domain added. A record's target gets that record's zone, which differs only in a child zone. With several domains, a lookup and a saved name get the one that's on show. At first that isn't a reverse zone, unless you have no other.
 - Any other name is short only if all that follows its first part is a name that exists under the domain, today or with the plan. So `pr-7.preview` is short if `preview` exists, and `promo.netlify.app` is whole unless `netlify.app` exists there too.
 
 The rule has a limit: `linear.app` is taken for yours if you have `app`. A final dot, as in `linear.app.`, says otherwise.
@@ -49,13 +68,16 @@ These are proved for any records, of calls that return. The claims are beside th
 **The report, and a form's preview**
 
 - **Every name that loses or changes an answer has a row,** and every row is a real change. A name that exists neither before nor after is covered by a `*.` row above it with the same change. So when a form says "Every name that answers now keeps its answer", that's true. The proof stops at these:
+  - A lookup that gets no answer today has no row, even if the plan gives it one.
   - CNAME, SOA and DS lookups aren't compared. An alias counts by what it leads to, and if that's someone else's name, it's compared once, as type A.
   - A name that doesn't exist isn't covered if it's beneath a literal `*`, or is too long to be legal. Nor is it if a wildcard is delegated or is a zone's top. No step can bring that about, but that a paste can't is only tested.
   - A name that's already handed to someone else doesn't count as answering. That new servers for it get a row is only tested.
 - **A saved name always shows its two answers,** with none of those limits.
-- **Every hidden record is listed.** Only a delegation's own NS and DS records, and a name server's address, can be excused. Which of those are excused is only tested.
+- **Every hidden record is listed.** Only a delegation's own NS and DS records can be excused, and the address of a server that an NS record in the same zone names, if no delegation hides that record. Which of those are excused is only tested.
+- **Every hidden record that comes back is listed,** whether as an answer, a delegation or glue.
+- **Every alias that shares its name with another record in its zone is listed,** even if it's hidden. For this and the last, that nothing else is listed is only tested.
 - **Every dangling alias is listed,** and so is every target that's masked by a wildcard or is unchecked. No other record is said to have these faults. A hidden record's target isn't checked, nor is an SOA record's, and a name server isn't listed as unchecked.
-- **Each of those faults is "already there" exactly if the same record had it before,** and is otherwise blamed on the plan.
+- **A hidden, dangling, masked or unchecked record is "already there" exactly if it had that fault before,** and is otherwise blamed on the plan.
 - **No two records share an id,** and a new record never gets the id of one that a step removed. That's how a record is known to be the same.
 
 **Steps**
@@ -69,17 +91,17 @@ These are proved for any records, of calls that return. The claims are beside th
 
 **Zone files**
 
-- **Every zone gets a file, with one line for each of its records,** and otherwise only its `$ORIGIN` and comments. Only an SOA record can differ from the plan's, in the words after its server. How a line is spelled, and that just the serial differs, are only tested.
+- **Every zone gets a file, with one line for each of its records,** and otherwise only its `$ORIGIN` and comments. Only an SOA record can differ from the plan's, in the words after its server. How a line is spelled, that just the serial differs, and that it goes up are only tested.
 
 The rest is only tested:
 
-- Reading pasted text. The files of generated plans are read back and compared, but none has been loaded into a real name server.
+- Reading pasted text. The files of generated plans are read back and compared, but none has been loaded into a real name server. Generated files are read together, and compared with each by itself.
 - Reading a typed name. Generated names are compared with the rule above, as lookups, as saved names and as each kind of target.
 - That a name that the page fills in stays the same name.
 - That different values are spelled differently, and that their order is ignored. The proofs compare answers by the code's own spelling.
-- Listing loops, conflicts, missing glue, blocked wildcards, records that come back and what's no longer found, and counting the hidden and the dangling.
+- Listing loops, missing glue, blocked wildcards and what's no longer found, whether those and conflicts were already there, and counting the hidden and the dangling.
 - That the page hands the right zones to the proved code, and all that it draws and downloads, including loops and the "unchecked" marks.
-- Saving and Undo.
+- Saving, Undo, and getting through each dialog by keyboard.
 
 One rule is checked at run time: a saved record's name has to be within its zone when it's loaded.
 
@@ -91,8 +113,8 @@ Traces, changed answers and dangling targets are also compared with a second, sl
 - MX, SRV and other records with a target can dangle too, and count as aliases in the report's figures. So does an alias whose target is gone but is masked by a wildcard. One that dangled before stays under "Already there" if you point it at another name that's missing.
 - An answer is its values, so a change of TTL or of order isn't a change. Besides the saved names, every name in the zones is checked for each type that it answered with, apart from SOA and DS. An alias counts by what it leads to.
 - The names that a wildcard answers for are checked too, though they exist neither today nor with the plan. If those beneath `eu` lose or change their answer, that's one changed answer for each type, listed as `*.eu`. It's left out if the same change is listed for a `*.` further up, and being handed to the same servers is the same change. Names beneath a literal `*`, such as `x.*.eu`, aren't checked unless they exist.
-- Hidden records are still written to the zone file, under a comment. A changed zone's serial goes up by one. A zone with no SOA record gets one that's marked as made up.
-- If a name has an alias and other records, that's reported, and a trace follows the first alias.
+- Hidden records are still written to the zone file, under a comment. A changed zone's serial goes up by one, unless the plan edits it or brings in an SOA record with a later one. A zone with no SOA record gets one that's marked as made up.
+- If a name has an alias and other records, a trace follows the first alias.
 
 It doesn't ask any real server, or know about caches. It can't read `$INCLUDE`, `$GENERATE`, DNAME, DNSSEC's keys and signatures, or a provider's own types such as ALIAS, and says so for each line. DS records are kept, but can't be looked up.
 
