@@ -74,8 +74,8 @@ These are proved for any records, of calls that return. The claims are beside th
   - A name that's already handed to someone else doesn't count as answering. That new servers for it get a row is only tested.
 - **A saved name always shows its two answers,** with none of those limits.
 - **Every hidden record is listed.** Only a delegation's own NS and DS records can be excused, and the address of a server that an NS record in the same zone names, if no delegation hides that record. Which of those are excused is only tested.
-- **Every hidden record that comes back is listed,** whether as an answer, a delegation or glue.
-- **Every alias that shares its name with another record in its zone is listed,** even if it's hidden. For this and the last, that nothing else is listed is only tested.
+- **Every hidden record that comes back is listed,** whether as an answer, a delegation or glue. That no other is said to come back is only tested.
+- **Every alias that shares its name with another record in its zone is listed,** even if it's hidden. That no other is listed is only tested.
 - **Every dangling alias is listed,** and so is every target that's masked by a wildcard or is unchecked. No other record is said to have these faults. A hidden record's target isn't checked, nor is an SOA record's, and a name server isn't listed as unchecked.
 - **A hidden, dangling, masked or unchecked record is "already there" exactly if it had that fault before,** and is otherwise blamed on the plan.
 - **No two records share an id,** and a new record never gets the id of one that a step removed. That's how a record is known to be the same.

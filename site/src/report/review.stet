@@ -80,6 +80,10 @@ pub fn review(before: Survey, after: Survey, saved: [Query]) -> Review {
 type Index { ids: Set<FindingId>, blockers: Set<Name> }
 
 fn Index.new(all: [Finding]) -> Index {
+  claim every id: FindingId {
+    result.ids.has(id) == any finding in all { finding.id == id }
+  }
+
   Index {
     ids: Set.of(all.map(finding => finding.id)),
     blockers: Set.of(all.filter(it => it.issue == :blocked).map(it => it.query.name)),
