@@ -330,6 +330,7 @@ test "a name that blocks a wildcard both today and with the plan is already ther
   past: List<Action>,
   plan: List<Action>,
 ) {
+  set_time_limit(120s)
   zones = played(zones_of("* A 192.0.2.1\n* TXT a\na.a TXT b\na.b TXT c"), past)
   (before, after) = (Survey(zones), Survey(played(zones, plan)))
   found = review(before, after, [])

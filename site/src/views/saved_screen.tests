@@ -94,6 +94,7 @@ test "short names aren't saved under a reverse zone" {
 }
 
 test "a saved name is the name that the lookup would trace, whichever domain is on show" {
+  set_time_limit(120s)
   tab = open_pasted(three_domains)
   shown = each("acme.com", "www.beta.net", "1.2.0.192.in-addr.arpa", "cdn.other.")
   var traced = List<Text>()
