@@ -2,7 +2,7 @@ import ../dns/trace { Query }
 import ../plan/generated { Action, Place, played, zones_after }
 import ./review { Survey }
 
-fn lines_under(text: Str, title: Str) -> List<Text> {
+pub fn lines_under(text: Str, title: Str) -> List<Text> {
   rest = text.cut_text("## {title}\n").1 else panic("a section is missing")
   rest.cut_text("\n## ").0.lines().filter(line => line != "None.").map(line => Text(line))
 }

@@ -1,5 +1,6 @@
 // What page tests do again and again.
 import test_tabs { BrowserTab, css, open_tab }
+import ../report/write_up { lines_under }
 
 pub fn look_up(tab: BrowserTab, name: Str) {
   tab.type("Name to look up", name)
@@ -60,4 +61,35 @@ pub fn download(tab: BrowserTab, origin: Str) -> List<Text> {
   tab.click("Download {origin}.zone")
   file = tab.downloads().last() else panic("nothing was downloaded")
   file.text().lines().map(line => line.words().list().map(word => Text(word)).join(" "))
+}
+
+// acme.com, with its SOA and NS records and then these lines.
+pub fn open_acme(lines: Str) -> BrowserTab {
+  open_pasted("$ORIGIN acme.com.\n@ SOA ns1.dns.example. admin 1 1 1 1 1\n@ NS ns1.dns.example.\n{lines}")
+}
+
+// Opens the form for one of a name's records, such as "A 192.0.2.1", and types in one field.
+pub fn draft_change(tab: BrowserTab, name: Str, record: Str, field: Str, text: Str) {
+  look_up(tab, name)
+  tab.click("Change {record}")
+  tab.type(field, text)
+}
+
+// Opens the form for a move, which aliases follow.
+pub fn draft_move(tab: BrowserTab, from: Str, to: Str) {
+  look_up(tab, from)
+  tab.click("Move")
+  tab.type("New name", to)
+}
+
+pub fn is_all_clear(tab: BrowserTab) -> Bool {
+  tab.is_visible("Every name that answers now keeps its answer.")
+}
+
+// Downloads the report, and returns the lines of one section.
+pub fn reported(tab: BrowserTab, title: Str) -> List<Text> {
+  tab.click("More")
+  tab.click("Download the report")
+  file = tab.downloads().last() else panic("nothing was downloaded")
+  lines_under(file.text(), title)
 }
