@@ -4,7 +4,7 @@ import ../dns/model
 import ../dns/name { Name }
 import ../dns/record { Content, Kind, Value }
 import ../plan/delegating { Delegation }
-import ../plan/generated { Action, What, played, zones_after, zones_of }
+import ../plan/generated { Action, Place, What, played, zones_after, zones_of }
 import ../plan/moving { Move }
 import ../plan/steps { Step }
 import ./answers { Answer }
@@ -338,5 +338,35 @@ test "a name that blocks a wildcard both today and with the plan is already ther
     expect blockers(found.caused + found.inherited).count(it => it == name) == 1
     if not blockers(before.findings).has(name) { continue }
     expect blockers(found.inherited).has(name) and not blockers(found.fixed).has(name)
+  }
+}
+
+test "a target that's edited to a missing name is blamed on the plan, and on nothing else" (
+  past: List<Action>,
+  target: Place,
+) {
+  zones =
+    played(zones_of("c CNAME gone\nb MX 1 gone\na NS gone\n{each("", "* A 192.0.2.1")}"), past)
+  before = Survey(zones)
+  for record in zones.records {
+    if record.kind == :soa or record.value.target is none { continue }
+    var edited = record.content()
+    edited.value.target = target.named()
+    after = Step.change(record.content(), edited, record.ttl).apply(zones) catch _ { continue }
+
+    is_missing = match model.resolve(after.records, target.text, follows_aliases: false).ending {
+      :no_name => true
+      :found(records) =>
+        records.any(it => it.name != target.named()) and not records.any(it => it.kind == :cname)
+      :back_to(_) | :unchecked => false
+    }
+
+    if not is_missing or standing(after, record).is_silent() { continue }
+    found = review(before, Survey(after), [])
+    counts = [found.caused, found.inherited, found.fixed].map(all => {
+      all.count(it => it.issue is :dangling | :caught and it.id.record_id == record.id)
+    })
+
+    expect counts == [1, 0, 0] and not found.is_all_clear()
   }
 }
