@@ -77,7 +77,8 @@ These are proved for any records, of calls that return. The claims are beside th
 - **Every hidden record that comes back is listed,** whether as an answer, a delegation or glue. That no other is said to come back is only tested.
 - **Every alias that shares its name with another record in its zone is listed,** even if it's hidden. That no other is listed is only tested.
 - **Every dangling alias is listed,** and so is every target that's masked by a wildcard or is unchecked. No other record is said to have these faults. A hidden record's target isn't checked, nor is an SOA record's, and a name server isn't listed as unchecked.
-- **A hidden, dangling, masked or unchecked record is "already there" exactly if it had that fault before,** and is otherwise blamed on the plan.
+- **A hidden, dangling, masked or unchecked record is "already there" exactly if it had that fault before,** unless it dangles or is masked and its target has been edited. Otherwise it's blamed on the plan.
+- **An edited target that dangles or is masked never gets the all-clear,** and neither fault is listed as no longer found. It counts as edited if it's neither the target that the record had, nor what the moves made of that. Finding the plan's moves, and following a name through several, are only tested.
 - **No two records share an id,** and a new record never gets the id of one that a step removed. That's how a record is known to be the same.
 
 **Steps**
@@ -110,7 +111,7 @@ Traces, changed answers and dangling targets are also compared with a second, sl
 ## What it decides, where the brief is silent
 
 - A delegation can hand its records over to a new zone, which lookups then follow, or leave them behind, where they're hidden. A pasted child zone only answers if its parent delegates to it. Taking a delegation back removes its DS records too. A wildcard can't be delegated, or be the top of a zone.
-- MX, SRV and other records with a target can dangle too, and count as aliases in the report's figures. So does an alias whose target is gone but is masked by a wildcard. One that dangled before stays under "Already there" if you point it at another name that's missing.
+- MX, SRV and other records with a target can dangle too, and count as aliases in the report's figures. So does an alias whose target is gone but is masked by a wildcard. If you edit a target and it then dangles or is masked, that's blamed on the plan, even if it had that fault before, and it isn't also "No longer found". It stays under "Already there" if its target is today's, or what the plan's moves have made of that.
 - An answer is its values, so a change of TTL or of order isn't a change. Besides the saved names, every name in the zones is checked for each type that it answered with, apart from SOA and DS. An alias counts by what it leads to.
 - The names that a wildcard answers for are checked too, though they exist neither today nor with the plan. If those beneath `eu` lose or change their answer, that's one changed answer for each type, listed as `*.eu`. It's left out if the same change is listed for a `*.` further up, and being handed to the same servers is the same change. Names beneath a literal `*`, such as `x.*.eu`, aren't checked unless they exist.
 - Hidden records are still written to the zone file, under a comment. A changed zone's serial goes up by one, unless the plan edits it or brings in an SOA record with a later one. A zone with no SOA record gets one that's marked as made up.

@@ -41,11 +41,11 @@ pub live planned = @played.zones
 
 pub live survey_today = Survey(@today)
 live survey_planned = Survey(@planned)
-pub live report = review.review(@survey_today, @survey_planned, @saved)
+pub live report = review.review(@survey_today, @survey_planned, @saved, moves: @played.moves)
 
 // What one more step would do, set against the plan so far.
 pub fn preview(step: Step) -> Review fails Refusal {
-  review.review(@survey_planned, Survey(step.apply(@planned)), @saved)
+  review.review(@survey_planned, Survey(step.apply(@planned)), @saved, moves: step.moves())
 }
 
 pub live domains = @planned.domains()

@@ -68,3 +68,24 @@ fn Move.new_zone(self, record: Record, old_home: Name, new_home: Name) -> Name {
   // child zone doesn't bring its stale copy to life.
   if record.zone != old_home and @to.is_beneath(record.zone) { record.zone } else { new_home }
 }
+
+// What these moves make of a name, whether or not it exists.
+pub fn name_after(moves: [Move], name: Name) -> Name {
+  claim if moves.is_empty() { result == name }
+  claim if moves is [move] { result == name.moved(move.from, move.to) }
+
+  var moved = name
+  for done, move in moves {
+    invariant if done == 0 { moved == name }
+    invariant if done == 1 { moved == name.moved(moves[0].from, moves[0].to) }
+
+    moved = moved.moved(move.from, move.to)
+  }
+
+  moved
+}
+
+// A target only follows the moves that repoint it.
+pub fn target_after(moves: [Move], value: Value) -> Name? {
+  name_after(moves.filter(move => move.repoints), try value.target)
+}

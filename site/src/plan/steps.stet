@@ -57,6 +57,10 @@ pub fn Step.apply(self, zones: Zones) -> Zones fails Refusal {
   Zones(merged, lowest_id: zones.lowest_id)
 }
 
+pub fn Step.moves(self) -> List<Move> {
+  if self is :move(move) { [move] } else { [] }
+}
+
 // No record has the id of one that was removed, however long ago that was.
 spec fn reuses_no_id(before: Zones, after: Zones) -> Bool {
   after.lowest_id <= before.lowest_id and every later in after.records {
@@ -170,9 +174,14 @@ pub fn starting_zones(pasted: [Record]) -> Zones {
   Zones(without_duplicates(growing.records))
 }
 
-// `refusals` has an item for each step, which says why it was skipped if it was. `stages` has the
-// zones at the start, and after each step.
-pub data Played { zones: Zones, refusals: List<Refusal?>, stages: ProofOnly<List<Zones>> }
+// `refusals` has an item for each step, which says why it was skipped if it was. `moves` has the
+// moves that weren't. `stages` has the zones at the start, and after each step.
+pub data Played {
+  zones: Zones,
+  refusals: List<Refusal?>,
+  moves: List<Move>,
+  stages: ProofOnly<List<Zones>>,
+}
 
 pub fn play(start: Zones, steps: [Step]) -> Played {
   claim result.refusals.size == steps.size and result.stages.size == steps.size + 1
@@ -184,7 +193,7 @@ pub fn play(start: Zones, steps: [Step]) -> Played {
   claim reuses_no_id(start, result.zones)
   claim if has_plain_wildcards(start.records) { has_plain_wildcards(result.zones.records) }
 
-  var zones = start, refusals = List<Refusal?>()
+  var zones = start, refusals = List<Refusal?>(), moves = List<Move>()
   var stages: ProofOnly<List<Zones>> = proof_only([start])
   for done, step in steps {
     invariant refusals.size == done and stages.size == done + 1
@@ -195,11 +204,12 @@ pub fn play(start: Zones, steps: [Step]) -> Played {
 
     var refusal: Refusal? = none
     { zones = step.apply(zones) } catch reason { refusal = reason }
+    if refusal is none { moves.append(step.moves()) }
     refusals.push(refusal)
     stages = proof_only(stages + [zones])
   }
 
-  Played { zones, refusals, stages }
+  Played { zones, refusals, moves, stages }
 }
 
 // A step is taken just as its preview took it, or else it's marked as skipped and changes nothing.

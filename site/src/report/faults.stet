@@ -6,6 +6,7 @@ import ../dns/record { Kind, Record }
 import ../dns/resolving { answers_for, authority_of, end_of, is_wildcard_answer }
 import ../dns/standing { standing }
 import ../dns/zones { Zones }
+import ../plan/moving { Move, target_after }
 import ./findings { Finding, FindingId, Issue }
 
 // A record has at most one of these four faults.
@@ -88,6 +89,25 @@ pub spec fn had_fault(before: Zones, record: Record, issue: Issue) -> Bool {
   any earlier in before.records {
     earlier.id == record.id and fault_of(before, earlier) == issue
   }
+}
+
+// Whether a record's target is neither the one that it had, nor what the moves made of that.
+pub spec fn is_retargeted(before: Zones, record: Record, moves: [Move]) -> Bool {
+  opaque
+
+  any earlier in before.records {
+    earlier.id == record.id
+      and record.value.target != earlier.value.target
+      and record.value.target != target_after(moves, earlier.value)
+  }
+}
+
+pub spec fn is_failed_repair(before: Zones, record: Record, issue: Issue, moves: [Move]) -> Bool {
+  issue is :dangling | :caught and is_retargeted(before, record, moves)
+}
+
+pub spec fn is_inherited(before: Zones, record: Record, issue: Issue, moves: [Move]) -> Bool {
+  had_fault(before, record, issue) and not is_failed_repair(before, record, issue, moves)
 }
 
 // Whether a record that was hidden is now in use, as an answer, a delegation or glue.

@@ -20,6 +20,9 @@ pub table Issue | title: Str                           | tag: Str    | tone: Lit
   unchecked     | "Unchecked targets"                  | "unchecked" | "quiet"
 }
 
+// A target that's masked by a wildcard is missing all the same.
+pub fn Issue.is_dangling(self) -> Bool { self is :dangling | :caught }
+
 // This stays the same when a record is moved, so a finding can be matched with the same one in
 // another version. A name that blocks a wildcard has the wildcard's id, and its own `label`.
 pub data FindingId { issue: Issue, record_id: Int, label: Text = "" }

@@ -3,9 +3,10 @@ import ../dns/name { Name }
 import ../dns/standing { standing }
 import ../dns/trace { Query }
 import ../dns/zones { Zones }
+import ../plan/moving { Move, target_after }
 import ./answers { Comparison }
 import ./changes { answer_to }
-import ./faults { fault_of, had_fault, lists }
+import ./faults { fault_of, had_fault, is_failed_repair, is_inherited, is_retargeted, lists }
 import ./findings { Finding, FindingId, Issue }
 
 pub data Review {
@@ -27,12 +28,24 @@ pub fn Survey.new(zones: Zones) -> Survey {
   Survey { zones, findings: findings.findings(zones) }
 }
 
-pub fn review(before: Survey, after: Survey, saved: [Query]) -> Review {
-  // Every fault is listed. It's inherited if the same record had it before, and otherwise caused.
+// `moves` are those among the steps from `before` to `after`.
+pub fn review(before: Survey, after: Survey, saved: [Query], moves: [Move] = []) -> Review {
+  // Every fault is listed. It's inherited if the same record had it before, unless it's a missing
+  // target that has been edited. Otherwise it's caused.
   claim every record in after.zones.records {
     if fault_of(after.zones, record) is some(issue) {
-      lists(result.inherited, record, issue) == had_fault(before.zones, record, issue)
-        and lists(result.caused, record, issue) != had_fault(before.zones, record, issue)
+      lists(result.inherited, record, issue) == is_inherited(before.zones, record, issue, moves)
+        and lists(result.caused, record, issue) != is_inherited(before.zones, record, issue, moves)
+    }
+  }
+
+  // A repair that fails never looks like one that worked.
+  claim every record in after.zones.records {
+    if fault_of(after.zones, record) is some(issue)
+        and is_failed_repair(before.zones, record, issue, moves) {
+      not result.is_all_clear() and every finding in result.fixed {
+        finding.issue is not :dangling | :caught or finding.id.record_id != record.id
+      }
     }
   }
 
@@ -59,20 +72,66 @@ pub fn review(before: Survey, after: Survey, saved: [Query]) -> Review {
 
   (known, current) = (before.findings[..], after.findings[..])
   (earlier, later) = (Index(known), Index(current))
+  failed = failed_repairs(before.zones, after, moves)
   prove every finding in current {
     if faults.is_fault(finding.issue) and finding.record is some(record) {
       earlier.has(finding) == had_fault(before.zones, record, finding.issue)
+        and is_among(finding, failed)
+          == is_failed_repair(before.zones, record, finding.issue, moves)
     }
   }
 
   (compared, unsaved) = compare_answers(before.zones, after.zones, saved)
   Review {
-    caused: current.filter(finding => not earlier.has(finding)) + revealed(before, after.zones),
-    inherited: current.filter(finding => earlier.has(finding)),
-    fixed: known.filter(finding => finding.issue != :unchecked and not later.has(finding)),
+    caused: current.filter(it => not earlier.has(it) or is_among(it, failed))
+      + revealed(before, after.zones),
+    inherited: current.filter(it => earlier.has(it) and not is_among(it, failed)),
+    fixed: known.filter(
+      it => it.issue != :unchecked and not later.has(it) and not is_among(it, failed)
+    ),
     saved: compared,
     unsaved,
   }
+}
+
+// The ids of the records whose targets have been edited, and dangle or are masked.
+fn failed_repairs(before: Zones, after: Survey, moves: [Move]) -> Set<Int> {
+  claim every record in after.zones.records {
+    result.has(record.id)
+      == (fault_of(after.zones, record) is some(issue)
+        and is_failed_repair(before, record, issue, moves))
+  }
+
+  edited = retargeted(before, after.zones, moves)
+  failed = after.findings.filter(it => is_among(it, edited))
+  prove every finding in failed {
+    every record in after.zones.records {
+      if record.id == finding.id.record_id { fault_of(after.zones, record) == finding.issue }
+    }
+  }
+
+  Set.of(failed.map(it => it.id.record_id))
+}
+
+// The ids of the records whose targets have been edited, and not just renamed by a move.
+fn retargeted(before: Zones, after: Zones, moves: [Move]) -> Set<Int> {
+  claim every record in after.records {
+    result.has(record.id) == is_retargeted(before, record, moves)
+  }
+
+  values = Map.of(before.records, record => (record.id, record.value))
+  edited = after.records.filter(record => {
+    values.get(record.id) is some(was)
+      and record.value.target != was.target
+      and record.value.target != target_after(moves, was)
+  })
+
+  Set.of(edited.map(record => record.id))
+}
+
+// Whether it says that one of these records dangles.
+fn is_among(finding: Finding, record_ids: Set<Int>) -> Bool {
+  finding.issue.is_dangling() and record_ids.has(finding.id.record_id)
 }
 
 // One version's findings, to match another's with. A blocked wildcard is known by the name that
@@ -147,7 +206,7 @@ const revealed_detail = "It was hidden, and is now in use. Is it still right?"
 
 pub fn Review.hidden_count(self) -> Int { @caused.count(finding => finding.issue == :hidden) }
 
-pub fn Review.dangling_count(self) -> Int { @caused.count(it => it.issue is :dangling | :caught) }
+pub fn Review.dangling_count(self) -> Int { @caused.count(it => it.issue.is_dangling()) }
 
 pub fn Review.saved_changes(self) -> List<Comparison> {
   claim is_permutation(result + @unsaved, @rows())

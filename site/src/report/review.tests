@@ -12,7 +12,7 @@ import ./answers { Answer }
 fn review_of(text: Str, step: Step, saved: [Str] = []) -> Review {
   before = zones_of(text)
   queries = saved.map(it => Query { name: named(it), kind: :a })
-  review(Survey(before), Survey(step.apply(before)), queries)
+  review(Survey(before), Survey(step.apply(before)), queries, moves: step.moves())
 }
 
 fn move(from: Str, to: Str, repoints: Bool) -> Step {
@@ -369,4 +369,62 @@ test "a target that's edited to a missing name is blamed on the plan, and on not
 
     expect counts == [1, 0, 0] and not found.is_all_clear()
   }
+}
+
+pub fn review_plan(before: Zones, plan: [Step]) -> Review {
+  outcome = steps.play(before, plan)
+  review(Survey(before), Survey(outcome.zones), [], moves: outcome.moves)
+}
+
+fn point(alias: Str, from: Str, to: Str) -> Step {
+  [was, now] =
+    records_of(["acme {alias} CNAME {from}", "acme {alias} CNAME {to}"]) else panic("there are two")
+  :change(was.content(), now.content(), 60)
+}
+
+test "a missing target is only blamed on a plan that leaves it edited" {
+  before = zones_of("old CNAME gone.x\napp.x A 192.0.2.1\nz A 192.0.2.2")
+  (away, back) =
+    (point("old.acme", "gone.x.acme", "b.x.acme"), point("old.acme", "b.x.acme", "gone.x.acme"))
+  follow = move("x.acme", "y.acme", true)
+  cases: List<(List<Step>, Bool)> = [
+    ([point("old.acme", "gone.x.acme", "gone.x.acme")], false),
+    ([away, back], false),
+    ([away, back, follow], false),
+    ([follow, move("y.acme", "w.acme", true)], false),
+    ([follow, point("old.acme", "gone.y.acme", "gone.x.acme")], false),
+    ([away, follow], true),
+    ([move("x.acme", "y.acme", false), point("old.acme", "gone.x.acme", "gone.y.acme")], true),
+    // This move is skipped, since z is taken.
+    ([move("x.acme", "z.acme", true), point("old.acme", "gone.x.acme", "gone.z.acme")], true),
+  ]
+
+  for (plan, is_blamed) in cases {
+    found = review_plan(before, plan)
+    expect listed(found.caused + found.inherited) == ["dangling old.acme"]
+      and found.fixed.is_empty()
+    expect found.inherited.is_empty() == is_blamed
+  }
+}
+
+test "a new priority leaves a missing target already there" {
+  before = zones_of("@ MX 10 gone")
+  step = Step.change(before.records[0].content(), zones_of("@ MX 20 gone").records[0].content(), 60)
+  found = review_plan(before, [step])
+  expect listed(found.inherited) == ["dangling acme"] and found.caused.is_empty()
+}
+
+test "a repair that's masked by a wildcard isn't also no longer found" {
+  before = zones_of("old CNAME gone\n*.x A 192.0.2.1")
+  found = review_plan(before, [point("old.acme", "gone.acme", "typo.x.acme")])
+  expect listed(found.caused) == ["caught old.acme"] and found.fixed.is_empty()
+}
+
+test "no run of moves counts as editing a target" (
+  past: List<Action>,
+  moves: List<(Place, Place, Bool)>,
+) {
+  before = zones_after(past)
+  outcome = steps.play(before, moves.map(it => move(it.0.text, it.1.text, it.2)))
+  expect retargeted(before, outcome.zones, outcome.moves).is_empty()
 }

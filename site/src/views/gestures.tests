@@ -65,7 +65,9 @@ pub fn download(tab: BrowserTab, origin: Str) -> List<Text> {
 
 // acme.com, with its SOA and NS records and then these lines.
 pub fn open_acme(lines: Str) -> BrowserTab {
-  open_pasted("$ORIGIN acme.com.\n@ SOA ns1.dns.example. admin 1 1 1 1 1\n@ NS ns1.dns.example.\n{lines}")
+  open_pasted(
+    "$ORIGIN acme.com.\n@ SOA ns1.dns.example. admin 1 1 1 1 1\n@ NS ns1.dns.example.\n{lines}"
+  )
 }
 
 // Opens the form for one of a name's records, such as "A 192.0.2.1", and types in one field.
