@@ -1,7 +1,8 @@
 // What a step's preview warns of, and that the report agrees once the step is added.
 import test_tabs { css }
 import ../views/gestures {
-  draft_change, draft_move, figures, is_all_clear, listed, open_acme, reported,
+  download, draft_change, draft_move, draft_record, draft_servers, figures, is_all_clear, listed,
+  look_up, open_acme, reported,
 }
 
 with test_tabs
@@ -44,4 +45,65 @@ test "a missing target that a move renames is already there, until it's edited" 
   expect reported(tab, "What it causes")
     == ["- [dangling] old.acme.com CNAME: Its target, ap.archive.acme.com, doesn't exist."]
   expect reported(tab, "Already there").is_empty()
+}
+
+const signed_eu = "eu NS ns1.far.example.\neu NS ns2.far.example.\neu DS 2371 13 2 1f987cc6"
+
+const ds_risk = "If it no longer fits, validating resolvers refuse the whole branch."
+
+test "a DS record is a finding if its delegation gets a new server, and is kept" {
+  tab = open_acme(signed_eu)
+  draft_servers(tab, "eu", "ns1.far.example")
+  expect tab.texts(css(".preview .tag")) == ["answer changes"]
+
+  tab.type("Name servers", "ns1.near.example")
+  detail = "Its delegation gains the server ns1.near.example. {ds_risk}"
+  expect tab.texts(css(".preview .tag")) == ["DS at risk", "answer changes"]
+  expect tab.texts(css(".preview li small")) == [detail]
+  tab.click("Add to the plan")
+  expect listed(tab, "effects", "DS records that may not fit") == ["eu.acme.com"]
+  expect figures(tab) == ["0", "0", "1"]
+  expect reported(tab, "What it causes") == ["- [DS at risk] eu.acme.com DS: {detail}"]
+
+  tab.click("Zone files")
+  expect download(tab, "acme.com").has("eu 3600 IN DS 2371 13 2 1f987cc6")
+}
+
+test "a DS record that's moved is a finding at its new name" {
+  tab = open_acme(signed_eu)
+  draft_move(tab, "eu", "europe")
+  tab.click("Add to the plan")
+  expect reported(tab, "What it causes")
+    == ["- [DS at risk] europe.acme.com DS: It has another name today, eu.acme.com. {ds_risk}"]
+}
+
+test "a delegation without its DS record is no longer signed, until it gets another" {
+  tab = open_acme(signed_eu)
+  look_up(tab, "eu")
+  tab.click("Delete DS 2371 13 2 1f987cc6")
+  expect listed(tab, "effects", "Delegations that are no longer signed") == ["eu.acme.com"]
+  expect figures(tab) == ["0", "0", "0"] and reported(tab, "What it causes").size == 1
+
+  draft_record(tab, "eu", "DS", "2372 13 2 abcdef01")
+  expect is_all_clear(tab)
+  tab.click("Add to the plan")
+  expect reported(tab, "What it causes").is_empty()
+}
+
+test "taking a signed branch back, or deleting it, says nothing of DS" {
+  tab = open_acme(signed_eu)
+  look_up(tab, "eu")
+  tab.click(each("Take back", "Delete branch"))
+  expect reported(tab, "What it causes").is_empty()
+}
+
+test "a DS record that's put back after its servers change doesn't get the all-clear" {
+  tab = open_acme(signed_eu)
+  look_up(tab, "eu")
+  tab.click("Delete DS 2371 13 2 1f987cc6")
+  draft_servers(tab, "eu", "ns1.near.example")
+  expect tab.texts(css(".preview .tag")) == ["answer changes"]
+  tab.click("Add to the plan")
+  draft_record(tab, "eu", "DS", "2371 13 2 1f987cc6")
+  expect tab.texts(css(".preview .tag")) == ["DS at risk"] and not is_all_clear(tab)
 }

@@ -95,3 +95,10 @@ pub fn reported(tab: BrowserTab, title: Str) -> List<Text> {
   file = tab.downloads().last() else panic("nothing was downloaded")
   lines_under(file.text(), title)
 }
+
+// Opens the form for a delegation's servers, and replaces them.
+pub fn draft_servers(tab: BrowserTab, cut: Str, servers: Str) {
+  look_up(tab, cut)
+  tab.click("Change servers")
+  tab.type("Name servers", servers)
+}
