@@ -8,6 +8,7 @@ import ./answers { Comparison }
 import ./changes { answer_to }
 import ./faults { fault_of, had_fault, is_failed_repair, is_inherited, is_retargeted, lists }
 import ./findings { Finding, FindingId, Issue }
+import ./handoffs
 
 pub data Review {
   caused: List<Finding>,
@@ -69,6 +70,10 @@ pub fn review(before: Survey, after: Survey, saved: [Query], moves: [Move] = [])
 
   // What the forms promise: every name that answers now keeps its answer.
   claim if result.is_all_clear() { changes.keeps_every_answer(before.zones, after.zones) }
+
+  // Nor is there an all-clear if validating resolvers might refuse a branch, or stop checking it.
+  claim if result.is_all_clear() { handoffs.every_ds_fits(before.zones, after.zones) }
+  claim if result.is_all_clear() { handoffs.stay_signed(before.zones, after.zones) }
 
   (known, current) = (before.findings[..], after.findings[..])
   (earlier, later) = (Index(known), Index(current))
