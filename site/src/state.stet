@@ -45,7 +45,7 @@ pub live report = review.review(@survey_today, @survey_planned, @saved, moves: @
 
 // What one more step would do, set against the plan so far.
 pub fn preview(step: Step) -> Review fails Refusal {
-  review.review(@survey_planned, Survey(step.apply(@planned)), @saved, moves: step.moves())
+  review.preview(@today, @survey_planned, @played.moves, step, @saved)
 }
 
 pub live domains = @planned.domains()

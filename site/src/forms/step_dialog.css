@@ -17,10 +17,12 @@ ul {
 }
 
 li {
-  display: flex;
+  display: grid;
+  grid-template-columns: minmax(0, 1fr) auto;
   align-items: center;
-  justify-content: space-between;
-  gap: 0.5rem;
+  gap: 0.1rem 0.5rem;
   margin: 0.15rem 0;
   overflow-wrap: anywhere;
 }
+
+li small { grid-column: 1 / -1 }

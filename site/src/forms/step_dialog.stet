@@ -53,11 +53,13 @@ pub view StepDialog(title: Str, draft: Draft, children: view(), on.added: Step) 
   </dialog.AlertDialog>
 }
 
-data Effect { name: Text, label: Text, tone: Literal }
+// A risk has a `detail`, since no figure counts it and no lookup shows it.
+data Effect { name: Text, label: Text, tone: Literal, detail: Text? = none }
 
 fn effects(report: Review) -> List<Effect> {
   findings = report.caused.sorted_by(finding => Int(finding.issue)).map(it => {
-    Effect { name: state.short(it.query.name), label: it.issue.tag, tone: it.issue.tone }
+    detail: Text? = if it.issue.is_risk() { it.detail } else { none }
+    Effect { name: state.short(it.query.name), label: it.issue.tag, tone: it.issue.tone, detail }
   })
 
   changes = (report.saved_changes() + report.unsaved).map(it => {
@@ -78,7 +80,10 @@ view Preview(report: Review) {
   }
   <ul>
     for at, effect in all.first_items(max_effects) key at {
-      <li><span class="mono">{effect.name}</span><Tag tone={effect.tone}>{effect.label}</Tag></li>
+      <li>
+        <span class="mono">{effect.name}</span><Tag tone={effect.tone}>{effect.label}</Tag>
+        if effect.detail is some(detail) { <small class="muted">{detail}</small> }
+      </li>
     }
     if all.size > max_effects { <li class="muted">"and {all.size - max_effects} more"</li> }
   </ul>

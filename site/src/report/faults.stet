@@ -16,6 +16,7 @@ pub spec fn fault_of(zones: Zones, record: Record) -> Issue? {
   opaque
 
   claim if result is some(issue) { is_fault(issue) }
+  claim (result == :hidden) == standing(zones, record).is_silent()
 
   match standing(zones, record) {
     :hidden(_) | :stranded => :hidden

@@ -8,20 +8,25 @@ import ../dns/trace { Query, Trace, trace }
 import ../dns/zones { Zones }
 import ./faults { fault_of, fault_of_target, is_fault, is_true, lists }
 
-pub table Issue | title: Str                           | tag: Str    | tone: Literal {
-  hidden        | "Hidden records"                     | "hidden"    | "danger"
-  dangling      | "Dangling aliases"                   | "dangling"  | "danger"
-  caught        | "Dangling, but masked by a wildcard" | "masked"    | "warning"
-  circle        | "Alias loops"                        | "loop"      | "danger"
-  conflict      | "Aliases that share their name"      | "conflict"  | "danger"
-  no_glue       | "Name servers that can't be found"   | "no glue"   | "danger"
-  blocked       | "Empty names that block a wildcard"  | "blocks *"  | "warning"
-  revealed      | "Hidden records that come back"      | "back"      | "warning"
-  unchecked     | "Unchecked targets"                  | "unchecked" | "quiet"
+pub table Issue | title: Str                              | tag: Str     | tone: Literal {
+  stale_ds      | "DS records that may not fit"           | "DS at risk" | "danger"
+  unsigned      | "Delegations that are no longer signed" | "unsigned"   | "warning"
+  hidden        | "Hidden records"                        | "hidden"     | "danger"
+  dangling      | "Dangling aliases"                      | "dangling"   | "danger"
+  caught        | "Dangling, but masked by a wildcard"    | "masked"     | "warning"
+  circle        | "Alias loops"                           | "loop"       | "danger"
+  conflict      | "Aliases that share their name"         | "conflict"   | "danger"
+  no_glue       | "Name servers that can't be found"      | "no glue"    | "danger"
+  blocked       | "Empty names that block a wildcard"     | "blocks *"   | "warning"
+  revealed      | "Hidden records that come back"         | "back"       | "warning"
+  unchecked     | "Unchecked targets"                     | "unchecked"  | "quiet"
 }
 
 // A target that's masked by a wildcard is missing all the same.
 pub fn Issue.is_dangling(self) -> Bool { self is :dangling | :caught }
+
+// These aren't faults of one version, but ways in which the plan differs from today.
+pub fn Issue.is_risk(self) -> Bool { self is :stale_ds | :unsigned }
 
 // This stays the same when a record is moved, so a finding can be matched with the same one in
 // another version. A name that blocks a wildcard has the wildcard's id, and its own `label`.

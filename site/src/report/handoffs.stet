@@ -1,8 +1,12 @@
 // What has to stay true of a delegation for its branch to keep working, though no answer shows it.
-// None of this runs. The claims of `review` are written in these words.
+// None of this runs. The claims of `risks` and `review` are written in these words.
+import ../dns/name { Name }
 import ../dns/record { Record }
 import ../dns/standing { standing }
 import ../dns/zones { Zones }
+import ../plan/moving { Move, name_after }
+import ./faults { lists }
+import ./findings { Finding }
 
 // Whether a DS record is handed out with a delegation.
 pub spec fn signs(zones: Zones, record: Record) -> Bool {
@@ -11,6 +15,8 @@ pub spec fn signs(zones: Zones, record: Record) -> Bool {
 
 // Whether the delegation at `now` has a server that the one at `was` didn't have.
 pub spec fn gains_server(before: Zones, was: Record, after: Zones, now: Record) -> Bool {
+  opaque
+
   any server in after.records {
     is_server_at(server, now) and not any known in before.records {
       is_server_at(known, was) and known.value == server.value
@@ -22,25 +28,58 @@ spec fn is_server_at(server: Record, place: Record) -> Bool {
   server.kind == :ns and server.zone == place.zone and server.name == place.name
 }
 
+// Whether the name is delegated, with no DS record.
+pub spec fn is_unsigned(zones: Zones, cut: Name) -> Bool {
+  (any record in zones.records { record.name == cut and standing(zones, record) == :handoff })
+    and not any record in zones.records { record.name == cut and signs(zones, record) }
+}
+
+pub spec fn are_listed(before: Zones, after: Zones, moves: [Move], all: [Finding]) -> Bool {
+  lists_stale_ds(before, after, all) and lists_unsigned(before, after, moves, all)
+}
+
+// A DS record that keeps its value is listed if it has another name, or a new server.
+pub spec fn lists_stale_ds(before: Zones, after: Zones, all: [Finding]) -> Bool {
+  every now in after.records { is_kept_ds(before, after, now) or lists(all, now, :stale_ds) }
+}
+
+pub spec fn is_kept_ds(before: Zones, after: Zones, now: Record) -> Bool {
+  every was in before.records {
+    if signs(before, was) and signs(after, now) and was.id == now.id and was.value == now.value {
+      was.name == now.name and not gains_server(before, was, after, now)
+    }
+  }
+}
+
+// So is a delegation that was signed and isn't, wherever it has been moved to.
+pub spec fn lists_unsigned(before: Zones, after: Zones, moves: [Move], all: [Finding]) -> Bool {
+  every was in before.records {
+    every cut in [was.name, name_after(moves, was.name)] {
+      if signs(before, was) and is_unsigned(after, cut) { says_unsigned(all, cut) }
+    }
+  }
+}
+
+pub spec fn says_unsigned(all: [Finding], cut: Name) -> Bool {
+  any finding in all { finding.issue == :unsigned and finding.query.name == cut }
+}
+
+// The harms, whichever steps brought them about.
+pub spec fn are_safe(before: Zones, after: Zones) -> Bool {
+  (every now in after.records { fits(before, after, now) }) and stay_signed(before, after)
+}
+
 // A DS value that's handed out both before and after was at that name, with those servers, before.
-pub spec fn every_ds_fits(before: Zones, after: Zones) -> Bool {
-  every now in after.records {
-    if signs(after, now)
-        and any was in before.records { signs(before, was) and was.value == now.value } {
-      any was in before.records {
-        was.kind == :ds and was.name == now.name and not gains_server(before, was, after, now)
-      }
+pub spec fn fits(before: Zones, after: Zones, now: Record) -> Bool {
+  if signs(after, now)
+      and any was in before.records { signs(before, was) and was.value == now.value } {
+    any was in before.records {
+      was.kind == :ds and was.name == now.name and not gains_server(before, was, after, now)
     }
   }
 }
 
 // A name that was signed, and is still delegated, is still signed.
-pub spec fn stay_signed(before: Zones, after: Zones) -> Bool {
-  every was in before.records {
-    every part in after.records {
-      if signs(before, was) and part.name == was.name and standing(after, part) == :handoff {
-        any now in after.records { now.name == was.name and signs(after, now) }
-      }
-    }
-  }
+spec fn stay_signed(before: Zones, after: Zones) -> Bool {
+  every was in before.records { not (signs(before, was) and is_unsigned(after, was.name)) }
 }

@@ -103,7 +103,7 @@ pub fn matching(zones: Zones, nodes: Map<Text, Node>, text: Str) -> List<Node> {
   var kept = Set<Name>()
   for id, node in nodes {
     is_match = id.contains(wanted)
-      or node.issues.any(issue => issue.tag == wanted)
+      or node.issues.any(issue => issue.tag.equals_no_case_ascii(wanted))
       or zones.records_named(node.name).any(record => {
         record.kind.name == wanted or record.value.text().lower_ascii().contains(wanted)
       })

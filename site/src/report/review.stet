@@ -1,14 +1,18 @@
 // What a plan does, set against how things were.
 import ../dns/name { Name }
+import ../dns/record { Value }
 import ../dns/standing { standing }
 import ../dns/trace { Query }
 import ../dns/zones { Zones }
 import ../plan/moving { Move, target_after }
+import ../plan/refusal { Refusal }
+import ../plan/steps { Step }
 import ./answers { Comparison }
 import ./changes { answer_to }
 import ./faults { fault_of, had_fault, is_failed_repair, is_inherited, is_retargeted, lists }
 import ./findings { Finding, FindingId, Issue }
 import ./handoffs
+import ./risks { risks }
 
 pub data Review {
   caused: List<Finding>,
@@ -72,8 +76,11 @@ pub fn review(before: Survey, after: Survey, saved: [Query], moves: [Move] = [])
   claim if result.is_all_clear() { changes.keeps_every_answer(before.zones, after.zones) }
 
   // Nor is there an all-clear if validating resolvers might refuse a branch, or stop checking it.
-  claim if result.is_all_clear() { handoffs.every_ds_fits(before.zones, after.zones) }
-  claim if result.is_all_clear() { handoffs.stay_signed(before.zones, after.zones) }
+  claim if result.is_all_clear() { handoffs.are_safe(before.zones, after.zones) }
+  claim handoffs.are_listed(before.zones, after.zones, moves, result.caused)
+
+  // A plan with no steps is blamed for nothing.
+  claim if identical(before, after) and moves.is_empty() { result.caused.is_empty() }
 
   (known, current) = (before.findings[..], after.findings[..])
   (earlier, later) = (Index(known), Index(current))
@@ -86,10 +93,15 @@ pub fn review(before: Survey, after: Survey, saved: [Query], moves: [Move] = [])
     }
   }
 
+  prove if identical(before, after) and moves.is_empty() {
+    every finding in current { earlier.has(finding) and not is_among(finding, failed) }
+  }
+
   (compared, unsaved) = compare_answers(before.zones, after.zones, saved)
   Review {
     caused: current.filter(it => not earlier.has(it) or is_among(it, failed))
-      + revealed(before, after.zones),
+      + revealed(before, after.zones)
+      + risks(before.zones, after.zones, moves),
     inherited: current.filter(it => earlier.has(it) and not is_among(it, failed)),
     fixed: known.filter(
       it => it.issue != :unchecked and not later.has(it) and not is_among(it, failed)
@@ -99,6 +111,36 @@ pub fn review(before: Survey, after: Survey, saved: [Query], moves: [Move] = [])
   }
 }
 
+// What one more step would do, set against the plan so far, whose moves are `moves`. Its risks are
+// those that it adds to the report, since a DS record that's deleted and then put back is only at
+// risk when it's set against today.
+pub fn preview(today: Zones, planned: Survey, moves: [Move], step: Step, saved: [Query]) -> Review
+    fails Refusal {
+  // Apart from its risks, it's the review of that step.
+  claim if succeeds and step.apply(planned.zones) returns zones {
+    own = review(planned, Survey(zones), saved, moves: step.moves())
+    identical(result, Review { ..own, caused: result.caused }) and every finding: Finding {
+      finding.issue.is_risk() or result.caused.has(finding) == own.caused.has(finding)
+    }
+  }
+
+  claim if succeeds and step.apply(planned.zones) returns zones and result.is_all_clear() {
+    changes.keeps_every_answer(planned.zones, zones)
+      and if risks(today, planned.zones, moves).is_empty() { handoffs.are_safe(today, zones) }
+  }
+
+  after = Survey(step.apply(planned.zones))
+  own = review(planned, after, saved, moves: step.moves())
+  known = Set.of(risks(today, planned.zones, moves).map(it => gist(it)))
+  added = risks(today, after.zones, moves + step.moves()).filter(it => not known.has(gist(it)))
+  Review { ..own, caused: own.caused.filter(it => not it.issue.is_risk()) + added }
+}
+
+// What a finding says, whatever its record's id and TTL are.
+fn gist(finding: Finding) -> (Name, Value?, Text) {
+  (finding.query.name, finding.record?.value, finding.detail)
+}
+
 // The ids of the records whose targets have been edited, and dangle or are masked.
 fn failed_repairs(before: Zones, after: Survey, moves: [Move]) -> Set<Int> {
   claim every record in after.zones.records {
@@ -106,6 +148,8 @@ fn failed_repairs(before: Zones, after: Survey, moves: [Move]) -> Set<Int> {
       == (fault_of(after.zones, record) is some(issue)
         and is_failed_repair(before, record, issue, moves))
   }
+
+  claim if identical(before, after.zones) { result.is_empty() }
 
   edited = retargeted(before, after.zones, moves)
   failed = after.findings.filter(it => is_among(it, edited))
@@ -123,6 +167,8 @@ fn retargeted(before: Zones, after: Zones, moves: [Move]) -> Set<Int> {
   claim every record in after.records {
     result.has(record.id) == is_retargeted(before, record, moves)
   }
+
+  claim if identical(before, after) { result.is_empty() }
 
   values = Map.of(before.records, record => (record.id, record.value))
   edited = after.records.filter(record => {
@@ -201,7 +247,13 @@ fn revealed(before: Survey, after: Zones) -> List<Finding> {
     if faults.comes_back(before.zones, after, record) { lists(result, record, :revealed) }
   }
 
+  claim if identical(before.zones, after) { result.is_empty() }
+
   hidden_ids = Set.of(before.findings.filter(it => it.issue == :hidden).map(it => it.id.record_id))
+  prove every record in before.zones.records {
+    if hidden_ids.has(record.id) { standing(before.zones, record).is_silent() }
+  }
+
   after.records
     .filter(record => hidden_ids.has(record.id) and not standing(after, record).is_silent())
     .map(record => findings.about(record, :revealed, revealed_detail))
@@ -226,6 +278,8 @@ pub fn Review.change_count(self) -> Int {
 }
 
 pub fn Review.is_all_clear(self) -> Bool {
+  claim result == (@caused.is_empty() and @rows().is_empty())
+
   @caused.is_empty() and @unsaved.is_empty() and not @saved.any(it => it.verdict.is_change)
 }
 

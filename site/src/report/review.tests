@@ -371,7 +371,7 @@ test "a target that's edited to a missing name is blamed on the plan, and on not
   }
 }
 
-pub fn review_plan(before: Zones, plan: [Step]) -> Review {
+fn review_plan(before: Zones, plan: [Step]) -> Review {
   outcome = steps.play(before, plan)
   review(Survey(before), Survey(outcome.zones), [], moves: outcome.moves)
 }
@@ -427,4 +427,25 @@ test "no run of moves counts as editing a target" (
   before = zones_after(past)
   outcome = steps.play(before, moves.map(it => move(it.0.text, it.1.text, it.2)))
   expect retargeted(before, outcome.zones, outcome.moves).is_empty()
+}
+
+test "a step's preview has each risk that it adds to the report, and no other" (
+  plan: List<Action>,
+) {
+  set_time_limit(120s)
+  today = zones_of("a NS a.a\na DS 2371 13 2 1f987cc6\na.a A 192.0.2.100\nb NS x.other.\nb DS 1")
+  var taken = List<Step>()
+  for action in plan.first_items(8) {
+    so_far = steps.play(today, taken)
+    step = action.step(so_far.zones)
+    shown = preview(today, Survey(so_far.zones), so_far.moves, step, []) catch _ { continue }
+    earlier = review_plan(today, taken).caused
+    taken.push(step)
+    later = review_plan(today, taken).caused.filter(it => it.issue.is_risk())
+
+    expect shown.caused.all(it => later.has(it) or not it.issue.is_risk())
+    for risk in later.filter(it => not shown.caused.has(it)) {
+      expect earlier.any(it => it.query.name == risk.query.name and it.detail == risk.detail)
+    }
+  }
 }

@@ -1,0 +1,85 @@
+import ../dns/helpers { named }
+import ../plan/delegating { Delegation }
+import ../plan/generated { Action, played, zones_of }
+import ../plan/steps { Step }
+
+// A line of a zone file, as a step's record.
+fn line(text: Str) -> record.Content { zones_of(text).records[0].content() }
+
+fn move(from: Str, to: Str) -> Step {
+  :move(Move { from: named(from), to: named(to), repoints: true })
+}
+
+fn delegate(cut: Str, server: Str, hands_over: Bool = false) -> Step {
+  :delegate(Delegation { cut: named(cut), servers: [named(server)], hands_over })
+}
+
+fn risks_of(text: Str, plan: [Step]) -> List<Finding> {
+  before = zones_of(text)
+  outcome = steps.play(before, plan)
+  if outcome.refusals.any(it => it is not none) { panic("a step was skipped") }
+  risks(before, outcome.zones, outcome.moves)
+}
+
+fn found(text: Str, plan: [Step]) -> List<Text> {
+  risks_of(text, plan).map(it => "{it.issue.name} {it.query.name.text()}")
+}
+
+const signed = "eu NS ns.other.\neu DS 1 13 2 abcd"
+
+test "a DS record is at risk however its delegation gets a new server" {
+  plan: List<Step> = each(
+    [:add(line("eu NS new.other."), 60)],
+    [:change(line("eu NS ns.other."), line("eu NS new.other."), 60)],
+    [
+      :take_back(named("eu.acme")), delegate("eu.acme", "new.other"),
+      :add(line("eu DS 1 13 2 AB CD"), 60),
+    ],
+  )
+  expect found(signed, plan) == ["stale_ds eu.acme"]
+}
+
+test "a DS record isn't at risk if its value is new, or its servers and name are today's again" {
+  plan: List<Step> = each(
+    [
+      delegate("eu.acme", "new.other"),
+      :change(line("eu DS 1 13 2 abcd"), line("eu DS 2 13 2 ef"), 60),
+    ],
+    [delegate("eu.acme", "new.other"), delegate("eu.acme", "ns.other")],
+    [move("eu.acme", "us.acme"), move("us.acme", "eu.acme")],
+    [:change(line("eu DS 1 13 2 abcd"), line("eu DS 1 13 2 abcd"), 60)],
+  )
+  expect found(signed, plan).is_empty()
+}
+
+test "a DS record with a new name and a new server is one finding, which says both" {
+  expect risks_of(signed, [move("eu.acme", "us.acme"), delegate("us.acme", "new.other")])
+      .map(it => it.detail)
+    == [
+      "It has another name today, eu.acme. Its delegation gains the server new.other. If it no longer fits, validating resolvers refuse the whole branch.",
+    ]
+}
+
+test "DS records with the same value are told apart" {
+  both = "{signed}\nus NS us.other.\nus DS 1 13 2 abcd"
+  expect found(both, [:delete_branch(named("eu.acme"))]).is_empty()
+  expect found(both, [move("us.acme", "uk.acme")]) == ["stale_ds uk.acme"]
+}
+
+test "a hidden DS record is at no risk, but one that a new delegation hands out is" {
+  expect found("eu NS ns.other.\nde.eu NS ns.other.\nde.eu DS 1", [move("eu.acme", "us.acme")])
+    .is_empty()
+  expect found("eu DS 1", [move("eu.acme", "us.acme")]).is_empty()
+  expect found("eu DS 1", [delegate("eu.acme", "ns.other", hands_over: true)])
+    == ["stale_ds eu.acme"]
+}
+
+test "a delegation is unsigned once, when its last DS record goes, even if it's moved or remade" {
+  two = "{signed}\neu DS 2"
+  (first, second) = (Step.delete(line("eu DS 1 13 2 abcd")), Step.delete(line("eu DS 2")))
+  expect found(two, [first]).is_empty()
+  expect found(two, [first, second]) == ["unsigned eu.acme"]
+  expect found(two, [first, second, move("eu.acme", "us.acme")]) == ["unsigned us.acme"]
+  expect found(two, [:take_back(named("eu.acme")), delegate("eu.acme", "ns.other")])
+    == ["unsigned eu.acme"]
+}
