@@ -107,3 +107,54 @@ test "a DS record that's put back after its servers change doesn't get the all-c
   draft_record(tab, "eu", "DS", "2371 13 2 1f987cc6")
   expect tab.texts(css(".preview .tag")) == ["DS at risk"] and not is_all_clear(tab)
 }
+
+const glued_eu = "eu NS ns.eu\nns.eu A 192.0.2.53"
+
+fn glue_detail(now: Str) -> Text {
+  "In acme.com it's 192.0.2.53 today, and {now} with the plan. If that's wrong, lookups that are sent to this server go astray."
+}
+
+test "a new glue address is one finding, which no figure counts" {
+  tab = open_acme(glued_eu)
+  draft_change(tab, "ns.eu", "A 192.0.2.53", "Value", "192.0.2.35")
+  expect tab.texts(css(".preview li span")) == ["ns.eu", "new glue"] and not is_all_clear(tab)
+  expect tab.texts(css(".preview li small")) == [glue_detail("192.0.2.35")]
+  tab.click("Add to the plan")
+  expect listed(tab, "effects", "Glue that changes") == ["ns.eu.acme.com"]
+  expect figures(tab) == ["0", "0", "0"]
+  expect tab.texts(css(".current .ending strong")) == ["Unchecked"]
+  expect reported(tab, "What it causes")
+    == ["- [new glue] ns.eu.acme.com A: {glue_detail("192.0.2.35")}"]
+
+  draft_change(tab, "ns.eu", "A 192.0.2.35", "Value", "192.0.2.53")
+  expect is_all_clear(tab)
+}
+
+test "one more glue address is a finding, and a new TTL isn't" {
+  tab = open_acme(glued_eu)
+  draft_change(tab, "ns.eu", "A 192.0.2.53", "TTL", "60")
+  expect is_all_clear(tab)
+  tab.click("Cancel")
+  draft_record(tab, "ns.eu", "AAAA", "2001:db8::53")
+  expect tab.texts(css(".preview li small")) == [glue_detail("192.0.2.53, 2001:db8::53")]
+}
+
+test "glue that's moved is only a finding once its address changes" {
+  tab = open_acme(glued_eu)
+  draft_move(tab, "eu", "europe")
+  tab.click("Add to the plan")
+  expect reported(tab, "What it causes").is_empty()
+  draft_change(tab, "ns.europe", "A 192.0.2.53", "Value", "192.0.2.35")
+  tab.click("Add to the plan")
+  expect reported(tab, "What it causes")
+    == ["- [new glue] ns.europe.acme.com A: {glue_detail("192.0.2.35")}"]
+}
+
+test "glue that's deleted, and replaced by another address, doesn't get the all-clear" {
+  tab = open_acme(glued_eu)
+  look_up(tab, "ns.eu")
+  tab.click("Delete A 192.0.2.53")
+  expect tab.texts(css(".effects .title")) == ["Name servers that can't be found"]
+  draft_record(tab, "ns.eu", "A", "192.0.2.35")
+  expect tab.texts(css(".preview .tag")) == ["new glue"] and not is_all_clear(tab)
+}
