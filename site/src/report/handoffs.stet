@@ -66,7 +66,9 @@ pub spec fn says_unsigned(all: [Finding], cut: Name) -> Bool {
 
 // The harms, whichever steps brought them about.
 pub spec fn are_safe(before: Zones, after: Zones) -> Bool {
-  (every now in after.records { fits(before, after, now) }) and stay_signed(before, after)
+  (every now in after.records { fits(before, after, now) })
+    and stay_signed(before, after)
+    and keeps_glue(before, after)
 }
 
 // A DS value that's handed out both before and after was at that name, with those servers, before.
@@ -82,4 +84,35 @@ pub spec fn fits(before: Zones, after: Zones, now: Record) -> Bool {
 // A name that was signed, and is still delegated, is still signed.
 spec fn stay_signed(before: Zones, after: Zones) -> Bool {
   every was in before.records { not (signs(before, was) and is_unsigned(after, was.name)) }
+}
+
+// A server that has glue in a zone, both before and after, is reached at the same addresses.
+spec fn keeps_glue(before: Zones, after: Zones) -> Bool {
+  every was in before.records {
+    every now in after.records {
+      if was.zone == now.zone and was.name == now.name { not is_new_glue(before, was, after, now) }
+    }
+  }
+}
+
+// Whether both records are glue, and their servers have different addresses.
+pub spec fn is_new_glue(before: Zones, was: Record, after: Zones, now: Record) -> Bool {
+  standing(before, was) == :glue
+    and standing(after, now) == :glue
+    and not (has_addresses(before, was, after, now) and has_addresses(after, now, before, was))
+}
+
+// Whether every address at `place` is at `other_place` too.
+pub spec fn has_addresses(zones: Zones, place: Record, other: Zones, other_place: Record) -> Bool {
+  every address in zones.records {
+    if is_address_at(address, place) {
+      any same in other.records {
+        is_address_at(same, other_place) and same.value == address.value
+      }
+    }
+  }
+}
+
+spec fn is_address_at(address: Record, place: Record) -> Bool {
+  address.kind is :a | :aaaa and address.zone == place.zone and address.name == place.name
 }

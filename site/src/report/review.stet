@@ -75,7 +75,7 @@ pub fn review(before: Survey, after: Survey, saved: [Query], moves: [Move] = [])
   // What the forms promise: every name that answers now keeps its answer.
   claim if result.is_all_clear() { changes.keeps_every_answer(before.zones, after.zones) }
 
-  // Nor is there an all-clear if validating resolvers might refuse a branch, or stop checking it.
+  // Nor is there an all-clear if resolvers might refuse a branch, stop checking it, or go astray.
   claim if result.is_all_clear() { handoffs.are_safe(before.zones, after.zones) }
   claim handoffs.are_listed(before.zones, after.zones, moves, result.caused)
 
