@@ -81,6 +81,7 @@ These are proved for any records, of calls that return. The claims are beside th
 - **An edited target that dangles or is masked never gets the all-clear,** and neither fault is listed as no longer found. It counts as edited if it's neither the target that the record had, nor what the moves made of that. Finding the plan's moves, and following a name through several, are only tested.
 - **A DS record that keeps its value is listed if it has another name, or its delegation has a new server.** That's for one that's handed out with a delegation both today and with the plan. One that's deleted and added again is listed too, unless that name had a DS record and all of those servers today.
 - **A signed delegation that remains with no DS record is listed,** at its own name or where the moves took it.
+- **A server whose glue in a zone has different addresses is listed,** at its own name or where the moves took it.
 - **A plan with no steps is blamed for nothing.**
 - **No two records share an id,** and a new record never gets the id of one that a step removed. That's how a record is known to be the same.
 
@@ -117,7 +118,8 @@ Traces, changed answers and dangling targets are also compared with a second, sl
 - MX, SRV and other records with a target can dangle too, and count as aliases in the report's figures. So does an alias whose target is gone but is masked by a wildcard. If you edit a target and it then dangles or is masked, that's blamed on the plan, even if it had that fault before, and it isn't also "No longer found". It stays under "Already there" if its target is today's, or what the plan's moves have made of that.
 - A DS record that's in use today and with the plan is a finding if it keeps its value but has another name, or if its delegation has a server that it doesn't have today. Only dropping a server is no finding. It's known by its value, in either case and whatever its spaces, so adding it again or copying it to another name counts. So does delegating a name that has a DS record already. A server is known by its name, so one that a move renames is new. The page never edits or removes a DS record because of this.
 - A delegation that has DS records today, and remains with none, is one finding. Taking it back or deleting its branch isn't, unless that name is then delegated again.
-- A form's preview sets its step against the plan so far. But DS records are always set against today, and it shows the findings about them that the step would add to the report. The three figures don't count those.
+- If a server has glue in a zone both today and with the plan, and its addresses there differ, that's one finding, even if the plan also moves it. Order and TTL don't count. An address that answers today is compared too, if a delegation makes glue of it, and so is glue that a step carries into another zone. A server that loses all its glue is one that can't be found.
+- A form's preview sets its step against the plan so far. But DS records and glue are always set against today, and it shows the findings about them that the step would add to the report. The three figures don't count those.
 - An answer is its values, so a change of TTL or of order isn't a change. Besides the saved names, every name in the zones is checked for each type that it answered with, apart from SOA and DS. An alias counts by what it leads to.
 - The names that a wildcard answers for are checked too, though they exist neither today nor with the plan. If those beneath `eu` lose or change their answer, that's one changed answer for each type, listed as `*.eu`. It's left out if the same change is listed for a `*.` further up, and being handed to the same servers is the same change. Names beneath a literal `*`, such as `x.*.eu`, aren't checked unless they exist.
 - Hidden records are still written to the zone file, under a comment. A changed zone's serial goes up by one, unless the plan edits it or brings in an SOA record with a later one. A zone with no SOA record gets one that's marked as made up.

@@ -11,6 +11,7 @@ import ./faults { fault_of, fault_of_target, is_fault, is_true, lists }
 pub table Issue | title: Str                              | tag: Str     | tone: Literal {
   stale_ds      | "DS records that may not fit"           | "DS at risk" | "danger"
   unsigned      | "Delegations that are no longer signed" | "unsigned"   | "warning"
+  new_glue      | "Glue that changes"                     | "new glue"   | "warning"
   hidden        | "Hidden records"                        | "hidden"     | "danger"
   dangling      | "Dangling aliases"                      | "dangling"   | "danger"
   caught        | "Dangling, but masked by a wildcard"    | "masked"     | "warning"
@@ -26,7 +27,7 @@ pub table Issue | title: Str                              | tag: Str     | tone:
 pub fn Issue.is_dangling(self) -> Bool { self is :dangling | :caught }
 
 // These aren't faults of one version, but ways in which the plan differs from today.
-pub fn Issue.is_risk(self) -> Bool { self is :stale_ds | :unsigned }
+pub fn Issue.is_risk(self) -> Bool { self is :stale_ds | :unsigned | :new_glue }
 
 // This stays the same when a record is moved, so a finding can be matched with the same one in
 // another version. A name that blocks a wildcard has the wildcard's id, and its own `label`.

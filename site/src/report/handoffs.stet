@@ -35,7 +35,9 @@ pub spec fn is_unsigned(zones: Zones, cut: Name) -> Bool {
 }
 
 pub spec fn are_listed(before: Zones, after: Zones, moves: [Move], all: [Finding]) -> Bool {
-  lists_stale_ds(before, after, all) and lists_unsigned(before, after, moves, all)
+  lists_stale_ds(before, after, all)
+    and lists_unsigned(before, after, moves, all)
+    and lists_new_glue(before, after, moves, all)
 }
 
 // A DS record that keeps its value is listed if it has another name, or a new server.
@@ -62,6 +64,39 @@ pub spec fn lists_unsigned(before: Zones, after: Zones, moves: [Move], all: [Fin
 
 pub spec fn says_unsigned(all: [Finding], cut: Name) -> Bool {
   any finding in all { finding.issue == :unsigned and finding.query.name == cut }
+}
+
+// So is a server whose glue is different, wherever it has been moved to.
+pub spec fn lists_new_glue(before: Zones, after: Zones, moves: [Move], all: [Finding]) -> Bool {
+  every was in before.records { lists_new_glue_of(before, was, after, moves, all) }
+}
+
+pub spec fn lists_new_glue_of(
+  before: Zones,
+  was: Record,
+  after: Zones,
+  moves: [Move],
+  all: [Finding],
+) -> Bool {
+  every now in after.records {
+    if is_same_server(was, now, moves) and is_new_glue(before, was, after, now) {
+      says_new_glue(all, now.zone, now.name)
+    }
+  }
+}
+
+pub spec fn is_same_server(was: Record, now: Record, moves: [Move]) -> Bool {
+  (now.name == was.name or now.name == name_after(moves, was.name))
+    and (now.zone == was.zone or now.zone == name_after(moves, was.zone) or now.id == was.id)
+}
+
+pub spec fn says_new_glue(all: [Finding], zone: Name, server: Name) -> Bool {
+  any finding in all {
+    finding.issue == :new_glue
+      and finding.record is some(it)
+      and it.zone == zone
+      and it.name == server
+  }
 }
 
 // The harms, whichever steps brought them about.

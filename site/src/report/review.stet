@@ -84,7 +84,7 @@ pub fn review(before: Survey, after: Survey, saved: [Query], moves: [Move] = [])
 
   (known, current) = (before.findings[..], after.findings[..])
   (earlier, later) = (Index(known), Index(current))
-  failed = failed_repairs(before.zones, after, moves)
+  failed = failed_repairs(after, retargeted(before.zones, after.zones, moves))
   prove every finding in current {
     if faults.is_fault(finding.issue) and finding.record is some(record) {
       earlier.has(finding) == had_fault(before.zones, record, finding.issue)
@@ -112,8 +112,8 @@ pub fn review(before: Survey, after: Survey, saved: [Query], moves: [Move] = [])
 }
 
 // What one more step would do, set against the plan so far, whose moves are `moves`. Its risks are
-// those that it adds to the report, since a DS record that's deleted and then put back is only at
-// risk when it's set against today.
+// those that it adds to the report, since glue that one step deletes and the next replaces only
+// differs from today's.
 pub fn preview(today: Zones, planned: Survey, moves: [Move], step: Step, saved: [Query]) -> Review
     fails Refusal {
   // Apart from its risks, it's the review of that step.
@@ -141,17 +141,15 @@ fn gist(finding: Finding) -> (Name, Value?, Text) {
   (finding.query.name, finding.record?.value, finding.detail)
 }
 
-// The ids of the records whose targets have been edited, and dangle or are masked.
-fn failed_repairs(before: Zones, after: Survey, moves: [Move]) -> Set<Int> {
+// Those of the edited records that dangle or are masked.
+fn failed_repairs(after: Survey, edited: Set<Int>) -> Set<Int> {
   claim every record in after.zones.records {
     result.has(record.id)
-      == (fault_of(after.zones, record) is some(issue)
-        and is_failed_repair(before, record, issue, moves))
+      == (edited.has(record.id) and fault_of(after.zones, record) is some(:dangling | :caught))
   }
 
-  claim if identical(before, after.zones) { result.is_empty() }
+  claim if edited.is_empty() { result.is_empty() }
 
-  edited = retargeted(before, after.zones, moves)
   failed = after.findings.filter(it => is_among(it, edited))
   prove every finding in failed {
     every record in after.zones.records {

@@ -8,6 +8,7 @@ import ../plan/moving { Move, name_after }
 import ./answers
 import ./faults { lists }
 import ./findings { Finding, FindingId, about }
+import ./glue { new_glue }
 import ./handoffs { gains_server }
 
 // `moves` are those among the steps from `before` to `after`.
@@ -20,7 +21,7 @@ pub fn risks(before: Zones, after: Zones, moves: [Move]) -> List<Finding> {
   claim if result.is_empty() { handoffs.are_safe(before, after) }
   claim if identical(before, after) and moves.is_empty() { result.is_empty() }
 
-  stale_ds(before, after) + unsigned(before, after, moves)
+  stale_ds(before, after) + unsigned(before, after, moves) + new_glue(before, after, moves)
 }
 
 fn is_handed_out(zones: Zones, record: Record) -> Bool {

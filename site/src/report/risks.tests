@@ -1,6 +1,6 @@
 import ../dns/helpers { named }
 import ../plan/delegating { Delegation }
-import ../plan/generated { Action, played, zones_of }
+import ../plan/generated { Action, Place, played, zones_of }
 import ../plan/steps { Step }
 
 // A line of a zone file, as a step's record.
@@ -82,4 +82,72 @@ test "a delegation is unsigned once, when its last DS record goes, even if it's 
   expect found(two, [first, second, move("eu.acme", "us.acme")]) == ["unsigned us.acme"]
   expect found(two, [:take_back(named("eu.acme")), delegate("eu.acme", "ns.other")])
     == ["unsigned eu.acme"]
+}
+
+const glued = "eu NS ns.eu\nns.eu A 192.0.2.1\nns.eu AAAA ::1"
+
+test "a server is one finding when its glue differs, whichever steps changed it" {
+  (first, other) = (line("ns.eu A 192.0.2.1"), line("ns.eu A 192.0.2.2"))
+  plan: List<Step> = each(
+    [:delete(first)],
+    [:change(first, other, 60), :delete(line("ns.eu AAAA ::1"))],
+    [:delete_branch(named("eu.acme")), delegate("eu.acme", "ns.eu.acme"), :add(other, 60)],
+    [move("eu.acme", "us.acme"), delegate("eu.acme", "ns.eu.acme"), :add(other, 60)],
+  )
+  expect found(glued, plan) == ["new_glue ns.eu.acme"]
+}
+
+test "glue is no finding if it's reordered, handed over, lost or no longer glue" {
+  first = line("ns.eu A 192.0.2.1")
+  plan: List<Step> = each(
+    [:delete(first), :add(first, 60)],
+    [delegate("eu.acme", "ns.eu.acme", hands_over: true)],
+    [:delete(first), :delete(line("ns.eu AAAA ::1"))],
+    [:delete(first), :take_back(named("eu.acme"))],
+    [:delete(first), delegate("eu.acme", "ns.other")],
+  )
+  expect found(glued, plan).is_empty()
+}
+
+test "a server is followed through its moves, even if all its records are replaced" {
+  expect found(glued, [
+    move("eu.acme", "us.acme"),
+    move("ns.us.acme", "dns.us.acme"),
+    delegate("us.acme", "dns.us.acme"),
+    :delete_branch(named("dns.us.acme")),
+    :add(line("dns.us A 192.0.2.2"), 60),
+  ]) == ["new_glue dns.us.acme"]
+}
+
+const child = "$ORIGIN eu.acme.\n@ SOA ns admin 1 1 1 1 1\nde NS ns.de\nns.de A 192.0.2.1"
+
+test "each zone's glue is compared by itself, and follows its records to another zone" {
+  in_child = record.Content { ..line("ns.de.eu A 192.0.2.9"), zone: named("eu.acme") }
+  both = "eu NS ns.de.eu\nns.de.eu A 192.0.2.2\n{child}"
+  expect found(both, [move("eu.acme", "us.acme")]).is_empty()
+  expect risks_of(both, [:add(in_child, 60), move("eu.acme", "us.acme")]).map(it => it.record?.zone)
+    == [named("us.acme")]
+
+  plan: List<Step> = [:take_back(named("eu.acme")), :add(line("ns.de.eu A 192.0.2.9"), 60)]
+  expect found("eu NS ns.other.\n{child}", plan) == ["new_glue ns.de.eu.acme"]
+}
+
+test "glue that a handover made is set against the address that answers today" {
+  handover = delegate("eu.acme", "ns.eu.acme", hands_over: true)
+  typo = Step.change(line("ns.eu A 192.0.2.1"), line("ns.eu A 192.0.2.2"), 60)
+  expect found("ns.eu A 192.0.2.1", [handover]).is_empty()
+  expect found("ns.eu A 192.0.2.1", [handover, typo]) == ["new_glue ns.eu.acme"]
+}
+
+test "no two risks share an id, and a move by itself changes no glue and unsigns nothing" (
+  past: List<Action>,
+  plan: List<Action>,
+  moved: (Place, Place, Bool),
+) {
+  before = played(zones_of("a NS a.a\na DS 1\na.a A 192.0.2.1\na.a AAAA ::1\nb NS a.a"), past)
+  all = risks(before, played(before, plan), [])
+  expect Set.of(all.map(finding => finding.id)).size == all.size
+
+  outcome = steps.play(before, [Action.move(moved.0, moved.1, moved.2).step(before)])
+  expect risks(before, outcome.zones, outcome.moves).all(finding => finding.issue == :stale_ds)
 }
