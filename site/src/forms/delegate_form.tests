@@ -1,6 +1,7 @@
 import test_tabs { css }
 import ../views/gestures {
-  download, figures, listed, look_up, lookalike_zone, open_pasted, open_unplanned, steps,
+  download, draft_servers, figures, listed, look_up, lookalike_zone, open_acme, open_pasted,
+  open_unplanned, steps,
 }
 
 with test_tabs
@@ -70,4 +71,29 @@ test "a server that's left in the field is kept, though it could be read as a sh
   tab.type("Name servers", "{tab.value("Name servers")} ns2.example.org")
   tab.click("Add to the plan")
   expect tab.texts(css(".records .value")) == ["ns.app.", "ns2.example.org."]
+}
+
+test "new servers take the lowest TTL of those that they replace, in each zone" {
+  tab = open_acme("""
+    eu 120 NS ns2.far.example.
+    eu 60 NS ns1.far.example.
+    $ORIGIN eu.acme.com.
+    @ 30 SOA ns1.far.example. admin 1 1 1 1 1
+    @ 86400 NS ns1.far.example.
+    @ 86400 NS ns2.far.example.
+    """)
+  draft_servers(tab, "eu", "ns1.near.example")
+  tab.click("Add to the plan")
+  look_up(tab, "us")
+  tab.click("Delegate")
+  tab.type("Name servers", "ns1.near.example")
+  tab.click("Add to the plan")
+
+  // The TTL isn't part of the step, so a saved one gets it too.
+  tab.reload()
+  tab.click("Zone files")
+  expect download(tab, "acme.com").filter(line => line.ends_with("NS ns1.near.example."))
+    == ["eu 60 IN NS ns1.near.example.", "us 3600 IN NS ns1.near.example."]
+  expect download(tab, "eu.acme.com").filter(line => line.contains(" NS "))
+    == ["@ 86400 IN NS ns1.near.example."]
 }
