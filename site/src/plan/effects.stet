@@ -167,7 +167,8 @@ pub spec fn may_add(step: Step, before: Zones, added: Record) -> Bool {
   match step {
     :add(content, ttl) => added.content() == content and added.ttl == ttl
     :delegate(delegation) => (is_server(delegation, added)
-        and is_at_cut(before, delegation.cut, added.content()))
+        and is_at_cut(before, delegation.cut, added.content())
+        and is_server_ttl(before, added.zone, added.name, added.ttl))
       or (added.kind == :soa and added.name == delegation.cut and added.zone == delegation.cut)
       or is_glue(delegation, before, added)
     else => false
@@ -176,6 +177,17 @@ pub spec fn may_add(step: Step, before: Zones, added: Record) -> Bool {
 
 pub spec fn is_server(delegation: Delegation, added: Record) -> Bool {
   added.kind == :ns and added.value.target is some(server) and delegation.servers.has(server)
+}
+
+// A new NS record has the lowest TTL of those that it replaces in its zone, or else an hour.
+pub spec fn is_server_ttl(before: Zones, zone: Name, cut: Name, ttl: Int) -> Bool {
+  replaced = before.records.filter(it => it.kind == :ns and it.zone == zone and it.name == cut)
+  (every record in replaced { ttl <= record.ttl })
+    and if replaced.is_empty() {
+      ttl == 3600
+    } else {
+      any record in replaced { ttl == record.ttl }
+    }
 }
 
 // Glue is a copy of an address that one of the servers had already.
