@@ -90,6 +90,7 @@ These are proved for any records, of calls that return. The claims are beside th
 - **A plan is played in order.** Each step does what it would do by itself, or is marked as skipped and changes nothing. After each, records that have become exact duplicates are merged.
 - **A move changes only names.** It renames the records in the branch, and the targets that point into it if you ask. It loses none, and never merges into names that exist. Which zone the moved records land in is only tested.
 - **Delegating loses no record,** apart from the NS records that it replaces in the parent and the child. It lists each server, and adds nothing else but glue and an SOA record. That it does add those two is only tested.
+- **The NS records that delegating adds have the lowest TTL of those that they replace,** in the parent and the child separately, or 3600 where they replace none.
 - **Handing a branch's records over keeps every answer,** in the branch and out of it, of every type but NS, SOA and DS. That's for a branch that exists, is answered by one of your zones, and has no zone of its own yet. Any other handover can change answers, and the report lists them.
 - **Taking back, adding, changing and deleting** touch only the records that they name.
 - **A move or a delegation is refused only for the reasons** in `can_move` and `can_delegate`. When the other steps are refused is only tested.

@@ -2,7 +2,7 @@
 import json { Json }
 import ../dns/lookup { home_of }
 import ../dns/name { Name }
-import ../dns/record { Content, Record, Value }
+import ../dns/record { Content, Record, Ttl, Value }
 import ../dns/rules { has_distinct_ids, has_plain_wildcards }
 import ../dns/splitting { Split }
 import ../dns/zones { Zones }
@@ -66,9 +66,9 @@ fn Delegation.add_handoff(self, edit growing: Growing, zones: Zones, parent: Nam
     }
   }
 
-  @list_servers(edit growing, parent)
+  @list_servers(edit growing, parent, server_ttl(zones, parent, @cut))
   if @hands_over or zones.has_zone(@cut) {
-    @list_servers(edit growing, @cut)
+    @list_servers(edit growing, @cut, server_ttl(zones, @cut, @cut))
     growing.add_missing_soa(@cut)
   }
 }
@@ -100,18 +100,29 @@ fn Delegation.hand_over(self, record: Record, parent: Name) -> Record {
   if stays { record } else { Record { ..record, zone: @cut } }
 }
 
-fn Delegation.list_servers(self, edit growing: Growing, zone: Name) {
+fn Delegation.list_servers(self, edit growing: Growing, zone: Name, ttl: Ttl) {
   require @cut.is_within(zone)
   claim growing.extends(old growing) and effects.lists_servers(self, zone, growing.records)
   claim every at in old growing.records.size..growing.records.size {
     added = growing.records[at]
-    effects.is_server(self, added) and added.name == @cut and added.zone == zone
+    effects.is_server(self, added)
+      and added.name == @cut
+      and added.zone == zone
+      and added.ttl == ttl
   }
 
   for server in @servers {
     value = Value { target: server }
-    growing.add(Content { zone: copy zone, name: copy @cut, kind: :ns, value })
+    growing.add(Content { zone: copy zone, name: copy @cut, kind: :ns, value }, ttl: ttl)
   }
+}
+
+// Someone who has lowered the TTL for a migration wants it to stay low.
+fn server_ttl(zones: Zones, zone: Name, cut: Name) -> Ttl {
+  claim effects.is_server_ttl(zones, zone, cut, result)
+
+  replaced = zones.records_at(zone, cut).filter(it => it.kind == :ns)
+  replaced.min_by(it => it.ttl)?.ttl else record.default_ttl
 }
 
 // Removes a delegation. If we have the child zone, its records join the parent's, and so do any
