@@ -1,5 +1,5 @@
 import test_tabs { css, open_tab }
-import ./gestures { download, look_up, open_unplanned }
+import ./gestures { download, draft_record, look_up, open_pasted, open_unplanned, reported }
 
 with test_tabs
 
@@ -37,4 +37,22 @@ test "the changes can be seen by themselves" {
   expect not tab.has_text(css("article"), "2026110301")
   tab.click("Changes")
   expect tab.has_text(css("article"), "2026110301") and tab.has_text(css("article"), "2026110302")
+}
+
+test "a zone with no NS record at its top says so, on the screen and in its file, until it has one" {
+  warning = "This zone has no NS record at its top, so servers won't load it."
+  tab = open_pasted("$ORIGIN acme.com.\nwww A 192.0.2.1")
+  expect reported(tab, "What it causes").is_empty() and reported(tab, "Already there").is_empty()
+  tab.click("Zone files")
+  expect tab.texts(css(".zones li .tag")) == ["no NS", "unchanged"]
+  expect tab.texts(css("article .alert")) == [warning]
+  lines = download(tab, "acme.com")
+  expect lines.has("; {warning}") and not lines.any(line => line.contains(" IN NS "))
+
+  tab.click("Outline")
+  draft_record(tab, "acme.com", "NS", "ns1.dns.example.")
+  tab.click("Add to the plan")
+  tab.click("Zone files")
+  expect tab.texts(css(".zones li .tag")) == ["changed"] and not tab.screen().contains("no NS")
+  expect not download(tab, "acme.com").any(line => line.contains("no NS"))
 }
