@@ -8,6 +8,8 @@ import ../plan/new_records
 // Names are lined up to this width, so that one long name doesn't push every line across.
 const name_width = 24
 
+pub const no_servers_warning = "This zone has no NS record at its top, so servers won't load it."
+
 // A zone's file as it is today and as the plan leaves it. Either is none if the zone isn't there.
 pub data ZoneFile { origin: Name, before: Text?, after: Text? }
 
@@ -47,7 +49,14 @@ spec fn is_same_but_for_soa(records: [Record], written: [Record]) -> Bool {
 }
 
 spec fn spelling(zones: Zones, origin: Name, records: [Record]) -> [u8] {
-  "$ORIGIN {origin.text()}.\n".bytes + records.flat_map(record => entry(zones, record))
+  warning = if has_own_server(zones, origin) { "".bytes } else { "; {no_servers_warning}\n".bytes }
+  "$ORIGIN {origin.text()}.\n".bytes + warning + records.flat_map(record => entry(zones, record))
+}
+
+spec fn has_own_server(zones: Zones, origin: Name) -> Bool {
+  any record in zones.records {
+    record.kind == :ns and record.zone == origin and record.name == origin
+  }
 }
 
 spec fn entry(zones: Zones, record: Record) -> [u8] {
