@@ -98,6 +98,7 @@ These are proved for any records, of calls that return. The claims are beside th
 **Zone files**
 
 - **Every zone gets a file, with one line for each of its records,** and otherwise only its `$ORIGIN` and comments. Only an SOA record can differ from the plan's, in the words after its server. How a line is spelled, that just the serial differs, and that it goes up are only tested.
+- **A file has a comment that warns of it exactly if its zone has no NS record at its top.** That the Zone files screen says so too is only tested.
 
 The rest is only tested:
 
@@ -123,7 +124,7 @@ Traces, changed answers and dangling targets are also compared with a second, sl
 - A form's preview sets its step against the plan so far. But DS records and glue are always set against today, and it shows the findings about them that the step would add to the report. The three figures don't count those.
 - An answer is its values, so a change of TTL or of order isn't a change. Besides the saved names, every name in the zones is checked for each type that it answered with, apart from SOA and DS. An alias counts by what it leads to.
 - The names that a wildcard answers for are checked too, though they exist neither today nor with the plan. If those beneath `eu` lose or change their answer, that's one changed answer for each type, listed as `*.eu`. It's left out if the same change is listed for a `*.` further up, and being handed to the same servers is the same change. Names beneath a literal `*`, such as `x.*.eu`, aren't checked unless they exist.
-- Hidden records are still written to the zone file, under a comment. A changed zone's serial goes up by one, unless the plan edits it or brings in an SOA record with a later one. A zone with no SOA record gets one that's marked as made up.
+- Hidden records are still written to the zone file, under a comment. A changed zone's serial goes up by one, unless the plan edits it or brings in an SOA record with a later one. A zone with no SOA record gets one that's marked as made up. One with no NS record at its top only gets a warning, in its file and on the Zone files screen, and not in the report.
 - If a name has an alias and other records, a trace follows the first alias.
 
 It doesn't ask any real server, or know about caches. It can't read `$INCLUDE`, `$GENERATE`, DNAME, DNSSEC's keys and signatures, or a provider's own types such as ALIAS, and says so for each line. DS records are kept, but can't be looked up.

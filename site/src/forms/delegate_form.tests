@@ -60,7 +60,7 @@ test "another company's servers aren't put under the domain" {
   tab.click("Add to the plan")
   expect figures(tab)[1] == "0"
   tab.click("Zone files")
-  expect download(tab, "acme.com").filter(line => line.contains(" NS "))
+  expect download(tab, "acme.com").filter(line => line.contains(" IN NS "))
     == ["eu 3600 IN NS dns1.p01.nsone.net.", "eu 3600 IN NS dns2.p01.nsone.net."]
 }
 

@@ -11,7 +11,8 @@ const name_width = 24
 pub const no_servers_warning = "This zone has no NS record at its top, so servers won't load it."
 
 // A zone's file as it is today and as the plan leaves it. Either is none if the zone isn't there.
-pub data ZoneFile { origin: Name, before: Text?, after: Text? }
+// It `lacks_servers` if the plan leaves it with no NS record at its top.
+pub data ZoneFile { origin: Name, before: Text?, after: Text?, lacks_servers: Bool }
 
 pub fn ZoneFile.file_name(self) -> Text { "{@origin.text().replace("/", "-")}.zone" }
 
@@ -73,7 +74,12 @@ fn zone_file(before: Zones, after: Zones, origin: Name) -> ZoneFile {
 
   earlier = records_in(before, origin)
   later = with_next_serial(records_in(after, origin), earlier)
-  ZoneFile { origin, before: write(before, earlier), after: write(after, later) }
+  ZoneFile {
+    origin,
+    before: write(before, earlier),
+    after: write(after, later),
+    lacks_servers: not later.is_empty() and lacks_servers(after, origin),
+  }
 }
 
 // The SOA record comes first, and the rest are in the outline's order.
@@ -116,12 +122,18 @@ fn write(zones: Zones, records: [Record]) -> Text? {
 
   origin = (try records.first()).zone
   var text = "$ORIGIN {origin.text()}.\n"
+  if lacks_servers(zones, origin) { text.add("; {no_servers_warning}\n") }
   for record in records {
     if note(zones, record) is some(comment) { text.add("; {comment}\n") }
     text.add("{line(record)}\n")
   }
 
   text
+}
+
+// Dashboards often leave these records out, and there's no telling what they should be.
+fn lacks_servers(zones: Zones, origin: Name) -> Bool {
+  not zones.records_at(origin, origin).any(it => it.kind == :ns)
 }
 
 pub fn line(record: Record) -> Text {

@@ -15,6 +15,7 @@ test "a handoff writes both zones, and raises the parent's serial" {
   [parent, child] = zone_files(before, delegated(before, true)) else panic("there are two zones")
   expect parent.after == """
     $ORIGIN acme.
+    ; This zone has no NS record at its top, so servers won't load it.
     @                          300 IN SOA   ns.acme. admin.acme. 42 1 2 3 4
     eu                        3600 IN NS    ns.other.
 
@@ -154,4 +155,14 @@ test "a serial that the plan sets by hand is kept, even if it's lower" {
   edited = zones_of("@ SOA ns admin {serial} 1 2 3 4").records[0].content()
   after = Step.change(before.records[0].content(), edited, 60).apply(before)
   expect serial_in(zone_files(before, after)[0].after) == serial
+}
+
+test "only a zone's own NS records count as being at its top, and a zone that's gone lacks none" {
+  before = with_child(1)
+  expect zone_files(before, before).map(file => file.lacks_servers) == [true, true]
+  expect zone_files(before, delegated(before, false)).map(file => file.lacks_servers)
+    == [true, false]
+
+  after = Step.take_back(named("eu.acme")).apply(before)
+  expect zone_files(before, after).map(file => file.lacks_servers) == [true, false]
 }

@@ -17,7 +17,6 @@ li { margin: 0 }
 li button {
   display: flex;
   align-items: center;
-  justify-content: space-between;
   gap: 0.5rem;
   width: 100%;
   padding: 0.5rem 0.6rem;
@@ -25,6 +24,7 @@ li button {
   text-align: start;
 }
 
+li .name { flex: 1 }
 li button:hover { background: var(--paper) }
 li button[aria-current="true"] { background: var(--chosen) }
 

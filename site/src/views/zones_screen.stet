@@ -39,6 +39,7 @@ pub view ZonesScreen() {
           <li>
             <button class="plain" aria-current={at == @position} on.click={@chosen = file.origin}>
               <span class="name">{file.origin.text()}</span>
+              if file.lacks_servers { <Tag tone="danger">"no NS"</Tag> }
               <Tag tone={fate(file).tone}>{fate(file).label}</Tag>
             </button>
           </li>
@@ -71,6 +72,7 @@ view FileView(file: ZoneFile) {
         <p class="muted">"This zone is gone under the plan, so its servers can stop loading it."</p>
       }
     </div>
+    if file.lacks_servers { <p class="alert warning">{writer.no_servers_warning}</p> }
     if @shows_changes {
       <diff_view.Diff
         path={file.file_name()}
