@@ -126,7 +126,9 @@ pub fn preview(today: Zones, planned: Survey, moves: [Move], step: Step, saved: 
 
   claim if succeeds and step.apply(planned.zones) returns zones and result.is_all_clear() {
     changes.keeps_every_answer(planned.zones, zones)
-      and if risks(today, planned.zones, moves).is_empty() { handoffs.are_safe(today, zones) }
+      and if risks(today, planned.zones, moves).is_empty() {
+        risks(today, zones, moves + step.moves()).is_empty()
+      }
   }
 
   after = Survey(step.apply(planned.zones))
