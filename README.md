@@ -9,19 +9,6 @@ It's written in Stet, whose pages are experimental. It has only been tried in Ch
     stet test           # runs the tests, some of them in Chromium
     stet release        # writes the site to site/dist
 
-## Open questions
-
-The brief doesn't settle these, and each could hurt someone.
-
-1. **Should DS records be checked?** Deleting one gets the all-clear. Change servers and a move both keep it without a word, though a DS record that no longer fits makes validating resolvers refuse the whole branch. It could be a finding.
-2. **Should a change of glue count?** Giving `ns.eu` a wrong address in the parent zone gets the all-clear, though lookups for all of `eu` would go there. It could be a changed answer.
-3. **Should a failed repair be blamed on the plan?** If an alias dangles already, and you point it at a mistyped name, the form gives the all-clear and the alias stays under "Already there". It could count as new whenever a step changes its target.
-4. **Should new answers be listed?** Adding an AAAA record to `www` changes where some visitors go, but has no row unless that lookup is saved. Nor does swapping an alias for its target's records, which a service that checks for its CNAME would notice.
-5. **Should a name that's moved out of a child zone leave its hidden copy behind?** Today the copy moves too, and answers beside it. The report says that it comes back.
-6. **Should Change servers keep the NS records' TTL?** It writes 3600, even if you had lowered it for the migration.
-7. **Should the page check more of what a server needs to load a zone?** It doesn't say when a zone has no NS record at its top, and takes CAA, DS, TLSA, SSHFP, HINFO and LOC values as they're written.
-8. **Should `linear.app` ever be taken for yours?** It is if you have `app`. The page could ask instead. See "Typing a name".
-
 ## Using it
 
 The first visit shows a made-up company, with a plan that goes wrong.
@@ -29,7 +16,7 @@ The first visit shows a made-up company, with a plan that goes wrong.
 1. **Paste records**, from zone files or from a dashboard's rows. You see how they were read, and a line that can't be read is only left out if you agree.
 2. **Pick a name** in the outline, or type any name (Ctrl+K), to trace it today and with the plan.
 3. **Move or delegate a branch**, by its buttons or by dragging it. The form shows what would break as you type. You can also take a delegation back, and add, change or delete records.
-4. **Read the report.** It lists the records that become hidden, the aliases left dangling and the answers that change, apart from what was already wrong. Keep the names that matter under **Saved names**.
+4. **Read the report.** It lists the records that become hidden, the aliases left dangling and the answers that change, apart from what was already wrong. It also warns of DS records that may no longer fit, branches that are left unsigned and glue that changes. Keep the names that matter under **Saved names**.
 5. **Download the zone files**, and the report from the ⋯ menu.
 
 The plan is a list of steps that's played over what you pasted. So you can drop any step, undo (Ctrl+Z), or paste fresher records and keep the plan.
@@ -79,9 +66,10 @@ These are proved for any records, of calls that return. The claims are beside th
 - **Every dangling alias is listed,** and so is every target that's masked by a wildcard or is unchecked. No other record is said to have these faults. A hidden record's target isn't checked, nor is an SOA record's, and a name server isn't listed as unchecked.
 - **A hidden, dangling, masked or unchecked record is "already there" exactly if it had that fault before,** unless it dangles or is masked and its target has been edited. Otherwise it's blamed on the plan.
 - **An edited target that dangles or is masked never gets the all-clear,** and neither fault is listed as no longer found. It counts as edited if it's neither the target that the record had, nor what the moves made of that. Finding the plan's moves, and following a name through several, are only tested.
-- **A DS record that keeps its value is listed if it has another name, or its delegation has a new server.** That's for one that's handed out with a delegation both today and with the plan. One that's deleted and added again is listed too, unless that name had a DS record and all of those servers today.
-- **A signed delegation that remains with no DS record is listed,** at its own name or where the moves took it.
-- **A server whose glue in a zone has different addresses is listed,** at its own name or where the moves took it.
+- **The report lists each of these three.** That it lists no others is only tested. If it has none so far, a step that brings one about never gets the all-clear. That a preview shows every one that its step adds is only tested.
+  - **A DS record that keeps its value, but has another name or a new server,** if it's handed out with a delegation both today and with the plan. So is one that's deleted and added again, unless its name has a DS record and all of those servers today.
+  - **A signed delegation that remains with no DS record,** at its own name or where the moves took it.
+  - **A server whose glue in a zone has different addresses,** at its own name or where the moves took it.
 - **A plan with no steps is blamed for nothing.**
 - **No two records share an id,** and a new record never gets the id of one that a step removed. That's how a record is known to be the same.
 
@@ -127,7 +115,15 @@ Traces, changed answers and dangling targets are also compared with a second, sl
 - Hidden records are still written to the zone file, under a comment. A changed zone's serial goes up by one, unless the plan edits it or brings in an SOA record with a later one. A zone with no SOA record gets one that's marked as made up. One with no NS record at its top only gets a warning, in its file and on the Zone files screen, and not in the report.
 - If a name has an alias and other records, a trace follows the first alias.
 
-It doesn't ask any real server, or know about caches. It can't read `$INCLUDE`, `$GENERATE`, DNAME, DNSSEC's keys and signatures, or a provider's own types such as ALIAS, and says so for each line. DS records are kept, but can't be looked up.
+## Limits
+
+- A new answer, such as an AAAA record that's added to `www`, has no row unless that lookup is saved. Nor does swapping an alias for its target's records. The all-clear's other limits are under "The report, and a form's preview".
+- When a name is moved out of a child zone, its hidden copy moves with it, and answers beside it. The report says that it comes back.
+- CAA, DS, TLSA, SSHFP, HINFO and LOC values are taken as they're written, and aren't validated. So a DS record with a new value is no finding, and neither is glue for a server that has no address today.
+- `linear.app` is taken for yours if you have `app`, as "Typing a name" says. Names that an older page saved stay as they're stored.
+- A `*.` row stands for the names beneath it that don't exist, but not for those beneath a literal `*`.
+- It doesn't ask any real server, or know about caches.
+- It can't read `$INCLUDE`, `$GENERATE`, DNAME, DNSSEC's keys and signatures, or a provider's own types such as ALIAS, and says so for each line. DS records are kept, but can't be looked up.
 
 ## The code
 
