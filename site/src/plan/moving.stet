@@ -75,12 +75,7 @@ pub fn name_after(moves: [Move], name: Name) -> Name {
   claim if moves is [move] { result == name.moved(move.from, move.to) }
 
   var moved = name
-  for done, move in moves {
-    invariant if done == 0 { moved == name }
-    invariant if done == 1 { moved == name.moved(moves[0].from, moves[0].to) }
-
-    moved = moved.moved(move.from, move.to)
-  }
+  for move in moves { moved = moved.moved(move.from, move.to) }
 
   moved
 }

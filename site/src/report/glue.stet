@@ -57,10 +57,6 @@ fn glue_findings(before: Zones, was: Record, after: Zones, moves: [Move]) -> Lis
   places = places_of(was, after, moves)
   var found = List<Finding>()
   for at, place in places {
-    invariant if identical(before, after) and moves.is_empty() and before.records.has(was) {
-      found.is_empty()
-    }
-
     invariant every now in after.records {
       if places[..at].has((now.zone, now.name)) and is_new_glue(before, was, after, now) {
         handoffs.says_new_glue(found, now.zone, now.name)

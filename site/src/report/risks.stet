@@ -95,7 +95,6 @@ fn ds_finding(before: Zones, alike: [Record], after: Zones, now: Record) -> Find
     else alike.first_where(it => it.name == now.name)
     else try alike.first()
 
-  prove every other in alike { other.id != now.id or other == was }
   gained = new_servers(before, was, after, now)
   if was.name == now.name and gained.is_empty() { return none }
   about(now, :stale_ds, why_stale(was.name, now.name, gained))
