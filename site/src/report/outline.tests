@@ -21,3 +21,10 @@ test "a search keeps the way to each match" {
   found = matching(zones_of(zone), outline(), each(" X.EU", "192.0.2.2", "hidden"))
   expect found.map(node => node.name.text()) == ["acme", "eu.acme", "x.eu.acme"]
 }
+
+test "a search finds a tag in either case" {
+  zones = zones_of("eu NS ns.other.\neu DS 1\nus NS ns.other.")
+  marked = nodes(zones, [findings.about(zones.records[1], :stale_ds, "")])
+  found = matching(zones, marked, each("DS at risk", "ds at risk"))
+  expect found.map(node => node.name.text()) == ["acme", "eu.acme"]
+}
