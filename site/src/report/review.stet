@@ -97,12 +97,20 @@ pub fn review(before: Survey, after: Survey, saved: [Query], moves: [Move] = [])
     every finding in current { earlier.has(finding) and not is_among(finding, failed) }
   }
 
+  caused = current.filter(it => not earlier.has(it) or is_among(it, failed))
+  inherited = current.filter(it => earlier.has(it) and not is_among(it, failed))
+
+  // This keeps the proof of the first claim quick.
+  prove every record in after.zones.records {
+    if fault_of(after.zones, record) is some(issue) {
+      lists(caused, record, issue) != is_inherited(before.zones, record, issue, moves)
+    }
+  }
+
   (compared, unsaved) = compare_answers(before.zones, after.zones, saved)
   Review {
-    caused: current.filter(it => not earlier.has(it) or is_among(it, failed))
-      + revealed(before, after.zones)
-      + risks(before.zones, after.zones, moves),
-    inherited: current.filter(it => earlier.has(it) and not is_among(it, failed)),
+    caused: caused + revealed(before, after.zones) + risks(before.zones, after.zones, moves),
+    inherited,
     fixed: known.filter(
       it => it.issue != :unchecked and not later.has(it) and not is_among(it, failed)
     ),
