@@ -21,6 +21,34 @@ The first visit shows a made-up company, with a plan that goes wrong.
 
 The plan is a list of steps that's played over what you pasted. So you can drop any step, undo (Ctrl+Z), or paste fresher records and keep the plan.
 
+## Route 53 and Cloudflare
+
+**To get a Route 53 zone,** run `aws route53 list-resource-record-sets --hosted-zone-id ZONE_ID --output json > zone.json`, and paste or open that, one zone to a file. Its SOA record names the zone, or else the form's domain does. Its names are whole, with or without a final dot. A set that can't be read is named, and is left out whole if you agree. An export that's broken JSON, or is cut short, is refused.
+
+**To get a Cloudflare zone,** open the domain's DNS records in its dashboard, and choose Import and Export, and then Export. A record keeps its `cf_tags` through every step. With `cf-proxied:true` it's marked "proxied", and a trace still follows its value. In a zone that has any `cf_tags`, a TTL of 1 shows as Auto, and is written as 1.
+
+**A provider alias** is followed by a lookup of a type that it covers, and ignored by any other.
+
+| It's pasted as | It covers | It's shown as |
+|-|-|-|
+| The type ALIAS, which the record form has too | A and AAAA | ALIAS |
+| Route 53's `AliasTarget` | Its own type, A or AAAA | A ALIAS, or AAAA ALIAS |
+| A CNAME at the top of its zone, with `cf_tags` | A and AAAA | CNAME, marked "flattened" |
+
+- It dangles if its target has no address that it covers. Its own name then has no address, but still exists.
+- It conflicts only with a CNAME, or with another record for a type that it covers. It's never glue.
+- Only pasting makes a CNAME flattened, so a handover or taking one back doesn't change which it is.
+
+**A choice** is a Route 53 set that has a `SetIdentifier`. It's labelled with that and its policy, as in "blue, weight 90", and a record keeps its choice through every step.
+
+- Choices of one name and type don't conflict, and equal values in them aren't duplicates. A plain record of that type beside them does conflict.
+- A trace follows every choice, through further routed names too, and shows each loop in full.
+- The answer gives, by label, all that each choice of the first routed name can end in, failures included. It changes if any of those does.
+
+**Handing over** a provider alias, a choice or a proxied record is a finding, since the new servers may not support it. It rules out the all-clear, and no figure counts it.
+
+**Zone files** keep all of this, with a set's other fields, so pasting them back gives the same records, marks and answers. A zone with a provider alias or a choice has a warning, in its file and on the Zone files screen, that a standard server can't serve it as it is.
+
 ## Pasting several zones
 
 Each file that you open is read as it would be by itself, with the form's domain and style. In one pasted text, a zone begins at its SOA record, or at an `$ORIGIN` that's outside the zone before it. So a child with no SOA record has to be opened as a file or pasted by itself, or it's taken for a branch of its parent.
