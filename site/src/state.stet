@@ -9,6 +9,7 @@ import ./plan/steps { Step }
 import ./plan/wording
 import ./report/review { Review, Survey }
 import ./sample
+import ./text/cloudflare
 import ./text/typed { Scope }
 import ./workspace { PasteMode, Workspace }
 
@@ -49,6 +50,7 @@ pub fn preview(step: Step) -> Review fails Refusal {
 }
 
 pub live domains = @planned.domains()
+pub live tagged_zones = cloudflare.tagged_zones(@planned.records)
 
 pub fn domain_of(name: Name) -> Name? { @domains.first_where(domain => name.is_within(domain)) }
 

@@ -47,16 +47,29 @@ pub fn Value.text(self) -> Text {
   [@before, target, @after].filter(part => not part.is_empty()).join(" ")
 }
 
+// What a provider keeps with a record, besides what it answers.
+pub type Provider = cloudflare(tags: Text, is_proxied: Bool)
+pub Provider is Json
+
 // `zone` is the name at the top of the zone whose file has this record. A record keeps its `id`
 // when it's moved or edited, so a plan can be compared with what was pasted.
-pub data Record { key id: Int, zone: Name, name: Name, kind: Kind, ttl: Ttl, value: Value }
-  where name.is_within(zone)
+pub data Record {
+  key id: Int,
+  zone: Name,
+  name: Name,
+  kind: Kind,
+  ttl: Ttl,
+  value: Value,
+  provider: Provider? = none,
+} where name.is_within(zone)
 
 pub Record is Json
 
 pub fn Record.alias_target(self) -> Name? {
   if @kind == :cname { @value.target } else { none }
 }
+
+pub fn Record.is_proxied(self) -> Bool { @provider is some(:cloudflare(_, true)) }
 
 // An NS record at the top of a zone only lists that zone's own servers. Anywhere else, it hands
 // its name and all that's beneath it to another server.
@@ -70,10 +83,10 @@ pub fn Record.content(self) -> Content {
   Content { zone: @zone, name: @name, kind: @kind, value: @value }
 }
 
-pub fn Content.record(self, id: Int, ttl: Ttl) -> Record {
+pub fn Content.record(self, id: Int, ttl: Ttl, provider: Provider? = none) -> Record {
   require @name.is_within(@zone)
 
-  Record { id, zone: @zone, name: @name, kind: @kind, ttl, value: @value }
+  Record { id, zone: @zone, name: @name, kind: @kind, ttl, value: @value, provider }
 }
 
 test "a value is written with its target in place" {

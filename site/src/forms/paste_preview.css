@@ -13,3 +13,5 @@ ul {
   list-style: none;
   overflow-wrap: anywhere;
 }
+
+.value { margin-inline-end: 0.4rem }

@@ -1,7 +1,9 @@
 // How a paste was read: the records in full, and the lines that couldn't be used.
 import fields { Fields }
 import extra/data_table
+import ../text/cloudflare
 import ../text/reader { Reading }
+import ../views/parts { Marks }
 
 const max_problems = 5
 
@@ -9,6 +11,7 @@ data Row { id: Int, name: Text, kind: Text, ttl: Int, value: Text }
 Row is Fields
 
 pub view PastePreview(reading: Reading) {
+  live tagged = cloudflare.tagged_zones(reading.records)
   live rows = reading.records.map(it => {
     Row {
       id: it.id,
@@ -44,7 +47,19 @@ pub view PastePreview(reading: Reading) {
         label="Records as they were read"
         cards={false}
         style.max-height="11rem"
-      />
+      >
+        view cell(row, field) {
+          record = reading.records.get(row.id) else return
+          match field {
+            "name" => "{row.name}"
+            "kind" => "{row.kind}"
+            "ttl" => "{cloudflare.ttl_text(record.ttl, record.zone, @tagged)}"
+            else => {
+              <span class="value">{row.value}</span><Marks record={record}/>
+            }
+          }
+        }
+      </data_table.Table>
     }
   </div>
 }

@@ -4,6 +4,7 @@ import ../dns/name { Name }
 import ../dns/record { Content, Kind, Record }
 import ../focus
 import ../state
+import ../text/cloudflare
 import ../text/values
 import ../text/words { Unreadable }
 import ./step_dialog { Draft, StepDialog }
@@ -24,7 +25,7 @@ fn first_entries(name: Name, original: Record?) -> Entered {
     name: name.text(),
     kind: given.kind,
     value: given.value.text(),
-    ttl: "{given.ttl}",
+    ttl: cloudflare.ttl_text(given.ttl, given.zone, state.tagged_zones),
     zone: given.zone.text(),
   }
 }
@@ -99,7 +100,10 @@ fn read_record(entered: Entered, near: Name, original: Record?) -> Draft {
   }
 
   content = read_content(entered, near) catch e { return :mistake(e.message) }
-  ttl = values.read_ttl(entered.ttl.trim()) catch e { return :mistake(e.message) }
+  ttl = cloudflare.read_ttl(entered.ttl.trim(), content.zone, state.tagged_zones) catch e {
+    return :mistake(e.message)
+  }
+
   before = original else return :ready(:add(content, ttl))
   if before.content() == content and before.ttl == ttl { return :blank("Nothing is changed yet.") }
   :ready(:change(before.content(), content, ttl))

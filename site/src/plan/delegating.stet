@@ -62,7 +62,9 @@ fn Delegation.add_handoff(self, edit growing: Growing, zones: Zones, parent: Nam
 
   if @hands_over {
     for record in zones.records {
-      if @needs_as_glue(record, parent) { growing.add(record.content(), ttl: record.ttl) }
+      if @needs_as_glue(record, parent) {
+        growing.add(record.content(), ttl: record.ttl, provider: record.provider)
+      }
     }
   }
 

@@ -67,6 +67,7 @@ pub spec fn is_successor(step: Step, before: Zones, record: Record, later: Recor
 
   later.id == record.id
     and later.ttl == ttl
+    and later.provider == record.provider
     and not removes(step, before, record.content())
     and becomes(step, before, record.content(), later.content())
 }

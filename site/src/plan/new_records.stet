@@ -1,6 +1,6 @@
 // Records that the page makes, as against those that were pasted.
 import ../dns/name { Name }
-import ../dns/record { Content, Record, Ttl, Value }
+import ../dns/record { Content, Provider, Record, Ttl, Value }
 import ../dns/rules
 
 // Some records, to which new ones can be added. Each gets an id below `lowest_id`, so that it can't
@@ -23,13 +23,18 @@ pub fn Growing.new(take records: List<Record>, lowest_id: Int) -> Growing {
   Growing { records, lowest_id }
 }
 
-pub fn Growing.add(edit self, content: Content, ttl: Ttl = record.default_ttl) {
+pub fn Growing.add(
+  edit self,
+  content: Content,
+  ttl: Ttl = record.default_ttl,
+  provider: Provider? = none,
+) {
   require content.name.is_within(content.zone)
   claim @lowest_id == old @lowest_id - 1
-  claim @records == old @records + [content.record(@lowest_id, ttl)]
+  claim @records == old @records + [content.record(@lowest_id, ttl, provider: provider)]
 
   @lowest_id -= 1
-  @records.push(content.record(@lowest_id, ttl))
+  @records.push(content.record(@lowest_id, ttl, provider: provider))
 }
 
 // A server won't load a zone that has no SOA record, and dashboards often leave it out.

@@ -108,7 +108,7 @@ fn change(zones: Zones, from: Content, to: Content, ttl: Ttl) -> List<Record> fa
   }
 
   var records = copy zones.records
-  records[at] = to.record(records[at].id, ttl)
+  records[at] = to.record(records[at].id, ttl, provider: records[at].provider)
   records
 }
 

@@ -1,6 +1,7 @@
 // How a step is put to a person.
 import ../dns/name { Name }
-import ../dns/record { Content }
+import ../dns/record { Content, Ttl }
+import ../text/cloudflare
 import ./steps { Step }
 
 pub data Wording { title: Text, detail: Text }
@@ -14,7 +15,8 @@ pub fn short(name: Name, domains: [Name]) -> Text {
   }
 }
 
-pub fn describe(step: Step, domains: [Name]) -> Wording {
+// `tagged` has the zones in which a TTL of 1 means Auto.
+pub fn describe(step: Step, domains: [Name], tagged: [Name] = []) -> Wording {
   (title, detail): (Text, Text) = match step {
     :move(move) => (
       "Move {short(move.from, domains)} to {short(move.to, domains)}",
@@ -28,7 +30,8 @@ pub fn describe(step: Step, domains: [Name]) -> Wording {
     :take_back(cut) => ("Take back {short(cut, domains)}", "Its parent zone answers again")
     :delete_branch(top) => ("Delete {short(top, domains)}", "With all that's beneath it")
     :add(content, _) => ("Add {subject(content, domains)}", content.value.text())
-    :change(from, to, ttl) => ("Change {subject(from, domains)}", change_detail(from, to, ttl))
+    :change(from, to, ttl) =>
+      ("Change {subject(from, domains)}", change_detail(from, to, ttl, tagged))
     :delete(content) => ("Delete {subject(content, domains)}", content.value.text())
   }
 
@@ -39,8 +42,11 @@ fn subject(content: Content, domains: [Name]) -> Text {
   "{short(content.name, domains)} {content.kind.text()}"
 }
 
-fn change_detail(from: Content, to: Content, ttl: Int) -> Text {
-  if from == to { return "To a TTL of {ttl}" }
+fn change_detail(from: Content, to: Content, ttl: Ttl, tagged: [Name]) -> Text {
+  if from == to {
+    return "To a TTL of {cloudflare.ttl_text(ttl, to.zone, tagged)}"
+  }
+
   owner = if to.name == from.name { "" } else { "{to.name.text()} " }
   zone = if to.zone == from.zone { "" } else { " in the zone {to.zone.text()}" }
   "To {owner}{to.kind.text()} {to.value.text()}{zone}"

@@ -18,6 +18,7 @@ pub data Node {
   parent: Text?,
   region: Region,
   is_cut: Bool,
+  is_proxied: Bool,
   shown: Record?,
   others: Int,
   issues: List<Issue>,
@@ -69,6 +70,7 @@ fn node(zones: Zones, name: Name, domains: [Name]) -> Node {
     parent: if domains.has(name) { none } else { name.parent().text() },
     region,
     is_cut: branch.is_cut(zones, name),
+    is_proxied: records.any(record => record.is_proxied()),
     shown: records.min_by(record => prominence(zones, record)),
     others: max(records.size - 1, 0),
     // A loop has one finding, but each name in it is marked.
@@ -104,6 +106,7 @@ pub fn matching(zones: Zones, nodes: Map<Text, Node>, text: Str) -> List<Node> {
   for id, node in nodes {
     is_match = id.contains(wanted)
       or node.issues.any(issue => issue.tag.equals_no_case_ascii(wanted))
+      or (node.is_proxied and wanted == "proxied")
       or zones.records_named(node.name).any(record => {
         record.kind.name == wanted or record.value.text().lower_ascii().contains(wanted)
       })

@@ -7,12 +7,21 @@ import ./answers { Comparison }
 import ./findings { Finding }
 import ./review { Review }
 
-pub fn write_up(domains: [Name], plan: [Step], refusals: [Refusal?], report: Review) -> Text {
+pub fn write_up(
+  domains: [Name],
+  plan: [Step],
+  refusals: [Refusal?],
+  report: Review,
+  tagged: [Name] = [],
+) -> Text {
   sections: List<Text> = [
     "# Plan for {domains.map(domain => domain.text()).join(", ")}\n",
     section(
       "Steps",
-      List.filled_by(plan.size, at => "{at + 1}. {step_line(plan[at], refusals[at], domains)}"),
+      List.filled_by(
+        plan.size,
+        at => "{at + 1}. {step_line(plan[at], refusals[at], domains, tagged)}",
+      ),
     ),
     section("What it causes", finding_lines(report.caused)),
     section("Saved names", report.saved.map(found => answer_line(found))),
@@ -29,8 +38,8 @@ fn section(title: Str, lines: [Text]) -> Text {
   "## {title}\n{body}\n"
 }
 
-fn step_line(step: Step, refusal: Refusal?, domains: [Name]) -> Text {
-  words = wording.describe(step, domains)
+fn step_line(step: Step, refusal: Refusal?, domains: [Name], tagged: [Name]) -> Text {
+  words = wording.describe(step, domains, tagged: tagged)
   skipped = refusal.map(reason => " Skipped. {reason.message()}") else ""
   "{words.title} ({words.detail}).{skipped}"
 }

@@ -1,6 +1,7 @@
 // Reads pasted records, from zone files or from the rows of a provider's dashboard.
 import ../dns/name { Name }
 import ../dns/record { Content, Kind, Record, Ttl }
+import ./cloudflare
 import ./values { Context, Style }
 import ./words { Entry, Unreadable }
 
@@ -142,7 +143,7 @@ fn Reader.read(edit self, entry: Entry) fails Unreadable {
     message: "An indented line belongs to the name before it, and there's no such name.",
   }
 
-  @read_record(copy owner, entry.words[if entry.is_indented { 0 } else { 1 }..])
+  @read_record(copy owner, entry.words[if entry.is_indented { 0 } else { 1 }..], entry.comment)
 }
 
 // An SOA record may be the top of another file, even if the rest of its line can't be read.
@@ -211,7 +212,7 @@ fn Reader.set_origin(edit self, origin: Name) {
   @origin_line = :fresh
 }
 
-fn Reader.read_record(edit self, owner: Name, parts: [Text]) fails Unreadable {
+fn Reader.read_record(edit self, owner: Name, parts: [Text], comment: Str) fails Unreadable {
   at = parts.find_where(word => not is_prefix(word)) else fail Unreadable { message: row_shape }
   kind = Kind.parse(parts[at]) else fail Unreadable {
     message: "“{parts[at]}” isn't a type of record that this page knows. {row_shape}",
@@ -225,7 +226,8 @@ fn Reader.read_record(edit self, owner: Name, parts: [Text]) fails Unreadable {
   // Every zone is given an SOA record, so its name has to suit one.
   zone = @zone_for(owner)
   values.check_owner(zone, :soa)
-  @add(Record { id: @found.reading.records.size, zone, name: owner, kind, ttl, value })
+  provider = cloudflare.read_tags(comment)
+  @add(Record { id: @found.reading.records.size, zone, name: owner, kind, ttl, value, provider })
 }
 
 const row_shape = "A record is a name, an optional TTL, a type and a value."

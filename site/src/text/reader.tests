@@ -277,3 +277,19 @@ test "a row's quoted strings can still be in parentheses, over several lines" {
   text = each("k TXT ( \"a; b\"\n  \"c\" ) ; a key", "k TXT (\n  \"a; b\"\n  \"c\" )")
   expect read(text, domain: "acme").rows() == [`k.acme 3600 TXT "a; b" "c"`]
 }
+
+test "Cloudflare's own export is read with its tags, though its SOA record has no final dot" {
+  reading = read("""
+    ;; Domain:     acme.com.
+    ;; SOA Record
+    acme.com\t3600\tIN\tSOA\tal.ns.cloudflare.com. dns.cloudflare.com. 2049 10000 2400 604800 3600
+
+    ;; A Records
+    app.acme.com.\t1\tIN\tA\t192.0.2.7 ; main site cf_tags=cf-proxied:true
+    acme.com.\t1\tIN\tTXT\t"a ; cf_tags=cf-proxied:true" ; cf_tags=team:web
+    """)
+
+  expect reading.problems.is_empty() and reading.zones().all(zone => zone == "acme.com")
+  expect reading.records.map(it => it.provider)
+    == [none, :cloudflare("cf-proxied:true", true), :cloudflare("team:web", false)]
+}

@@ -4,8 +4,15 @@
 pub data Unreadable { message: Text }
 
 // One record or directive, which parentheses can spread over several lines. `line` is its first,
-// counted from 1. A quoted word keeps its quotes and its escapes.
-pub data Entry { line: Int, is_indented: Bool, words: List<Text>, problem: Text? = none }
+// counted from 1. A quoted word keeps its quotes and its escapes. `comment` is the last that it
+// has.
+pub data Entry {
+  line: Int,
+  is_indented: Bool,
+  words: List<Text>,
+  comment: Text = "",
+  problem: Text? = none,
+}
 
 const word_ends = ascii_set(" \t;()")
 
@@ -26,11 +33,13 @@ fn read_entry(lines: [Text], edit at: Int) -> Entry {
   is_indented = lines[first].starts_with(" ") or lines[first].starts_with("\t")
   var entry = Entry { line: first + 1, is_indented, words: [] }, is_open = false
   loop {
-    entry.words.append(split_line(lines[at], edit is_open) catch e {
+    (words, comment) = split_line(lines[at], edit is_open) catch e {
       entry.problem = e.message
       break
-    })
+    }
 
+    entry.words.append(words)
+    if comment is some(text) { entry.comment = text }
     at += 1
     if not is_open { return entry }
     if at == lines.size { break }
@@ -47,7 +56,7 @@ fn read_entry(lines: [Text], edit at: Int) -> Entry {
 // The words of a value that's typed on one line.
 pub fn split(line: Str) -> List<Text> fails Unreadable {
   var is_open = false
-  words = split_line(line, edit is_open)
+  (words, _) = split_line(line, edit is_open)
   if is_open {
     fail Unreadable { message: "A parenthesis is never closed." }
   }
@@ -55,11 +64,12 @@ pub fn split(line: Str) -> List<Text> fails Unreadable {
   words
 }
 
-fn split_line(line: Str, edit is_open: Bool) -> List<Text> fails Unreadable {
+// Returns the line's words, and its comment.
+fn split_line(line: Str, edit is_open: Bool) -> (List<Text>, Text?) fails Unreadable {
   var words = List<Text>(), at = 0
   while at < line.size {
     match line[at] {
-      ';' => break
+      ';' => return (words, Text(line[at + 1..].trim()))
       ' ' | '\t' => at += 1
       '(' | ')' => {
         if is_open == (line[at] == '(') {
@@ -77,7 +87,7 @@ fn split_line(line: Str, edit is_open: Bool) -> List<Text> fails Unreadable {
     }
   }
 
-  words
+  (words, none)
 }
 
 // A word can have a quoted part after its start, as `alpn="h2"` does.

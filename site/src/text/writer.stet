@@ -4,6 +4,7 @@ import ../dns/record { Record, Value }
 import ../dns/standing { standing }
 import ../dns/zones { Zones }
 import ../plan/new_records
+import ./cloudflare
 
 // Names are lined up to this width, so that one long name doesn't push every line across.
 const name_width = 24
@@ -139,7 +140,12 @@ fn lacks_servers(zones: Zones, origin: Name) -> Bool {
 pub fn line(record: Record) -> Text {
   owner = record.name.text_under(record.zone).pad_end(name_width)
   ttl = "{record.ttl}".pad_start(5)
-  "{owner} {ttl} IN {record.kind.text().pad_end(5)} {record.value.text()}"
+  comment: Text = match record.provider {
+    none => ""
+    some(:cloudflare(tags, _)) => " ; {cloudflare.write_tags(tags)}"
+  }
+
+  "{owner} {ttl} IN {record.kind.text().pad_end(5)} {record.value.text()}{comment}"
 }
 
 // A hidden record is still written, since deleting it is for a person to decide.

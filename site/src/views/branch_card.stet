@@ -7,8 +7,9 @@ import ../focus
 import ../plan/new_records
 import ../report/branch { Branch }
 import ../state
+import ../text/cloudflare
 import ./branch_actions { BranchActions, RecordActions }
-import ./parts { KindTag, NameText, Tag }
+import ./parts { KindTag, Marks, NameText, Tag }
 
 // A longer list of related names ends with how many more there are.
 const max_chips = 30
@@ -57,10 +58,11 @@ view RecordRow(record: Record) {
     <div class="content">
       <span class="value">{record.value.text()}</span>
       <small>
-        "TTL {record.ttl}"
+        "TTL {cloudflare.ttl_text(record.ttl, record.zone, state.tagged_zones)}"
         if state.planned.origins().size > 1 { " · in {record.zone.text()}" }
       </small>
     </div>
+    <Marks record={record}/>
     match status {
       :hidden(_) | :stranded => <Tag tone="danger">"hidden"</Tag>
       :handoff => <Tag tone="handoff">"handoff"</Tag>

@@ -36,6 +36,7 @@ view Tags(node: Node, is_folded: Bool) {
   if not @names_today.has(node.name) { <Tag tone="success">"new"</Tag> }
   if node.name.is_wildcard() { <Tag tone="warning">"wildcard"</Tag> }
   if node.is_cut { <Tag tone="handoff">"delegated"</Tag> }
+  if node.is_proxied { <Tag tone="warning">"proxied"</Tag> }
   for issue in node.issues { <Tag tone={issue.tone}>{issue.tag}</Tag> }
   if is_folded and node.problem_count > 0 and node.issues.all(issue => issue == :unchecked) {
     <Tag tone="danger">{node.problem_count.with_noun("problem", "problems")}</Tag>

@@ -18,6 +18,11 @@ pub view KindTag(kind: Kind) { <span class="kind kind-{kind.name}">{kind.text()}
 
 pub view Tag(tone: Literal, children: view()) { <span class="tag tone-{tone}">children()</span> }
 
+// What a provider does with a record, which its type and value don't show.
+pub view Marks(record: Record) {
+  if record.is_proxied() { <Tag tone="warning">"proxied"</Tag> }
+}
+
 // A record's value, with a target in its own zone cut short as a zone file would have it.
 pub fn short_value(record: Record) -> Text {
   target = record.value.target.map(name => name.text_under(record.zone)) else ""

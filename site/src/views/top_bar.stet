@@ -67,7 +67,13 @@ view MoreMenu() {
 }
 
 fn download_report() {
-  text = write_up(state.domains, state.plan, state.played.refusals, state.report)
+  text = write_up(
+    state.domains,
+    state.plan,
+    state.played.refusals,
+    state.report,
+    tagged: state.tagged_zones,
+  )
   Files.download(File([text], "dns-plan.md"))
 }
 

@@ -6,7 +6,7 @@ import ../dns/trace { Query }
 import ../focus
 import ../report/story { Hop, Story }
 import ../state
-import ./parts { KindTag, NameText }
+import ./parts { KindTag, Marks, NameText }
 
 pub view Traces(query: Query) {
   live today = story.tell(state.today, query)
@@ -91,5 +91,6 @@ view RecordLine(record: Record, is_hidden: Bool) {
     } else {
       <span>{parts.short_value(record)}</span>
     }
+    <Marks record={record}/>
   </div>
 }

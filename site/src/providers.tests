@@ -1,0 +1,43 @@
+// The pages of zones that come from Route 53 and Cloudflare.
+import test_tabs { css }
+import ./views/gestures { download, draft_change, look_up, open_acme }
+
+with test_tabs
+
+const cloudflare_zone = """
+  acme.com. 1 IN CNAME acme.pages.dev. ; cf_tags=cf-proxied:true
+  acme.com. 1 IN MX 10 mx.mail.example.
+  app.eu.acme.com. 1 IN A 192.0.2.7 ; main site cf_tags=cf-proxied:true
+  """
+
+test "a proxied record is marked, and keeps its tags and its TTL of Auto when it's changed" {
+  tab = open_acme(cloudflare_zone)
+  look_up(tab, "app.eu")
+  expect tab.texts(css("[data-name='app.eu.acme.com'] .tag")) == ["proxied"]
+  expect tab.texts(css(".trace .tag")) == ["proxied"]
+    and tab.texts(css(".ending p")) == ["192.0.2.7"]
+  expect tab.texts(css(".records small")) == ["TTL Auto"]
+
+  draft_change(tab, "app.eu", "A 192.0.2.7", "Value", "192.0.2.8")
+  expect tab.value("TTL") == "Auto"
+  tab.click("Add to the plan")
+  tab.click("Zone files")
+  lines = download(tab, "acme.com")
+  expect lines.has("@ 1 IN CNAME acme.pages.dev. ; cf_tags=cf-proxied:true")
+  expect lines.has("app.eu 1 IN A 192.0.2.8 ; cf_tags=cf-proxied:true")
+}
+
+test "a TTL of 1 is only Auto in a zone that has tags" {
+  (tags, shown) = each((" ; cf_tags=cf-proxied:false", "Auto"), (" ; by hand", "1"))
+  tab = open_acme("a 60 A 192.0.2.1{tags}\nb 1 TXT hi")
+  draft_change(tab, "a", "A 192.0.2.1", "TTL", shown)
+  tab.click("Add to the plan")
+  expect tab.texts(css(".steps small")) == ["To a TTL of {shown}"]
+  look_up(tab, "b")
+  expect tab.texts(css(".records small")) == ["TTL {shown}"]
+    and not tab.screen().contains("proxied")
+
+  tab.click("Paste records")
+  tab.paste("Records to paste", "$ORIGIN b.test.\na 60 A 192.0.2.1{tags}\nb 1 TXT hi")
+  expect tab.texts(css(".paste-preview td:nth-child(3)")) == ["60", shown]
+}
