@@ -1,5 +1,6 @@
 // The pages of zones that come from Route 53 and Cloudflare.
-import test_tabs { css }
+import test_tabs { css, open_tab }
+import ./text/route53 { export_of, set_of }
 import ./views/gestures { download, draft_change, look_up, open_acme }
 
 with test_tabs
@@ -40,4 +41,14 @@ test "a TTL of 1 is only Auto in a zone that has tags" {
   tab.click("Paste records")
   tab.paste("Records to paste", "$ORIGIN b.test.\na 60 A 192.0.2.1{tags}\nb 1 TXT hi")
   expect tab.texts(css(".paste-preview td:nth-child(3)")) == ["60", shown]
+}
+
+test "every set that can't be read is named, even if the export is all one line" {
+  tab = open_tab("/")
+  tab.click("Paste records")
+  sets = List.filled_by(7, at => set_of("h{at}.acme.com.", "A", "nowhere"))
+  tab.paste("Records to paste", export_of(sets).replace("\n", ""))
+  expect tab.is_visible("2 records in acme.com. 7 sets can't be read.")
+  expect tab.texts(css(".paste-preview li"))[6]
+    == "Line 1: The set h6.acme.com. A can't be read. A needs a value such as 192.0.2.10"
 }

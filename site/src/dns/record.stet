@@ -47,8 +47,9 @@ pub fn Value.text(self) -> Text {
   [@before, target, @after].filter(part => not part.is_empty()).join(" ")
 }
 
-// What a provider keeps with a record, besides what it answers.
-pub type Provider = cloudflare(tags: Text, is_proxied: Bool)
+// What a provider keeps with a record, besides what it answers. `fields` is a JSON object of a
+// Route 53 set's other fields.
+pub type Provider = cloudflare(tags: Text, is_proxied: Bool) | route53(fields: Text)
 pub Provider is Json
 
 // `zone` is the name at the top of the zone whose file has this record. A record keeps its `id`

@@ -10,7 +10,9 @@ p, li { margin: 0 }
 ul {
   margin: 0;
   padding: 0;
+  max-height: 9rem;
   list-style: none;
+  overflow-y: auto;
   overflow-wrap: anywhere;
 }
 

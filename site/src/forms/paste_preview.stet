@@ -2,15 +2,16 @@
 import fields { Fields }
 import extra/data_table
 import ../text/cloudflare
-import ../text/reader { Reading }
+import ../text/reader { Extent, Problem, Reading }
 import ../views/parts { Marks }
 
-const max_problems = 5
+const max_bad_lines = 5
 
 data Row { id: Int, name: Text, kind: Text, ttl: Int, value: Text }
 Row is Fields
 
 pub view PastePreview(reading: Reading) {
+  live listed = listed_problems(reading.problems)
   live tagged = cloudflare.tagged_zones(reading.records)
   live rows = reading.records.map(it => {
     Row {
@@ -34,11 +35,11 @@ pub view PastePreview(reading: Reading) {
   <div class="paste-preview">
     <p role="status"><strong>{summary(reading)}</strong></p>
     <ul class="danger">
-      for problem in reading.problems.first_items(max_problems) {
+      for at, problem in @listed key at {
         <li>"Line {problem.line}: {problem.message}"</li>
       }
-      if reading.problems.size > max_problems {
-        <li>"And {reading.problems.size - max_problems} more."</li>
+      if reading.problems.size > @listed.size {
+        <li>"And {reading.problems.size - @listed.size} more."</li>
       }
     </ul>
     if not @rows.is_empty() {
@@ -64,6 +65,12 @@ pub view PastePreview(reading: Reading) {
   </div>
 }
 
+// A bad line is marked in the text too, but an export may be all one line.
+fn listed_problems(all: [Problem]) -> List<Problem> {
+  all.filter(it => it.extent != :line)
+    + all.filter(it => it.extent == :line).first_items(max_bad_lines)
+}
+
 fn summary(reading: Reading) -> Text {
   zones = Set.of(reading.records.map(record => record.zone.text())).keys()
   var text = reading.records.size.with_noun("record", "records")
@@ -72,8 +79,11 @@ fn summary(reading: Reading) -> Text {
     text.add(", leaving out {reading.duplicates.with_noun("duplicate", "duplicates")}")
   }
 
-  if not reading.problems.is_empty() {
-    text.add(". {reading.problems.size.with_noun("line", "lines")} can't be read")
+  for extent in Extent.all {
+    count = reading.problems.count(it => it.extent == extent)
+    if count > 0 {
+      text.add(". {count.with_noun(extent.name, "{extent.name}s")} can't be read")
+    }
   }
 
   "{text}."

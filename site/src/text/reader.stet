@@ -1,11 +1,15 @@
-// Reads pasted records, from zone files or from the rows of a provider's dashboard.
+// Reads pasted records, from zone files, from Route 53's JSON or from the rows of a dashboard.
 import ../dns/name { Name }
 import ../dns/record { Content, Kind, Record, Ttl }
 import ./cloudflare
+import ./route53
 import ./values { Context, Style }
 import ./words { Entry, Unreadable }
 
-pub data Problem { key line: Int, message: Text }
+// What a problem leaves out.
+pub type Extent = line | set | export
+
+pub data Problem { line: Int, message: Text, extent: Extent = :line }
 
 // Every entry of the text is one of the records, one of the problems or one of the duplicates,
 // unless it's a directive.
@@ -21,7 +25,10 @@ pub fn with_file(text: Str, contents: Str) -> Text {
 
 // Text is taken for a zone file only if it has something that a dashboard wouldn't show.
 pub fn guess_style(text: Str) -> Style {
-  entries = entries_of(text.lines(), :zone_file)
+  files = text.lines().split_where(line => line == file_break)
+  entries = files
+    .filter(lines => not route53.is_export(lines))
+    .flat_map(lines => entries_of(lines, :zone_file))
   has_name = entries.any(entry => not entry.is_indented)
   is_zone_file = entries.any(entry => {
     first = entry.words.first() else return false
@@ -38,9 +45,14 @@ pub fn guess_style(text: Str) -> Style {
 pub fn read_zones(text: Str, domain: Name?, style: Style) -> Reading {
   var found = Found {}, lines_before = 0
   for lines in text.lines().split_where(line => line == file_break) {
-    var entries = entries_of(lines, style)
-    for edit entry in entries { entry.line += lines_before }
-    found = read_file(entries, domain, style, found)
+    if route53.is_export(lines) {
+      found.read_export(lines, domain, lines_before)
+    } else {
+      var entries = entries_of(lines, style)
+      for edit entry in entries { entry.line += lines_before }
+      found = read_file(entries, domain, style, found)
+    }
+
     lines_before += lines.size + 1
   }
 
@@ -60,10 +72,30 @@ fn read_file(entries: [Entry], domain: Name?, style: Style, take found: Found) -
   reader.found
 }
 
+fn Found.read_export(edit self, lines: [Str], domain: Name?, lines_before: Int) {
+  sets = route53.read_export(lines.map(line => words.plain(line)).join("\n"), domain) catch e {
+    message = "This Route 53 export is refused. {e.message}"
+    return @reading.problems.push(Problem { line: lines_before + 1, message, extent: :export })
+  }
+
+  for set in sets {
+    var problem = set.problem
+    {
+      for record in set.records { @add(record) }
+    } catch e {
+      problem = e.message
+    }
+
+    if problem is some(reason) {
+      message = "The set {set.title} can't be read. {reason}"
+      @reading.problems.push(Problem { line: lines_before + set.line, message, extent: :set })
+    }
+  }
+}
+
 fn entries_of(lines: [Str], style: Style) -> List<Entry> {
   words.entries(lines.map(line => {
-    // Editors begin a file with a byte order mark, and web pages add spaces that don't break.
-    plain = line.trim_prefix("\u{feff}").replace("\u{a0}", " ")
+    plain = words.plain(line)
     if style == :list { tidy_row(plain.trim()) } else { plain }
   }))
 }
@@ -226,8 +258,8 @@ fn Reader.read_record(edit self, owner: Name, parts: [Text], comment: Str) fails
   // Every zone is given an SOA record, so its name has to suit one.
   zone = @zone_for(owner)
   values.check_owner(zone, :soa)
-  provider = cloudflare.read_tags(comment)
-  @add(Record { id: @found.reading.records.size, zone, name: owner, kind, ttl, value, provider })
+  provider = route53.read_comment(comment) else cloudflare.read_tags(comment)
+  @found.add(Record { id: 0, zone, name: owner, kind, ttl, value, provider })
 }
 
 const row_shape = "A record is a name, an optional TTL, a type and a value."
@@ -261,17 +293,19 @@ fn Reader.zone_for(self, owner: Name) -> Name fails Unreadable {
   }
 }
 
-fn Reader.add(edit self, record: Record) fails Unreadable {
-  if @found.seen.has(record.content()) {
-    @found.reading.duplicates += 1
+// The record is given the next id.
+fn Found.add(edit self, record: Record) fails Unreadable {
+  if @seen.has(record.content()) {
+    @reading.duplicates += 1
     return
   }
 
   if record.kind == :soa
-      and @found.reading.records.any(it => it.kind == :soa and it.zone == record.zone) {
+      and @reading.records.any(it => it.kind == :soa and it.zone == record.zone) {
     fail Unreadable { message: "{record.zone.text()} already has an SOA record." }
   }
 
-  @found.seen.add(record.content())
-  @found.reading.records.push(record)
+  @seen.add(record.content())
+  if record.kind == :soa { @begun.put(record.zone) }
+  @reading.records.push(Record { ..record, id: @reading.records.size })
 }

@@ -202,7 +202,7 @@ fn strings(word: Str) -> List<Text> {
 }
 
 // A character, or an escape such as \" or \059.
-fn first_unit(text: Str) -> Str {
+pub fn first_unit(text: Str) -> Str {
   if not text.starts_with(`\`) { return text.first_chars(1) }
   is_code = text.size >= 4 and text.bytes[1..4].all(byte => byte.is_digit())
   text.first_chars(if is_code { 4 } else { 2 })

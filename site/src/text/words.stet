@@ -64,6 +64,14 @@ pub fn split(line: Str) -> List<Text> fails Unreadable {
   words
 }
 
+pub fn has_comment(line: Str) -> Bool fails Unreadable {
+  var is_open = false
+  split_line(line, edit is_open).1 is not none
+}
+
+// Editors begin a file with a byte order mark, and web pages add spaces that don't break.
+pub fn plain(line: Str) -> Text { line.trim_prefix("\u{feff}").replace("\u{a0}", " ") }
+
 // Returns the line's words, and its comment.
 fn split_line(line: Str, edit is_open: Bool) -> (List<Text>, Text?) fails Unreadable {
   var words = List<Text>(), at = 0

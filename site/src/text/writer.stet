@@ -5,6 +5,7 @@ import ../dns/standing { standing }
 import ../dns/zones { Zones }
 import ../plan/new_records
 import ./cloudflare
+import ./route53
 
 // Names are lined up to this width, so that one long name doesn't push every line across.
 const name_width = 24
@@ -143,6 +144,7 @@ pub fn line(record: Record) -> Text {
   comment: Text = match record.provider {
     none => ""
     some(:cloudflare(tags, _)) => " ; {cloudflare.write_tags(tags)}"
+    some(:route53(fields)) => " ; {route53.write_comment(fields)}"
   }
 
   "{owner} {ttl} IN {record.kind.text().pad_end(5)} {record.value.text()}{comment}"
