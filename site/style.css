@@ -48,6 +48,7 @@
 .kind {
   flex: none;
   min-width: 3.1rem;
+  padding: 0 0.2em;
   border: 1px solid color-mix(in srgb, currentColor 25%, transparent);
   border-radius: 4px;
   color: var(--muted-foreground);
@@ -55,7 +56,7 @@
   text-align: center;
 }
 
-.kind-cname { color: var(--primary-text) }
+.kind-cname, .kind-alias, .kind-a_alias, .kind-aaaa_alias, .kind-flattened { color: var(--primary-text) }
 .kind-ns { color: var(--handoff) }
 
 .mono { font-family: var(--mono) }

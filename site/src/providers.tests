@@ -52,3 +52,13 @@ test "every set that can't be read is named, even if the export is all one line"
   expect tab.texts(css(".paste-preview li"))[6]
     == "Line 1: The set h6.acme.com. A can't be read. A needs a value such as 192.0.2.10"
 }
+
+test "a flattened CNAME stays one when its target is changed, but not under another name" {
+  tab = open_acme(cloudflare_zone)
+  draft_change(tab, "acme.com", "CNAME acme.pages.dev.", "Value", "new.pages.dev.")
+  tab.click("Add to the plan")
+  expect tab.texts(css(".records .tag")).has("flattened")
+  draft_change(tab, "acme.com", "CNAME new.pages.dev.", "Name", "www")
+  tab.click("Add to the plan")
+  expect tab.texts(css(".records .tag")) == ["proxied", "unchecked"]
+}

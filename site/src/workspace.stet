@@ -1,6 +1,6 @@
 // All that a person has entered: the records that they pasted, their plan and their saved names.
 import json { Json }
-import ./dns/record { Record }
+import ./dns/record { Content, Record }
 import ./dns/trace { Query }
 import ./plan/steps { Step }
 
@@ -26,14 +26,19 @@ pub fn Workspace.paste(edit self, pasted: [Record], mode: PasteMode) {
   if mode == :start_over { self = Workspace {} }
   zones = Set.of(pasted.map(record => record.zone))
   with_soa = Set.of(pasted.filter(record => record.kind == :soa).map(record => record.zone))
-  contents = Set.of(pasted.map(record => record.content()))
+  contents = Set.of(pasted.map(record => as_pasted(record)))
   @records.retain(record => {
     is_superseded =
-      contents.has(record.content()) or (record.kind == :soa and with_soa.has(record.zone))
+      contents.has(as_pasted(record)) or (record.kind == :soa and with_soa.has(record.zone))
     not is_superseded and not (mode == :refresh and zones.has(record.zone))
   })
 
   @records.extend(pasted)
   for id in 0..@records.size { @records[id].id = id }
   @is_sample = false
+}
+
+// A CNAME that's pasted again with its tags is the same record, though it's flattened now.
+fn as_pasted(record: Record) -> Content {
+  Content { ..record.content(), kind: if record.kind == :flattened { :cname } else { record.kind } }
 }

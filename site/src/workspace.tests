@@ -23,3 +23,9 @@ test "refreshing replaces only the zones that are in the paste" {
 test "starting over forgets the plan too" {
   expect pasted_over(:start_over).records.size == 2 and pasted_over(:start_over).steps.is_empty()
 }
+
+test "a CNAME that was saved without its tags gives way to the flattened one" {
+  var workspace = Workspace { records: records_of(["a a CNAME x.other"]) }
+  workspace.paste([Record { ..workspace.records[0], kind: :flattened }], :add)
+  expect workspace.records.map(record => record.kind) == [:flattened]
+}

@@ -2,10 +2,16 @@
 import json { Json }
 import ./name { Name }
 
+// The four after `cname` are provider aliases, which a provider's own servers follow: the type
+// ALIAS, Route 53's alias for each kind of address, and Cloudflare's CNAME at the top of a zone.
 pub type Kind =
   | a
   | aaaa
   | cname
+  | alias
+  | a_alias
+  | aaaa_alias
+  | flattened
   | mx
   | txt
   | ns
@@ -25,9 +31,52 @@ pub type Kind =
 
 pub Kind is Json
 
-pub fn Kind.text(self) -> Text { @name.upper_ascii() }
+pub fn Kind.text(self) -> Text {
+  match self {
+    :a_alias => "A ALIAS"
+    :aaaa_alias => "AAAA ALIAS"
+    :flattened => "CNAME"
+    else => @name.upper_ascii()
+  }
+}
 
-pub fn Kind.parse(word: Str) -> Kind? { Kind.from_name(word.lower_ascii()) }
+// The type that a zone file gives it. A comment says the rest.
+pub fn Kind.written(self) -> Kind {
+  match self {
+    :a_alias | :aaaa_alias => :alias
+    :flattened => :cname
+    else => self
+  }
+}
+
+pub fn Kind.parse(word: Str) -> Kind? {
+  kind = try Kind.from_name(word.lower_ascii())
+  if kind.written() == kind { kind } else { none }
+}
+
+pub fn Kind.is_provider_alias(self) -> Bool { self is :alias | :a_alias | :aaaa_alias | :flattened }
+
+pub fn Kind.is_alias(self) -> Bool { self == :cname or @is_provider_alias() }
+
+// Whether this is a provider alias that a lookup of `asked` follows.
+pub fn Kind.covers(self, asked: Kind) -> Bool {
+  match self {
+    :alias | :flattened => asked.is_address()
+    :a_alias => asked == :a
+    :aaaa_alias => asked == :aaaa
+    else => false
+  }
+}
+
+// Whether a record of this kind is one for that type, as itself or by covering it.
+pub fn Kind.is_for(self, asked: Kind) -> Bool {
+  if @is_provider_alias() { @covers(asked) } else { self == asked }
+}
+
+// The lookup that shows what a record of this kind does. To ask for an alias wouldn't follow it.
+pub fn Kind.asked_as(self) -> Kind {
+  if self == :aaaa_alias { :aaaa } else if @is_alias() { :a } else { self }
+}
 
 pub fn Kind.is_address(self) -> Bool { self is :a | :aaaa }
 
@@ -72,6 +121,9 @@ pub fn Record.alias_target(self) -> Name? {
 
 pub fn Record.is_proxied(self) -> Bool { @provider is some(:cloudflare(_, true)) }
 
+// Whether a standard server can't serve it.
+pub fn Record.needs_provider(self) -> Bool { @kind.is_provider_alias() }
+
 // An NS record at the top of a zone only lists that zone's own servers. Anywhere else, it hands
 // its name and all that's beneath it to another server.
 pub fn Record.is_delegation(self) -> Bool { @kind == :ns and @name != @zone }
@@ -97,3 +149,4 @@ test "a value is written with its target in place" {
 }
 
 expect Kind.parse("Cname") == :cname and Kind.parse("DNAME") is none
+expect Kind.parse("ALIAS") == :alias and Kind.parse("flattened") is none

@@ -28,7 +28,7 @@ test "a dashboard's rows replace the sample, once they have a domain" {
 
 test "a bad line is never dropped without being agreed to" {
   tab = open_tab("/")
-  start_paste(tab, "$ORIGIN acme.test.\nwww A 192.0.2.1\nold ALIAS x\n")
+  start_paste(tab, "$ORIGIN acme.test.\nwww A 192.0.2.1\nold DNAME x\n")
   expect tab.is_visible("1 record in acme.test. 1 line can't be read.")
   expect tab.is_disabled("Use these records")
   tab.click("Leave those lines out. They won't be in the zone files.")

@@ -48,7 +48,7 @@ pub view RecordForm(name: Name, original: Record?) {
       <label>
         "Type"
         <select value={edit @entered.kind}>
-          for kind in Kind.all { <option value={kind.name}>{kind.text()}</option> }
+          for kind in kinds_for(original) { <option value={kind.name}>{kind.text()}</option> }
         </select>
       </label>
       <label>"TTL" <input class="mono" value={edit @entered.ttl}/></label>
@@ -75,6 +75,13 @@ pub view RecordForm(name: Name, original: Record?) {
       </label>
     }
   </StepDialog>
+}
+
+// Only a paste makes one of Route 53's or Cloudflare's aliases, but a record can stay one.
+fn kinds_for(original: Record?) -> List<Kind> {
+  Kind.all.filter(kind => {
+    kind == original?.kind or (kind.written() == kind and kind.text() != original?.kind.text())
+  })
 }
 
 fn zones_around(name: Name) -> List<Name> {
@@ -114,5 +121,8 @@ fn read_content(entered: Entered, near: Name) -> Content fails Unreadable {
   zone = zone_for(name, entered)
     else fail Unreadable { message: "{name.text()} isn't in any of your zones." }
   value = state.scope(zone).read_value(zone, entered.kind, entered.value)
-  Content { zone, name, kind: entered.kind, value }
+
+  // Under a new name that's not a zone's top, a CNAME is just what it says.
+  is_renamed = entered.kind == :flattened and name != near and name != zone
+  Content { zone, name, kind: if is_renamed { :cname } else { entered.kind }, value }
 }

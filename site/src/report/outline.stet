@@ -108,7 +108,8 @@ pub fn matching(zones: Zones, nodes: Map<Text, Node>, text: Str) -> List<Node> {
       or node.issues.any(issue => issue.tag.equals_no_case_ascii(wanted))
       or (node.is_proxied and wanted == "proxied")
       or zones.records_named(node.name).any(record => {
-        record.kind.name == wanted or record.value.text().lower_ascii().contains(wanted)
+        record.kind.text().lower_ascii().words().list().has(wanted)
+          or record.value.text().lower_ascii().contains(wanted)
       })
 
     if not is_match { continue }

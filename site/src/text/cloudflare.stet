@@ -1,6 +1,6 @@
 // What Cloudflare adds to a zone file: tags in a record's comment, and a TTL of 1 for Auto.
 import ../dns/name { Name }
-import ../dns/record { Provider, Record, Ttl }
+import ../dns/record { Kind, Provider, Record, Ttl }
 import ./values
 import ./words { Unreadable }
 
@@ -17,7 +17,18 @@ pub fn read_tags(comment: Str) -> Provider? {
   :cloudflare(tags.trim(), is_proxied(tags))
 }
 
-pub fn write_tags(tags: Str) -> Text { "{tags_start}{tags}" }
+// Cloudflare flattens a CNAME at the top of a zone. A step can take a CNAME to the top or away from
+// it, and its comment then says which sort it is.
+pub fn cname_kind(comment: Str, is_at_top: Bool) -> Kind {
+  is_flattened = is_at_top != comment.starts_with("flattened={not is_at_top} {tags_start}")
+  if is_flattened { :flattened } else { :cname }
+}
+
+pub fn write_comment(record: Record, tags: Str) -> Text {
+  is_flattened = record.kind == :flattened
+  is_usual = record.kind.written() != :cname or is_flattened == (record.name == record.zone)
+  if is_usual { "{tags_start}{tags}" } else { "flattened={is_flattened} {tags_start}{tags}" }
+}
 
 fn is_proxied(tags: Str) -> Bool {
   var unquoted = ""

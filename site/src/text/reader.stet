@@ -32,13 +32,18 @@ pub fn guess_style(text: Str) -> Style {
   has_name = entries.any(entry => not entry.is_indented)
   is_zone_file = entries.any(entry => {
     first = entry.words.first() else return false
-    leaves_name_out = entry.is_indented and (is_prefix(first) or Kind.parse(first) is not none)
+    leaves_name_out = entry.is_indented and (is_prefix(first) or begins_with_kind(entry))
     first.starts_with("$")
       or (leaves_name_out and (has_name or first == "IN"))
       or (is_soa(entry) and (first == "@" or first.ends_with(".")))
   })
 
   if is_zone_file { :zone_file } else { :list }
+}
+
+// A row whose name is "alias" has more than a target after that.
+fn begins_with_kind(entry: Entry) -> Bool {
+  Kind.parse(entry.words[0]) is some(kind) and (kind != :alias or entry.words.size == 2)
 }
 
 // `domain` is needed unless the text names its own, by $ORIGIN or by an SOA record.
@@ -258,8 +263,18 @@ fn Reader.read_record(edit self, owner: Name, parts: [Text], comment: Str) fails
   // Every zone is given an SOA record, so its name has to suit one.
   zone = @zone_for(owner)
   values.check_owner(zone, :soa)
-  provider = route53.read_comment(comment) else cloudflare.read_tags(comment)
-  @found.add(Record { id: 0, zone, name: owner, kind, ttl, value, provider })
+  @found.add(with_comment(Record { id: 0, zone, name: owner, kind, ttl, value }, comment))
+}
+
+// The record with whatever its comment says about its provider.
+fn with_comment(take record: Record, comment: Str) -> Record fails Unreadable {
+  if route53.is_comment(comment) { return route53.with_comment(record, comment) }
+  record.provider = cloudflare.read_tags(comment)
+  if record.kind == :cname and record.provider is not none {
+    record.kind = cloudflare.cname_kind(comment, record.name == record.zone)
+  }
+
+  record
 }
 
 const row_shape = "A record is a name, an optional TTL, a type and a value."

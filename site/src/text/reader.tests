@@ -293,3 +293,18 @@ test "Cloudflare's own export is read with its tags, though its SOA record has n
   expect reading.records.map(it => it.provider)
     == [none, :cloudflare("cf-proxied:true", true), :cloudflare("team:web", false)]
 }
+
+test "an ALIAS is read from a file or a row, and a row's name can still be alias" {
+  expect read(each("shop ALIAS lb.other", "shop TXT a\n  ALIAS lb.other."), domain: "acme")
+      .rows()
+      .last()
+    == "shop.acme 3600 ALIAS lb.other."
+  expect read("a A 192.0.2.1\n  alias CNAME a", domain: "acme").rows()[1]
+    == "alias.acme 3600 CNAME a.acme."
+}
+
+test "a CNAME is flattened only if it's at the top of its zone, and has tags" {
+  reading =
+    read("@ CNAME a ; cf_tags=x\n@ CNAME b ; a note\nwww CNAME c ; cf_tags=x", domain: "acme")
+  expect reading.records.map(it => it.kind) == [:flattened, :cname, :cname]
+}

@@ -69,17 +69,15 @@ fn read_set(set: json.Node, zone: Name) -> List<Record> fails Unreadable {
   {
     owner = read_name(set.at("Name").text())
     word = set.at("Type").text()
-    kind = Kind.parse(word)
-      else fail Unreadable { message: "“{word}” isn't a type of record that this page knows." }
+    (kind, texts) = read_contents(set, word)
 
     values.check_owner(owner, kind)
     values.check_owner(zone, :soa)
     if not owner.is_within(zone) { fail Unreadable { message: "It's outside {zone.text()}." } }
-    if set.at("AliasTarget").has_value() or set.at("SetIdentifier").has_value() {
-      fail Unreadable { message: "Aliases and routing can't be read yet." }
+    if set.at("SetIdentifier").has_value() {
+      fail Unreadable { message: "Routing can't be read yet." }
     }
 
-    texts = set.at("ResourceRecords").list(min_items: 1, item => item.at("Value").text())
     if kind == :soa and (owner != zone or texts.size > 1) {
       fail Unreadable { message: "A zone has one SOA record, and a file has one zone." }
     }
@@ -94,6 +92,30 @@ fn read_set(set: json.Node, zone: Name) -> List<Record> fails Unreadable {
     field = e.path.cut('.').1 else fail Unreadable { message: "It has to be an object." }
     fail Unreadable { message: "Its {field} {e.reason}." }
   }
+}
+
+// The kind of a set's records, and their values as they're written.
+fn read_contents(set: json.Node, word: Str) -> (Kind, List<Text>) fails Unreadable | json.Error {
+  kind = Kind.parse(word)
+    else fail Unreadable { message: "“{word}” isn't a type of record that this page knows." }
+  records = set.at("ResourceRecords")
+  if not set.at("AliasTarget").has_value() {
+    return (kind, records.list(min_items: 1, item => item.at("Value").text()))
+  }
+
+  alias_kind = alias_for(kind)
+    else fail Unreadable { message: "An AliasTarget can only be read for A or AAAA." }
+  if records.has_value() and not records.items().list().is_empty() {
+    fail Unreadable { message: "It has both an AliasTarget and ResourceRecords." }
+  }
+
+  (alias_kind, [set.at("AliasTarget").at("DNSName").text()])
+}
+
+table alias_for(covered: Kind) -> Kind? {
+  :a    => :a_alias
+  :aaaa => :aaaa_alias
+  else  => none
 }
 
 fn read_name(text: Str) -> Name fails Unreadable {
@@ -132,31 +154,62 @@ fn with_decimal_codes(word: Str) -> Text {
   text
 }
 
-const record_fields = ["Name", "Type", "TTL", "ResourceRecords"]
-
 // The fields that no part of a record holds, such as a health check.
 fn provider_of(set: json.Node) -> Provider? fails json.Error {
-  var members = List<Text>()
-  for member in set.entries() {
-    if record_fields.has(member.name) or not member.value.has_value() { continue }
-    members.push("{json.quote(member.name)}:{member.value.json()}")
+  fields = other_fields(set, ["Name", "Type", "TTL", "ResourceRecords"])
+  if fields == "\{}" { none } else { :route53(fields) }
+}
+
+fn other_fields(object: json.Node, held: [Str]) -> Text fails json.Error {
+  var fields = json.object()
+  for member in object.entries() {
+    if held.has(member.name) or not member.value.has_value() { continue }
+    value = if member.name == "AliasTarget" {
+      other_fields(member.value, ["DNSName"])
+    } else {
+      member.value.json()
+    }
+
+    fields = fields.raw(member.name, value)
   }
 
-  if members.is_empty() { none } else { :route53("\{{members.join(",")}}") }
+  fields.finish()
 }
 
-// A zone file keeps a set's other fields in a comment that begins with this.
+// A zone file keeps a set's other fields in a comment that begins with this. An alias is written as
+// an ALIAS record, and its set's own type is among those fields.
 const comment_start = "route53="
 
-pub fn write_comment(fields: Str) -> Text {
+pub fn write_comment(record: Record) -> Text? {
+  var members = List<Text>()
+  if record.kind is :a_alias | :aaaa_alias {
+    members.push("\"Type\":\"{record.kind.asked_as().text()}\"")
+  }
+
+  if record.provider is some(:route53(fields)) {
+    members.push(fields.trim_prefix("\{").trim_suffix("}"))
+  }
+
+  if members.is_empty() { return none }
+
   // A paste turns a space that doesn't break into a plain one.
-  comment_start + fields.replace("\u{a0}", `\u00a0`)
+  "{comment_start}\{{members.join(",")}}".replace("\u{a0}", `\u00a0`)
 }
 
-// Returns none for any other comment.
-pub fn read_comment(comment: Str) -> Provider? fails Unreadable {
-  if not comment.starts_with("{comment_start}\{") { return none }
-  provider_of(json.parse(comment[comment_start.size..]).root()) catch e {
-    fail Unreadable { message: "Its comment's Route 53 fields are broken JSON ({e})." }
+pub fn is_comment(comment: Str) -> Bool { comment.starts_with("{comment_start}\{") }
+
+// The record with all that `write_comment` said of it.
+pub fn with_comment(record: Record, comment: Str) -> Record fails Unreadable {
+  {
+    doc = json.parse(comment[comment_start.size..])
+    var kind = record.kind
+    if kind == :alias and doc.at("Type").opt_text() is some(word) {
+      kind = alias_for(Kind.parse(word) else :alias)
+        else fail Unreadable { message: "An alias can only be read for A or AAAA." }
+    }
+
+    Record { ..record, kind, provider: provider_of(doc.root()) }
+  } catch json.Error(e) {
+    fail Unreadable { message: "Its comment's Route 53 fields can't be read ({e})." }
   }
 }

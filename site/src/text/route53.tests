@@ -18,7 +18,21 @@ pub fn set_of(owner: Str, kind: Str, value: Str, more: Str = "") -> Text {
     kind,
     value,
   )
-  if more.is_empty() { own } else { "{own.trim_suffix("}")},{more}}" }
+  with_fields(own, more)
+}
+
+pub fn alias_set(owner: Str, kind: Str, target: Str, more: Str = "") -> Text {
+  own = json.fill(
+    `{"Name":?,"Type":?,"AliasTarget":{"HostedZoneId":"Z2FDTNDATAQYW2","DNSName":?,"EvaluateTargetHealth":false}}`,
+    owner,
+    kind,
+    target,
+  )
+  with_fields(own, more)
+}
+
+fn with_fields(set: Str, more: Str) -> Text {
+  if more.is_empty() { set } else { "{set.trim_suffix("}")},{more}}" }
 }
 
 fn read(text: Str, domain: Name? = none) -> Reading {
@@ -84,6 +98,11 @@ test "a set that can't be read is named and left out whole, and the rest are kep
     (set_of("x.acme.com", "A", "192.0.2.1").replace("60", "-1"), "Its TTL has to be"),
     (set_of("x.acme.com", "A", "192.0.2.1").replace("]", `,{"Value":"2"}]`), "A needs a value"),
     (Text(`{"Name":"x.acme.com","Type":"A"}`), "Its ResourceRecords is needed."),
+    (alias_set("x.acme.com", "TXT", "y.other"), "can only be read for A or AAAA"),
+    (
+      alias_set("x.acme.com", "A", "y.other", more: `"ResourceRecords":[{"Value":"1"}]`),
+      "It has both",
+    ),
     (Text("[7]"), "with no name can't be read. It has to be an object."),
   )
 
@@ -102,11 +121,23 @@ test "an export is read by itself, among other files" {
 
 test "a set's other fields are written in a comment, and read back" (note: Text) {
   more = "\"HealthCheckId\":{json.quote("{note}; cf_tags=a\u{a0}").replace("\u{a0}", `\u00a0`)},\"Weight\":null"
-  record = read(export_of([set_of("a.acme.com", "A", "192.0.2.1", more)])).records[2]
+  record = read(export_of([set_of("a.acme.com", "A", "192.0.2.1", more: more)])).records[2]
   expect record.provider is some(:route53(fields)) and fields.starts_with(`{"HealthCheckId":`)
   expect read("$ORIGIN acme.com.\n{writer.line(record)}").records == [Record { ..record, id: 0 }]
 }
 
 test "a line whose Route 53 fields are broken isn't read without them" {
   expect read(`a A 192.0.2.1 ; route53={"Weight":`, domain: named("acme")).problems.size == 1
+}
+
+test "an alias covers its own type, and reads back with its target's other fields" {
+  (word, kind): (Str, Kind) = each(("A", :a_alias), ("AAAA", :aaaa_alias))
+  record = read(export_of([alias_set("acme.com", word, "d1.cloudfront.net")])).records[2]
+  expect record.kind == kind and record.value.target == named("d1.cloudfront.net")
+  expect writer.line(record).ends_with(
+    ` IN ALIAS d1.cloudfront.net. ; route53={"Type":"`
+      + word
+      + `","AliasTarget":{"HostedZoneId":"Z2FDTNDATAQYW2","EvaluateTargetHealth":false}}`
+  )
+  expect read("$ORIGIN acme.com.\n{writer.line(record)}").records == [Record { ..record, id: 0 }]
 }

@@ -92,7 +92,7 @@ pub fn Scope.read_queries(self, line: Str) -> List<Query> fails Unreadable {
   for part in line.split(',') {
     var awaits_kind = false
     for word in part.words() {
-      if awaits_kind and Kind.parse(word) is some(kind) {
+      if awaits_kind and asked_kind(word) is some(kind) {
         if kind == :ds {
           fail Unreadable { message: "DS records can't be looked up here." }
         }
@@ -102,11 +102,17 @@ pub fn Scope.read_queries(self, line: Str) -> List<Query> fails Unreadable {
         queries.push(Query { name: @read_name(word), kind: :a })
       }
 
-      awaits_kind = not awaits_kind or Kind.parse(word) is none
+      awaits_kind = not awaits_kind or asked_kind(word) is none
     }
   }
 
   queries
+}
+
+// No lookup asks for an ALIAS, so that word is a name.
+fn asked_kind(word: Str) -> Kind? {
+  kind = try Kind.parse(word)
+  if kind == :alias { none } else { kind }
 }
 
 fn host_of(text: Str) -> Str {

@@ -89,26 +89,29 @@ table seconds_in(unit: u8) -> Int? {
 
 // What a value of each kind looks like, for hints and messages.
 pub table example(kind: Kind) -> Str {
-  :a                    => "192.0.2.10"
-  :aaaa                 => "2001:db8::10"
-  :cname or :ns or :ptr => "host.example.net"
-  :mx                   => "10 mail.example.net"
-  :txt or :spf          => "v=spf1 -all"
-  :srv                  => "10 5 443 host.example.net"
-  :caa                  => `0 issue "ca.example.net"`
-  :https or :svcb       => `1 . alpn="h2"`
-  :tlsa                 => "3 1 1 0c72ac70"
-  :sshfp                => "4 2 9d1a6b3e"
-  :naptr                => `100 10 "s" "SIP+D2T" "" sip.example.net`
-  :hinfo                => `"PC" "Linux"`
-  :loc                  => "52 22 N 4 53 E 0m"
-  :ds                   => "2371 13 2 1f987cc6"
-  :soa                  => "ns.example.net admin.example.net 1 2h 15m 2w 5m"
+  :a                      => "192.0.2.10"
+  :aaaa                   => "2001:db8::10"
+  :cname or :ns or :ptr   => "host.example.net"
+  :alias or :flattened    => "host.example.net"
+  :a_alias or :aaaa_alias => "host.example.net"
+  :mx                     => "10 mail.example.net"
+  :txt or :spf            => "v=spf1 -all"
+  :srv                    => "10 5 443 host.example.net"
+  :caa                    => `0 issue "ca.example.net"`
+  :https or :svcb         => `1 . alpn="h2"`
+  :tlsa                   => "3 1 1 0c72ac70"
+  :sshfp                  => "4 2 9d1a6b3e"
+  :naptr                  => `100 10 "s" "SIP+D2T" "" sip.example.net`
+  :hinfo                  => `"PC" "Linux"`
+  :loc                    => "52 22 N 4 53 E 0m"
+  :ds                     => "2371 13 2 1f987cc6"
+  :soa                    => "ns.example.net admin.example.net 1 2h 15m 2w 5m"
 }
 
 // Which word of a value is its target, for the kinds that have one.
 pub table target_position(kind: Kind) -> Size? {
   :cname or :ns or :ptr or :soa            => 0
+  :alias or :a_alias or :aaaa_alias or :flattened => 0
   :mx or :https or :svcb                   => 1
   :srv                                     => 3
   :naptr                                   => 5
@@ -119,7 +122,11 @@ pub table target_position(kind: Kind) -> Size? {
 pub fn Context.value(self, kind: Kind, parts: [Text]) -> Value fails Unreadable {
   read = match kind {
     :a | :aaaa => address(kind, parts)
-    :cname | :ns | :ptr => if parts == ["."] { none } else { @pointer(parts, numbers: 0) }
+    :cname | :alias | :a_alias | :aaaa_alias | :flattened | :ns | :ptr => if parts == ["."] {
+      none
+    } else {
+      @pointer(parts, numbers: 0)
+    }
     :mx => @pointer(parts, numbers: 1)
     :srv => @pointer(parts, numbers: 3)
     :https | :svcb => @service(parts)

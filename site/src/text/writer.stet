@@ -1,6 +1,6 @@
 // Writes a zone out as a file that a name server can load.
 import ../dns/name { Name }
-import ../dns/record { Record, Value }
+import ../dns/record { Kind, Record, Value }
 import ../dns/standing { standing }
 import ../dns/zones { Zones }
 import ../plan/new_records
@@ -12,9 +12,18 @@ const name_width = 24
 
 pub const no_servers_warning = "This zone has no NS record at its top, so servers won't load it."
 
+pub const provider_warning = "This zone has a provider alias or a routing choice, so a standard server can't serve it as it is."
+
 // A zone's file as it is today and as the plan leaves it. Either is none if the zone isn't there.
-// It `lacks_servers` if the plan leaves it with no NS record at its top.
-pub data ZoneFile { origin: Name, before: Text?, after: Text?, lacks_servers: Bool }
+// It `lacks_servers` if the plan leaves it with no NS record at its top, and `needs_provider` if
+// it leaves it with a record that only a provider can serve.
+pub data ZoneFile {
+  origin: Name,
+  before: Text?,
+  after: Text?,
+  lacks_servers: Bool,
+  needs_provider: Bool,
+}
 
 pub fn ZoneFile.file_name(self) -> Text { "{@origin.text().replace("/", "-")}.zone" }
 
@@ -53,13 +62,26 @@ spec fn is_same_but_for_soa(records: [Record], written: [Record]) -> Bool {
 
 spec fn spelling(zones: Zones, origin: Name, records: [Record]) -> [u8] {
   warning = if has_own_server(zones, origin) { "".bytes } else { "; {no_servers_warning}\n".bytes }
-  "$ORIGIN {origin.text()}.\n".bytes + warning + records.flat_map(record => entry(zones, record))
+  caution = if has_provider_record(zones, origin) {
+    "; {provider_warning}\n".bytes
+  } else {
+    "".bytes
+  }
+
+  "$ORIGIN {origin.text()}.\n".bytes
+    + warning
+    + caution
+    + records.flat_map(record => entry(zones, record))
 }
 
 spec fn has_own_server(zones: Zones, origin: Name) -> Bool {
   any record in zones.records {
     record.kind == :ns and record.zone == origin and record.name == origin
   }
+}
+
+spec fn has_provider_record(zones: Zones, origin: Name) -> Bool {
+  any record in zones.records { record.zone == origin and record.kind.is_provider_alias() }
 }
 
 spec fn entry(zones: Zones, record: Record) -> [u8] {
@@ -81,6 +103,7 @@ fn zone_file(before: Zones, after: Zones, origin: Name) -> ZoneFile {
     before: write(before, earlier),
     after: write(after, later),
     lacks_servers: not later.is_empty() and lacks_servers(after, origin),
+    needs_provider: needs_provider(after, origin),
   }
 }
 
@@ -90,7 +113,12 @@ fn records_in(zones: Zones, origin: Name) -> List<Record> {
 
   zones.records
     .filter(record => record.zone == origin)
-    .sorted_by(it => (it.kind != :soa, it.name.labels[..], it.kind != :ns, Int(it.kind)))
+    .sorted_by(it => (it.kind != :soa, it.name.labels[..], it.kind != :ns, Int(rank_of(it.kind))))
+}
+
+// A trace follows the first of a name's provider aliases, so they're kept in their order.
+fn rank_of(kind: Kind) -> Kind {
+  if kind.is_provider_alias() { :alias } else { kind }
 }
 
 // Secondary servers only fetch a zone whose serial has gone up. If the plan edits that serial, it's
@@ -125,6 +153,7 @@ fn write(zones: Zones, records: [Record]) -> Text? {
   origin = (try records.first()).zone
   var text = "$ORIGIN {origin.text()}.\n"
   if lacks_servers(zones, origin) { text.add("; {no_servers_warning}\n") }
+  if needs_provider(zones, origin) { text.add("; {provider_warning}\n") }
   for record in records {
     if note(zones, record) is some(comment) { text.add("; {comment}\n") }
     text.add("{line(record)}\n")
@@ -138,16 +167,23 @@ fn lacks_servers(zones: Zones, origin: Name) -> Bool {
   not zones.records_at(origin, origin).any(it => it.kind == :ns)
 }
 
+fn needs_provider(zones: Zones, origin: Name) -> Bool {
+  zones.records.any(it => it.needs_provider() and it.zone == origin)
+}
+
 pub fn line(record: Record) -> Text {
   owner = record.name.text_under(record.zone).pad_end(name_width)
   ttl = "{record.ttl}".pad_start(5)
-  comment: Text = match record.provider {
-    none => ""
-    some(:cloudflare(tags, _)) => " ; {cloudflare.write_tags(tags)}"
-    some(:route53(fields)) => " ; {route53.write_comment(fields)}"
-  }
+  text = "{owner} {ttl} IN {record.kind.written().text().pad_end(5)} {record.value.text()}"
+  if provider_comment(record) is some(comment) { "{text} ; {comment}" } else { text }
+}
 
-  "{owner} {ttl} IN {record.kind.text().pad_end(5)} {record.value.text()}{comment}"
+fn provider_comment(record: Record) -> Text? {
+  if record.provider is some(:cloudflare(tags, _)) {
+    cloudflare.write_comment(record, tags)
+  } else {
+    route53.write_comment(record)
+  }
 }
 
 // A hidden record is still written, since deleting it is for a person to decide.

@@ -55,7 +55,9 @@ fn read_back(zones: Zones) -> reader.Reading {
 }
 
 test "a record of every kind reads back as it was" {
-  lines = record.Kind.all.map(kind => "@ 7 {kind.text()} {values.example(kind)}")
+  lines = record.Kind.all
+    .filter(kind => kind.written() == kind)
+    .map(kind => "@ 7 {kind.text()} {values.example(kind)}")
   zones = zones_of(lines.join("\n"))
   expect rows_of(read_back(zones).records).sorted() == rows_of(zones.records).sorted()
   expect read_back(zones).records.all(record => record.ttl == 7)
@@ -165,4 +167,30 @@ test "only a zone's own NS records count as being at its top, and a zone that's 
 
   after = Step.take_back(named("eu.acme")).apply(before)
   expect zone_files(before, after).map(file => file.lacks_servers) == [true, false]
+}
+
+test "a tagged CNAME reads back as the same sort, after a step takes it to or from a zone's top" {
+  tagged_line = "CNAME x.other. ; cf_tags=cf-proxied:true"
+  (after, kind, written): (Zones, Kind, Str) = each(
+    (zones_of("@ {tagged_line}"), :flattened, "; cf_tags="),
+    (delegated(zones_of("eu {tagged_line}"), true), :cname, "; flattened=false cf_tags="),
+    (
+      Step.take_back(named("eu.acme"))
+        .apply(zones_of("eu NS ns.other.\neu.acme. SOA a b 1 1 1 1 1\n@ {tagged_line}")),
+      :flattened,
+      "; flattened=true cf_tags=",
+    ),
+  )
+
+  tagged = read_back(after).records.filter(it => it.is_proxied())
+  expect tagged.map(it => it.kind) == [kind] and line(tagged[0]).contains(written)
+}
+
+test "only a zone that has a provider alias is warned of" {
+  zones = zones_of(
+    "a ALIAS x.other.\neu.acme. SOA a b 1 1 1 1 1\na A 192.0.2.1 ; cf_tags=cf-proxied:true"
+  )
+  expect zone_files(zones, zones)
+      .map(it => (it.needs_provider, (it.after else "").contains(provider_warning)))
+    == [(true, true), (false, false)]
 }

@@ -9,8 +9,9 @@ import ../state
 
 const max_suggestions = 8
 
-// A DS record is answered by the parent's side of a delegation, which traces don't follow.
-const kinds: List<Kind> = Kind.all.filter(kind => kind != :ds)
+// A DS record is answered by the parent's side of a delegation, which traces don't follow. A
+// provider alias only answers as an address.
+const kinds: List<Kind> = Kind.all.filter(kind => kind != :ds and not kind.is_provider_alias())
 
 live known_names = Set.of(state.planned.records.map(record => record.name.text())).keys()
 

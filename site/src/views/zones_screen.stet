@@ -40,6 +40,7 @@ pub view ZonesScreen() {
             <button class="plain" aria-current={at == @position} on.click={@chosen = file.origin}>
               <span class="name">{file.origin.text()}</span>
               if file.lacks_servers { <Tag tone="danger">"no NS"</Tag> }
+              if file.needs_provider { <Tag tone="warning">"not standard"</Tag> }
               <Tag tone={fate(file).tone}>{fate(file).label}</Tag>
             </button>
           </li>
@@ -73,6 +74,7 @@ view FileView(file: ZoneFile) {
       }
     </div>
     if file.lacks_servers { <p class="alert warning">{writer.no_servers_warning}</p> }
+    if file.needs_provider { <p class="alert warning">{writer.provider_warning}</p> }
     if @shows_changes {
       <diff_view.Diff
         path={file.file_name()}
