@@ -45,6 +45,8 @@
   white-space: nowrap;
 }
 
+.tag.choice { flex: 0 1 auto; white-space: normal }
+
 .kind {
   flex: none;
   min-width: 3.1rem;

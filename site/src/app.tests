@@ -114,3 +114,17 @@ test "a thousand records can be pasted, moved and delegated" {
   tab.click(css("[aria-label='Hidden records'] .link"))
   expect listed(tab, "effects", "Hidden records").size == 100
 }
+
+test "work that was saved before there were providers still loads" {
+  acme = `{"labels":["test","acme"]}`
+  www = `"zone":` + acme + `,"name":{"labels":["test","acme","www"]},"kind":"a"`
+  (was, now) =
+    (`"value":{"before":"192.0.2.1","after":""}`, `"value":{"before":"192.0.2.2","after":""}`)
+  records = `"records":[{"id":0,"ttl":60,` + "{www},{was}}]"
+  plan = `"steps":[{"change":[` + "\{{www},{was}},\{{www},{now}},60]}]"
+
+  tab = open_blank_tab()
+  tab.store(:local, "workspace", "\{{records},{plan},\"saved\":[],\"is_sample\":false}")
+  tab.visit("/")
+  expect steps(tab) == ["Change www A"] and figures(tab) == ["0", "0", "1"]
+}

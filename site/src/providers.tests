@@ -1,7 +1,7 @@
 // The pages of zones that come from Route 53 and Cloudflare.
 import test_tabs { css, open_tab }
 import ./text/route53 { export_of, set_of }
-import ./views/gestures { download, draft_change, look_up, open_acme }
+import ./views/gestures { download, draft_change, draft_move, look_up, open_acme, open_pasted }
 
 with test_tabs
 
@@ -61,4 +61,42 @@ test "a flattened CNAME stays one when its target is changed, but not under anot
   draft_change(tab, "acme.com", "CNAME new.pages.dev.", "Name", "www")
   tab.click("Add to the plan")
   expect tab.texts(css(".records .tag")) == ["proxied", "unchecked"]
+}
+
+test "choices with one value stay apart through a move, a download and a paste" {
+  tab = open_pasted(export_of([
+    set_of(
+      "edge.acme.com.",
+      "A",
+      "192.0.2.5",
+      more: `"SetIdentifier":"east","Region":"us-east-1","HealthCheckId":"h1"`,
+    ),
+    set_of("edge.acme.com.", "A", "192.0.2.5", more: `"SetIdentifier":"west","Region":"us-west-2"`),
+  ]))
+
+  labels: List<Text> = ["east, region us-east-1", "west, region us-west-2"]
+  draft_move(tab, "edge", "pop")
+  tab.click("Add to the plan")
+  expect tab.texts(css(".records .tag")) == labels
+
+  warning = "This zone has a provider alias or a routing choice, so a standard server can't serve it as it is."
+  tab.click("Zone files")
+  expect tab.texts(css("article .alert")) == [warning]
+  lines = download(tab, "acme.com")
+  expect lines.has("; {warning}") and lines.any(line => line.contains(`"HealthCheckId":"h1"`))
+
+  tab.click("Paste records")
+  tab.paste("Records to paste", lines.join("\n"))
+  tab.type("What to do with them", "Start over with only these")
+  tab.click("Use these records")
+  look_up(tab, "pop")
+  expect tab.texts(css(".records .tag")) == labels
+  tab.click("Zone files")
+  expect download(tab, "acme.com") == lines
+
+  tab.click("Outline")
+  draft_change(tab, "pop", "A 192.0.2.5 ({labels[1]})", "Value", "192.0.2.6")
+  tab.click("Add to the plan")
+  expect tab.texts(css(".records .tag")) == labels
+  expect tab.texts(css(".steps small")) == ["To A 192.0.2.6, in the choice west"]
 }

@@ -97,12 +97,13 @@ pub fn Value.text(self) -> Text {
 }
 
 // What a provider keeps with a record, besides what it answers. `fields` is a JSON object of a
-// Route 53 set's other fields.
-pub type Provider = cloudflare(tags: Text, is_proxied: Bool) | route53(fields: Text)
+// Route 53 set's other fields, and `policy` says how they route it, as in "weight 90".
+pub type Provider = cloudflare(tags: Text, is_proxied: Bool) | route53(fields: Text, policy: Text?)
 pub Provider is Json
 
 // `zone` is the name at the top of the zone whose file has this record. A record keeps its `id`
-// when it's moved or edited, so a plan can be compared with what was pasted.
+// when it's moved or edited, so a plan can be compared with what was pasted. `choice` is the
+// SetIdentifier of a routed record.
 pub data Record {
   key id: Int,
   zone: Name,
@@ -110,6 +111,7 @@ pub data Record {
   kind: Kind,
   ttl: Ttl,
   value: Value,
+  choice: Text? = none,
   provider: Provider? = none,
 } where name.is_within(zone)
 
@@ -122,24 +124,30 @@ pub fn Record.alias_target(self) -> Name? {
 pub fn Record.is_proxied(self) -> Bool { @provider is some(:cloudflare(_, true)) }
 
 // Whether a standard server can't serve it.
-pub fn Record.needs_provider(self) -> Bool { @kind.is_provider_alias() }
+pub fn Record.needs_provider(self) -> Bool { @kind.is_provider_alias() or @choice is not none }
+
+// A choice's label, such as "blue, weight 90".
+pub fn Record.label(self) -> Text? {
+  choice = try @choice
+  if @provider is some(:route53(_, some(policy))) { "{choice}, {policy}" } else { choice }
+}
 
 // An NS record at the top of a zone only lists that zone's own servers. Anywhere else, it hands
 // its name and all that's beneath it to another server.
 pub fn Record.is_delegation(self) -> Bool { @kind == :ns and @name != @zone }
 
 // Two records with the same content are one record to a server, whatever their TTLs are.
-pub data Content { zone: Name, name: Name, kind: Kind, value: Value }
+pub data Content { zone: Name, name: Name, kind: Kind, value: Value, choice: Text? = none }
 pub Content is Json
 
 pub fn Record.content(self) -> Content {
-  Content { zone: @zone, name: @name, kind: @kind, value: @value }
+  Content { zone: @zone, name: @name, kind: @kind, value: @value, choice: @choice }
 }
 
 pub fn Content.record(self, id: Int, ttl: Ttl, provider: Provider? = none) -> Record {
   require @name.is_within(@zone)
 
-  Record { id, zone: @zone, name: @name, kind: @kind, ttl, value: @value, provider }
+  Record { id, zone: @zone, name: @name, kind: @kind, ttl, value: @value, choice: @choice, provider }
 }
 
 test "a value is written with its target in place" {

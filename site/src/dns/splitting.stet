@@ -35,6 +35,8 @@ pub spec fn Split.is_kept(self, record: Record, later: Record) -> Bool {
   later.name == record.name
     and later.kind == record.kind
     and later.value == record.value
+    and later.choice == record.choice
+    and later.provider == record.provider
     and later.zone == if stays { record.zone } else { @new_zone(record.zone, record.name) }
 }
 

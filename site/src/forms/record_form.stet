@@ -106,12 +106,13 @@ fn read_record(entered: Entered, near: Name, original: Record?) -> Draft {
     return :blank("Type a value, such as {values.example(entered.kind)}")
   }
 
-  content = read_content(entered, near) catch e { return :mistake(e.message) }
+  var content = read_content(entered, near) catch e { return :mistake(e.message) }
   ttl = cloudflare.read_ttl(entered.ttl.trim(), content.zone, state.tagged_zones) catch e {
     return :mistake(e.message)
   }
 
   before = original else return :ready(:add(content, ttl))
+  content.choice = before.choice
   if before.content() == content and before.ttl == ttl { return :blank("Nothing is changed yet.") }
   :ready(:change(before.content(), content, ttl))
 }

@@ -67,6 +67,7 @@ pub spec fn is_successor(step: Step, before: Zones, record: Record, later: Recor
 
   later.id == record.id
     and later.ttl == ttl
+    and later.choice == record.choice
     and later.provider == record.provider
     and not removes(step, before, record.content())
     and becomes(step, before, record.content(), later.content())
@@ -137,7 +138,7 @@ pub spec fn becomes(step: Step, before: Zones, record: Content, later: Content) 
         == Content { ..record, zone: delegation.cut }
     :take_back(cut) if record.zone == cut =>
       later == Content { ..record, zone: later.zone } and is_parent(before, later.zone, cut)
-    :change(from, to, _) if record == from => later == to
+    :change(from, to, _) if record == from => later == Content { ..to, choice: from.choice }
     else => later == record
   }
 }
@@ -152,6 +153,7 @@ pub spec fn is_in_branch(zones: Zones, cut: Name, record: Content) -> Bool {
 // A move changes nothing but names, and only those that are in the branch.
 spec fn is_moved(move: Move, record: Content, later: Content) -> Bool {
   later.kind == record.kind
+    and later.choice == record.choice
     and later.name == record.name.moved(move.from, move.to)
     and later.value.before == record.value.before
     and later.value.after == record.value.after

@@ -95,3 +95,6 @@ pub fn played(take zones: Zones, actions: [Action]) -> Zones {
 
   zones
 }
+
+// Ends a line of a zone file, and makes its record a choice.
+pub fn choice(id: Str) -> Text { "; route53=\{\"SetIdentifier\":\"{id}\"}" }

@@ -92,12 +92,14 @@ fn add(zones: Zones, content: Content, ttl: Ttl) -> List<Record> fails Refusal {
   growing.records
 }
 
-fn change(zones: Zones, from: Content, to: Content, ttl: Ttl) -> List<Record> fails Refusal {
+// A record keeps its choice, whatever else is changed.
+fn change(zones: Zones, from: Content, wanted: Content, ttl: Ttl) -> List<Record> fails Refusal {
   claim if succeeds {
-    is_result(:change(from, to, ttl), zones, result) and has_distinct_ids(result)
+    is_result(:change(from, wanted, ttl), zones, result) and has_distinct_ids(result)
   }
 
   at = position_of(zones, from)
+  to = Content { ..wanted, choice: from.choice }
   if (from.kind == :soa or to.kind == :soa) and (Content { ..to, value: from.value }) != from {
     fail Refusal.start_of_authority
   }

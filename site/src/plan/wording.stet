@@ -35,6 +35,10 @@ pub fn describe(step: Step, domains: [Name], tagged: [Name] = []) -> Wording {
     :delete(content) => ("Delete {subject(content, domains)}", content.value.text())
   }
 
+  if step is :change(content, _, _) | :delete(content) and content.choice is some(choice) {
+    return Wording { title, detail: "{detail}, in the choice {choice}" }
+  }
+
   Wording { title, detail }
 }
 

@@ -58,15 +58,32 @@ pub spec fn are_exact(zones: Zones, all: [Finding]) -> Bool {
 }
 
 // Servers refuse a file in which an alias shares its name, whether or not the alias can answer.
-pub spec fn shares_its_name(records: [Record], alias: Record) -> Bool {
-  alias.kind == :cname and any other in records {
-    other.zone == alias.zone and other.name == alias.name and other.id != alias.id
+pub spec fn conflict_of(records: [Record], record: Record) -> Issue? {
+  opaque
+
+  claim result is none | some(:conflict | :unrouted)
+
+  is_in_conflict = any other in records {
+    other.zone == record.zone and other.name == record.name and other.id != record.id
+      and cannot_be_beside(record, other)
   }
+
+  if not is_in_conflict { none } else if record.kind.is_alias() { :conflict } else { :unrouted }
+}
+
+spec fn cannot_be_beside(record: Record, other: Record) -> Bool {
+  are_choices = record.choice is some(one) and other.choice is some(another) and one != another
+  if record.kind == :cname { return not (other.kind == :cname and are_choices) }
+  if not record.kind.is_provider_alias() {
+    return record.choice is none and other.choice is not none and other.kind == record.kind
+  }
+
+  other.kind == :cname or (not are_choices and any kind: Kind { record.kind.covers(kind) and other.kind.is_for(kind) })
 }
 
 pub spec fn lists_conflicts(zones: Zones, all: [Finding]) -> Bool {
   every record in zones.records {
-    if shares_its_name(zones.records, record) { lists(all, record, :conflict) }
+    if conflict_of(zones.records, record) is some(issue) { lists(all, record, issue) }
   }
 }
 

@@ -17,6 +17,7 @@ pub table Issue | title: Str                              | tag: Str     | tone:
   caught        | "Dangling, but masked by a wildcard"    | "masked"     | "warning"
   circle        | "Alias loops"                           | "loop"       | "danger"
   conflict      | "Aliases that share their name"         | "conflict"   | "danger"
+  unrouted      | "Plain records beside choices"          | "conflict"   | "danger"
   no_glue       | "Name servers that can't be found"      | "no glue"    | "danger"
   blocked       | "Empty names that block a wildcard"     | "blocks *"   | "warning"
   revealed      | "Hidden records that come back"         | "back"       | "warning"
@@ -37,12 +38,8 @@ pub data FindingId { issue: Issue, record_id: Int, label: Text = "" }
 pub data Finding { key id: FindingId, issue: Issue, query: Query, record: Record?, detail: Text }
 
 pub fn about(record: Record, issue: Issue, detail: Str) -> Finding {
-  // To ask for the alias itself wouldn't follow it, and a DS record can't be looked up here.
-  kind: Kind = match record.kind {
-    :cname => :a
-    :ds => :ns
-    else => record.kind
-  }
+  // A DS record can't be looked up here.
+  kind: Kind = if record.kind == :ds { :ns } else { record.kind.asked_as() }
 
   Finding {
     id: FindingId { issue, record_id: record.id },
@@ -110,9 +107,7 @@ fn record_findings(zones: Zones, record: Record) -> List<Finding> {
     lists(result, record, issue)
   }
 
-  claim if zones.records.has(record) and faults.shares_its_name(zones.records, record) {
-    lists(result, record, :conflict)
-  }
+  claim if faults.conflict_of(zones.records, record) is some(issue) { lists(result, record, issue) }
 
   claim if zones.records.has(record) {
     every finding in result { is_true(zones, finding) }
@@ -120,8 +115,12 @@ fn record_findings(zones: Zones, record: Record) -> List<Finding> {
 
   found: List<Finding?> = match standing(zones, record) {
     :hidden(_) | :stranded => [conflict(zones, record)]
-    :glue => []
-    :handoff => [missing_glue(zones, record), target_finding(zones, record)]
+    :glue => [conflict(zones, record)]
+    :handoff => [
+      conflict(zones, record),
+      missing_glue(zones, record),
+      target_finding(zones, record),
+    ]
     :answers => [conflict(zones, record), target_finding(zones, record)]
   }
 
@@ -130,9 +129,39 @@ fn record_findings(zones: Zones, record: Record) -> List<Finding> {
 
 // A hidden alias is still in its zone's file, so it spoils that too.
 fn conflict(zones: Zones, record: Record) -> Finding? {
-  if record.kind != :cname { return none }
-  if zones.records_at(record.zone, record.name).all(it => it.id == record.id) { return none }
-  about(record, :conflict, "An alias has to be alone at its name, or servers refuse the zone.")
+  claim result?.issue == faults.conflict_of(zones.records, record)
+  claim if result is some(finding) { finding == about(record, finding.issue, finding.detail) }
+
+  if not zones.records_named(record.name).any(other => clashes(record, other)) { return none }
+  if not record.kind.is_alias() {
+    return about(
+      record,
+      :unrouted,
+      "If one record of a name and type is a choice, all of them have to be.",
+    )
+  }
+
+  detail = if record.kind == :cname {
+    "An alias has to be alone at its name, or servers refuse the zone."
+  } else {
+    "A provider alias can't share its name with a CNAME, or with another record for a type that it covers."
+  }
+
+  about(record, :conflict, detail)
+}
+
+// A clash is blamed on each alias that's in it, or else on the plain record.
+fn clashes(record: Record, other: Record) -> Bool {
+  if other.id == record.id or other.zone != record.zone { return false }
+  if not record.kind.is_alias() {
+    return other.kind == record.kind and record.choice is none and other.choice is not none
+  }
+
+  if (record.kind == :cname) != (other.kind == :cname) { return true }
+  are_apart =
+    record.choice is not none and other.choice is not none and record.choice != other.choice
+  not are_apart
+    and [Kind.cname, :a, :aaaa].any(it => record.kind.is_for(it) and other.kind.is_for(it))
 }
 
 fn missing_glue(zones: Zones, record: Record) -> Finding? {
@@ -257,7 +286,7 @@ fn blocked_name(zones: Zones, name: Name) -> Finding? {
   Finding {
     id: FindingId { issue: :blocked, record_id: wildcard.id, label: name.label() },
     issue: :blocked,
-    query: Query { name, kind: if wildcard.kind == :cname { :a } else { wildcard.kind } },
+    query: Query { name, kind: wildcard.kind.asked_as() },
     record: none,
     detail: "It exists because of the names beneath it, so {wildcard.name.text()} doesn't answer for it.",
   }

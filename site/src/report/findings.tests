@@ -1,5 +1,5 @@
 import ../dns/model
-import ../plan/generated { Action, zones_after, zones_of }
+import ../plan/generated { Action, choice, zones_after, zones_of }
 
 fn found(text: Str) -> List<Text> {
   findings(zones_of(text)).map(it => "{it.issue.name} {it.query.name.text()}: {it.detail}")
@@ -96,5 +96,36 @@ test "a target dangles exactly when the slow resolver finds nothing of use there
 
     is_in_use = record.kind != :soa and standing(zones, record) is :answers | :handoff
     expect all.any(it => it.issue == :dangling and it.record == record) == (is_dead and is_in_use)
+  }
+}
+
+test "which records can share a name" {
+  (a_alias, aaaa_alias) =
+    (`ALIAS x.other. ; route53={"Type":"A"}`, `ALIAS x.other. ; route53={"Type":"AAAA"}`)
+  blue_alias = `ALIAS x.other. ; route53={"Type":"A","SetIdentifier":"blue"}`
+  (blue, green) = (choice("blue"), choice("green"))
+  cases: List<(Text, Text, List<Text>)> = [
+    ("ALIAS x.other.", "MX 1 x.other.", []),
+    ("ALIAS x.other.", "AAAA ::1", ["conflict ALIAS"]),
+    ("ALIAS x.other.", "ALIAS y.other.", ["conflict ALIAS", "conflict ALIAS"]),
+    ("ALIAS x.other.", "CNAME x.other.", ["conflict ALIAS", "conflict CNAME"]),
+    (a_alias, "AAAA ::1", []),
+    (a_alias, aaaa_alias, []),
+    (a_alias, "A 192.0.2.1", ["conflict A ALIAS"]),
+    (a_alias, "A 192.0.2.1 {green}", ["conflict A ALIAS"]),
+    (blue_alias, "A 192.0.2.1 {green}", []),
+    (blue_alias, "A 192.0.2.1 {blue}", ["conflict A ALIAS"]),
+    ("CNAME x.other. {blue}", "CNAME x.other. {green}", []),
+    ("CNAME x.other. {blue}", "CNAME y.other. {blue}", ["conflict CNAME", "conflict CNAME"]),
+    ("CNAME x.other. {blue}", "CNAME x.other.", ["conflict CNAME", "conflict CNAME"]),
+    ("CNAME x.other. {blue}", "A 192.0.2.1 {green}", ["conflict CNAME"]),
+    ("A 192.0.2.1 {blue}", "A 192.0.2.2 {blue}", []),
+    ("A 192.0.2.1 {blue}", "A 192.0.2.1", ["unrouted A"]),
+    ("A 192.0.2.1 {blue}", "AAAA ::1", []),
+  ]
+
+  for (one, other, conflicts) in cases {
+    all = findings(zones_of("a {one}\na {other}")).filter(it => it.issue.tag == "conflict")
+    expect all.map(it => "{it.issue.name} {it.record?.kind.text() else ""}") == conflicts
   }
 }

@@ -74,19 +74,24 @@ fn read_set(set: json.Node, zone: Name) -> List<Record> fails Unreadable {
     values.check_owner(owner, kind)
     values.check_owner(zone, :soa)
     if not owner.is_within(zone) { fail Unreadable { message: "It's outside {zone.text()}." } }
-    if set.at("SetIdentifier").has_value() {
-      fail Unreadable { message: "Routing can't be read yet." }
-    }
-
     if kind == :soa and (owner != zone or texts.size > 1) {
       fail Unreadable { message: "A zone has one SOA record, and a file has one zone." }
     }
 
     ttl = Ttl.of(set.at("TTL").opt_int() else record.default_ttl)
       else fail Unreadable { message: "Its TTL has to be from 0 to 2147483647." }
-    provider = provider_of(set)
+    (choice, provider) = (choice_of(set), provider_of(set))
     texts.map(text => {
-      Record { id: 0, zone, name: owner, kind, ttl, value: read_value(kind, text), provider }
+      Record {
+        id: 0,
+        zone,
+        name: owner,
+        kind,
+        ttl,
+        value: read_value(kind, text),
+        choice,
+        provider,
+      }
     })
   } catch json.Error(e) {
     field = e.path.cut('.').1 else fail Unreadable { message: "It has to be an object." }
@@ -154,10 +159,40 @@ fn with_decimal_codes(word: Str) -> Text {
   text
 }
 
+fn choice_of(set: json.Node) -> Text? fails json.Error { set.at("SetIdentifier").opt_text(min: 1) }
+
 // The fields that no part of a record holds, such as a health check.
 fn provider_of(set: json.Node) -> Provider? fails json.Error {
-  fields = other_fields(set, ["Name", "Type", "TTL", "ResourceRecords"])
-  if fields == "\{}" { none } else { :route53(fields) }
+  fields = other_fields(set, ["Name", "Type", "TTL", "ResourceRecords", "SetIdentifier"])
+  if fields == "\{}" { none } else { :route53(fields, policy_of(set)) }
+}
+
+const policy_words: List<(Str, Str)> = [
+  ("Weight", "weight"),
+  ("Region", "region"),
+  ("Failover", "failover"),
+  ("GeoLocation", "location"),
+  ("GeoProximityLocation", "near"),
+  ("CidrRoutingConfig", "CIDR"),
+]
+
+fn policy_of(set: json.Node) -> Text? {
+  if set.at("MultiValueAnswer").as_bool() == true { return "multivalue" }
+  (field, word) = try policy_words.first_where(it => set.at(it.0).has_value())
+  "{word} {setting_text(set.at(field))}"
+}
+
+// A setting's values, without their names. A star is for everyone whom no other choice is for.
+fn setting_text(setting: json.Node) -> Text {
+  members = setting.as_object() else {
+    text = setting.as_text() else return setting.json()
+    return if text == "*" { "default" } else { text }
+  }
+
+  members.list()
+    .filter(it => it.value.has_value() and it.name != "CollectionId")
+    .map(it => "{if it.name == "Bias" { "bias " } else { "" }}{setting_text(it.value)}")
+    .join(" ")
 }
 
 fn other_fields(object: json.Node, held: [Str]) -> Text fails json.Error {
@@ -186,7 +221,8 @@ pub fn write_comment(record: Record) -> Text? {
     members.push("\"Type\":\"{record.kind.asked_as().text()}\"")
   }
 
-  if record.provider is some(:route53(fields)) {
+  if record.choice is some(choice) { members.push("\"SetIdentifier\":{json.quote(choice)}") }
+  if record.provider is some(:route53(fields, _)) {
     members.push(fields.trim_prefix("\{").trim_suffix("}"))
   }
 
@@ -208,7 +244,7 @@ pub fn with_comment(record: Record, comment: Str) -> Record fails Unreadable {
         else fail Unreadable { message: "An alias can only be read for A or AAAA." }
     }
 
-    Record { ..record, kind, provider: provider_of(doc.root()) }
+    Record { ..record, kind, choice: choice_of(doc.root()), provider: provider_of(doc.root()) }
   } catch json.Error(e) {
     fail Unreadable { message: "Its comment's Route 53 fields can't be read ({e})." }
   }

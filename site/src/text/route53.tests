@@ -122,7 +122,7 @@ test "an export is read by itself, among other files" {
 test "a set's other fields are written in a comment, and read back" (note: Text) {
   more = "\"HealthCheckId\":{json.quote("{note}; cf_tags=a\u{a0}").replace("\u{a0}", `\u00a0`)},\"Weight\":null"
   record = read(export_of([set_of("a.acme.com", "A", "192.0.2.1", more: more)])).records[2]
-  expect record.provider is some(:route53(fields)) and fields.starts_with(`{"HealthCheckId":`)
+  expect record.provider is some(:route53(fields, _)) and fields.starts_with(`{"HealthCheckId":`)
   expect read("$ORIGIN acme.com.\n{writer.line(record)}").records == [Record { ..record, id: 0 }]
 }
 
@@ -139,5 +139,25 @@ test "an alias covers its own type, and reads back with its target's other field
       + word
       + `","AliasTarget":{"HostedZoneId":"Z2FDTNDATAQYW2","EvaluateTargetHealth":false}}`
   )
+  expect read("$ORIGIN acme.com.\n{writer.line(record)}").records == [Record { ..record, id: 0 }]
+}
+
+test "a choice is labelled with its policy, and reads back" {
+  (more, label): (Str, Str) = each(
+    (`"Weight":90`, "b, weight 90"),
+    (`"Weight":0`, "b, weight 0"),
+    (`"Region":"us-east-1","HealthCheckId":"h1"`, "b, region us-east-1"),
+    (`"Failover":"PRIMARY"`, "b, failover PRIMARY"),
+    (`"GeoLocation":{"CountryCode":"US","SubdivisionCode":"WA"}`, "b, location US WA"),
+    (`"GeoLocation":{"CountryCode":"*"}`, "b, location default"),
+    (`"GeoProximityLocation":{"AWSRegion":"eu-west-1","Bias":5}`, "b, near eu-west-1 bias 5"),
+    (`"CidrRoutingConfig":{"CollectionId":"c8c0","LocationName":"office"}`, "b, CIDR office"),
+    (`"MultiValueAnswer":true`, "b, multivalue"),
+    (`"Weight":null`, "b"),
+  )
+
+  set = set_of("a.acme.com", "A", "192.0.2.1", more: `"SetIdentifier":"b",` + more)
+  record = read(export_of([set])).records[2]
+  expect record.label() == label
   expect read("$ORIGIN acme.com.\n{writer.line(record)}").records == [Record { ..record, id: 0 }]
 }

@@ -81,7 +81,9 @@ spec fn has_own_server(zones: Zones, origin: Name) -> Bool {
 }
 
 spec fn has_provider_record(zones: Zones, origin: Name) -> Bool {
-  any record in zones.records { record.zone == origin and record.kind.is_provider_alias() }
+  any record in zones.records {
+    record.zone == origin and (record.kind.is_provider_alias() or record.choice is not none)
+  }
 }
 
 spec fn entry(zones: Zones, record: Record) -> [u8] {

@@ -41,7 +41,7 @@ pub view BranchActions(name: Name, about: Branch) {
 }
 
 pub view RecordActions(record: Record) {
-  what = "{record.kind.text()} {record.value.text()}"
+  what = button_subject(record)
 
   <div class="row actions">
     if record.value.target is some(target)
@@ -69,6 +69,13 @@ pub view RecordActions(record: Record) {
       </button>
     }
   </div>
+}
+
+// Choices can have the same value, and then only their labels tell them apart.
+fn button_subject(record: Record) -> Text {
+  what = "{record.kind.text()} {record.value.text()}"
+  alike = state.planned.records_named(record.name).count(it => it.value == record.value)
+  if alike > 1 and record.label() is some(label) { "{what} ({label})" } else { what }
 }
 
 fn repoint(record: Record, target: Name) -> Step {
