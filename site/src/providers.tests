@@ -1,9 +1,22 @@
 // The pages of zones that come from Route 53 and Cloudflare.
-import test_tabs { css, open_tab }
-import ./text/route53 { export_of, set_of }
-import ./views/gestures { download, draft_change, draft_move, look_up, open_acme, open_pasted }
+import test_tabs { BrowserTab, css, open_tab }
+import ./text/route53 { alias_set, export_of, set_of }
+import ./views/gestures {
+  download, draft_change, draft_move, look_up, open_acme, open_pasted, reported,
+}
 
 with test_tabs
+
+// The headline and the text of how a lookup ends, with the plan.
+fn answer(tab: BrowserTab, name: Str, kind: Str) -> List<Text> {
+  look_up(tab, name)
+  tab.type("Type to look up", kind)
+  tab.texts(css(".current .ending :is(strong, p)"))
+}
+
+fn has_conflict(tab: BrowserTab) -> Bool {
+  reported(tab, "Already there").any(line => line.starts_with("- [conflict]"))
+}
 
 const cloudflare_zone = """
   acme.com. 1 IN CNAME acme.pages.dev. ; cf_tags=cf-proxied:true
@@ -99,4 +112,71 @@ test "choices with one value stay apart through a move, a download and a paste" 
   tab.click("Add to the plan")
   expect tab.texts(css(".records .tag")) == labels
   expect tab.texts(css(".steps small")) == ["To A 192.0.2.6, in the choice west"]
+}
+
+fn cloudfront_sets() -> List<Text> {
+  [
+    alias_set("acme.com.", "A", "d1.cloudfront.net."),
+    set_of("acme.com.", "MX", "10 mx.mail.example"),
+    Text(
+      `{"Name":"\\052.acme.com.","Type":"A","TTL":60,"ResourceRecords":[{"Value":"192.0.2.9"},{"Value":"192.0.2.10"}]}`
+    ),
+  ]
+}
+
+test "Route 53's alias only answers for its own type" {
+  tab = open_pasted(export_of(cloudfront_sets()))
+  expect answer(tab, "acme.com", "A")
+    == ["Unchecked", "d1.cloudfront.net is outside your zones, so its answer isn't known."]
+  expect answer(tab, "acme.com", "AAAA")[0] == "No AAAA record"
+  expect answer(tab, "acme.com", "MX") == ["Answered", "10 mx.mail.example."]
+  expect answer(tab, "x.acme.com", "A") == ["Answered", "192.0.2.10, 192.0.2.9"]
+  expect not has_conflict(tab)
+}
+
+test "none of an export that's cut short can be used" {
+  (end, reason) = each((`,"NextToken":"abc"}`, "it has NextToken"), ("", "It's broken JSON"))
+  tab = open_tab("/")
+  tab.click("Paste records")
+  tab.paste("Records to paste", export_of(cloudfront_sets()).trim_suffix("}") + end)
+  expect tab.is_visible("0 records. 1 export can't be read.")
+    and tab.has_text(css(".paste-preview li"), reason)
+  expect tab.is_disabled("Use these records") and tab.count(css("[type=checkbox]")) == 0
+}
+
+test "an alias for a TXT record is only left out once that's agreed to" {
+  tab = open_tab("/")
+  tab.click("Paste records")
+  tab.paste(
+    "Records to paste",
+    export_of(cloudfront_sets() + [alias_set("t.acme.com.", "TXT", "acme.com.")]),
+  )
+  expect tab.texts(css(".paste-preview li")) == [
+    "Line 7: The set t.acme.com. TXT can't be read. An AliasTarget can only be read for A or AAAA.",
+  ]
+  expect tab.is_disabled("Use these records")
+  tab.click("Leave those lines out. They won't be in the zone files.")
+  tab.click("Use these records")
+  expect tab.texts(css(".node .label")) == ["acme.com", "*"]
+}
+
+test "a loop through an ALIAS is only one for addresses" {
+  tab = open_acme("a ALIAS b\nb CNAME a\na MX 10 mx.mail.example.")
+  expect answer(tab, "a", "A") == ["Alias loop", "a.acme.com → b.acme.com → a.acme.com"]
+  expect tab.texts(css(".looped .hop-name")) == ["a.acme.com", "b.acme.com"]
+  expect answer(tab, "b", "MX") == ["Answered", "10 mx.mail.example."]
+}
+
+test "Cloudflare's CNAME at the top leaves the MX record alone, but one with no tags conflicts" {
+  tab = open_acme(cloudflare_zone)
+  expect answer(tab, "acme.com", "MX") == ["Answered", "10 mx.mail.example."]
+    and not has_conflict(tab)
+
+  tab.click("Paste records")
+  tab.paste(
+    "Records to paste",
+    "$ORIGIN acme.com.\n{cloudflare_zone.replace("dev. ; cf_tags=cf-proxied:true", "dev.")}",
+  )
+  tab.click("Use these records")
+  expect has_conflict(tab)
 }

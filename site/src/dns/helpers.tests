@@ -12,7 +12,7 @@ pub fn records_of(lines: [Str]) -> List<Record> {
   for id, line in lines {
     [zone, owner, word, rest] = line.words_n(4) else panic("a line needs four parts")
     kind = Kind.parse(word) else panic("unknown kind")
-    value = if kind is :cname | :ns {
+    value = if kind is :cname | :alias | :ns {
       Value { target: named(rest) }
     } else {
       Value { before: rest }

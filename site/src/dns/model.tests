@@ -14,7 +14,15 @@ table Label | text: Str {
 
 type Depth = Int where 0 <= it <= 3
 type Spot { labels: (Label, Label, Label), depth: Depth }
-type What = address | text | alias(Spot) | outside_alias | delegation
+
+table Form  | kind: Kind {
+  alias     | :alias
+  only_a    | :a_alias
+  only_aaaa | :aaaa_alias
+  flattened | :flattened
+}
+
+type What = address | text | alias(Spot) | outside_alias | delegation | provider_alias(Form, Spot)
 type Row { spot: Spot, zone_depth: Depth, what: What }
 
 fn Spot.text(self, depth: Int) -> Text {
@@ -32,6 +40,11 @@ fn Row.record(self, id: Int) -> Record {
     :alias(to) => Record { ..plain, kind: :cname, value: Value { target: named(to.text(3)) } }
     :outside_alias => Record { ..plain, kind: :cname, value: Value { target: named("x.other") } }
     :delegation => Record { ..plain, kind: :ns }
+    :provider_alias(form, to) => Record {
+      ..plain,
+      kind: form.kind,
+      value: Value { target: named(to.text(3)) },
+    }
   }
 }
 
@@ -42,7 +55,18 @@ pub type Ending = found(List<Record>) | no_name | back_to(Text) | unchecked
 
 pub data Resolved { path: List<Text>, ending: Ending }
 
-pub fn resolve(records: [Record], start: Str, follows_aliases: Bool = true) -> Resolved {
+table is_covered(asked: Kind, by_alias: Kind) -> Bool {
+  :a    | :alias or :flattened or :a_alias    => true
+  :aaaa | :alias or :flattened or :aaaa_alias => true
+  _     | _                                   => false
+}
+
+pub fn resolve(
+  records: [Record],
+  start: Str,
+  follows_aliases: Bool = true,
+  kind: Kind = :a,
+) -> Resolved {
   var path: List<Text> = [start]
   loop {
     name = copy path[path.size - 1]
@@ -51,6 +75,7 @@ pub fn resolve(records: [Record], start: Str, follows_aliases: Bool = true) -> R
     source = source_of(own, name) else return Resolved { path, ending: :no_name }
     found = own.filter(record => record.name.text() == source)
     alias = found.first_where(record => follows_aliases and record.kind == :cname)
+      else found.first_where(record => follows_aliases and is_covered(kind, record.kind))
       else return Resolved { path, ending: :found(found) }
 
     target = alias.value.target?.text() else panic("an alias has a target")
@@ -85,10 +110,10 @@ fn source_of(own: [Record], name: Str) -> Text? {
 test "a trace agrees with the slow resolver" (rows: List<Row>, asked: List<Spot>) {
   records = List.filled_by(rows.size, id => rows[id].record(id))
   zones = Zones(records)
-  kind = each(Kind.a, Kind.txt, Kind.ns, Kind.cname)
+  kind = each(Kind.a, Kind.aaaa, Kind.txt, Kind.ns, Kind.cname)
   for spot in asked {
     found = trace(zones, Query { name: named(spot.text(3)), kind })
-    slow = resolve(records, spot.text(3), follows_aliases: kind != :cname)
+    slow = resolve(records, spot.text(3), follows_aliases: kind != :cname, kind: kind)
     expect found.hops.map(hop => hop.name.text()) == slow.path
 
     ending: Ending = match found.outcome {
@@ -103,5 +128,30 @@ test "a trace agrees with the slow resolver" (rows: List<Row>, asked: List<Spot>
       :found(all) => :found(all.filter(record => record.kind == kind))
       else => slow.ending
     }
+  }
+}
+
+test "a provider alias changes no lookup of a type that it doesn't cover" (
+  rows: List<Row>,
+  asked: List<Spot>,
+) {
+  records = List.filled_by(rows.size, id => rows[id].record(id))
+  kind = each(Kind.a, Kind.aaaa, Kind.txt, Kind.cname)
+
+  // A record of a kind that nobody asks for keeps the alias's name in being.
+  inert = records.map(it => {
+    is_idle = Form.all.any(form => form.kind == it.kind) and not is_covered(kind, it.kind)
+    if is_idle {
+      Record { ..it, kind: :loc, value: Value { before: "{it.id}" } }
+    } else {
+      it
+    }
+  })
+
+  for spot in asked {
+    query = Query { name: named(spot.text(3)), kind }
+    (with_aliases, without) = (trace(Zones(records), query), trace(Zones(inert), query))
+    expect with_aliases.outcome == without.outcome
+    expect with_aliases.hops.map(hop => hop.name) == without.hops.map(hop => hop.name)
   }
 }

@@ -2,6 +2,7 @@
 // to agree with it, so that a claim about answers can be written in its words.
 import ./lookup { Authority }
 import ./name { Name }
+import ./offers { Offer, bears_on, offer_of }
 import ./record { Kind, Record, Value }
 import ./rules { covers, delegates, exists }
 
@@ -55,14 +56,37 @@ pub spec fn values_of(records: [Record], name: Name, kind: Kind) -> [Value] {
   records.filter(it => it.kind == kind and answers_for(records, it, name)).map(it => it.value)
 }
 
-// Where a question goes next. A question about the alias itself stops there.
-pub spec fn alias_of(records: [Record], name: Name, kind: Kind) -> Name? {
-  if kind == :cname { none } else { first_target(values_of(records, name, :cname)) }
+pub spec fn offers_of(records: [Record], name: Name, kind: Kind) -> [Offer] {
+  records.filter(it => bears_on(it.kind, kind) and answers_for(records, it, name)).map(it => offer_of(it))
 }
 
-pub spec fn first_target(values: [Value]) -> Name? {
-  first = try values.first()
-  if first.target is none { first_target(values[1..]) } else { first.target }
+// The first CNAME, or else the first provider alias that covers the kind. A question about the
+// CNAME itself stops there.
+pub spec fn alias_among(offers: [Offer], kind: Kind) -> Offer? {
+  claim if result is some(alias) {
+    offers.has(alias) and alias.value.target is not none and (alias.kind == :cname or alias.kind.covers(kind))
+  }
+
+  if kind == :cname { return none }
+  offers.first_where(it => it.kind == :cname and it.value.target is not none)
+    else offers.first_where(it => it.kind.covers(kind) and it.value.target is not none)
+}
+
+pub spec fn followed_at(records: [Record], name: Name, kind: Kind) -> Offer? {
+  alias_among(offers_of(records, name, kind), kind)
+}
+
+// Where a question goes next.
+pub spec fn alias_of(records: [Record], name: Name, kind: Kind) -> Name? {
+  (try followed_at(records, name, kind)).value.target
+}
+
+// Whether one of a question's first `limit` aliases is a provider alias.
+pub spec fn is_via_provider(records: [Record], name: Name, kind: Kind, limit: Int) -> Bool {
+  decreases limit
+
+  target = alias_of(records, name, kind) else return false
+  limit > 0 and (followed_at(records, name, kind)?.kind != :cname or is_via_provider(records, target, kind, limit - 1))
 }
 
 // The name that a question ends at, or none if it's still going after `limit` aliases.

@@ -2,8 +2,9 @@
 import json { Json }
 import ./lookup { Lookup, look_up }
 import ./name { Name }
+import ./offers { Offer, first_alias, offer_of, offers_in }
 import ./record { Kind, Record, Value }
-import ./resolving { alias_of, answers_for, end_of, first_target, values_of }
+import ./resolving { alias_of, answers_for, end_of, followed_at, values_of }
 import ./rules
 import ./zones { Zones }
 
@@ -27,32 +28,34 @@ pub data Trace { query: Query, hops: List<Lookup>, outcome: Outcome } where hops
 
 pub fn Trace.last_hop(self) -> read Lookup { @hops[@hops.size - 1] }
 
+// A provider's server follows its alias itself, so nobody is told if the target is missing.
+pub fn Trace.is_via_provider(self) -> Bool {
+  @hops.any(hop => followed(hop, @query.kind) is some(alias) and alias.kind != :cname)
+}
+
 pub spec fn Trace.end(self) -> Name? {
   if @outcome is :circle(_) { none } else { @hops[@hops.size - 1].name }
 }
 
-// Where a hop sends a question of this kind next. A question about the alias itself stops there.
-pub fn next_name(hop: Lookup, kind: Kind) -> Name? {
-  claim if result is some(target) {
-    any record in hop.records { record.kind == :cname and record.value.target == target }
+// The alias that a hop sends a question of this kind on by.
+pub fn followed(hop: Lookup, kind: Kind) -> Offer? {
+  // A provider alias is only followed for a kind that it covers.
+  claim if result is some(alias) {
+    (alias.kind == :cname or alias.kind.covers(kind))
+      and alias.value.target is not none
+      and any record in hop.records { offer_of(record) == alias }
   }
 
   claim if result is none and kind != :cname {
-    every record in hop.records { record.kind != :cname or record.value.target is none }
+    every record in hop.records {
+      record.value.target is none or not (record.kind == :cname or record.kind.covers(kind))
+    }
   }
 
-  claim result == if kind == :cname { none } else { first_target(values_in(hop.records, :cname)) }
-
-  if kind == :cname { return none }
-  for at, record in hop.records {
-    invariant first_target(values_in(hop.records[at..], :cname))
-      == first_target(values_in(hop.records, :cname))
-
-    if record.alias_target() is some(target) { return target }
-  }
-
-  none
+  first_alias(offers_in(hop.records, kind), kind)
 }
+
+pub fn next_name(hop: Lookup, kind: Kind) -> Name? { (try followed(hop, kind)).value.target }
 
 pub spec fn values_in(records: [Record], kind: Kind) -> [Value] {
   records.filter(record => record.kind == kind).map(record => record.value)

@@ -24,7 +24,7 @@ pub fn answer_of(zones: Zones, path: Trace) -> Answer {
   match path.outcome {
     :answered(records) => :values(value_texts(records.map(record => record.value)))
     :no_data => :no_data
-    :no_name => :no_name
+    :no_name => if path.is_via_provider() { :no_data } else { :no_name }
     :circle(_) => :circle
     :outside => :outside(path.last_hop().name)
     :delegated(zone, cut) => :delegated(path.last_hop().name, servers_of(zones, zone, cut))
@@ -129,7 +129,7 @@ fn route(path: Trace) -> List<(Name, Authority, Match)> {
 pub fn usual_kind(zones: Zones, name: Name) -> Kind {
   path = trace(zones, Query { name, kind: :a })
   if path.outcome != :no_data { return :a }
-  kinds = path.last_hop().records.map(record => record.kind).filter(kind => kind != :ds)
+  kinds = path.last_hop().records.map(record => record.kind.asked_as()).filter(kind => kind != :ds)
   kinds.min_by(kind => Int(kind)) else :a
 }
 

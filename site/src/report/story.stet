@@ -1,6 +1,7 @@
 // A trace told hop by hop, with what was passed over on the way.
 import ../dns/lookup { Lookup, authority }
 import ../dns/name { Name }
+import ../dns/offers { offer_of }
 import ../dns/record { Kind, Record }
 import ../dns/standing { standing }
 import ../dns/trace { Query, Trace }
@@ -50,8 +51,8 @@ fn used_records(zones: Zones, visit: Lookup, kind: Kind) -> List<Record> {
     return zones.records_at(zone, cut).filter(record => record.kind == :ns)
   }
 
-  if kind != :cname and visit.records.first_where(it => it.kind == :cname) is some(alias) {
-    return [alias]
+  if trace.followed(visit, kind) is some(alias) {
+    return visit.records.filter(record => offer_of(record) == alias)
   }
 
   visit.records.filter(record => record.kind == kind)
@@ -99,6 +100,11 @@ fn ending(zones: Zones, path: Trace) -> Ending {
   is_alias = path.hops.size > 1
   (tone, headline, detail): (Literal, Text, Text) = match path.outcome {
     :answered(_) => ("success", "Answered", answers.answer_of(zones, path).text(kind))
+    :no_name if path.is_via_provider() => (
+      "danger",
+      "No {kind.text()} record",
+      "A provider alias leads to {last}, which doesn't exist.",
+    )
     :no_name =>
       ("danger", if is_alias { "Dangling alias" } else { "No such name" }, "{last} doesn't exist.")
     :no_data => ("warning", "No {kind.text()} record", "{last} {what_it_has(path.last_hop())}.")
