@@ -180,3 +180,24 @@ test "Cloudflare's CNAME at the top leaves the MX record alone, but one with no 
   tab.click("Use these records")
   expect has_conflict(tab)
 }
+
+fn open_blue_green() -> BrowserTab {
+  open_pasted(export_of([
+    set_of("blue.acme.com.", "A", "192.0.2.1"),
+    set_of("green.acme.com.", "A", "192.0.2.2"),
+    set_of("api.acme.com.", "CNAME", "blue.acme.com", more: `"SetIdentifier":"blue","Weight":90`),
+    set_of("api.acme.com.", "CNAME", "green.acme.com", more: `"SetIdentifier":"green","Weight":10`),
+  ]))
+}
+
+test "a routed name shows each address under its label" {
+  tab = open_blue_green()
+  expect answer(tab, "api", "A") == [
+    "Routed",
+    "Each choice can end in:",
+    "blue, weight 90: 192.0.2.1",
+    "green, weight 10: 192.0.2.2",
+  ]
+  expect tab.texts(css(".hop-name")) == ["api.acme.com", "blue.acme.com", "green.acme.com"]
+  expect not has_conflict(tab)
+}

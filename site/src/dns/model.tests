@@ -122,6 +122,7 @@ test "a trace agrees with the slow resolver" (rows: List<Row>, asked: List<Spot>
       :no_name => :no_name
       :circle(back_to) => :back_to(found.hops[back_to].name.text())
       :outside | :delegated(_, _) => :unchecked
+      :routed => panic("these zones have no choices")
     }
 
     expect ending == match slow.ending {

@@ -126,10 +126,16 @@ pub fn Record.is_proxied(self) -> Bool { @provider is some(:cloudflare(_, true))
 // Whether a standard server can't serve it.
 pub fn Record.needs_provider(self) -> Bool { @kind.is_provider_alias() or @choice is not none }
 
-// A choice's label, such as "blue, weight 90".
-pub fn Record.label(self) -> Text? {
-  choice = try @choice
-  if @provider is some(:route53(_, some(policy))) { "{choice}, {policy}" } else { choice }
+// What a choice is known by.
+pub data Label { id: Text, policy: Text? }
+
+// As in "blue, weight 90".
+pub fn Label.text(self) -> Text {
+  if @policy is some(policy) { "{@id}, {policy}" } else { @id }
+}
+
+pub fn Record.label(self) -> Label? {
+  Label { id: try @choice, policy: if @provider is some(:route53(_, policy)) { policy } else { none } }
 }
 
 // An NS record at the top of a zone only lists that zone's own servers. Anywhere else, it hands

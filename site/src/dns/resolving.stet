@@ -72,8 +72,22 @@ pub spec fn alias_among(offers: [Offer], kind: Kind) -> Offer? {
     else offers.first_where(it => it.kind.covers(kind) and it.value.target is not none)
 }
 
+// Each choice is sent on by its own first alias, or else gives its own records.
+pub spec fn follows(offers: [Offer], kind: Kind, offer: Offer) -> Bool {
+  alias_among(offers.filter(it => it.label == offer.label), kind) == offer
+}
+
+pub spec fn gives(offers: [Offer], kind: Kind, offer: Offer) -> Bool {
+  offer.kind == kind and alias_among(offers.filter(it => it.label == offer.label), kind) is none
+}
+
+pub spec fn has_choices(records: [Record], name: Name, kind: Kind) -> Bool {
+  any offer in offers_of(records, name, kind) { offer.label is not none }
+}
+
+// A routed name has no one way on. What follows it is in reaching.stet.
 pub spec fn followed_at(records: [Record], name: Name, kind: Kind) -> Offer? {
-  alias_among(offers_of(records, name, kind), kind)
+  if has_choices(records, name, kind) { none } else { alias_among(offers_of(records, name, kind), kind) }
 }
 
 // Where a question goes next.

@@ -2,7 +2,7 @@
 import json { Json }
 import ./lookup { Lookup, look_up }
 import ./name { Name }
-import ./offers { Offer, first_alias, offer_of, offers_in }
+import ./offers { Offer, first_alias, is_routed, offer_of, offers_in }
 import ./record { Kind, Record, Value }
 import ./resolving { alias_of, answers_for, end_of, followed_at, values_of }
 import ./rules
@@ -14,12 +14,14 @@ pub Query is Json
 pub fn Query.text(self) -> Text { "{@name.text()} {@kind.text()}" }
 
 // How a trace ends. `no_data` is for a name that exists but has no record of the kind asked for.
-// A `circle` has the position of the hop that the last one leads back to.
+// A `circle` has the position of the hop that the last one leads back to. A trace that's `routed`
+// has come to a name with choices, which are followed in routes.stet.
 pub type Outcome =
   | answered(List<Record>)
   | no_data
   | no_name
   | circle(back_to: Size)
+  | routed
   | outside
   | delegated(zone: Name, cut: Name)
 
@@ -46,13 +48,14 @@ pub fn followed(hop: Lookup, kind: Kind) -> Offer? {
       and any record in hop.records { offer_of(record) == alias }
   }
 
-  claim if result is none and kind != :cname {
+  claim if result is none and kind != :cname and not is_routed(offers_in(hop.records, kind)) {
     every record in hop.records {
       record.value.target is none or not (record.kind == :cname or record.kind.covers(kind))
     }
   }
 
-  first_alias(offers_in(hop.records, kind), kind)
+  offers = offers_in(hop.records, kind)
+  if is_routed(offers) { none } else { first_alias(offers, kind) }
 }
 
 pub fn next_name(hop: Lookup, kind: Kind) -> Name? { (try followed(hop, kind)).value.target }
@@ -104,7 +107,7 @@ pub fn trace(zones: Zones, query: Query) -> Trace {
   // The answer is all of the last hop's records of the kind that was asked for.
   claim match result.outcome {
     :answered(records) => records == result.last_hop().records.filter(it => it.kind == query.kind)
-    :circle(_) => true
+    :circle(_) | :routed => true
     else => every record in result.last_hop().records { record.kind != query.kind }
   }
 
@@ -208,6 +211,7 @@ fn outcome_at(hop: Lookup, kind: Kind) -> Outcome {
     :outside => :outside
     :delegated(zone, cut) => :delegated(zone, cut)
     :held(_) if hop.found == :missing => :no_name
+    :held(_) if is_routed(offers_in(hop.records, kind)) => :routed
     :held(_) => {
       records = hop.records.filter(record => record.kind == kind)
       if records.is_empty() { :no_data } else { :answered(records) }

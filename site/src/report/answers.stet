@@ -1,12 +1,14 @@
 // Compares what a question gets today with what it gets after the plan.
-import ../dns/lookup { Authority, Match, look_up }
+import ../dns/lookup { Authority, Lookup, Match, look_up }
 import ../dns/name { Name }
+import ../dns/offers { offers_in }
 import ../dns/record { Kind, Record, Value }
 import ../dns/resolving
 import ../dns/rules
 import ../dns/trace { Query, Trace, trace }
 import ../dns/zones { Zones }
 import ./changes { answer_to, is_changed, is_true }
+import ./choices { Choice, choices_of }
 
 part proofs/answers
 
@@ -19,15 +21,25 @@ pub type Answer =
   | circle
   | outside(Name)
   | delegated(name: Name, servers: List<Text>)
+  | routed(List<Choice>)
 
 pub fn answer_of(zones: Zones, path: Trace) -> Answer {
+  (last, kind) = (path.last_hop(), path.query.kind)
   match path.outcome {
     :answered(records) => :values(value_texts(records.map(record => record.value)))
-    :no_data => :no_data
-    :no_name => if path.is_via_provider() { :no_data } else { :no_name }
     :circle(_) => :circle
-    :outside => :outside(path.last_hop().name)
-    :delegated(zone, cut) => :delegated(path.last_hop().name, servers_of(zones, zone, cut))
+    :routed => :routed(choices_of(zones, offers_in(last.records, kind), kind, path.is_via_provider()))
+    else => empty_answer(zones, last, path.is_via_provider())
+  }
+}
+
+// What's said at a name that has nothing for a lookup. A provider alias's own name exists, even if
+// its target doesn't.
+pub fn empty_answer(zones: Zones, last: Lookup, is_via_provider: Bool) -> Answer {
+  match last.authority {
+    :outside => :outside(last.name)
+    :delegated(zone, cut) => :delegated(last.name, servers_of(zones, zone, cut))
+    :held(_) => if last.found == :missing and not is_via_provider { :no_name } else { :no_data }
   }
 }
 
@@ -58,12 +70,18 @@ pub fn Answer.text(self, kind: Kind) -> Text {
     :circle => "Alias loop"
     :outside(name) => "Unchecked: {name.text()}"
     :delegated(name, servers) => "Unchecked: {name.text()} at {servers.join(", ")}"
+    :routed(choices) => choices.map(it => "{it.title()}: {it.ends_text(kind)}").join("; ")
   }
 }
 
-pub fn Answer.is_unchecked(self) -> Bool { self is :outside(_) | :delegated(_, _) }
+// All that a lookup can end in, whichever choices it's given.
+pub fn Answer.ends(self) -> List<Answer> {
+  if self is :routed(choices) { choices.flat_map(choice => choice.ends) } else { [self] }
+}
 
-pub fn Answer.is_failure(self) -> Bool { self is :no_data | :no_name | :circle }
+pub fn Answer.is_unchecked(self) -> Bool { @ends().all(end => end is :outside(_) | :delegated(_, _)) }
+
+pub fn Answer.is_failure(self) -> Bool { @ends().all(end => end is :no_data | :no_name | :circle) }
 
 // The most worrying come first.
 pub table Verdict | label: Str               | tone: Literal | is_change: Bool {
@@ -117,7 +135,7 @@ fn ask(zones: Zones, query: Query) -> (Answer, Trace) {
   prove resolving.is_missing(zones.records, last.name)
     == (last.authority is :held(_) and last.found == :missing)
   answer = answer_of(zones, path)
-  prove answer == changes.answer_at(zones, path.end(), query.kind)
+  prove answer == changes.answer_at(zones, path.end(), query.kind, path.is_via_provider())
   (answer, path)
 }
 
@@ -128,7 +146,7 @@ fn route(path: Trace) -> List<(Name, Authority, Match)> {
 // The kind that's most worth asking a name for: an address, unless it only leads to something else.
 pub fn usual_kind(zones: Zones, name: Name) -> Kind {
   path = trace(zones, Query { name, kind: :a })
-  if path.outcome != :no_data { return :a }
+  if path.outcome != :no_data or path.is_via_provider() { return :a }
   kinds = path.last_hop().records.map(record => record.kind.asked_as()).filter(kind => kind != :ds)
   kinds.min_by(kind => Int(kind)) else :a
 }
@@ -298,7 +316,7 @@ fn kinds_answered(zones: Zones, name: Name) -> List<Kind> {
   } by {
     changes.ends_alike(zones.records, name, kind, zones.records.size)
     trace.hop_agrees(zones.records, last, kind)
-    prove answer_to(zones, Query { name, kind }) == changes.answer_at(zones, path.end(), kind)
+    prove answer_to(zones, Query { name, kind }) == changes.answer_at(zones, path.end(), kind, false)
     if last.authority is :held(_) {
       of_kind = last.records.filter(it => it.kind == kind)
       prove of_kind.size > 0
@@ -308,7 +326,7 @@ fn kinds_answered(zones: Zones, name: Name) -> List<Kind> {
 
   match path.outcome {
     :circle(_) | :no_name => []
-    :outside | :delegated(_, _) => [:a]
+    :routed | :outside | :delegated(_, _) => [:a]
     :answered(_) | :no_data => kinds_to_ask(path.last_hop().records)
   }
 }

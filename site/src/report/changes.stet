@@ -2,7 +2,7 @@
 // of `all_changes` and `review` are written in these words.
 import ../dns/name { Name }
 import ../dns/record { Kind, Record, Value }
-import ../dns/resolving { alias_of, authority_of, end_of, is_missing, servers_at, values_of }
+import ../dns/resolving { alias_of, authority_of, end_of, has_choices, is_missing, is_via_provider, offers_of, servers_at, values_of }
 import ../dns/rules { has_plain_wildcards, is_name }
 import ../dns/splitting { Split }
 import ../dns/stand_in { is_clear, stands_in }
@@ -12,22 +12,26 @@ import ../plan/delegating { Delegation }
 import ../plan/effects
 import ../plan/steps { Step }
 import ./answers { Answer, Comparison, server_texts, value_texts }
+import ./choices { choices_of }
 
 part proofs/changes
 
 pub spec fn answer_to(zones: Zones, query: Query) -> Answer {
   opaque
 
-  answer_at(zones, end_of(zones.records, query.name, query.kind, zones.records.size), query.kind)
+  (records, limit) = (zones.records[..], zones.records.size)
+  is_via = is_via_provider(records, query.name, query.kind, limit)
+  answer_at(zones, end_of(records, query.name, query.kind, limit), query.kind, is_via)
 }
 
-pub spec fn answer_at(zones: Zones, last: Name?, kind: Kind) -> Answer {
+pub spec fn answer_at(zones: Zones, last: Name?, kind: Kind, is_via: Bool) -> Answer {
   end = last else return :circle
   values = values_of(zones.records, end, kind)
   match authority_of(zones.records, end) {
     :outside => :outside(end)
     :delegated(zone, cut) => :delegated(end, server_texts(servers_at(zones.records, zone, cut)))
-    :held(_) if is_missing(zones.records, end) => :no_name
+    :held(_) if is_missing(zones.records, end) => if is_via { :no_data } else { :no_name }
+    :held(_) if has_choices(zones.records, end, kind) => :routed(choices_of(zones, offers_of(zones.records, end, kind), kind, is_via))
     :held(_) => if values.is_empty() { :no_data } else { :values(value_texts(values)) }
   }
 }
@@ -37,7 +41,7 @@ pub spec fn answer_at(zones: Zones, last: Name?, kind: Kind) -> Answer {
 pub spec fn is_answered(zones: Zones, query: Query) -> Bool {
   match answer_to(zones, query) {
     :values(_) => query.kind is not :cname | :soa | :ds
-    :outside(_) | :delegated(_, _) =>
+    :routed(_) | :outside(_) | :delegated(_, _) =>
       query.kind == :a and authority_of(zones.records, query.name) is :held(_)
     :no_data | :no_name | :circle => false
   }

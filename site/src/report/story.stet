@@ -1,16 +1,20 @@
 // A trace told hop by hop, with what was passed over on the way.
 import ../dns/lookup { Lookup, authority }
 import ../dns/name { Name }
-import ../dns/offers { offer_of }
+import ../dns/offers { is_followed, is_given, offer_of, offers_in }
 import ../dns/record { Kind, Record }
+import ../dns/routes { Stop, Visit }
 import ../dns/standing { standing }
 import ../dns/trace { Query, Trace }
 import ../dns/zones { Zones }
-import ./answers
+import ./answers { Answer }
+import ./choices { Choice }
 
 // - `route` has the zones that the lookup goes through, and then the cut if it's handed to others.
 // - `used` is the alias that's followed, the answer, or the delegation that ends the trace.
 // - `source` is the name that those records are at.
+// - `choice_note` says which choices lead straight to it.
+// - It `is_last` of its branch if the hop after it follows from an earlier one.
 pub data Hop {
   key name: Name,
   route: List<Name>,
@@ -18,20 +22,77 @@ pub data Hop {
   used: List<Record>,
   wildcard_note: Text?,
   hidden: List<Record>,
+  choice_note: Text? = none,
+  is_last: Bool = false,
 }
 
-pub data Ending { tone: Literal, headline: Text, detail: Text }
+// If the lookup is routed, it has a line for each choice, and for each loop.
+pub data Ending { tone: Literal, headline: Text, detail: Text, lines: List<Text> = [] }
 
 // `loop_start` is the position of the hop that the last one leads back to.
 pub data Story { hops: List<Hop>, loop_start: Size?, ending: Ending }
 
 pub fn tell(zones: Zones, query: Query) -> Story {
   path = trace.trace(zones, query)
+  if answers.answer_of(zones, path) is :routed(choices) {
+    return tell_routed(zones, query, choices)
+  }
+
   Story {
     hops: path.hops.map(visit => hop(zones, visit, query.kind)),
     loop_start: if path.outcome is :circle(back_to) { back_to } else { none },
     ending: ending(zones, path),
   }
+}
+
+fn tell_routed(zones: Zones, query: Query, choices: [Choice]) -> Story {
+  all = routes.explore(zones, Stop { name: query.name }, query.kind).visits
+  var seen = Set<Name>()
+  visits = all.filter(visit => seen.add(visit.stop.name))
+  aliases = visits.flat_map(visit => visit.aliases(query.kind)).filter(it => it.choice is not none)
+  hops = List.filled_by(visits.size, at => Hop {
+    ..hop(zones, visits[at].lookup, query.kind),
+    choice_note: choice_note(aliases, visits[at].stop.name),
+    is_last: visits.get(at + 1) is some(after)
+      and not visits[at].next.any(it => it.name == after.stop.name),
+  })
+
+  loops = loops_in(zones, visits, query.kind)
+  lines = choices.map(it => "{it.title()}: {it.ends_text(query.kind)}") + loops
+  headline = if loops.is_empty() { "Routed" } else { "Routed, with an alias loop" }
+  tone = worst_tone(choices.flat_map(choice => choice.ends))
+  Story {
+    hops,
+    loop_start: none,
+    ending: Ending { tone, headline, detail: "Each choice can end in:", lines },
+  }
+}
+
+fn choice_note(aliases: [Record], name: Name) -> Text? {
+  leading = aliases
+    .filter(it => it.value.target == name)
+    .filter_map(it => { "{(try it.label()).text()}, at {it.name.text()}" })
+
+  if leading.is_empty() { none } else { "By {Set.of(leading).keys().join(", or by ")}." }
+}
+
+// The loop that each way on from a routed name leads to, once each.
+fn loops_in(zones: Zones, visits: [Visit], kind: Kind) -> List<Text> {
+  var loops = Map<List<Int>, Text>()
+  for visit in visits.filter(it => offers.is_routed(it.offers)) {
+    for alias in visit.aliases(kind) {
+      circuit = routes.circuit_from(zones, alias, kind) else continue
+      _ = loops.get_or_insert(circuit.members(), "Alias loop: {circuit.text(visit.stop.name)}")
+    }
+  }
+
+  loops.values()
+}
+
+fn worst_tone(ends: [Answer]) -> Literal {
+  if ends.any(end => end is :no_name | :circle) { return "danger" }
+  if ends.has(:no_data) { return "warning" }
+  if ends.any(end => end.is_unchecked()) { "quiet" } else { "success" }
 }
 
 fn hop(zones: Zones, visit: Lookup, kind: Kind) -> Hop {
@@ -51,11 +112,10 @@ fn used_records(zones: Zones, visit: Lookup, kind: Kind) -> List<Record> {
     return zones.records_at(zone, cut).filter(record => record.kind == :ns)
   }
 
-  if trace.followed(visit, kind) is some(alias) {
-    return visit.records.filter(record => offer_of(record) == alias)
-  }
-
-  visit.records.filter(record => record.kind == kind)
+  all = offers_in(visit.records, kind)
+  visit.records.filter(
+    it => is_followed(all, kind, offer_of(it)) or is_given(all, kind, offer_of(it))
+  )
 }
 
 fn route(zones: Zones, visit: Lookup) -> List<Name> {
@@ -99,7 +159,7 @@ fn ending(zones: Zones, path: Trace) -> Ending {
   kind = path.query.kind
   is_alias = path.hops.size > 1
   (tone, headline, detail): (Literal, Text, Text) = match path.outcome {
-    :answered(_) => ("success", "Answered", answers.answer_of(zones, path).text(kind))
+    :answered(_) | :routed => ("success", "Answered", answers.answer_of(zones, path).text(kind))
     :no_name if path.is_via_provider() => (
       "danger",
       "No {kind.text()} record",

@@ -1,5 +1,5 @@
 import ../dns/helpers { named }
-import ../plan/generated { zones_of }
+import ../plan/generated { choice, zones_of }
 
 fn story(zone: Str, name: Str) -> Story {
   tell(zones_of(zone), Query { name: named(name), kind: :a })
@@ -30,4 +30,54 @@ test "a handoff shows its route, its servers and what it hides" {
 test "a loop names every alias, and the one that it returns to" {
   told = story("in CNAME a\na CNAME b\nb CNAME a", "in.acme")
   expect told.loop_start == 1 and told.ending.detail == "in.acme → a.acme → b.acme → a.acme"
+}
+
+test "every choice is followed, through a further routed name, and each name is told once" {
+  told = story(
+    """
+      www CNAME api
+      api CNAME eu {choice("x")}
+      api ALIAS gone {choice("y")}
+      api CNAME one {choice("z")}
+      eu CNAME one {choice("p")}
+      eu CNAME cdn.other. {choice("q")}
+      one A 192.0.2.1
+      """,
+    "www.acme",
+  )
+
+  expect told.hops.map(it => (Text(it.name.label()), it.used.size, it.is_last)) == [
+    ("www", 1, false), ("api", 3, false), ("eu", 2, false), ("one", 1, true), ("cdn", 0, true),
+    ("gone", 0, false),
+  ]
+  expect told.hops[3].choice_note == "By z, at api.acme, or by p, at eu.acme."
+  expect told.ending.lines
+    == ["x: 192.0.2.1 or Unchecked: cdn.other", "y: No A record", "z: 192.0.2.1"]
+}
+
+test "each loop through a choice is given in full, once" {
+  told = story(
+    """
+      api CNAME a {choice("x")}
+      api CNAME in {choice("y")}
+      a CNAME b
+      b CNAME api {choice("p")}
+      b CNAME api {choice("q")}
+      in CNAME me
+      me CNAME me
+      """,
+    "api.acme",
+  )
+
+  expect told.ending.lines[2..] == [
+    "Alias loop: api.acme → a.acme → b.acme → api.acme",
+    "Alias loop: api.acme → in.acme → me.acme → me.acme",
+    "Alias loop: b.acme → api.acme → a.acme → b.acme",
+  ]
+}
+
+test "forty routed names in a row, with a million million paths, are traced" {
+  lines = List.filled_by(80, i => "n{i / 2} CNAME n{i / 2 + 1} {choice("c{i % 2}")}")
+  told = story("{lines.join("\n")}\nn40 A 192.0.2.1", "n0.acme")
+  expect told.hops.size == 41 and told.ending.lines == ["c0: 192.0.2.1", "c1: 192.0.2.1"]
 }

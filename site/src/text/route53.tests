@@ -158,6 +158,6 @@ test "a choice is labelled with its policy, and reads back" {
 
   set = set_of("a.acme.com", "A", "192.0.2.1", more: `"SetIdentifier":"b",` + more)
   record = read(export_of([set])).records[2]
-  expect record.label() == label
+  expect record.label()?.text() == label
   expect read("$ORIGIN acme.com.\n{writer.line(record)}").records == [Record { ..record, id: 0 }]
 }

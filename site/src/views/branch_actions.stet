@@ -75,7 +75,7 @@ pub view RecordActions(record: Record) {
 fn button_subject(record: Record) -> Text {
   what = "{record.kind.text()} {record.value.text()}"
   alike = state.planned.records_named(record.name).count(it => it.value == record.value)
-  if alike > 1 and record.label() is some(label) { "{what} ({label})" } else { what }
+  if alike > 1 and record.label() is some(label) { "{what} ({label.text()})" } else { what }
 }
 
 fn repoint(record: Record, target: Name) -> Step {

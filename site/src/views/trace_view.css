@@ -40,6 +40,9 @@ ol {
   border-left: 2px solid var(--rail);
 }
 
+/* Where a choice's branch ends, the next stop doesn't follow from this one. */
+.hop.last::before { content: none }
+
 /* A loop is drawn as a bracket from its last alias back up to its first. */
 .looped { padding-right: 1.9rem }
 
@@ -85,14 +88,18 @@ ol {
 
 .record {
   display: flex;
+  flex-wrap: wrap;
   align-items: baseline;
-  gap: 0.5rem;
+  gap: 0.15rem 0.5rem;
   padding: 0.3rem 0.45rem;
   border-radius: 6px;
   background: color-mix(in srgb, var(--rail) 8%, transparent);
   font: 0.8rem/1.5 var(--mono);
   overflow-wrap: anywhere;
 }
+
+/* A long value wraps beside its type, and only the marks go on to another line. */
+.record > .text { flex: 1 1 0; min-width: 5rem }
 
 .record.unused {
   border: 1px dashed var(--loss);
@@ -128,3 +135,5 @@ ol {
   font-size: 0.85rem;
   overflow-wrap: anywhere;
 }
+
+.ending .line { margin-top: 0.3rem; font-weight: 600 }

@@ -37,7 +37,12 @@ view TraceView(told: Story, title: Str, is_current: Bool) {
     <ol>
       for at, hop in told.hops {
         is_looped = told.loop_start is some(start) and at >= start
-        <li class="hop" class.looped={is_looped} class.loop-start={told.loop_start == at}>
+        <li
+          class="hop"
+          class.last={hop.is_last}
+          class.looped={is_looped}
+          class.loop-start={told.loop_start == at}
+        >
           <span class="stop">"{at + 1}"</span>
           <HopView hop={hop}/>
         </li>
@@ -46,6 +51,7 @@ view TraceView(told: Story, title: Str, is_current: Bool) {
     <div class="ending tone-{told.ending.tone}">
       <strong>{told.ending.headline}</strong>
       <p>{told.ending.detail}</p>
+      for at, line in told.ending.lines key at { <p class="line">{line}</p> }
     </div>
   </section>
 }
@@ -55,6 +61,9 @@ view HopView(hop: Hop) {
     <button class="plain hop-name" on.click={focus.show_name(hop.name)}>
       <NameText name={hop.name}/>
     </button>
+    if hop.choice_note is some(note) {
+      <p class="note handed"><Icon name={icons.split}/><span>{note}</span></p>
+    }
     if hop.route.size > 1 { <Route route={hop.route}/> }
     if hop.wildcard_note is some(note) {
       <p class="note wild"><Icon name={icons.asterisk}/><span>{note}</span></p>
@@ -87,9 +96,9 @@ view RecordLine(record: Record, is_hidden: Bool) {
   <div class="record" class.used={not is_hidden} class.unused={is_hidden}>
     <KindTag kind={record.kind}/>
     if is_hidden {
-      <del>{parts.short_value(record)}</del>
+      <del class="text">{parts.short_value(record)}</del>
     } else {
-      <span>{parts.short_value(record)}</span>
+      <span class="text">{parts.short_value(record)}</span>
     }
     <Marks record={record}/>
   </div>

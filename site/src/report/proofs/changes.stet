@@ -51,14 +51,15 @@ pub proof fn a_stand_in_has_the_same_fate(zones: Zones, star: Query, query: Quer
   stand_in.is_answered_alike(zones.records, star.name, query.name, query.kind)
   stand_in.is_answered_alike(zones.records, star.name, query.name, :cname)
   if alias_of(zones.records, query.name, query.kind) is none {
-    prove answer_to(zones, star) == answer_at(zones, star.name, query.kind)
-    prove answer_to(zones, query) == answer_at(zones, query.name, query.kind)
+    prove answer_to(zones, star) == answer_at(zones, star.name, query.kind, false)
+    prove answer_to(zones, query) == answer_at(zones, query.name, query.kind, false)
   } else {
     end = end_of(zones.records, query.name, query.kind, zones.records.size)
     prove end == end_of(zones.records, star.name, query.kind, zones.records.size)
+    is_via = is_via_provider(zones.records, query.name, query.kind, zones.records.size)
     prove end != star.name and end != query.name
-    prove answer_to(zones, star) == answer_at(zones, end, query.kind)
-    prove answer_to(zones, query) == answer_at(zones, end, query.kind)
+    prove answer_to(zones, star) == answer_at(zones, end, query.kind, is_via)
+    prove answer_to(zones, query) == answer_at(zones, end, query.kind, is_via)
   }
 }
 
