@@ -2,7 +2,8 @@
 import test_tabs { BrowserTab, css, open_tab }
 import ./text/route53 { alias_set, export_of, set_of }
 import ./views/gestures {
-  download, draft_change, draft_move, look_up, open_acme, open_pasted, reported,
+  download, draft_change, draft_move, look_up, draft_record, is_all_clear, open_acme, open_pasted,
+  reported,
 }
 
 with test_tabs
@@ -200,4 +201,24 @@ test "a routed name shows each address under its label" {
   ]
   expect tab.texts(css(".hop-name")) == ["api.acme.com", "blue.acme.com", "green.acme.com"]
   expect not has_conflict(tab)
+}
+
+const shop_zone = "shop ALIAS lb.prod\nshop TXT \"hi\"\nlb.prod A 192.0.2.1\nlb.prod TXT \"lb\""
+
+test "an ALIAS gives its target's address, and its own text" {
+  tab = open_acme(shop_zone)
+  expect answer(tab, "shop", "A") == ["Answered", "192.0.2.1"]
+  expect answer(tab, "shop", "TXT") == ["Answered", `"hi"`]
+  draft_record(tab, "shop", "A", "192.0.2.2")
+  expect tab.texts(css(".preview .tag")) == ["conflict"]
+}
+
+test "a choice that's pointed at its own name is a loop" {
+  tab = open_blue_green()
+  draft_change(tab, "api", "CNAME green.acme.com.", "Value", "api")
+  expect tab.texts(css(".preview .tag")).has("loop") and not is_all_clear(tab)
+  tab.click("Add to the plan")
+  expect reported(tab, "What it causes")
+    == ["- [loop] api.acme.com CNAME: api.acme.com → api.acme.com"]
+  expect answer(tab, "api", "A").last() == "Alias loop: api.acme.com → api.acme.com"
 }

@@ -2,8 +2,10 @@
 // claims of `findings` and `review` are written in these words.
 import ../dns/lookup { look_up }
 import ../dns/name { Name }
+import ../dns/reaching { can_loop, reaches }
 import ../dns/record { Kind, Record }
-import ../dns/resolving { answers_for, authority_of, end_of, is_wildcard_answer }
+import ../dns/resolving { answers_for, authority_of, gives, is_wildcard_answer, offers_of }
+import ../dns/routes { Stop }
 import ../dns/standing { standing }
 import ../dns/zones { Zones }
 import ../plan/moving { Move, target_after }
@@ -33,21 +35,45 @@ pub spec fn fault_of_target(records: [Record], record: Record) -> Issue? {
   if record.kind == :soa { return none }
   target = try record.value.target
 
+  start = Stop { name: target }
+
   // A loop has no end, and is an issue of its own.
-  end = try end_of(records, target, :a, records.size)
-  is_ours = authority_of(records, end) is :held(_)
-  if is_ours and is_dead_end(records, end, record.kind) { return :dangling }
+  if any kind in [Kind.a, :aaaa] { is_asked(record, kind) and can_loop(records, kind, start) } { return none }
+  if every kind in [Kind.a, :aaaa] { if is_asked(record, kind) { only_fails(records, record, kind, start) } } { return :dangling }
   if is_wildcard_answer(records, target) { return :caught }
-  if is_ours or record.kind == :ns { none } else { :unchecked }
+  leaves_us = any kind in [Kind.a, :aaaa] { is_asked(record, kind) and can_leave(records, kind, start) }
+  if leaves_us and record.kind != :ns { :unchecked } else { none }
 }
 
-// Mail, services and name servers need an address. For the rest, any record will do.
-pub spec fn is_dead_end(records: [Record], end: Name, kind: Kind) -> Bool {
-  every record in records {
-    if answers_for(records, record, end) {
-      kind is :mx | :srv | :ns and record.kind is not :a | :aaaa
-    }
+// A provider alias's target is only asked for what it covers.
+pub spec fn is_asked(record: Record, kind: Kind) -> Bool {
+  not record.kind.is_provider_alias() or record.kind.covers(kind)
+}
+
+pub spec fn only_fails(records: [Record], record: Record, kind: Kind, start: Stop) -> Bool {
+  every stop: Stop {
+    if reaches(records, kind, start, stop) { is_dead_end(records, record, kind, stop.name) }
   }
+}
+
+pub spec fn can_leave(records: [Record], kind: Kind, start: Stop) -> Bool {
+  any stop: Stop {
+    reaches(records, kind, start, stop) and authority_of(records, stop.name) is not :held(_)
+  }
+}
+
+// Mail, services, name servers and provider aliases need an address. For the rest, any record will
+// do, at a name that no CNAME sends them on from.
+pub spec fn is_dead_end(records: [Record], record: Record, kind: Kind, name: Name) -> Bool {
+  opaque
+
+  offers = offers_of(records, name, kind)
+  authority_of(records, name) is :held(_)
+    and (every offer in offers { not gives(offers, kind, offer) })
+    and (record.kind is :mx | :srv | :ns
+      or record.kind.is_provider_alias()
+      or (every it in records { not answers_for(records, it, name) })
+      or any offer in offers { offer.kind == :cname and offer.value.target is not none })
 }
 
 // Every fault has a finding, and no finding names a fault that isn't there.
@@ -142,6 +168,4 @@ pub proof fn an_alias_to_nowhere_dangles(zones: Zones, alias: Record, target: Na
 
   prove look_up(zones, target).records.is_empty()
   prove every record in zones.records { not answers_for(zones.records, record, target) }
-  prove resolving.values_of(zones.records, target, :cname).is_empty()
-  prove end_of(zones.records, target, :a, zones.records.size) == target
 }

@@ -1,10 +1,11 @@
 // What's wrong or surprising in one version of the zones.
 import ../dns/lookup
 import ../dns/name { Name }
+import ../dns/offers { is_given }
 import ../dns/record { Kind, Record }
-import ../dns/resolving
+import ../dns/routes { Circuit, Routes, Stop, Visit, circuit_from, explore }
 import ../dns/standing { Standing, standing }
-import ../dns/trace { Query, Trace, trace }
+import ../dns/trace { Query }
 import ../dns/zones { Zones }
 import ./faults { fault_of, fault_of_target, is_fault, is_true, lists }
 
@@ -185,44 +186,15 @@ fn target_finding(zones: Zones, record: Record) -> Finding? {
   target = try record.value.target
   if record.kind == :soa { return none }
 
-  path = trace(zones, Query { name: target, kind: :a })
+  all = address_routes(zones, record, target)
+  if all.any(routes => routes.has_loop()) { return circle(zones, record) }
 
-  // These steps put the trace in the plain resolver's words, and read the fault off its outcome.
-  spec last = path.hops[path.hops.size - 1]
-  prove resolving.end_of(zones.records, target, :a, zones.records.size) == path.end()
-  prove last.authority == resolving.authority_of(zones.records, last.name)
-  prove if last.found == :missing { last.records.is_empty() }
-  prove faults.is_dead_end(zones.records, last.name, record.kind)
-    == every it in last.records { needs_address(record) and it.kind is not :a | :aaaa }
-
-  prove if path.outcome is :answered(records) {
-    last.records.has(records[0]) and records[0].kind == :a
+  first = all[0].visits[0]
+  if all.all(routes => routes.visits.all(visit => is_dead_end(record, visit, routes.kind))) {
+    return about(record, :dangling, why_dangling(all[0]))
   }
 
-  spec is_dead = faults.is_dead_end(zones.records, last.name, record.kind)
-  spec is_masked = path.hops[0].found is :wildcard(_)
-  prove fault_of_target(zones.records, record) == match path.outcome {
-    :circle(_) => none
-    :no_name => some(Issue.dangling)
-    :no_data if is_dead => some(Issue.dangling)
-    _ if is_masked => some(Issue.caught)
-    :outside | :delegated(_, _) if record.kind != :ns => some(Issue.unchecked)
-    else => none
-  }
-
-  end = path.last_hop().name.text()
-  subject = if path.hops.size == 1 { "Its target, {end}," } else { "It leads to {end}, which" }
-  match path.outcome {
-    :circle(_) => return circle(record, path)
-    :no_name => return about(record, :dangling, "{subject} doesn't exist.")
-    :no_data if path.last_hop().records.is_empty() =>
-      return about(record, :dangling, "{subject} has no records.")
-    :no_data if needs_address(record) and not path.last_hop().records.any(it => it.kind == :aaaa) =>
-      return about(record, :dangling, "{subject} has no address.")
-    else => {}
-  }
-
-  if path.hops[0].found is :wildcard(wildcard) {
+  if first.lookup.found is :wildcard(wildcard) {
     return about(
       record,
       :caught,
@@ -232,32 +204,79 @@ fn target_finding(zones: Zones, record: Record) -> Finding? {
 
   // Nearly every name server is someone else's, and listing those would bury the rest.
   if record.kind == :ns { return none }
-  match path.outcome {
-    :outside => about(record, :unchecked, "{subject} is outside your zones.")
-    :delegated(_, cut) =>
-      about(record, :unchecked, "{subject} is up to the servers of {cut.text()}.")
-    else => none
+  for routes in all {
+    end = routes.visits.first_where(visit => visit.lookup.authority is not :held(_)) else continue
+    return about(record, :unchecked, why_unchecked(target, end))
+  }
+
+  none
+}
+
+// Where a record's target leads, for each kind of address that it may be asked for.
+fn address_routes(zones: Zones, record: Record, target: Name) -> List<Routes> {
+  kinds =
+    [Kind.a, :aaaa].filter(kind => not record.kind.is_provider_alias() or record.kind.covers(kind))
+  start = Stop { name: target }
+  kinds.map(kind => explore(zones, start, kind))
+}
+
+// Whether one of our names has nothing of its own that's of use to the record.
+fn is_dead_end(record: Record, visit: Visit, kind: Kind) -> Bool {
+  if visit.lookup.authority is not :held(_) { return false }
+  if visit.offers.any(offer => is_given(visit.offers, kind, offer)) { return false }
+  needs_address(record)
+    or visit.lookup.records.is_empty()
+    or visit.offers.any(offer => offer.kind == :cname and offer.value.target is not none)
+}
+
+fn needs_address(record: Record) -> Bool {
+  record.kind is :mx | :srv | :ns or record.kind.is_provider_alias()
+}
+
+fn why_dangling(routes: Routes) -> Text {
+  end = routes.visits[routes.visits.size - 1]
+  lack: Text = if end.lookup.found == :missing {
+    "doesn't exist"
+  } else if end.lookup.records.is_empty() {
+    "has no records"
+  } else if end.lookup.records.any(it => it.kind.is_for(:a) or it.kind.is_for(:aaaa)) {
+    "has no {routes.kind.text()} record"
+  } else {
+    "has no address"
+  }
+
+  "{subject(routes.visits[0].stop.name, end)} {lack}."
+}
+
+fn why_unchecked(target: Name, end: Visit) -> Text {
+  if end.lookup.authority is :delegated(_, cut) {
+    "{subject(target, end)} is up to the servers of {cut.text()}."
+  } else {
+    "{subject(target, end)} is outside your zones."
   }
 }
 
-fn needs_address(record: Record) -> Bool { record.kind is :mx | :srv | :ns }
+fn subject(target: Name, end: Visit) -> Text {
+  name = end.stop.name
+  if name == target { "Its target, {name.text()}," } else { "It leads to {name.text()}, which" }
+}
 
 // A loop is reported once, by the first of its records, and again by each record that leads to it.
-fn circle(record: Record, from_target: Trace) -> Finding? {
-  :circle(back_to) = from_target.outcome else return none
+// That first record may be in another loop too, and report that one.
+fn circle(zones: Zones, record: Record) -> Finding? {
+  circuit = try circuit_of(zones, record)
+  first = try circuit.aliases[circuit.back_to..].min_by(it => it.id)
+  is_left_to_first = first.id != record.id
+    and circuit.members().has(record.id)
+    and circuit_of(zones, first)?.members() == circuit.members()
 
-  // If a name has two aliases, only the first is followed.
-  members = from_target.hops[back_to..].filter_map(
-    hop => hop.records.first_where(it => it.kind == :cname)?.id
-  )
-  if members.has(record.id) and members.min() != record.id { return none }
+  if is_left_to_first { none } else { about(record, :circle, circuit.text(record.name)) }
+}
 
-  var names = [record.name.text()] + from_target.hops.map(hop => hop.name.text())
-  if from_target.last_hop().name != record.name {
-    names.push(from_target.hops[back_to].name.text())
-  }
-
-  about(record, :circle, names.join(" → "))
+fn circuit_of(zones: Zones, record: Record) -> Circuit? {
+  looping =
+    try address_routes(zones, record, try record.value.target).first_where(it => it.has_loop())
+  circuit_from(zones, record, looping.kind)
 }
 
 // A name beside a wildcard that has children but no records gets no answer at all. That's expected

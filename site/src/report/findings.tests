@@ -1,4 +1,5 @@
 import ../dns/model
+import ../dns/trace { trace }
 import ../plan/generated { Action, choice, zones_after, zones_of }
 
 fn found(text: Str) -> List<Text> {
@@ -128,4 +129,49 @@ test "which records can share a name" {
     all = findings(zones_of("a {one}\na {other}")).filter(it => it.issue.tag == "conflict")
     expect all.map(it => "{it.issue.name} {it.record?.kind.text() else ""}") == conflicts
   }
+}
+
+test "a provider alias dangles if its target has no address that it covers" {
+  zone = "six AAAA ::1\ntext TXT hi\n"
+  expect found(zone + "a ALIAS six").is_empty()
+  expect found(zone + "a ALIAS text") == ["dangling a.acme: Its target, text.acme, has no address."]
+  expect found(zone + `a ALIAS six ; route53={"Type":"A"}`)
+    == ["dangling a.acme: Its target, six.acme, has no A record."]
+}
+
+test "a dangling provider alias's name still exists, but has no address" {
+  expect found("a ALIAS gone\nb CNAME a\nm MX 1 a") == [
+    "dangling a.acme: Its target, gone.acme, doesn't exist.",
+    "dangling m.acme: It leads to gone.acme, which doesn't exist.",
+  ]
+}
+
+test "a provider alias can be hidden, masked or unchecked, and is never glue" {
+  expect found("eu NS ns.eu\nns.eu ALIAS a\na ALIAS x.pr\n*.pr A 192.0.2.1\nb ALIAS x.other.") == [
+    "caught a.acme: x.pr.acme doesn't exist, so *.pr.acme answers instead.",
+    "unchecked b.acme: Its target, x.other, is outside your zones.",
+    "no_glue eu.acme: ns.eu.acme is inside the branch, so acme needs its address too.",
+    "hidden ns.eu.acme: a.acme. is hidden by the delegation of eu.acme.",
+  ]
+}
+
+test "a loop through a provider alias is reported, even if it's only for AAAA" {
+  expect found("a ALIAS b{each("", ` ; route53={"Type":"AAAA"}`)}\nb CNAME a")
+    == ["circle a.acme: a.acme → b.acme → a.acme"]
+}
+
+test "a choice dangles by itself, and an alias for its name only if every choice fails" {
+  zone = "www CNAME api\napi CNAME blue {choice("b")}\napi CNAME green {choice("g")}"
+  expect found("{zone}\nblue A 192.0.2.1")
+    == ["dangling api.acme: Its target, green.acme, doesn't exist."]
+  expect found(zone).map(line => Text(line.cut(':').0))
+    == ["dangling api.acme", "dangling api.acme", "dangling www.acme"]
+}
+
+test "two loops that share their first record are both reported" {
+  expect found("a CNAME b\nb CNAME a {choice("p")}\nb CNAME c {choice("q")}\nc CNAME a") == [
+    "circle a.acme: a.acme → b.acme → a.acme",
+    "circle b.acme: b.acme → c.acme → a.acme → b.acme",
+    "circle c.acme: c.acme → a.acme → b.acme → c.acme",
+  ]
 }

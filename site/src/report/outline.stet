@@ -1,9 +1,9 @@
 // The rows of the outline: a node for each name, including those that only have children.
 import ../dns/lookup { authority }
 import ../dns/name { Name }
-import ../dns/record { Record }
+import ../dns/record { Kind, Record }
+import ../dns/routes { Stop, explore }
 import ../dns/standing { standing }
-import ../dns/trace { Query, trace }
 import ../dns/zones { Zones }
 import ./branch
 import ./findings { Finding, Issue }
@@ -60,6 +60,7 @@ fn path_to(name: Name, domains: [Name]) -> List<Name> {
 
 fn node(zones: Zones, name: Name, domains: [Name]) -> Node {
   records = zones.records_named(name)
+  start = Stop { name }
   region: Region = match authority(zones, name) {
     :held(zone) => if domains.has(zone) { :own } else { :child }
     :outside | :delegated(_, _) => :foreign
@@ -74,7 +75,7 @@ fn node(zones: Zones, name: Name, domains: [Name]) -> Node {
     shown: records.min_by(record => prominence(zones, record)),
     others: max(records.size - 1, 0),
     // A loop has one finding, but each name in it is marked.
-    issues: if trace(zones, Query { name, kind: :a }).outcome is :circle(_) {
+    issues: if [Kind.a, :aaaa].any(kind => explore(zones, start, kind).has_loop()) {
       [:circle]
     } else {
       []
