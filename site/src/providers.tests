@@ -2,8 +2,8 @@
 import test_tabs { BrowserTab, css, open_tab }
 import ./text/route53 { alias_set, export_of, set_of }
 import ./views/gestures {
-  download, draft_change, draft_move, look_up, draft_record, is_all_clear, open_acme, open_pasted,
-  reported,
+  download, draft_change, draft_move, look_up, draft_record, figures, is_all_clear, open_acme,
+  open_pasted, reported,
 }
 
 with test_tabs
@@ -221,4 +221,41 @@ test "a choice that's pointed at its own name is a loop" {
   expect reported(tab, "What it causes")
     == ["- [loop] api.acme.com CNAME: api.acme.com → api.acme.com"]
   expect answer(tab, "api", "A").last() == "Alias loop: api.acme.com → api.acme.com"
+}
+
+fn previewed(tab: BrowserTab) -> List<Text> { tab.texts(css(".preview dd")) }
+
+test "a changed MX record beside a provider alias is one changed answer" {
+  tab = if each(true, false) {
+    open_pasted(export_of(cloudfront_sets()))
+  } else {
+    open_acme(cloudflare_zone)
+  }
+
+  draft_change(tab, "acme.com", "MX 10 mx.mail.example.", "Value", "10 mx.other.example.")
+  expect previewed(tab) == ["0", "0", "1"] and tab.texts(css(".preview .mono")) == ["acme.com MX"]
+}
+
+test "a move leaves an ALIAS dangling, unless aliases follow it" {
+  tab = open_acme(shop_zone)
+  draft_move(tab, "prod", "live")
+  expect tab.texts(css(".preview .mono")) == ["lb.prod A", "lb.prod TXT"]
+  tab.click("Update the 1 record that points into this branch")
+  tab.click("Add to the plan")
+  expect figures(tab) == ["0", "1", "3"]
+  expect reported(tab, "Other names that change").filter(line => line.contains("shop"))
+    == ["- [stops answering] shop.acme.com A: 192.0.2.1 → No A record"]
+}
+
+test "a choice's target that's changed or deleted changes the routed name's answer" {
+  tab = open_blue_green()
+  draft_change(tab, "green", "A 192.0.2.2", "Value", "192.0.2.3")
+  expect previewed(tab) == ["0", "0", "2"]
+    and tab.texts(css(".preview .mono")) == ["api A", "green A"]
+  tab.click("Cancel")
+
+  tab.click("Delete A 192.0.2.2")
+  expect figures(tab) == ["0", "1", "2"]
+  expect reported(tab, "Other names that change")[1]
+    == "- [answer changes] api.acme.com A: blue, weight 90: 192.0.2.1; green, weight 10: 192.0.2.2 → blue, weight 90: 192.0.2.1; green, weight 10: No such name"
 }

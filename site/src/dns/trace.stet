@@ -35,6 +35,11 @@ pub fn Trace.is_via_provider(self) -> Bool {
   @hops.any(hop => followed(hop, @query.kind) is some(alias) and alias.kind != :cname)
 }
 
+// With no provider alias or choice on the way, every kind but CNAME follows the same aliases.
+pub fn Trace.is_plain(self) -> Bool {
+  @hops.all(hop => hop.records.all(record => not record.needs_provider()))
+}
+
 pub spec fn Trace.end(self) -> Name? {
   if @outcome is :circle(_) { none } else { @hops[@hops.size - 1].name }
 }

@@ -81,6 +81,11 @@ pub fn Answer.ends(self) -> List<Answer> {
 
 pub fn Answer.is_unchecked(self) -> Bool { @ends().all(end => end is :outside(_) | :delegated(_, _)) }
 
+pub fn Answer.has_values(self) -> Bool { @ends().any(end => end is :values(_)) }
+
+// Whether a change to it matters, even though it may have no values.
+pub fn Answer.is_watched(self) -> Bool { self is :routed(_) | :outside(_) | :delegated(_, _) }
+
 pub fn Answer.is_failure(self) -> Bool { @ends().all(end => end is :no_data | :no_name | :circle) }
 
 // The most worrying come first.
@@ -211,20 +216,28 @@ fn changes_of(before: Zones, after: Zones, name: Name) -> List<Comparison> {
     }
   }
 
-  var rows = List<Comparison>()
-  kinds = kinds_answered(before, name)
-  for at, kind in kinds {
-    invariant every query: Query {
-      if query.name == name and kinds[..at].has(query.kind) and is_changed(before, after, query) {
-        any row in rows { row.query == query }
-      }
-    }
-
+  path = trace(before, Query { name, kind: :a })
+  var rows = List<Comparison>(), spare: Comparison? = none
+  for kind in kinds_to_compare(path, after) {
     found = compare(before, after, Query { name: copy name, kind })
-    if found.verdict.is_change { rows.push(found) }
+    if not found.verdict.is_change { continue }
+    if has_own_row(found, path) {
+      rows.push(found)
+    } else if spare is none and found.before.is_watched() {
+      spare = found
+    }
   }
 
+  // The kinds that have no values to lose mostly change together, so one row stands for them all.
+  if spare is some(found) and not rows.any(row => row.query.kind == :a) { rows.push(found) }
   rows
+}
+
+// `path` is today's trace of the name's address. Route 53 has a separate alias for AAAA.
+fn has_own_row(found: Comparison, path: Trace) -> Bool {
+  is_address = found.query.kind == :a
+    or (found.query.kind == :aaaa and path.hops.any(hop => hop.records.any(it => it.kind == :aaaa_alias)))
+  found.before.has_values() or (is_address and found.before.is_watched())
 }
 
 // If eu is the nearest name above them that exists in either version, then all the names that exist
@@ -292,47 +305,35 @@ fn is_listed_further_up(listed: Set<(Name, Change)>, found: Comparison) -> Bool 
   false
 }
 
-fn kinds_answered(zones: Zones, name: Name) -> List<Kind> {
-  claim every kind: Kind {
-    if changes.is_answered(zones, Query { name, kind }) { result.has(kind) }
-  }
-
-  path = trace(zones, Query { name, kind: :a })
-
-  // Every kind but CNAME follows the same aliases, so one trace shows them all.
-  spec last = path.hops[path.hops.size - 1]
-  prove resolving.end_of(zones.records, name, :a, zones.records.size) == path.end()
-  prove last.authority == resolving.authority_of(zones.records, last.name)
-  prove if last.found == :missing { last.records.is_empty() }
-  prove every kind: Kind {
-    if changes.is_answered(zones, Query { name, kind }) {
-      path.end() is not none
-        and if last.authority is :held(_) {
-          any it in last.records { it.kind == kind }
-        } else {
-          kind == :a
-        }
-    }
-  } by {
-    changes.ends_alike(zones.records, name, kind, zones.records.size)
-    trace.hop_agrees(zones.records, last, kind)
-    prove answer_to(zones, Query { name, kind }) == changes.answer_at(zones, path.end(), kind, false)
-    if last.authority is :held(_) {
-      of_kind = last.records.filter(it => it.kind == kind)
-      prove of_kind.size > 0
-      prove last.records.has(of_kind[0]) and of_kind[0].kind == kind
-    }
+// `path` is today's trace of a name's address.
+fn kinds_to_compare(path: Trace, after: Zones) -> List<Kind> {
+  if not path.is_plain() {
+    own = path.hops[0].records[..]
+    return if own.any(it => it.kind == :cname) { compared_kinds() } else { kinds_for(own) }
   }
 
   match path.outcome {
     :circle(_) | :no_name => []
-    :routed | :outside | :delegated(_, _) => [:a]
-    :answered(_) | :no_data => kinds_to_ask(path.last_hop().records)
+    :outside | :delegated(_, _) => if trace(after, path.query).is_plain() { [:a] } else { compared_kinds() }
+    :answered(_) | :no_data | :routed => kinds_for(path.last_hop().records)
   }
 }
 
-fn kinds_to_ask(records: [Record]) -> List<Kind> {
-  claim every record in records { record.kind is :soa | :ds or result.has(record.kind) }
+fn compared_kinds() -> List<Kind> { Kind.all.filter(kind => is_compared(kind)) }
 
-  Set.of(records.map(record => record.kind)).keys().filter(kind => kind is not :soa | :ds)
+// An alias counts by what it leads to.
+pub fn is_compared(kind: Kind) -> Bool {
+  claim result == (kind is not :cname | :soa | :ds and not kind.is_provider_alias())
+
+  not kind.is_alias() and kind is not :soa | :ds
+}
+
+// The kinds that some record is for.
+fn kinds_for(records: [Record]) -> List<Kind> {
+  claim every kind: Kind {
+    if is_compared(kind) and any record in records { record.kind.is_for(kind) } { result.has(kind) }
+  }
+
+  covered = [Kind.a, :aaaa].filter(kind => records.any(record => record.kind.covers(kind)))
+  Set.of(covered + records.map(record => record.kind)).keys().filter(kind => is_compared(kind))
 }

@@ -11,7 +11,7 @@ import ../dns/zones { Zones }
 import ../plan/delegating { Delegation }
 import ../plan/effects
 import ../plan/steps { Step }
-import ./answers { Answer, Comparison, server_texts, value_texts }
+import ./answers { Answer, Comparison, is_compared, server_texts, value_texts }
 import ./choices { choices_of }
 
 part proofs/changes
@@ -37,11 +37,12 @@ pub spec fn answer_at(zones: Zones, last: Name?, kind: Kind, is_via: Bool) -> An
 }
 
 // The questions that count as answered. An alias counts by what it leads to, and if that's someone
-// else's name, it counts once, as an address.
+// else's name, it counts once, as an address. So does a routed name that has no values of a kind.
 pub spec fn is_answered(zones: Zones, query: Query) -> Bool {
   match answer_to(zones, query) {
-    :values(_) => query.kind is not :cname | :soa | :ds
-    :routed(_) | :outside(_) | :delegated(_, _) =>
+    :values(_) => is_compared(query.kind)
+    :routed(choices) => query.kind == :a or (is_compared(query.kind) and Answer.routed(choices).has_values())
+    :outside(_) | :delegated(_, _) =>
       query.kind == :a and authority_of(zones.records, query.name) is :held(_)
     :no_data | :no_name | :circle => false
   }

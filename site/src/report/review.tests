@@ -4,7 +4,7 @@ import ../dns/model
 import ../dns/name { Name }
 import ../dns/record { Content, Kind, Value }
 import ../plan/delegating { Delegation }
-import ../plan/generated { Action, Place, What, played, zones_after, zones_of }
+import ../plan/generated { Action, Place, What, choice, played, zones_after, zones_of }
 import ../plan/moving { Move }
 import ../plan/steps { Step }
 import ./answers { Answer }
@@ -448,4 +448,43 @@ test "a step's preview has each risk that it adds to the report, and no other" (
       expect earlier.any(it => it.query.name == risk.query.name and it.detail == risk.detail)
     }
   }
+}
+
+fn changes_between(before: Str, after: Str) -> List<Text> {
+  verdicts(answers.all_changes(zones_of(before), zones_of(after)))
+}
+
+test "an ALIAS for someone else's name counts once, and each of Route 53's counts by itself" {
+  expect changes_between("a ALIAS x.other.", "a ALIAS y.other.") == ["a.acme A changed"]
+
+  pair = `a ALIAS four.other. ; route53={"Type":"A"}`
+    + "\n"
+    + `a ALIAS six.other. ; route53={"Type":"AAAA"}`
+  expect changes_between(pair, pair.replace("six", "ipv6")) == ["a.acme AAAA changed"]
+  expect changes_between(pair, pair.replace("other", "otter"))
+    == ["a.acme A changed", "a.acme AAAA changed"]
+}
+
+test "a CNAME that becomes an ALIAS for the same outside name loses its other types, in one row" {
+  expect changes_between("a CNAME x.other.", "a ALIAS x.other.") == ["a.acme MX broken"]
+}
+
+test "a choice that ends elsewhere has one row, even if it had no answer of that type" {
+  api = "api CNAME blue {choice("b")}\napi CNAME green {choice("g")}\n"
+  (before, after, rows): (Str, Str, List<Text>) = each(
+    ("", "green A 192.0.2.2", ["api.acme A appears"]),
+    ("", "green TXT hi", ["api.acme A changed"]),
+    ("blue A 192.0.2.1", "blue A 192.0.2.1\nblue AAAA ::1", ["api.acme AAAA appears"]),
+    ("blue CNAME x.other.", "blue CNAME y.other.", ["api.acme A changed", "blue.acme A changed"]),
+  )
+
+  expect changes_between(api + before, api + after) == rows
+}
+
+test "choices that swap their values change, and choices in another order don't" {
+  (blue, green) = (choice("b"), choice("g"))
+  before = "a A 192.0.2.1 {blue}\na A 192.0.2.2 {green}"
+  expect changes_between(before, "a A 192.0.2.2 {blue}\na A 192.0.2.1 {green}")
+    == ["a.acme A changed"]
+  expect changes_between(before, "a A 192.0.2.2 {green}\na A 192.0.2.1 {blue}").is_empty()
 }
