@@ -259,3 +259,21 @@ test "a choice's target that's changed or deleted changes the routed name's answ
   expect reported(tab, "Other names that change")[1]
     == "- [answer changes] api.acme.com A: blue, weight 90: 192.0.2.1; green, weight 10: 192.0.2.2 → blue, weight 90: 192.0.2.1; green, weight 10: No such name"
 }
+
+test "handing a proxied record over is a finding that no figure counts, and leaving it hides it" {
+  tab = open_acme(cloudflare_zone)
+  look_up(tab, "eu")
+  tab.click("Delegate")
+  tab.type("Name servers", "ns1.far.example.")
+  tab.click("Leave them behind, since those servers have their own")
+  expect tab.texts(css(".preview .tag")) == ["hidden", "becomes unchecked"]
+
+  tab.click("Hand them over, as a new zone for those servers to load")
+  expect previewed(tab) == ["0", "0", "0"] and not is_all_clear(tab)
+  expect tab.texts(css(".preview .mono")) == ["app.eu"]
+  tab.click("Add to the plan")
+  expect figures(tab) == ["0", "0", "0"]
+    and reported(tab, "What it causes") == [
+      "- [handed over] app.eu.acme.com A: It's proxied, and the new servers of eu.acme.com may not support that.",
+    ]
+}

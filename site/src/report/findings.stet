@@ -13,6 +13,7 @@ pub table Issue | title: Str                              | tag: Str     | tone:
   stale_ds      | "DS records that may not fit"           | "DS at risk" | "danger"
   unsigned      | "Delegations that are no longer signed" | "unsigned"   | "warning"
   new_glue      | "Glue that changes"                     | "new glue"   | "warning"
+  handed | "Records that new servers may not support" | "handed over" | "warning"
   hidden        | "Hidden records"                        | "hidden"     | "danger"
   dangling      | "Dangling aliases"                      | "dangling"   | "danger"
   caught        | "Dangling, but masked by a wildcard"    | "masked"     | "warning"
@@ -29,7 +30,7 @@ pub table Issue | title: Str                              | tag: Str     | tone:
 pub fn Issue.is_dangling(self) -> Bool { self is :dangling | :caught }
 
 // These aren't faults of one version, but ways in which the plan differs from today.
-pub fn Issue.is_risk(self) -> Bool { self is :stale_ds | :unsigned | :new_glue }
+pub fn Issue.is_risk(self) -> Bool { self is :stale_ds | :unsigned | :new_glue | :handed }
 
 // This stays the same when a record is moved, so a finding can be matched with the same one in
 // another version. A name that blocks a wildcard has the wildcard's id, and its own `label`.

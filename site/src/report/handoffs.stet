@@ -38,6 +38,7 @@ pub spec fn are_listed(before: Zones, after: Zones, moves: [Move], all: [Finding
   lists_stale_ds(before, after, all)
     and lists_unsigned(before, after, moves, all)
     and lists_new_glue(before, after, moves, all)
+    and lists_handed(before, after, all)
 }
 
 // A DS record that keeps its value is listed if it has another name, or a new server.
@@ -99,11 +100,32 @@ pub spec fn says_new_glue(all: [Finding], zone: Name, server: Name) -> Bool {
   }
 }
 
+// So is a provider alias, a choice or a proxied record that's handed over.
+pub spec fn lists_handed(before: Zones, after: Zones, all: [Finding]) -> Bool {
+  every now in after.records {
+    if is_special(now) and is_handed_over(before, after, now) { lists(all, now, :handed) }
+  }
+}
+
+spec fn is_special(record: Record) -> Bool {
+  record.kind.is_provider_alias() or record.choice is not none or record.provider is some(:cloudflare(_, true))
+}
+
+// Whether it's in a zone that the plan made, or has gone down into a child zone under its own name.
+pub spec fn is_handed_over(before: Zones, after: Zones, now: Record) -> Bool {
+  opaque
+
+  (any soa in after.records {
+    soa.kind == :soa and soa.zone == now.zone and soa.name == now.zone and soa.id < before.lowest_id
+  }) or any was in before.records { was.id == now.id and was.name == now.name and now.zone.is_beneath(was.zone) }
+}
+
 // The harms, whichever steps brought them about.
 pub spec fn are_safe(before: Zones, after: Zones) -> Bool {
   (every now in after.records { fits(before, after, now) })
     and stay_signed(before, after)
     and keeps_glue(before, after)
+    and every now in after.records { not (is_special(now) and is_handed_over(before, after, now)) }
 }
 
 // A DS value that's handed out both before and after was at that name, with those servers, before.

@@ -21,7 +21,39 @@ pub fn risks(before: Zones, after: Zones, moves: [Move]) -> List<Finding> {
   claim if result.is_empty() { handoffs.are_safe(before, after) }
   claim if identical(before, after) and moves.is_empty() { result.is_empty() }
 
-  stale_ds(before, after) + unsigned(before, after, moves) + new_glue(before, after, moves)
+  stale_ds(before, after)
+    + unsigned(before, after, moves)
+    + new_glue(before, after, moves)
+    + handed(before, after)
+}
+
+fn handed(before: Zones, after: Zones) -> List<Finding> {
+  claim every finding in result { finding.issue == :handed and finding.id.issue == :handed }
+  claim handoffs.lists_handed(before, after, result)
+  claim if identical(before, after) { result.is_empty() }
+
+  after.records
+    .filter(
+      now => (now.needs_provider() or now.is_proxied()) and is_handed_over(before, after, now)
+    )
+    .map(now => about(now, :handed, why_unsupported(now)))
+}
+
+// Only a handover makes a zone, and it gives that a new SOA record. It can also fill a zone that
+// was pasted after the step was planned.
+fn is_handed_over(before: Zones, after: Zones, now: Record) -> Bool {
+  claim result == handoffs.is_handed_over(before, after, now)
+
+  after.records_at(now.zone, now.zone).any(it => it.kind == :soa and it.id < before.lowest_id)
+    or before.records_named(now.name).any(was => was.id == now.id and now.zone.is_beneath(was.zone))
+}
+
+fn why_unsupported(record: Record) -> Text {
+  var traits = List<Text>()
+  if record.kind.is_provider_alias() { traits.push("a provider alias") }
+  if record.label() is some(label) { traits.push("the choice “{label.text()}”") }
+  if record.is_proxied() { traits.push("proxied") }
+  "It's {traits.join(" and ")}, and the new servers of {record.zone.text()} may not support that."
 }
 
 fn is_handed_out(zones: Zones, record: Record) -> Bool {

@@ -1,6 +1,6 @@
 import ../dns/helpers { named }
 import ../plan/delegating { Delegation }
-import ../plan/generated { Action, Place, played, zones_of }
+import ../plan/generated { Action, Place, choice, played, zones_of }
 import ../plan/steps { Step }
 
 // A line of a zone file, as a step's record.
@@ -150,4 +150,46 @@ test "no two risks share an id, and a move by itself changes no glue and unsigns
 
   outcome = steps.play(before, [Action.move(moved.0, moved.1, moved.2).step(before)])
   expect risks(before, outcome.zones, outcome.moves).all(finding => finding.issue == :stale_ds)
+}
+
+const proxied = "A 192.0.2.1 ; cf_tags=cf-proxied:true"
+
+test "only provider aliases, choices and proxied records are findings when they're handed over" {
+  text = """
+    a.eu ALIAS x.other.
+    b.eu TXT hi {choice("blue")}
+    c.eu {proxied}
+    d.eu A 192.0.2.1 ; cf_tags=cf-proxied:false
+    us {proxied}
+    """
+
+  expect risks_of(text, [delegate("eu.acme", "ns.other", hands_over: true)]).map(it => it.detail)
+    == [
+      "It's a provider alias, and the new servers of eu.acme may not support that.",
+      "It's the choice “blue”, and the new servers of eu.acme may not support that.",
+      "It's proxied, and the new servers of eu.acme may not support that.",
+    ]
+}
+
+test "a handover's finding lasts for as long as the record is in the new zone" {
+  hand_over = delegate("eu.acme", "ns.other", hands_over: true)
+  (plan, listed): (List<Step>, List<Text>) = each(
+    ([move("a.acme", "a.eu.acme"), hand_over], ["handed a.eu.acme"]),
+    ([move("a.acme", "eu.acme"), hand_over, move("eu.acme", "us.acme")], ["handed us.acme"]),
+    ([:add(line("b.eu ALIAS a"), 60), hand_over], ["handed b.eu.acme"]),
+    ([hand_over, move("a.acme", "a.eu.acme")], ["handed a.eu.acme"]),
+    ([move("a.acme", "a.eu.acme"), hand_over, :take_back(named("eu.acme"))], []),
+    ([move("a.acme", "a.eu.acme"), hand_over, move("a.eu.acme", "b.acme")], []),
+  )
+
+  expect found("a {proxied}", plan) == listed
+}
+
+test "a pasted child zone's records are only handed over if a step does that" {
+  text = "eu NS ns.other.\nold.eu {proxied}\neu.acme. SOA ns admin 1 1 1 1 1\na {proxied}"
+  hand_over = delegate("eu.acme", "new.other", hands_over: true)
+  expect found(text, [move("eu.acme", "us.acme")]).is_empty()
+  expect found(text, [hand_over]) == ["handed old.eu.acme"]
+  expect found(text, [:take_back(named("eu.acme")), hand_over])
+    == ["handed a.eu.acme", "handed old.eu.acme"]
 }
