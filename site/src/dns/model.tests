@@ -156,3 +156,40 @@ test "a provider alias changes no lookup of a type that it doesn't cover" (
     expect with_aliases.hops.map(hop => hop.name) == without.hops.map(hop => hop.name)
   }
 }
+
+// All that a lookup can end in, as "LABEL: END" for each choice of the first routed name. It walks
+// every path by itself.
+pub fn endings(records: [Record], name: Str, kind: Kind) -> Set<Text> {
+  Set.of(walk(records, name, kind, none, false, []))
+}
+
+fn walk(
+  records: [Record],
+  name: Str,
+  kind: Kind,
+  label: Text?,
+  is_flattened: Bool,
+  path: [(Text, Bool)],
+) -> List<Text> {
+  start = "{label else ""}: "
+  if path.has((Text(name), is_flattened)) { return ["{start}loop"] }
+  found = match resolve(records, name, follows_aliases: false).ending {
+    :found(all) => all.filter(it => it.kind == kind or it.kind == :cname or is_covered(kind, it.kind))
+    :no_name => return ["{start}{if is_flattened { "no data" } else { "no name" }}"]
+    :unchecked | :back_to(_) => return ["{start}ask for {name}"]
+  }
+
+  if found.is_empty() { return ["{start}no data"] }
+  is_first_routed = label is none and found.any(it => it.choice is not none)
+  walked: List<(Text, Bool)> = path + [(Text(name), is_flattened)]
+  Set.of(found.map(it => it.choice)).keys().flat_map(choice => {
+    own = found.filter(it => it.choice == choice)
+    own_label: Text? = if is_first_routed { choice else "no choice" } else { label }
+    aliases = own.filter(it => it.kind != kind).sorted_by(it => it.kind != :cname)
+    alias = aliases.first() else return ["{own_label else ""}: {own.map(it => it.value.text()).sorted().join(", ")}"]
+    target = alias.value.target?.text() else panic("an alias has a target")
+
+    // A choice that leads back to its own name meets the other choices there.
+    walk(records, target, kind, own_label, is_flattened or alias.kind != :cname, if is_first_routed { [] } else { walked })
+  })
+}

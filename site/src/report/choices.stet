@@ -13,13 +13,24 @@ pub fn Choice.title(self) -> Text { @label?.text() else "no choice" }
 pub fn Choice.ends_text(self, kind: Kind) -> Text { @ends.map(end => end.text(kind)).join(" or ") }
 
 // The choices and their ends are sorted, since their order means nothing.
-pub fn choices_of(zones: Zones, offers: [Offer], kind: Kind, is_via_provider: Bool) -> List<Choice> {
+pub fn choices_of(
+  zones: Zones,
+  offers: [Offer],
+  kind: Kind,
+  is_via_provider: Bool,
+) -> List<Choice> {
   labels_in(offers)
     .map(label => Choice { label, ends: ends_of(zones, offers, label, kind, is_via_provider) })
     .sorted_by(choice => choice.title())
 }
 
-fn ends_of(zones: Zones, offers: [Offer], label: Label?, kind: Kind, is_via_provider: Bool) -> List<Answer> {
+fn ends_of(
+  zones: Zones,
+  offers: [Offer],
+  label: Label?,
+  kind: Kind,
+  is_via_provider: Bool,
+) -> List<Answer> {
   alias = first_alias(of_choice(offers, label), kind) else return [own_answer(offers, label, kind)]
   start = routes.stop_after(alias, is_via_provider) else panic("an alias has a target")
   found = explore(zones, start, kind)
