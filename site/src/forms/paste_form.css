@@ -21,3 +21,12 @@ p { margin: 0 }
 
 .settings label { flex: 1 1 14rem; margin: 0 }
 .mode { width: auto; margin-inline-end: auto }
+
+.exports {
+  margin: 0;
+  padding: 0;
+  list-style: none;
+  font-size: 0.85rem;
+}
+
+.exports li { margin: 0 }

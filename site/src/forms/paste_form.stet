@@ -61,8 +61,21 @@ pub view PasteForm() {
     <form on.submit={keep()}>
       <h2>"Paste records"</h2>
       <p class="muted">
-        "Use zone files, or rows from your provider's dashboard: a name, an optional TTL, a type and a value. Nothing leaves this browser."
+        "Use zone files, an export from Route 53 or Cloudflare, or rows from your provider's dashboard: a name, an optional TTL, a type and a value. Nothing leaves this browser."
       </p>
+      <ul class="exports muted" aria-label="How to get an export">
+        <li>
+          <strong>"Route 53:"</strong>" run "
+          <code>
+            "aws route53 list-resource-record-sets --hosted-zone-id ZONE_ID --output json"
+          </code>
+          ", and give each zone a file of its own."
+        </li>
+        <li>
+          <strong>"Cloudflare:"</strong>
+          " open the domain's DNS records, and choose Import and Export, and then Export."
+        </li>
+      </ul>
       <uploads.DropZone class="source" on.files={for file in value { open_file(file) }}>
         // Escape is the keyboard's only way out of this field, so it mustn't close the dialog.
         <CodeField

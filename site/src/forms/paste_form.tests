@@ -1,4 +1,5 @@
 import test_tabs { BrowserTab, css, open_tab }
+import ../text/route53
 import ../views/gestures { figures, look_up, steps }
 
 with test_tabs
@@ -87,4 +88,19 @@ test "a child zone's file is its own zone, even if it's opened along with its pa
   tab.click("Paste records")
   tab.drop_files(css(".drop-zone"), ["acme.zone", "eu.zone"])
   expect tab.is_visible("2 records in acme.test, eu.acme.test.")
+}
+
+test "the form says how to get each export, and opens both sorts together" {
+  tab = open_tab("/")
+  tab.add_file("acme.json", "application/json", route53.export_of([]).bytes)
+  tab.add_file(
+    "beta.txt",
+    "text/plain",
+    "beta.com. SOA a. b. 1 1 1 1 1\nbeta.com. 1 CNAME x.dev. ; cf_tags=a".bytes,
+  )
+  tab.click("Paste records")
+  expect tab.has_text(css(".exports"), "aws route53 list-resource-record-sets")
+  expect tab.has_text(css(".exports"), "Import and Export")
+  tab.drop_files(css(".drop-zone"), ["acme.json", "beta.txt"])
+  expect tab.is_visible("4 records in acme.com, beta.com.")
 }

@@ -25,7 +25,7 @@ pub view PastePreview(reading: Reading) {
 
   live columns = [
     data_table.column("name", "Name", cell_class: "mono"),
-    data_table.column("kind", "Type", width: 80),
+    data_table.column("kind", "Type", width: 120),
     data_table.column("ttl", "TTL", width: 80),
     data_table.column("value", "Value", cell_class: "mono"),
   ]

@@ -52,7 +52,7 @@ fn tell_routed(zones: Zones, query: Query, choices: [Choice]) -> Story {
   aliases = visits.flat_map(visit => visit.aliases(query.kind)).filter(it => it.choice is not none)
   hops = List.filled_by(visits.size, at => Hop {
     ..hop(zones, visits[at].lookup, query.kind),
-    choice_note: choice_note(aliases, visits[at].stop.name),
+    choice_note: if at == 0 { none } else { choice_note(aliases, visits[at].stop.name) },
     is_last: visits.get(at + 1) is some(after)
       and not visits[at].next.any(it => it.name == after.stop.name),
   })
