@@ -123,25 +123,13 @@ pub fn compare(before: Zones, after: Zones, query: Query) -> Comparison {
   claim result.query == query and result.verdict.is_change == (result.before != result.after)
   claim result.before == answer_to(before, query) and result.after == answer_to(after, query)
 
-  (was, old_path) = ask(before, query)
-  (now, new_path) = ask(after, query)
-  is_same_route = route(old_path) == route(new_path)
-  Comparison { query, before: was, after: now, verdict: verdict(was, now, is_same_route) }
+  compare_paths(before, trace(before, query), after, trace(after, query))
 }
 
-fn ask(zones: Zones, query: Query) -> (Answer, Trace) {
-  claim result.0 == answer_to(zones, query)
-
-  path = trace(zones, query)
-  spec last = path.hops[path.hops.size - 1]
-  proof trace.hop_agrees(zones.records, last, query.kind)
-  prove resolving.end_of(zones.records, query.name, query.kind, zones.records.size) == path.end()
-  prove last.authority == resolving.authority_of(zones.records, last.name)
-  prove resolving.is_missing(zones.records, last.name)
-    == (last.authority is :held(_) and last.found == :missing)
-  answer = answer_of(zones, path)
-  prove answer == changes.answer_at(zones, path.end(), query.kind, path.is_via_provider())
-  (answer, path)
+fn compare_paths(before: Zones, old_path: Trace, after: Zones, new_path: Trace) -> Comparison {
+  (was, now) = (answer_of(before, old_path), answer_of(after, new_path))
+  is_same_route = route(old_path) == route(new_path)
+  Comparison { query: old_path.query, before: was, after: now, verdict: verdict(was, now, is_same_route) }
 }
 
 fn route(path: Trace) -> List<(Name, Authority, Match)> {
@@ -216,10 +204,16 @@ fn changes_of(before: Zones, after: Zones, name: Name) -> List<Comparison> {
     }
   }
 
-  path = trace(before, Query { name, kind: :a })
+  address = Query { name, kind: :a }
+  (path, new_path) = (trace(before, address), trace(after, address))
   var rows = List<Comparison>(), spare: Comparison? = none
-  for kind in kinds_to_compare(path, after) {
-    found = compare(before, after, Query { name: copy name, kind })
+  for kind in kinds_to_compare(path, new_path) {
+    found = if kind == :a {
+      compare_paths(before, path, after, new_path)
+    } else {
+      compare(before, after, Query { name: copy name, kind })
+    }
+
     if not found.verdict.is_change { continue }
     if has_own_row(found, path) {
       rows.push(found)
@@ -305,8 +299,8 @@ fn is_listed_further_up(listed: Set<(Name, Change)>, found: Comparison) -> Bool 
   false
 }
 
-// `path` is today's trace of a name's address.
-fn kinds_to_compare(path: Trace, after: Zones) -> List<Kind> {
+// These are the traces of a name's address, today and with the plan.
+fn kinds_to_compare(path: Trace, new_path: Trace) -> List<Kind> {
   if not path.is_plain() {
     own = path.hops[0].records[..]
     return if own.any(it => it.kind == :cname) { compared_kinds() } else { kinds_for(own) }
@@ -314,7 +308,7 @@ fn kinds_to_compare(path: Trace, after: Zones) -> List<Kind> {
 
   match path.outcome {
     :circle(_) | :no_name => []
-    :outside | :delegated(_, _) => if trace(after, path.query).is_plain() { [:a] } else { compared_kinds() }
+    :outside | :delegated(_, _) => if new_path.is_plain() { [:a] } else { compared_kinds() }
     :answered(_) | :no_data | :routed => kinds_for(path.last_hop().records)
   }
 }
