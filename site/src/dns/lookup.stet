@@ -115,11 +115,18 @@ pub fn nearest_existing(zones: Zones, zone: Name, name: Name) -> Name {
 // What one name leads to. `records` are all those that answer for it, of every kind.
 pub data Lookup { name: Name, authority: Authority, found: Match, records: List<Record> }
 
+// Whether it says what the plain resolver does.
+pub spec fn Lookup.is_true(self, records: [Record]) -> Bool {
+  @authority == authority_of(records, @name)
+    and @records == records.filter(it => answers_for(records, it, @name))
+    and (@found is :wildcard(_)) == resolving.is_wildcard_answer(records, @name)
+    and (@authority is :held(_) and @found == :missing) == resolving.is_missing(records, @name)
+}
+
 pub fn look_up(zones: Zones, name: Name) -> Lookup {
   claim result.name == name and result.authority == authority(zones, name)
 
-  claim result.records == zones.records.filter(it => answers_for(zones.records, it, name))
-  claim (result.found is :wildcard(_)) == resolving.is_wildcard_answer(zones.records, name)
+  claim result.is_true(zones.records)
 
   // A record that answers is a real one, and its own zone hasn't delegated it away.
   claim every record in result.records {

@@ -174,7 +174,8 @@ fn walk(
   start = "{label else ""}: "
   if path.has((Text(name), is_flattened)) { return ["{start}loop"] }
   found = match resolve(records, name, follows_aliases: false).ending {
-    :found(all) => all.filter(it => it.kind == kind or it.kind == :cname or is_covered(kind, it.kind))
+    :found(all) =>
+      all.filter(it => it.kind == kind or it.kind == :cname or is_covered(kind, it.kind))
     :no_name => return ["{start}{if is_flattened { "no data" } else { "no name" }}"]
     :unchecked | :back_to(_) => return ["{start}ask for {name}"]
   }
@@ -186,10 +187,18 @@ fn walk(
     own = found.filter(it => it.choice == choice)
     own_label: Text? = if is_first_routed { choice else "no choice" } else { label }
     aliases = own.filter(it => it.kind != kind).sorted_by(it => it.kind != :cname)
-    alias = aliases.first() else return ["{own_label else ""}: {own.map(it => it.value.text()).sorted().join(", ")}"]
+    alias = aliases.first()
+      else return ["{own_label else ""}: {own.map(it => it.value.text()).sorted().join(", ")}"]
     target = alias.value.target?.text() else panic("an alias has a target")
 
     // A choice that leads back to its own name meets the other choices there.
-    walk(records, target, kind, own_label, is_flattened or alias.kind != :cname, if is_first_routed { [] } else { walked })
+    walk(
+      records,
+      target,
+      kind,
+      own_label,
+      is_flattened or alias.kind != :cname,
+      if is_first_routed { [] } else { walked },
+    )
   })
 }

@@ -5,7 +5,9 @@ import ./resolving
 // A record as a lookup sees it, whichever name and zone it's at.
 pub data Offer { kind: Kind, value: Value, label: Label? }
 
-pub fn offer_of(record: Record) -> Offer { Offer { kind: record.kind, value: record.value, label: record.label() } }
+pub fn offer_of(record: Record) -> Offer {
+  Offer { kind: record.kind, value: record.value, label: record.label() }
+}
 
 // A lookup ignores every other record.
 pub fn bears_on(kind: Kind, asked: Kind) -> Bool {
@@ -39,7 +41,13 @@ pub fn first_alias(offers: [Offer], kind: Kind) -> Offer? {
 pub fn is_routed(offers: [Offer]) -> Bool { offers.any(offer => offer.label is not none) }
 
 // Plain records beside choices are in conflict, and are taken for one more choice.
-pub fn labels_in(offers: [Offer]) -> List<Label?> { Set.of(offers.map(offer => offer.label)).keys() }
+pub fn labels_in(offers: [Offer]) -> List<Label?> {
+  claim every label: Label? {
+    result.has(label) == any offer in offers { offer.label == label }
+  }
+
+  Set.of(offers.map(offer => offer.label)).keys()
+}
 
 pub fn of_choice(offers: [Offer], label: Label?) -> List<Offer> {
   offers.filter(offer => offer.label == label)

@@ -135,7 +135,10 @@ pub fn Label.text(self) -> Text {
 }
 
 pub fn Record.label(self) -> Label? {
-  Label { id: try @choice, policy: if @provider is some(:route53(_, policy)) { policy } else { none } }
+  Label {
+    id: try @choice,
+    policy: if @provider is some(:route53(_, policy)) { policy } else { none },
+  }
 }
 
 // An NS record at the top of a zone only lists that zone's own servers. Anywhere else, it hands
@@ -153,7 +156,16 @@ pub fn Record.content(self) -> Content {
 pub fn Content.record(self, id: Int, ttl: Ttl, provider: Provider? = none) -> Record {
   require @name.is_within(@zone)
 
-  Record { id, zone: @zone, name: @name, kind: @kind, ttl, value: @value, choice: @choice, provider }
+  Record {
+    id,
+    zone: @zone,
+    name: @name,
+    kind: @kind,
+    ttl,
+    value: @value,
+    choice: @choice,
+    provider,
+  }
 }
 
 test "a value is written with its target in place" {

@@ -57,14 +57,18 @@ pub spec fn values_of(records: [Record], name: Name, kind: Kind) -> [Value] {
 }
 
 pub spec fn offers_of(records: [Record], name: Name, kind: Kind) -> [Offer] {
-  records.filter(it => bears_on(it.kind, kind) and answers_for(records, it, name)).map(it => offer_of(it))
+  records
+    .filter(it => bears_on(it.kind, kind) and answers_for(records, it, name))
+    .map(it => offer_of(it))
 }
 
 // The first CNAME, or else the first provider alias that covers the kind. A question about the
 // CNAME itself stops there.
 pub spec fn alias_among(offers: [Offer], kind: Kind) -> Offer? {
   claim if result is some(alias) {
-    offers.has(alias) and alias.value.target is not none and (alias.kind == :cname or alias.kind.covers(kind))
+    offers.has(alias)
+      and alias.value.target is not none
+      and (alias.kind == :cname or alias.kind.covers(kind))
   }
 
   if kind == :cname { return none }
@@ -87,7 +91,11 @@ pub spec fn has_choices(records: [Record], name: Name, kind: Kind) -> Bool {
 
 // A routed name has no one way on. What follows it is in reaching.stet.
 pub spec fn followed_at(records: [Record], name: Name, kind: Kind) -> Offer? {
-  if has_choices(records, name, kind) { none } else { alias_among(offers_of(records, name, kind), kind) }
+  if has_choices(records, name, kind) {
+    none
+  } else {
+    alias_among(offers_of(records, name, kind), kind)
+  }
 }
 
 // Where a question goes next.
@@ -100,7 +108,9 @@ pub spec fn is_via_provider(records: [Record], name: Name, kind: Kind, limit: In
   decreases limit
 
   target = alias_of(records, name, kind) else return false
-  limit > 0 and (followed_at(records, name, kind)?.kind != :cname or is_via_provider(records, target, kind, limit - 1))
+  limit > 0
+    and (followed_at(records, name, kind)?.kind != :cname
+      or is_via_provider(records, target, kind, limit - 1))
 }
 
 // The name that a question ends at, or none if it's still going after `limit` aliases.

@@ -3,7 +3,10 @@
 import ./lookup { Lookup, look_up }
 import ./name { Name }
 import ./offers { Offer, is_followed, offer_of, offers_in }
+import ./reaching { can_loop, is_closed, is_endless, leads_to, reaches }
 import ./record { Kind, Record }
+import ./resolving { offers_of }
+import ./trace
 import ./zones { Zones }
 
 // A name that a lookup comes to, and whether it has followed a provider alias on the way.
@@ -16,10 +19,28 @@ pub fn stop_after(alias: Offer, is_via_provider: Bool) -> Stop? {
 // `next` has where each of the aliases that are followed leads.
 pub data Visit { stop: Stop, lookup: Lookup, offers: List<Offer>, next: List<Stop> }
 
+pub spec fn Visit.is_true(self, zones: Zones, kind: Kind) -> Bool {
+  @lookup.name == @stop.name
+    and @lookup.is_true(zones.records)
+    and @offers == offers_of(zones.records, @stop.name, kind)
+}
+
+spec fn Visit.has_next(self, records: [Record], kind: Kind) -> Bool {
+  every to: Stop { @next.has(to) == leads_to(records, kind, @stop, to) }
+}
+
 fn visit(zones: Zones, stop: Stop, kind: Kind) -> Visit {
+  claim result.stop == stop and result.is_true(zones, kind) and result.has_next(zones.records, kind)
+  claim every to in result.next {
+    any record in zones.records { record.value.target == to.name }
+  }
+
   lookup = look_up(zones, stop.name)
+  proof trace.hop_agrees(zones.records, lookup, kind)
   offers = offers_in(lookup.records, kind)
-  next = offers.filter(it => is_followed(offers, kind, it)).filter_map(alias => stop_after(alias, stop.is_via_provider))
+  next = offers
+    .filter(it => is_followed(offers, kind, it))
+    .filter_map(alias => stop_after(alias, stop.is_via_provider))
   Visit { stop, lookup, offers, next }
 }
 
@@ -31,25 +52,157 @@ pub fn Visit.aliases(self, kind: Kind) -> List<Record> {
 // All that a lookup can come to, a choice at a time. `looping` has the stops that lead to a loop.
 pub data Routes { kind: Kind, visits: List<Visit>, looping: Set<Stop> } where visits.size > 0
 
-pub fn Routes.has_loop(self) -> Bool { not @looping.is_empty() }
+pub fn Routes.has_loop(self) -> Bool { @looping.has(@visits[0].stop) }
+
+pub spec fn Routes.start(self) -> Stop { @visits[0].stop }
+
+// It visits all that the lookup can reach and nothing else, and has a loop just if there is one.
+pub spec fn Routes.is_true(self, zones: Zones) -> Bool {
+  (every it in @visits { it.is_true(zones, @kind) })
+    and @has_loop() == can_loop(zones.records, @kind, @start())
+    and every stop: Stop {
+      reaches(zones.records, @kind, @start(), stop) == any it in @visits { it.stop == stop }
+    }
+}
 
 pub fn explore(zones: Zones, start: Stop, kind: Kind) -> Routes {
+  claim terminates
+  claim result.kind == kind and result.start() == start and result.is_true(zones)
+
   var visits = List<Visit>(), seen = Set<Stop>(), waiting: List<Stop> = [start]
   while waiting.pop() is some(stop) {
+    invariant every it in visits { it.is_true(zones, kind) and it.has_next(zones.records, kind) }
+    invariant every it: Stop {
+      seen.has(it) == any done in visits { done.stop == it }
+    }
+
+    invariant if visits.is_empty() { waiting == [start] } else { visits[0].stop == start }
+    invariant every it in visits {
+      every to in it.next { seen.has(to) or waiting.has(to) }
+    }
+
+    invariant every it in visits { reaches(zones.records, kind, start, it.stop) }
+    invariant every it in waiting { reaches(zones.records, kind, start, it) }
+    invariant visits.is_empty() or every it in waiting {
+      any record in zones.records { record.value.target == it.name }
+    }
+
+    decreases (Int(visits.is_empty()), unseen(zones.records, seen), waiting.size)
+
+    spec earlier = seen
     if not seen.add(stop) { continue }
+    proof a_visit_uses_up_a_target(zones.records, earlier, seen, stop)
     found = visit(zones, stop, kind)
     waiting.append(found.next.reversed())
     visits.push(found)
   }
 
-  Routes { kind, looping: looping(visits, seen), visits }
+  spec fence = visits.map(it => it.stop)
+  prove fence.has(start) and is_closed(zones.records, kind, fence)
+  left = looping(visits, seen)
+  proof loops_exactly(zones.records, kind, visits, left)
+  Routes { kind, visits, looping: left }
+}
+
+// How many of the stops that the records point to are still to be visited.
+spec fn unseen(records: [Record], seen: Set<Stop>) -> Int {
+  claim result >= 0
+
+  first = records.first() else return 0
+  name = first.value.target else return unseen(records[1..], seen)
+  Int(not seen.has(Stop { name }))
+    + Int(not seen.has(Stop { name, is_via_provider: true }))
+    + unseen(records[1..], seen)
+}
+
+proof fn a_visit_uses_up_a_target(
+  records: [Record],
+  before: Set<Stop>,
+  after: Set<Stop>,
+  stop: Stop,
+) {
+  require not before.has(stop)
+    and every it: Stop { after.has(it) == (before.has(it) or it == stop) }
+  claim unseen(records, after) <= unseen(records, before)
+  claim if any record in records { record.value.target == stop.name } {
+    unseen(records, after) < unseen(records, before)
+  }
+
+  if records.size > 0 { a_visit_uses_up_a_target(records[1..], before, after, stop) }
+}
+
+// Whether each visit to one of these stops leads to one of them.
+spec fn goes_round(visits: [Visit], stops: [Stop]) -> Bool {
+  every it in visits {
+    if stops.has(it.stop) {
+      any to in it.next { stops.has(to) }
+    }
+  }
+}
+
+// Whether these are just the visited stops that can go round for ever.
+spec fn are_looping(visits: [Visit], left: Set<Stop>) -> Bool {
+  (every stop in left {
+    any it in visits { it.stop == stop }
+  })
+    and (every it in visits {
+      if left.has(it.stop) {
+        any to in it.next { left.has(to) }
+      }
+    })
+    and keeps_loops(visits, left)
+}
+
+spec fn keeps_loops(visits: [Visit], left: Set<Stop>) -> Bool {
+  every stops: List<Stop> {
+    if goes_round(visits, stops) {
+      every it in visits {
+        if stops.has(it.stop) { left.has(it.stop) }
+      }
+    }
+  }
+}
+
+proof fn loops_exactly(records: [Record], kind: Kind, visits: [Visit], left: Set<Stop>) {
+  require visits.size > 0
+    and are_looping(visits, left)
+    and every it in visits { it.has_next(records, kind) }
+  claim left.has(visits[0].stop) == can_loop(records, kind, visits[0].stop)
+
+  prove is_endless(records, kind, left.keys())
+  prove every stops: List<Stop> {
+    if is_endless(records, kind, stops) { goes_round(visits, stops) }
+  }
 }
 
 // Takes away each stop whose aliases all lead to stops that have been taken away.
 fn looping(visits: [Visit], take left: Set<Stop>) -> Set<Stop> {
+  proved require every stop: Stop {
+    left.has(stop) == any it in visits { it.stop == stop }
+  }
+
+  proved require every it in visits {
+    every to in it.next { left.has(to) }
+  }
+
+  claim are_looping(visits, result)
+
   loop {
+    invariant keeps_loops(visits, left) and every stop in left { (old left).has(stop) }
+    decreases left.size
+
     size = left.size
-    for it in reverse visits {
+    for at, it in reverse visits {
+      invariant keeps_loops(visits, left) and every stop in left { (old left).has(stop) }
+      invariant left.size <= size
+      invariant if left.size == size {
+        every done in visits[at..] {
+          if left.has(done.stop) {
+            any to in done.next { left.has(to) }
+          }
+        }
+      }
+
       if not it.next.any(stop => left.has(stop)) { left.swap_remove(it.stop) }
     }
 
@@ -85,7 +238,8 @@ fn circuit_through(routes: Routes, record: Record) -> Circuit? {
 
   // Some earlier visit leads to each one but the first.
   for earlier in reverse routes.visits[..last] {
-    alias = earlier.aliases(routes.kind).first_where(it => it.value.target == names.last()) else continue
+    alias =
+      earlier.aliases(routes.kind).first_where(it => it.value.target == names.last()) else continue
     names.push(earlier.stop.name)
     aliases.push(alias)
   }
@@ -94,11 +248,16 @@ fn circuit_through(routes: Routes, record: Record) -> Circuit? {
 }
 
 fn first_circuit(routes: Routes) -> Circuit {
-  by_name = Map.of(routes.visits.filter(it => routes.looping.has(it.stop)), it => (it.stop.name, it))
-  var names = Set<Name>(), aliases = List<Record>(), name = routes.visits[0].stop.name
+  by_name =
+    Map.of(routes.visits.filter(it => routes.looping.has(it.stop)), it => (it.stop.name, it))
+  var names = Set<Name>(), aliases = List<Record>(), name = copy routes.visits[0].stop.name
   loop {
-    if names.position(name) is some(back_to) { return Circuit { names: names.keys(), aliases, back_to } }
-    alias = by_name[name].aliases(routes.kind).first_where(it => it.value.target is some(to) and by_name.has(to))
+    if names.position(name) is some(back_to) {
+      return Circuit { names: names.keys(), aliases, back_to }
+    }
+
+    alias = by_name[name].aliases(routes.kind)
+        .first_where(it => it.value.target is some(to) and by_name.has(to))
       else panic("a looping stop leads to another")
     names.add(name)
     name = alias.value.target else panic("an alias has a target")

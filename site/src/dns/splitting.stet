@@ -1,9 +1,11 @@
 // Why a branch keeps its answers when it's split off into a zone of its own. None of this runs.
 import ./lookup { Authority }
 import ./name { Name }
+import ./offers { bears_on, offer_of }
 import ./record { Kind, Record }
 import ./resolving {
-  alias_of, answers_for, authority_of, end_of, is_missing, servers_at, values_of,
+  alias_of, answers_for, authority_of, end_of, is_missing, is_via_provider, offers_of, servers_at,
+  values_of,
 }
 import ./rules { covers, delegates, exists, has_no_duplicates }
 
@@ -139,6 +141,7 @@ pub proof fn keeps_lookups(split: Split, name: Name, kind: Kind) {
   require split.is_clean() and kind is not :ns | :soa | :ds
   claim is_missing(split.after, name) == is_missing(split.before, name)
   claim values_of(split.after, name, kind) == values_of(split.before, name, kind)
+  claim offers_of(split.after, name, kind) == offers_of(split.before, name, kind)
 
   (before, after) = (split.before, split.after)
   keeps_authority(split, name)
@@ -159,14 +162,22 @@ pub proof fn keeps_lookups(split: Split, name: Name, kind: Kind) {
     it => it.kind == kind and answers_for(before, it, name),
     it => it.kind == kind and answers_for(after, it, name),
   )
+  keeps_values(
+    before,
+    after,
+    it => bears_on(it.kind, kind) and answers_for(before, it, name),
+    it => bears_on(it.kind, kind) and answers_for(after, it, name),
+  )
 }
 
 pub proof fn keeps_ends(split: Split, name: Name, kind: Kind, limit: Int) {
-  require split.is_clean()
+  require split.is_clean() and kind is not :ns | :soa | :ds
   claim end_of(split.after, name, kind, limit) == end_of(split.before, name, kind, limit)
+  claim is_via_provider(split.after, name, kind, limit)
+    == is_via_provider(split.before, name, kind, limit)
   decreases limit
 
-  keeps_lookups(split, name, :cname)
+  keeps_lookups(split, name, kind)
   if limit > 0 and alias_of(split.before, name, kind) is some(target) {
     keeps_ends(split, target, kind, limit - 1)
   }
@@ -181,11 +192,13 @@ proof fn keeps_values(
 ) {
   require before.size <= after.size
   require every at, record in before {
-    after[at].value == record.value and is_picked(after[at]) == was_picked(record)
+    offer_of(after[at]) == offer_of(record) and is_picked(after[at]) == was_picked(record)
   }
 
   require every at in before.size..after.size { not is_picked(after[at]) }
   claim after.filter(is_picked).map(it => it.value) == before.filter(was_picked).map(it => it.value)
+  claim after.filter(is_picked).map(it => offer_of(it))
+    == before.filter(was_picked).map(it => offer_of(it))
 
   if before.size > 0 { keeps_values(before[1..], after[1..], was_picked, is_picked) }
 }

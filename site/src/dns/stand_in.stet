@@ -1,8 +1,9 @@
 // Why the report can ask *.eu in place of the endless names beneath eu that don't exist. None of
 // this runs.
 import ./name { Name }
+import ./offers { bears_on }
 import ./record { Kind, Record }
-import ./resolving { answers_for, authority_of, is_missing, values_of }
+import ./resolving { answers_for, authority_of, is_missing, offers_of, values_of }
 import ./rules { covers, exists, has_plain_wildcards, is_name }
 
 // Whether the name is beneath the star's parent, and no name between them exists in any zone.
@@ -21,6 +22,7 @@ pub proof fn is_answered_alike(records: [Record], star: Name, name: Name, kind: 
   claim authority_of(records, name) == authority_of(records, star)
   claim is_missing(records, name) == is_missing(records, star)
   claim values_of(records, name, kind) == values_of(records, star, kind)
+  claim offers_of(records, name, kind) == offers_of(records, star, kind)
 
   has_the_authority_above(records, star.parent(), name)
   if authority_of(records, star.parent()) is :held(zone) {
@@ -31,6 +33,11 @@ pub proof fn is_answered_alike(records: [Record], star: Name, name: Name, kind: 
     records,
     it => it.kind == kind and answers_for(records, it, name),
     it => it.kind == kind and answers_for(records, it, star),
+  )
+  filter_same(
+    records,
+    it => bears_on(it.kind, kind) and answers_for(records, it, name),
+    it => bears_on(it.kind, kind) and answers_for(records, it, star),
   )
 }
 

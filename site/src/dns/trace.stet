@@ -2,7 +2,7 @@
 import json { Json }
 import ./lookup { Lookup, look_up }
 import ./name { Name }
-import ./offers { Offer, first_alias, is_routed, offer_of, offers_in }
+import ./offers { Offer, bears_on, first_alias, is_routed, offer_of, offers_in }
 import ./record { Kind, Record, Value }
 import ./resolving { alias_of, answers_for, end_of, followed_at, values_of }
 import ./rules
@@ -73,7 +73,9 @@ pub spec fn values_in(records: [Record], kind: Kind) -> [Value] {
 pub fn trace(zones: Zones, query: Query) -> Trace {
   claim terminates
   claim result.query == query and result.hops[0].name == query.name
-  claim every hop in result.hops { hop == look_up(zones, hop.name) }
+  claim every hop in result.hops {
+    hop == look_up(zones, hop.name) and hop.is_true(zones.records)
+  }
 
   // No alias is skipped, and no name comes twice.
   claim is_chain(result.hops, query.kind)
@@ -107,13 +109,39 @@ pub fn trace(zones: Zones, query: Query) -> Trace {
     }
   }
 
+  // It meets a provider alias just if that resolver does.
+  claim every limit: Size {
+    if limit >= zones.records.size and result.outcome is not :circle(_) {
+      resolving.is_via_provider(zones.records, query.name, query.kind, limit)
+        == result.is_via_provider()
+    }
+  }
+
+  // If it's plain, it shows where every other kind ends too.
+  claim if result.is_plain() and query.kind != :cname {
+    every kind: Kind {
+      kind == :cname or ends_plainly(zones.records, query.name, kind, result.end())
+    }
+  }
+
   claim result.outcome is :circle(_) or result.outcome == outcome_at(result.last_hop(), query.kind)
 
   // The answer is all of the last hop's records of the kind that was asked for.
   claim match result.outcome {
     :answered(records) => records == result.last_hop().records.filter(it => it.kind == query.kind)
-    :circle(_) | :routed => true
+    :circle(_) => true
+    :routed => any record in result.last_hop().records {
+      record.choice is not none and bears_on(record.kind, query.kind)
+    }
     else => every record in result.last_hop().records { record.kind != query.kind }
+  }
+
+  // A provider alias that doesn't cover the kind neither sends the question on, nor hides its
+  // answer.
+  claim if every record in result.hops[0].records {
+    not bears_on(record.kind, query.kind) or (record.kind == query.kind and record.choice is none)
+  } {
+    result.hops.size == 1 and result.outcome is not :circle(_) | :routed
   }
 
   hops = follow_aliases(zones, query)
@@ -125,9 +153,9 @@ pub fn trace(zones: Zones, query: Query) -> Trace {
   }
 
   prove every hop in hops {
-    next_name(hop, query.kind) == alias_of(zones.records, hop.name, query.kind)
+    followed(hop, query.kind) == followed_at(zones.records, hop.name, query.kind)
   } by {
-    hop_agrees(zones.records, hop, :cname)
+    hop_agrees(zones.records, hop, query.kind)
   }
 
   spec end: Name? = if outcome is :circle(_) { none } else { last.name }
@@ -137,19 +165,93 @@ pub fn trace(zones: Zones, query: Query) -> Trace {
     chain_ends(zones.records, hops, query.kind, 0, limit)
   }
 
+  prove every limit: Size {
+    if limit >= zones.records.size and outcome is not :circle(_) {
+      resolving.is_via_provider(zones.records, query.name, query.kind, limit)
+        == any hop in hops { is_provider_hop(zones.records, hop, query.kind) }
+    }
+  } by {
+    chain_is_via_provider(zones.records, hops, query.kind, 0, limit)
+  }
+
+  spec is_plain = query.kind != :cname and every hop in hops {
+    every record in hop.records { not record.needs_provider() }
+  }
+
+  prove every kind: Kind {
+    if is_plain and kind != :cname { ends_plainly(zones.records, query.name, kind, end) }
+  } by {
+    prove every hop in hops {
+      followed_at(zones.records, hop.name, kind) == followed_at(zones.records, hop.name, query.kind)
+        and not is_provider_hop(zones.records, hop, kind)
+        and not resolving.has_choices(zones.records, hop.name, kind)
+    } by {
+      a_plain_hop_serves_every_kind(zones.records, hop, query.kind, kind)
+    }
+
+    chain_ends(zones.records, hops, kind, 0, zones.records.size)
+    if end is not none {
+      chain_is_via_provider(zones.records, hops, kind, 0, zones.records.size)
+    }
+  }
+
   Trace { query, hops, outcome }
 }
 
 pub proof fn hop_agrees(records: [Record], hop: Lookup, kind: Kind) {
   require hop.records == records.filter(it => answers_for(records, it, hop.name))
   claim values_in(hop.records, kind) == values_of(records, hop.name, kind)
+  claim offers_in(hop.records, kind) == resolving.offers_of(records, hop.name, kind)
 
+  rules.filters_combine(
+    records,
+    it => answers_for(records, it, hop.name),
+    it => bears_on(it.kind, kind),
+    it => bears_on(it.kind, kind) and answers_for(records, it, hop.name),
+  )
   rules.filters_combine(
     records,
     it => answers_for(records, it, hop.name),
     it => it.kind == kind,
     it => it.kind == kind and answers_for(records, it, hop.name),
   )
+}
+
+// Whether a lookup of this kind ends at the same name, and meets no provider alias or choice.
+pub spec fn ends_plainly(records: [Record], name: Name, kind: Kind, end: Name?) -> Bool {
+  end_of(records, name, kind, records.size) == end
+    and if end is some(last) {
+      not resolving.is_via_provider(records, name, kind, records.size)
+        and not resolving.has_choices(records, last, kind)
+    }
+}
+
+proof fn a_plain_hop_serves_every_kind(records: [Record], hop: Lookup, one: Kind, other: Kind) {
+  require hop.records == records.filter(it => answers_for(records, it, hop.name))
+  require one != :cname
+    and other != :cname
+    and every record in hop.records { not record.needs_provider() }
+  claim followed_at(records, hop.name, other) == followed_at(records, hop.name, one)
+  claim not is_provider_hop(records, hop, other)
+    and not resolving.has_choices(records, hop.name, other)
+
+  hop_agrees(records, hop, one)
+  hop_agrees(records, hop, other)
+  plain_records_have_one_alias(hop.records, one)
+  plain_records_have_one_alias(hop.records, other)
+}
+
+proof fn plain_records_have_one_alias(records: [Record], kind: Kind) {
+  require kind != :cname and every record in records { not record.needs_provider() }
+
+  spec offers = records.filter(it => bears_on(it.kind, kind)).map(it => offer_of(it))
+  claim every offer in offers { offer.label is none and not offer.kind.is_provider_alias() }
+  claim offers.first_where(it => it.kind == :cname and it.value.target is not none)
+    == records
+      .first_where(it => it.kind == :cname and it.value.target is not none)
+      .map(it => offer_of(it))
+
+  if records.size > 0 { plain_records_have_one_alias(records[1..], kind) }
 }
 
 proof fn chain_ends(records: [Record], hops: [Lookup], kind: Kind, at: Int, limit: Int) {
@@ -174,6 +276,26 @@ proof fn chain_ends(records: [Record], hops: [Lookup], kind: Kind, at: Int, limi
     chain_ends(records, hops, kind, at + 1, limit - 1)
   } else if hops.find_where(hop => alias_of(records, last, kind) == hop.name) is some(back_to) {
     chain_ends(records, hops, kind, back_to, limit - 1)
+  }
+}
+
+spec fn is_provider_hop(records: [Record], hop: Lookup, kind: Kind) -> Bool {
+  followed_at(records, hop.name, kind) is some(alias) and alias.kind != :cname
+}
+
+proof fn chain_is_via_provider(records: [Record], hops: [Lookup], kind: Kind, at: Int, limit: Int) {
+  require 0 <= at < hops.size and at + limit >= hops.size - 1
+  require every later in 1..hops.size {
+    alias_of(records, hops[later - 1].name, kind) == hops[later].name
+  }
+
+  require alias_of(records, hops[hops.size - 1].name, kind) is none
+  claim resolving.is_via_provider(records, hops[at].name, kind, limit)
+    == any later in at..hops.size { is_provider_hop(records, hops[later], kind) }
+  decreases hops.size - at
+
+  if at + 1 < hops.size {
+    chain_is_via_provider(records, hops, kind, at + 1, limit - 1)
   }
 }
 
@@ -212,6 +334,10 @@ spec fn is_chain(hops: [Lookup], kind: Kind) -> Bool {
 }
 
 fn outcome_at(hop: Lookup, kind: Kind) -> Outcome {
+  claim if result is :routed {
+    any record in hop.records { record.choice is not none and bears_on(record.kind, kind) }
+  }
+
   match hop.authority {
     :outside => :outside
     :delegated(zone, cut) => :delegated(zone, cut)

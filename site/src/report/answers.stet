@@ -4,10 +4,12 @@ import ../dns/name { Name }
 import ../dns/offers { offers_in }
 import ../dns/record { Kind, Record, Value }
 import ../dns/resolving
+import ../dns/routes
 import ../dns/rules
 import ../dns/trace { Query, Trace, trace }
 import ../dns/zones { Zones }
-import ./changes { answer_to, is_changed, is_true }
+import ./changes { answer_to, is_changed, is_redirected, is_true }
+import ./ends
 import ./choices { Choice, choices_of }
 
 part proofs/answers
@@ -24,11 +26,15 @@ pub type Answer =
   | routed(List<Choice>)
 
 pub fn answer_of(zones: Zones, path: Trace) -> Answer {
+  claim if is_trace(zones, path) { result == answer_to(zones, path.query) }
+
   (last, kind) = (path.last_hop(), path.query.kind)
+  proof if is_trace(zones, path) { reads_the_last_hop(zones, path) }
   match path.outcome {
     :answered(records) => :values(value_texts(records.map(record => record.value)))
     :circle(_) => :circle
-    :routed => :routed(choices_of(zones, offers_in(last.records, kind), kind, path.is_via_provider()))
+    :routed =>
+      :routed(choices_of(zones, offers_in(last.records, kind), kind, path.is_via_provider()))
     else => empty_answer(zones, last, path.is_via_provider())
   }
 }
@@ -36,6 +42,10 @@ pub fn answer_of(zones: Zones, path: Trace) -> Answer {
 // What's said at a name that has nothing for a lookup. A provider alias's own name exists, even if
 // its target doesn't.
 pub fn empty_answer(zones: Zones, last: Lookup, is_via_provider: Bool) -> Answer {
+  claim if last.is_true(zones.records) {
+    result == ends.empty_end(zones, routes.Stop { name: last.name, is_via_provider })
+  }
+
   match last.authority {
     :outside => :outside(last.name)
     :delegated(zone, cut) => :delegated(last.name, servers_of(zones, zone, cut))
@@ -79,9 +89,14 @@ pub fn Answer.ends(self) -> List<Answer> {
   if self is :routed(choices) { choices.flat_map(choice => choice.ends) } else { [self] }
 }
 
-pub fn Answer.is_unchecked(self) -> Bool { @ends().all(end => end is :outside(_) | :delegated(_, _)) }
+pub fn Answer.is_unchecked(self) -> Bool {
+  @ends().all(end => end is :outside(_) | :delegated(_, _))
+}
 
-pub fn Answer.has_values(self) -> Bool { @ends().any(end => end is :values(_)) }
+pub fn Answer.has_values(self) -> Bool {
+  :routed(choices) = self else return self is :values(_)
+  choices.any(choice => choice.ends.any(end => end is :values(_)))
+}
 
 // Whether a change to it matters, even though it may have no values.
 pub fn Answer.is_watched(self) -> Bool { self is :routed(_) | :outside(_) | :delegated(_, _) }
@@ -127,9 +142,22 @@ pub fn compare(before: Zones, after: Zones, query: Query) -> Comparison {
 }
 
 fn compare_paths(before: Zones, old_path: Trace, after: Zones, new_path: Trace) -> Comparison {
+  proved require is_trace(before, old_path)
+    and is_trace(after, new_path)
+    and new_path.query == old_path.query
+  claim result.query == old_path.query
+    and result.verdict.is_change == (result.before != result.after)
+  claim result.before == answer_to(before, result.query)
+    and result.after == answer_to(after, result.query)
+
   (was, now) = (answer_of(before, old_path), answer_of(after, new_path))
   is_same_route = route(old_path) == route(new_path)
-  Comparison { query: old_path.query, before: was, after: now, verdict: verdict(was, now, is_same_route) }
+  Comparison {
+    query: old_path.query,
+    before: was,
+    after: now,
+    verdict: verdict(was, now, is_same_route),
+  }
 }
 
 fn route(path: Trace) -> List<(Name, Authority, Match)> {
@@ -150,9 +178,16 @@ pub fn usual_kind(zones: Zones, name: Name) -> Kind {
 pub fn all_changes(before: Zones, after: Zones) -> List<Comparison> {
   claim every row in result { is_true(before, after, row) }
   claim changes.are_complete(before, after, result)
+  claim changes.names_redirected(before, after, result)
 
   names = before.names().union(after.names())
   own = changes_at(before, after, names.keys())
+  prove every query: Query {
+    if names.has(query.name) and is_redirected(before, after, query) {
+      any row in own { row.query.name == query.name }
+    }
+  }
+
   stars = stand_ins(before, names)
   beneath = changes_at(before, after, stars)
   rows = without_repeats(own, beneath)
@@ -161,6 +196,14 @@ pub fn all_changes(before: Zones, after: Zones) -> List<Comparison> {
   // A name that exists is asked itself. Any other has a stand-in that's asked, and that row is only
   // left out for one with the same change.
   spec all = own + beneath
+  prove every query: Query {
+    if rules.is_name(before.records, query.name) and is_redirected(before, after, query) {
+      any row in sorted { row.query.name == query.name }
+    }
+  } by {
+    prove names.has(query.name)
+    prove any row in own { row.query.name == query.name }
+  }
 
   prove every query: Query {
     if is_changed(before, after, query) and (names.has(query.name) or stars.has(query.name)) {
@@ -190,6 +233,12 @@ fn changes_at(before: Zones, after: Zones, names: [Name]) -> List<Comparison> {
     }
   }
 
+  claim every query: Query {
+    if names.has(query.name) and is_redirected(before, after, query) {
+      any row in result { row.query.name == query.name }
+    }
+  }
+
   var rows = List<Comparison>()
   for name in names { rows.append(changes_of(before, after, name)) }
 
@@ -204,10 +253,34 @@ fn changes_of(before: Zones, after: Zones, name: Name) -> List<Comparison> {
     }
   }
 
+  claim every query: Query {
+    if query.name == name and is_redirected(before, after, query) {
+      any row in result { row.query.name == name }
+    }
+  }
+
   address = Query { name, kind: :a }
   (path, new_path) = (trace(before, address), trace(after, address))
   var rows = List<Comparison>(), spare: Comparison? = none
-  for kind in kinds_to_compare(path, new_path) {
+  kinds = kinds_to_compare(path, new_path)
+  proof the_kinds_are_enough(before, path, after, new_path, kinds)
+  for at, kind in kinds {
+    invariant every row in rows { is_true(before, after, row) and row.query.name == name }
+    invariant if spare is some(row) { is_true(before, after, row) and row.query.name == name }
+    invariant every query: Query {
+      if query.name == name and kinds[..at].has(query.kind) and is_changed(before, after, query) {
+        any row in rows { row.query == query }
+      }
+    }
+
+    invariant every query: Query {
+      if query.name == name
+          and kinds[..at].has(query.kind)
+          and is_redirected(before, after, query) {
+        rows.size > 0 or spare is not none
+      }
+    }
+
     found = if kind == :a {
       compare_paths(before, path, after, new_path)
     } else {
@@ -230,7 +303,8 @@ fn changes_of(before: Zones, after: Zones, name: Name) -> List<Comparison> {
 // `path` is today's trace of the name's address. Route 53 has a separate alias for AAAA.
 fn has_own_row(found: Comparison, path: Trace) -> Bool {
   is_address = found.query.kind == :a
-    or (found.query.kind == :aaaa and path.hops.any(hop => hop.records.any(it => it.kind == :aaaa_alias)))
+    or (found.query.kind == :aaaa
+      and path.hops.any(hop => hop.records.any(it => it.kind == :aaaa_alias)))
   found.before.has_values() or (is_address and found.before.is_watched())
 }
 
@@ -313,7 +387,11 @@ fn kinds_to_compare(path: Trace, new_path: Trace) -> List<Kind> {
   }
 }
 
-fn compared_kinds() -> List<Kind> { Kind.all.filter(kind => is_compared(kind)) }
+fn compared_kinds() -> List<Kind> {
+  claim every kind: Kind { result.has(kind) == is_compared(kind) }
+
+  Kind.all.filter(kind => is_compared(kind))
+}
 
 // An alias counts by what it leads to.
 pub fn is_compared(kind: Kind) -> Bool {

@@ -38,10 +38,21 @@ pub spec fn fault_of_target(records: [Record], record: Record) -> Issue? {
   start = Stop { name: target }
 
   // A loop has no end, and is an issue of its own.
-  if any kind in [Kind.a, :aaaa] { is_asked(record, kind) and can_loop(records, kind, start) } { return none }
-  if every kind in [Kind.a, :aaaa] { if is_asked(record, kind) { only_fails(records, record, kind, start) } } { return :dangling }
+  if any kind in [Kind.a, :aaaa] { is_asked(record, kind) and can_loop(records, kind, start) } {
+    return none
+  }
+
+  if every kind in [Kind.a, :aaaa] {
+    if is_asked(record, kind) { only_fails(records, record, kind, start) }
+  } {
+    return :dangling
+  }
+
   if is_wildcard_answer(records, target) { return :caught }
-  leaves_us = any kind in [Kind.a, :aaaa] { is_asked(record, kind) and can_leave(records, kind, start) }
+  leaves_us = any kind in [Kind.a, :aaaa] {
+    is_asked(record, kind) and can_leave(records, kind, start)
+  }
+
   if leaves_us and record.kind != :ns { :unchecked } else { none }
 }
 
@@ -90,7 +101,9 @@ pub spec fn conflict_of(records: [Record], record: Record) -> Issue? {
   claim result is none | some(:conflict | :unrouted)
 
   is_in_conflict = any other in records {
-    other.zone == record.zone and other.name == record.name and other.id != record.id
+    other.zone == record.zone
+      and other.name == record.name
+      and other.id != record.id
       and cannot_be_beside(record, other)
   }
 
@@ -104,7 +117,8 @@ spec fn cannot_be_beside(record: Record, other: Record) -> Bool {
     return record.choice is none and other.choice is not none and other.kind == record.kind
   }
 
-  other.kind == :cname or (not are_choices and any kind: Kind { record.kind.covers(kind) and other.kind.is_for(kind) })
+  other.kind == :cname
+    or (not are_choices and any kind: Kind { record.kind.covers(kind) and other.kind.is_for(kind) })
 }
 
 pub spec fn lists_conflicts(zones: Zones, all: [Finding]) -> Bool {
@@ -168,4 +182,20 @@ pub proof fn an_alias_to_nowhere_dangles(zones: Zones, alias: Record, target: Na
 
   prove look_up(zones, target).records.is_empty()
   prove every record in zones.records { not answers_for(zones.records, record, target) }
+
+  a_missing_name_only_fails(zones.records, alias, :a, target)
+  a_missing_name_only_fails(zones.records, alias, :aaaa, target)
+}
+
+proof fn a_missing_name_only_fails(records: [Record], alias: Record, kind: Kind, name: Name) {
+  require authority_of(records, name) is :held(_)
+  require every record in records { not answers_for(records, record, name) }
+  claim not can_loop(records, kind, Stop { name })
+    and only_fails(records, alias, kind, Stop { name })
+
+  prove offers_of(records, name, kind).is_empty()
+  prove every to: Stop { not reaching.leads_to(records, kind, Stop { name }, to) }
+
+  fence: List<Stop> = [Stop { name }]
+  prove fence.has(Stop { name }) and reaching.is_closed(records, kind, fence)
 }

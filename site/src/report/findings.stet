@@ -9,21 +9,21 @@ import ../dns/trace { Query }
 import ../dns/zones { Zones }
 import ./faults { fault_of, fault_of_target, is_fault, is_true, lists }
 
-pub table Issue | title: Str                              | tag: Str     | tone: Literal {
-  stale_ds      | "DS records that may not fit"           | "DS at risk" | "danger"
-  unsigned      | "Delegations that are no longer signed" | "unsigned"   | "warning"
-  new_glue      | "Glue that changes"                     | "new glue"   | "warning"
-  handed | "Records that new servers may not support" | "handed over" | "warning"
-  hidden        | "Hidden records"                        | "hidden"     | "danger"
-  dangling      | "Dangling aliases"                      | "dangling"   | "danger"
-  caught        | "Dangling, but masked by a wildcard"    | "masked"     | "warning"
-  circle        | "Alias loops"                           | "loop"       | "danger"
-  conflict      | "Aliases that share their name"         | "conflict"   | "danger"
-  unrouted      | "Plain records beside choices"          | "conflict"   | "danger"
-  no_glue       | "Name servers that can't be found"      | "no glue"    | "danger"
-  blocked       | "Empty names that block a wildcard"     | "blocks *"   | "warning"
-  revealed      | "Hidden records that come back"         | "back"       | "warning"
-  unchecked     | "Unchecked targets"                     | "unchecked"  | "quiet"
+pub table Issue | title: Str                                 | tag: Str      | tone: Literal {
+  stale_ds      | "DS records that may not fit"              | "DS at risk"  | "danger"
+  unsigned      | "Delegations that are no longer signed"    | "unsigned"    | "warning"
+  new_glue      | "Glue that changes"                        | "new glue"    | "warning"
+  handed        | "Records that new servers may not support" | "handed over" | "warning"
+  hidden        | "Hidden records"                           | "hidden"      | "danger"
+  dangling      | "Dangling aliases"                         | "dangling"    | "danger"
+  caught        | "Dangling, but masked by a wildcard"       | "masked"      | "warning"
+  circle        | "Alias loops"                              | "loop"        | "danger"
+  conflict      | "Aliases that share their name"            | "conflict"    | "danger"
+  unrouted      | "Plain records beside choices"             | "conflict"    | "danger"
+  no_glue       | "Name servers that can't be found"         | "no glue"     | "danger"
+  blocked       | "Empty names that block a wildcard"        | "blocks *"    | "warning"
+  revealed      | "Hidden records that come back"            | "back"        | "warning"
+  unchecked     | "Unchecked targets"                        | "unchecked"   | "quiet"
 }
 
 // A target that's masked by a wildcard is missing all the same.
@@ -191,7 +191,7 @@ fn target_finding(zones: Zones, record: Record) -> Finding? {
   if all.any(routes => routes.has_loop()) { return circle(zones, record) }
 
   first = all[0].visits[0]
-  if all.all(routes => routes.visits.all(visit => is_dead_end(record, visit, routes.kind))) {
+  if all.all(routes => only_fails(record, routes)) {
     return about(record, :dangling, why_dangling(all[0]))
   }
 
@@ -206,7 +206,7 @@ fn target_finding(zones: Zones, record: Record) -> Finding? {
   // Nearly every name server is someone else's, and listing those would bury the rest.
   if record.kind == :ns { return none }
   for routes in all {
-    end = routes.visits.first_where(visit => visit.lookup.authority is not :held(_)) else continue
+    end = way_out(routes) else continue
     return about(record, :unchecked, why_unchecked(target, end))
   }
 
@@ -215,14 +215,54 @@ fn target_finding(zones: Zones, record: Record) -> Finding? {
 
 // Where a record's target leads, for each kind of address that it may be asked for.
 fn address_routes(zones: Zones, record: Record, target: Name) -> List<Routes> {
+  claim result.size > 0 and every routes in result {
+    routes.is_true(zones)
+      and routes.start() == Stop { name: target }
+      and routes.kind is :a | :aaaa
+      and faults.is_asked(record, routes.kind)
+  }
+
+  claim every kind in [Kind.a, :aaaa] {
+    if faults.is_asked(record, kind) {
+      any routes in result { routes.kind == kind }
+    }
+  }
+
   kinds =
     [Kind.a, :aaaa].filter(kind => not record.kind.is_provider_alias() or record.kind.covers(kind))
   start = Stop { name: target }
   kinds.map(kind => explore(zones, start, kind))
 }
 
+fn only_fails(record: Record, routes: Routes) -> Bool {
+  claim every zones: Zones {
+    if routes.is_true(zones) {
+      result == faults.only_fails(zones.records, record, routes.kind, routes.start())
+    }
+  }
+
+  routes.visits.all(visit => is_dead_end(record, visit, routes.kind))
+}
+
+// The first name that someone else answers for.
+fn way_out(routes: Routes) -> read Visit? {
+  claim every zones: Zones {
+    if routes.is_true(zones) {
+      (result is not none) == faults.can_leave(zones.records, routes.kind, routes.start())
+    }
+  }
+
+  routes.visits.first_where(visit => visit.lookup.authority is not :held(_))
+}
+
 // Whether one of our names has nothing of its own that's of use to the record.
 fn is_dead_end(record: Record, visit: Visit, kind: Kind) -> Bool {
+  claim every zones: Zones {
+    if visit.is_true(zones, kind) {
+      result == faults.is_dead_end(zones.records, record, kind, visit.stop.name)
+    }
+  }
+
   if visit.lookup.authority is not :held(_) { return false }
   if visit.offers.any(offer => is_given(visit.offers, kind, offer)) { return false }
   needs_address(record)
@@ -265,6 +305,8 @@ fn subject(target: Name, end: Visit) -> Text {
 // A loop is reported once, by the first of its records, and again by each record that leads to it.
 // That first record may be in another loop too, and report that one.
 fn circle(zones: Zones, record: Record) -> Finding? {
+  claim if result is some(finding) { finding == about(record, :circle, finding.detail) }
+
   circuit = try circuit_of(zones, record)
   first = try circuit.aliases[circuit.back_to..].min_by(it => it.id)
   is_left_to_first = first.id != record.id

@@ -108,7 +108,9 @@ pub spec fn lists_handed(before: Zones, after: Zones, all: [Finding]) -> Bool {
 }
 
 spec fn is_special(record: Record) -> Bool {
-  record.kind.is_provider_alias() or record.choice is not none or record.provider is some(:cloudflare(_, true))
+  record.kind.is_provider_alias()
+    or record.choice is not none
+    or record.provider is some(:cloudflare(_, true))
 }
 
 // Whether it's in a zone that the plan made, or has gone down into a child zone under its own name.
@@ -117,7 +119,10 @@ pub spec fn is_handed_over(before: Zones, after: Zones, now: Record) -> Bool {
 
   (any soa in after.records {
     soa.kind == :soa and soa.zone == now.zone and soa.name == now.zone and soa.id < before.lowest_id
-  }) or any was in before.records { was.id == now.id and was.name == now.name and now.zone.is_beneath(was.zone) }
+  })
+    or any was in before.records {
+      was.id == now.id and was.name == now.name and now.zone.is_beneath(was.zone)
+    }
 }
 
 // The harms, whichever steps brought them about.

@@ -66,6 +66,7 @@ pub fn review(before: Survey, after: Survey, saved: [Query], moves: [Move] = [])
 
   // Every answer that changes is listed, whether or not its name was saved, and no other is.
   claim changes.are_complete(before.zones, after.zones, result.rows())
+  claim changes.names_redirected(before.zones, after.zones, result.rows())
   claim every row in result.rows() { changes.is_true(before.zones, after.zones, row) }
 
   // Each saved name has its two answers, whatever its kind, and whether or not it answers.
@@ -74,6 +75,11 @@ pub fn review(before: Survey, after: Survey, saved: [Query], moves: [Move] = [])
 
   // What the forms promise: every name that answers now keeps its answer.
   claim if result.is_all_clear() { changes.keeps_every_answer(before.zones, after.zones) }
+
+  // Nobody whom a choice sends somewhere today is sent anywhere else, even if that fails today.
+  claim if result.is_all_clear() { changes.keeps_every_choice(before.zones, after.zones) } by {
+    changes.no_rows_keep_every_choice(before.zones, after.zones)
+  }
 
   // Nor is there an all-clear if resolvers might refuse a branch, stop checking it, or go astray.
   claim if result.is_all_clear() { handoffs.are_safe(before.zones, after.zones) }
@@ -134,6 +140,7 @@ pub fn preview(today: Zones, planned: Survey, moves: [Move], step: Step, saved: 
 
   claim if succeeds and step.apply(planned.zones) returns zones and result.is_all_clear() {
     changes.keeps_every_answer(planned.zones, zones)
+      and changes.keeps_every_choice(planned.zones, zones)
       and if risks(today, planned.zones, moves).is_empty() {
         risks(today, zones, moves + step.moves()).is_empty()
       }
@@ -141,6 +148,7 @@ pub fn preview(today: Zones, planned: Survey, moves: [Move], step: Step, saved: 
 
   after = Survey(step.apply(planned.zones))
   own = review(planned, after, saved, moves: step.moves())
+  proof changes.no_rows_keep_every_choice(planned.zones, after.zones)
   known = Set.of(risks(today, planned.zones, moves).map(it => gist(it)))
   added = risks(today, after.zones, moves + step.moves()).filter(it => not known.has(gist(it)))
   Review { ..own, caused: own.caused.filter(it => not it.issue.is_risk()) + added }
@@ -228,12 +236,22 @@ fn compare_answers(
   claim result.0.map(it => it.query) == saved
   claim every found in result.0 { is_compared(before, after, found) }
   claim changes.are_complete(before, after, rows_of(result.0, result.1))
+  claim changes.names_redirected(before, after, rows_of(result.0, result.1))
   claim every row in rows_of(result.0, result.1) { changes.is_true(before, after, row) }
 
   var compared = List<Comparison>()
   for query in saved { compared.push(answers.compare(before, after, query)) }
 
-  all = if before.records == after.records { [] } else { answers.all_changes(before, after) }
+  // That the order of a choice's ends depends only on the records isn't proved, so it's not relied
+  // on.
+  is_same = before.records == after.records and before.records.all(it => it.choice is none)
+  prove if is_same {
+    every query: Query { answer_to(after, query) == answer_to(before, query) }
+  } by {
+    changes.plain_records_have_no_choices(before.records)
+  }
+
+  all = if is_same { [] } else { answers.all_changes(before, after) }
   unsaved = all.filter(change => not saved.has(change.query))
   prove every row in all {
     any other in rows_of(compared, unsaved) { other.query == row.query }

@@ -20,7 +20,9 @@ pub view Tag(tone: Literal, children: view()) { <span class="tag tone-{tone}">ch
 
 // What a provider does with a record, which its type and value don't show.
 pub view Marks(record: Record) {
-  if record.label() is some(label) { <span class="tag choice tone-handoff">{label.text()}</span> }
+  if record.label() is some(label) {
+    <span class="tag choice tone-handoff">{label.text()}</span>
+  }
   if record.kind == :flattened { <Tag tone="quiet">"flattened"</Tag> }
   if record.is_proxied() { <Tag tone="warning">"proxied"</Tag> }
 }

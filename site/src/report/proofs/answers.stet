@@ -92,3 +92,134 @@ proof fn the_highest_row_is_kept(
   prove changes.stands_for(before, after, other.query, query)
   the_highest_row_is_kept(before, after, all, kept, query, depth - 1)
 }
+
+spec fn is_trace(zones: Zones, path: Trace) -> Bool {
+  trace(zones, path.query) returns _ and trace(zones, path.query) == path
+}
+
+// This puts a trace in the plain resolver's words.
+proof fn reads_the_last_hop(zones: Zones, path: Trace) {
+  require is_trace(zones, path)
+
+  spec (last, kind) = (path.hops[path.hops.size - 1], path.query.kind)
+  claim answer_to(zones, path.query)
+    == changes.answer_at(zones, path.end(), kind, path.is_via_provider())
+  claim last == look_up(zones, last.name)
+    and last.authority == resolving.authority_of(zones.records, last.name)
+  claim resolving.is_missing(zones.records, last.name)
+    == (last.authority is :held(_) and last.found == :missing)
+  claim trace.values_in(last.records, kind) == resolving.values_of(zones.records, last.name, kind)
+  claim offers_in(last.records, kind) == resolving.offers_of(zones.records, last.name, kind)
+
+  trace.hop_agrees(zones.records, last, kind)
+  prove resolving.end_of(zones.records, path.query.name, kind, zones.records.size) == path.end()
+}
+
+// Whether comparing these kinds finds this change, or for one that needs no row of its own, finds
+// that the name's address has changed.
+spec fn is_among(before: Zones, after: Zones, kinds: [Kind], query: Query) -> Bool {
+  address = Query { name: query.name, kind: :a }
+  kinds.has(query.kind)
+    or (not is_changed(before, after, query)
+      and (not is_redirected(before, after, query)
+        or (kinds.has(:a) and is_changed(before, after, address))))
+}
+
+proof fn the_kinds_are_enough(
+  before: Zones,
+  path: Trace,
+  after: Zones,
+  new_path: Trace,
+  kinds: [Kind],
+) {
+  require is_trace(before, path) and is_trace(after, new_path)
+  require path.query.kind == :a and new_path.query == path.query
+  require kinds_to_compare(path, new_path) returns _ and kinds_to_compare(path, new_path) == kinds
+  claim every query: Query {
+    if query.name == path.query.name { is_among(before, after, kinds, query) }
+  }
+
+  (name, last) = (path.query.name, path.hops[path.hops.size - 1])
+  if not path.is_plain() {
+    first = path.hops[0]
+    prove first.records.size > 0 and first.is_true(before.records)
+    prove every query: Query {
+      if query.name == name and is_compared(query.kind) and not kinds.has(query.kind) {
+        answer_to(before, query) is :no_data | :no_name
+      }
+    } by {
+      has_nothing_for(before, first, query)
+    }
+
+    return
+  }
+
+  prove last.is_true(before.records)
+  if path.outcome is :outside | :delegated(_, _) {
+    if not new_path.is_plain() { return }
+    prove kinds.has(:a) and last.authority is not :held(_) and path.end() == last.name
+    prove every query: Query {
+      if query.name == name and is_compared(query.kind) { is_among(before, after, kinds, query) }
+    } by {
+      is_unchecked_alike(before, last.name, after, new_path.end(), query)
+    }
+
+    return
+  }
+
+  prove every query: Query {
+    if query.name == name and is_compared(query.kind) and not kinds.has(query.kind) {
+      answer_to(before, query) is :no_data | :no_name | :circle
+    }
+  } by {
+    prove trace.ends_plainly(before.records, name, query.kind, path.end())
+    if path.end() is not none {
+      prove last.authority is :held(_)
+        and (last.found == :missing or every record in last.records { record.kind != query.kind })
+      ends_with_nothing(before, last, query)
+    }
+  }
+}
+
+proof fn ends_with_nothing(zones: Zones, last: Lookup, query: Query) {
+  require last.is_true(zones.records) and last.authority is :held(_)
+  require trace.ends_plainly(zones.records, query.name, query.kind, last.name)
+  require last.found == :missing or every record in last.records { record.kind != query.kind }
+  claim answer_to(zones, query) is :no_data | :no_name
+
+  trace.hop_agrees(zones.records, last, query.kind)
+}
+
+// If a name leads plainly to someone else's, no kind's answer changes unless its address's does.
+proof fn is_unchecked_alike(before: Zones, end: Name, after: Zones, new_end: Name?, query: Query) {
+  spec address = Query { name: query.name, kind: :a }
+
+  require resolving.authority_of(before.records, end) is not :held(_)
+  require every kind in [query.kind, :a] {
+    trace.ends_plainly(before.records, query.name, kind, end)
+      and trace.ends_plainly(after.records, query.name, kind, new_end)
+  }
+
+  claim is_among(before, after, [:a], query)
+
+  prove answer_to(before, query) == answer_to(before, address)
+  prove answer_to(before, address) is :outside(_) | :delegated(_, _)
+  prove if answer_to(after, address) is :outside(_) | :delegated(_, _) {
+    answer_to(after, query) == answer_to(after, address)
+  }
+}
+
+proof fn has_nothing_for(zones: Zones, hop: Lookup, query: Query) {
+  require hop.is_true(zones.records) and hop.name == query.name
+  require is_compared(query.kind) and hop.records.size > 0
+  require every record in hop.records {
+    record.kind != :cname and not record.kind.is_for(query.kind)
+  }
+
+  claim answer_to(zones, query) is :no_data | :no_name
+
+  trace.hop_agrees(zones.records, hop, query.kind)
+  prove hop.records.has(hop.records[0])
+  prove resolving.offers_of(zones.records, hop.name, query.kind).is_empty()
+  prove resolving.values_of(zones.records, hop.name, query.kind).is_empty()
+}

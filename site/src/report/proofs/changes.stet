@@ -1,13 +1,12 @@
 part of changes
 
-pub proof fn ends_alike(records: [Record], name: Name, kind: Kind, limit: Int) {
-  require kind != :cname
-  claim end_of(records, name, kind, limit) == end_of(records, name, :a, limit)
-  decreases limit
+proof fn a_name_with_choices_is_routed(zones: Zones, query: Query) {
+  require has_choices(zones.records, query.name, query.kind)
+  claim authority_of(zones.records, query.name) is :held(_)
+    and answer_to(zones, query) is :routed(_)
 
-  if limit > 0 and alias_of(records, name, kind) is some(target) {
-    ends_alike(records, target, kind, limit - 1)
-  }
+  prove any record in zones.records { resolving.answers_for(zones.records, record, query.name) }
+  prove not is_missing(zones.records, query.name)
 }
 
 // The nearest name at or above this one that exists in either version, or else the root.
@@ -34,7 +33,7 @@ pub proof fn an_answered_name_has_a_record(zones: Zones, query: Query) {
   claim is_name(zones.records, query.name)
     or resolving.is_wildcard_answer(zones.records, query.name)
 
-  prove not (values_of(zones.records, query.name, :cname).is_empty()
+  prove not (offers_of(zones.records, query.name, query.kind).is_empty()
     and values_of(zones.records, query.name, query.kind).is_empty())
 }
 
@@ -49,7 +48,6 @@ pub proof fn a_stand_in_has_the_same_fate(zones: Zones, star: Query, query: Quer
   }
 
   stand_in.is_answered_alike(zones.records, star.name, query.name, query.kind)
-  stand_in.is_answered_alike(zones.records, star.name, query.name, :cname)
   if alias_of(zones.records, query.name, query.kind) is none {
     prove answer_to(zones, star) == answer_at(zones, star.name, query.kind, false)
     prove answer_to(zones, query) == answer_at(zones, query.name, query.kind, false)
@@ -67,7 +65,8 @@ pub proof fn a_split_keeps_answers(before: Zones, after: Zones, split: Split, qu
   require split.before == before.records and split.after == after.records and split.is_clean()
   require query.kind is not :ns | :soa | :ds
   require trace.trace(before, query) returns _
-  claim answer_to(after, query) == answer_to(before, query)
+  claim fork_of(after, query) == fork_of(before, query)
+  claim fork_of(before, query) is not none or answer_to(after, query) == answer_to(before, query)
 
   path = trace.trace(before, query)
   splitting.keeps_ends(split, query.name, query.kind, after.records.size)
@@ -76,5 +75,63 @@ pub proof fn a_split_keeps_answers(before: Zones, after: Zones, split: Split, qu
   splitting.keeps_lookups(split, end, query.kind)
   if authority_of(before.records, end) is :delegated(zone, cut) {
     splitting.keeps_delegations(split, zone, cut)
+  }
+}
+
+proof fn a_split_keeps_routes(split: Split, kind: Kind) {
+  require split.is_clean() and kind is not :ns | :soa | :ds
+
+  spec (before, after) = (split.before, split.after)
+  claim every name: Name {
+    offers_of(after, name, kind) == offers_of(before, name, kind)
+  }
+
+  claim every start: Stop {
+    can_loop(after, kind, start) == can_loop(before, kind, start)
+  }
+
+  claim every start: Stop {
+    every stop: Stop {
+      reaches(after, kind, start, stop) == reaches(before, kind, start, stop)
+    }
+  }
+
+  prove every name: Name {
+    offers_of(after, name, kind) == offers_of(before, name, kind)
+  } by {
+    splitting.keeps_lookups(split, name, kind)
+  }
+
+  reaching.same_offers_go_the_same_way(before, after, kind)
+}
+
+proof fn a_split_keeps_an_end(before: Zones, after: Zones, split: Split, stop: Stop) {
+  require split.before == before.records and split.after == after.records and split.is_clean()
+  claim ends.empty_end(after, stop) == ends.empty_end(before, stop)
+
+  splitting.keeps_authority(split, stop.name)
+  splitting.keeps_lookups(split, stop.name, :a)
+  if authority_of(before.records, stop.name) is :delegated(zone, cut) {
+    splitting.keeps_delegations(split, zone, cut)
+  }
+}
+
+pub proof fn no_rows_keep_every_choice(before: Zones, after: Zones) {
+  claim if names_redirected(before, after, []) { keeps_every_choice(before, after) }
+
+  prove every query: Query {
+    if has_choices(before.records, query.name, query.kind) {
+      authority_of(before.records, query.name) is :held(_)
+        and answer_to(before, query) is :routed(_)
+    }
+  } by {
+    a_name_with_choices_is_routed(before, query)
+  }
+}
+
+pub proof fn plain_records_have_no_choices(records: [Record]) {
+  require every record in records { record.choice is none }
+  claim every name: Name {
+    every kind: Kind { not has_choices(records, name, kind) }
   }
 }
