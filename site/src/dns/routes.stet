@@ -193,7 +193,6 @@ fn looping(visits: [Visit], take left: Set<Stop>) -> Set<Stop> {
 
     size = left.size
     for at, it in reverse visits {
-      invariant keeps_loops(visits, left) and every stop in left { (old left).has(stop) }
       invariant left.size <= size
       invariant if left.size == size {
         every done in visits[at..] {

@@ -202,7 +202,6 @@ pub fn all_changes(before: Zones, after: Zones) -> List<Comparison> {
     }
   } by {
     prove names.has(query.name)
-    prove any row in own { row.query.name == query.name }
   }
 
   prove every query: Query {

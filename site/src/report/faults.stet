@@ -193,9 +193,6 @@ proof fn a_missing_name_only_fails(records: [Record], alias: Record, kind: Kind,
   claim not can_loop(records, kind, Stop { name })
     and only_fails(records, alias, kind, Stop { name })
 
-  prove offers_of(records, name, kind).is_empty()
-  prove every to: Stop { not reaching.leads_to(records, kind, Stop { name }, to) }
-
   fence: List<Stop> = [Stop { name }]
   prove fence.has(Stop { name }) and reaching.is_closed(records, kind, fence)
 }

@@ -247,8 +247,6 @@ fn compare_answers(
   is_same = before.records == after.records and before.records.all(it => it.choice is none)
   prove if is_same {
     every query: Query { answer_to(after, query) == answer_to(before, query) }
-  } by {
-    changes.plain_records_have_no_choices(before.records)
   }
 
   all = if is_same { [] } else { answers.all_changes(before, after) }

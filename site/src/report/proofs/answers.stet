@@ -112,7 +112,6 @@ proof fn reads_the_last_hop(zones: Zones, path: Trace) {
   claim offers_in(last.records, kind) == resolving.offers_of(zones.records, last.name, kind)
 
   trace.hop_agrees(zones.records, last, kind)
-  prove resolving.end_of(zones.records, path.query.name, kind, zones.records.size) == path.end()
 }
 
 // Whether comparing these kinds finds this change, or for one that needs no row of its own, finds
@@ -142,7 +141,6 @@ proof fn the_kinds_are_enough(
   (name, last) = (path.query.name, path.hops[path.hops.size - 1])
   if not path.is_plain() {
     first = path.hops[0]
-    prove first.records.size > 0 and first.is_true(before.records)
     prove every query: Query {
       if query.name == name and is_compared(query.kind) and not kinds.has(query.kind) {
         answer_to(before, query) is :no_data | :no_name
@@ -172,12 +170,7 @@ proof fn the_kinds_are_enough(
       answer_to(before, query) is :no_data | :no_name | :circle
     }
   } by {
-    prove trace.ends_plainly(before.records, name, query.kind, path.end())
-    if path.end() is not none {
-      prove last.authority is :held(_)
-        and (last.found == :missing or every record in last.records { record.kind != query.kind })
-      ends_with_nothing(before, last, query)
-    }
+    if path.end() is not none { ends_with_nothing(before, last, query) }
   }
 }
 
@@ -192,8 +185,6 @@ proof fn ends_with_nothing(zones: Zones, last: Lookup, query: Query) {
 
 // If a name leads plainly to someone else's, no kind's answer changes unless its address's does.
 proof fn is_unchecked_alike(before: Zones, end: Name, after: Zones, new_end: Name?, query: Query) {
-  spec address = Query { name: query.name, kind: :a }
-
   require resolving.authority_of(before.records, end) is not :held(_)
   require every kind in [query.kind, :a] {
     trace.ends_plainly(before.records, query.name, kind, end)
@@ -201,12 +192,6 @@ proof fn is_unchecked_alike(before: Zones, end: Name, after: Zones, new_end: Nam
   }
 
   claim is_among(before, after, [:a], query)
-
-  prove answer_to(before, query) == answer_to(before, address)
-  prove answer_to(before, address) is :outside(_) | :delegated(_, _)
-  prove if answer_to(after, address) is :outside(_) | :delegated(_, _) {
-    answer_to(after, query) == answer_to(after, address)
-  }
 }
 
 proof fn has_nothing_for(zones: Zones, hop: Lookup, query: Query) {

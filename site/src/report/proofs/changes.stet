@@ -1,14 +1,5 @@
 part of changes
 
-proof fn a_name_with_choices_is_routed(zones: Zones, query: Query) {
-  require has_choices(zones.records, query.name, query.kind)
-  claim authority_of(zones.records, query.name) is :held(_)
-    and answer_to(zones, query) is :routed(_)
-
-  prove any record in zones.records { resolving.answers_for(zones.records, record, query.name) }
-  prove not is_missing(zones.records, query.name)
-}
-
 // The nearest name at or above this one that exists in either version, or else the root.
 pub spec fn nearest(before: Zones, after: Zones, name: Name) -> Name {
   opaque
@@ -124,14 +115,5 @@ pub proof fn no_rows_keep_every_choice(before: Zones, after: Zones) {
       authority_of(before.records, query.name) is :held(_)
         and answer_to(before, query) is :routed(_)
     }
-  } by {
-    a_name_with_choices_is_routed(before, query)
-  }
-}
-
-pub proof fn plain_records_have_no_choices(records: [Record]) {
-  require every record in records { record.choice is none }
-  claim every name: Name {
-    every kind: Kind { not has_choices(records, name, kind) }
   }
 }
