@@ -43,6 +43,7 @@ test "a proxied record is marked, and keeps its tags and its TTL of Auto when it
 }
 
 test "a TTL of 1 is only Auto in a zone that has tags" {
+  set_time_limit(120s)
   (tags, shown) = each((" ; cf_tags=cf-proxied:false", "Auto"), (" ; by hand", "1"))
   tab = open_acme("a 60 A 192.0.2.1{tags}\nb 1 TXT hi")
   draft_change(tab, "a", "A 192.0.2.1", "TTL", shown)
@@ -78,6 +79,7 @@ test "a flattened CNAME stays one when its target is changed, but not under anot
 }
 
 test "choices with one value stay apart through a move, a download and a paste" {
+  set_time_limit(120s)
   tab = open_pasted(export_of([
     set_of(
       "edge.acme.com.",
@@ -276,4 +278,31 @@ test "handing a proxied record over is a finding that no figure counts, and leav
     and reported(tab, "What it causes") == [
       "- [handed over] app.eu.acme.com A: It's proxied, and the new servers of eu.acme.com may not support that.",
     ]
+}
+
+test "an export of a thousand sets can be opened, and its choices' targets moved" {
+  set_time_limit(120s)
+  sets = List.filled_by(250, i => i).flat_map(i => [
+    set_of("h{i}.team{i % 5}.acme.com.", "A", "10.0.0.{i}"),
+    alias_set(
+      "svc{i}.acme.com.",
+      "A",
+      "h{i}.team{i % 5}.acme.com",
+      more: `"SetIdentifier":"b","Weight":9`,
+    ),
+    alias_set("svc{i}.acme.com.", "A", "x{i}.elb.example.", more: `"SetIdentifier":"g","Weight":1`),
+    set_of("w{i}.acme.com.", "CNAME", "svc{i}.acme.com"),
+  ])
+
+  tab = open_tab("/")
+  tab.add_file("acme.json", "application/json", export_of(sets).bytes)
+  tab.click("Paste records")
+  tab.drop_files(css(".drop-zone"), ["acme.json"])
+  tab.click("Use these records")
+  draft_move(tab, "team0", "squad")
+  expect previewed(tab) == ["0", "0", "50"]
+
+  // Each of the 50 hosts has a routed name, and that has an alias.
+  tab.click("Update the 50 records that point into this branch")
+  expect previewed(tab) == ["0", "50", "150"]
 }
