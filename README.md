@@ -13,10 +13,10 @@ It's written in Stet, whose pages are experimental. It has only been tried in Ch
 
 The first visit shows a made-up company, with a plan that goes wrong.
 
-1. **Paste records**, from zone files or from a dashboard's rows. You see how they were read, and a line that can't be read is only left out if you agree.
+1. **Paste records**, from zone files, from an export of Route 53's or Cloudflare's, or from a dashboard's rows. You see how they were read, and a line that can't be read is only left out if you agree.
 2. **Pick a name** in the outline, or type any name (Ctrl+K), to trace it today and with the plan.
 3. **Move or delegate a branch**, by its buttons or by dragging it. The form shows what would break as you type. You can also take a delegation back, and add, change or delete records.
-4. **Read the report.** It lists the records that become hidden, the aliases left dangling and the answers that change, apart from what was already wrong. It also warns of DS records that may no longer fit, branches that are left unsigned and glue that changes. Keep the names that matter under **Saved names**.
+4. **Read the report.** It lists the records that become hidden, the aliases left dangling and the answers that change, apart from what was already wrong. It also warns of DS records that may no longer fit, branches that are left unsigned, glue that changes and records that new servers may not support. Keep the names that matter under **Saved names**.
 5. **Download the zone files**, and the report from the ⋯ menu.
 
 The plan is a list of steps that's played over what you pasted. So you can drop any step, undo (Ctrl+Z), or paste fresher records and keep the plan.
@@ -37,7 +37,7 @@ The plan is a list of steps that's played over what you pasted. So you can drop 
 
 - It dangles if its target has no address that it covers. Its own name then has no address, but still exists.
 - It conflicts only with a CNAME, or with another record for a type that it covers. It's never glue.
-- Only pasting makes a CNAME flattened, so a handover or taking one back doesn't change which it is.
+- Only pasting makes a CNAME flattened, so a handover or taking one back doesn't change which it is. One that you rename in the form is an ordinary CNAME, unless its new name is a zone's top.
 
 **A choice** is a Route 53 set that has a `SetIdentifier`. It's labelled with that and its policy, as in "blue, weight 90", and a record keeps its choice through every step.
 
@@ -47,7 +47,13 @@ The plan is a list of steps that's played over what you pasted. So you can drop 
 
 **Handing over** a provider alias, a choice or a proxied record is a finding, since the new servers may not support it. It rules out the all-clear, and no figure counts it.
 
-**Zone files** keep all of this, with a set's other fields, so pasting them back gives the same records, marks and answers. A zone with a provider alias or a choice has a warning, in its file and on the Zone files screen, that a standard server can't serve it as it is.
+**Zone files** keep all of this, with a set's other fields, so pasting them back gives the same records, marks and answers. A zone with a provider alias or a choice has a warning, in its file and on the Zone files screen, that a standard server can't serve it as it is. What a standard line can't say is in its comment:
+
+    @    3600 IN ALIAS d1.cloudfront.net. ; route53={"Type":"A","AliasTarget":{"HostedZoneId":"Z2FDTNDATAQYW2"}}
+    edge   60 IN A     192.0.2.5 ; route53={"SetIdentifier":"east","Region":"us-east-1","HealthCheckId":"h1"}
+    app     1 IN A     192.0.2.7 ; cf_tags=cf-proxied:true
+
+If a step takes a tagged CNAME to or from a zone's top, its comment begins with `flattened=false` or `flattened=true`.
 
 ## Pasting several zones
 
@@ -71,54 +77,59 @@ A record's own name and a move's new name have to be yours, so they're short whe
 
 ## The rules that it keeps
 
-These are proved for any records, of calls that return. The claims are beside the code, in the words of six files that never run: [rules](site/src/dns/rules.stet), [resolving](site/src/dns/resolving.stet), [effects](site/src/plan/effects.stet), [faults](site/src/report/faults.stet), [handoffs](site/src/report/handoffs.stet) and [changes](site/src/report/changes.stet).
+These are proved for any records, of calls that return. The claims are beside the code, in the words of eight files that never run: [rules](site/src/dns/rules.stet), [resolving](site/src/dns/resolving.stet), [reaching](site/src/dns/reaching.stet), [ends](site/src/report/ends.stet), [effects](site/src/plan/effects.stet), [faults](site/src/report/faults.stet), [handoffs](site/src/report/handoffs.stet) and [changes](site/src/report/changes.stet).
 
 **Lookups**
 
 - **A wildcard never answers for a name that exists** in its zone, even one that only has children. It does answer for a missing name beneath its parent, if no name between them exists.
 - **No record at or beneath a delegation answers from the parent zone.** However delegations are nested, a name is answered by whoever answers for its parent, unless it's delegated itself or begins a domain. That zone gives every record that it has there.
-- **An alias loop is found whole.** A trace always ends, has no limit on its length, skips no alias, and is called a loop exactly when it comes back to a name that it has been to.
+- **A provider alias never answers, or hides, a lookup of a type that it doesn't cover.** Such a lookup doesn't follow it, and gets the name's own records.
+- **An alias loop is found whole.** A trace always ends, has no limit on its length, skips no alias, and is called a loop exactly when it comes back to a name that it has been to. That's up to the first routed name.
+- **From there, each choice is given with all that it can end in, and nothing else.** That includes a loop exactly if it can come to one. The path that's shown for such a loop is only tested.
 - **A name that's outside your zones is unchecked,** and so is one that's delegated to a zone that you haven't pasted. A trace never calls either missing, or gives it an answer.
 
 **The report, and a form's preview**
 
 - **Every name that loses or changes an answer has a row,** and every row is a real change. A name that exists neither before nor after is covered by a `*.` row above it with the same change. So when a form says "Every name that answers now keeps its answer", that's true. The proof stops at these:
-  - A lookup that gets no answer today has no row, even if the plan gives it one.
-  - CNAME, SOA and DS lookups aren't compared. An alias counts by what it leads to, and if that's someone else's name, it's compared once, as type A.
+  - A lookup that gets no answer today has no row, even if the plan gives it one, unless it's routed.
+  - CNAME, SOA and DS lookups aren't compared. An alias counts by what it leads to. If that's someone else's name, or is routed and has no values of a type, then only A is sure of a row of its own. For any other type, a name that exists today has some row.
   - A name that doesn't exist isn't covered if it's beneath a literal `*`, or is too long to be legal. Nor is it if a wildcard is delegated or is a zone's top. No step can bring that about, but that a paste can't is only tested.
   - A name that's already handed to someone else doesn't count as answering. That new servers for it get a row is only tested.
+- **A plan that changes where any choice ends never gets the all-clear,** even if that choice fails today. That's for each choice that answers, and each type but CNAME, SOA and DS.
 - **A saved name always shows its two answers,** with none of those limits.
 - **Every hidden record is listed.** Only a delegation's own NS and DS records can be excused, and the address of a server that an NS record in the same zone names, if no delegation hides that record. Which of those are excused is only tested.
 - **Every hidden record that comes back is listed,** whether as an answer, a delegation or glue. That no other is said to come back is only tested.
-- **Every alias that shares its name with another record in its zone is listed,** even if it's hidden. That no other is listed is only tested.
+- **Every conflict is listed,** even if it's hidden: each alias that shares its name with a record that it can't be beside, and each plain record beside choices of its type. That no other is listed is only tested.
 - **Every dangling alias is listed,** and so is every target that's masked by a wildcard or is unchecked. No other record is said to have these faults. A hidden record's target isn't checked, nor is an SOA record's, and a name server isn't listed as unchecked.
 - **A hidden, dangling, masked or unchecked record is "already there" exactly if it had that fault before,** unless it dangles or is masked and its target has been edited. Otherwise it's blamed on the plan.
 - **An edited target that dangles or is masked never gets the all-clear,** and neither fault is listed as no longer found. It counts as edited if it's neither the target that the record had, nor what the moves made of that. Finding the plan's moves, and following a name through several, are only tested.
-- **The report lists each of these three.** That it lists no others is only tested. If it has none so far, a step that brings one about never gets the all-clear. That a preview shows every one that its step adds is only tested.
+- **The report lists each of these four.** That it lists no others is only tested. If it has none so far, a step that brings one about never gets the all-clear. That a preview shows every one that its step adds is only tested.
   - **A DS record that keeps its value, but has another name or a new server,** if it's handed out with a delegation both today and with the plan. So is one that's deleted and added again, unless its name has a DS record and all of those servers today.
   - **A signed delegation that remains with no DS record,** at its own name or where the moves took it.
   - **A server whose glue in a zone has different addresses,** at its own name or where the moves took it.
+  - **A provider alias, a choice or a proxied record** that's in a zone with a new SOA record, or has gone down into a child zone under its own name. That those are the ones that a delegation hands over is only tested.
 - **A plan with no steps is blamed for nothing.**
 - **No two records share an id,** and a new record never gets the id of one that a step removed. That's how a record is known to be the same.
 
 **Steps**
 
 - **A plan is played in order.** Each step does what it would do by itself, or is marked as skipped and changes nothing. After each, records that have become exact duplicates are merged.
+- **A record keeps its choice, its tags and its set's other fields** through every step.
 - **A move changes only names.** It renames the records in the branch, and the targets that point into it if you ask. It loses none, and never merges into names that exist. Which zone the moved records land in is only tested.
 - **Delegating loses no record,** apart from the NS records that it replaces in the parent and the child. It lists each server, and adds nothing else but glue and an SOA record. That it does add those two is only tested.
 - **The NS records that delegating adds have the lowest TTL of those that they replace,** in the parent and the child separately, or 3600 where they replace none.
-- **Handing a branch's records over keeps every answer,** in the branch and out of it, of every type but NS, SOA and DS. That's for a branch that exists, is answered by one of your zones, and has no zone of its own yet. Any other handover can change answers, and the report lists them.
+- **Handing a branch's records over keeps every answer,** in the branch and out of it, of every type but NS, SOA and DS. A routed lookup comes to the same names and loops, and finds the same records there. That's for a branch that exists, is answered by one of your zones, and has no zone of its own yet. Any other handover can change answers, and the report lists them.
 - **Taking back, adding, changing and deleting** touch only the records that they name.
 - **A move or a delegation is refused only for the reasons** in `can_move` and `can_delegate`. When the other steps are refused is only tested.
 
 **Zone files**
 
 - **Every zone gets a file, with one line for each of its records,** and otherwise only its `$ORIGIN` and comments. Only an SOA record can differ from the plan's, in the words after its server. How a line is spelled, that just the serial differs, and that it goes up are only tested.
-- **A file has a comment that warns of it exactly if its zone has no NS record at its top.** That the Zone files screen says so too is only tested.
+- **A file has a comment that warns of it exactly if its zone has no NS record at its top,** and another exactly if it has a provider alias or a choice. That the Zone files screen says so too is only tested.
 
 The rest is only tested:
 
-- Reading pasted text. The files of generated plans are read back and compared, but none has been loaded into a real name server. Generated files are read together, and compared with each by itself.
+- Reading pasted text, and both providers' exports. The files of generated plans are read back, and their records, marks and answers compared, but none has been loaded into a real name server or a provider. Generated files are read together, and compared with each by itself.
 - Reading a typed name. Generated names are compared with the rule above, as lookups, as saved names and as each kind of target.
 - That a name that the page fills in stays the same name.
 - That different values are spelled differently, and that their order is ignored. The proofs compare answers by the code's own spelling.
@@ -128,7 +139,7 @@ The rest is only tested:
 
 One rule is checked at run time: a saved record's name has to be within its zone when it's loaded.
 
-Traces, changed answers and dangling targets are also compared with a second, slow resolver, on generated zones and plans with several types of record. Traces are compared with the examples in RFC 4592 too. One page test uses a thousand records.
+Traces, changed answers and dangling targets are also compared with a second, slow resolver, on generated zones and plans with several types of record, and with provider aliases and choices. Traces are compared with the examples in RFC 4592 too. Two page tests use a thousand records.
 
 ## What it decides, where the brief is silent
 
@@ -139,28 +150,36 @@ Traces, changed answers and dangling targets are also compared with a second, sl
 - If a server has glue in a zone both today and with the plan, and its addresses there differ, that's one finding, even if the plan also moves it. Order and TTL don't count. An address that answers today is compared too, if a delegation makes glue of it, and so is glue that a step carries into another zone. A server that loses all its glue is one that can't be found.
 - A form's preview sets its step against the plan so far. But DS records and glue are always set against today, and it shows the findings about them that the step would add to the report. The three figures don't count those.
 - An answer is its values, so a change of TTL or of order isn't a change. Besides the saved names, every name in the zones is checked for each type that it answered with, apart from SOA and DS. An alias counts by what it leads to.
+- A name that leads to someone else's, or is routed, has a row for A and for each type that it has values of. It has one for AAAA too if it meets Route 53's alias for that. Its other types share one row, and only if A has none. So turning a CNAME for an outside name into an ALIAS is one changed answer, listed as MX.
+- A choice dangles by itself. A record that points at a routed name only dangles if every choice fails, but is in a loop or unchecked if any is. A CNAME for a dangling provider alias doesn't dangle, since that name exists, but an MX record does.
+- A choice that leads back to a routed name can end in a loop, and in whatever that name's other choices end in. Plain records beside choices are traced as one more, called "no choice".
+- A choice is known by its `SetIdentifier`, so a plan still fits a fresh export with other weights. Route 53's aliases have no TTL, and are given 3600. A text's octal codes become a zone file's decimal ones.
+- The finding for a handover is one for each record, for as long as it's in the new zone. A later step that puts such a record into that zone, or the form's Zone field that puts one into a child, has it too. Changing the servers of a child zone that you pasted hands nothing over.
 - The names that a wildcard answers for are checked too, though they exist neither today nor with the plan. If those beneath `eu` lose or change their answer, that's one changed answer for each type, listed as `*.eu`. It's left out if the same change is listed for a `*.` further up, and being handed to the same servers is the same change. Names beneath a literal `*`, such as `x.*.eu`, aren't checked unless they exist.
 - Hidden records are still written to the zone file, under a comment. A changed zone's serial goes up by one, unless the plan edits it or brings in an SOA record with a later one. A zone with no SOA record gets one that's marked as made up. One with no NS record at its top only gets a warning, in its file and on the Zone files screen, and not in the report.
-- If a name has an alias and other records, a trace follows the first alias.
+- If a name has an alias and other records, a trace follows the first CNAME, or else the first provider alias that covers its type.
 
 ## Limits
 
-- A new answer, such as an AAAA record that's added to `www`, has no row unless that lookup is saved. Nor does swapping an alias for its target's records. The all-clear's other limits are under "The report, and a form's preview".
+- A new answer, such as an AAAA record that's added to `www`, has no row unless that lookup is saved or routed. Nor does swapping an alias for its target's records. The all-clear's other limits are under "The report, and a form's preview".
 - When a name is moved out of a child zone, its hidden copy moves with it, and answers beside it. The report says that it comes back.
 - CAA, DS, TLSA, SSHFP, HINFO and LOC values are taken as they're written, and aren't validated. So a DS record with a new value is no finding, and neither is glue for a server that has no address today.
 - `linear.app` is taken for yours if you have `app`, as "Typing a name" says. Names that an older page saved stay as they're stored.
 - A `*.` row stands for the names beneath it that don't exist, but not for those beneath a literal `*`.
 - It doesn't ask any real server, or know about caches.
-- It can't read `$INCLUDE`, `$GENERATE`, DNAME, DNSSEC's keys and signatures, or a provider's own types such as ALIAS, and says so for each line. DS records are kept, but can't be looked up.
+- It can't read `$INCLUDE`, `$GENERATE`, DNAME, DNSSEC's keys and signatures, or a provider's own types other than ALIAS, and says so for each line. DS records are kept, but can't be looked up.
+- It reads no other format of export: not CSV, Terraform, other providers' JSON, Cloudflare's API, or the AWS CLI's YAML, text and tables. It only writes zone files, so it can't make Route 53's change batches.
+- It doesn't know which choice a visitor gets, or whether a health check passes. The forms can't make or edit choices or tags, and a set's other fields stay as they came, even a `HostedZoneId` whose target you change. A proxied name is traced to its value, and not to Cloudflare's addresses.
+- Records that an older page saved have lost their tags, so paste those zones again. A step that named such a zone's CNAME at the top is then skipped.
 
 ## The code
 
 | In site/src | What's there |
 |-|-|
-| dns/ | Names, records, lookups and traces |
+| dns/ | Names, records, lookups, traces and following choices |
 | plan/ | The steps, and playing them |
 | report/ | Findings, changed answers and the outline's rows, with their lemmas in proofs/ |
-| text/ | Reading what's pasted or typed, and writing zones |
+| text/ | Reading what's pasted or typed, each provider's format, and writing zones |
 | state.stet, focus.stet | What's saved, and what's on show |
 | views/, forms/ | The screens and the dialogs |
 
