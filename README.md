@@ -114,7 +114,7 @@ These are proved for any records, of calls that return. The claims are beside th
 **Steps**
 
 - **A plan is played in order.** Each step does what it would do by itself, or is marked as skipped and changes nothing. After each, records that have become exact duplicates are merged.
-- **A record keeps its choice, its tags and its set's other fields** through every step.
+- **A record keeps its choice, its tags and its set's other fields** through every step. If it merges with an exact duplicate, those of just one of them are kept, as with their TTLs.
 - **A move changes only names.** It renames the records in the branch, and the targets that point into it if you ask. It loses none, and never merges into names that exist. Which zone the moved records land in is only tested.
 - **Delegating loses no record,** apart from the NS records that it replaces in the parent and the child. It lists each server, and adds nothing else but glue and an SOA record. That it does add those two is only tested.
 - **The NS records that delegating adds have the lowest TTL of those that they replace,** in the parent and the child separately, or 3600 where they replace none.

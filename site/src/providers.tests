@@ -306,3 +306,15 @@ test "an export of a thousand sets can be opened, and its choices' targets moved
   tab.click("Update the 50 records that point into this branch")
   expect previewed(tab) == ["0", "50", "150"]
 }
+
+test "Route 53's alias for AAAA keeps its type when it's changed, and the form can add an ALIAS" {
+  tab = open_pasted(export_of([alias_set("v6.acme.com.", "AAAA", "d1.cloudfront.net.")]))
+  draft_change(tab, "v6", "AAAA ALIAS d1.cloudfront.net.", "Value", "d2.cloudfront.net")
+  expect tab.texts(css(".preview .mono")) == ["v6 AAAA"]
+  tab.click("Add to the plan")
+  expect answer(tab, "v6", "A")[0] == "No A record"
+
+  draft_record(tab, "both", "ALIAS", "v6")
+  tab.click("Add to the plan")
+  expect answer(tab, "both", "AAAA")[1].starts_with("d2.cloudfront.net is outside")
+}
