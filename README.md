@@ -44,6 +44,8 @@ The plan is a list of steps that's played over what you pasted. So you can drop 
 - Choices of one name and type don't conflict, and equal values in them aren't duplicates. A plain record of that type beside them does conflict.
 - A trace follows every choice, through further routed names too, and shows each loop in full.
 - The answer gives, by label, all that each choice of the first routed name can end in, failures included. It changes if any of those does.
+- On screen, in the report and under Saved names, a changed answer has a line for each choice that changes, with before and after, and just counts the others. If a name becomes routed or stops being so, every choice has a line. The downloaded report keeps them all.
+- A finding that a choice dangles, or is masked by a wildcard, says which choice. So does a form's preview.
 
 **Handing over** a provider alias, a choice or a proxied record is a finding, since the new servers may not support it. It rules out the all-clear, and no figure counts it.
 
@@ -54,6 +56,15 @@ The plan is a list of steps that's played over what you pasted. So you can drop 
     app     1 IN A     192.0.2.7 ; cf_tags=cf-proxied:true
 
 If a step takes a tagged CNAME to or from a zone's top, its comment begins with `flattened=false` or `flattened=true`.
+
+## SPF records
+
+A move's box, which updates the records that point into the branch, updates the names in SPF records too. It counts each record once, and is offered even if only they point into the branch.
+
+- **An SPF record** is a TXT or SPF record whose text has `v=spf1` as its first word. Its text is its strings joined, with an escape such as `\032` read as the character that it stands for.
+- **Its names** are those in its `include:`, `a:`, `mx:`, `ptr:`, `exists:`, `redirect=` and `exp=` terms. A term may have a qualifier, such as `~`, and a length, such as `/28` or `/28//64`. Case never matters. The names are always whole, with or without a final dot, and one that has a `%` is left alone.
+- **With the box ticked,** each name at or beneath the branch is replaced by its new name, in lower case, with a final dot only if it had one. The rest of the text stays the same, and the new text is a changed answer. With the box unticked, no text changes.
+- A term that changes is written without needless escapes, in the string that it began in. A string that outgrows 255 bytes is cut in two. A move that would take a name past 253 characters is refused, as it is for a target.
 
 ## Pasting several zones
 
@@ -166,6 +177,10 @@ Traces, changed answers and dangling targets are also compared with a second, sl
 - CAA, DS, TLSA, SSHFP, HINFO and LOC values are taken as they're written, and aren't validated. So a DS record with a new value is no finding, and neither is glue for a server that has no address today.
 - `linear.app` is taken for yours if you have `app`, as "Typing a name" says. Names that an older page saved stay as they're stored.
 - A `*.` row stands for the names beneath it that don't exist, but not for those beneath a literal `*`.
+- The names in SPF records aren't traced, or checked for dangling, and "Pointed at by" leaves them out. So nothing warns of one that's left behind by a deletion, or by a move with the box unticked.
+- An SPF name that has a `%`, such as `%{i}.corp.acme.com`, never follows a move, and the box doesn't count it.
+- A move that an older page saved updates SPF names too, unless its box was unticked. A later step that changed or deleted such a record by its old text is then skipped, and the plan says so.
+- Very wide routing is slow. Opening, moving and downloading took 15 s for 100 CNAME choices with 100 aliases to them, and 75 s for 20 names whose 400 choices all loop.
 - It doesn't ask any real server, or know about caches.
 - It can't read `$INCLUDE`, `$GENERATE`, DNAME, DNSSEC's keys and signatures, or a provider's own types other than ALIAS, and says so for each line. DS records are kept, but can't be looked up.
 - It reads no other format of export: not CSV, Terraform, other providers' JSON, Cloudflare's API, or the AWS CLI's YAML, text and tables. It only writes zone files, so it can't make Route 53's change batches.
