@@ -183,7 +183,7 @@ fn Context.start_of_authority(self, parts: [Text]) -> Value? fails Unreadable {
 
 // Quotes a word of a TXT record. One that's too long for a string is cut into several, which
 // dashboards do unseen and servers need.
-fn strings(word: Str) -> List<Text> {
+pub fn strings(word: Str) -> List<Text> {
   var rest: Str = word
   if word.starts_with(`"`) {
     rest = word[1..word.size - 1]
