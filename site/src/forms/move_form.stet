@@ -9,7 +9,7 @@ pub view MoveForm(from: Name, to: Name) {
   var destination = to.text()
   var repoints = true
   live draft = read_move(from, @destination, @repoints)
-  live pointers = state.planned.records.count(it => it.value.target?.is_within(from) else false)
+  live pointers = state.planned.records.count(it => moving.points_into(it, from))
 
   <StepDialog
     title="Move {state.short(from)}"

@@ -7,6 +7,8 @@ import ../dns/resolving { authority_of }
 import ../dns/rules { is_outside }
 import ../dns/splitting { Split, is_plain_branch }
 import ../dns/zones { Zones }
+import ../text/spf
+import ../text/txt
 import ./delegating { Delegation }
 import ./moving { Move }
 import ./steps { Step }
@@ -23,6 +25,9 @@ spec fn is_in_the_way(move: Move, record: Record) -> Bool {
   record.name.is_within(move.to)
     or not record.name.moved(move.from, move.to).fits()
     or (new_target(move, record.value) is some(target) and not target.fits())
+    or (move.repoints and any name in spf.names(record.kind, record.value) {
+      name.fits() and not name.moved(move.from, move.to).fits()
+    })
     or (move.to.is_wildcard() and record.zone == move.from)
     or (move.to.is_wildcard() and record.name == move.from and record.kind == :ns)
 }
@@ -155,10 +160,20 @@ spec fn is_moved(move: Move, record: Content, later: Content) -> Bool {
   later.kind == record.kind
     and later.choice == record.choice
     and later.name == record.name.moved(move.from, move.to)
-    and later.value.before == record.value.before
+    and is_text_moved(move, record, later)
     and later.value.after == record.value.after
     and later.value.target == new_target(move, record.value)
     and (record.name.is_within(move.from) or later.zone == record.zone)
+}
+
+// The only text that changes is that of an SPF record with a name in the branch, word by word.
+spec fn is_text_moved(move: Move, record: Content, later: Content) -> Bool {
+  if move.repoints and spf.points_into(record.kind, record.value, move.from) {
+    txt.words_in(later.value.before)
+      == txt.words_in(record.value.before).map(word => spf.moved_term(word, move.from, move.to))
+  } else {
+    later.value.before == record.value.before
+  }
 }
 
 spec fn new_target(move: Move, value: Value) -> Name? {

@@ -45,7 +45,7 @@ pub type Action =
   | change(u8, Place, What)
   | delete(u8)
 
-pub type What = address | ipv6 | text | key | mail(Place) | alias(Place) | server(Place)
+pub type What = address | ipv6 | text | key | mail(Place) | alias(Place) | server(Place) | spf(Place)
 
 fn What.at(self, zone: Name, place: Place) -> Content {
   (kind, value): (Kind, Value) = match self {
@@ -56,6 +56,7 @@ fn What.at(self, zone: Name, place: Place) -> Content {
     :mail(to) => (:mx, Value { before: "10", target: to.named() })
     :alias(to) => (:cname, Value { target: to.named() })
     :server(to) => (:ns, Value { target: to.named() })
+    :spf(to) => (:txt, Value { before: "\"v=spf1 a:{to.text} -all\"" })
   }
 
   Content { zone, name: place.named(), kind, value }

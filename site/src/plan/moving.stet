@@ -5,10 +5,11 @@ import ../dns/name { Name }
 import ../dns/record { Record, Value }
 import ../dns/rules { has_distinct_ids, has_plain_wildcards }
 import ../dns/zones { Zones }
+import ../text/spf
 import ./effects { is_result }
 import ./refusal { Refusal }
 
-// If it `repoints`, every record whose target is in the branch follows it.
+// If it `repoints`, every target in the branch follows it, and so does every name in an SPF record.
 pub data Move { from: Name, to: Name, repoints: Bool }
 pub Move is Json
 
@@ -39,8 +40,12 @@ fn Move.check(self, records: [Record]) fails Refusal {
 
 fn Move.is_too_long(self, record: Record) -> Bool {
   not record.name.moved(@from, @to).fits()
-    or (@new_value(record.value).target is some(target) and not target.fits())
+    or (@new_target(record.value) is some(target) and not target.fits())
+    or (@repoints and spf.names(record.kind, record.value).any(name => @outgrows(name)))
 }
+
+// A name in an SPF record may have been too long already.
+fn Move.outgrows(self, name: Name) -> Bool { name.fits() and not name.moved(@from, @to).fits() }
 
 fn Move.carry(self, record: Record, old_home: Name, new_home: Name) -> Record {
   require @to.is_within(new_home)
@@ -49,13 +54,17 @@ fn Move.carry(self, record: Record, old_home: Name, new_home: Name) -> Record {
     ..record,
     zone: @new_zone(record, old_home, new_home),
     name: record.name.moved(@from, @to),
-    value: @new_value(record.value),
+    value: @new_value(record),
   }
 }
 
-fn Move.new_value(self, value: Value) -> Value {
-  if not @repoints { return value }
-  Value { ..value, target: value.target.map(target => target.moved(@from, @to)) }
+fn Move.new_value(self, record: Record) -> Value {
+  if not @repoints { return record.value }
+  Value { ..spf.moved(record.kind, record.value, @from, @to), target: @new_target(record.value) }
+}
+
+fn Move.new_target(self, value: Value) -> Name? {
+  if @repoints { value.target.map(target => target.moved(@from, @to)) } else { value.target }
 }
 
 fn Move.new_zone(self, record: Record, old_home: Name, new_home: Name) -> Name {
@@ -67,6 +76,12 @@ fn Move.new_zone(self, record: Record, old_home: Name, new_home: Name) -> Name {
   // Glue and hidden leftovers stay in their parent zone if they can, so that renaming a name in a
   // child zone doesn't bring its stale copy to life.
   if record.zone != old_home and @to.is_beneath(record.zone) { record.zone } else { new_home }
+}
+
+// Whether a move of the branch changes the record's value, if it repoints.
+pub fn points_into(record: Record, branch: Name) -> Bool {
+  (record.value.target?.is_within(branch) else false)
+    or spf.points_into(record.kind, record.value, branch)
 }
 
 // What these moves make of a name, whether or not it exists.

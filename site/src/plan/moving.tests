@@ -1,4 +1,6 @@
 import ../dns/helpers { named, records_of, rows_of }
+import ./generated { zones_of }
+import ./steps { Step }
 
 fn move(lines: [Str], from: Str, to: Str, repoints: Bool = false) -> List<Text> {
   rows_of(Move { from: named(from), to: named(to), repoints }.apply(Zones(records_of(lines))))
@@ -47,4 +49,25 @@ test "a move that makes no sense is refused" {
 
   label = "a".repeat(61)
   expect move(lines, "b.acme", "{label}.{label}.{label}.{label}.acme") fails :too_long
+}
+
+test "a move that would take a name in an SPF record past 253 characters is refused" {
+  label = "a".repeat(60)
+  start = "{label}.{label}.{label}.{label}"
+  lines: List<Text> = ["acme b.acme A 1", "acme acme TXT \"v=spf1 a:{start}.b.acme.\""]
+  expect move(lines, "b.acme", "four.acme", repoints: true)[1]
+    == "acme acme TXT \"v=spf1 a:{start}.fo\" \"ur.acme.\""
+  expect move(lines, "b.acme", "fives.acme", repoints: true) fails :too_long
+  expect move(lines, "b.acme", "fives.acme")[1] == lines[1]
+
+  // A name that was too long already is in nobody's way.
+  other: List<Text> = ["acme b.acme A 1", "acme acme TXT \"v=spf1 a:{start}.{label}.acme\""]
+  expect move(other, "b.acme", "c.acme", repoints: true)[1] == other[1]
+}
+
+test "SPF records that a move makes the same are merged" {
+  zones = zones_of("a.b A 192.0.2.1\n@ TXT \"v=spf1 a:B.acme\"\n@ TXT \"v=spf1 a:c.acme\"")
+  after =
+    Step.move(Move { from: named("b.acme"), to: named("c.acme"), repoints: true }).apply(zones)
+  expect rows_of(after.records.filter(it => it.kind == :txt)) == [`acme acme TXT "v=spf1 a:c.acme"`]
 }
