@@ -262,6 +262,19 @@ test "a choice's target that's changed or deleted changes the routed name's answ
     == "- [answer changes] api.acme.com A: blue, weight 90: 192.0.2.1; green, weight 10: 192.0.2.2 → blue, weight 90: 192.0.2.1; green, weight 10: No such name"
 }
 
+test "a finding that a choice dangles says which, in the preview, the report and the download" {
+  tab = open_blue_green()
+  detail = "The choice “green, weight 10” dangles. Its target, green.acme.com, doesn't exist."
+  draft_move(tab, "green", "lime")
+  tab.click("Update the 1 record that points into this branch")
+  expect tab.texts(css(".preview li small")) == [detail]
+  tab.click("Cancel")
+
+  tab.click("Delete A 192.0.2.2")
+  expect tab.texts(css("[aria-label='Dangling aliases'] .detail")) == [detail]
+  expect reported(tab, "What it causes") == ["- [dangling] api.acme.com CNAME: {detail}"]
+}
+
 test "handing a proxied record over is a finding that no figure counts, and leaving it hides it" {
   tab = open_acme(cloudflare_zone)
   look_up(tab, "eu")

@@ -192,15 +192,12 @@ fn target_finding(zones: Zones, record: Record) -> Finding? {
 
   first = all[0].visits[0]
   if all.all(routes => only_fails(record, routes)) {
-    return about(record, :dangling, why_dangling(all[0]))
+    return about(record, :dangling, with_choice(record, why_dangling(all[0])))
   }
 
   if first.lookup.found is :wildcard(wildcard) {
-    return about(
-      record,
-      :caught,
-      "{target.text()} doesn't exist, so {wildcard.text()} answers instead.",
-    )
+    reason = "{target.text()} doesn't exist, so {wildcard.text()} answers instead."
+    return about(record, :caught, with_choice(record, reason))
   }
 
   // Nearly every name server is someone else's, and listing those would bury the rest.
@@ -272,6 +269,11 @@ fn is_dead_end(record: Record, visit: Visit, kind: Kind) -> Bool {
 
 fn needs_address(record: Record) -> Bool {
   record.kind is :mx | :srv | :ns or record.kind.is_provider_alias()
+}
+
+fn with_choice(record: Record, reason: Str) -> Text {
+  label = record.label() else return reason
+  "The choice “{label.text()}” dangles. {reason}"
 }
 
 fn why_dangling(routes: Routes) -> Text {

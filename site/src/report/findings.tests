@@ -163,7 +163,7 @@ test "a loop through a provider alias is reported, even if it's only for AAAA" {
 test "a choice dangles by itself, and an alias for its name only if every choice fails" {
   zone = "www CNAME api\napi CNAME blue {choice("b")}\napi CNAME green {choice("g")}"
   expect found("{zone}\nblue A 192.0.2.1")
-    == ["dangling api.acme: Its target, green.acme, doesn't exist."]
+    == ["dangling api.acme: The choice “g” dangles. Its target, green.acme, doesn't exist."]
   expect found(zone).map(line => Text(line.cut(':').0))
     == ["dangling api.acme", "dangling api.acme", "dangling www.acme"]
 }
@@ -174,4 +174,10 @@ test "two loops that share their first record are both reported" {
     "circle b.acme: b.acme → c.acme → a.acme → b.acme",
     "circle c.acme: c.acme → a.acme → b.acme → c.acme",
   ]
+}
+
+test "a choice whose target is masked says which it is, and a plain record has none to name" {
+  zones = zones_of("* A 192.0.2.1\na CNAME gone {generated.choice("blue")}\nb CNAME gone")
+  reason = "gone.acme doesn't exist, so *.acme answers instead."
+  expect findings(zones).map(it => it.detail) == ["The choice “blue” dangles. {reason}", reason]
 }
