@@ -262,6 +262,20 @@ test "a choice's target that's changed or deleted changes the routed name's answ
     == "- [answer changes] api.acme.com A: blue, weight 90: 192.0.2.1; green, weight 10: 192.0.2.2 → blue, weight 90: 192.0.2.1; green, weight 10: No such name"
 }
 
+test "on screen, a routed name's row has the choice that changes, and counts the other" {
+  tab = open_blue_green()
+  look_up(tab, "api")
+  tab.click("Save this lookup")
+  look_up(tab, "green")
+  tab.click("Delete A 192.0.2.2")
+  expect tab.texts(css("[aria-label='Saved names that change'] .detail"))
+    == ["green, weight 10: 192.0.2.2 → No such name", "1 other is unchanged."]
+
+  tab.click(css("[role=tab]", showing: "Saved names"))
+  expect tab.texts(css("tbody .answer"))
+    == ["green, weight 10: 192.0.2.2", "green, weight 10: No such name", "1 other is unchanged."]
+}
+
 test "a finding that a choice dangles says which, in the preview, the report and the download" {
   tab = open_blue_green()
   detail = "The choice “green, weight 10” dangles. Its target, green.acme.com, doesn't exist."

@@ -2,6 +2,7 @@
 import ../dns/trace { Query }
 import ../focus
 import ../report/answers { Comparison }
+import ../report/choice_lines
 import ../report/findings { Finding }
 import ../report/review { Review }
 import ./parts { KindTag, NameText, Tag }
@@ -100,9 +101,21 @@ view ChangeRow(change: Comparison) {
 
   <Entry query={change.query}>
     <span class="head"><NameText name={change.query.name}/><KindTag kind={kind}/></span>
-    <span class="detail">
-      "{change.before.text(kind)} → "
-      <span class="now tone-{change.verdict.tone}">{change.after.text(kind)}</span>
-    </span>
+    if choice_lines.lines_of(change) is some(routed) {
+      for at, line in routed.lines key at {
+        <Arrow before="{line.title}: {line.before}" after={line.after} tone={change.verdict.tone}/>
+      }
+      if routed.others_text() is some(others) { <span class="detail">{others}</span> }
+    } else {
+      <Arrow
+        before={change.before.text(kind)}
+        after={change.after.text(kind)}
+        tone={change.verdict.tone}
+      />
+    }
   </Entry>
+}
+
+view Arrow(before: Str, after: Str, tone: Literal) {
+  <span class="detail">"{before} → "<span class="now tone-{tone}">{after}</span></span>
 }

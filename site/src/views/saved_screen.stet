@@ -5,10 +5,20 @@ import extra/data_table
 import ../dns/trace { Query }
 import ../focus
 import ../report/answers { Comparison, Verdict }
+import ../report/choice_lines { ChoiceLines }
 import ../state
 import ./parts { Tag }
 
-data Row { name: Text, kind: Text, today: Text, planned: Text, verdict: Verdict, query: Query }
+data Row {
+  name: Text,
+  kind: Text,
+  today: Text,
+  planned: Text,
+  verdict: Verdict,
+  query: Query,
+  routed: ChoiceLines?,
+}
+
 Row is Fields
 
 fn row_of(found: Comparison) -> Row {
@@ -19,6 +29,7 @@ fn row_of(found: Comparison) -> Row {
     planned: found.after.text(found.query.kind),
     verdict: found.verdict,
     query: found.query,
+    routed: choice_lines.lines_of(found),
   }
 }
 
@@ -54,6 +65,10 @@ view Cell(row: Row, field: Str) {
   match field {
     "name" => <button class="link mono" on.click={focus.show(row.query)}>{row.name}</button>
     "kind" => "{row.kind}"
+    "today" | "planned" if row.routed is some(routed) => <ChoiceCell
+      routed={routed}
+      is_planned={field == "planned"}
+    />
     "today" => <span class="answer today">{row.today}</span>
     "planned" => <span class="answer planned" class.changed={row.verdict.is_change}>
       {row.planned}
@@ -67,6 +82,17 @@ view Cell(row: Row, field: Str) {
       <Icon name={icons.x}/>
     </button>
   }
+}
+
+view ChoiceCell(routed: ChoiceLines, is_planned: Bool) {
+  <div class="choices">
+    for at, line in routed.lines key at {
+      <div class="answer" class.changed={is_planned}>
+        "{line.title}: {if is_planned { line.after } else { line.before }}"
+      </div>
+    }
+    if is_planned and routed.others_text() is some(others) { <div class="answer">{others}</div> }
+  </div>
 }
 
 // Lines that can't be read stay in the field, so that they can be put right.
