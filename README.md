@@ -181,6 +181,7 @@ Traces, changed answers and dangling targets are also compared with a second, sl
 - An SPF name that has a `%`, such as `%{i}.corp.acme.com`, never follows a move, and the box doesn't count it.
 - A move that an older page saved updates SPF names too, unless its box was unticked. A later step that changed or deleted such a record by its old text is then skipped, and the plan says so.
 - Very wide routing is slow. Opening, moving and downloading took 15 s for 100 CNAME choices with 100 aliases to them, and 75 s for 20 names whose 400 choices all loop.
+- In the outline, a name that doesn't fit is cut short, and shows whole under the pointer. A row with more marks than fit loses the last of them until the outline is made wider.
 - It doesn't ask any real server, or know about caches.
 - It can't read `$INCLUDE`, `$GENERATE`, DNAME, DNSSEC's keys and signatures, or a provider's own types other than ALIAS, and says so for each line. DS records are kept, but can't be looked up.
 - It reads no other format of export: not CSV, Terraform, other providers' JSON, Cloudflare's API, or the AWS CLI's YAML, text and tables. It only writes zone files, so it can't make Route 53's change batches.

@@ -16,7 +16,26 @@
   min-width: 0;
 }
 
-.label { font: 500 0.85rem/1.6 var(--mono) }
+/* In a row that's too tight, the value gives way first, then the name, and then the marks. */
+.label {
+  flex-shrink: 100000;
+  min-width: calc(var(--least) * 1ch);
+  font: 500 0.85rem/1.6 var(--mono);
+}
+
+.label, .value {
+  overflow: hidden;
+  text-overflow: ellipsis;
+  white-space: nowrap;
+}
+
+.marks {
+  display: flex;
+  gap: 0.4rem;
+  overflow: hidden;
+}
+
+.marks:empty { display: none }
 .label.domain { font-weight: 700 }
 .region-child .label, .region-foreign .label { color: var(--handoff) }
 .node .label.wildcard { color: var(--wild); font-weight: 800 }
@@ -24,20 +43,19 @@
 
 .summary {
   display: flex;
-  flex: 1;
+  flex: 1 0 auto;
   align-items: center;
   justify-content: end;
   gap: 0.4rem;
-  min-width: 0;
   color: var(--muted-foreground);
   font-size: 0.75rem;
 }
 
 .value {
-  overflow: hidden;
+  flex: 1;
+  contain: inline-size;
   font-family: var(--mono);
-  text-overflow: ellipsis;
-  white-space: nowrap;
+  text-align: end;
 }
 
 .more { white-space: nowrap }

@@ -4,6 +4,9 @@ import ../report/outline { Node }
 import ../state
 import ./parts { KindTag, Tag }
 
+// A name that's cut short keeps room for this many characters.
+const least_label_size = 6
+
 live names_today = state.today.names()
 
 pub view NodeRow(node: Node, depth: Int, is_folded: Bool) {
@@ -13,13 +16,19 @@ pub view NodeRow(node: Node, depth: Int, is_folded: Bool) {
     style.--level={depth}
     data-name={node.name.text()}
   >
-    <span class="label" class.wildcard={node.name.is_wildcard()} class.domain={node.parent is none}>
+    <span
+      class="label"
+      class.wildcard={node.name.is_wildcard()}
+      class.domain={node.parent is none}
+      style.--least={min(node.label().size, least_label_size)}
+      title={node.name.text()}
+    >
       {node.label()}
     </span>
     if focus.trail.get(node.name.text()) is some(number) {
       <span class="stop" title="Hop {number} of the lookup">"{number}"</span>
     }
-    <Tags node={node} is_folded={is_folded}/>
+    <span class="marks"><Tags node={node} is_folded={is_folded}/></span>
     <span class="summary">
       if node.parent is not none and node.shown is some(record) {
         <span class="value">{parts.short_value(record)}</span>

@@ -1,4 +1,5 @@
-import test_tabs { css, open_tab }
+import test_tabs { BrowserTab, css, open_tab }
+import ./gestures { look_up, open_acme }
 
 with test_tabs
 
@@ -38,4 +39,36 @@ test "all branches unfold and fold at once, but the domain stays open" {
   expect tab.texts(css(".silenced .label"))[0] == "demo"
   tab.click("Fold all")
   expect tab.count(css(".silenced")) == 0 and tab.texts(css(".node .label")).size == 23
+}
+
+// Whether these parts of a name's row are in order, apart, on one line and inside the outline.
+fn are_apart(tab: BrowserTab, name: Str, parts: [Str]) -> Bool {
+  outline = tab.bounding_box(css(".outline"))
+  boxes = parts.map(part => tab.bounding_box(css("[data-name='{name}.acme.com'] {part}")))
+  var edge = outline.x
+  for box in boxes {
+    if box.x < edge or box.height > 24 { return false }
+    edge = box.x + box.width
+  }
+
+  edge <= outline.x + outline.width
+}
+
+test "a long name is cut short, and leaves its marks and its type to be read" {
+  name = "_3639ac514e785e898d2646601fa951d5"
+  tab = open_acme("{name} CNAME _98d2646601fa951d5.acm-validations.aws.")
+  tab.resize(1440, 900)
+  look_up(tab, name)
+  row = "[data-name='{name}.acme.com']"
+  expect tab.texts(css("{row} :is(.tag, .kind)")) == ["unchecked", "CNAME"]
+  expect are_apart(tab, name, [".label", ".stop", ".tag", ".kind"])
+  expect not tab.overflows_horizontally(css("{row} :is(.marks, .summary)"))
+  expect tab.attribute(css("{row} .label"), "title") == "{name}.acme.com"
+}
+
+test "on a phone, a long name with many marks still has nothing on top of its type" {
+  name = "a-name-that-is-long-enough-to-wrap-at-its-hyphens"
+  tab = open_acme("{name} CNAME x.example. ; cf_tags=cf-proxied:true\n{name} TXT hi")
+  tab.resize(340, 800)
+  expect are_apart(tab, name, [".label", ".marks", ".more", ".kind"])
 }
