@@ -18,3 +18,6 @@ form button { margin: 0 }
 .link, .answer { font: 0.82rem/1.5 var(--mono) }
 .answer { color: var(--muted-foreground); overflow-wrap: anywhere }
 .answer.changed { color: var(--foreground); font-weight: 700 }
+
+/* A choice's before and after are level, though only one column counts the others. */
+:global(td):has(.choices) { vertical-align: top }
