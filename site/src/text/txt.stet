@@ -60,8 +60,14 @@ fn units_in(strings: [Text]) -> List<Unit> {
 }
 
 fn unescaped(string: Str) -> Text {
-  if not string.has('\\') { return string }
-  units_in([string]).map(unit => meaning(unit.written)).join("")
+  var text = "", rest = string
+  while rest.find('\\') is some(at) {
+    escape = values.first_unit(rest[at..])
+    text.add("{rest[..at]}{meaning(escape)}")
+    rest = rest[at + escape.size..]
+  }
+
+  text + rest
 }
 
 // The character that a unit stands for. An escape that a string can't do without stays one, so that
