@@ -25,11 +25,18 @@ spec fn is_in_the_way(move: Move, record: Record) -> Bool {
   record.name.is_within(move.to)
     or not record.name.moved(move.from, move.to).fits()
     or (new_target(move, record.value) is some(target) and not target.fits())
-    or (move.repoints and any name in spf.names(record.kind, record.value) {
-      name.fits() and not name.moved(move.from, move.to).fits()
-    })
+    or (move.repoints and lengthens_spf_name(move, record))
     or (move.to.is_wildcard() and record.zone == move.from)
     or (move.to.is_wildcard() and record.name == move.from and record.kind == :ns)
+}
+
+// A name in an SPF record may have been too long already, and is then in nobody's way.
+pub spec fn lengthens_spf_name(move: Move, record: Record) -> Bool {
+  opaque
+
+  any name in spf.names(record.kind, record.value) {
+    name.fits() and not name.moved(move.from, move.to).fits()
+  }
 }
 
 pub spec fn can_delegate(delegation: Delegation, records: [Record]) -> Bool {
@@ -42,6 +49,20 @@ pub spec fn is_result(step: Step, before: Zones, after: [Record]) -> Bool {
   loses_nothing(step, before, after)
     and invents_nothing(step, before, after)
     and is_carried_out(step, before, after)
+}
+
+pub proof fn merging_keeps_the_result(
+  step: Step,
+  before: Zones,
+  after: [Record],
+  merged: [Record],
+) {
+  require is_result(step, before, after) and every record in merged { after.has(record) }
+  require every record in after {
+    any other in merged { other.content() == record.content() }
+  }
+
+  claim is_result(step, before, merged)
 }
 
 // A record that isn't removed is still there, though it may have merged with an exact duplicate.
@@ -168,11 +189,20 @@ spec fn is_moved(move: Move, record: Content, later: Content) -> Bool {
 
 // The only text that changes is that of an SPF record with a name in the branch, word by word.
 spec fn is_text_moved(move: Move, record: Content, later: Content) -> Bool {
+  opaque
+
   if move.repoints and spf.points_into(record.kind, record.value, move.from) {
     txt.words_in(later.value.before)
       == txt.words_in(record.value.before).map(word => spf.moved_term(word, move.from, move.to))
   } else {
     later.value.before == record.value.before
+  }
+}
+
+// The harm that repointing is there to prevent: mail is checked against a name that's gone.
+pub spec fn leaves_no_spf_name(move: Move, after: [Record]) -> Bool {
+  if move.repoints and spf.is_plain(move.to) {
+    every record in after { not spf.points_into(record.kind, record.value, move.from) }
   }
 }
 

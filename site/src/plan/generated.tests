@@ -45,7 +45,15 @@ pub type Action =
   | change(u8, Place, What)
   | delete(u8)
 
-pub type What = address | ipv6 | text | key | mail(Place) | alias(Place) | server(Place) | spf(Place)
+pub type What =
+  | address
+  | ipv6
+  | text
+  | key
+  | mail(Place)
+  | alias(Place)
+  | server(Place)
+  | spf(Place)
 
 fn What.at(self, zone: Name, place: Place) -> Content {
   (kind, value): (Kind, Value) = match self {

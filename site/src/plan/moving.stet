@@ -14,6 +14,7 @@ pub data Move { from: Name, to: Name, repoints: Bool }
 pub Move is Json
 
 pub fn Move.apply(self, zones: Zones) -> List<Record> fails Refusal {
+  claim succeeds == effects.can_move(self, zones.records)
   claim if succeeds {
     is_result(:move(self), zones, result) and has_distinct_ids(result)
   }
@@ -21,6 +22,8 @@ pub fn Move.apply(self, zones: Zones) -> List<Record> fails Refusal {
   claim if succeeds { result.map(it => it.id) == zones.records.map(it => it.id) }
 
   claim if succeeds and has_plain_wildcards(zones.records) { has_plain_wildcards(result) }
+
+  claim if succeeds { effects.leaves_no_spf_name(self, result) }
 
   @check(zones.records)
   old_home = home_of(zones, @from.parent()) else fail Refusal.top_of_domain(@from)
@@ -41,11 +44,14 @@ fn Move.check(self, records: [Record]) fails Refusal {
 fn Move.is_too_long(self, record: Record) -> Bool {
   not record.name.moved(@from, @to).fits()
     or (@new_target(record.value) is some(target) and not target.fits())
-    or (@repoints and spf.names(record.kind, record.value).any(name => @outgrows(name)))
+    or (@repoints and @lengthens_spf_name(record))
 }
 
-// A name in an SPF record may have been too long already.
-fn Move.outgrows(self, name: Name) -> Bool { name.fits() and not name.moved(@from, @to).fits() }
+fn Move.lengthens_spf_name(self, record: Record) -> Bool {
+  claim result == effects.lengthens_spf_name(self, record)
+
+  spf.names(record.kind, record.value).any(it => it.fits() and not it.moved(@from, @to).fits())
+}
 
 fn Move.carry(self, record: Record, old_home: Name, new_home: Name) -> Record {
   require @to.is_within(new_home)

@@ -29,6 +29,7 @@ pub fn Step.apply(self, zones: Zones) -> Zones fails Refusal {
   claim if self is :move(move) { succeeds == effects.can_move(move, zones.records) }
   claim if self is :delegate(it) { succeeds == effects.can_delegate(it, zones.records) }
   claim if succeeds { is_result(self, zones, result.records) }
+  claim if succeeds and self is :move(move) { effects.leaves_no_spf_name(move, result.records) }
   claim if succeeds { reuses_no_id(zones, result) }
   claim if succeeds and has_plain_wildcards(zones.records) { has_plain_wildcards(result.records) }
   claim if succeeds and self is :delegate(it) {
@@ -47,6 +48,7 @@ pub fn Step.apply(self, zones: Zones) -> Zones fails Refusal {
 
   prove if has_plain_wildcards(zones.records) { has_plain_wildcards(records) }
   merged = without_duplicates(records)
+  proof effects.merging_keeps_the_result(self, zones, records, merged)
   prove if self is :delegate(it) { effects.splits_cleanly(it, zones.records, merged) } by {
     if self is :delegate(it) and effects.zone_split_by(it, zones.records) is some(parent) {
       split = Split { before: zones.records, after: records, parent, cut: it.cut }

@@ -8,10 +8,9 @@ pub fn words_in(value: Str) -> List<Text> {
   text.words().list().map(word => Text(word))
 }
 
-// Puts these words in the place of the value's own. Its spaces, and each word that's the same, stay
-// as they're written. A new word goes in the string that the old one began in.
+// Puts a word in the place of each of the value's own. Its spaces, and each word that's the same,
+// stay as they're written. A new word goes in the string that the old one began in.
 pub fn with_words(value: Str, wanted: [Text]) -> Text {
-  require wanted.size == words_in(value).size
   claim words_in(result) == wanted
 
   strings = strings_in(value)
