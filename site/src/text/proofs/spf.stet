@@ -32,6 +32,4 @@ proof fn the_length_is_found(name: Name, end: [u8], rest: [u8], at: Int) {
   require is_length(end) or (end.starts_with(".") and is_length(end[1..]))
   claim at == spelling(name).size + (if is_length(end) { 0 } else { 1 })
   claim spelling(name).size > 0 and spelling(name)[spelling(name).size - 1] != '.'
-
-  spelling_reads_back(name)
 }
