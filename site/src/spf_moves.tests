@@ -1,5 +1,6 @@
 // The pages of moves that the names in SPF records follow.
-import test_tabs { BrowserTab, css }
+import json
+import test_tabs { BrowserTab, css, open_blank_tab }
 import ./text/route53 { export_of, set_of }
 import ./views/gestures {
   download, draft_change, draft_move, figures, open_acme, open_pasted, reported, steps,
@@ -108,4 +109,29 @@ test "a later step can change the new text, and a later move carries its names o
   tab.click("Add to the plan")
   tab.reload()
   expect texts(tab) == [`@ TXT "v=spf1 a:mail.ops.acme.com ~all"`]
+}
+
+fn stored_spf(host: Str) -> Text {
+  acme = `{"labels":["com","acme"]}`
+  before = json.quote("\"v=spf1 a:{host}.acme.com -all\"")
+  "\"zone\":{acme},\"name\":{acme},\"kind\":\"txt\",\"value\":\{\"before\":{before},\"after\":\"\"}"
+}
+
+test "an older page's move updates SPF names, and a later step that did so by hand is skipped" {
+  (from, to) = (`{"labels":["com","acme","corp"]}`, `{"labels":["com","acme","it"]}`)
+  address = `"zone":{"labels":["com","acme"]},"kind":"a","value":{"before":"192.0.2.1","after":""}`
+  records =
+    "\{\"id\":0,\"ttl\":3600,{stored_spf("corp")}},\{\"id\":1,\"ttl\":60,\"name\":{from},{address}}"
+  move = "\{\"move\":\{\"from\":{from},\"to\":{to},\"repoints\":true}}"
+  change = "\{\"change\":[\{{stored_spf("corp")}},\{{stored_spf("it")}},3600]}"
+
+  tab = open_blank_tab()
+  tab.store(
+    :local,
+    "workspace",
+    "\{\"records\":[{records}],\"steps\":[{move},{change}],\"saved\":[],\"is_sample\":false}",
+  )
+  tab.visit("/")
+  expect tab.texts(css(".steps .danger")) == ["Skipped. That record isn't there any more."]
+  expect texts(tab) == [`@ TXT "v=spf1 a:it.acme.com -all"`]
 }
