@@ -64,7 +64,7 @@ A move's box, which updates the records that point into the branch, updates the 
 - **An SPF record** is a TXT or SPF record whose text has `v=spf1` as its first word. Its text is its strings joined, with an escape such as `\032` read as the character that it stands for.
 - **Its names** are those in its `include:`, `a:`, `mx:`, `ptr:`, `exists:`, `redirect=` and `exp=` terms. A term may have a qualifier, such as `~`, and a length, such as `/28` or `/28//64`. Case never matters. The names are always whole, with or without a final dot, and one that has a `%` is left alone.
 - **With the box ticked,** each name at or beneath the branch is replaced by its new name, in lower case, with a final dot only if it had one. The rest of the text stays the same, and the new text is a changed answer. With the box unticked, no text changes.
-- A term that changes is written without needless escapes, in the string that it began in. A string that outgrows 255 bytes is cut in two. A move that would take a name past 253 characters is refused, as it is for a target.
+- A term that changes is written without needless escapes, in the string that it began in. A string that outgrows 255 bytes is cut into several. A move that would take a name past 253 characters is refused, as it is for a target.
 
 ## Pasting several zones
 
@@ -107,7 +107,7 @@ These are proved for any records, of calls that return. The claims are beside th
   - A name that doesn't exist isn't covered if it's beneath a literal `*`, or is too long to be legal. Nor is it if a wildcard is delegated or is a zone's top. No step can bring that about, but that a paste can't is only tested.
   - A name that's already handed to someone else doesn't count as answering. That new servers for it get a row is only tested.
 - **A plan that changes where any choice ends never gets the all-clear,** even if that choice fails today. That's for each choice that answers, and each type but CNAME, SOA and DS.
-- **A saved name always shows its two answers,** with none of those limits.
+- **A saved name always shows its two answers,** with none of those limits. Picking out the choices that change, for the screen, is only tested.
 - **Every hidden record is listed.** Only a delegation's own NS and DS records can be excused, and the address of a server that an NS record in the same zone names, if no delegation hides that record. Which of those are excused is only tested.
 - **Every hidden record that comes back is listed,** whether as an answer, a delegation or glue. That no other is said to come back is only tested.
 - **Every conflict is listed,** even if it's hidden: each alias that shares its name with a record that it can't be beside, and each plain record beside choices of its type. That no other is listed is only tested.
@@ -126,7 +126,9 @@ These are proved for any records, of calls that return. The claims are beside th
 
 - **A plan is played in order.** Each step does what it would do by itself, or is marked as skipped and changes nothing. After each, records that have become exact duplicates are merged.
 - **A record keeps its choice, its tags and its set's other fields** through every step. If it merges with an exact duplicate, those of just one of them are kept, as with their TTLs.
-- **A move changes only names.** It renames the records in the branch, and the targets that point into it if you ask. It loses none, and never merges into names that exist. Which zone the moved records land in is only tested.
+- **A move changes only names.** It renames the records in the branch, and the targets and SPF names that point into it if you ask. It loses none, and never merges into names that exist. Which zone the moved records land in is only tested.
+- **With the box ticked, no name in an SPF record is left in the old branch.** Each is replaced by its new name, between the same qualifier and keyword and the same final dot and length. That's for any new name that a term can spell, which leaves out a domain with a slash in its last part.
+- **No other word of an SPF record is rewritten.** A record with no name in the branch keeps its text exactly, and so does every record if the box is unticked. For both of these rules, some things are only tested: joining the strings and reading their escapes, knowing `v=spf1` and the seven keywords, finding a name that has capitals, keeping the spaces between words, and the box's count.
 - **Delegating loses no record,** apart from the NS records that it replaces in the parent and the child. It lists each server, and adds nothing else but glue and an SOA record. That it does add those two is only tested.
 - **The NS records that delegating adds have the lowest TTL of those that they replace,** in the parent and the child separately, or 3600 where they replace none.
 - **Handing a branch's records over keeps every answer,** in the branch and out of it, of every type but NS, SOA and DS. A routed lookup comes to the same names and loops, and finds the same records there. That's for a branch that exists, is answered by one of your zones, and has no zone of its own yet. Any other handover can change answers, and the report lists them.
@@ -148,9 +150,9 @@ The rest is only tested:
 - That the page hands the right zones to the proved code, and all that it draws and downloads, including loops and the "unchecked" marks.
 - Saving, Undo, and getting through each dialog by keyboard.
 
-One rule is checked at run time: a saved record's name has to be within its zone when it's loaded.
+Two rules are checked at run time. A saved record's name has to be within its zone when it's loaded. And each time that an SPF record is rewritten, its strings have to read back as the words that were meant, which the two SPF rules above rely on.
 
-Traces, changed answers and dangling targets are also compared with a second, slow resolver, on generated zones and plans with several types of record, and with provider aliases and choices. Traces are compared with the examples in RFC 4592 too. Two page tests use a thousand records.
+Traces, changed answers and dangling targets are also compared with a second, slow resolver, on generated zones and plans with several types of record, and with provider aliases and choices. Traces are compared with the examples in RFC 4592 too, and moved SPF records with a model, on generated texts that are cut into strings of any size. Two page tests use a thousand records.
 
 ## What it decides, where the brief is silent
 
@@ -195,7 +197,7 @@ Traces, changed answers and dangling targets are also compared with a second, sl
 | dns/ | Names, records, lookups, traces and following choices |
 | plan/ | The steps, and playing them |
 | report/ | Findings, changed answers and the outline's rows, with their lemmas in proofs/ |
-| text/ | Reading what's pasted or typed, each provider's format, and writing zones |
+| text/ | Reading what's pasted or typed, each provider's format, the names in SPF records, and writing zones |
 | state.stet, focus.stet | What's saved, and what's on show |
 | views/, forms/ | The screens and the dialogs |
 
