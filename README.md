@@ -88,37 +88,46 @@ A record's own name and a move's new name have to be yours, so they're short whe
 
 ## The rules that it keeps
 
-These are proved for any records, of calls that return. The claims are beside the code, in the words of eight files that never run: [rules](site/src/dns/rules.stet), [resolving](site/src/dns/resolving.stet), [reaching](site/src/dns/reaching.stet), [ends](site/src/report/ends.stet), [effects](site/src/plan/effects.stet), [faults](site/src/report/faults.stet), [handoffs](site/src/report/handoffs.stet) and [changes](site/src/report/changes.stet).
+These rules are proved for any records, apart from the parts that are said to be only tested. The proofs don't rule out a crash or a long wait. The claims are beside the code, and their terms are defined in [rules](site/src/dns/rules.stet), [resolving](site/src/dns/resolving.stet), [reaching](site/src/dns/reaching.stet), [ends](site/src/report/ends.stet), [effects](site/src/plan/effects.stet), [faults](site/src/report/faults.stet), [handoffs](site/src/report/handoffs.stet) and [changes](site/src/report/changes.stet).
+
+They're about the page's own picture of DNS, which trusts two things that real servers may not bear out. So a step can get the all-clear and still break a name:
+
+- A child zone that the page has is taken to answer, whichever servers its parent's NS records name.
+- A provider alias is taken to reach its target, even once that's in another zone.
 
 **Lookups**
 
 - **A wildcard never answers for a name that exists** in its zone, even one that only has children. It does answer for a missing name beneath its parent, if no name between them exists.
 - **No record at or beneath a delegation answers from the parent zone.** However delegations are nested, a name is answered by whoever answers for its parent, unless it's delegated itself or begins a domain. That zone gives every record that it has there.
 - **A provider alias never answers, or hides, a lookup of a type that it doesn't cover.** Such a lookup doesn't follow it, and gets the name's own records.
-- **An alias loop is found whole.** A trace always ends, has no limit on its length, skips no alias, and is called a loop exactly when it comes back to a name that it has been to. That's up to the first routed name.
+- **An alias loop is found whole.** A trace always ends, has no limit on its length, skips no alias, and is called a loop exactly when it comes back to a name that it has been to. That holds up to the first routed name, which is one that has choices.
 - **From there, each choice is given with all that it can end in, and nothing else.** That includes a loop exactly if it can come to one. The path that's shown for such a loop is only tested.
 - **A name that's outside your zones is unchecked,** and so is one that's delegated to a zone that you haven't pasted. A trace never calls either missing, or gives it an answer.
 
 **The report, and a form's preview**
 
-- **Every name that loses or changes an answer has a row,** and every row is a real change. A name that exists neither before nor after is covered by a `*.` row above it with the same change. So when a form says "Every name that answers now keeps its answer", that's true. The proof stops at these:
+- **Every name that loses or changes an answer has a row,** and every row is a real change. A name that exists neither before nor after is covered by a `*.` row above it with the same change. So a form only gives the all-clear, "Every name that answers now keeps its answer", if its step changes none. The proof leaves these out:
   - A lookup that gets no answer today has no row, even if the plan gives it one, unless it's routed.
-  - CNAME, SOA and DS lookups aren't compared. An alias counts by what it leads to. If that's someone else's name, or is routed and has no values of a type, then only A is sure of a row of its own. For any other type, a name that exists today has some row.
-  - A name that doesn't exist isn't covered if it's beneath a literal `*`, or is too long to be legal. Nor is it if a wildcard is delegated or is a zone's top. No step can bring that about, but that a paste can't is only tested.
+  - CNAME, SOA and DS lookups aren't compared. An alias counts by what it leads to.
+  - If a lookup ends at someone else's name, or is routed and has no values, its change may share a row with the name's other types. A lookup of A always has its own. For other types, a row is only proved for a name that exists today.
+  - A name that doesn't exist isn't covered if it's beneath a literal `*`, or is too long to be legal. None is covered if a wildcard is delegated or is a zone's top. No step can cause that, and refusing it in a paste is only tested.
   - A name that's already handed to someone else doesn't count as answering. That new servers for it get a row is only tested.
 - **A plan that changes where any choice ends never gets the all-clear,** even if that choice fails today. That's for each choice that answers, and each type but CNAME, SOA and DS.
 - **A saved name always shows its two answers,** with none of those limits. Picking out the choices that change, for the screen, is only tested.
-- **Every hidden record is listed.** Only a delegation's own NS and DS records can be excused, and the address of a server that an NS record in the same zone names, if no delegation hides that record. Which of those are excused is only tested.
+- **Every hidden record is listed.** The exceptions are a delegation's own NS and DS records, and glue, which is the address of a server that the zone's NS records name. Telling when those are hidden too is only tested.
 - **Every hidden record that comes back is listed,** whether as an answer, a delegation or glue. That no other is said to come back is only tested.
 - **Every conflict is listed,** even if it's hidden: each alias that shares its name with a record that it can't be beside, and each plain record beside choices of its type. That no other is listed is only tested.
-- **Every dangling alias is listed,** and so is every target that's masked by a wildcard or is unchecked. No other record is said to have these faults. A hidden record's target isn't checked, nor is an SOA record's, and a name server isn't listed as unchecked.
+- **Every dangling alias is listed,** and so is every target that's masked by a wildcard or is unchecked. No other record is said to have these faults.
+  - A CNAME only dangles if it ends at a name with no records at all. If its target loses its address but keeps a TXT record, that's just a changed answer.
+  - A record that can lead to a loop is listed as a loop instead, which is only tested.
+  - The targets of hidden records and SOA records aren't checked, nor are the names in SPF records. A name server isn't listed as unchecked.
 - **A hidden, dangling, masked or unchecked record is "already there" exactly if it had that fault before,** unless it dangles or is masked and its target has been edited. Otherwise it's blamed on the plan.
-- **An edited target that dangles or is masked never gets the all-clear,** and neither fault is listed as no longer found. It counts as edited if it's neither the target that the record had, nor what the moves made of that. Finding the plan's moves, and following a name through several, are only tested.
-- **The report lists each of these four.** That it lists no others is only tested. If it has none so far, a step that brings one about never gets the all-clear. That a preview shows every one that its step adds is only tested.
+- **An edited target that dangles or is masked never gets the all-clear,** and neither fault is listed as no longer found. A target that has only followed a move doesn't count as edited.
+- **The report lists each of these four risks,** and the step that brings a plan its first risk never gets the all-clear. That a preview shows later risks, and that no false one is listed, are only tested.
   - **A DS record that keeps its value, but has another name or a new server,** if it's handed out with a delegation both today and with the plan. So is one that's deleted and added again, unless its name has a DS record and all of those servers today.
   - **A signed delegation that remains with no DS record,** at its own name or where the moves took it.
   - **A server whose glue in a zone has different addresses,** at its own name or where the moves took it.
-  - **A provider alias, a choice or a proxied record** that's in a zone with a new SOA record, or has gone down into a child zone under its own name. That those are the ones that a delegation hands over is only tested.
+  - **A provider alias, a choice or a proxied record** that's in a zone with a new SOA record, or has gone down into a child zone under its own name. That those are the ones that a delegation hands over is only tested. One that changes servers by a move into a pasted zone, or by taking a delegation back, isn't listed.
 - **A plan with no steps is blamed for nothing.**
 - **No two records share an id,** and a new record never gets the id of one that a step removed. That's how a record is known to be the same.
 
@@ -127,18 +136,22 @@ These are proved for any records, of calls that return. The claims are beside th
 - **A plan is played in order.** Each step does what it would do by itself, or is marked as skipped and changes nothing. After each, records that have become exact duplicates are merged.
 - **A record keeps its choice, its tags and its set's other fields** through every step. If it merges with an exact duplicate, those of just one of them are kept, as with their TTLs.
 - **A move changes only names.** It renames the records in the branch, and the targets and SPF names that point into it if you ask. It loses none, and never merges into names that exist. Which zone the moved records land in is only tested.
-- **With the box ticked, no name in an SPF record is left in the old branch.** Each is replaced by its new name, between the same qualifier and keyword and the same final dot and length. That's for any new name that a term can spell, which leaves out a domain with a slash in its last part.
-- **No other word of an SPF record is rewritten.** A record with no name in the branch keeps its text exactly, and so does every record if the box is unticked. For both of these rules, some things are only tested: joining the strings and reading their escapes, knowing `v=spf1` and the seven keywords, finding a name that has capitals, keeping the spaces between words, and the box's count.
+- **With the box ticked, no name in an SPF record is left in the old branch, unless it has a `%`.** Each is replaced by its new name, and the rest of its term stays the same. The proof leaves out a domain with a slash in its last part.
+- **No other word of an SPF record is rewritten.** A record with no name in the branch keeps its text exactly, and so does every record if the box is unticked.
+  - Both SPF rules are proved of a record's words. That its new strings read back as those words is checked on every rewrite.
+  - These are only tested: telling which records are SPF, joining their strings, reading escapes, knowing the seven keywords, finding a name that has capitals, keeping the spaces, and the box's count.
 - **Delegating loses no record,** apart from the NS records that it replaces in the parent and the child. It lists each server, and adds nothing else but glue and an SOA record. That it does add those two is only tested.
 - **The NS records that delegating adds have the lowest TTL of those that they replace,** in the parent and the child separately, or 3600 where they replace none.
 - **Handing a branch's records over keeps every answer,** in the branch and out of it, of every type but NS, SOA and DS. A routed lookup comes to the same names and loops, and finds the same records there. That's for a branch that exists, is answered by one of your zones, and has no zone of its own yet. Any other handover can change answers, and the report lists them.
-- **Taking back, adding, changing and deleting** touch only the records that they name.
-- **A move or a delegation is refused only for the reasons** in `can_move` and `can_delegate`. When the other steps are refused is only tested.
+- **Taking a delegation back** removes only its NS, DS and SOA records, and puts the child zone's other records into the parent.
+- **Adding, changing and deleting** touch only the record or branch that they name. A change always sets the TTL too, to the one that it was made with, even if a fresh paste has another.
+- **A move is refused only if** the branch is empty or is a whole domain, or its new name is taken, is inside it or isn't beneath one of your domains. It's also refused if it would make a name too long, or make a wildcard a delegation or a zone.
+- **A delegation is refused only if** it has no server, is of a wildcard, or isn't beneath one of your domains. When the other steps are refused is only tested.
 
 **Zone files**
 
-- **Every zone gets a file, with one line for each of its records,** and otherwise only its `$ORIGIN` and comments. Only an SOA record can differ from the plan's, in the words after its server. How a line is spelled, that just the serial differs, and that it goes up are only tested.
-- **A file has a comment that warns of it exactly if its zone has no NS record at its top,** and another exactly if it has a provider alias or a choice. That the Zone files screen says so too is only tested.
+- **Every zone gets a file, with one line for each of its records,** and otherwise only its `$ORIGIN` and comments. That a line gives its record's name, TTL, type and value rightly is only tested. So is that an SOA record keeps its mailbox and timers, and that its serial goes up.
+- **A file has a warning exactly if its zone has no NS record at its top,** and another exactly if it has a provider alias or a choice. That the Zone files screen says so too is only tested.
 
 The rest is only tested:
 
@@ -146,11 +159,12 @@ The rest is only tested:
 - Reading a typed name. Generated names are compared with the rule above, as lookups, as saved names and as each kind of target.
 - That a name that the page fills in stays the same name.
 - That different values are spelled differently, and that their order is ignored. The proofs compare answers by the code's own spelling.
+- Finding the plan's moves and following a name through several, which the rules on edited targets, signed delegations and glue rely on.
 - Listing loops, missing glue, blocked wildcards and what's no longer found, whether those and conflicts were already there, and counting the hidden and the dangling.
 - That the page hands the right zones to the proved code, and all that it draws and downloads, including loops and the "unchecked" marks.
 - Saving, Undo, and getting through each dialog by keyboard.
 
-Two rules are checked at run time. A saved record's name has to be within its zone when it's loaded. And each time that an SPF record is rewritten, its strings have to read back as the words that were meant, which the two SPF rules above rely on.
+That a saved record's name is within its zone is checked each time that it's loaded.
 
 Traces, changed answers and dangling targets are also compared with a second, slow resolver, on generated zones and plans with several types of record, and with provider aliases and choices. Traces are compared with the examples in RFC 4592 too, and moved SPF records with a model, on generated texts that are cut into strings of any size. Two page tests use a thousand records.
 
