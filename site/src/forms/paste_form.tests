@@ -1,6 +1,6 @@
 import test_tabs { BrowserTab, css, open_tab }
 import ../text/route53
-import ../views/gestures { figures, look_up, steps }
+import ../views/gestures { download, figures, look_up, steps }
 
 with test_tabs
 
@@ -103,4 +103,108 @@ test "the form says how to get each export, and opens both sorts together" {
   expect tab.has_text(css(".exports"), "Import and Export")
   tab.drop_files(css(".drop-zone"), ["acme.json", "beta.txt"])
   expect tab.is_visible("4 records in acme.com, beta.com.")
+}
+
+const dashboard_rows = """
+  @      TXT   v=spf1 include:_spf.google.com -all
+  _dmarc TXT   v=DMARC1; p=reject
+  www    CNAME shop.myshopify.com
+  """
+
+const dashboard_lines: List<Text> = [
+  `@ 3600 IN TXT "v=spf1 include:_spf.google.com -all"`,
+  `_dmarc 3600 IN TXT "v=DMARC1; p=reject"`,
+  "www 3600 IN CNAME shop.myshopify.com.",
+]
+
+const eu_file =
+  "$ORIGIN eu.acme.com.\n@ SOA ns1.dns.example. admin 1 1 1 1 1\n  IN NS ns1.dns.example."
+
+const style_field = "A name with no final dot"
+const as_dashboard = "May be whole, as in a dashboard"
+const as_zone_file = "Is relative, as in a zone file"
+
+// The form over the sample, with the domain acme.com.
+fn open_form() -> BrowserTab {
+  tab = open_tab("/")
+  tab.click("Paste records")
+  tab.type("Domain", "acme.com")
+  tab
+}
+
+fn drop_file(tab: BrowserTab, name: Str, bytes: [u8]) {
+  tab.add_file(name, "text/plain", bytes)
+  tab.drop_files(css(".drop-zone"), [name])
+}
+
+fn alerts(tab: BrowserTab) -> List<Text> { tab.texts(css("dialog [role=alert]")) }
+
+// Uses the records, and returns the lines of acme.com's file.
+fn used(tab: BrowserTab) -> List<Text> {
+  tab.click("Use these records")
+  tab.click("Zone files")
+  download(tab, "acme.com")
+}
+
+test "a dashboard's rows and a zone file keep their own styles, whichever comes first" {
+  tab = open_form()
+  is_file_first = each(false, true)
+  if is_file_first { drop_file(tab, "eu.zone", eu_file.bytes) }
+  tab.paste("Records to paste", dashboard_rows)
+  if not is_file_first { drop_file(tab, "eu.zone", eu_file.bytes) }
+  expect tab.has_text(css(".paste-preview"), "5 records in ") and alerts(tab).is_empty()
+  file = used(tab)
+  expect dashboard_lines.all(line => file.has(line))
+  expect download(tab, "eu.acme.com").has("@ 3600 IN NS ns1.dns.example.")
+}
+
+const soa_row = "@ 3600 SOA ns1.dns.example admin.dns.example 1 7200 900 1209600 300"
+
+test "rows with an SOA row wait for a style, and either can be chosen" {
+  tab = open_form()
+  tab.paste("Records to paste", "{soa_row}\n{dashboard_rows}")
+  expect tab.is_disabled("Use these records")
+  expect alerts(tab) == [
+    "Line 1 has the target “ns1.dns.example”, with no final dot. Is it from a zone file or a dashboard? Choose a style under “A name with no final dot”.",
+  ]
+
+  // A browser says nothing when the option that's on show is picked.
+  expect tab.value(style_field) == ""
+  (style, lines): (Str, List<Text>) = each(
+    (as_dashboard, dashboard_lines),
+    (as_zone_file, ["www 3600 IN CNAME shop.myshopify.com.acme.com."]),
+  )
+
+  tab.type(style_field, style)
+  expect alerts(tab).is_empty()
+  file = used(tab)
+  expect lines.all(line => file.has(line))
+}
+
+test "rows with a blank name wait for a style, and as a dashboard's, that row can't be read" {
+  tab = open_form()
+  tab.paste("Records to paste", "{dashboard_rows}\n\tMX 10 aspmx.l.google.com")
+  expect tab.is_disabled("Use these records")
+  expect alerts(tab)[0].starts_with("Line 1 has a TXT value with no quotes.")
+  tab.type(style_field, as_dashboard)
+  expect tab.is_visible("3 records in acme.com. 1 line can't be read.")
+  expect tab.has_text(css(".paste-preview ul"), "Line 4: ")
+  tab.click("Leave those lines out. They won't be in the zone files.")
+  file = used(tab)
+  expect dashboard_lines.all(line => file.has(line))
+}
+
+test "a zone file with no directive needs no style, if nothing in it is in doubt" {
+  tab = open_form()
+  tab.paste(
+    "Records to paste",
+    """
+      @   SOA   ns1.dns.example. admin 1 1 1 1 1
+          NS    ns1.dns.example.
+      www CNAME lb
+      t   TXT   "a; b"
+      """,
+  )
+
+  expect alerts(tab).is_empty() and used(tab).has("www 3600 IN CNAME lb.acme.com.")
 }
