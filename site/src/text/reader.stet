@@ -11,9 +11,18 @@ pub type Extent = line | set | export
 
 pub data Problem { line: Int, message: Text, extent: Extent = :line }
 
+// A line that may be a dashboard's, in a text that was taken for a zone file. `sign` says what the
+// line has.
+pub data Doubt { line: Int, sign: Text }
+
 // Every entry of the text is one of the records, one of the problems or one of the duplicates,
 // unless it's a directive.
-pub data Reading { records: List<Record> = [], problems: List<Problem> = [], duplicates: Int = 0 }
+pub data Reading {
+  records: List<Record> = [],
+  problems: List<Problem> = [],
+  duplicates: Int = 0,
+  doubt: Doubt? = none,
+}
 
 // What comes after this line is read as if it had been pasted by itself.
 const file_break = "; ---------- next file ----------"

@@ -308,3 +308,87 @@ test "a CNAME is flattened only if it's at the top of its zone, and has tags" {
     read("@ CNAME a ; cf_tags=x\n@ CNAME b ; a note\nwww CNAME c ; cf_tags=x", domain: "acme")
   expect reading.records.map(it => it.kind) == [:flattened, :cname, :cname]
 }
+
+// A dashboard's rows. One that `differs` has a value that isn't written as a zone file's would be.
+table Row      | text: Str                       | differs: Bool {
+  address      | "db A 192.0.2.1"                | false
+  short_alias  | "a CNAME db"                    | false
+  whole_alias  | "b 60 IN CNAME x.other."        | false
+  no_mail      | "c MX 0 ."                      | false
+  quoted       | `d TXT "a.b; c" "d"`            | false
+  named_txt    | "txt A 192.0.2.2"               | false
+  dotted_name  | "e.f AAAA ::ffff:192.0.2.1"     | false
+  comment      | "; g TXT a b"                   | false
+  policy       | "_dmarc TXT v=DMARC1; p=reject" | true
+  one_word     | "h 60 IN txt token"             | true
+  bracket      | "i TXT 1) first"                | true
+  spf          | "j SPF v=spf1 -all"             | true
+  alias        | "k CNAME shop.other"            | true
+  padded_alias | "  l CNAME shop.other"          | true
+  top_alias    | "@ ALIAS lb.other"              | true
+  mail         | "@ MX 10 mx.other"              | true
+  server       | "m NS ns.other"                 | true
+  service      | "_s._tcp SRV 1 1 443 sip.other" | true
+  https        | "n HTTPS 1 cdn.other alpn=h2"   | true
+}
+
+// The rows that a zone file could have too.
+table Lookalike | text: Str                               | differs: Bool {
+  soa           | "@ SOA ns.other. admin 1 1 1 1 1"       | false
+  named_soa     | "acme. SOA ns admin.other. 1 1 1 1 1"   | false
+  soa_server    | "@ 60 SOA ns.other admin 1 1 1 1 1"     | true
+  soa_mailbox   | "@ SOA ns.other. admin.other 1 1 1 1 1" | true
+  blank_address | "\tA 192.0.2.3"                         | false
+  blank_mail    | "\tMX 10 mx.other"                      | true
+  blank_text    | " 60 TXT a b"                           | true
+}
+
+fn text_of(rows: [Row]) -> Text { rows.map(row => row.text).join("\n") }
+
+test "rows that are taken for a zone file are in doubt exactly if a value differs" (
+  before: List<Row>,
+  lookalike: Lookalike,
+  after: List<Row>,
+) {
+  lines: List<(Str, Bool)> = [(Row.address.text, false)]
+    + before.map(it => (it.text, it.differs))
+    + [(lookalike.text, lookalike.differs)]
+    + after.map(it => (it.text, it.differs))
+  text = lines.map(line => line.0).join("\n")
+  expect read(text, domain: "acme").doubt?.line == lines.find_where(it => it.1).map(at => at + 1)
+
+  // A directive settles it, and so does a style that's chosen.
+  expect read("{text}\n$TTL 60", domain: "acme").doubt is none
+  expect read_zones(text, named("acme"), each(Style.zone_file, Style.list)).doubt is none
+}
+
+table Place | at: Size {
+  first     | 0
+  second    | 1
+  last      | 2
+}
+
+test "the pasted text and each file are read as each would be alone, in any order" (
+  pasted: List<Row>,
+  file: File,
+  opened: List<Row>,
+  is_file_first: Bool,
+  place: Place,
+) {
+  (zone_file, rows) = (file.text("eu.acme", 1), text_of(opened))
+  var parts: List<Text> = if is_file_first { [zone_file, rows] } else { [rows, zone_file] }
+  parts.insert(place.at, text_of(pasted))
+
+  // Opening a file leaves the caret at the end, so that's where a paste goes.
+  var text = ""
+  for at, part in parts {
+    text = if at == place.at { text + part } else { with_file(text, part) }
+  }
+
+  together = read(text, domain: "acme")
+  alone = parts.map(part => read(part, domain: "acme"))
+  expect together.records.map(it => it.content())
+    == Set.of(alone.flat_map(it => it.records).map(it => it.content())).keys()
+  expect together.problems.size == alone.sum(it => it.problems.size)
+  expect (together.doubt is none) == alone.all(it => it.doubt is none)
+}
