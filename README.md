@@ -68,9 +68,16 @@ A move's box, which updates the records that point into the branch, updates the 
 
 ## Pasting several zones
 
-Each file that you open is read as it would be by itself, with the form's domain and style. In one pasted text, a zone begins at its SOA record, or at an `$ORIGIN` that's outside the zone before it. So a child with no SOA record has to be opened as a file or pasted by itself, or it's taken for a branch of its parent.
+The pasted text and each file that you open are read as each would be by itself, with the form's domain. A line in the field marks where each one ends, so what you paste after a file is no part of it. In one pasted text, a zone begins at its SOA record, or at an `$ORIGIN` that's outside the zone before it. So a child with no SOA record has to be opened as a file or pasted by itself, or it's taken for a branch of its parent.
 
 After a bad `$ORIGIN`, or a second `@ SOA` that has no `$ORIGIN` of its own, no record is read until a line names its zone. A record with no TTL takes the last `$TTL` in its text, or else the last TTL, or else 3600.
+
+## A paste's style
+
+In a zone file, a name with no final dot is relative, and a semicolon begins a comment. In a dashboard's rows, such a name may be whole, and a TXT value needs no quotes.
+
+- Unless you choose a style, the pasted text and each file get the style that each would get alone, and the form says what they were taken for.
+- A text that's taken for a zone file, but has no `$` line, is in doubt if it has a TXT or SPF value with no quotes, or a target with a dot but no final dot. An SOA record's mailbox counts as a target. The form names the first such line, and uses nothing until you choose either style.
 
 ## Typing a name
 
@@ -155,7 +162,7 @@ They're about the page's own picture of DNS, which trusts two things that real s
 
 The rest is only tested:
 
-- Reading pasted text, and both providers' exports. The files of generated plans are read back, and their records, marks and answers compared, but none has been loaded into a real name server or a provider. Generated files are read together, and compared with each by itself.
+- Reading pasted text, and both providers' exports. The files of generated plans are read back, and their records, marks and answers compared, but none has been loaded into a real name server or a provider. Generated files and rows are read together, and compared with each by itself. Generated rows also test when a style is in doubt.
 - Reading a typed name. Generated names are compared with the rule above, as lookups, as saved names and as each kind of target.
 - That a name that the page fills in stays the same name.
 - That different values are spelled differently, and that their order is ignored. The proofs compare answers by the code's own spelling.
@@ -198,6 +205,8 @@ Traces, changed answers and dangling targets are also compared with a second, sl
 - A move that an older page saved updates SPF names too, unless its box was unticked. A later step that changed or deleted such a record by its old text is then skipped, and the plan says so.
 - Very wide routing is slow. Opening, moving and downloading took 15 s for 100 CNAME choices with 100 aliases to them, and 75 s for 20 names whose 400 choices all loop.
 - In the outline, a name that doesn't fit is cut short, and shows whole under the pointer. A row with more marks than fit loses the last of them until the outline is made wider.
+- A style that you choose applies to the pasted text and to every file. If they need different ones, paste them one at a time. As a dashboard's, a row's first word is always its name, so write `@` for a blank one: otherwise the row can't be read, or its TTL or `IN` is taken for its name.
+- Rows are only in doubt for their TXT values and targets. If they have none in doubt, an SOA row or a blank name still makes them a zone file, and so does pasting them into the text of one.
 - It doesn't ask any real server, or know about caches.
 - It can't read `$INCLUDE`, `$GENERATE`, DNAME, DNSSEC's keys and signatures, or a provider's own types other than ALIAS, and says so for each line. DS records are kept, but can't be looked up.
 - It reads no other format of export: not CSV, Terraform, other providers' JSON, Cloudflare's API, or the AWS CLI's YAML, text and tables. It only writes zone files, so it can't make Route 53's change batches.

@@ -29,10 +29,10 @@ pub view PasteForm() {
 
   live domain: Name? = name.parse(@domain_text) catch _ { none }
   live is_bad_domain = @domain is none and not @domain_text.is_blank()
-  live style = @chosen_style else reader.guess_style(@text)
-  live reading = reader.read_zones(@text, @domain, @style)
+  live reading = reader.read_zones(@text, @domain, @chosen_style)
   live is_ready = not @reading.records.is_empty()
     and not @is_bad_domain
+    and @reading.doubt is none
     and (@reading.problems.is_empty() or @reading.problems == @excused)
 
   action open_file(file: File) {
@@ -102,7 +102,8 @@ pub view PasteForm() {
         </label>
         <label>
           "A name with no final dot"
-          <select value={@style} on.change={@chosen_style = value}>
+          <select value={edit @chosen_style}>
+            <option value="">"Is worked out for each text"</option>
             <option value="zone_file">"Is relative, as in a zone file"</option>
             <option value="list">"May be whole, as in a dashboard"</option>
           </select>
@@ -113,6 +114,11 @@ pub view PasteForm() {
       </div>
       if @is_bad_domain {
         <p class="danger" role="alert">"The domain should be a name such as example.com."</p>
+      }
+      if @reading.doubt is some(doubt) {
+        <p class="danger" role="alert">
+          "Line {doubt.line} has {doubt.sign}. Is it from a zone file or a dashboard? Choose a style under “A name with no final dot”."
+        </p>
       }
       if @file_problem is some(message) { <p class="danger" role="alert">{message}</p> }
       if not @text.is_blank() { <PastePreview reading={@reading}/> }
@@ -141,7 +147,7 @@ pub view PasteForm() {
 
 fn marks(text: Str, reading: Reading) -> List<Mark> {
   lines = text.lines()
-  reading.problems.filter_map(problem => {
-    Mark { line: problem.line, start: 0, end: (try lines.get(problem.line - 1)).size }
-  })
+  var marked = Set.of(reading.problems.map(problem => problem.line))
+  if reading.doubt is some(doubt) { marked.put(doubt.line) }
+  marked.keys().filter_map(line => Mark { line, start: 0, end: (try lines.get(line - 1)).size })
 }

@@ -153,6 +153,13 @@ test "a dashboard's rows and a zone file keep their own styles, whichever comes 
   tab.paste("Records to paste", dashboard_rows)
   if not is_file_first { drop_file(tab, "eu.zone", eu_file.bytes) }
   expect tab.has_text(css(".paste-preview"), "5 records in ") and alerts(tab).is_empty()
+  expect tab.texts(css(".guesses"))
+    == if is_file_first {
+      ["Taken for a zone file and a dashboard's rows."]
+    } else {
+      ["Taken for a dashboard's rows and a zone file."]
+    }
+
   file = used(tab)
   expect dashboard_lines.all(line => file.has(line))
   expect download(tab, "eu.acme.com").has("@ 3600 IN NS ns1.dns.example.")

@@ -3,6 +3,7 @@ import fields { Fields }
 import extra/data_table
 import ../text/cloudflare
 import ../text/reader { Extent, Problem, Reading }
+import ../text/values { Style }
 import ../views/parts { Marks }
 
 const max_bad_lines = 5
@@ -34,6 +35,11 @@ pub view PastePreview(reading: Reading) {
 
   <div class="paste-preview">
     <p role="status"><strong>{summary(reading)}</strong></p>
+    if not reading.guesses.is_empty() and reading.doubt is none {
+      <p class="muted guesses">
+        "Taken for {reading.guesses.keys().map(it => source(it)).join(" and ")}."
+      </p>
+    }
     <ul class="danger">
       for at, problem in @listed key at {
         <li>"Line {problem.line}: {problem.message}"</li>
@@ -63,6 +69,11 @@ pub view PastePreview(reading: Reading) {
       </data_table.Table>
     }
   </div>
+}
+
+table source(style: Style) -> Str {
+  :zone_file => "a zone file"
+  :list      => "a dashboard's rows"
 }
 
 // A bad line is marked in the text too, but an export may be all one line.

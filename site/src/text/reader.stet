@@ -16,38 +16,46 @@ pub data Problem { line: Int, message: Text, extent: Extent = :line }
 pub data Doubt { line: Int, sign: Text }
 
 // Every entry of the text is one of the records, one of the problems or one of the duplicates,
-// unless it's a directive.
+// unless it's a directive. `guesses` has the styles that were worked out, if none was chosen.
 pub data Reading {
   records: List<Record> = [],
   problems: List<Problem> = [],
   duplicates: Int = 0,
+  guesses: Set<Style> = Set(),
   doubt: Doubt? = none,
 }
 
 // What comes after this line is read as if it had been pasted by itself.
-const file_break = "; ---------- next file ----------"
+const file_break = "; ---------- what follows is read by itself ----------"
 
-// The text with an opened file added to it.
+// The text with an opened file added to it. A break ends the file, so that what's pasted next isn't
+// taken for a part of it.
 pub fn with_file(text: Str, contents: Str) -> Text {
-  if text.is_blank() { contents } else { "{text}\n{file_break}\n{contents}" }
+  file = "{contents}\n{file_break}\n"
+  if text.is_blank() { return file }
+  if text.ends_with("\n{file_break}\n") { "{text}{file}" } else { "{text}\n{file_break}\n{file}" }
 }
 
 // Text is taken for a zone file only if it has something that a dashboard wouldn't show.
-pub fn guess_style(text: Str) -> Style {
-  files = text.lines().split_where(line => line == file_break)
-  entries = files
-    .filter(lines => not route53.is_export(lines))
-    .flat_map(lines => entries_of(lines, :zone_file))
+fn guess_style(entries: [Entry]) -> Style {
   has_name = entries.any(entry => not entry.is_indented)
   is_zone_file = entries.any(entry => {
     first = entry.words.first() else return false
-    leaves_name_out = entry.is_indented and (is_prefix(first) or begins_with_kind(entry))
-    first.starts_with("$")
-      or (leaves_name_out and (has_name or first == "IN"))
+    is_directive(entry)
+      or (leaves_name_out(entry) and (has_name or first == "IN"))
       or (is_soa(entry) and (first == "@" or first.ends_with(".")))
   })
 
   if is_zone_file { :zone_file } else { :list }
+}
+
+fn is_directive(entry: Entry) -> Bool {
+  entry.words.first() is some(first) and first.starts_with("$")
+}
+
+fn leaves_name_out(entry: Entry) -> Bool {
+  first = entry.words.first() else return false
+  entry.is_indented and (is_prefix(first) or begins_with_kind(entry))
 }
 
 // A row whose name is "alias" has more than a target after that.
@@ -55,13 +63,39 @@ fn begins_with_kind(entry: Entry) -> Bool {
   Kind.parse(entry.words[0]) is some(kind) and (kind != :alias or entry.words.size == 2)
 }
 
-// `domain` is needed unless the text names its own, by $ORIGIN or by an SOA record.
-pub fn read_zones(text: Str, domain: Name?, style: Style) -> Reading {
+// Only a directive is sure to come from a zone file, since rows can have an SOA record or a blank
+// name too.
+fn first_doubt(entries: [Entry], lines: [Str], lines_before: Int) -> Doubt? {
+  if entries.any(entry => is_directive(entry)) { return none }
+  for entry in entries {
+    sign = dashboard_sign(with_words(entry, lines)) else continue
+    return Doubt { line: lines_before + entry.line, sign }
+  }
+
+  none
+}
+
+// A row's text may have a stray bracket or quotation mark, and is then split at its spaces.
+fn with_words(entry: Entry, lines: [Str]) -> Entry {
+  if entry.problem is none { return entry }
+  Entry { ..entry, words: words.plain(lines[entry.line - 1]).words().list().map(it => Text(it)) }
+}
+
+fn dashboard_sign(entry: Entry) -> Text? {
+  parts: List<Text> = if leaves_name_out(entry) { ["@"] + entry.words } else { entry.words }
+  at = try kind_position(parts)
+  values.dashboard_sign(try Kind.parse(parts[at]), parts[at + 1..])
+}
+
+// `domain` is needed unless the text names its own, by $ORIGIN or by an SOA record. Unless a style
+// is `chosen`, the pasted text and each file get their own.
+pub fn read_zones(text: Str, domain: Name?, chosen: Style?) -> Reading {
   var found = Found {}, lines_before = 0
   for lines in text.lines().split_where(line => line == file_break) {
     if route53.is_export(lines) {
       found.read_export(lines, domain, lines_before)
     } else {
+      style = chosen else found.reading.guess(lines, lines_before)
       var entries = entries_of(lines, style)
       for edit entry in entries { entry.line += lines_before }
       found = read_file(entries, domain, style, found)
@@ -71,6 +105,15 @@ pub fn read_zones(text: Str, domain: Name?, style: Style) -> Reading {
   }
 
   found.reading
+}
+
+// Works out one text's style, and notes the first doubt.
+fn Reading.guess(edit self, lines: [Str], lines_before: Int) -> Style {
+  entries = entries_of(lines, :zone_file)
+  style = guess_style(entries)
+  if not entries.is_empty() { @guesses.put(style) }
+  if style == :zone_file and @doubt is none { @doubt = first_doubt(entries, lines, lines_before) }
+  style
 }
 
 fn read_file(entries: [Entry], domain: Name?, style: Style, take found: Found) -> Found {
@@ -175,7 +218,7 @@ type Reader {
 }
 
 fn Reader.read(edit self, entry: Entry) fails Unreadable {
-  if entry.words.first() is some(first) and first.starts_with("$") { return @read_directive(entry) }
+  if is_directive(entry) { return @read_directive(entry) }
 
   // If this entry's name turns out to be bad, the indented lines after it mustn't go to an earlier
   // name.

@@ -1,7 +1,7 @@
 import ../dns/helpers { named }
 
 fn read(text: Str, domain: Str = "") -> Reading {
-  read_zones(text, if domain.is_empty() { none } else { named(domain) }, guess_style(text))
+  read_zones(text, if domain.is_empty() { none } else { named(domain) }, none)
 }
 
 fn Reading.rows(self) -> List<Text> {

@@ -35,9 +35,7 @@ fn with_fields(set: Str, more: Str) -> Text {
   if more.is_empty() { set } else { "{set.trim_suffix("}")},{more}}" }
 }
 
-fn read(text: Str, domain: Name? = none) -> Reading {
-  reader.read_zones(text, domain, reader.guess_style(text))
-}
+fn read(text: Str, domain: Name? = none) -> Reading { reader.read_zones(text, domain, none) }
 
 fn rows(sets: [Text]) -> List<Text> { rows_of(read(export_of(sets)).records[2..]) }
 

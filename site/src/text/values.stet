@@ -60,6 +60,19 @@ fn is_bare(text: Str) -> Bool {
   text != "(" and not text.trim_prefix("(").trim().starts_with(`"`)
 }
 
+// What a value has that's written as a dashboard would write it, if anything.
+pub fn dashboard_sign(kind: Kind, parts: [Text]) -> Text? {
+  if kind is :txt | :spf and not parts.is_empty() and is_bare(parts.join(" ")) {
+    return "a TXT value with no quotes"
+  }
+
+  // An SOA record's mailbox is read as a target too.
+  positions: List<Int> = if kind == :soa { [0, 1] } else { [try target_position(kind)] }
+  targets = positions.filter_map(at => Text(try parts.get(at)))
+  target = try targets.first_where(word => word.has('.') and not word.ends_with("."))
+  "the target “{target}”, with no final dot"
+}
+
 // Reads seconds, or a time with units such as 1h30m.
 pub fn parse_ttl(word: Str) -> Ttl? {
   var total = 0, number: Ttl? = none

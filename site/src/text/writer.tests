@@ -51,7 +51,7 @@ test "the largest serial wraps round, as RFC 1982 says" {
 
 fn read_back(zones: Zones) -> reader.Reading {
   text = zone_files(zones, zones).map(file => file.after else "").join("\n")
-  reader.read_zones(text, none, reader.guess_style(text))
+  reader.read_zones(text, none, none)
 }
 
 test "a record of every kind reads back as it was" {
