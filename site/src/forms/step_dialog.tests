@@ -1,5 +1,5 @@
 // What a step's preview warns of, and that the report agrees once the step is added.
-import test_tabs { css }
+import test_tabs { BrowserTab, css }
 import ../views/gestures {
   download, draft_change, draft_move, draft_record, draft_servers, figures, is_all_clear, listed,
   look_up, open_acme, reported,
@@ -157,4 +157,64 @@ test "glue that's deleted, and replaced by another address, doesn't get the all-
   expect tab.texts(css(".effects .title")) == ["Name servers that can't be found"]
   draft_record(tab, "ns.eu", "A", "192.0.2.35")
   expect tab.texts(css(".preview .tag")) == ["new glue"] and not is_all_clear(tab)
+}
+
+// acme.com hands eu to this server, and the child zone lists two of good.example's.
+fn with_child(server: Str) -> Text {
+  """
+    eu  NS  {server}
+    $ORIGIN eu.acme.com.
+    @   SOA ns1.good.example. admin 1 1 1 1 1
+    @   NS  ns1.good.example.
+    @   NS  ns2.good.example.
+    www A   192.0.2.1
+    """
+}
+
+// The child may have the same record, and its button comes after the parent's.
+fn draft_parents_server(tab: BrowserTab, server: Str) {
+  look_up(tab, "eu")
+  tab.click(css(".records li:first-child [data-tip=Change]"))
+  expect tab.value("Zone") == "acme.com"
+  tab.type("Value", server)
+}
+
+const typo_detail =
+  "acme.com hands eu.acme.com to ns1.typo.example, which isn't among that zone's own NS records."
+
+const typo_line = "- [wrong server] eu.acme.com NS: {typo_detail}"
+
+test "a delegation to a server that its child zone doesn't list is a finding, which no figure counts" {
+  tab = open_acme(with_child("ns1.good.example."))
+  expect tab.is_visible("Nothing else was found.")
+  draft_parents_server(tab, "ns2.good.example.")
+  expect is_all_clear(tab)
+
+  tab.type("Value", "ns1.typo.example.")
+  expect not is_all_clear(tab) and tab.texts(css(".preview dd")) == ["0", "0", "0"]
+  expect tab.texts(css(".preview li span")) == ["eu", "wrong server"]
+  expect tab.texts(css(".preview li small")) == [typo_detail]
+  tab.click("Add to the plan")
+  expect figures(tab) == ["0", "0", "0"] and tab.texts(css(".effects .detail")) == [typo_detail]
+  expect reported(tab, "What it causes") == [typo_line]
+  look_up(tab, "www.eu")
+  expect tab.texts(css(".current .ending p")) == ["192.0.2.1"]
+}
+
+test "a server that's wrong today is already there, until the servers are changed" {
+  tab = open_acme(with_child("ns1.typo.example."))
+  expect reported(tab, "Already there") == [typo_line]
+  expect tab.texts(css("[data-name='eu.acme.com'] .tag")).has("wrong server")
+  draft_record(tab, "new", "A", "192.0.2.9")
+  expect is_all_clear(tab)
+  tab.click("Cancel")
+
+  draft_parents_server(tab, "ns2.typo.example.")
+  expect not is_all_clear(tab)
+  tab.click("Cancel")
+
+  draft_servers(tab, "eu", "ns1.good.example.")
+  tab.click("Add to the plan")
+  expect reported(tab, "No longer found") == [typo_line]
+  expect reported(tab, "Already there").is_empty() and reported(tab, "What it causes").is_empty()
 }
