@@ -125,6 +125,35 @@ pub spec fn is_handed_over(before: Zones, after: Zones, now: Record) -> Bool {
     }
 }
 
+// Whether a delegation sends lookups to a server that isn't one of those that the child zone lists.
+pub spec fn names_wrong_server(zones: Zones, record: Record) -> Bool {
+  opaque
+
+  record.kind == :ns
+    and standing(zones, record) == :handoff
+    and (any own in zones.records { is_at_top(own, record.name) })
+    and not any own in zones.records {
+      is_at_top(own, record.name) and own.value.target == record.value.target
+    }
+}
+
+spec fn is_at_top(server: Record, zone: Name) -> Bool {
+  server.kind == :ns and server.zone == zone and server.name == zone
+}
+
+// Every branch that's handed to a wrong server was handed to that same wrong server before.
+pub spec fn adds_no_wrong_server(before: Zones, after: Zones) -> Bool {
+  every now in after.records {
+    if names_wrong_server(after, now) {
+      any was in before.records {
+        names_wrong_server(before, was)
+          and was.name == now.name
+          and was.value.target == now.value.target
+      }
+    }
+  }
+}
+
 // The harms, whichever steps brought them about.
 pub spec fn are_safe(before: Zones, after: Zones) -> Bool {
   (every now in after.records { fits(before, after, now) })

@@ -146,6 +146,11 @@ pub fn preview(today: Zones, planned: Survey, moves: [Move], step: Step, saved: 
       }
   }
 
+  // No step hands a branch to a server that doesn't answer for it, and gets the all-clear.
+  claim if succeeds and step.apply(planned.zones) returns zones and result.is_all_clear() {
+    handoffs.adds_no_wrong_server(planned.zones, zones)
+  }
+
   after = Survey(step.apply(planned.zones))
   own = review(planned, after, saved, moves: step.moves())
   proof changes.no_rows_keep_every_choice(planned.zones, after.zones)
