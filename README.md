@@ -16,7 +16,7 @@ The first visit shows a made-up company, with a plan that goes wrong.
 1. **Paste records**, from zone files, from an export of Route 53's or Cloudflare's, or from a dashboard's rows. You see how they were read, and a line that can't be read is only left out if you agree.
 2. **Pick a name** in the outline, or type any name (Ctrl+K), to trace it today and with the plan.
 3. **Move or delegate a branch**, by its buttons or by dragging it. The form shows what would break as you type. You can also take a delegation back, and add, change or delete records.
-4. **Read the report.** It lists the records that become hidden, the aliases left dangling and the answers that change, apart from what was already wrong. It also warns of DS records that may no longer fit, branches that are left unsigned, glue that changes and records that new servers may not support. Keep the names that matter under **Saved names**.
+4. **Read the report.** It lists the records that become hidden, the aliases left dangling and the answers that change, apart from what was already wrong. It also warns of servers that a child zone doesn't list, DS records that may no longer fit, branches that are left unsigned, glue that changes and records that new servers may not support. Keep the names that matter under **Saved names**.
 5. **Download the zone files**, and the report from the ⋯ menu.
 
 The plan is a list of steps that's played over what you pasted. So you can drop any step, undo (Ctrl+Z), or paste fresher records and keep the plan.
@@ -99,7 +99,7 @@ These rules are proved for any records, apart from the parts that are said to be
 
 They're about the page's own picture of DNS, which trusts two things that real servers may not bear out. So a step can get the all-clear and still break a name:
 
-- A child zone that the page has is taken to answer, whichever servers its parent's NS records name.
+- A child zone that the page has is taken to answer, whichever servers its parent's NS records name. One that the child doesn't list is a finding, unless the child lists none.
 - A provider alias is taken to reach its target, even once that's in another zone.
 
 **Lookups**
@@ -130,6 +130,7 @@ They're about the page's own picture of DNS, which trusts two things that real s
   - The targets of hidden records and SOA records aren't checked, nor are the names in SPF records. A name server isn't listed as unchecked.
 - **A hidden, dangling, masked or unchecked record is "already there" exactly if it had that fault before,** unless it dangles or is masked and its target has been edited. Otherwise it's blamed on the plan.
 - **An edited target that dangles or is masked never gets the all-clear,** and neither fault is listed as no longer found. A target that has only followed a move doesn't count as edited.
+- **A step that makes a parent name a server that its child zone doesn't list never gets the all-clear,** whether it changes the parent or the child. The report lists each such server, under "Already there" if that branch has it today too. That it lists no other is only tested. A hidden NS record isn't checked, nor is a child with no NS record at its top.
 - **The report lists each of these four risks,** and the step that brings a plan its first risk never gets the all-clear. That a preview shows later risks, and that no false one is listed, are only tested.
   - **A DS record that keeps its value, but has another name or a new server,** if it's handed out with a delegation both today and with the plan. So is one that's deleted and added again, unless its name has a DS record and all of those servers today.
   - **A signed delegation that remains with no DS record,** at its own name or where the moves took it.
@@ -166,7 +167,7 @@ The rest is only tested:
 - Reading a typed name. Generated names are compared with the rule above, as lookups, as saved names and as each kind of target.
 - That a name that the page fills in stays the same name.
 - That different values are spelled differently, and that their order is ignored. The proofs compare answers by the code's own spelling.
-- Finding the plan's moves and following a name through several, which the rules on edited targets, signed delegations and glue rely on.
+- Finding the plan's moves and following a name through several, which the rules on edited targets, wrong servers, signed delegations and glue rely on.
 - Listing loops, missing glue, blocked wildcards and what's no longer found, whether those and conflicts were already there, and counting the hidden and the dangling.
 - That the page hands the right zones to the proved code, and all that it draws and downloads, including loops and the "unchecked" marks.
 - Saving, Undo, and getting through each dialog by keyboard.
@@ -179,6 +180,7 @@ Traces, changed answers and dangling targets are also compared with a second, sl
 
 - A delegation can hand its records over to a new zone, which lookups then follow, or leave them behind, where they're hidden. A pasted child zone only answers if its parent delegates to it. Taking a delegation back removes its DS records too. A wildcard can't be delegated, or be the top of a zone.
 - MX, SRV and other records with a target can dangle too, and count as aliases in the report's figures. So does an alias whose target is gone but is masked by a wildcard. If you edit a target and it then dangles or is masked, that's blamed on the plan, even if it had that fault before, and it isn't also "No longer found". It stays under "Already there" if its target is today's, or what the plan's moves have made of that.
+- Each server that a parent names for a child zone, and that isn't among the NS records at the child's top, is a "wrong server", which no figure counts. The child may list more. It's known by its branch and its name, so swapping it for another wrong one is blamed on the plan, and deleting it and adding it again isn't. It stays under "Already there" if a move renames either, but that move's preview shows it in place of an all-clear.
 - A DS record that's in use today and with the plan is a finding if it keeps its value but has another name, or if its delegation has a server that it doesn't have today. Only dropping a server is no finding. It's known by its value, in either case and whatever its spaces, so adding it again or copying it to another name counts. So does delegating a name that has a DS record already. A server is known by its name, so one that a move renames is new. The page never edits or removes a DS record because of this.
 - A delegation that has DS records today, and remains with none, is one finding. Taking it back or deleting its branch isn't, unless that name is then delegated again.
 - If a server has glue in a zone both today and with the plan, and its addresses there differ, that's one finding, even if the plan also moves it. Order and TTL don't count. An address that answers today is compared too, if a delegation makes glue of it, and so is glue that a step carries into another zone. A server that loses all its glue is one that can't be found.

@@ -53,14 +53,15 @@ pub view StepDialog(title: Str, draft: Draft, children: view(), on.added: Step) 
   </dialog.AlertDialog>
 }
 
-// A risk has a `detail`, since no figure counts it and no lookup shows it. So does a choice that
-// dangles, since its name doesn't say which it is.
+// A risk or a wrong server has a `detail`, since no figure counts it and no lookup shows it. So
+// does a choice that dangles, since its name doesn't say which it is.
 data Effect { name: Text, label: Text, tone: Literal, detail: Text? = none }
 
 fn effects(report: Review) -> List<Effect> {
   findings = report.caused.sorted_by(finding => Int(finding.issue)).map(it => {
     is_choice = it.issue.is_dangling() and it.record?.choice is not none
-    detail: Text? = if it.issue.is_risk() or is_choice { it.detail } else { none }
+    has_detail = it.issue.is_risk() or it.issue == :wrong_server or is_choice
+    detail: Text? = if has_detail { it.detail } else { none }
     Effect { name: state.short(it.query.name), label: it.issue.tag, tone: it.issue.tone, detail }
   })
 

@@ -9,21 +9,22 @@ import ../dns/trace { Query }
 import ../dns/zones { Zones }
 import ./faults { fault_of, fault_of_target, is_fault, is_true, lists }
 
-pub table Issue | title: Str                                 | tag: Str      | tone: Literal {
-  stale_ds      | "DS records that may not fit"              | "DS at risk"  | "danger"
-  unsigned      | "Delegations that are no longer signed"    | "unsigned"    | "warning"
-  new_glue      | "Glue that changes"                        | "new glue"    | "warning"
-  handed        | "Records that new servers may not support" | "handed over" | "warning"
-  hidden        | "Hidden records"                           | "hidden"      | "danger"
-  dangling      | "Dangling aliases"                         | "dangling"    | "danger"
-  caught        | "Dangling, but masked by a wildcard"       | "masked"      | "warning"
-  circle        | "Alias loops"                              | "loop"        | "danger"
-  conflict      | "Aliases that share their name"            | "conflict"    | "danger"
-  unrouted      | "Plain records beside choices"             | "conflict"    | "danger"
-  no_glue       | "Name servers that can't be found"         | "no glue"     | "danger"
-  blocked       | "Empty names that block a wildcard"        | "blocks *"    | "warning"
-  revealed      | "Hidden records that come back"            | "back"        | "warning"
-  unchecked     | "Unchecked targets"                        | "unchecked"   | "quiet"
+pub table Issue | title: Str                                 | tag: Str       | tone: Literal {
+  wrong_server  | "Servers that a child zone doesn't list"   | "wrong server" | "danger"
+  stale_ds      | "DS records that may not fit"              | "DS at risk"   | "danger"
+  unsigned      | "Delegations that are no longer signed"    | "unsigned"     | "warning"
+  new_glue      | "Glue that changes"                        | "new glue"     | "warning"
+  handed        | "Records that new servers may not support" | "handed over"  | "warning"
+  hidden        | "Hidden records"                           | "hidden"       | "danger"
+  dangling      | "Dangling aliases"                         | "dangling"     | "danger"
+  caught        | "Dangling, but masked by a wildcard"       | "masked"       | "warning"
+  circle        | "Alias loops"                              | "loop"         | "danger"
+  conflict      | "Aliases that share their name"            | "conflict"     | "danger"
+  unrouted      | "Plain records beside choices"             | "conflict"     | "danger"
+  no_glue       | "Name servers that can't be found"         | "no glue"      | "danger"
+  blocked       | "Empty names that block a wildcard"        | "blocks *"     | "warning"
+  revealed      | "Hidden records that come back"            | "back"         | "warning"
+  unchecked     | "Unchecked targets"                        | "unchecked"    | "quiet"
 }
 
 // A target that's masked by a wildcard is missing all the same.

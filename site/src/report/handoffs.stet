@@ -4,7 +4,7 @@ import ../dns/name { Name }
 import ../dns/record { Record }
 import ../dns/standing { standing }
 import ../dns/zones { Zones }
-import ../plan/moving { Move, name_after }
+import ../plan/moving { Move, name_after, target_after }
 import ./faults { lists }
 import ./findings { Finding }
 
@@ -139,6 +139,41 @@ pub spec fn names_wrong_server(zones: Zones, record: Record) -> Bool {
 
 spec fn is_at_top(server: Record, zone: Name) -> Bool {
   server.kind == :ns and server.zone == zone and server.name == zone
+}
+
+// Each is listed. It's inherited if that branch had that wrong server before, under these names or
+// under those that the moves replaced.
+pub spec fn lists_wrong_servers(
+  before: Zones,
+  after: Zones,
+  moves: [Move],
+  caused: [Finding],
+  inherited: [Finding],
+) -> Bool {
+  every now in after.records {
+    if names_wrong_server(after, now) {
+      if had_wrong_server(before, now, moves) {
+        lists(inherited, now, :wrong_server)
+      } else {
+        lists(caused, now, :wrong_server)
+      }
+    }
+  }
+}
+
+pub spec fn had_wrong_server(before: Zones, now: Record, moves: [Move]) -> Bool {
+  any was in before.records {
+    names_wrong_server(before, was) and is_same_handoff(was, now.name, now.value.target, moves)
+  }
+}
+
+pub spec fn is_same_handoff(was: Record, branch: Name, server: Name?, moves: [Move]) -> Bool {
+  opaque
+
+  claim if branch == was.name and server == was.value.target { result }
+
+  (branch == was.name or branch == name_after(moves, was.name))
+    and (server == was.value.target or server == target_after(moves, was.value))
 }
 
 // Every branch that's handed to a wrong server was handed to that same wrong server before.

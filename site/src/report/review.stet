@@ -13,6 +13,7 @@ import ./faults { fault_of, had_fault, is_failed_repair, is_inherited, is_retarg
 import ./findings { Finding, FindingId, Issue }
 import ./handoffs
 import ./risks { risks }
+import ./wrong_servers
 
 pub data Review {
   caused: List<Finding>,
@@ -84,6 +85,9 @@ pub fn review(before: Survey, after: Survey, saved: [Query], moves: [Move] = [])
   // Nor is there an all-clear if resolvers might refuse a branch, stop checking it, or go astray.
   claim if result.is_all_clear() { handoffs.are_safe(before.zones, after.zones) }
   claim handoffs.are_listed(before.zones, after.zones, moves, result.caused)
+  claim handoffs.lists_wrong_servers(
+    before.zones, after.zones, moves, result.caused, result.inherited,
+  )
 
   // A plan with no steps is blamed for nothing.
   claim if identical(before, after) and moves.is_empty() { result.caused.is_empty() }
@@ -114,12 +118,16 @@ pub fn review(before: Survey, after: Survey, saved: [Query], moves: [Move] = [])
   }
 
   (compared, unsaved) = compare_answers(before.zones, after.zones, saved)
+  servers = wrong_servers.compare(before.zones, after.zones, moves)
+  fixed =
+    known.filter(it => it.issue != :unchecked and not later.has(it) and not is_among(it, failed))
   Review {
-    caused: caused + revealed(before, after.zones) + risks(before.zones, after.zones, moves),
-    inherited,
-    fixed: known.filter(
-      it => it.issue != :unchecked and not later.has(it) and not is_among(it, failed)
-    ),
+    caused: caused
+      + servers.caused
+      + revealed(before, after.zones)
+      + risks(before.zones, after.zones, moves),
+    inherited: inherited + servers.inherited,
+    fixed: fixed + servers.fixed,
     saved: compared,
     unsaved,
   }
@@ -130,11 +138,13 @@ pub fn review(before: Survey, after: Survey, saved: [Query], moves: [Move] = [])
 // differs from today's.
 pub fn preview(today: Zones, planned: Survey, moves: [Move], step: Step, saved: [Query]) -> Review
     fails Refusal {
-  // Apart from its risks, it's the review of that step.
+  // Apart from its risks, and a wrong server that it renames, it's the review of that step.
   claim if succeeds and step.apply(planned.zones) returns zones {
     own = review(planned, Survey(zones), saved, moves: step.moves())
     identical(result, Review { ..own, caused: result.caused }) and every finding: Finding {
-      finding.issue.is_risk() or result.caused.has(finding) == own.caused.has(finding)
+      finding.issue.is_risk()
+        or result.caused.has(finding) == own.caused.has(finding)
+        or (finding.issue == :wrong_server and result.caused.has(finding))
     }
   }
 
@@ -156,7 +166,11 @@ pub fn preview(today: Zones, planned: Survey, moves: [Move], step: Step, saved: 
   proof changes.no_rows_keep_every_choice(planned.zones, after.zones)
   known = Set.of(risks(today, planned.zones, moves).map(it => gist(it)))
   added = risks(today, after.zones, moves + step.moves()).filter(it => not known.has(gist(it)))
-  Review { ..own, caused: own.caused.filter(it => not it.issue.is_risk()) + added }
+  shown = Review { ..own, caused: own.caused.filter(it => not it.issue.is_risk()) + added }
+  if not shown.is_all_clear() { return shown }
+
+  // A move can give a wrong server another name, and change no answer.
+  Review { ..shown, caused: wrong_servers.compare(planned.zones, after.zones, []).caused }
 }
 
 // What a finding says, whatever its record's id and TTL are.
