@@ -1,6 +1,6 @@
 import test_tabs { BrowserTab, css, open_tab }
 import ../text/route53
-import ../views/gestures { download, figures, look_up, steps }
+import ../views/gestures { acme_zone, download, draft_record, figures, look_up, open_acme, steps }
 
 with test_tabs
 
@@ -47,7 +47,7 @@ test "a fresh paste is tried against the plan that's there" {
   expect figures(tab) == ["0", "0", "1"]
 
   start_paste(tab, "$ORIGIN acme.test.\na.dev A 192.0.2.1\nnew CNAME a.dev")
-  tab.type("What to do with them", "Replace their zones, and keep the plan")
+  tab.type(mode_field, "Replace their zones, and keep the plan")
   tab.click("Use these records")
   expect outline(tab) == ["acme.test", "new"] and figures(tab) == ["0", "1", "2"]
 }
@@ -214,4 +214,42 @@ test "a zone file with no directive needs no style, if nothing in it is in doubt
   )
 
   expect alerts(tab).is_empty() and used(tab).has("www 3600 IN CNAME lb.acme.com.")
+}
+
+const mode_field = "What to do with them"
+
+test "a second copy of a zone waits until I choose to add it, replace the first or start over" {
+  tab = open_acme("db A 192.0.2.1")
+  draft_record(tab, "new", "A", "192.0.2.9")
+  tab.click("Add to the plan")
+  start_paste(tab, acme_zone("db A 10.0.0.1"))
+  expect tab.is_disabled("Use these records") and tab.value(mode_field) == ""
+  expect alerts(tab) == [
+    "Already here: acme.com. Adding these records would mix the two copies, so choose what to do with them.",
+  ]
+
+  (mode, addresses): (Str, List<Text>) = each(
+    (PasteMode.add.label, ["192.0.2.1", "10.0.0.1", "192.0.2.9"]),
+    (PasteMode.refresh.label, ["10.0.0.1", "192.0.2.9"]),
+    (PasteMode.start_over.label, ["10.0.0.1"]),
+  )
+
+  tab.type(mode_field, mode)
+  expect used(tab).filter_map(line => Text(try line.cut_text(" IN A ").1)) == addresses
+}
+
+test "records with no SOA record, or for another zone, are added with no choice" {
+  tab = open_acme("db A 192.0.2.1")
+  start_paste(tab, "$ORIGIN acme.com.\napi A 192.0.2.3\n{each("", eu_file)}")
+  expect alerts(tab).is_empty() and tab.value(mode_field) == "add"
+  file = used(tab)
+  expect file.has("db 3600 IN A 192.0.2.1") and file.has("api 3600 IN A 192.0.2.3")
+}
+
+test "the sample's own zone replaces the sample with no choice" {
+  tab = open_tab("/")
+  start_paste(tab, "$ORIGIN larkspur.example.\n@ SOA ns admin 1 1 1 1 1\nwww A 192.0.2.1")
+  expect alerts(tab).is_empty()
+  tab.click("Use these records")
+  expect outline(tab) == ["larkspur.example", "www"] and steps(tab).is_empty()
 }

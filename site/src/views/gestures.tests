@@ -64,11 +64,11 @@ pub fn download(tab: BrowserTab, origin: Str) -> List<Text> {
 }
 
 // acme.com, with its SOA and NS records and then these lines.
-pub fn open_acme(lines: Str) -> BrowserTab {
-  open_pasted(
-    "$ORIGIN acme.com.\n@ SOA ns1.dns.example. admin 1 1 1 1 1\n@ NS ns1.dns.example.\n{lines}"
-  )
+pub fn acme_zone(lines: Str) -> Text {
+  "$ORIGIN acme.com.\n@ SOA ns1.dns.example. admin 1 1 1 1 1\n@ NS ns1.dns.example.\n{lines}"
 }
+
+pub fn open_acme(lines: Str) -> BrowserTab { open_pasted(acme_zone(lines)) }
 
 // Opens the form for one of a name's records, such as "A 192.0.2.1", and types in one field.
 pub fn draft_change(tab: BrowserTab, name: Str, record: Str, field: Str, text: Str) {
