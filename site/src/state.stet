@@ -88,6 +88,8 @@ pub fn drop_step(at: Int) {
 
 pub fn clear_plan() { change(workspace => workspace.steps.clear()) }
 
+pub fn usual_mode(records: [Record]) -> PasteMode? { @slot.value.usual_mode(records) }
+
 pub fn paste(records: [Record], mode: PasteMode) {
   change(workspace => workspace.paste(records, mode))
 }

@@ -19,6 +19,27 @@ pub table PasteMode | label: Str {
   start_over        | "Start over with only these"
 }
 
+// What's done with a paste if nobody chooses. It's none if somebody has to.
+pub fn Workspace.usual_mode(self, pasted: [Record]) -> PasteMode? {
+  // Two copies of a zone are never mixed unasked, and nobody's own records are thrown away.
+  claim result
+    == if @is_sample {
+      some(PasteMode.start_over)
+    } else if has_second_copy(@records, pasted) {
+      none
+    } else {
+      some(PasteMode.add)
+    }
+
+  if @is_sample { :start_over } else { :add }
+}
+
+spec fn has_second_copy(here: [Record], pasted: [Record]) -> Bool {
+  any soa in pasted {
+    soa.kind == :soa and any record in here { record.zone == soa.zone }
+  }
+}
+
 pub fn Workspace.paste(edit self, pasted: [Record], mode: PasteMode) {
   // Only starting over touches the plan or the saved names.
   claim mode == :start_over or (@steps == old @steps and @saved == old @saved)

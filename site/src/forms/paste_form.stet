@@ -21,7 +21,7 @@ pub view PasteForm() {
   var text = ""
   var domain_text = ""
   var chosen_style: Style? = none
-  var mode = if state.is_sample { PasteMode.start_over } else { PasteMode.add }
+  var chosen_mode: PasteMode? = none
   var file_problem: Text? = none
 
   // Agreeing to leave some lines out doesn't cover those that go wrong later.
@@ -30,9 +30,11 @@ pub view PasteForm() {
   live domain: Name? = name.parse(@domain_text) catch _ { none }
   live is_bad_domain = @domain is none and not @domain_text.is_blank()
   live reading = reader.read_zones(@text, @domain, @chosen_style)
+  live mode = @chosen_mode else state.usual_mode(@reading.records)
   live is_ready = not @reading.records.is_empty()
     and not @is_bad_domain
     and @reading.doubt is none
+    and @mode is not none
     and (@reading.problems.is_empty() or @reading.problems == @excused)
 
   action open_file(file: File) {
@@ -48,7 +50,7 @@ pub view PasteForm() {
 
   fn keep() {
     if not @is_ready { return }
-    state.paste(@reading.records, @mode)
+    state.paste(@reading.records, @mode else return)
     focus.start_over()
     current.close()
   }
@@ -134,7 +136,12 @@ pub view PasteForm() {
       }
       <footer>
         if not state.is_sample {
-          <select class="mode" aria-label="What to do with them" value={edit @mode}>
+          <select
+            class="mode"
+            aria-label="What to do with them"
+            value={@mode}
+            on.change={@chosen_mode = value}
+          >
             for choice in PasteMode.all { <option value={choice.name}>{choice.label}</option> }
           </select>
         }
