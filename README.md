@@ -72,6 +72,10 @@ The pasted text and each file that you open are read as each would be by itself,
 
 After a bad `$ORIGIN`, or a second `@ SOA` that has no `$ORIGIN` of its own, no record is read until a line names its zone. A record with no TTL takes the last `$TTL` in its text, or else the last TTL, or else 3600.
 
+If a paste has an SOA record for a zone that you've pasted before, the form names that zone. It uses nothing until you choose to add the records, to replace their zones, or to start over. Any other paste is added unless you say otherwise, and the first one replaces the sample.
+
+**A public and a private zone of one name need separate plans.** The page knows a zone by its name, so adding one to the other mixes them, and so does putting both in one paste.
+
 ## A paste's style
 
 In a zone file, a name with no final dot is relative, and a semicolon begins a comment. In a dashboard's rows, such a name may be whole, and a TXT value needs no quotes.
@@ -155,6 +159,10 @@ They're about the page's own picture of DNS, which trusts two things that real s
 - **Adding, changing and deleting** touch only the record or branch that they name. A change always sets the TTL too, to the one that it was made with, even if a fresh paste has another.
 - **A move is refused only if** the branch is empty or is a whole domain, or its new name is taken, is inside it or isn't beneath one of your domains. It's also refused if it would make a name too long, or make a wildcard a delegation or a zone.
 - **A delegation is refused only if** it has no server, is of a wildcard, or isn't beneath one of your domains. When the other steps are refused is only tested.
+
+**Pasting**
+
+- **A paste has no default exactly if it has an SOA record for a zone that's already here.** Any other is added, or replaces the sample. That the form then waits for a choice, and names the zone, is only tested.
 
 **Zone files**
 

@@ -88,6 +88,8 @@ pub fn drop_step(at: Int) {
 
 pub fn clear_plan() { change(workspace => workspace.steps.clear()) }
 
+pub fn copied_zones(records: [Record]) -> List<Name> { @slot.value.copied_zones(records) }
+
 pub fn usual_mode(records: [Record]) -> PasteMode? { @slot.value.usual_mode(records) }
 
 pub fn paste(records: [Record], mode: PasteMode) {

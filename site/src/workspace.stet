@@ -1,5 +1,6 @@
 // All that a person has entered: the records that they pasted, their plan and their saved names.
 import json { Json }
+import ./dns/name { Name }
 import ./dns/record { Content, Record }
 import ./dns/trace { Query }
 import ./plan/steps { Step }
@@ -31,7 +32,15 @@ pub fn Workspace.usual_mode(self, pasted: [Record]) -> PasteMode? {
       some(PasteMode.add)
     }
 
-  if @is_sample { :start_over } else { :add }
+  if @is_sample { return :start_over }
+  if @copied_zones(pasted).is_empty() { :add } else { none }
+}
+
+// The zones that are here already, and that the paste has an SOA record for.
+pub fn Workspace.copied_zones(self, pasted: [Record]) -> List<Name> {
+  if @is_sample { return [] }
+  with_soa = pasted.filter(record => record.kind == :soa).map(record => record.zone)
+  with_soa.filter(zone => @records.any(record => record.zone == zone))
 }
 
 spec fn has_second_copy(here: [Record], pasted: [Record]) -> Bool {

@@ -31,6 +31,7 @@ pub view PasteForm() {
   live is_bad_domain = @domain is none and not @domain_text.is_blank()
   live reading = reader.read_zones(@text, @domain, @chosen_style)
   live mode = @chosen_mode else state.usual_mode(@reading.records)
+  live copied = state.copied_zones(@reading.records)
   live is_ready = not @reading.records.is_empty()
     and not @is_bad_domain
     and @reading.doubt is none
@@ -134,6 +135,11 @@ pub view PasteForm() {
           "Leave those lines out. They won't be in the zone files."
         </label>
       }
+      if not @copied.is_empty() {
+        <p class="warning" role="alert">
+          "Already here: {@copied.map(zone => zone.text()).join(", ")}. Adding these records would mix the two copies, so choose what to do with them."
+        </p>
+      }
       <footer>
         if not state.is_sample {
           <select
@@ -142,6 +148,7 @@ pub view PasteForm() {
             value={@mode}
             on.change={@chosen_mode = value}
           >
+            if @mode is none { <option value="">"Choose what to do with them"</option> }
             for choice in PasteMode.all { <option value={choice.name}>{choice.label}</option> }
           </select>
         }
