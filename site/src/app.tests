@@ -115,16 +115,19 @@ test "a thousand records can be pasted, moved and delegated" {
   expect listed(tab, "effects", "Hidden records").size == 100
 }
 
-test "work that was saved before there were providers still loads" {
+test "work that was saved before there were providers still loads, and its change sets its TTL" {
   acme = `{"labels":["test","acme"]}`
   www = `"zone":` + acme + `,"name":{"labels":["test","acme","www"]},"kind":"a"`
   (was, now) =
     (`"value":{"before":"192.0.2.1","after":""}`, `"value":{"before":"192.0.2.2","after":""}`)
-  records = `"records":[{"id":0,"ttl":60,` + "{www},{was}}]"
+  records = `"records":[{"id":0,"ttl":900,` + "{www},{was}}]"
   plan = `"steps":[{"change":[` + "\{{www},{was}},\{{www},{now}},60]}]"
 
   tab = open_blank_tab()
   tab.store(:local, "workspace", "\{{records},{plan},\"saved\":[],\"is_sample\":false}")
   tab.visit("/")
   expect steps(tab) == ["Change www A"] and figures(tab) == ["0", "0", "1"]
+  look_up(tab, "www")
+  expect tab.texts(css(".records small")) == ["TTL 60"]
+  expect tab.texts(css(".steps small")) == ["To A 192.0.2.2, with a TTL of 60"]
 }

@@ -1,7 +1,7 @@
-import test_tabs { css, open_tab }
+import test_tabs { BrowserTab, css, open_tab }
 import ../views/gestures {
-  download, draft_record, figures, listed, look_up, lookalike_zone, open_pasted, open_unplanned,
-  steps,
+  acme_zone, download, draft_change, draft_move, draft_record, figures, listed, look_up,
+  lookalike_zone, open_acme, open_pasted, open_unplanned, reported, steps,
 }
 
 with test_tabs
@@ -87,4 +87,57 @@ test "a record's own name, and a move's new one, can be several new parts beneat
   tab.type("New name", "c.d.dev")
   tab.click("Add to the plan")
   expect steps(tab) == ["Add a.b.app A", "Move a.b.app to c.d.dev"]
+}
+
+fn refresh(tab: BrowserTab, lines: Str) {
+  tab.click("Paste records")
+  tab.paste("Records to paste", acme_zone(lines))
+  tab.type("What to do with them", "Replace their zones, and keep the plan")
+  tab.click("Use these records")
+}
+
+fn last_line(tab: BrowserTab) -> Text? {
+  tab.click("Zone files")
+  download(tab, "acme.com").last()
+}
+
+test "a change only sets a TTL that differs from the form's, and its step then gives it" {
+  (typed, ttl, detail): (Str?, Int, Str) = each(
+    (none, 60, "To A 192.0.2.2"),
+    ("1d", 60, "To A 192.0.2.2"),
+    ("300", 300, "To A 192.0.2.2, with a TTL of 300"),
+  )
+
+  tab = open_acme("www 86400 A 192.0.2.1")
+  draft_change(tab, "www", "A 192.0.2.1", "Value", "192.0.2.2")
+  if typed is some(text) { tab.type("TTL", text) }
+  tab.click("Add to the plan")
+  tab.reload()
+  refresh(tab, "www 60 A 192.0.2.1")
+  expect tab.texts(css(".steps small")) == [detail]
+  expect reported(tab, "Steps") == ["1. Change www A ({detail})."]
+  expect last_line(tab) == "www {ttl} IN A 192.0.2.2"
+}
+
+test "dropping the step that set a TTL takes that TTL away" {
+  tab = open_acme("www 86400 A 192.0.2.1")
+  draft_change(tab, "www", "A 192.0.2.1", "TTL", "300")
+  tab.click("Add to the plan")
+  draft_change(tab, "www", "A 192.0.2.1", "Value", "192.0.2.2")
+  tab.click("Add to the plan")
+  expect last_line(tab) == "www 300 IN A 192.0.2.2"
+  tab.click("Outline")
+  tab.click("Drop step 1")
+  expect last_line(tab) == "www 86400 IN A 192.0.2.2"
+}
+
+test "pointing an alias at a moved name sets no TTL" {
+  tab = open_acme("a A 192.0.2.1\nwww 86400 CNAME a")
+  draft_move(tab, "a", "b")
+  tab.click(css("dialog [type=checkbox]"))
+  tab.click("Add to the plan")
+  look_up(tab, "www")
+  tab.click("Point it at b")
+  refresh(tab, "a A 192.0.2.1\nwww 60 CNAME a")
+  expect last_line(tab) == "www 60 IN CNAME b.acme.com."
 }
