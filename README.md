@@ -156,7 +156,8 @@ They're about the page's own picture of DNS, which trusts two things that real s
 - **The NS records that delegating adds have the lowest TTL of those that they replace,** in the parent and the child separately, or 3600 where they replace none.
 - **Handing a branch's records over keeps every answer,** in the branch and out of it, of every type but NS, SOA and DS. A routed lookup comes to the same names and loops, and finds the same records there. That's for a branch that exists, is answered by one of your zones, and has no zone of its own yet. Any other handover can change answers, and the report lists them.
 - **Taking a delegation back** removes only its NS, DS and SOA records, and puts the child zone's other records into the parent.
-- **Adding, changing and deleting** touch only the record or branch that they name. A change always sets the TTL too, to the one that it was made with, even if a fresh paste has another.
+- **Adding, changing and deleting** touch only the record or branch that they name.
+- **A change sets a TTL only if its step has one.** Otherwise the record keeps the TTL that it has when the step is played. These are only tested: a step has one only if you made it differ from what the form showed, "Point it at" never has one, and the plan and the report give it.
 - **A move is refused only if** the branch is empty or is a whole domain, or its new name is taken, is inside it or isn't beneath one of your domains. It's also refused if it would make a name too long, or make a wildcard a delegation or a zone.
 - **A delegation is refused only if** it has no server, is of a wildcard, or isn't beneath one of your domains. When the other steps are refused is only tested.
 
@@ -212,6 +213,7 @@ Traces, changed answers and dangling targets are also compared with a second, sl
 - A `*.` row stands for the names beneath it that don't exist, but not for those beneath a literal `*`.
 - The names in SPF records aren't traced, or checked for dangling, and "Pointed at by" leaves them out. So nothing warns of one that's left behind by a deletion, or by a move with the box unticked.
 - An SPF name that has a `%`, such as `%{i}.corp.acme.com`, never follows a move, and the box doesn't count it.
+- A change that an older page saved always sets the TTL that it was made with, and says so.
 - A move that an older page saved updates SPF names too, unless its box was unticked. A later step that changed or deleted such a record by its old text is then skipped, and the plan says so.
 - Very wide routing is slow. Opening, moving and downloading took 15 s for 100 CNAME choices with 100 aliases to them, and 75 s for 20 names whose 400 choices all loop.
 - In the outline, a name that doesn't fit is cut short, and shows whole under the pointer. A row with more marks than fit loses the last of them until the outline is made wider.

@@ -114,7 +114,7 @@ fn read_record(entered: Entered, near: Name, original: Record?) -> Draft {
   before = original else return :ready(:add(content, ttl))
   content.choice = before.choice
   if before.content() == content and before.ttl == ttl { return :blank("Nothing is changed yet.") }
-  :ready(:change(before.content(), content, ttl))
+  :ready(:change(before.content(), content, if ttl == before.ttl { none } else { ttl }))
 }
 
 fn read_content(entered: Entered, near: Name) -> Content fails Unreadable {

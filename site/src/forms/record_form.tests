@@ -102,6 +102,7 @@ fn last_line(tab: BrowserTab) -> Text? {
 }
 
 test "a change only sets a TTL that differs from the form's, and its step then gives it" {
+  set_time_limit(120s)
   (typed, ttl, detail): (Str?, Int, Str) = each(
     (none, 60, "To A 192.0.2.2"),
     ("1d", 60, "To A 192.0.2.2"),

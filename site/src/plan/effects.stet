@@ -85,7 +85,7 @@ pub spec fn invents_nothing(step: Step, before: Zones, after: [Record]) -> Bool 
 }
 
 pub spec fn is_successor(step: Step, before: Zones, record: Record, later: Record) -> Bool {
-  ttl = if step is :change(from, _, new_ttl) and from == record.content() {
+  ttl = if step is :change(from, _, some(new_ttl)) and from == record.content() {
     new_ttl
   } else {
     record.ttl

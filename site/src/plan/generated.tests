@@ -42,7 +42,7 @@ pub type Action =
   | take_back(Place)
   | delete_branch(Place)
   | add(Place, What)
-  | change(u8, Place, What)
+  | change(u8, Place, What, sets_ttl: Bool)
   | delete(u8)
 
 pub type What =
@@ -84,7 +84,8 @@ pub fn Action.step(self, zones: Zones) -> Step {
     :take_back(cut) => :take_back(cut.named())
     :delete_branch(place) => :delete_branch(place.named())
     :add(place, what) => :add(what.at_home(zones, place), 90)
-    :change(at, place, what) => :change(picked(zones, at), what.at_home(zones, place), 120)
+    :change(at, place, what, sets_ttl) =>
+      :change(picked(zones, at), what.at_home(zones, place), if sets_ttl { 120 } else { none })
     :delete(at) => :delete(picked(zones, at))
   }
 }

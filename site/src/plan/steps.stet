@@ -13,14 +13,15 @@ import ./moving { Move }
 import ./new_records { Growing }
 import ./refusal { Refusal }
 
-// A step names a record by its content, since a fresh paste gives new ids.
+// A step names a record by its content, since a fresh paste gives new ids. A change with no `ttl`
+// leaves the record the one that it has when the step is played.
 pub type Step =
   | move(Move)
   | delegate(Delegation)
   | take_back(Name)
   | delete_branch(Name)
   | add(Content, Ttl)
-  | change(from: Content, to: Content, ttl: Ttl)
+  | change(from: Content, to: Content, ttl: Ttl?)
   | delete(Content)
 
 pub Step is Json
@@ -95,13 +96,15 @@ fn add(zones: Zones, content: Content, ttl: Ttl) -> List<Record> fails Refusal {
 }
 
 // A record keeps its choice, whatever else is changed.
-fn change(zones: Zones, from: Content, wanted: Content, ttl: Ttl) -> List<Record> fails Refusal {
+fn change(zones: Zones, from: Content, wanted: Content, new_ttl: Ttl?) -> List<Record>
+    fails Refusal {
   claim if succeeds {
-    is_result(:change(from, wanted, ttl), zones, result) and has_distinct_ids(result)
+    is_result(:change(from, wanted, new_ttl), zones, result) and has_distinct_ids(result)
   }
 
   at = position_of(zones, from)
   to = Content { ..wanted, choice: from.choice }
+  ttl = new_ttl else zones.records[at].ttl
   if (from.kind == :soa or to.kind == :soa) and (Content { ..to, value: from.value }) != from {
     fail Refusal.start_of_authority
   }

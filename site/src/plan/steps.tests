@@ -39,6 +39,7 @@ test "a record can't be changed into another that's there, or left as it is" {
   (a, b) = (zones.records[0].content(), zones.records[1].content())
   expect Step.change(a, b, 90).apply(zones) fails :duplicate
   expect Step.change(a, a, 60).apply(zones) fails :duplicate
+  expect Step.change(a, a, none).apply(zones) fails :duplicate
 }
 
 test "a zone keeps its one SOA record" {

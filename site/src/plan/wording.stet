@@ -46,12 +46,10 @@ fn subject(content: Content, domains: [Name]) -> Text {
   "{short(content.name, domains)} {content.kind.text()}"
 }
 
-fn change_detail(from: Content, to: Content, ttl: Ttl, tagged: [Name]) -> Text {
-  if from == to {
-    return "To a TTL of {cloudflare.ttl_text(ttl, to.zone, tagged)}"
-  }
-
+fn change_detail(from: Content, to: Content, ttl: Ttl?, tagged: [Name]) -> Text {
   owner = if to.name == from.name { "" } else { "{to.name.text()} " }
   zone = if to.zone == from.zone { "" } else { " in the zone {to.zone.text()}" }
-  "To {owner}{to.kind.text()} {to.value.text()}{zone}"
+  content = "To {owner}{to.kind.text()} {to.value.text()}{zone}"
+  shown = cloudflare.ttl_text(ttl else return content, to.zone, tagged)
+  if from == to { "To a TTL of {shown}" } else { "{content}, with a TTL of {shown}" }
 }

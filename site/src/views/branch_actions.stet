@@ -81,7 +81,7 @@ fn button_subject(record: Record) -> Text {
 fn repoint(record: Record, target: Name) -> Step {
   var content = record.content()
   content.value.target = target
-  :change(record.content(), content, record.ttl)
+  :change(record.content(), content, none)
 }
 
 // For a step that needs no form. It only goes into the plan, so there's no need to ask first.
