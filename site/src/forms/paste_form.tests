@@ -253,3 +253,28 @@ test "the sample's own zone replaces the sample with no choice" {
   tab.click("Use these records")
   expect outline(tab) == ["larkspur.example", "www"] and steps(tab).is_empty()
 }
+
+const leave_files_out = "Leave those files out. Their records won't be in the zone files."
+
+fn in_latin_1(text: Str) -> List<u8> { concat(["; maintained by Ren", [0xe9], "\n", text]) }
+
+fn in_utf_16(text: Str) -> List<u8> { text.bytes.flat_map(byte => [byte, 0]) }
+
+fn unread_alert(names: Str) -> Text { "Not read: {names}. Save each as UTF-8, and open it again." }
+
+test "every file that can't be read is named, and is only left out once that's agreed to" {
+  tab = open_form()
+  tab.add_file("shop.zone", "text/plain", in_latin_1("$ORIGIN shop.com.\nwww CNAME db.acme.com."))
+  tab.add_file("acme.zone", "text/plain", acme_zone("db A 192.0.2.1").bytes)
+  tab.drop_files(css(".drop-zone"), each(["shop.zone", "acme.zone"], ["acme.zone", "shop.zone"]))
+  expect tab.is_visible("3 records in acme.com.") and tab.is_disabled("Use these records")
+  expect alerts(tab) == [unread_alert("shop.zone")]
+  tab.click(leave_files_out)
+  expect tab.is_enabled("Use these records")
+
+  drop_file(tab, "eu.zone", concat([[0xff, 0xfe], in_utf_16(eu_file)]))
+  expect alerts(tab) == [unread_alert("shop.zone, eu.zone")]
+  expect tab.is_disabled("Use these records") and not tab.is_checked(leave_files_out)
+  tab.click(leave_files_out)
+  expect used(tab).has("db 3600 IN A 192.0.2.1")
+}
