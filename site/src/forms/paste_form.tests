@@ -278,3 +278,36 @@ test "every file that can't be read is named, and is only left out once that's a
   tab.click(leave_files_out)
   expect used(tab).has("db 3600 IN A 192.0.2.1")
 }
+
+// What's done in the form. An old Mac ends its lines with a carriage return alone.
+type Deed = open_utf_8 | open_old_mac | open_latin_1 | open_utf_16 | agree
+
+test "in any order, each file is read or named, and the rest wait for the last to be agreed to" {
+  set_time_limit(240s)
+  tab = open_tab("/")
+  first = each(Deed.open_utf_8, Deed.open_latin_1)
+  for (second, third) in Deed.all.flat_map(one => Deed.all.map(other => (one, other))) {
+    tab.click("Paste records")
+    var read = 0, unread = List<Text>(), is_agreed = true
+    for at, deed in [first, second, third] {
+      // Files from different folders can have one name.
+      (name, text) = ("{at % 2}.zone", "; a zone\n$ORIGIN acme.com.\nh{at} A 192.0.2.1")
+      match deed {
+        :open_utf_8 => drop_file(tab, name, text.bytes)
+        :open_old_mac => drop_file(tab, name, text.replace("\n", "\r").bytes)
+        :open_latin_1 => drop_file(tab, name, in_latin_1(text))
+        :open_utf_16 => drop_file(tab, name, in_utf_16(text))
+        :agree => if not is_agreed { tab.click(leave_files_out) }
+      }
+
+      if deed is :open_utf_8 | :open_old_mac { read += 1 }
+      if deed is :open_latin_1 | :open_utf_16 { unread.push(name) }
+      is_agreed = deed == :agree or (is_agreed and deed is :open_utf_8 | :open_old_mac)
+      expect tab.count(css(".paste-preview tbody .value")) == read
+      expect alerts(tab) == if unread.is_empty() { [] } else { [unread_alert(unread.join(", "))] }
+      expect tab.is_enabled("Use these records") == (read > 0 and is_agreed)
+    }
+
+    tab.click("Cancel")
+  }
+}
