@@ -13,7 +13,7 @@ It's written in Stet, whose pages are experimental. It has only been tried in Ch
 
 The first visit shows a made-up company, with a plan that goes wrong.
 
-1. **Paste records**, from zone files, from an export of Route 53's or Cloudflare's, or from a dashboard's rows. You see how they were read, and a line that can't be read is only left out if you agree.
+1. **Paste records**, from zone files, from an export of Route 53's or Cloudflare's, or from a dashboard's rows. You see how they were read, and a line or a file that can't be read is only left out if you agree.
 2. **Pick a name** in the outline, or type any name (Ctrl+K), to trace it today and with the plan.
 3. **Move or delegate a branch**, by its buttons or by dragging it. The form shows what would break as you type. You can also take a delegation back, and add, change or delete records.
 4. **Read the report.** It lists the records that become hidden, the aliases left dangling and the answers that change, apart from what was already wrong. It also warns of servers that a child zone doesn't list, DS records that may no longer fit, branches that are left unsigned, glue that changes and records that new servers may not support. Keep the names that matter under **Saved names**.
@@ -71,6 +71,8 @@ A move's box, which updates the records that point into the branch, updates the 
 The pasted text and each file that you open are read as each would be by itself, with the form's domain. A line in the field marks where each one ends, so what you paste after a file is no part of it. In one pasted text, a zone begins at its SOA record, or at an `$ORIGIN` that's outside the zone before it. So a child with no SOA record has to be opened as a file or pasted by itself, or it's taken for a branch of its parent.
 
 After a bad `$ORIGIN`, or a second `@ SOA` that has no `$ORIGIN` of its own, no record is read until a line names its zone. A record with no TTL takes the last `$TTL` in its text, or else the last TTL, or else 3600.
+
+The form names every file that it can't read, and the rest can't be used until you agree to leave those out. Agreeing doesn't cover a later one. A file stays named even once you've opened another of its name, since that may be a different file.
 
 If a paste has an SOA record for a zone that you've pasted before, the form names that zone. It uses nothing until you choose to add the records, to replace their zones, or to start over. Any other paste is added unless you say otherwise, and the first one replaces the sample.
 
@@ -173,6 +175,7 @@ They're about the page's own picture of DNS, which trusts two things that real s
 The rest is only tested:
 
 - Reading pasted text, and both providers' exports. The files of generated plans are read back, and their records, marks and answers compared, but none has been loaded into a real name server or a provider. Generated files and rows are read together, and compared with each by itself. Generated rows also test when a style is in doubt.
+- That the paste form names each file that it can't read, and waits for your agreement, or for a style that's in doubt.
 - Reading a typed name. Generated names are compared with the rule above, as lookups, as saved names and as each kind of target.
 - That a name that the page fills in stays the same name.
 - That different values are spelled differently, and that their order is ignored. The proofs compare answers by the code's own spelling.
@@ -221,6 +224,7 @@ Traces, changed answers and dangling targets are also compared with a second, sl
 - Rows are only in doubt for their TXT values and targets. If they have none in doubt, an SOA row or a blank name still makes them a zone file, and so does pasting them into the text of one.
 - It doesn't ask any real server, or know about caches.
 - It can't read `$INCLUDE`, `$GENERATE`, DNAME, DNSSEC's keys and signatures, or a provider's own types other than ALIAS, and says so for each line. DS records are kept, but can't be looked up.
+- It only reads files in UTF-8, which includes plain ASCII. Save one that's in Latin-1 or UTF-16 as UTF-8 first.
 - It reads no other format of export: not CSV, Terraform, other providers' JSON, Cloudflare's API, or the AWS CLI's YAML, text and tables. It only writes zone files, so it can't make Route 53's change batches.
 - It doesn't know which choice a visitor gets, or whether a health check passes. The forms can't make or edit choices or tags, and a set's other fields stay as they came, even a `HostedZoneId` whose target you change. A proxied name is traced to its value, and not to Cloudflare's addresses.
 - Records that an older page saved have lost their tags, so paste those zones again. A step that named such a zone's CNAME at the top is then skipped.

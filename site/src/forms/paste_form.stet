@@ -22,10 +22,11 @@ pub view PasteForm() {
   var domain_text = ""
   var chosen_style: Style? = none
   var chosen_mode: PasteMode? = none
-  var file_problem: Text? = none
+  var unread_files: List<Text> = []
 
-  // Agreeing to leave some lines out doesn't cover those that go wrong later.
+  // Agreeing to leave some lines or files out doesn't cover those that go wrong later.
   var excused: List<reader.Problem> = []
+  var excused_files: List<Text> = []
 
   live domain: Name? = name.parse(@domain_text) catch _ { none }
   live is_bad_domain = @domain is none and not @domain_text.is_blank()
@@ -37,15 +38,17 @@ pub view PasteForm() {
     and @reading.doubt is none
     and @mode is not none
     and (@reading.problems.is_empty() or @reading.problems == @excused)
+    and @unread_files == @excused_files
+    and not open_file.running
 
   action open_file(file: File) {
     queue if running
 
-    if await Files.read_text(file) is some(contents) {
+    // UTF-16 with no byte order mark can pass for UTF-8, but is full of zero bytes.
+    if await Files.read_text(file) is some(contents) and not contents.bytes.has(0) {
       @text = reader.with_file(@text, contents)
-      @file_problem = none
     } else {
-      @file_problem = "That file isn't text."
+      @unread_files.push(Files.name(file))
     }
   }
 
@@ -123,7 +126,19 @@ pub view PasteForm() {
           "Line {doubt.line} has {doubt.sign}. Is it from a zone file or a dashboard? Choose a style under “A name with no final dot”."
         </p>
       }
-      if @file_problem is some(message) { <p class="danger" role="alert">{message}</p> }
+      if not @unread_files.is_empty() {
+        <p class="danger" role="alert">
+          "Not read: {@unread_files.join(", ")}. Save each as UTF-8, and open that copy."
+        </p>
+        <label>
+          <input
+            type="checkbox"
+            checked={@unread_files == @excused_files}
+            on.change={@excused_files = if checked { @unread_files } else { [] }}
+          />
+          "Leave those files out. A UTF-8 copy that you open is still used."
+        </label>
+      }
       if not @text.is_blank() { <PastePreview reading={@reading}/> }
       if not @reading.problems.is_empty() and not @reading.records.is_empty() {
         <label>

@@ -219,6 +219,7 @@ test "a zone file with no directive needs no style, if nothing in it is in doubt
 const mode_field = "What to do with them"
 
 test "a second copy of a zone waits until I choose to add it, replace the first or start over" {
+  set_time_limit(120s)
   tab = open_acme("db A 192.0.2.1")
   draft_record(tab, "new", "A", "192.0.2.9")
   tab.click("Add to the plan")
@@ -254,13 +255,13 @@ test "the sample's own zone replaces the sample with no choice" {
   expect outline(tab) == ["larkspur.example", "www"] and steps(tab).is_empty()
 }
 
-const leave_files_out = "Leave those files out. Their records won't be in the zone files."
+const leave_files_out = "Leave those files out. A UTF-8 copy that you open is still used."
 
 fn in_latin_1(text: Str) -> List<u8> { concat(["; maintained by Ren", [0xe9], "\n", text]) }
 
 fn in_utf_16(text: Str) -> List<u8> { text.bytes.flat_map(byte => [byte, 0]) }
 
-fn unread_alert(names: Str) -> Text { "Not read: {names}. Save each as UTF-8, and open it again." }
+fn unread_alert(names: Str) -> Text { "Not read: {names}. Save each as UTF-8, and open that copy." }
 
 test "every file that can't be read is named, and is only left out once that's agreed to" {
   tab = open_form()

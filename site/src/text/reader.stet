@@ -31,7 +31,8 @@ const file_break = "; ---------- what follows is read by itself ----------"
 // The text with an opened file added to it. A break ends the file, so that what's pasted next isn't
 // taken for a part of it.
 pub fn with_file(text: Str, contents: Str) -> Text {
-  file = "{contents}\n{file_break}\n"
+  // The field shows a lone carriage return as the end of a line, so it has to be read as one.
+  file = "{contents.replace("\r\n", "\n").replace("\r", "\n")}\n{file_break}\n"
   if text.is_blank() { return file }
   if text.ends_with("\n{file_break}\n") { "{text}{file}" } else { "{text}\n{file_break}\n{file}" }
 }
