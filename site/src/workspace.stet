@@ -39,8 +39,8 @@ pub fn Workspace.usual_mode(self, pasted: [Record]) -> PasteMode? {
 // The zones that are here already, and that the paste has an SOA record for.
 pub fn Workspace.copied_zones(self, pasted: [Record]) -> List<Name> {
   if @is_sample { return [] }
-  with_soa = pasted.filter(record => record.kind == :soa).map(record => record.zone)
-  with_soa.filter(zone => @records.any(record => record.zone == zone))
+  here = Set.of(@records.map(record => record.zone))
+  pasted.filter(record => record.kind == :soa and here.has(record.zone)).map(record => record.zone)
 }
 
 spec fn has_second_copy(here: [Record], pasted: [Record]) -> Bool {

@@ -37,7 +37,7 @@ pub fn with_file(text: Str, contents: Str) -> Text {
   if text.ends_with("\n{file_break}\n") { "{text}{file}" } else { "{text}\n{file_break}\n{file}" }
 }
 
-// Text is taken for a zone file only if it has something that a dashboard wouldn't show.
+// Text is taken for a zone file only if it has something that a dashboard seldom shows.
 fn guess_style(entries: [Entry]) -> Style {
   has_name = entries.any(entry => not entry.is_indented)
   is_zone_file = entries.any(entry => {
