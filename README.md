@@ -165,7 +165,7 @@ They're about the page's own picture of DNS, which trusts two things that real s
 
 **Pasting**
 
-- **A paste has no default exactly if it has an SOA record for a zone that's already here.** Any other is added, or replaces the sample. That the form then waits for a choice, and names the zone, is only tested.
+- **A paste with an SOA record for a zone that you've pasted before is never added by default.** Any other is, unless it replaces the sample. That the form waits for a choice, and names the zone, is only tested.
 
 **Zone files**
 

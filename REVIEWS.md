@@ -1,5 +1,7 @@
 # Reviews
 
+Bugs 1 to 4 have since been fixed, and a second copy of a zone now waits for a choice. Bugs 5 and 6 are open.
+
 ## 2027-01-09, at 48aa040
 
 Three bugs were found, all in Chromium, and none breaks a claim. Each zone below is `acme.com`.
