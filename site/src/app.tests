@@ -1,5 +1,5 @@
 import test_tabs { css, open_blank_tab, open_tab, role }
-import ./views/gestures { figures, listed, look_up, steps }
+import ./views/gestures { figures, listed, look_up, open_pasted, steps }
 
 with test_tabs
 
@@ -31,10 +31,7 @@ test "the report downloads with its steps, findings and answers" {
 }
 
 test "the sample only replaces someone's records if they agree" {
-  tab = open_tab("/")
-  tab.click("Paste records")
-  tab.paste("Records to paste", "$ORIGIN acme.test.\nwww A 192.0.2.1")
-  tab.click("Use these records")
+  tab = open_pasted("$ORIGIN acme.test.\nwww A 192.0.2.1")
   for (answer, top) in [("Cancel", "acme.test"), ("Replace them", "larkspur.example")] {
     expect not tab.is_visible("A loop")
     tab.click("More")
@@ -92,10 +89,7 @@ test "a thousand records can be pasted, moved and delegated" {
     500,
     i => "h{i}.team{i % 5} A 10.0.{i / 250}.{i % 250}\nsvc{i} CNAME h{i}.team{i % 5}",
   )
-  tab = open_tab("/")
-  tab.click("Paste records")
-  tab.paste("Records to paste", "$ORIGIN acme.test.\n{lines.join("\n")}")
-  tab.click("Use these records")
+  tab = open_pasted("$ORIGIN acme.test.\n{lines.join("\n")}")
 
   look_up(tab, "team0")
   tab.click("Move")

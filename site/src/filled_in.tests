@@ -1,6 +1,6 @@
 // Every field that the page fills with a name is submitted as it stands.
 import test_tabs { css }
-import ./views/gestures { look_up, lookalike_zone, open_pasted }
+import ./views/gestures { look_up, lookalike_zone, open_pasted, paste }
 
 with test_tabs
 
@@ -46,9 +46,7 @@ test "no name that the page fills in turns into another" {
 
 test "a filled-in name stays the same when the zones change around it" {
   tab = open_pasted(lookalike_zone)
-  tab.click("Paste records")
-  tab.paste("Records to paste", "$ORIGIN acme.com.\nio A 192.0.2.5\n$ORIGIN lan.\nnas A 192.0.2.6")
-  tab.click("Use these records")
+  paste(tab, "$ORIGIN acme.com.\nio A 192.0.2.5\n$ORIGIN lan.\nnas A 192.0.2.6")
 
   // Undo takes away the domain lan and the branch io, and Redo brings them back.
   for (name, button) in [("lan", "Undo"), ("github.io", "Redo")] {

@@ -2,8 +2,8 @@
 import test_tabs { BrowserTab, css, open_tab }
 import ./text/route53 { alias_set, export_of, set_of }
 import ./views/gestures {
-  download, draft_change, draft_move, look_up, draft_record, figures, is_all_clear, open_acme,
-  open_pasted, reported,
+  download, draft_change, draft_move, draft_paste, draft_record, figures, is_all_clear, look_up,
+  open_acme, open_pasted, paste, reported,
 }
 
 with test_tabs
@@ -53,16 +53,14 @@ test "a TTL of 1 is only Auto in a zone that has tags" {
   expect tab.texts(css(".records small")) == ["TTL {shown}"]
     and not tab.screen().contains("proxied")
 
-  tab.click("Paste records")
-  tab.paste("Records to paste", "$ORIGIN b.test.\na 60 A 192.0.2.1{tags}\nb 1 TXT hi")
+  draft_paste(tab, "$ORIGIN b.test.\na 60 A 192.0.2.1{tags}\nb 1 TXT hi")
   expect tab.texts(css(".paste-preview td:nth-child(3)")) == ["60", shown]
 }
 
 test "every set that can't be read is named, even if the export is all one line" {
   tab = open_tab("/")
-  tab.click("Paste records")
   sets = List.filled_by(7, at => set_of("h{at}.acme.com.", "A", "nowhere"))
-  tab.paste("Records to paste", export_of(sets).replace("\n", ""))
+  draft_paste(tab, export_of(sets).replace("\n", ""))
   expect tab.is_visible("2 records in acme.com. 7 sets can't be read.")
   expect tab.texts(css(".paste-preview li"))[6]
     == "Line 1: The set h6.acme.com. A can't be read. A needs a value such as 192.0.2.10"
@@ -101,10 +99,7 @@ test "choices with one value stay apart through a move, a download and a paste" 
   lines = download(tab, "acme.com")
   expect lines.has("; {warning}") and lines.any(line => line.contains(`"HealthCheckId":"h1"`))
 
-  tab.click("Paste records")
-  tab.paste("Records to paste", lines.join("\n"))
-  tab.type("What to do with them", "Start over with only these")
-  tab.click("Use these records")
+  paste(tab, lines.join("\n"), mode: "Start over with only these")
   look_up(tab, "pop")
   expect tab.texts(css(".records .tag")) == labels
   tab.click("Zone files")
@@ -140,8 +135,7 @@ test "Route 53's alias only answers for its own type" {
 test "none of an export that's cut short can be used" {
   (end, reason) = each((`,"NextToken":"abc"}`, "it has NextToken"), ("", "It's broken JSON"))
   tab = open_tab("/")
-  tab.click("Paste records")
-  tab.paste("Records to paste", export_of(cloudfront_sets()).trim_suffix("}") + end)
+  draft_paste(tab, export_of(cloudfront_sets()).trim_suffix("}") + end)
   expect tab.is_visible("0 records. 1 export can't be read.")
     and tab.has_text(css(".paste-preview li"), reason)
   expect tab.is_disabled("Use these records") and tab.count(css("[type=checkbox]")) == 0
@@ -149,11 +143,7 @@ test "none of an export that's cut short can be used" {
 
 test "an alias for a TXT record is only left out once that's agreed to" {
   tab = open_tab("/")
-  tab.click("Paste records")
-  tab.paste(
-    "Records to paste",
-    export_of(cloudfront_sets() + [alias_set("t.acme.com.", "TXT", "acme.com.")]),
-  )
+  draft_paste(tab, export_of(cloudfront_sets() + [alias_set("t.acme.com.", "TXT", "acme.com.")]))
   expect tab.texts(css(".paste-preview li")) == [
     "Line 7: The set t.acme.com. TXT can't be read. An AliasTarget can only be read for A or AAAA.",
   ]
@@ -175,12 +165,10 @@ test "Cloudflare's CNAME at the top leaves the MX record alone, but one with no 
   expect answer(tab, "acme.com", "MX") == ["Answered", "10 mx.mail.example."]
     and not has_conflict(tab)
 
-  tab.click("Paste records")
-  tab.paste(
-    "Records to paste",
+  paste(
+    tab,
     "$ORIGIN acme.com.\n{cloudflare_zone.replace("dev. ; cf_tags=cf-proxied:true", "dev.")}",
   )
-  tab.click("Use these records")
   expect has_conflict(tab)
 }
 
@@ -323,7 +311,7 @@ test "an export of a thousand sets can be opened, and its choices' targets moved
 
   tab = open_tab("/")
   tab.add_file("acme.json", "application/json", export_of(sets).bytes)
-  tab.click("Paste records")
+  draft_paste(tab)
   tab.drop_files(css(".drop-zone"), ["acme.json"])
   tab.click("Use these records")
   draft_move(tab, "team0", "squad")

@@ -1,19 +1,17 @@
 import test_tabs { BrowserTab, css, open_tab }
 import ../text/route53
-import ../views/gestures { acme_zone, download, draft_record, figures, look_up, open_acme, steps }
+import ../views/gestures {
+  acme_zone, download, draft_paste, draft_record, figures, look_up, open_acme, open_pasted, paste,
+  steps,
+}
 
 with test_tabs
-
-fn start_paste(tab: BrowserTab, text: Str) {
-  tab.click("Paste records")
-  tab.paste("Records to paste", text)
-}
 
 fn outline(tab: BrowserTab) -> List<Text> { tab.texts(css(".node .label")) }
 
 test "a dashboard's rows replace the sample, once they have a domain" {
   tab = open_tab("/")
-  start_paste(tab, "www 300 CNAME web.acme.test\nweb A 192.0.2.1\nweb A 192.0.2.1")
+  draft_paste(tab, "www 300 CNAME web.acme.test\nweb A 192.0.2.1\nweb A 192.0.2.1")
   expect tab.is_visible("Line 1: Give the domain that “www” belongs to.")
   expect tab.is_disabled("Use these records")
   tab.type("Domain", "acme.test")
@@ -29,7 +27,7 @@ test "a dashboard's rows replace the sample, once they have a domain" {
 
 test "a bad line is never dropped without being agreed to" {
   tab = open_tab("/")
-  start_paste(tab, "$ORIGIN acme.test.\nwww A 192.0.2.1\nold DNAME x\n")
+  draft_paste(tab, "$ORIGIN acme.test.\nwww A 192.0.2.1\nold DNAME x\n")
   expect tab.is_visible("1 record in acme.test. 1 line can't be read.")
   expect tab.is_disabled("Use these records")
   tab.click("Leave those lines out. They won't be in the zone files.")
@@ -39,28 +37,26 @@ test "a bad line is never dropped without being agreed to" {
 }
 
 test "a fresh paste is tried against the plan that's there" {
-  tab = open_tab("/")
-  start_paste(tab, "$ORIGIN acme.test.\na.dev A 192.0.2.1\nold A 192.0.2.2")
-  tab.click("Use these records")
+  tab = open_pasted("$ORIGIN acme.test.\na.dev A 192.0.2.1\nold A 192.0.2.2")
   look_up(tab, "dev")
   tab.click("Delete branch")
   expect figures(tab) == ["0", "0", "1"]
 
-  start_paste(tab, "$ORIGIN acme.test.\na.dev A 192.0.2.1\nnew CNAME a.dev")
-  tab.type(mode_field, "Replace their zones, and keep the plan")
-  tab.click("Use these records")
+  paste(
+    tab,
+    "$ORIGIN acme.test.\na.dev A 192.0.2.1\nnew CNAME a.dev",
+    mode: "Replace their zones, and keep the plan",
+  )
   expect outline(tab) == ["acme.test", "new"] and figures(tab) == ["0", "1", "2"]
 }
 
 test "a child zone's file is opened, and answers for the branch that was unchecked" {
-  tab = open_tab("/")
-  start_paste(tab, "$ORIGIN acme.test.\neu NS ns.other.")
-  tab.click("Use these records")
+  tab = open_pasted("$ORIGIN acme.test.\neu NS ns.other.")
   look_up(tab, "www.eu")
   expect tab.texts(css(".ending strong")) == ["Unchecked"]
 
   tab.add_file("eu.zone", "text/plain", "$ORIGIN eu.acme.test.\nwww A 192.0.2.7".bytes)
-  tab.click("Paste records")
+  draft_paste(tab)
   tab.drop_files(css(".drop-zone"), ["eu.zone"])
   tab.click("Use these records")
   look_up(tab, "www.eu")
@@ -69,7 +65,7 @@ test "a child zone's file is opened, and answers for the branch that was uncheck
 
 test "records can be pasted with only a keyboard" {
   tab = open_tab("/")
-  start_paste(tab, "www A 192.0.2.1")
+  draft_paste(tab, "www A 192.0.2.1")
 
   // Tab indents in this field, unless it follows Escape.
   tab.press("escape")
@@ -85,7 +81,7 @@ test "a child zone's file is its own zone, even if it's opened along with its pa
   tab = open_tab("/")
   tab.add_file("acme.zone", "text/plain", "$ORIGIN acme.test.\neu NS ns.other.".bytes)
   tab.add_file("eu.zone", "text/plain", "$ORIGIN eu.acme.test.\nwww A 192.0.2.7".bytes)
-  tab.click("Paste records")
+  draft_paste(tab)
   tab.drop_files(css(".drop-zone"), ["acme.zone", "eu.zone"])
   expect tab.is_visible("2 records in acme.test, eu.acme.test.")
 }
@@ -98,7 +94,7 @@ test "the form says how to get each export, and opens both sorts together" {
     "text/plain",
     "beta.com. SOA a. b. 1 1 1 1 1\nbeta.com. 1 CNAME x.dev. ; cf_tags=a".bytes,
   )
-  tab.click("Paste records")
+  draft_paste(tab)
   expect tab.has_text(css(".exports"), "aws route53 list-resource-record-sets")
   expect tab.has_text(css(".exports"), "Import and Export")
   tab.drop_files(css(".drop-zone"), ["acme.json", "beta.txt"])
@@ -124,14 +120,6 @@ const style_field = "A name with no final dot"
 const as_dashboard = "May be whole, as in a dashboard"
 const as_zone_file = "Is relative, as in a zone file"
 
-// The form over the sample, with the domain acme.com.
-fn open_form() -> BrowserTab {
-  tab = open_tab("/")
-  tab.click("Paste records")
-  tab.type("Domain", "acme.com")
-  tab
-}
-
 fn drop_file(tab: BrowserTab, name: Str, bytes: [u8]) {
   tab.add_file(name, "text/plain", bytes)
   tab.drop_files(css(".drop-zone"), [name])
@@ -147,7 +135,8 @@ fn used(tab: BrowserTab) -> List<Text> {
 }
 
 test "a dashboard's rows and a zone file keep their own styles, whichever comes first" {
-  tab = open_form()
+  tab = open_tab("/")
+  draft_paste(tab, domain: "acme.com")
   is_file_first = each(false, true)
   if is_file_first { drop_file(tab, "eu.zone", eu_file.bytes) }
   tab.paste("Records to paste", dashboard_rows)
@@ -168,8 +157,8 @@ test "a dashboard's rows and a zone file keep their own styles, whichever comes 
 const soa_row = "@ 3600 SOA ns1.dns.example admin.dns.example 1 7200 900 1209600 300"
 
 test "rows with an SOA row wait for a style, and either can be chosen" {
-  tab = open_form()
-  tab.paste("Records to paste", "{soa_row}\n{dashboard_rows}")
+  tab = open_tab("/")
+  draft_paste(tab, "{soa_row}\n{dashboard_rows}", domain: "acme.com")
   expect tab.is_disabled("Use these records")
   expect alerts(tab) == [
     "Line 1 has the target “ns1.dns.example”, with no final dot. Is it from a zone file or a dashboard? Choose a style under “A name with no final dot”.",
@@ -189,8 +178,8 @@ test "rows with an SOA row wait for a style, and either can be chosen" {
 }
 
 test "rows with a blank name wait for a style, and as a dashboard's, that row can't be read" {
-  tab = open_form()
-  tab.paste("Records to paste", "{dashboard_rows}\n\tMX 10 aspmx.l.google.com")
+  tab = open_tab("/")
+  draft_paste(tab, "{dashboard_rows}\n\tMX 10 aspmx.l.google.com", domain: "acme.com")
   expect tab.is_disabled("Use these records")
   expect alerts(tab)[0].starts_with("Line 1 has a TXT value with no quotes.")
   tab.type(style_field, as_dashboard)
@@ -202,15 +191,16 @@ test "rows with a blank name wait for a style, and as a dashboard's, that row ca
 }
 
 test "a zone file with no directive needs no style, if nothing in it is in doubt" {
-  tab = open_form()
-  tab.paste(
-    "Records to paste",
+  tab = open_tab("/")
+  draft_paste(
+    tab,
     """
       @   SOA   ns1.dns.example. admin 1 1 1 1 1
           NS    ns1.dns.example.
       www CNAME lb
       t   TXT   "a; b"
       """,
+    domain: "acme.com",
   )
 
   expect alerts(tab).is_empty() and used(tab).has("www 3600 IN CNAME lb.acme.com.")
@@ -223,7 +213,7 @@ test "a second copy of a zone waits until I choose to add it, replace the first 
   tab = open_acme("db A 192.0.2.1")
   draft_record(tab, "new", "A", "192.0.2.9")
   tab.click("Add to the plan")
-  start_paste(tab, acme_zone("db A 10.0.0.1"))
+  draft_paste(tab, acme_zone("db A 10.0.0.1"))
   expect tab.is_disabled("Use these records") and tab.value(mode_field) == ""
   expect alerts(tab) == [
     "Already here: acme.com. Adding these records would mix the two copies, so choose what to do with them.",
@@ -241,7 +231,7 @@ test "a second copy of a zone waits until I choose to add it, replace the first 
 
 test "records with no SOA record, or for another zone, are added with no choice" {
   tab = open_acme("db A 192.0.2.1")
-  start_paste(tab, "$ORIGIN acme.com.\napi A 192.0.2.3\n{each("", eu_file)}")
+  draft_paste(tab, "$ORIGIN acme.com.\napi A 192.0.2.3\n{each("", eu_file)}")
   expect alerts(tab).is_empty() and tab.value(mode_field) == "add"
   file = used(tab)
   expect file.has("db 3600 IN A 192.0.2.1") and file.has("api 3600 IN A 192.0.2.3")
@@ -249,7 +239,7 @@ test "records with no SOA record, or for another zone, are added with no choice"
 
 test "the sample's own zone replaces the sample with no choice" {
   tab = open_tab("/")
-  start_paste(tab, "$ORIGIN larkspur.example.\n@ SOA ns admin 1 1 1 1 1\nwww A 192.0.2.1")
+  draft_paste(tab, "$ORIGIN larkspur.example.\n@ SOA ns admin 1 1 1 1 1\nwww A 192.0.2.1")
   expect alerts(tab).is_empty()
   tab.click("Use these records")
   expect outline(tab) == ["larkspur.example", "www"] and steps(tab).is_empty()
@@ -264,7 +254,8 @@ fn in_utf_16(text: Str) -> List<u8> { text.bytes.flat_map(byte => [byte, 0]) }
 fn unread_alert(names: Str) -> Text { "Not read: {names}. Save each as UTF-8, and open that copy." }
 
 test "every file that can't be read is named, and is only left out once that's agreed to" {
-  tab = open_form()
+  tab = open_tab("/")
+  draft_paste(tab, domain: "acme.com")
   tab.add_file("shop.zone", "text/plain", in_latin_1("$ORIGIN shop.com.\nwww CNAME db.acme.com."))
   tab.add_file("acme.zone", "text/plain", acme_zone("db A 192.0.2.1").bytes)
   tab.drop_files(css(".drop-zone"), each(["shop.zone", "acme.zone"], ["acme.zone", "shop.zone"]))
@@ -288,7 +279,7 @@ test "in any order, each file is read or named, and the rest wait for the last t
   tab = open_tab("/")
   first = each(Deed.open_utf_8, Deed.open_latin_1)
   for (second, third) in Deed.all.flat_map(one => Deed.all.map(other => (one, other))) {
-    tab.click("Paste records")
+    draft_paste(tab)
     var read = 0, unread = List<Text>(), is_agreed = true
     for at, deed in [first, second, third] {
       // Files from different folders can have one name.

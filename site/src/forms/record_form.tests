@@ -1,7 +1,7 @@
 import test_tabs { BrowserTab, css, open_tab }
 import ../views/gestures {
   acme_zone, download, draft_change, draft_move, draft_record, figures, listed, look_up,
-  lookalike_zone, open_acme, open_pasted, open_unplanned, reported, steps,
+  lookalike_zone, open_acme, open_pasted, open_unplanned, paste, reported, steps,
 }
 
 with test_tabs
@@ -89,13 +89,6 @@ test "a record's own name, and a move's new one, can be several new parts beneat
   expect steps(tab) == ["Add a.b.app A", "Move a.b.app to c.d.dev"]
 }
 
-fn refresh(tab: BrowserTab, lines: Str) {
-  tab.click("Paste records")
-  tab.paste("Records to paste", acme_zone(lines))
-  tab.type("What to do with them", "Replace their zones, and keep the plan")
-  tab.click("Use these records")
-}
-
 fn last_line(tab: BrowserTab) -> Text? {
   tab.click("Zone files")
   download(tab, "acme.com").last()
@@ -114,7 +107,7 @@ test "a change only sets a TTL that differs from the form's, and its step then g
   if typed is some(text) { tab.type("TTL", text) }
   tab.click("Add to the plan")
   tab.reload()
-  refresh(tab, "www 60 A 192.0.2.1")
+  paste(tab, acme_zone("www 60 A 192.0.2.1"), mode: "Replace their zones, and keep the plan")
   expect tab.texts(css(".steps small")) == [detail]
   expect reported(tab, "Steps") == ["1. Change www A ({detail})."]
   expect last_line(tab) == "www {ttl} IN A 192.0.2.2"
@@ -139,6 +132,10 @@ test "pointing an alias at a moved name sets no TTL" {
   tab.click("Add to the plan")
   look_up(tab, "www")
   tab.click("Point it at b")
-  refresh(tab, "a A 192.0.2.1\nwww 60 CNAME a")
+  paste(
+    tab,
+    acme_zone("a A 192.0.2.1\nwww 60 CNAME a"),
+    mode: "Replace their zones, and keep the plan",
+  )
   expect last_line(tab) == "www 60 IN CNAME b.acme.com."
 }

@@ -28,12 +28,24 @@ pub fn open_unplanned() -> BrowserTab {
 // A row of the sample's outline.
 pub fn row(short_name: Str) -> Text { css("[data-name='{short_name}.larkspur.example']") }
 
+// Fills in the paste form, and leaves it open.
+pub fn draft_paste(tab: BrowserTab, text: Str = "", domain: Str = "") {
+  tab.click("Paste records")
+  if not domain.is_empty() { tab.type("Domain", domain) }
+  if not text.is_empty() { tab.paste("Records to paste", text) }
+}
+
+// Pastes some records and uses them. With no `mode`, that's left as the form has it.
+pub fn paste(tab: BrowserTab, text: Str, mode: Str = "") {
+  draft_paste(tab, text)
+  if not mode.is_empty() { tab.type("What to do with them", mode) }
+  tab.click("Use these records")
+}
+
 // Someone's own records, with nothing planned.
 pub fn open_pasted(zone_file: Str) -> BrowserTab {
   tab = open_tab("/")
-  tab.click("Paste records")
-  tab.paste("Records to paste", zone_file)
-  tab.click("Use these records")
+  paste(tab, zone_file)
   tab
 }
 
