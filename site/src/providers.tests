@@ -2,8 +2,8 @@
 import test_tabs { BrowserTab, css, open_tab }
 import ./text/route53 { alias_set, export_of, set_of }
 import ./views/gestures {
-  download, draft_change, draft_move, draft_paste, draft_record, figures, is_all_clear, look_up,
-  open_acme, open_pasted, paste, reported,
+  download, draft_change, draft_delegation, draft_move, draft_paste, draft_record, figures,
+  is_all_clear, look_up, open_acme, open_pasted, paste, reported,
 }
 
 with test_tabs
@@ -55,6 +55,16 @@ test "a TTL of 1 is only Auto in a zone that has tags" {
 
   draft_paste(tab, "$ORIGIN b.test.\na 60 A 192.0.2.1{tags}\nb 1 TXT hi")
   expect tab.texts(css(".paste-preview td:nth-child(3)")) == ["60", shown]
+}
+
+test "a TTL that's typed as auto is Auto in the downloaded report, and 1 in the file" {
+  tab = open_acme("app 300 A 192.0.2.1 ; cf_tags=cf-proxied:false")
+  draft_change(tab, "app", "A 192.0.2.1", "Value", "192.0.2.2")
+  tab.type("TTL", "auto")
+  tab.click("Add to the plan")
+  expect reported(tab, "Steps") == ["1. Change app A (To A 192.0.2.2, with a TTL of Auto)."]
+  tab.click("Zone files")
+  expect download(tab, "acme.com").has("app 1 IN A 192.0.2.2 ; cf_tags=cf-proxied:false")
 }
 
 test "every set that can't be read is named, even if the export is all one line" {
@@ -279,9 +289,7 @@ test "a finding that a choice dangles says which, in the preview, the report and
 
 test "handing a proxied record over is a finding that no figure counts, and leaving it hides it" {
   tab = open_acme(cloudflare_zone)
-  look_up(tab, "eu")
-  tab.click("Delegate")
-  tab.type("Name servers", "ns1.far.example.")
+  draft_delegation(tab, "eu", "ns1.far.example.")
   tab.click("Leave them behind, since those servers have their own")
   expect tab.texts(css(".preview .tag")) == ["hidden", "becomes unchecked"]
 

@@ -7,6 +7,8 @@ import ../views/gestures {
 
 with test_tabs
 
+const leave_lines_out = "Leave those lines out. They won't be in the zone files."
+
 fn outline(tab: BrowserTab) -> List<Text> { tab.texts(css(".node .label")) }
 
 test "a dashboard's rows replace the sample, once they have a domain" {
@@ -30,7 +32,7 @@ test "a bad line is never dropped without being agreed to" {
   draft_paste(tab, "$ORIGIN acme.test.\nwww A 192.0.2.1\nold DNAME x\n")
   expect tab.is_visible("1 record in acme.test. 1 line can't be read.")
   expect tab.is_disabled("Use these records")
-  tab.click("Leave those lines out. They won't be in the zone files.")
+  tab.click(leave_lines_out)
   expect tab.is_enabled("Use these records")
   tab.paste("Records to paste", "worse A 1")
   expect tab.is_disabled("Use these records")
@@ -127,6 +129,11 @@ fn drop_file(tab: BrowserTab, name: Str, bytes: [u8]) {
 
 fn alerts(tab: BrowserTab) -> List<Text> { tab.texts(css("dialog [role=alert]")) }
 
+// The preview's list of what can't be read, without the reasons.
+fn listed_problems(tab: BrowserTab) -> List<Text> {
+  tab.texts(css(".paste-preview li")).map(problem => Text(problem.cut(':').0))
+}
+
 // Uses the records, and returns the lines of acme.com's file.
 fn used(tab: BrowserTab) -> List<Text> {
   tab.click("Use these records")
@@ -185,7 +192,7 @@ test "rows with a blank name wait for a style, and as a dashboard's, that row ca
   tab.type(style_field, as_dashboard)
   expect tab.is_visible("3 records in acme.com. 1 line can't be read.")
   expect tab.has_text(css(".paste-preview ul"), "Line 4: ")
-  tab.click("Leave those lines out. They won't be in the zone files.")
+  tab.click(leave_lines_out)
   file = used(tab)
   expect dashboard_lines.all(line => file.has(line))
 }
@@ -302,4 +309,37 @@ test "in any order, each file is read or named, and the rest wait for the last t
 
     tab.click("Cancel")
   }
+}
+
+const one_bad_line = "www A 192.0.2.1\nold DNAME x"
+
+test "a bad line and a bad file each need their own agreement, which can be taken back" {
+  tab = open_tab("/")
+  draft_paste(tab, one_bad_line, domain: "acme.com")
+  drop_file(tab, "shop.zone", in_latin_1("shop A 192.0.2.2"))
+  tab.click(leave_lines_out)
+  expect tab.is_disabled("Use these records")
+  tab.click(leave_files_out)
+  expect tab.is_enabled("Use these records")
+  tab.click(leave_lines_out)
+  expect tab.is_disabled("Use these records") and tab.is_checked(leave_files_out)
+}
+
+test "lines are counted on through each file, and only the first doubt is named" {
+  tab = open_tab("/")
+  draft_paste(tab, one_bad_line, domain: "acme.com")
+  drop_file(tab, "first.zone", "@ SOA ns1.dns.example. admin 1 1 1 1 1\nt TXT hello".bytes)
+  drop_file(tab, "second.zone", "m A 192.0.2.2\n  MX 10 mx.mail.example\nbad A nowhere".bytes)
+  expect tab.is_visible("5 records in acme.com. 2 lines can't be read.")
+  expect listed_problems(tab) == ["Line 2", "Line 9"]
+  expect alerts(tab).size == 1
+    and alerts(tab)[0].starts_with("Line 5 has a TXT value with no quotes.")
+}
+
+test "five bad lines are listed, and the rest are counted" {
+  tab = open_tab("/")
+  bad_lines = List.filled_by(7, at => "h{at + 1} A nowhere")
+  draft_paste(tab, "www A 192.0.2.1\n{bad_lines.join("\n")}", domain: "acme.com")
+  expect tab.is_visible("1 record in acme.com. 7 lines can't be read.")
+  expect listed_problems(tab) == ["Line 2", "Line 3", "Line 4", "Line 5", "Line 6", "And 2 more."]
 }

@@ -218,3 +218,33 @@ test "a server that's wrong today is already there, until the servers are change
   expect reported(tab, "No longer found") == [typo_line]
   expect reported(tab, "Already there").is_empty() and reported(tab, "What it causes").is_empty()
 }
+
+test "a wrong server comes before a DS record at risk, and each has its reason" {
+  tab = open_acme("""
+    eu NS ns1.good.example.
+    eu DS 2371 13 2 1f987cc6
+    $ORIGIN eu.acme.com.
+    @  SOA ns1.good.example. admin 1 1 1 1 1
+    @  NS  ns1.good.example.
+    """)
+
+  draft_record(tab, "eu", "NS", "ns1.typo.example.")
+  tab.type("Zone", "acme.com")
+  ds_detail = "Its delegation gains the server ns1.typo.example. {ds_risk}"
+  expect tab.texts(css(".preview dd")) == ["0", "0", "0"]
+  expect tab.texts(css(".preview .tag")) == ["wrong server", "DS at risk"]
+  expect tab.texts(css(".preview li small")) == [Text(typo_detail), ds_detail]
+  tab.click("Add to the plan")
+  expect reported(tab, "What it causes")
+    == [Text(typo_line), "- [DS at risk] eu.acme.com DS: {ds_detail}"]
+  expect reported(tab, "Already there").is_empty()
+}
+
+test "a preview lists six effects, and counts the rest" {
+  tab = open_acme(List.filled_by(8, at => "h{at + 1}.corp A 192.0.2.1").join("\n"))
+  draft_move(tab, "corp", "it")
+  expect tab.texts(css(".preview dd")) == ["0", "0", "8"]
+  expect tab.texts(css(".preview .mono")) == List.filled_by(6, at => "h{at + 1}.corp A")
+  expect tab.texts(css(".preview .tag")) == List.filled(6, Text("stops answering"))
+  expect tab.texts(css(".preview li")).last() == "and 2 more"
+}

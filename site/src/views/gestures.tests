@@ -108,6 +108,13 @@ pub fn reported(tab: BrowserTab, title: Str) -> List<Text> {
   lines_under(file.text(), title)
 }
 
+// Opens the form for a new delegation, which hands the branch's records over.
+pub fn draft_delegation(tab: BrowserTab, cut: Str, servers: Str) {
+  look_up(tab, cut)
+  tab.click("Delegate")
+  tab.type("Name servers", servers)
+}
+
 // Opens the form for a delegation's servers, and replaces them.
 pub fn draft_servers(tab: BrowserTab, cut: Str, servers: Str) {
   look_up(tab, cut)

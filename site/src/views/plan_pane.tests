@@ -1,5 +1,9 @@
 import test_tabs { BrowserTab, css, open_tab }
-import ./gestures { draft_record, figures, listed, open_pasted, steps }
+import ../plan/generated { choice }
+import ./gestures {
+  download, draft_delegation, draft_record, figures, listed, look_up, open_acme, open_pasted,
+  reported, steps,
+}
 
 with test_tabs
 
@@ -103,5 +107,42 @@ test "one row stands for all the names that lose the wildcard beneath a new bran
     "pr-1.acme.com A 192.0.2.1 → No A record",
     "*.pr-1.acme.com A 192.0.2.1 → No such name",
     "_acme-challenge.pr-1.acme.com A 192.0.2.1 → No A record",
+  ]
+}
+
+test "the downloaded report words a handover, taking it back and each sort of deletion" {
+  tab = open_acme("a.eu A 192.0.2.1\nb.us A 192.0.2.2\napi A 192.0.2.5 {choice("blue")}")
+  draft_delegation(tab, "eu", "ns1.far.example.")
+  tab.click("Add to the plan")
+  tab.click("Take back")
+  look_up(tab, "us")
+  tab.click("Delete branch")
+  look_up(tab, "api")
+  tab.click("Delete A 192.0.2.5")
+  expect reported(tab, "Steps") == [
+    "1. Delegate eu (To ns1.far.example, with its records).",
+    "2. Take back eu (Its parent zone answers again).",
+    "3. Delete us (With all that's beneath it).",
+    "4. Delete api A (192.0.2.5, in the choice blue).",
+  ]
+}
+
+test "a record for a zone whose handover is dropped is skipped, and leaves the files alone" {
+  tab = open_acme("a.eu A 192.0.2.1")
+  draft_delegation(tab, "eu", "ns1.far.example.")
+  tab.click("Add to the plan")
+  draft_record(tab, "b.eu", "A", "192.0.2.2")
+  tab.click("Add to the plan")
+  tab.click("Drop step 1")
+  expect reported(tab, "Steps")
+    == ["1. Add b.eu A (192.0.2.2). Skipped. There's no zone for eu.acme.com any more."]
+
+  tab.click("Zone files")
+  expect tab.texts(css(".zones li .name")) == ["acme.com"]
+  expect download(tab, "acme.com") == [
+    "$ORIGIN acme.com.",
+    "@ 3600 IN SOA ns1.dns.example. admin.acme.com. 1 1 1 1 1",
+    "@ 3600 IN NS ns1.dns.example.",
+    "a.eu 3600 IN A 192.0.2.1",
   ]
 }
