@@ -2,6 +2,7 @@ import ../dns/helpers { named, records_of, rows_of }
 import ../dns/lookup { authority }
 import ../dns/trace { Query, trace }
 import ./generated { Action, Place, zones_after, zones_of }
+import ./shorthand { delegate }
 
 fn content(line: Str) -> Content { records_of([line])[0].content() }
 
@@ -74,8 +75,7 @@ test "handing a branch over keeps its addresses, and taking it back restores the
   is_plain_branch = authority(before, cut) == :held(parent) and before.has_name(parent, cut)
   if not is_plain_branch or before.has_zone(cut) { return }
 
-  delegation = Delegation { cut, servers: [server.named()], hands_over: true }
-  after = Step.delegate(delegation).apply(before)
+  after = delegate(cut.text(), server.text, hands_over: true).apply(before)
   for place in Place.all { expect addresses(after, place) == addresses(before, place) }
 
   // A DS record is part of the delegation at its name, so it goes with that.

@@ -3,35 +3,17 @@ import ../dns/lookup { look_up }
 import ../dns/model
 import ../dns/name { Name }
 import ../dns/record { Content, Kind, Value }
-import ../plan/delegating { Delegation }
 import ../plan/generated { Action, Place, What, choice, played, zones_after, zones_of }
-import ../plan/moving { Move }
+import ../plan/shorthand { delegate, line, move }
 import ../plan/steps { Step }
 import ./answers { Answer }
-
-fn review_of(text: Str, step: Step, saved: [Str] = []) -> Review {
-  before = zones_of(text)
-  queries = saved.map(it => Query { name: named(it), kind: :a })
-  review(Survey(before), Survey(step.apply(before)), queries, moves: step.moves())
-}
-
-fn move(from: Str, to: Str, repoints: Bool) -> Step {
-  :move(Move { from: named(from), to: named(to), repoints })
-}
-
-fn delegate(cut: Str, hands_over: Bool) -> Step {
-  :delegate(Delegation { cut: named(cut), servers: [named("ns.other")], hands_over })
-}
-
-fn listed(all: [Finding]) -> List<Text> { all.map(it => "{it.issue.name} {it.query.name.text()}") }
-
-fn verdicts(all: [Comparison]) -> List<Text> {
-  all.map(it => "{it.query.text()} {it.verdict.name}")
-}
+import ./reviewing { listed, review_of, verdicts }
 
 test "a move is blamed for the aliases that it breaks, and not for those that were broken" {
   text = "db.dev A 192.0.2.1\nold.dev CNAME gone\ndb CNAME db.dev"
-  found = review_of(text, move("dev.acme", "test.acme", false), saved: ["db.acme", "db.test.acme"])
+  found = review_of(text, [move("dev.acme", "test.acme", repoints: false)], saved: [
+    "db.acme", "db.test.acme",
+  ])
   expect listed(found.caused) == ["dangling db.acme"] and found.dangling_count() == 1
   expect listed(found.inherited) == ["dangling old.test.acme"] and found.fixed.is_empty()
   expect verdicts(found.saved) == ["db.acme A broken", "db.test.acme A appears"]
@@ -39,32 +21,30 @@ test "a move is blamed for the aliases that it breaks, and not for those that we
 }
 
 test "an alias that follows its target keeps its answer" {
-  found = review_of("a A 192.0.2.1\nb CNAME a", move("a.acme", "c.acme", true), saved: ["b.acme"])
+  found = review_of("a A 192.0.2.1\nb CNAME a", [move("a.acme", "c.acme")], saved: ["b.acme"])
   expect verdicts(found.saved) == ["b.acme A rerouted"] and found.caused.is_empty()
 }
 
 test "a delegation hides records unless they're handed over" {
   text = "a.eu A 192.0.2.1\nb CNAME a.eu"
-  left = review_of(text, delegate("eu.acme", false), saved: ["b.acme"])
+  left = review_of(text, [delegate("eu.acme", "ns.other")], saved: ["b.acme"])
   expect listed(left.caused) == ["unchecked b.acme", "hidden a.eu.acme"]
     and left.hidden_count() == 1
   expect left.saved[0].after.text(:a) == "Unchecked: a.eu.acme at ns.other"
 
-  handed = review_of(text, delegate("eu.acme", true), saved: ["b.acme"])
+  handed = review_of(text, [delegate("eu.acme", "ns.other", hands_over: true)], saved: ["b.acme"])
   expect handed.caused.is_empty() and handed.change_count() == 0
 }
 
 test "taking back a delegation brings its stale records to life" {
-  found = review_of("eu NS ns.other.\na.eu A 192.0.2.1", :take_back(named("eu.acme")))
+  found = review_of("eu NS ns.other.\na.eu A 192.0.2.1", [:take_back(named("eu.acme"))])
   expect listed(found.caused) == ["revealed a.eu.acme"]
 }
 
 test "a new server isn't taken for the one that it replaces" {
-  (cut, start) = (named("eu.acme"), zones_of("a A 192.0.2.1"))
-  first = Step.delegate(Delegation { cut, servers: [named("ns1.eu.acme")], hands_over: false })
-  second = Step.delegate(Delegation { cut, servers: [named("ns2.eu.acme")], hands_over: false })
-  before = first.apply(start)
-  found = review(Survey(before), Survey(second.apply(before)), [])
+  before = delegate("eu.acme", "ns1.eu.acme").apply(zones_of("a A 192.0.2.1"))
+  after = delegate("eu.acme", "ns2.eu.acme").apply(before)
+  found = review(Survey(before), Survey(after), [])
   expect listed(found.caused) == ["no_glue eu.acme"] and found.inherited.is_empty()
 }
 
@@ -81,7 +61,7 @@ test "a new record isn't taken for a made-up one that an earlier step removed" {
 test "a new record beneath a name takes that name away from the wildcard" {
   value = Value { before: `"token"` }
   content = Content { zone: named("acme"), name: named("_check.pr7.acme"), kind: :txt, value }
-  found = review_of("* A 192.0.2.1", :add(content, 60))
+  found = review_of("* A 192.0.2.1", [:add(content, 60)])
   expect listed(found.caused) == ["blocked pr7.acme"]
   expect verdicts(found.unsaved)
     == ["pr7.acme A broken", "*.pr7.acme A broken", "_check.pr7.acme A broken"]
@@ -121,17 +101,17 @@ test "there's no row for the names beneath a literal star, or beneath the longes
 
 test "a name is checked for every kind that it got from a wildcard or an alias" {
   content = Content { zone: named("acme"), name: named("a.acme"), kind: :a, value: Value {} }
-  found = review_of("* MX 1 mail.other.\nb CNAME a", :add(content, 60))
+  found = review_of("* MX 1 mail.other.\nb CNAME a", [:add(content, 60)])
   expect verdicts(found.unsaved) == ["a.acme MX broken", "*.a.acme MX broken", "b.acme MX broken"]
 }
 
 test "deleting an outside alias isn't counted as clearing something up" {
-  found = review_of("a.x CNAME cdn.other.\nb.x CNAME gone", :delete_branch(named("x.acme")))
+  found = review_of("a.x CNAME cdn.other.\nb.x CNAME gone", [:delete_branch(named("x.acme"))])
   expect listed(found.fixed) == ["dangling b.x.acme"]
 }
 
 test "new servers for a branch that was already unchecked are a change" {
-  found = review_of("eu NS old.other.", delegate("eu.acme", false))
+  found = review_of("eu NS old.other.", [delegate("eu.acme", "ns.other")])
   expect verdicts(found.unsaved) == ["eu.acme A changed"]
 }
 
@@ -142,14 +122,15 @@ test "the order of a delegation's servers isn't a change" {
 }
 
 test "an alias whose target is left to a wildcard counts as dangling" {
-  found = review_of("* A 192.0.2.1\na A 192.0.2.1\nb CNAME a", :delete_branch(named("a.acme")))
+  found = review_of("* A 192.0.2.1\na A 192.0.2.1\nb CNAME a", [:delete_branch(named("a.acme"))])
   expect listed(found.caused) == ["caught b.acme"] and found.dangling_count() == 1
   expect found.change_count() == 0 and not found.is_all_clear()
 }
 
 test "a record that stays hidden isn't said to come back, and doesn't spoil the all-clear" {
-  found =
-    review_of("eu NS ns.other.\na.eu A 192.0.2.1\na.us A 192.0.2.2", delegate("us.acme", true))
+  found = review_of("eu NS ns.other.\na.eu A 192.0.2.1\na.us A 192.0.2.2", [
+    delegate("us.acme", "ns.other", hands_over: true),
+  ])
   expect listed(found.inherited) == ["hidden a.eu.acme"] and found.is_all_clear()
 }
 
@@ -302,22 +283,22 @@ test "a row for names that don't exist is true of them, and says something new" 
 }
 
 test "an alias that's left behind at a delegation is said to spoil its zone" {
-  found = review_of("shop CNAME shops.other.", delegate("shop.acme", false))
+  found = review_of("shop CNAME shops.other.", [delegate("shop.acme", "ns.other")])
   expect listed(found.caused) == ["hidden shop.acme", "conflict shop.acme"]
 }
 
 test "a stale delegation, or a stale address for a server, is said to come back" {
   text = "eu NS ns.other.\nde.eu NS gone.other.\nns.eu A 192.0.2.1"
-  expect listed(review_of(text, :take_back(named("eu.acme"))).caused)
+  expect listed(review_of(text, [:take_back(named("eu.acme"))]).caused)
     == ["revealed de.eu.acme", "revealed ns.eu.acme"]
 
-  inside = Delegation { cut: named("eu.acme"), servers: [named("ns.eu.acme")], hands_over: false }
-  expect listed(review_of(text, :delegate(inside)).caused) == ["revealed ns.eu.acme"]
+  inside = delegate("eu.acme", "ns.eu.acme")
+  expect listed(review_of(text, [inside]).caused) == ["revealed ns.eu.acme"]
 }
 
 test "deleting one of a wildcard's records isn't blamed for the names that already block it" {
   text = "* A 192.0.2.1\n* TXT a\nx.old TXT b"
-  found = review_of(text, :delete(zones_of(text).records[0].content()))
+  found = review_of(text, [:delete(line("* A 192.0.2.1"))])
   expect listed(found.inherited) == ["blocked old.acme"]
   expect found.caused.is_empty() and found.fixed.is_empty()
 }
@@ -371,11 +352,6 @@ test "a target that's edited to a missing name is blamed on the plan, and on not
   }
 }
 
-fn review_plan(before: Zones, plan: [Step]) -> Review {
-  outcome = steps.play(before, plan)
-  review(Survey(before), Survey(outcome.zones), [], moves: outcome.moves)
-}
-
 fn point(alias: Str, from: Str, to: Str) -> Step {
   [was, now] =
     records_of(["acme {alias} CNAME {from}", "acme {alias} CNAME {to}"]) else panic("there are two")
@@ -383,24 +359,27 @@ fn point(alias: Str, from: Str, to: Str) -> Step {
 }
 
 test "a missing target is only blamed on a plan that leaves it edited" {
-  before = zones_of("old CNAME gone.x\napp.x A 192.0.2.1\nz A 192.0.2.2")
+  text = "old CNAME gone.x\napp.x A 192.0.2.1\nz A 192.0.2.2"
   (away, back) =
     (point("old.acme", "gone.x.acme", "b.x.acme"), point("old.acme", "b.x.acme", "gone.x.acme"))
-  follow = move("x.acme", "y.acme", true)
+  follow = move("x.acme", "y.acme")
+  onto_taken = move("x.acme", "z.acme")
   cases: List<(List<Step>, Bool)> = [
     ([point("old.acme", "gone.x.acme", "gone.x.acme")], false),
     ([away, back], false),
     ([away, back, follow], false),
-    ([follow, move("y.acme", "w.acme", true)], false),
+    ([follow, move("y.acme", "w.acme")], false),
     ([follow, point("old.acme", "gone.y.acme", "gone.x.acme")], false),
     ([away, follow], true),
-    ([move("x.acme", "y.acme", false), point("old.acme", "gone.x.acme", "gone.y.acme")], true),
-    // This move is skipped, since z is taken.
-    ([move("x.acme", "z.acme", true), point("old.acme", "gone.x.acme", "gone.z.acme")], true),
+    (
+      [move("x.acme", "y.acme", repoints: false), point("old.acme", "gone.x.acme", "gone.y.acme")],
+      true,
+    ),
+    ([onto_taken, point("old.acme", "gone.x.acme", "gone.z.acme")], true),
   ]
 
   for (plan, is_blamed) in cases {
-    found = review_plan(before, plan)
+    found = review_of(text, plan, skips: plan.count(step => step == onto_taken))
     expect listed(found.caused + found.inherited) == ["dangling old.acme"]
       and found.fixed.is_empty()
     expect found.inherited.is_empty() == is_blamed
@@ -408,15 +387,13 @@ test "a missing target is only blamed on a plan that leaves it edited" {
 }
 
 test "a new priority leaves a missing target already there" {
-  before = zones_of("@ MX 10 gone")
-  step = Step.change(before.records[0].content(), zones_of("@ MX 20 gone").records[0].content(), 60)
-  found = review_plan(before, [step])
+  found = review_of("@ MX 10 gone", [:change(line("@ MX 10 gone"), line("@ MX 20 gone"), 60)])
   expect listed(found.inherited) == ["dangling acme"] and found.caused.is_empty()
 }
 
 test "a repair that's masked by a wildcard isn't also no longer found" {
-  before = zones_of("old CNAME gone\n*.x A 192.0.2.1")
-  found = review_plan(before, [point("old.acme", "gone.acme", "typo.x.acme")])
+  text = "old CNAME gone\n*.x A 192.0.2.1"
+  found = review_of(text, [point("old.acme", "gone.acme", "typo.x.acme")])
   expect listed(found.caused) == ["caught old.acme"] and found.fixed.is_empty()
 }
 
@@ -425,7 +402,7 @@ test "no run of moves counts as editing a target" (
   moves: List<(Place, Place, Bool)>,
 ) {
   before = zones_after(past)
-  outcome = steps.play(before, moves.map(it => move(it.0.text, it.1.text, it.2)))
+  outcome = steps.play(before, moves.map(it => move(it.0.text, it.1.text, repoints: it.2)))
   expect retargeted(before, outcome.zones, outcome.moves).is_empty()
 }
 
@@ -433,15 +410,16 @@ test "a step's preview has each risk that it adds to the report, and no other" (
   plan: List<Action>,
 ) {
   set_time_limit(120s)
-  today = zones_of("a NS a.a\na DS 2371 13 2 1f987cc6\na.a A 192.0.2.100\nb NS x.other.\nb DS 1")
+  text = "a NS a.a\na DS 2371 13 2 1f987cc6\na.a A 192.0.2.100\nb NS x.other.\nb DS 1"
+  today = zones_of(text)
   var taken = List<Step>()
   for action in plan.first_items(8) {
     so_far = steps.play(today, taken)
     step = action.step(so_far.zones)
     shown = preview(today, Survey(so_far.zones), so_far.moves, step, []) catch _ { continue }
-    earlier = review_plan(today, taken).caused
+    earlier = review_of(text, taken).caused
     taken.push(step)
-    later = review_plan(today, taken).caused.filter(it => it.issue.is_risk())
+    later = review_of(text, taken).caused.filter(it => it.issue.is_risk())
 
     expect shown.caused.all(it => later.has(it) or not it.issue.is_risk())
     for risk in later.filter(it => not shown.caused.has(it)) {

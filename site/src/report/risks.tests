@@ -1,29 +1,14 @@
 import ../dns/helpers { named }
-import ../plan/delegating { Delegation }
 import ../plan/generated { Action, Place, choice, played, zones_of }
+import ../plan/shorthand { delegate, line, move }
 import ../plan/steps { Step }
-
-// A line of a zone file, as a step's record.
-fn line(text: Str) -> record.Content { zones_of(text).records[0].content() }
-
-fn move(from: Str, to: Str) -> Step {
-  :move(Move { from: named(from), to: named(to), repoints: true })
-}
-
-fn delegate(cut: Str, server: Str, hands_over: Bool = false) -> Step {
-  :delegate(Delegation { cut: named(cut), servers: [named(server)], hands_over })
-}
+import ./reviewing { listed, review_of }
 
 fn risks_of(text: Str, plan: [Step]) -> List<Finding> {
-  before = zones_of(text)
-  outcome = steps.play(before, plan)
-  if outcome.refusals.any(it => it is not none) { panic("a step was skipped") }
-  risks(before, outcome.zones, outcome.moves)
+  review_of(text, plan).caused.filter(it => it.issue.is_risk())
 }
 
-fn found(text: Str, plan: [Step]) -> List<Text> {
-  risks_of(text, plan).map(it => "{it.issue.name} {it.query.name.text()}")
-}
+fn found(text: Str, plan: [Step]) -> List<Text> { listed(risks_of(text, plan)) }
 
 const signed = "eu NS ns.other.\neu DS 1 13 2 abcd"
 
@@ -173,7 +158,7 @@ test "only provider aliases, choices and proxied records are findings when they'
 
 test "a handover's finding lasts for as long as the record is in the new zone" {
   hand_over = delegate("eu.acme", "ns.other", hands_over: true)
-  (plan, listed): (List<Step>, List<Text>) = each(
+  (plan, expected): (List<Step>, List<Text>) = each(
     ([move("a.acme", "a.eu.acme"), hand_over], ["handed a.eu.acme"]),
     ([move("a.acme", "eu.acme"), hand_over, move("eu.acme", "us.acme")], ["handed us.acme"]),
     ([:add(line("b.eu ALIAS a"), 60), hand_over], ["handed b.eu.acme"]),
@@ -182,7 +167,7 @@ test "a handover's finding lasts for as long as the record is in the new zone" {
     ([move("a.acme", "a.eu.acme"), hand_over, move("a.eu.acme", "b.acme")], []),
   )
 
-  expect found("a {proxied}", plan) == listed
+  expect found("a {proxied}", plan) == expected
 }
 
 test "a pasted child zone's records are only handed over if a step does that" {

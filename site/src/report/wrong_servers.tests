@@ -1,6 +1,6 @@
-import ../dns/helpers { named, records_of }
-import ../plan/delegating { Delegation }
+import ../dns/helpers { records_of }
 import ../plan/generated { Action, played, zones_of }
+import ../plan/shorthand { delegate, move }
 import ../plan/steps { Step }
 import ./review { Survey }
 
@@ -35,14 +35,9 @@ fn server(zone: Str, name: Str) -> record.Content {
   records_of(["{zone} eu.acme NS {name}"])[0].content()
 }
 
-fn move(from: Str, to: Str, repoints: Bool = true) -> Step {
-  :move(Move { from: named(from), to: named(to), repoints })
-}
-
 test "a wrong server is already there for as long as it's the same server for the same branch" {
   before = family("eu NS ns.eu\neu NS good.\nns.eu A 192.0.2.1", "@ NS good.\n@ NS spare.")
   wrong = server("acme", "ns.eu.acme")
-  servers = Delegation { cut: named("eu.acme"), servers: [named("ns.eu.acme")], hands_over: false }
   today = "eu.acme ns.eu.acme."
   cases: List<(List<Step>, List<List<Text>>)> = [
     ([:delete(wrong), :add(wrong, 60)], [[], [today], []]),
@@ -51,7 +46,7 @@ test "a wrong server is already there for as long as it's the same server for th
     ([:change(wrong, server("acme", "typo"), 60)], [["eu.acme typo."], [], [today]]),
     ([:delete(server("eu.acme", "good"))], [["eu.acme good."], [today], []]),
     ([:add(server("eu.acme", "ns.eu.acme"), 60)], [[], [], [today]]),
-    ([:delegate(servers)], [[], [], [today]]),
+    ([delegate("eu.acme", "ns.eu.acme")], [[], [], [today]]),
   ]
 
   for (plan, lists) in cases {

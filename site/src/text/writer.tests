@@ -1,18 +1,16 @@
 import ../dns/helpers { named, rows_of }
-import ../plan/delegating { Delegation }
 import ../plan/generated { Action, played, zones_after, zones_of }
+import ../plan/shorthand { delegate }
 import ../plan/steps { Step }
 import ./reader
 import ./values
 
-fn delegated(zones: Zones, hands_over: Bool) -> Zones {
-  Step.delegate(Delegation { cut: named("eu.acme"), servers: [named("ns.other")], hands_over })
-    .apply(zones)
-}
+const delegate_eu = delegate("eu.acme", "ns.other")
+const hand_over_eu = delegate("eu.acme", "ns.other", hands_over: true)
 
 test "a handoff writes both zones, and raises the parent's serial" {
   before = zones_of("www.eu 60 A 192.0.2.1\n@ 300 SOA ns admin 41 1 2 3 4")
-  [parent, child] = zone_files(before, delegated(before, true)) else panic("there are two zones")
+  [parent, child] = zone_files(before, hand_over_eu.apply(before)) else panic("there are two zones")
   expect parent.after == """
     $ORIGIN acme.
     ; This zone has no NS record at its top, so servers won't load it.
@@ -34,9 +32,9 @@ test "a handoff writes both zones, and raises the parent's serial" {
 
 test "a hidden record is written, under a comment that says so" {
   before = zones_of("www.eu 60 A 192.0.2.1")
-  text = zone_files(before, delegated(before, false))[0].after else ""
+  text = zone_files(before, delegate_eu.apply(before))[0].after else ""
   expect text.contains("; Hidden by the delegation of eu.acme:\nwww.eu ")
-  expect not (zone_files(before, delegated(before, false))[0].before else "").contains("Hidden")
+  expect not (zone_files(before, delegate_eu.apply(before))[0].before else "").contains("Hidden")
 }
 
 test "a zone that the plan leaves alone keeps its serial" {
@@ -46,7 +44,7 @@ test "a zone that the plan leaves alone keeps its serial" {
 
 test "the largest serial wraps round, as RFC 1982 says" {
   before = zones_of("@ SOA ns admin 4294967295 1 2 3 4")
-  expect (zone_files(before, delegated(before, false))[0].after else "").contains(" 0 1 2 3 4")
+  expect (zone_files(before, delegate_eu.apply(before))[0].after else "").contains(" 0 1 2 3 4")
 }
 
 fn read_back(zones: Zones) -> reader.Reading {
@@ -116,7 +114,7 @@ fn with_child(serial: u32) -> Zones {
 
 test "a zone that's taken back and handed over again carries on from its serial" {
   before = with_child(2_026_091_802)
-  after = delegated(Step.take_back(named("eu.acme")).apply(before), true)
+  after = hand_over_eu.apply(Step.take_back(named("eu.acme")).apply(before))
   expect serial_in(zone_files(before, after)[1].after) == 2_026_091_803
 }
 
@@ -162,7 +160,7 @@ test "a serial that the plan sets by hand is kept, even if it's lower" {
 test "only a zone's own NS records count as being at its top, and a zone that's gone lacks none" {
   before = with_child(1)
   expect zone_files(before, before).map(file => file.lacks_servers) == [true, true]
-  expect zone_files(before, delegated(before, false)).map(file => file.lacks_servers)
+  expect zone_files(before, delegate_eu.apply(before)).map(file => file.lacks_servers)
     == [true, false]
 
   after = Step.take_back(named("eu.acme")).apply(before)
@@ -173,7 +171,7 @@ test "a tagged CNAME reads back as the same sort, after a step takes it to or fr
   tagged_line = "CNAME x.other. ; cf_tags=cf-proxied:true"
   (after, kind, written): (Zones, Kind, Str) = each(
     (zones_of("@ {tagged_line}"), :flattened, "; cf_tags="),
-    (delegated(zones_of("eu {tagged_line}"), true), :cname, "; flattened=false cf_tags="),
+    (hand_over_eu.apply(zones_of("eu {tagged_line}")), :cname, "; flattened=false cf_tags="),
     (
       Step.take_back(named("eu.acme"))
         .apply(zones_of("eu NS ns.other.\neu.acme. SOA a b 1 1 1 1 1\n@ {tagged_line}")),
