@@ -50,7 +50,7 @@ pub fn preview(step: Step) -> Review fails Refusal {
 }
 
 pub live domains = @planned.domains()
-pub live tagged_zones = cloudflare.tagged_zones(@planned.records)
+pub live auto_ttl_zones = cloudflare.auto_ttl_zones(@planned.records)
 
 pub fn domain_of(name: Name) -> Name? { @domains.first_where(domain => name.is_within(domain)) }
 

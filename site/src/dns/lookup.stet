@@ -18,7 +18,7 @@ pub fn authority(zones: Zones, name: Name) -> Authority {
   claim if result is :held(zone) {
     name.is_within(zone)
       and rules.exists(zones.records, zone, zone)
-      and not rules.is_handed_off(zones.records, zone, name)
+      and not rules.is_delegated_away(zones.records, zone, name)
   }
 
   // A zone beneath another of ours only answers if something delegates to it.
@@ -130,7 +130,8 @@ pub fn look_up(zones: Zones, name: Name) -> Lookup {
 
   // A record that answers is a real one, and its own zone hasn't delegated it away.
   claim every record in result.records {
-    zones.records.has(record) and not rules.is_handed_off(zones.records, record.zone, record.name)
+    zones.records.has(record)
+      and not rules.is_delegated_away(zones.records, record.zone, record.name)
   }
 
   // A record only answers for another name if it's a wildcard, and that name doesn't exist.

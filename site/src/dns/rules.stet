@@ -28,7 +28,7 @@ pub spec fn delegates(records: [Record], zone: Name, name: Name) -> Bool {
 }
 
 // Whether the zone hands this name, or one above it, to another server.
-pub spec fn is_handed_off(records: [Record], zone: Name, name: Name) -> Bool {
+pub spec fn is_delegated_away(records: [Record], zone: Name, name: Name) -> Bool {
   any record in records {
     record.zone == zone
       and record.kind == :ns

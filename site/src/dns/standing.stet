@@ -32,7 +32,7 @@ pub fn standing(zones: Zones, record: Record) -> Standing {
       server.kind == :ns
         and server.zone == record.zone
         and server.value.target == record.name
-        and not rules.is_handed_off(zones.records, server.zone, server.name.parent())
+        and not rules.is_delegated_away(zones.records, server.zone, server.name.parent())
     }
   }
 
@@ -46,7 +46,7 @@ pub fn standing(zones: Zones, record: Record) -> Standing {
 // The highest delegation in the record's own zone that it's at or beneath.
 fn first_cut(zones: Zones, record: Record) -> Name? {
   claim if result is none or result == record.name {
-    not rules.is_handed_off(zones.records, record.zone, record.name.parent())
+    not rules.is_delegated_away(zones.records, record.zone, record.name.parent())
   }
 
   for depth in 0..=record.name.depth() {

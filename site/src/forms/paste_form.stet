@@ -111,7 +111,7 @@ pub view PasteForm() {
           <select value={edit @chosen_style}>
             <option value="">"Is worked out for each text"</option>
             <option value="zone_file">"Is relative, as in a zone file"</option>
-            <option value="list">"May be whole, as in a dashboard"</option>
+            <option value="dashboard">"May be whole, as in a dashboard"</option>
           </select>
         </label>
         <uploads.FileButton on.files={for file in value { open_file(file) }}>

@@ -13,7 +13,7 @@ Row is Fields
 
 pub view PastePreview(reading: Reading) {
   live listed = listed_problems(reading.problems)
-  live tagged = cloudflare.tagged_zones(reading.records)
+  live auto_ttl_zones = cloudflare.auto_ttl_zones(reading.records)
   live rows = reading.records.map(it => {
     Row {
       id: it.id,
@@ -60,7 +60,7 @@ pub view PastePreview(reading: Reading) {
           match field {
             "name" => "{row.name}"
             "kind" => "{row.kind}"
-            "ttl" => "{cloudflare.ttl_text(record.ttl, record.zone, @tagged)}"
+            "ttl" => "{cloudflare.ttl_text(record.ttl, record.zone, @auto_ttl_zones)}"
             else => {
               <span class="value">{row.value}</span><Marks record={record}/>
             }
@@ -73,7 +73,7 @@ pub view PastePreview(reading: Reading) {
 
 table source(style: Style) -> Str {
   :zone_file => "a zone file"
-  :list      => "a dashboard's rows"
+  :dashboard => "a dashboard's rows"
 }
 
 // A bad line is marked in the text too, but an export may be all one line.

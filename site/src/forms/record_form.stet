@@ -25,7 +25,7 @@ fn first_entries(name: Name, original: Record?) -> Entered {
     name: name.text(),
     kind: given.kind,
     value: given.value.text(),
-    ttl: cloudflare.ttl_text(given.ttl, given.zone, state.tagged_zones),
+    ttl: cloudflare.ttl_text(given.ttl, given.zone, state.auto_ttl_zones),
     zone: given.zone.text(),
   }
 }
@@ -107,7 +107,7 @@ fn read_record(entered: Entered, near: Name, original: Record?) -> Draft {
   }
 
   var content = read_content(entered, near) catch e { return :mistake(e.message) }
-  ttl = cloudflare.read_ttl(entered.ttl.trim(), content.zone, state.tagged_zones) catch e {
+  ttl = cloudflare.read_ttl(entered.ttl.trim(), content.zone, state.auto_ttl_zones) catch e {
     return :mistake(e.message)
   }
 

@@ -15,8 +15,8 @@ pub fn short(name: Name, domains: [Name]) -> Text {
   }
 }
 
-// `tagged` has the zones in which a TTL of 1 means Auto.
-pub fn describe(step: Step, domains: [Name], tagged: [Name] = []) -> Wording {
+// `auto_ttl_zones` are those in which a TTL of 1 means Auto.
+pub fn describe(step: Step, domains: [Name], auto_ttl_zones: [Name]) -> Wording {
   (title, detail): (Text, Text) = match step {
     :move(move) => (
       "Move {short(move.from, domains)} to {short(move.to, domains)}",
@@ -31,7 +31,7 @@ pub fn describe(step: Step, domains: [Name], tagged: [Name] = []) -> Wording {
     :delete_branch(top) => ("Delete {short(top, domains)}", "With all that's beneath it")
     :add(content, _) => ("Add {subject(content, domains)}", content.value.text())
     :change(from, to, ttl) =>
-      ("Change {subject(from, domains)}", change_detail(from, to, ttl, tagged))
+      ("Change {subject(from, domains)}", change_detail(from, to, ttl, auto_ttl_zones))
     :delete(content) => ("Delete {subject(content, domains)}", content.value.text())
   }
 
@@ -46,10 +46,10 @@ fn subject(content: Content, domains: [Name]) -> Text {
   "{short(content.name, domains)} {content.kind.text()}"
 }
 
-fn change_detail(from: Content, to: Content, ttl: Ttl?, tagged: [Name]) -> Text {
+fn change_detail(from: Content, to: Content, ttl: Ttl?, auto_ttl_zones: [Name]) -> Text {
   owner = if to.name == from.name { "" } else { "{to.name.text()} " }
   zone = if to.zone == from.zone { "" } else { " in the zone {to.zone.text()}" }
   content = "To {owner}{to.kind.text()} {to.value.text()}{zone}"
-  shown = cloudflare.ttl_text(ttl else return content, to.zone, tagged)
+  shown = cloudflare.ttl_text(ttl else return content, to.zone, auto_ttl_zones)
   if from == to { "To a TTL of {shown}" } else { "{content}, with a TTL of {shown}" }
 }

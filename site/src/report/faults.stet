@@ -12,7 +12,7 @@ import ../plan/moving { Move, target_after }
 import ./findings { Finding, FindingId, Issue }
 
 // A record has at most one of these four faults.
-pub spec fn is_fault(issue: Issue) -> Bool { issue is :hidden | :dangling | :caught | :unchecked }
+pub spec fn is_fault(issue: Issue) -> Bool { issue is :hidden | :dangling | :masked | :unchecked }
 
 pub spec fn fault_of(zones: Zones, record: Record) -> Issue? {
   opaque
@@ -30,7 +30,7 @@ pub spec fn fault_of(zones: Zones, record: Record) -> Issue? {
 pub spec fn fault_of_target(records: [Record], record: Record) -> Issue? {
   opaque
 
-  claim result is none | some(:dangling | :caught | :unchecked)
+  claim result is none | some(:dangling | :masked | :unchecked)
 
   if record.kind == :soa { return none }
   target = try record.value.target
@@ -48,7 +48,7 @@ pub spec fn fault_of_target(records: [Record], record: Record) -> Issue? {
     return :dangling
   }
 
-  if is_wildcard_answer(records, target) { return :caught }
+  if is_wildcard_answer(records, target) { return :masked }
   leaves_us = any kind in [Kind.a, :aaaa] {
     is_asked(record, kind) and can_leave(records, kind, start)
   }
@@ -161,7 +161,7 @@ pub spec fn is_retargeted(before: Zones, record: Record, moves: [Move]) -> Bool 
 }
 
 pub spec fn is_failed_repair(before: Zones, record: Record, issue: Issue, moves: [Move]) -> Bool {
-  issue is :dangling | :caught and is_retargeted(before, record, moves)
+  issue is :dangling | :masked and is_retargeted(before, record, moves)
 }
 
 pub spec fn is_inherited(before: Zones, record: Record, issue: Issue, moves: [Move]) -> Bool {

@@ -17,7 +17,7 @@ pub table Issue | title: Str                                 | tag: Str       | 
   handed        | "Records that new servers may not support" | "handed over"  | "warning"
   hidden        | "Hidden records"                           | "hidden"       | "danger"
   dangling      | "Dangling aliases"                         | "dangling"     | "danger"
-  caught        | "Dangling, but masked by a wildcard"       | "masked"       | "warning"
+  masked        | "Dangling, but masked by a wildcard"       | "masked"       | "warning"
   circle        | "Alias loops"                              | "loop"         | "danger"
   conflict      | "Aliases that share their name"            | "conflict"     | "danger"
   unrouted      | "Plain records beside choices"             | "conflict"     | "danger"
@@ -28,7 +28,7 @@ pub table Issue | title: Str                                 | tag: Str       | 
 }
 
 // A target that's masked by a wildcard is missing all the same.
-pub fn Issue.is_dangling(self) -> Bool { self is :dangling | :caught }
+pub fn Issue.is_dangling(self) -> Bool { self is :dangling | :masked }
 
 // These aren't faults of one version, but ways in which the plan differs from today.
 pub fn Issue.is_risk(self) -> Bool { self is :stale_ds | :unsigned | :new_glue | :handed }
@@ -198,7 +198,7 @@ fn target_finding(zones: Zones, record: Record) -> Finding? {
 
   if first.lookup.found is :wildcard(wildcard) {
     reason = "{target.text()} doesn't exist, so {wildcard.text()} answers instead."
-    return about(record, :caught, with_choice(record, reason))
+    return about(record, :masked, with_choice(record, reason))
   }
 
   // Nearly every name server is someone else's, and listing those would bury the rest.

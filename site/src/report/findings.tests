@@ -31,7 +31,7 @@ test "an alias dangles if its chain ends at a missing or an empty name" {
 
 test "a wildcard that masks a dangling alias is reported" {
   expect found("* A 192.0.2.1\na CNAME gone")
-    == ["caught a.acme: gone.acme doesn't exist, so *.acme answers instead."]
+    == ["masked a.acme: gone.acme doesn't exist, so *.acme answers instead."]
 }
 
 test "a loop is written in full, once for itself and once for each way in" {
@@ -148,7 +148,7 @@ test "a dangling provider alias's name still exists, but has no address" {
 
 test "a provider alias can be hidden, masked or unchecked, and is never glue" {
   expect found("eu NS ns.eu\nns.eu ALIAS a\na ALIAS x.pr\n*.pr A 192.0.2.1\nb ALIAS x.other.") == [
-    "caught a.acme: x.pr.acme doesn't exist, so *.pr.acme answers instead.",
+    "masked a.acme: x.pr.acme doesn't exist, so *.pr.acme answers instead.",
     "unchecked b.acme: Its target, x.other, is outside your zones.",
     "no_glue eu.acme: ns.eu.acme is inside the branch, so acme needs its address too.",
     "hidden ns.eu.acme: a.acme. is hidden by the delegation of eu.acme.",

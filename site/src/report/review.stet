@@ -50,7 +50,7 @@ pub fn review(before: Survey, after: Survey, saved: [Query], moves: [Move] = [])
     if fault_of(after.zones, record) is some(issue)
         and is_failed_repair(before.zones, record, issue, moves) {
       not result.is_all_clear() and every finding in result.fixed {
-        finding.issue is not :dangling | :caught or finding.id.record_id != record.id
+        finding.issue is not :dangling | :masked or finding.id.record_id != record.id
       }
     }
   }
@@ -72,7 +72,7 @@ pub fn review(before: Survey, after: Survey, saved: [Query], moves: [Move] = [])
 
   // Each saved name has its two answers, whatever its kind, and whether or not it answers.
   claim result.saved.map(it => it.query) == saved
-  claim every found in result.saved { is_compared(before.zones, after.zones, found) }
+  claim every found in result.saved { has_both_answers(before.zones, after.zones, found) }
 
   // What the forms promise: every name that answers now keeps its answer.
   claim if result.is_all_clear() { changes.keeps_every_answer(before.zones, after.zones) }
@@ -98,17 +98,19 @@ pub fn review(before: Survey, after: Survey, saved: [Query], moves: [Move] = [])
   prove every finding in current {
     if faults.is_fault(finding.issue) and finding.record is some(record) {
       earlier.has(finding) == had_fault(before.zones, record, finding.issue)
-        and is_among(finding, failed)
+        and says_one_dangles(finding, failed)
           == is_failed_repair(before.zones, record, finding.issue, moves)
     }
   }
 
   prove if identical(before, after) and moves.is_empty() {
-    every finding in current { earlier.has(finding) and not is_among(finding, failed) }
+    every finding in current {
+      earlier.has(finding) and not says_one_dangles(finding, failed)
+    }
   }
 
-  caused = current.filter(it => not earlier.has(it) or is_among(it, failed))
-  inherited = current.filter(it => earlier.has(it) and not is_among(it, failed))
+  caused = current.filter(it => not earlier.has(it) or says_one_dangles(it, failed))
+  inherited = current.filter(it => earlier.has(it) and not says_one_dangles(it, failed))
 
   // This keeps the proof of the first claim quick.
   prove every record in after.zones.records {
@@ -119,8 +121,9 @@ pub fn review(before: Survey, after: Survey, saved: [Query], moves: [Move] = [])
 
   (compared, unsaved) = compare_answers(before.zones, after.zones, saved)
   servers = wrong_servers.compare(before.zones, after.zones, moves)
-  fixed =
-    known.filter(it => it.issue != :unchecked and not later.has(it) and not is_among(it, failed))
+  fixed = known.filter(
+    it => it.issue != :unchecked and not later.has(it) and not says_one_dangles(it, failed)
+  )
   Review {
     caused: caused
       + servers.caused
@@ -182,12 +185,12 @@ fn gist(finding: Finding) -> (Name, Value?, Text) {
 fn failed_repairs(after: Survey, edited: Set<Int>) -> Set<Int> {
   claim every record in after.zones.records {
     result.has(record.id)
-      == (edited.has(record.id) and fault_of(after.zones, record) is some(:dangling | :caught))
+      == (edited.has(record.id) and fault_of(after.zones, record) is some(:dangling | :masked))
   }
 
   claim if edited.is_empty() { result.is_empty() }
 
-  failed = after.findings.filter(it => is_among(it, edited))
+  failed = after.findings.filter(it => says_one_dangles(it, edited))
   prove every finding in failed {
     every record in after.zones.records {
       if record.id == finding.id.record_id { fault_of(after.zones, record) == finding.issue }
@@ -216,7 +219,7 @@ fn retargeted(before: Zones, after: Zones, moves: [Move]) -> Set<Int> {
 }
 
 // Whether it says that one of these records dangles.
-fn is_among(finding: Finding, record_ids: Set<Int>) -> Bool {
+fn says_one_dangles(finding: Finding, record_ids: Set<Int>) -> Bool {
   finding.issue.is_dangling() and record_ids.has(finding.id.record_id)
 }
 
@@ -253,7 +256,7 @@ fn compare_answers(
   saved: [Query],
 ) -> (List<Comparison>, List<Comparison>) {
   claim result.0.map(it => it.query) == saved
-  claim every found in result.0 { is_compared(before, after, found) }
+  claim every found in result.0 { has_both_answers(before, after, found) }
   claim changes.are_complete(before, after, rows_of(result.0, result.1))
   claim changes.names_redirected(before, after, rows_of(result.0, result.1))
   claim every row in rows_of(result.0, result.1) { changes.is_true(before, after, row) }
@@ -277,7 +280,7 @@ fn compare_answers(
   (compared, unsaved)
 }
 
-spec fn is_compared(before: Zones, after: Zones, found: Comparison) -> Bool {
+spec fn has_both_answers(before: Zones, after: Zones, found: Comparison) -> Bool {
   found.before == answer_to(before, found.query)
     and found.after == answer_to(after, found.query)
     and found.verdict.is_change == (found.before != found.after)

@@ -83,7 +83,7 @@ test "new servers for a branch that was already unchecked are a change" {
 
 test "an alias whose target is left to a wildcard counts as dangling" {
   found = review_of("* A 192.0.2.1\na A 192.0.2.1\nb CNAME a", [:delete_branch(named("a.acme"))])
-  expect listed(found.caused) == ["caught b.acme"] and found.dangling_count() == 1
+  expect listed(found.caused) == ["masked b.acme"] and found.dangling_count() == 1
   expect found.change_count() == 0 and not found.is_all_clear()
 }
 
@@ -157,7 +157,7 @@ test "a target that's edited to a missing name is blamed on the plan, and on not
     if not is_missing or standing(after, record).is_silent() { continue }
     found = review(before, Survey(after), [])
     counts = [found.caused, found.inherited, found.fixed].map(all => {
-      all.count(it => it.issue is :dangling | :caught and it.id.record_id == record.id)
+      all.count(it => it.issue is :dangling | :masked and it.id.record_id == record.id)
     })
 
     expect counts == [1, 0, 0] and not found.is_all_clear()
@@ -206,7 +206,7 @@ test "a new priority leaves a missing target already there" {
 test "a repair that's masked by a wildcard isn't also no longer found" {
   text = "old CNAME gone\n*.x A 192.0.2.1"
   found = review_of(text, [point("old.acme", "gone.acme", "typo.x.acme")])
-  expect listed(found.caused) == ["caught old.acme"] and found.fixed.is_empty()
+  expect listed(found.caused) == ["masked old.acme"] and found.fixed.is_empty()
 }
 
 test "no run of moves counts as editing a target" (

@@ -56,7 +56,8 @@ fn why_unsupported(record: Record) -> Text {
   "It's {traits.join(" and ")}, and the new servers of {record.zone.text()} may not support that."
 }
 
-fn is_handed_out(zones: Zones, record: Record) -> Bool {
+// Whether a parent gives out this DS record with a delegation.
+fn signs_delegation(zones: Zones, record: Record) -> Bool {
   record.kind == :ds and standing(zones, record) == :handoff
 }
 
@@ -120,7 +121,7 @@ fn ds_finding(before: Zones, alike: [Record], after: Zones, now: Record) -> Find
 
   claim if identical(before, after) and after.records.has(now) { result is none }
 
-  if not is_handed_out(after, now) { return none }
+  if not signs_delegation(after, now) { return none }
 
   // One that's deleted and added again has a new id, and fits no better for that.
   was = alike.first_where(it => it.id == now.id)
@@ -161,7 +162,8 @@ fn unsigned(before: Zones, after: Zones, moves: [Move]) -> List<Finding> {
   claim handoffs.lists_unsigned(before, after, moves, result)
   claim if identical(before, after) and moves.is_empty() { result.is_empty() }
 
-  signed = before.records.filter(record => is_handed_out(before, record)).map(record => record.name)
+  signed =
+    before.records.filter(record => signs_delegation(before, record)).map(record => record.name)
   cuts = Set.of(signed + signed.map(cut => name_after(moves, cut)))
   prove every was in before.records {
     if handoffs.signs(before, was) { cuts.has(was.name) and cuts.has(name_after(moves, was.name)) }

@@ -12,7 +12,7 @@ pub fn write_up(
   plan: [Step],
   refusals: [Refusal?],
   report: Review,
-  tagged: [Name] = [],
+  auto_ttl_zones: [Name],
 ) -> Text {
   sections: List<Text> = [
     "# Plan for {domains.map(domain => domain.text()).join(", ")}\n",
@@ -20,7 +20,7 @@ pub fn write_up(
       "Steps",
       List.filled_by(
         plan.size,
-        at => "{at + 1}. {step_line(plan[at], refusals[at], domains, tagged)}",
+        at => "{at + 1}. {step_line(plan[at], refusals[at], domains, auto_ttl_zones)}",
       ),
     ),
     section("What it causes", finding_lines(report.caused)),
@@ -38,8 +38,8 @@ fn section(title: Str, lines: [Text]) -> Text {
   "## {title}\n{body}\n"
 }
 
-fn step_line(step: Step, refusal: Refusal?, domains: [Name], tagged: [Name]) -> Text {
-  words = wording.describe(step, domains, tagged: tagged)
+fn step_line(step: Step, refusal: Refusal?, domains: [Name], auto_ttl_zones: [Name]) -> Text {
+  words = wording.describe(step, domains, auto_ttl_zones)
   skipped = refusal.map(reason => " Skipped. {reason.message()}") else ""
   "{words.title} ({words.detail}).{skipped}"
 }

@@ -15,7 +15,7 @@ test "the downloaded report has a line for each finding and answer, in the right
   before = zones_after(past)
   queries = saved.map(place => Query { name: place.named(), kind: :a })
   report = review.review(Survey(before), Survey(played(before, plan)), queries)
-  text = write_up([], [], [], report)
+  text = write_up([], [], [], report, [])
 
   sections: List<(Str, List<Finding>)> = [
     ("What it causes", report.caused),

@@ -43,17 +43,21 @@ fn split_at_quotes(tags: Str) -> List<Text> {
   tags.replace(`\\`, "").replace(`\"`, "").split('"').list().map(part => Text(part))
 }
 
-// The zones in which a TTL of 1 means Auto.
-pub fn tagged_zones(records: [Record]) -> List<Name> {
+// A TTL of 1 means Auto in each zone that has any tags.
+pub fn auto_ttl_zones(records: [Record]) -> List<Name> {
   Set.of(records.filter(it => it.provider is some(:cloudflare(_, _))).map(it => it.zone)).keys()
 }
 
-pub fn ttl_text(ttl: Ttl, zone: Name, tagged: [Name]) -> Text {
-  if ttl == 1 and tagged.has(zone) { "Auto" } else { "{ttl}" }
+pub fn ttl_text(ttl: Ttl, zone: Name, auto_ttl_zones: [Name]) -> Text {
+  if ttl == 1 and auto_ttl_zones.has(zone) { "Auto" } else { "{ttl}" }
 }
 
-pub fn read_ttl(word: Str, zone: Name, tagged: [Name]) -> Ttl fails Unreadable {
-  if word.equals_no_case_ascii("auto") and tagged.has(zone) { 1 } else { values.read_ttl(word) }
+pub fn read_ttl(word: Str, zone: Name, auto_ttl_zones: [Name]) -> Ttl fails Unreadable {
+  if word.equals_no_case_ascii("auto") and auto_ttl_zones.has(zone) {
+    1
+  } else {
+    values.read_ttl(word)
+  }
 }
 
 test read_tags {

@@ -47,7 +47,7 @@ fn guess_style(entries: [Entry]) -> Style {
       or (is_soa(entry) and (first == "@" or first.ends_with(".")))
   })
 
-  if is_zone_file { :zone_file } else { :list }
+  if is_zone_file { :zone_file } else { :dashboard }
 }
 
 fn is_directive(entry: Entry) -> Bool {
@@ -154,7 +154,7 @@ fn Found.read_export(edit self, lines: [Str], domain: Name?, lines_before: Int) 
 fn entries_of(lines: [Str], style: Style) -> List<Entry> {
   words.entries(lines.map(line => {
     plain = words.plain(line)
-    if style == :list { tidy_row(plain.trim()) } else { plain }
+    if style == :dashboard { tidy_row(plain.trim()) } else { plain }
   }))
 }
 
@@ -186,7 +186,7 @@ fn is_soa(entry: Entry) -> Bool {
 fn declared_zone(entry: Entry, style: Style) -> Name? {
   if not is_soa(entry) { return none }
   owner = entry.words[0]
-  is_whole = owner.ends_with(".") or (style == :list and owner.has('.'))
+  is_whole = owner.ends_with(".") or (style == :dashboard and owner.has('.'))
   if is_whole {
     name.parse(owner) catch _ { return none }
   } else {
@@ -257,10 +257,11 @@ fn Reader.check(self, entry: Entry) fails Unreadable {
   }
 }
 
-// In a list, a row may be for any of the zones, whichever SOA record came last.
+// In a dashboard, a row may be for any of the zones, whichever SOA record came last.
 fn Reader.owner_of(self, entry: Entry) -> Name fails Unreadable {
   word = entry.words[0][..]
-  is_whole = @context.style == :list and @declared.any(zone => values.is_spelled_within(word, zone))
+  is_whole =
+    @context.style == :dashboard and @declared.any(zone => values.is_spelled_within(word, zone))
   @context.owner(if is_whole { "{word.trim_suffix(".")}." } else { Text(word) })
 }
 

@@ -359,7 +359,7 @@ test "rows that are taken for a zone file are in doubt exactly if a value differ
 
   // A directive settles it, and so does a style that's chosen.
   expect read("{text}\n$TTL 60", domain: "acme").doubt is none
-  expect read_zones(text, named("acme"), each(Style.zone_file, Style.list)).doubt is none
+  expect read_zones(text, named("acme"), each(Style.zone_file, Style.dashboard)).doubt is none
 }
 
 table Place | at: Size {

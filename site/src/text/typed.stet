@@ -74,7 +74,7 @@ pub fn Scope.read_value(self, zone: Name, kind: Kind, text: Str) -> Value fails 
     parts[at] = "{@read_target(zone, parts[at]).text()}."
   }
 
-  Context { origin: zone, style: :list }.value(kind, parts)
+  Context { origin: zone, style: :dashboard }.value(kind, parts)
 }
 
 // A target with no dot is in its record's own zone, which may be a child of the domain.

@@ -140,7 +140,7 @@ test "free text with no quotes is kept whole, whether it's typed or in a dashboa
 ) {
   (kind, start): (Kind, Str) = each((:txt, ""), (:spf, ""), (:caa, "0 issue "))
   text = "{marks.map(mark => mark.text).join("")}z".trim()
-  row = read_zones("@ {kind.text()} {start}{text}", named("acme"), :list)
+  row = read_zones("@ {kind.text()} {start}{text}", named("acme"), :dashboard)
   expect row.records.map(it => it.value.text()) == [value(kind, "{start}{text}")]
 
   // Long text is cut into several strings, and a single word may go without quotes.

@@ -5,22 +5,22 @@ import ../dns/record { Kind, Ttl, Value }
 import ./words { Unreadable }
 
 // What a name with no final dot means. In a `zone_file` it's always relative to the origin. In a
-// `list`, such as a provider's dashboard shows, whole names are written without the dot.
-pub type Style = zone_file | list
+// provider's `dashboard`, whole names are written without the dot.
+pub type Style = zone_file | dashboard
 
 pub data Context { origin: Name?, style: Style }
 
 const max_string_size = 255
 
-// In a list, an owner is whole if it already ends in the origin.
+// In a dashboard, an owner is whole if it already ends in the origin.
 pub fn Context.owner(self, word: Str) -> Name fails Unreadable {
-  is_whole = @style == :list and @origin is some(origin) and is_spelled_within(word, origin)
+  is_whole = @style == :dashboard and @origin is some(origin) and is_spelled_within(word, origin)
   @read_name(word, is_whole)
 }
 
-// In a list, a target is whole if it has a dot anywhere.
+// In a dashboard, a target is whole if it has a dot anywhere.
 pub fn Context.target(self, word: Str) -> Name fails Unreadable {
-  @read_name(word, @style == :list and word.has('.'))
+  @read_name(word, @style == :dashboard and word.has('.'))
 }
 
 pub fn is_spelled_within(word: Str, origin: Name) -> Bool {

@@ -17,11 +17,11 @@ test "in a zone file, a name with no final dot is relative, even if it looks who
   expect file.target("cdn.example.net.") == named("cdn.example.net")
 }
 
-test "in a list, whole names need no final dot" {
-  list = context(:list)
-  expect list.owner(each("db.dev", "db.dev.acme.example")) == named("db.dev.acme.example")
-  expect list.target("cdn.example.net") == named("cdn.example.net")
-  expect list.target("www") == named("www.acme.example")
+test "in a dashboard, whole names need no final dot" {
+  rows = context(:dashboard)
+  expect rows.owner(each("db.dev", "db.dev.acme.example")) == named("db.dev.acme.example")
+  expect rows.target("cdn.example.net") == named("cdn.example.net")
+  expect rows.target("www") == named("www.acme.example")
 }
 
 test "each kind's example can be read" {

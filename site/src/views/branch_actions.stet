@@ -90,7 +90,7 @@ fn add_now(step: Step) {
     return toasts.show(refusal.message(), kind: :warning)
   }
 
-  title = wording.describe(step, state.domains).title
+  title = wording.describe(step, state.domains, state.auto_ttl_zones).title
   state.add_step(step)
   toasts.show("Added to the plan: {title}")
 }

@@ -58,7 +58,7 @@ view RecordRow(record: Record) {
     <div class="content">
       <span class="value">{record.value.text()}</span>
       <small>
-        "TTL {cloudflare.ttl_text(record.ttl, record.zone, state.tagged_zones)}"
+        "TTL {cloudflare.ttl_text(record.ttl, record.zone, state.auto_ttl_zones)}"
         if state.planned.origins().size > 1 { " · in {record.zone.text()}" }
       </small>
     </div>

@@ -36,7 +36,7 @@ pub view PlanPane() {
 }
 
 view StepRow(at: Int, step: Step, refusal: Refusal?) {
-  words = wording.describe(step, state.domains, tagged: state.tagged_zones)
+  words = wording.describe(step, state.domains, state.auto_ttl_zones)
 
   <li class.skipped={refusal is not none}>
     <div>

@@ -67,13 +67,8 @@ view MoreMenu() {
 }
 
 fn download_report() {
-  text = write_up(
-    state.domains,
-    state.plan,
-    state.played.refusals,
-    state.report,
-    tagged: state.tagged_zones,
-  )
+  text =
+    write_up(state.domains, state.plan, state.played.refusals, state.report, state.auto_ttl_zones)
   Files.download(File([text], "dns-plan.md"))
 }
 

@@ -116,7 +116,7 @@ proof fn reads_the_last_hop(zones: Zones, path: Trace) {
 
 // Whether comparing these kinds finds this change, or for one that needs no row of its own, finds
 // that the name's address has changed.
-spec fn is_among(before: Zones, after: Zones, kinds: [Kind], query: Query) -> Bool {
+spec fn finds_change(before: Zones, after: Zones, kinds: [Kind], query: Query) -> Bool {
   address = Query { name: query.name, kind: :a }
   kinds.has(query.kind)
     or (not is_changed(before, after, query)
@@ -135,7 +135,7 @@ proof fn the_kinds_are_enough(
   require path.query.kind == :a and new_path.query == path.query
   require kinds_to_compare(path, new_path) returns _ and kinds_to_compare(path, new_path) == kinds
   claim every query: Query {
-    if query.name == path.query.name { is_among(before, after, kinds, query) }
+    if query.name == path.query.name { finds_change(before, after, kinds, query) }
   }
 
   (name, last) = (path.query.name, path.hops[path.hops.size - 1])
@@ -157,7 +157,9 @@ proof fn the_kinds_are_enough(
     if not new_path.is_plain() { return }
     prove kinds.has(:a) and last.authority is not :held(_) and path.end() == last.name
     prove every query: Query {
-      if query.name == name and is_compared(query.kind) { is_among(before, after, kinds, query) }
+      if query.name == name and is_compared(query.kind) {
+        finds_change(before, after, kinds, query)
+      }
     } by {
       is_unchecked_alike(before, last.name, after, new_path.end(), query)
     }
@@ -191,7 +193,7 @@ proof fn is_unchecked_alike(before: Zones, end: Name, after: Zones, new_end: Nam
       and trace.ends_plainly(after.records, query.name, kind, new_end)
   }
 
-  claim is_among(before, after, [:a], query)
+  claim finds_change(before, after, [:a], query)
 }
 
 proof fn has_nothing_for(zones: Zones, hop: Lookup, query: Query) {
