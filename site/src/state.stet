@@ -7,7 +7,8 @@ import ./dns/trace { Query }
 import ./plan/refusal { Refusal }
 import ./plan/steps { Step }
 import ./plan/wording
-import ./report/review { Review, Survey }
+import ./report/review { Review }
+import ./report/survey { Survey }
 import ./sample
 import ./text/cloudflare
 import ./text/typed { Scope }

@@ -53,15 +53,11 @@ pub view StepDialog(title: Str, draft: Draft, children: view(), on.added: Step) 
   </dialog.AlertDialog>
 }
 
-// A risk or a wrong server has a `detail`, since no figure counts it and no lookup shows it. So
-// does a choice that dangles, since its name doesn't say which it is.
 data Effect { name: Text, label: Text, tone: Literal, detail: Text? = none }
 
 fn effects(report: Review) -> List<Effect> {
   findings = report.caused.sorted_by(finding => Int(finding.issue)).map(it => {
-    is_choice = it.issue.is_dangling() and it.record?.choice is not none
-    has_detail = it.issue.is_risk() or it.issue == :wrong_server or is_choice
-    detail: Text? = if has_detail { it.detail } else { none }
+    detail: Text? = if it.needs_detail() { it.detail } else { none }
     Effect { name: state.short(it.query.name), label: it.issue.tag, tone: it.issue.tone, detail }
   })
 

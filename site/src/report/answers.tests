@@ -1,8 +1,9 @@
 import ../dns/helpers { named }
 import ../dns/model
 import ../plan/generated { Action, What, choice, played, zones_after, zones_of }
-import ./review { Survey }
+import ./review
 import ./reviewing { verdicts }
+import ./survey { Survey }
 
 fn changes_between(before: Str, after: Str) -> List<Text> {
   verdicts(all_changes(zones_of(before), zones_of(after)))

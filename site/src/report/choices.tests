@@ -6,7 +6,8 @@ import ../dns/trace { Query, trace }
 import ../plan/generated { Action, Place, played, zones_of }
 import ../text/writer
 import ./findings
-import ./review { Survey }
+import ./review
+import ./survey { Survey }
 
 table Says   | text: Str     | alias_type: Str {
   one        | "A 192.0.2.1" | ""

@@ -10,6 +10,7 @@ import ../dns/standing { standing }
 import ../dns/zones { Zones }
 import ../plan/moving { Move, target_after }
 import ./findings { Finding, FindingId, Issue }
+import ./handoffs
 
 // A record has at most one of these four faults.
 pub spec fn is_fault(issue: Issue) -> Bool { issue is :hidden | :dangling | :masked | :unchecked }
@@ -131,9 +132,15 @@ pub spec fn lists(all: [Finding], record: Record, issue: Issue) -> Bool {
   any finding in all { finding.record == record and finding.issue == issue }
 }
 
-// A finding's id says what it's about, and if it names a fault, its record really has that.
+// A finding's id says what it's about, and if it names a fault or a wrong server, its record really
+// has that.
 pub spec fn is_true(zones: Zones, finding: Finding) -> Bool {
   finding.id.issue == finding.issue
+    and (if finding.issue == :wrong_server {
+      finding.record is some(server)
+        and zones.records.has(server)
+        and handoffs.names_wrong_server(zones, server)
+    })
     and if is_fault(finding.issue) {
       finding.record is some(record)
         and finding.id == FindingId { issue: finding.issue, record_id: record.id }

@@ -7,8 +7,10 @@ import ../dns/routes { Circuit, Routes, Stop, Visit, circuit_from, explore }
 import ../dns/standing { Standing, standing }
 import ../dns/trace { Query }
 import ../dns/zones { Zones }
-import ./faults { fault_of, fault_of_target, is_fault, is_true, lists }
+import ./faults { fault_of, fault_of_target, is_true, lists }
 
+// A sort that one version has by itself is found by a Survey, and sections.stet says whether it's
+// the plan's doing. One that's a difference between two versions is found by `review`.
 pub table Issue | title: Str                                 | tag: Str       | tone: Literal {
   wrong_server  | "Servers that a child zone doesn't list"   | "wrong server" | "danger"
   stale_ds      | "DS records that may not fit"              | "DS at risk"   | "danger"
@@ -39,6 +41,18 @@ pub data FindingId { issue: Issue, record_id: Int, label: Text = "" }
 
 // `query` is a lookup that shows it.
 pub data Finding { key id: FindingId, issue: Issue, query: Query, record: Record?, detail: Text }
+
+// Whether its name and its tag say too little without its detail.
+pub fn Finding.needs_detail(self) -> Bool {
+  match @issue {
+    // No figure counts these, and no lookup shows them.
+    :wrong_server | :stale_ds | :unsigned | :new_glue | :handed => true
+    // A name doesn't say which of its choices it is.
+    :dangling | :masked => @record?.choice is not none
+    :hidden | :circle | :conflict | :unrouted | :no_glue | :blocked | :revealed | :unchecked =>
+      false
+  }
+}
 
 pub fn about(record: Record, issue: Issue, detail: Str) -> Finding {
   // A DS record can't be looked up here.
@@ -182,7 +196,7 @@ fn target_finding(zones: Zones, record: Record) -> Finding? {
   claim if fault_of_target(zones.records, record) is some(issue) { result?.issue == issue }
   claim if result is some(finding) {
     finding == about(record, finding.issue, finding.detail)
-      and (not is_fault(finding.issue) or fault_of_target(zones.records, record) == finding.issue)
+      and (finding.issue == :circle or fault_of_target(zones.records, record) == finding.issue)
   }
 
   target = try record.value.target

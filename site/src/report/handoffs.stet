@@ -141,6 +141,12 @@ spec fn is_at_top(server: Record, zone: Name) -> Bool {
   server.kind == :ns and server.zone == zone and server.name == zone
 }
 
+pub spec fn has_each_wrong_server(zones: Zones, all: [Finding]) -> Bool {
+  every record in zones.records {
+    if names_wrong_server(zones, record) { lists(all, record, :wrong_server) }
+  }
+}
+
 // Each is listed. It's inherited if that branch had that wrong server before, under these names or
 // under those that the moves replaced.
 pub spec fn lists_wrong_servers(

@@ -4,16 +4,17 @@ import ../dns/record { Value }
 import ../dns/standing { standing }
 import ../dns/trace { Query }
 import ../dns/zones { Zones }
-import ../plan/moving { Move, target_after }
+import ../plan/moving { Move }
 import ../plan/refusal { Refusal }
 import ../plan/steps { Step }
 import ./answers { Comparison }
 import ./changes { answer_to }
-import ./faults { fault_of, had_fault, is_failed_repair, is_inherited, is_retargeted, lists }
-import ./findings { Finding, FindingId, Issue }
+import ./faults { fault_of, is_failed_repair, is_inherited, lists }
+import ./findings { Finding, Issue }
 import ./handoffs
 import ./risks { risks }
-import ./wrong_servers
+import ./sections
+import ./survey { Survey }
 
 pub data Review {
   caused: List<Finding>,
@@ -22,16 +23,6 @@ pub data Review {
   saved: List<Comparison>,
   // The answers that change among the names that aren't saved.
   unsaved: List<Comparison>,
-}
-
-// One version of the zones with its findings, which are slow enough to be worth keeping.
-pub type Survey { pub readonly zones: Zones, pub readonly findings: List<Finding> }
-  claim faults.are_exact(@zones, @findings) and faults.lists_conflicts(@zones, @findings)
-
-pub fn Survey.new(zones: Zones) -> Survey {
-  claim identical(result.zones, zones)
-
-  Survey { zones, findings: findings.findings(zones) }
 }
 
 // `moves` are those among the steps from `before` to `after`.
@@ -92,45 +83,16 @@ pub fn review(before: Survey, after: Survey, saved: [Query], moves: [Move] = [])
   // A plan with no steps is blamed for nothing.
   claim if identical(before, after) and moves.is_empty() { result.caused.is_empty() }
 
-  (known, current) = (before.findings[..], after.findings[..])
-  (earlier, later) = (Index(known), Index(current))
-  failed = failed_repairs(after, retargeted(before.zones, after.zones, moves))
-  prove every finding in current {
-    if faults.is_fault(finding.issue) and finding.record is some(record) {
-      earlier.has(finding) == had_fault(before.zones, record, finding.issue)
-        and says_one_dangles(finding, failed)
-          == is_failed_repair(before.zones, record, finding.issue, moves)
-    }
-  }
-
-  prove if identical(before, after) and moves.is_empty() {
-    every finding in current {
-      earlier.has(finding) and not says_one_dangles(finding, failed)
-    }
-  }
-
-  caused = current.filter(it => not earlier.has(it) or says_one_dangles(it, failed))
-  inherited = current.filter(it => earlier.has(it) and not says_one_dangles(it, failed))
-
-  // This keeps the proof of the first claim quick.
-  prove every record in after.zones.records {
-    if fault_of(after.zones, record) is some(issue) {
-      lists(caused, record, issue) != is_inherited(before.zones, record, issue, moves)
-    }
-  }
-
+  found = sections.compare(before, after, moves)
   (compared, unsaved) = compare_answers(before.zones, after.zones, saved)
-  servers = wrong_servers.compare(before.zones, after.zones, moves)
-  fixed = known.filter(
-    it => it.issue != :unchecked and not later.has(it) and not says_one_dangles(it, failed)
-  )
+
+  // No survey has a record that comes back, or a risk. They're ways in which two versions differ,
+  // so they're always the plan's doing.
+  differences = revealed(before, after.zones) + risks(before.zones, after.zones, moves)
   Review {
-    caused: caused
-      + servers.caused
-      + revealed(before, after.zones)
-      + risks(before.zones, after.zones, moves),
-    inherited: inherited + servers.inherited,
-    fixed: fixed + servers.fixed,
+    caused: found.caused + differences,
+    inherited: found.inherited,
+    fixed: found.fixed,
     saved: compared,
     unsaved,
   }
@@ -172,74 +134,14 @@ pub fn preview(today: Zones, planned: Survey, moves: [Move], step: Step, saved: 
   shown = Review { ..own, caused: own.caused.filter(it => not it.issue.is_risk()) + added }
   if not shown.is_all_clear() { return shown }
 
-  // A move can give a wrong server another name, and change no answer.
-  Review { ..shown, caused: wrong_servers.compare(planned.zones, after.zones, []).caused }
+  // A move can give a wrong server another name, and change no answer. The report has that as
+  // inherited, but it mustn't get the all-clear.
+  Review { ..shown, caused: sections.wrong_under_new_names(planned, after) }
 }
 
 // What a finding says, whatever its record's id and TTL are.
 fn gist(finding: Finding) -> (Name, Value?, Text) {
   (finding.query.name, finding.record?.value, finding.detail)
-}
-
-// Those of the edited records that dangle or are masked.
-fn failed_repairs(after: Survey, edited: Set<Int>) -> Set<Int> {
-  claim every record in after.zones.records {
-    result.has(record.id)
-      == (edited.has(record.id) and fault_of(after.zones, record) is some(:dangling | :masked))
-  }
-
-  claim if edited.is_empty() { result.is_empty() }
-
-  failed = after.findings.filter(it => says_one_dangles(it, edited))
-  prove every finding in failed {
-    every record in after.zones.records {
-      if record.id == finding.id.record_id { fault_of(after.zones, record) == finding.issue }
-    }
-  }
-
-  Set.of(failed.map(it => it.id.record_id))
-}
-
-// The ids of the records whose targets have been edited, and not just renamed by a move.
-fn retargeted(before: Zones, after: Zones, moves: [Move]) -> Set<Int> {
-  claim every record in after.records {
-    result.has(record.id) == is_retargeted(before, record, moves)
-  }
-
-  claim if identical(before, after) { result.is_empty() }
-
-  values = Map.of(before.records, record => (record.id, record.value))
-  edited = after.records.filter(record => {
-    values.get(record.id) is some(was)
-      and record.value.target != was.target
-      and record.value.target != target_after(moves, was)
-  })
-
-  Set.of(edited.map(record => record.id))
-}
-
-// Whether it says that one of these records dangles.
-fn says_one_dangles(finding: Finding, record_ids: Set<Int>) -> Bool {
-  finding.issue.is_dangling() and record_ids.has(finding.id.record_id)
-}
-
-// One version's findings, to match another's with. A blocked wildcard is known by the name that
-// blocks it as well, since its id changes with the wildcard's records.
-type Index { ids: Set<FindingId>, blockers: Set<Name> }
-
-fn Index.new(all: [Finding]) -> Index {
-  claim every id: FindingId {
-    result.ids.has(id) == any finding in all { finding.id == id }
-  }
-
-  Index {
-    ids: Set.of(all.map(finding => finding.id)),
-    blockers: Set.of(all.filter(it => it.issue == :blocked).map(it => it.query.name)),
-  }
-}
-
-fn Index.has(self, finding: Finding) -> Bool {
-  @ids.has(finding.id) or (finding.issue == :blocked and @blockers.has(finding.query.name))
 }
 
 // The changed answers that the report lists.

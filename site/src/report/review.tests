@@ -2,7 +2,7 @@ import ../dns/helpers { named, records_of }
 import ../dns/model
 import ../dns/name { Name }
 import ../dns/record { Content, Value }
-import ../plan/generated { Action, Place, played, zones_after, zones_of }
+import ../plan/generated { Action, Place, played, zones_of }
 import ../plan/shorthand { delegate, line, move }
 import ../plan/steps { Step }
 import ./reviewing { listed, review_of, verdicts }
@@ -207,15 +207,6 @@ test "a repair that's masked by a wildcard isn't also no longer found" {
   text = "old CNAME gone\n*.x A 192.0.2.1"
   found = review_of(text, [point("old.acme", "gone.acme", "typo.x.acme")])
   expect listed(found.caused) == ["masked old.acme"] and found.fixed.is_empty()
-}
-
-test "no run of moves counts as editing a target" (
-  past: List<Action>,
-  moves: List<(Place, Place, Bool)>,
-) {
-  before = zones_after(past)
-  outcome = steps.play(before, moves.map(it => move(it.0.text, it.1.text, repoints: it.2)))
-  expect retargeted(before, outcome.zones, outcome.moves).is_empty()
 }
 
 test "a step's preview has each risk that it adds to the report, and no other" (

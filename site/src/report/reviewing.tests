@@ -5,7 +5,8 @@ import ../plan/generated { zones_of }
 import ../plan/steps { Step }
 import ./answers { Comparison }
 import ./findings { Finding }
-import ./review { Review, Survey }
+import ./review { Review }
+import ./survey { Survey }
 
 // What a plan does to a zone file. It has to have just `skips` steps that are refused.
 pub fn review_of(text: Str, plan: [Step], saved: [Str] = [], skips: Int = 0) -> Review {

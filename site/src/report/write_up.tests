@@ -1,6 +1,7 @@
 import ../dns/trace { Query }
 import ../plan/generated { Action, Place, played, zones_after }
-import ./review { Survey }
+import ./review
+import ./survey { Survey }
 
 pub fn lines_under(text: Str, title: Str) -> List<Text> {
   rest = text.cut_text("## {title}\n").1 else panic("a section is missing")

@@ -2,7 +2,9 @@ import ../dns/helpers { records_of }
 import ../plan/generated { Action, played, zones_of }
 import ../plan/shorthand { delegate, move }
 import ../plan/steps { Step }
-import ./review { Survey }
+import ./review
+import ./sections
+import ./survey { Survey }
 
 // `parent` and `child` are the lines of acme and of eu.acme.
 fn family(parent: Str, child: Str) -> Zones {
@@ -28,7 +30,7 @@ test "only a server that's in use, and that a child with servers leaves out, is 
   )
 
   zones = family(parent, child)
-  expect named_in(compare(zones, zones, []).inherited) == wrong
+  expect named_in(wrong_servers(zones)) == wrong
 }
 
 fn server(zone: Str, name: Str) -> record.Content {
@@ -51,8 +53,11 @@ test "a wrong server is already there for as long as it's the same server for th
 
   for (plan, lists) in cases {
     outcome = steps.play(before, plan)
-    found = compare(before, outcome.zones, outcome.moves)
-    expect [named_in(found.caused), named_in(found.inherited), named_in(found.fixed)] == lists
+    found = sections.compare(Survey(before), Survey(outcome.zones), outcome.moves)
+    expect [found.caused, found.inherited, found.fixed]
+        .map(all => named_in(all.filter(it => it.issue == :wrong_server)))
+        .list()
+      == lists
   }
 }
 
