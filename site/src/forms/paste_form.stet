@@ -5,7 +5,9 @@ import widgets/dialog
 import ../dns/name { Name }
 import ../focus
 import ../state
-import ../text/reader { Reading }
+import ../text/reader
+import ../text/reading { Problem, Reading }
+import ../text/sources
 import ../text/values { Style }
 import ../workspace { PasteMode }
 import ./current
@@ -25,7 +27,7 @@ pub view PasteForm() {
   var unread_files: List<Text> = []
 
   // Agreeing to leave some lines or files out doesn't cover those that go wrong later.
-  var excused: List<reader.Problem> = []
+  var excused: List<Problem> = []
   var excused_files: List<Text> = []
 
   live domain: Name? = name.parse(@domain_text) catch _ { none }
@@ -46,7 +48,7 @@ pub view PasteForm() {
 
     // UTF-16 with no byte order mark can pass for UTF-8, but is full of zero bytes.
     if await Files.read_text(file) is some(contents) and not contents.bytes.has(0) {
-      @text = reader.with_file(@text, contents)
+      @text = sources.with_file(@text, contents)
     } else {
       @unread_files.push(Files.name(file))
     }

@@ -2,7 +2,7 @@
 import fields { Fields }
 import extra/data_table
 import ../text/cloudflare
-import ../text/reader { Extent, Problem, Reading }
+import ../text/reading { Extent, Problem, Reading }
 import ../text/values { Style }
 import ../views/parts { Marks }
 

@@ -1,41 +1,12 @@
 // Reads pasted records, from zone files, from Route 53's JSON or from the rows of a dashboard.
 import ../dns/name { Name }
-import ../dns/record { Content, Kind, Record, Ttl }
+import ../dns/record { Kind, Record, Ttl }
 import ./cloudflare
+import ./reading { Doubt, Found, Reading }
 import ./route53
+import ./sources { Source }
 import ./values { Context, Style }
 import ./words { Entry, Unreadable }
-
-// What a problem leaves out.
-pub type Extent = line | set | export
-
-pub data Problem { line: Int, message: Text, extent: Extent = :line }
-
-// A line that may be a dashboard's, in a text that was taken for a zone file. `sign` says what the
-// line has.
-pub data Doubt { line: Int, sign: Text }
-
-// Every entry of the text is one of the records, one of the problems or one of the duplicates,
-// unless it's a directive. `guesses` has the styles that were worked out, if none was chosen.
-pub data Reading {
-  records: List<Record> = [],
-  problems: List<Problem> = [],
-  duplicates: Int = 0,
-  guesses: Set<Style> = Set(),
-  doubt: Doubt? = none,
-}
-
-// What comes after this line is read as if it had been pasted by itself.
-const file_break = "; ---------- what follows is read by itself ----------"
-
-// The text with an opened file added to it. A break ends the file, so that what's pasted next isn't
-// taken for a part of it.
-pub fn with_file(text: Str, contents: Str) -> Text {
-  // The field shows a lone carriage return as the end of a line, so it has to be read as one.
-  file = "{contents.replace("\r\n", "\n").replace("\r", "\n")}\n{file_break}\n"
-  if text.is_blank() { return file }
-  if text.ends_with("\n{file_break}\n") { "{text}{file}" } else { "{text}\n{file_break}\n{file}" }
-}
 
 // Text is taken for a zone file only if it has something that a dashboard seldom shows.
 fn guess_style(entries: [Entry]) -> Style {
@@ -66,20 +37,20 @@ fn begins_with_kind(entry: Entry) -> Bool {
 
 // Only a directive is sure to come from a zone file, since rows can have an SOA record or a blank
 // name too.
-fn first_doubt(entries: [Entry], lines: [Str], lines_before: Int) -> Doubt? {
+fn first_doubt(entries: [Entry], source: Source) -> Doubt? {
   if entries.any(entry => is_directive(entry)) { return none }
   for entry in entries {
-    sign = dashboard_sign(with_words(entry, lines)) else continue
-    return Doubt { line: lines_before + entry.line, sign }
+    sign = dashboard_sign(with_words(entry, source)) else continue
+    return Doubt { line: entry.line, sign }
   }
 
   none
 }
 
 // A row's text may have a stray bracket or quotation mark, and is then split at its spaces.
-fn with_words(entry: Entry, lines: [Str]) -> Entry {
+fn with_words(entry: Entry, source: Source) -> Entry {
   if entry.problem is none { return entry }
-  Entry { ..entry, words: words.plain(lines[entry.line - 1]).words().list().map(it => Text(it)) }
+  Entry { ..entry, words: source.line(entry.line).words().list().map(it => Text(it)) }
 }
 
 fn dashboard_sign(entry: Entry) -> Text? {
@@ -91,71 +62,42 @@ fn dashboard_sign(entry: Entry) -> Text? {
 // `domain` is needed unless the text names its own, by $ORIGIN or by an SOA record. Unless a style
 // is `chosen`, the pasted text and each file get their own.
 pub fn read_zones(text: Str, domain: Name?, chosen: Style?) -> Reading {
-  var found = Found {}, lines_before = 0
-  for lines in text.lines().split_where(line => line == file_break) {
-    if route53.is_export(lines) {
-      found.read_export(lines, domain, lines_before)
+  var found = Found {}
+  for source in sources.split(text) {
+    if route53.is_export(source) {
+      route53.read_export(source, domain, edit found)
     } else {
-      style = chosen else found.reading.guess(lines, lines_before)
-      var entries = entries_of(lines, style)
-      for edit entry in entries { entry.line += lines_before }
-      found = read_file(entries, domain, style, found)
+      style = chosen else guess(source, edit found.reading)
+      read_file(entries_of(source, style), domain, style, edit found)
     }
-
-    lines_before += lines.size + 1
   }
 
   found.reading
 }
 
 // Works out one text's style, and notes the first doubt.
-fn Reading.guess(edit self, lines: [Str], lines_before: Int) -> Style {
-  entries = entries_of(lines, :zone_file)
+fn guess(source: Source, edit reading: Reading) -> Style {
+  entries = entries_of(source, :zone_file)
   style = guess_style(entries)
-  if not entries.is_empty() { @guesses.put(style) }
-  if style == :zone_file and @doubt is none { @doubt = first_doubt(entries, lines, lines_before) }
+  if not entries.is_empty() { reading.guesses.put(style) }
+  if style == :zone_file and reading.doubt is none { reading.doubt = first_doubt(entries, source) }
   style
 }
 
-fn read_file(entries: [Entry], domain: Name?, style: Style, take found: Found) -> Found {
+fn read_file(entries: [Entry], domain: Name?, style: Style, edit found: Found) {
   declared = entries.filter_map(entry => declared_zone(entry, style))
   start = if domain is none { first_zone(entries, style) } else { domain }
-  var reader = Reader { context: Context { origin: start, style }, zone: start, declared, found }
+  var reader = Reader { context: Context { origin: start, style }, zone: start, declared }
   for entry in entries {
-    reader.read(entry) catch e {
-      reader.found.reading.problems.push(Problem { line: entry.line, message: e.message })
-    }
-  }
-
-  reader.found
-}
-
-fn Found.read_export(edit self, lines: [Str], domain: Name?, lines_before: Int) {
-  sets = route53.read_export(lines.map(line => words.plain(line)).join("\n"), domain) catch e {
-    message = "This Route 53 export is refused. {e.message}"
-    return @reading.problems.push(Problem { line: lines_before + 1, message, extent: :export })
-  }
-
-  for set in sets {
-    var problem = set.problem
-    {
-      for record in set.records { @add(record) }
-    } catch e {
-      problem = e.message
-    }
-
-    if problem is some(reason) {
-      message = "The set {set.title} can't be read. {reason}"
-      @reading.problems.push(Problem { line: lines_before + set.line, message, extent: :set })
-    }
+    reader.read(entry, edit found) catch e { found.leave_out(:line, entry.line, e.message) }
   }
 }
 
-fn entries_of(lines: [Str], style: Style) -> List<Entry> {
-  words.entries(lines.map(line => {
-    plain = words.plain(line)
-    if style == :dashboard { tidy_row(plain.trim()) } else { plain }
-  }))
+fn entries_of(source: Source, style: Style) -> List<Entry> {
+  match style {
+    :zone_file => words.entries(source.lines, source.first_line)
+    :dashboard => words.entries(source.lines.map(row => tidy_row(row.trim())), source.first_line)
+  }
 }
 
 // A dashboard shows a TXT or CAA value with no quotes, and a semicolon in it doesn't begin a
@@ -198,9 +140,6 @@ fn first_zone(entries: [Entry], style: Style) -> Name? {
   declared_zone(try entries.first_where(entry => is_soa(entry)), style)
 }
 
-// What the files have given so far. `begun` has the zones that have had a line for an SOA record.
-type Found { reading: Reading = Reading {}, seen: Set<Content> = Set(), begun: Set<Name> = Set() }
-
 // An $ORIGIN line is `fresh` until a record follows it. After that, it may be an earlier file's.
 type OriginLine = absent | fresh | stale
 
@@ -210,7 +149,6 @@ type Reader {
   context: Context,
   zone: Name?,
   declared: List<Name>,
-  found: Found,
   origin_line: OriginLine = :absent,
   lost_at: Int? = none,
   default_ttl: Ttl? = none,
@@ -218,13 +156,13 @@ type Reader {
   last_owner: Name? = none,
 }
 
-fn Reader.read(edit self, entry: Entry) fails Unreadable {
+fn Reader.read(edit self, entry: Entry, edit found: Found) fails Unreadable {
   if is_directive(entry) { return @read_directive(entry) }
 
   // If this entry's name turns out to be bad, the indented lines after it mustn't go to an earlier
   // name.
   if not entry.is_indented { @last_owner = none }
-  if is_soa(entry) { @leave_earlier_file(entry) }
+  if is_soa(entry) { @leave_earlier_file(entry, edit found.begun) }
   if @origin_line == :fresh { @origin_line = :stale }
   @check(entry)
 
@@ -233,22 +171,24 @@ fn Reader.read(edit self, entry: Entry) fails Unreadable {
     message: "An indented line belongs to the name before it, and there's no such name.",
   }
 
-  @read_record(copy owner, entry.words[if entry.is_indented { 0 } else { 1 }..], entry.comment)
+  parts = entry.words[if entry.is_indented { 0 } else { 1 }..]
+  found.add(with_comment(@read_record(copy owner, parts, edit found.begun), entry.comment))
 }
 
 // An SOA record may be the top of another file, even if the rest of its line can't be read.
-fn Reader.leave_earlier_file(edit self, soa: Entry) {
+fn Reader.leave_earlier_file(edit self, soa: Entry, edit begun: Set<Name>) {
   if declared_zone(soa, @context.style) is some(zone) {
     is_own = @origin_line == :fresh and @context.origin is some(origin) and zone.is_within(origin)
     if not is_own { @origin_line = :absent }
     @lost_at = none
-    @begin_zone(zone)
-  } else if soa.words[0] == "@" and @origin_line != :fresh and @has_begun() {
+    @begin_zone(zone, edit begun)
+  } else if soa.words[0] == "@"
+      and @origin_line != :fresh
+      and @zone is some(zone)
+      and begun.has(zone) {
     @lost_at = @lost_at else soa.line
   }
 }
-
-fn Reader.has_begun(self) -> Bool { @zone is some(zone) and @found.begun.has(zone) }
 
 fn Reader.check(self, entry: Entry) fails Unreadable {
   if entry.problem is some(message) { fail Unreadable { message } }
@@ -303,7 +243,8 @@ fn Reader.set_origin(edit self, origin: Name) {
   @origin_line = :fresh
 }
 
-fn Reader.read_record(edit self, owner: Name, parts: [Text], comment: Str) fails Unreadable {
+fn Reader.read_record(edit self, owner: Name, parts: [Text], edit begun: Set<Name>) -> Record
+    fails Unreadable {
   at = parts.find_where(word => not is_prefix(word)) else fail Unreadable { message: row_shape }
   kind = Kind.parse(parts[at]) else fail Unreadable {
     message: "“{parts[at]}” isn't a type of record that this page knows. {row_shape}",
@@ -311,13 +252,13 @@ fn Reader.read_record(edit self, owner: Name, parts: [Text], comment: Str) fails
 
   ttl = @read_ttl(parts[..at])
   values.check_owner(owner, kind)
-  if kind == :soa { @begin_zone(owner) }
+  if kind == :soa { @begin_zone(owner, edit begun) }
   value = @context.value(kind, parts[at + 1..])
 
   // Every zone is given an SOA record, so its name has to suit one.
   zone = @zone_for(owner)
   values.check_owner(zone, :soa)
-  @found.add(with_comment(Record { id: 0, zone, name: owner, kind, ttl, value }, comment))
+  Record { id: 0, zone, name: owner, kind, ttl, value }
 }
 
 // The record with whatever its comment says about its provider.
@@ -344,9 +285,9 @@ fn Reader.read_ttl(edit self, prefix: [Text]) -> Ttl fails Unreadable {
   }
 }
 
-fn Reader.begin_zone(edit self, origin: Name) {
+fn Reader.begin_zone(edit self, origin: Name, edit begun: Set<Name>) {
   @zone = origin
-  @found.begun.put(origin)
+  begun.put(origin)
   if @origin_line == :absent { @context.origin = origin }
 }
 
@@ -360,21 +301,4 @@ fn Reader.zone_for(self, owner: Name) -> Name fails Unreadable {
       "Give the domain that {owner.text()} belongs to."
     },
   }
-}
-
-// The record is given the next id.
-fn Found.add(edit self, record: Record) fails Unreadable {
-  if @seen.has(record.content()) {
-    @reading.duplicates += 1
-    return
-  }
-
-  if record.kind == :soa
-      and @reading.records.any(it => it.kind == :soa and it.zone == record.zone) {
-    fail Unreadable { message: "{record.zone.text()} already has an SOA record." }
-  }
-
-  @seen.add(record.content())
-  if record.kind == :soa { @begun.put(record.zone) }
-  @reading.records.push(Record { ..record, id: @reading.records.size })
 }

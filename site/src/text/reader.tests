@@ -1,4 +1,6 @@
 import ../dns/helpers { named }
+import ../dns/record { Content }
+import ./sources { with_file }
 
 fn read(text: Str, domain: Str = "") -> Reading {
   read_zones(text, if domain.is_empty() { none } else { named(domain) }, none)

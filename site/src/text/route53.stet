@@ -2,23 +2,30 @@
 import json
 import ../dns/name { Name }
 import ../dns/record { Kind, Provider, Record, Ttl, Value }
+import ./reading { Found }
+import ./sources { Source }
 import ./values { Context }
 import ./words { Unreadable }
-
-// A set is read whole or not at all. Its records have no ids yet.
-pub data RecordSet { line: Int, title: Text, records: List<Record>, problem: Text? = none }
 
 // Every name is whole, with or without its final dot.
 const whole = Context { origin: name.root, style: :zone_file }
 
 // No line of a zone file or of a dashboard begins with a brace.
-pub fn is_export(lines: [Str]) -> Bool {
-  first = lines.first_where(line => not words.plain(line).is_blank()) else return false
-  words.plain(first).trim().starts_with("\{")
+pub fn is_export(source: Source) -> Bool {
+  first = source.lines.first_where(line => not line.is_blank()) else return false
+  first.trim().starts_with("\{")
 }
 
-// Fails if none of the export can be used.
-pub fn read_export(text: Str, domain: Name?) -> List<RecordSet> fails Unreadable {
+pub fn read_export(source: Source, domain: Name?, edit found: Found) {
+  read_sets(source, domain, edit found) catch e {
+    found.leave_out(:export, source.first_line, "This Route 53 export is refused. {e.message}")
+  }
+}
+
+// Fails if none of the export can be used, and then adds nothing. A set is read whole or not at
+// all.
+fn read_sets(source: Source, domain: Name?, edit found: Found) fails Unreadable {
+  text = source.lines.join("\n")
   doc = json.parse(text) catch e {
     fail Unreadable { message: "It's broken JSON ({e}). Paste all of it, one zone to a file." }
   }
@@ -36,17 +43,17 @@ pub fn read_export(text: Str, domain: Name?) -> List<RecordSet> fails Unreadable
     else domain
     else fail Unreadable { message: "It has no SOA record, so give its domain." }
 
-  var found = List<RecordSet>(), at = 0, line = 1
+  var at = 0, line = source.first_line
   for node in nodes {
     start = start_of(node, text, at)
     line += text[at..start].count("\n")
     at = start
-    var set = RecordSet { line, title: title_of(node), records: [] }
-    { set.records = read_set(node, zone) } catch e { set.problem = e.message }
-    found.push(set)
+    {
+      for record in read_set(node, zone) { found.add(record) }
+    } catch e {
+      found.leave_out(:set, line, "The set {title_of(node)} can't be read. {e.message}")
+    }
   }
-
-  found
 }
 
 // Where a set is in the text, given where the one before it is.
@@ -65,6 +72,7 @@ fn title_of(set: json.Node) -> Text {
   if parts.is_empty() { "with no name" } else { parts.join(" ").replace(`\052`, "*") }
 }
 
+// Its records have no ids yet.
 fn read_set(set: json.Node, zone: Name) -> List<Record> fails Unreadable {
   {
     owner = read_name(set.at("Name").text())

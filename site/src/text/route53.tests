@@ -1,5 +1,7 @@
 import ../dns/helpers { named, rows_of }
-import ./reader { Reading }
+import ./reader
+import ./reading { Reading }
+import ./sources { with_file }
 import ./writer
 
 pub const soa_set = `{"Name":"acme.com.","Type":"SOA","TTL":900,"ResourceRecords":[{"Value":"ns1.dns.example. admin.acme.com. 1 7200 900 1209600 86400"}]}`
@@ -111,7 +113,7 @@ test "a set that can't be read is named and left out whole, and the rest are kep
 }
 
 test "an export is read by itself, among other files" {
-  text = reader.with_file(reader.with_file("www A 192.0.2.1", export_of([Text("\{}")])), "bad")
+  text = with_file(with_file("www A 192.0.2.1", export_of([Text("\{}")])), "bad")
   reading = read(text, domain: named("beta"))
   expect reading.records.map(it => it.zone.text()) == ["beta", "acme.com", "acme.com"]
   expect reading.problems.map(it => it.line) == [6, 9]

@@ -3,9 +3,8 @@
 // Something that a person wrote can't be used. The message is a sentence for them.
 pub data Unreadable { message: Text }
 
-// One record or directive, which parentheses can spread over several lines. `line` is its first,
-// counted from 1. A quoted word keeps its quotes and its escapes. `comment` is the last that it
-// has.
+// One record or directive, which parentheses can spread over several lines. `line` is the number of
+// its first. A quoted word keeps its quotes and its escapes. `comment` is the last that it has.
 pub data Entry {
   line: Int,
   is_indented: Bool,
@@ -16,10 +15,11 @@ pub data Entry {
 
 const word_ends = ascii_set(" \t;()")
 
-pub fn entries(lines: [Text]) -> List<Entry> {
+// `first_line` is the number of the first of these lines.
+pub fn entries(lines: [Text], first_line: Int) -> List<Entry> {
   var found = List<Entry>(), at = 0
   while at < lines.size {
-    entry = read_entry(lines, edit at)
+    entry = read_entry(lines, first_line, edit at)
     if not entry.words.is_empty() or entry.problem is not none { found.push(entry) }
   }
 
@@ -28,10 +28,10 @@ pub fn entries(lines: [Text]) -> List<Entry> {
 
 // After a mistake, reading goes on from the entry's second line, so that one stray parenthesis
 // doesn't swallow the rest of the file.
-fn read_entry(lines: [Text], edit at: Int) -> Entry {
+fn read_entry(lines: [Text], first_line: Int, edit at: Int) -> Entry {
   first = at
   is_indented = lines[first].starts_with(" ") or lines[first].starts_with("\t")
-  var entry = Entry { line: first + 1, is_indented, words: [] }, is_open = false
+  var entry = Entry { line: first_line + first, is_indented, words: [] }, is_open = false
   loop {
     (words, comment) = split_line(lines[at], edit is_open) catch e {
       entry.problem = e.message
@@ -132,13 +132,13 @@ test "quotes keep their spaces, semicolons and parentheses" {
 }
 
 test "parentheses join lines into one entry" {
-  found = entries(["; a comment", "@ SOA ( a ; first", "  b )", "", "  A 1"])
+  found = entries(["; a comment", "@ SOA ( a ; first", "  b )", "", "  A 1"], 1)
   expect found.map(entry => (entry.line, entry.is_indented, entry.words.join(" ")))
     == [(2, false, "@ SOA a b"), (5, true, "A 1")]
 }
 
 test "a parenthesis that's never closed spoils only its own line" {
-  found = entries(["a TXT ( x", "b A 1", "c TXT ( y )"])
+  found = entries(["a TXT ( x", "b A 1", "c TXT ( y )"], 1)
   expect found.map(entry => entry.problem is none) == [false, true, true]
 }
 

@@ -3,6 +3,7 @@ import ../plan/generated { Action, played, zones_after, zones_of }
 import ../plan/shorthand { delegate }
 import ../plan/steps { Step }
 import ./reader
+import ./reading { Reading }
 import ./values
 
 const delegate_eu = delegate("eu.acme", "ns.other")
@@ -47,7 +48,7 @@ test "the largest serial wraps round, as RFC 1982 says" {
   expect (zone_files(before, delegate_eu.apply(before))[0].after else "").contains(" 0 1 2 3 4")
 }
 
-fn read_back(zones: Zones) -> reader.Reading {
+fn read_back(zones: Zones) -> Reading {
   text = zone_files(zones, zones).map(file => file.after else "").join("\n")
   reader.read_zones(text, none, none)
 }
