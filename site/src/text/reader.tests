@@ -1,5 +1,5 @@
 import ../dns/helpers { named }
-import ../dns/record { Content }
+import ../dns/record { Content, Ttl }
 import ./sources { with_file }
 
 fn read(text: Str, domain: Str = "") -> Reading {

@@ -1,5 +1,5 @@
 // The paste form's field has the pasted text and each opened file, with a line between them.
-import ./words
+import ./words { Entry }
 
 // What comes after this line is read as if it had been pasted by itself.
 const file_break = "; ---------- what follows is read by itself ----------"
@@ -28,3 +28,5 @@ pub fn split(text: Str) -> List<Source> {
 
 // One of its lines, by its number in the field.
 pub fn Source.line(self, number: Int) -> Str { @lines[number - @first_line] }
+
+pub fn Source.entries(self) -> List<Entry> { words.entries(@lines, @first_line) }
