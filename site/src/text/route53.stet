@@ -2,6 +2,7 @@
 import json
 import ../dns/name { Name }
 import ../dns/record { Kind, Provider, Record, Ttl, Value }
+import ./escapes
 import ./reading { Found }
 import ./sources { Source }
 import ./values { Context }
@@ -156,15 +157,10 @@ fn read_value(kind: Kind, text: Str) -> Value fails Unreadable {
 
 // Route 53 gives a byte by its octal code, and a zone file by its decimal one.
 fn with_decimal_codes(word: Str) -> Text {
-  var text = "", rest = word
-  while not rest.is_empty() {
-    unit = values.first_unit(rest)
-    code = if unit.starts_with(`\`) and unit.size == 4 { unit[1..].parse_digits(8) } else { none }
-    text.add(if code is some(byte) { `\` + byte.zero_pad(3) } else { Text(unit) })
-    rest = rest[unit.size..]
-  }
-
-  text
+  escapes.rewrite(word, escape => {
+    code = if escape.size == 4 { escape[1..].parse_digits(8) } else { none }
+    if code is some(byte) { `\` + byte.zero_pad(3) } else { Text(escape) }
+  })
 }
 
 fn choice_of(set: json.Node) -> Text? fails json.Error { set.at("SetIdentifier").opt_text(min: 1) }

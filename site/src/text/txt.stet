@@ -1,10 +1,12 @@
 // The text of a TXT or SPF record, which its value has in quoted strings.
+import ./escapes
 import ./values
 import ./words
 
 // The words of the strings once they're joined. A word can begin in one and end in another.
 pub fn words_in(value: Str) -> List<Text> {
-  text = strings_in(value).map(string => unescaped(string)).join("")
+  text =
+    strings_in(value).map(string => escapes.rewrite(string, escape => meaning(escape))).join("")
   text.words().list().map(word => Text(word))
 }
 
@@ -47,26 +49,10 @@ fn Unit.is_space(self) -> Bool { meaning(@written).trim().is_empty() }
 fn units_in(strings: [Text]) -> List<Unit> {
   var units = List<Unit>()
   for string, text in strings {
-    var rest: Str = text
-    while not rest.is_empty() {
-      written = values.first_unit(rest)
-      units.push(Unit { written, string })
-      rest = rest[written.size..]
-    }
+    for written in escapes.units(text) { units.push(Unit { written, string }) }
   }
 
   units
-}
-
-fn unescaped(string: Str) -> Text {
-  var text = "", rest = string
-  while rest.find('\\') is some(at) {
-    escape = values.first_unit(rest[at..])
-    text.add("{rest[..at]}{meaning(escape)}")
-    rest = rest[at + escape.size..]
-  }
-
-  text + rest
 }
 
 // The character that a unit stands for. An escape that a string can't do without stays one, so that

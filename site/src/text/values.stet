@@ -2,6 +2,7 @@
 import addr
 import ../dns/name { Name }
 import ../dns/record { Kind, Ttl, Value }
+import ./escapes
 import ./words { Unreadable }
 
 // What a name with no final dot means. In a `zone_file` it's always relative to the origin. In a
@@ -197,17 +198,17 @@ fn Context.start_of_authority(self, parts: [Text]) -> Value? fails Unreadable {
 // Quotes a word of a TXT record. One that's too long for a string is cut into several, which
 // dashboards do unseen and servers need.
 pub fn strings(word: Str) -> List<Text> {
-  var rest: Str = word
-  if word.starts_with(`"`) {
-    rest = word[1..word.size - 1]
-  } else if word.has('"') {
-    return strings(words.quote(word))
-  }
+  is_quoted = word.starts_with(`"`)
+  if not is_quoted and word.has('"') { return strings(words.quote(word)) }
 
   var pieces: List<Text> = [""], size = 0
-  while not rest.is_empty() {
-    unit = first_unit(rest)
-    unit_size = if unit.starts_with(`\`) and unit.size == unit.char_count() { 1 } else { unit.size }
+  for unit in escapes.units(if is_quoted { word[1..word.size - 1] } else { word }) {
+    unit_size = if escapes.is_escape(unit) and unit.size == unit.char_count() {
+      1
+    } else {
+      unit.size
+    }
+
     if size + unit_size > max_string_size {
       pieces.push("")
       size = 0
@@ -215,15 +216,7 @@ pub fn strings(word: Str) -> List<Text> {
 
     pieces[pieces.size - 1].add(unit)
     size += unit_size
-    rest = rest[unit.size..]
   }
 
   pieces.map(piece => "\"{piece}\"")
-}
-
-// A character, or an escape such as \" or \059.
-pub fn first_unit(text: Str) -> Str {
-  if not text.starts_with(`\`) { return text.first_chars(1) }
-  is_code = text.size >= 4 and text.bytes[1..4].all(byte => byte.is_digit())
-  text.first_chars(if is_code { 4 } else { 2 })
 }
