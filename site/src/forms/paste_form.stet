@@ -4,6 +4,7 @@ import extra/code_view { CodeField, Mark }
 import widgets/dialog
 import ../dns/name { Name }
 import ../focus
+import ../paste { Agreement, Paste }
 import ../state
 import ../text/reader
 import ../text/reading { Problem, Reading }
@@ -25,23 +26,23 @@ pub view PasteForm() {
   var chosen_style: Style? = none
   var chosen_mode: PasteMode? = none
   var unread_files: List<Text> = []
-
-  // Agreeing to leave some lines or files out doesn't cover those that go wrong later.
-  var excused: List<Problem> = []
-  var excused_files: List<Text> = []
+  var to_drop_lines = Agreement<Problem>()
+  var to_drop_files = Agreement<Text>()
 
   live domain: Name? = name.parse(@domain_text) catch _ { none }
   live is_bad_domain = @domain is none and not @domain_text.is_blank()
   live reading = reader.read_zones(@text, @domain, @chosen_style)
   live mode = @chosen_mode else state.usual_mode(@reading.records)
   live copied = state.copied_zones(@reading.records)
-  live is_ready = not @reading.records.is_empty()
-    and not @is_bad_domain
-    and @reading.doubt is none
-    and @mode is not none
-    and (@reading.problems.is_empty() or @reading.problems == @excused)
-    and @unread_files == @excused_files
-    and not open_file.running
+  live is_ready = Paste {
+    reading: @reading,
+    is_bad_domain: @is_bad_domain,
+    mode: @mode,
+    unread_files: @unread_files,
+    is_opening_file: open_file.running,
+    to_drop_lines: @to_drop_lines,
+    to_drop_files: @to_drop_files,
+  }.is_ready()
 
   action open_file(file: File) {
     queue if running
@@ -68,22 +69,7 @@ pub view PasteForm() {
   >
     <form on.submit={keep()}>
       <h2>"Paste records"</h2>
-      <p class="muted">
-        "Use zone files, an export from Route 53 or Cloudflare, or rows from your provider's dashboard: a name, an optional TTL, a type and a value. Nothing leaves this browser."
-      </p>
-      <ul class="exports muted" aria-label="How to get an export">
-        <li>
-          <strong>"Route 53:"</strong>" run "
-          <code>
-            "aws route53 list-resource-record-sets --hosted-zone-id ZONE_ID --output json"
-          </code>
-          ", and give each zone a file of its own."
-        </li>
-        <li>
-          <strong>"Cloudflare:"</strong>
-          " open the domain's DNS records, and choose Import and Export, and then Export."
-        </li>
-      </ul>
+      <Help/>
       <uploads.DropZone class="source" on.files={for file in value { open_file(file) }}>
         // Escape is the keyboard's only way out of this field, so it mustn't close the dialog.
         <CodeField
@@ -97,83 +83,116 @@ pub view PasteForm() {
       </uploads.DropZone>
       <small class="muted">"To leave this field, press Escape and then Tab."</small>
       <div class="settings">
-        <label>
-          "Domain"
-          <input
-            class="mono"
-            spellcheck="false"
-            autocapitalize="off"
-            placeholder="example.com, unless the text says"
-            aria-invalid={@is_bad_domain}
-            value={edit @domain_text}
-          />
-        </label>
-        <label>
-          "A name with no final dot"
-          <select value={edit @chosen_style}>
-            <option value="">"Is worked out for each text"</option>
-            <option value="zone_file">"Is relative, as in a zone file"</option>
-            <option value="dashboard">"May be whole, as in a dashboard"</option>
-          </select>
-        </label>
+        <DomainField text={edit @domain_text} is_bad={@is_bad_domain}/>
+        <StyleField chosen={edit @chosen_style}/>
         <uploads.FileButton on.files={for file in value { open_file(file) }}>
           "Open files"
         </uploads.FileButton>
       </div>
       if @is_bad_domain {
-        <p class="danger" role="alert">"The domain should be a name such as example.com."</p>
+        <Alert>"The domain should be a name such as example.com."</Alert>
       }
       if @reading.doubt is some(doubt) {
-        <p class="danger" role="alert">
+        <Alert>
           "Line {doubt.line} has {doubt.sign}. Is it from a zone file or a dashboard? Choose a style under “A name with no final dot”."
-        </p>
+        </Alert>
       }
       if not @unread_files.is_empty() {
-        <p class="danger" role="alert">
+        <Alert>
           "Not read: {@unread_files.join(", ")}. Save each as UTF-8, and open that copy."
-        </p>
-        <label>
-          <input
-            type="checkbox"
-            checked={@unread_files == @excused_files}
-            on.change={@excused_files = if checked { @unread_files } else { [] }}
-          />
+        </Alert>
+        <LeaveOut unread={@unread_files} agreement={edit @to_drop_files}>
           "Leave those files out. A UTF-8 copy that you open is still used."
-        </label>
+        </LeaveOut>
       }
       if not @text.is_blank() { <PastePreview reading={@reading}/> }
       if not @reading.problems.is_empty() and not @reading.records.is_empty() {
-        <label>
-          <input
-            type="checkbox"
-            checked={@reading.problems == @excused}
-            on.change={@excused = if checked { @reading.problems } else { [] }}
-          />
+        <LeaveOut unread={@reading.problems} agreement={edit @to_drop_lines}>
           "Leave those lines out. They won't be in the zone files."
-        </label>
+        </LeaveOut>
       }
-      if not @copied.is_empty() {
-        <p class="warning" role="alert">
-          "Already here: {@copied.map(zone => zone.text()).join(", ")}. Adding these records would mix the two copies, so choose what to do with them."
-        </p>
-      }
+      if not @copied.is_empty() { <AlreadyHere zones={@copied}/> }
       <footer>
         if not state.is_sample {
-          <select
-            class="mode"
-            aria-label="What to do with them"
-            value={@mode}
-            on.change={@chosen_mode = value}
-          >
-            if @mode is none { <option value="">"Choose what to do with them"</option> }
-            for choice in PasteMode.all { <option value={choice.name}>{choice.label}</option> }
-          </select>
+          <ModeField mode={@mode} on.choose={@chosen_mode = value}/>
         }
         <button type="button" on.click={current.close()}>"Cancel"</button>
         <button class="primary" disabled={not @is_ready}>"Use these records"</button>
       </footer>
     </form>
   </dialog.AlertDialog>
+}
+
+view Help() {
+  <p class="muted">
+    "Use zone files, an export from Route 53 or Cloudflare, or rows from your provider's dashboard: a name, an optional TTL, a type and a value. Nothing leaves this browser."
+  </p>
+  <ul class="exports muted" aria-label="How to get an export">
+    <li>
+      <strong>"Route 53:"</strong>" run "
+      <code>"aws route53 list-resource-record-sets --hosted-zone-id ZONE_ID --output json"</code>
+      ", and give each zone a file of its own."
+    </li>
+    <li>
+      <strong>"Cloudflare:"</strong>
+      " open the domain's DNS records, and choose Import and Export, and then Export."
+    </li>
+  </ul>
+}
+
+view DomainField(edit text: Text, is_bad: Bool) {
+  <label>
+    "Domain"
+    <input
+      class="mono"
+      spellcheck="false"
+      autocapitalize="off"
+      placeholder="example.com, unless the text says"
+      aria-invalid={is_bad}
+      value={edit @text}
+    />
+  </label>
+}
+
+view StyleField(edit chosen: Style?) {
+  <label>
+    "A name with no final dot"
+    <select value={edit @chosen}>
+      <option value="">"Is worked out for each text"</option>
+      <option value="zone_file">"Is relative, as in a zone file"</option>
+      <option value="dashboard">"May be whole, as in a dashboard"</option>
+    </select>
+  </label>
+}
+
+view ModeField(mode: PasteMode?, on.choose: PasteMode?) {
+  <select class="mode" aria-label="What to do with them" value={mode} on.change={on.choose(value)}>
+    if mode is none { <option value="">"Choose what to do with them"</option> }
+    for choice in PasteMode.all { <option value={choice.name}>{choice.label}</option> }
+  </select>
+}
+
+view Alert(children: view()) { <p class="danger" role="alert">children()</p> }
+
+view AlreadyHere(zones: [Name]) {
+  <p class="warning" role="alert">
+    "Already here: {zones.map(zone => zone.text()).join(", ")}. Adding these records would mix the two copies, so choose what to do with them."
+  </p>
+}
+
+view LeaveOut<T: Equal + Copy + Owned>(
+  unread: [T],
+  edit agreement: Agreement<T>,
+  children: view(),
+) {
+  <label>
+    <input
+      type="checkbox"
+      checked={@agreement.covers(unread)}
+      on.change={@agreement.set(unread, checked)}
+    />
+    children()
+  </label>
 }
 
 fn marks(text: Str, reading: Reading) -> List<Mark> {
