@@ -6,6 +6,8 @@ import ./resolving { answers_for, authority_of, values_of }
 import ./rules
 import ./zones { Zones }
 
+part proofs/lookup
+
 // Who answers for a name. It's `delegated` if `zone` hands it off at `cut` to a server whose
 // records we don't have.
 pub type Authority = outside | held(zone: Name) | delegated(zone: Name, cut: Name)
@@ -67,14 +69,6 @@ pub fn authority(zones: Zones, name: Name) -> Authority {
 
 fn held_by(zone: Name?) -> Authority {
   if zone is some(origin) { :held(origin) } else { :outside }
-}
-
-proof fn stays_delegated(records: [Record], cut: Name, name: Name) {
-  require name.is_within(cut) and authority_of(records, cut) is :delegated(_, _)
-  claim authority_of(records, name) == authority_of(records, cut)
-  decreases name.labels.size
-
-  if name.depth() > cut.depth() { stays_delegated(records, cut, name.parent()) }
 }
 
 // What a zone has for a name. An `exact` name may have no records, if it only has children.

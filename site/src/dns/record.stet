@@ -117,10 +117,6 @@ pub data Record {
 
 pub Record is Json
 
-pub fn Record.alias_target(self) -> Name? {
-  if @kind == :cname { @value.target } else { none }
-}
-
 pub fn Record.is_proxied(self) -> Bool { @provider is some(:cloudflare(_, true)) }
 
 // Whether a standard server can't serve it.

@@ -8,6 +8,8 @@ import ./resolving { alias_of, answers_for, end_of, followed_at, values_of }
 import ./rules
 import ./zones { Zones }
 
+part proofs/trace
+
 pub data Query { name: Name, kind: Kind }
 pub Query is Json
 
@@ -64,10 +66,6 @@ pub fn followed(hop: Lookup, kind: Kind) -> Offer? {
 }
 
 pub fn next_name(hop: Lookup, kind: Kind) -> Name? { (try followed(hop, kind)).value.target }
-
-pub spec fn values_in(records: [Record], kind: Kind) -> [Value] {
-  records.filter(record => record.kind == kind).map(record => record.value)
-}
 
 // There's no limit on the number of hops, so a loop of any length is given whole.
 pub fn trace(zones: Zones, query: Query) -> Trace {
@@ -152,69 +150,8 @@ pub fn trace(zones: Zones, query: Query) -> Trace {
     outcome_at(last, query.kind)
   }
 
-  prove every hop in hops {
-    followed(hop, query.kind) == followed_at(zones.records, hop.name, query.kind)
-  } by {
-    hop_agrees(zones.records, hop, query.kind)
-  }
-
-  spec end: Name? = if outcome is :circle(_) { none } else { last.name }
-  prove every limit: Size {
-    if limit >= zones.records.size { end_of(zones.records, query.name, query.kind, limit) == end }
-  } by {
-    chain_ends(zones.records, hops, query.kind, 0, limit)
-  }
-
-  prove every limit: Size {
-    if limit >= zones.records.size and outcome is not :circle(_) {
-      resolving.is_via_provider(zones.records, query.name, query.kind, limit)
-        == any hop in hops { is_provider_hop(zones.records, hop, query.kind) }
-    }
-  } by {
-    chain_is_via_provider(zones.records, hops, query.kind, 0, limit)
-  }
-
-  spec is_plain = query.kind != :cname and every hop in hops {
-    every record in hop.records { not record.needs_provider() }
-  }
-
-  prove every kind: Kind {
-    if is_plain and kind != :cname { ends_plainly(zones.records, query.name, kind, end) }
-  } by {
-    prove every hop in hops {
-      followed_at(zones.records, hop.name, kind) == followed_at(zones.records, hop.name, query.kind)
-        and not is_provider_hop(zones.records, hop, kind)
-        and not resolving.has_choices(zones.records, hop.name, kind)
-    } by {
-      a_plain_hop_serves_every_kind(zones.records, hop, query.kind, kind)
-    }
-
-    chain_ends(zones.records, hops, kind, 0, zones.records.size)
-    if end is not none {
-      chain_is_via_provider(zones.records, hops, kind, 0, zones.records.size)
-    }
-  }
-
+  proof a_chain_agrees(zones.records, query, hops)
   Trace { query, hops, outcome }
-}
-
-pub proof fn hop_agrees(records: [Record], hop: Lookup, kind: Kind) {
-  require hop.records == records.filter(it => answers_for(records, it, hop.name))
-  claim values_in(hop.records, kind) == values_of(records, hop.name, kind)
-  claim offers_in(hop.records, kind) == resolving.offers_of(records, hop.name, kind)
-
-  rules.filters_combine(
-    records,
-    it => answers_for(records, it, hop.name),
-    it => bears_on(it.kind, kind),
-    it => bears_on(it.kind, kind) and answers_for(records, it, hop.name),
-  )
-  rules.filters_combine(
-    records,
-    it => answers_for(records, it, hop.name),
-    it => it.kind == kind,
-    it => it.kind == kind and answers_for(records, it, hop.name),
-  )
 }
 
 // Whether a lookup of this kind ends at the same name, and meets no provider alias or choice.
@@ -224,79 +161,6 @@ pub spec fn ends_plainly(records: [Record], name: Name, kind: Kind, end: Name?) 
       not resolving.is_via_provider(records, name, kind, records.size)
         and not resolving.has_choices(records, last, kind)
     }
-}
-
-proof fn a_plain_hop_serves_every_kind(records: [Record], hop: Lookup, one: Kind, other: Kind) {
-  require hop.records == records.filter(it => answers_for(records, it, hop.name))
-  require one != :cname
-    and other != :cname
-    and every record in hop.records { not record.needs_provider() }
-  claim followed_at(records, hop.name, other) == followed_at(records, hop.name, one)
-  claim not is_provider_hop(records, hop, other)
-    and not resolving.has_choices(records, hop.name, other)
-
-  hop_agrees(records, hop, one)
-  hop_agrees(records, hop, other)
-  plain_records_have_one_alias(hop.records, one)
-  plain_records_have_one_alias(hop.records, other)
-}
-
-proof fn plain_records_have_one_alias(records: [Record], kind: Kind) {
-  require kind != :cname and every record in records { not record.needs_provider() }
-
-  spec offers = records.filter(it => bears_on(it.kind, kind)).map(it => offer_of(it))
-  claim every offer in offers { offer.label is none and not offer.kind.is_provider_alias() }
-  claim offers.first_where(it => it.kind == :cname and it.value.target is not none)
-    == records
-      .first_where(it => it.kind == :cname and it.value.target is not none)
-      .map(it => offer_of(it))
-
-  if records.size > 0 { plain_records_have_one_alias(records[1..], kind) }
-}
-
-proof fn chain_ends(records: [Record], hops: [Lookup], kind: Kind, at: Int, limit: Int) {
-  require 0 <= at < hops.size
-  require every later in 1..hops.size {
-    alias_of(records, hops[later - 1].name, kind) == hops[later].name
-  }
-
-  spec last = hops[hops.size - 1].name
-  claim if alias_of(records, last, kind) is some(target) {
-    if any hop in hops { hop.name == target } {
-      end_of(records, hops[at].name, kind, limit) is none
-    }
-  } else {
-    if at + limit >= hops.size - 1 { end_of(records, hops[at].name, kind, limit) == last }
-  }
-
-  decreases limit
-
-  if limit <= 0 { return }
-  if at + 1 < hops.size {
-    chain_ends(records, hops, kind, at + 1, limit - 1)
-  } else if hops.find_where(hop => alias_of(records, last, kind) == hop.name) is some(back_to) {
-    chain_ends(records, hops, kind, back_to, limit - 1)
-  }
-}
-
-spec fn is_provider_hop(records: [Record], hop: Lookup, kind: Kind) -> Bool {
-  followed_at(records, hop.name, kind) is some(alias) and alias.kind != :cname
-}
-
-proof fn chain_is_via_provider(records: [Record], hops: [Lookup], kind: Kind, at: Int, limit: Int) {
-  require 0 <= at < hops.size and at + limit >= hops.size - 1
-  require every later in 1..hops.size {
-    alias_of(records, hops[later - 1].name, kind) == hops[later].name
-  }
-
-  require alias_of(records, hops[hops.size - 1].name, kind) is none
-  claim resolving.is_via_provider(records, hops[at].name, kind, limit)
-    == any later in at..hops.size { is_provider_hop(records, hops[later], kind) }
-  decreases hops.size - at
-
-  if at + 1 < hops.size {
-    chain_is_via_provider(records, hops, kind, at + 1, limit - 1)
-  }
 }
 
 // Stops at a name that isn't an alias, or at an alias for a name that it has already been to.
@@ -347,33 +211,5 @@ fn outcome_at(hop: Lookup, kind: Kind) -> Outcome {
       records = hop.records.filter(record => record.kind == kind)
       if records.is_empty() { :no_data } else { :answered(records) }
     }
-  }
-}
-
-// How many records point to a name that none of the hops has been to. A trace ends because each
-// hop makes this smaller.
-spec fn unvisited(records: [Record], hops: [Lookup]) -> Int {
-  claim 0 <= result <= records.size
-
-  first = records.first() else return 0
-  is_new = first.value.target is some(target) and every hop in hops { hop.name != target }
-  Int(is_new) + unvisited(records[1..], hops)
-}
-
-proof fn each_hop_uses_up_a_target(
-  records: [Record],
-  before: [Lookup],
-  after: [Lookup],
-  target: Name,
-) {
-  require after.size == before.size + 1 and after[..before.size] == before
-  require after[before.size].name == target and every hop in before { hop.name != target }
-  claim unvisited(records, after) <= unvisited(records, before)
-  claim if any record in records { record.value.target == target } {
-    unvisited(records, after) < unvisited(records, before)
-  }
-
-  if records.size > 0 {
-    each_hop_uses_up_a_target(records[1..], before, after, target)
   }
 }

@@ -183,7 +183,8 @@ pub spec fn comes_back(before: Zones, after: Zones, record: Record) -> Bool {
 // The harm that the rule is there to prevent: a visitor is sent on by one of our aliases, and is
 // then told that there's no such name.
 pub proof fn an_alias_to_nowhere_dangles(zones: Zones, alias: Record, target: Name) {
-  require look_up(zones, alias.name).records.has(alias) and alias.alias_target() == target
+  require look_up(zones, alias.name).records.has(alias)
+  require alias.kind == :cname and alias.value.target == target
   require look_up(zones, target).authority is :held(_) and look_up(zones, target).found == :missing
   claim zones.records.has(alias) and fault_of(zones, alias) == :dangling
 

@@ -68,14 +68,8 @@ pub fn about(record: Record, issue: Issue, detail: Str) -> Finding {
 }
 
 pub fn findings(zones: Zones) -> List<Finding> {
-  // Every record that's hidden is reported.
-  claim every record in zones.records {
-    if standing(zones, record).is_silent() {
-      any finding in result { finding.issue == :hidden and finding.record == record }
-    }
-  }
-
-  // So is every record that dangles, is masked or is unchecked, and no other is said to be.
+  // Every record that's hidden, dangles, is masked or is unchecked is reported, and no other is
+  // said to be.
   claim faults.are_exact(zones, result)
   claim faults.lists_conflicts(zones, result)
 
