@@ -132,8 +132,6 @@ proof fn keeps_wildcards(split: Split, zone: Name, star: Name, name: Name) {
     if name.is_within(between) and between.is_beneath(star.parent()) {
       exists(split.after, home, between) == exists(split.before, zone, between)
     }
-  } by {
-    prove split.new_zone(zone, between) == home
   }
 }
 

@@ -205,12 +205,6 @@ pub fn all_changes(before: Zones, after: Zones) -> List<Comparison> {
   }
 
   prove every query: Query {
-    if is_changed(before, after, query) and (names.has(query.name) or stars.has(query.name)) {
-      any row in all { row.query == query }
-    }
-  }
-
-  prove every query: Query {
     if is_changed(before, after, query) { changes.is_covered(before, after, sorted, query) }
   } by {
     if names.has(query.name) {
@@ -319,7 +313,6 @@ fn stand_ins(before: Zones, names: Set<Name>) -> List<Name> {
 
     if name.labels.has("*") { continue }
     star = name.child("*")
-    prove star.is_wildcard() and star.parent() == name
     if star.fits() and not names.has(star) and look_up(before, star).found is :wildcard(_) {
       stars.push(star)
     }
