@@ -394,3 +394,9 @@ test "the pasted text and each file are read as each would be alone, in any orde
   expect together.problems.size == alone.sum(it => it.problems.size)
   expect (together.doubt is none) == alone.all(it => it.doubt is none)
 }
+
+test "a child's file with no SOA record joins its parent if that's the domain that's given" {
+  child = with_file("", "$ORIGIN eu.acme.\nwww A 192.0.2.1")
+  expect read(child, domain: "acme").zones() == ["acme"]
+  expect read(child, domain: each("", "eu.acme")).zones() == ["eu.acme"]
+}
